@@ -1,0 +1,19 @@
+// How the manager has divided the desks. A form shows the message that follows each `where`.
+import json { Json }
+
+pub type DeskCount = Int where 0 <= it <= 10_000, "Enter a whole number from 0 to 10,000."
+
+pub type TeamId = Int
+
+pub type TeamName = Text
+  where not it.is_blank() and it.char_count() <= 40, "Enter a name of up to 40 characters."
+
+pub data Team { key id: TeamId, name: TeamName, share: DeskCount }
+
+// Any desks that are in no team's share are there for anyone to borrow.
+pub data Plan { desks: DeskCount = 0, teams: List<Team> = [] }
+  where teams.sum(team => team.share) <= desks, "The shares add up to more desks than there are."
+
+pub Plan is Json
+
+pub fn Plan.team(self, id: TeamId) -> Team? { @teams.first_where(team => team.id == id) }

@@ -1,0 +1,14 @@
+// Where a manager sets up the office.
+import ../../src/office
+import ./layout { Shell }
+import ./plan_form { PlanForm }
+
+view OfficeScreen() at "/office" in Shell {
+  live plan = await Server.office.current_plan()
+
+  <title>"Office"</title>
+  <main class="flow">
+    <h1>"Office"</h1>
+    <PlanForm saved={@plan}/>
+  </main>
+}

@@ -1,0 +1,29 @@
+// What a manager decides for the whole office.
+import calls { Edit }
+import unicode
+import server/backend { Staff }
+import ../share/plan { Plan }
+import ./state { State }
+
+export query current_plan(_: Staff, db: State) -> Plan { db.plan }
+
+// allow(mass-assignment): a manager may set all of the plan.
+export mutation set_plan(_: Staff, edit db: State, change: Edit<Plan>) -> Plan {
+  wanted = change.over(db.plan)
+  check_teams_differ(wanted)
+  db.plan = wanted
+  wanted
+}
+
+fn check_teams_differ(wanted: Plan) {
+  var ids = Set<Int>(), names = Set<Text>()
+  for team in wanted.teams {
+    name = unicode.name_key(team.name)
+    if names.has(name) or ids.has(team.id) {
+      fail calls.invalid("{team.name.trim()} is listed twice. Give each team a name of its own.")
+    }
+
+    names.add(name)
+    ids.add(team.id)
+  }
+}
