@@ -17,3 +17,4 @@ pub data Plan { desks: DeskCount = 0, teams: List<Team> = [] }
 pub Plan is Json
 
 pub fn Plan.team(self, id: TeamId) -> Team? { @teams.first_where(team => team.id == id) }
+pub fn Plan.has_team(self, id: TeamId) -> Bool { @teams.any(team => team.id == id) }

@@ -2,6 +2,7 @@
 import calls
 import server/backend { Password, Session, User }
 import ../share/joining { anyone_may_join }
+import ../share/plan { Team }
 import ./access
 import ./account_mail
 import ./state { database, State }
@@ -10,10 +11,16 @@ pub type UserName = state.UserName
 
 pub fn name_of(db: State, user_id: Str) -> Text { db.names.get(user_id) else "" }
 
-pub data Me { name: Text, is_manager: Bool }
+pub fn team_of(db: State, user_id: Str) -> Team? { db.plan.team(try db.memberships.get(user_id)) }
+
+pub data Me { name: Text, team: Text?, is_manager: Bool }
 
 export query me(user: User, db: State) -> Me {
-  Me { name: name_of(db, user.id), is_manager: access.is_manager(user) }
+  Me {
+    name: name_of(db, user.id),
+    team: team_of(db, user.id)?.name,
+    is_manager: access.is_manager(user),
+  }
 }
 
 // The page calls this twice: the first call mails a code, and the second brings it. Without that, a

@@ -11,6 +11,7 @@ export query current_plan(_: Staff, db: State) -> Plan { db.plan }
 export mutation set_plan(_: Staff, edit db: State, change: Edit<Plan>) -> Plan {
   wanted = change.over(db.plan)
   check_teams_differ(wanted)
+  check_removed_teams_are_empty(db, wanted)
   db.plan = wanted
   wanted
 }
@@ -25,5 +26,14 @@ fn check_teams_differ(wanted: Plan) {
 
     names.add(name)
     ids.add(team.id)
+  }
+}
+
+fn check_removed_teams_are_empty(db: State, wanted: Plan) {
+  teams_with_people = Set.of(db.memberships.all().values())
+  for team in db.plan.teams {
+    if teams_with_people.has(team.id) and not wanted.has_team(team.id) {
+      fail calls.invalid("{team.name} still has people in it. Move them to other teams first.")
+    }
   }
 }

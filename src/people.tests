@@ -1,20 +1,23 @@
-import test_tabs { open_tab }
-import server/scenarios { TestClient, anonymous, checkpoint }
-import ./account { mailed_code, signed_in }
+import test_tabs { css }
+import server/scenarios { TestClient, anonymous, checkpoint, wait }
+import ./account { joined, mailed_code, signed_in }
 import ./main { play }
+import ./office { design, divide, sales }
 import ./people
 import ./reset
 import ./roles { Role }
 
 // Returns someone whom the manager has invited, and their account's id.
-pub fn invited(name: Str, role: Role = :employee) -> (TestClient, Text) {
+pub fn invited(name: Str, role: Role = :employee, team_id: TeamId? = none) -> (TestClient, Text) {
   (admin, since) = (signed_in("admin"), checkpoint())
-  admin.send(Server.people.invite(name, "{name}@example.com", role))
+  admin.send(Server.people.invite(name, "{name}@example.com", role, team_id))
   anonymous().send(Server.reset.set_password(mailed_code(name, since), "a-password"))
   (signed_in(name), id_of(admin, name))
 }
 
-fn id_of(staff: TestClient, name: Str) -> Text {
+pub fn employee(name: Str, team_id: TeamId) -> TestClient { invited(name, team_id: team_id).0 }
+
+pub fn id_of(staff: TestClient, name: Str) -> Text {
   everyone = staff.send(Server.people.list())
   copy (everyone.first_where(it => it.email == "{name}@example.com") else panic("not listed")).id
 }
@@ -24,6 +27,7 @@ test "a manager invites someone as a manager, demotes them, and disables them"
   play(() => {
     (office, since) = (signed_in("admin").open_tab("/account"), checkpoint())
     office.click("People")
+    office.click("Invite someone")
     office.type("Their name", "ann")
     office.type("Their email", "ann@example.com")
     office.type("Their role", "manager")
@@ -32,9 +36,13 @@ test "a manager invites someone as a manager, demotes them, and disables them"
 
     ann = signed_in("ann")
     expect ann.send(Server.people.list()).size == 2
-    office.click("Make ann@example.com employee")
+    wait(3s)
+    office.click("Change ann@example.com")
+    office.click("Make employee")
     expect ann.send(Server.people.list()) fails e and e.kind is :forbidden
-    office.click("Disable ann@example.com")
+    office.click("Change ann@example.com")
+    office.click("Disable account")
+    office.click("Disable")
     expect ann.send(Server.people.list()) fails e and e.kind is :signed_out
   })
 }
@@ -45,5 +53,49 @@ test "a manager can disable another, even the first, but not themselves" with sc
     ann.send(Server.people.set_disabled(id_of(ann, "admin"), true))
     expect first.send(Server.people.list()) fails e and e.kind is :signed_out
     expect ann.send(Server.people.set_disabled(ann_id, true)) fails e and e.kind is :forbidden
+  })
+}
+
+test "a manager puts a newcomer in a team" with scenarios, test_tabs {
+  play(() => {
+    manager = signed_in("admin")
+    divide(manager, 4, [2, 2])
+    (ann, _) = (joined("ann"), employee("bo", design))
+    tab = manager.open_tab("/people")
+    expect tab.is_visible("1 person has no team yet.")
+    tab.click("Team of ann@example.com")
+    tab.click(css("[role=menuitemradio]", text: "Sales"))
+    expect ann.send(Server.account.me()).team == "Sales"
+    expect tab.texts(css("td strong")) == ["ann", "bo", "Office manager"]
+    expect tab.texts(css("[aria-label^='Team of']")) == ["Sales", "Design", "No team"]
+    expect tab.count(css(".alert")) == 0
+  })
+}
+
+test "nobody chooses their own team, and a stale screen doesn't undo a move" with scenarios {
+  play(() => {
+    manager = signed_in("admin")
+    divide(manager, 4, [2, 2])
+    (ann, id) = invited("ann", team_id: design)
+    expect ann.send(Server.people.set_team(id, Seen.of(some(design)), sales)) fails e
+      and e.kind is :forbidden
+    expect manager.send(Server.people.set_team(id, Seen.of(none), sales)) fails e
+      and e.message == "Another manager has just changed their team."
+    expect manager.send(Server.people.set_team(id, Seen.of(some(design)), 99)) fails e
+      and e.message == "That team has been removed."
+  })
+}
+
+test "a team can be removed once its people have left" with scenarios {
+  play(() => {
+    manager = signed_in("admin")
+    divide(manager, 4, [2, 2])
+    (_, id) = invited("ann", team_id: sales)
+    expect divide(manager, 4, [4]) fails e
+      and e.message.starts_with("Sales still has people in it.")
+    manager.send(Server.people.set_disabled(id, true))
+    divide(manager, 4, [4])
+    expect manager.send(Server.people.set_team(id, Seen.of(none), design)) fails e
+      and e.message.starts_with("That account is disabled.")
   })
 }

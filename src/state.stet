@@ -3,7 +3,7 @@
 import server/members
 import server/saved_state
 import server/store
-import ../share/plan { Plan }
+import ../share/plan { Plan, TeamId }
 import ./roles { Role }
 
 // A form shows the message that follows each `where`.
@@ -15,6 +15,7 @@ pub type State {
 
   // By user id. Show these to others, and not email addresses.
   pub names: store.Table<Text, UserName> = store.Table(),
+  pub memberships: store.Table<Text, TeamId> = store.Table(),  // each person's team, by user id
 }
 
 pub State is store.Tables
@@ -38,7 +39,7 @@ pub State is saved_state.Stored {
   // This runs after every change, whichever mutation, job or sign-up made it. If a rule is broken,
   // nothing is saved. A `proved require` shows that no mutation or job can break its rule.
   fn rules(before: State, after: State, edit tx: saved_state.Tx) {
-    State { plan: _, names } = after
+    State { plan: _, names, memberships } = after
     is_manager = roles.is_manager(tx.role)
 
     only_own_name = names.all_changes(before.names, (id, _, _) => id == tx.user_id)
@@ -47,5 +48,20 @@ pub State is saved_state.Stored {
     same_office = after.plan == before.plan
     kept_office = tx.keeps_rule("only a manager sets up the office", same_office or is_manager)
     proved require kept_office
+
+    same_teams = memberships.all_changes(before.memberships, (_, _, _) => false)
+    kept_teams = tx.keeps_rule("only a manager puts people in teams", same_teams or is_manager)
+    proved require kept_teams
+  }
+
+  // These are true of all the rows, so a new release also tests them on the rows that it finds.
+  fn invariants(before: State, after: State, edit checks: saved_state.Checks) {
+    teams_exist = if after.plan == before.plan {
+      after.memberships.all_new_values(before.memberships, id => id, id => after.plan.has_team(id))
+    } else {
+      after.memberships.all().values().all(id => after.plan.has_team(id))
+    }
+
+    checks.guard_rule("everyone's team exists", teams_exist)
   }
 }
