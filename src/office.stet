@@ -1,8 +1,11 @@
 // What a manager decides for the whole office.
 import calls { Edit }
+import tzdata
 import unicode
 import server/backend { Staff }
 import ../share/plan { Plan }
+import ../share/schedule { Schedule }
+import ./office_time
 import ./state { State }
 
 export query current_plan(_: Staff, db: State) -> Plan { db.plan }
@@ -36,4 +39,19 @@ fn check_removed_teams_are_empty(db: State, wanted: Plan) {
       fail calls.invalid("{team.name} still has people in it. Move them to other teams first.")
     }
   }
+}
+
+export query current_schedule(_: Staff, db: State) -> Schedule { db.schedule }
+
+export query zone_names(_: Staff, _db: State) -> List<Text> { tzdata.names() }
+
+// allow(mass-assignment): a manager may set all of the schedule.
+export mutation set_schedule(_: Staff, edit db: State, change: Edit<Schedule>) -> Schedule {
+  wanted = change.over(db.schedule)
+  if not office_time.is_zone(wanted.zone) {
+    fail calls.invalid("Choose a time zone from the list, such as Europe/London.")
+  }
+
+  db.schedule = wanted
+  wanted
 }

@@ -83,3 +83,22 @@ test "only a manager divides the desks" {
     expect joined("bo").send(saving) fails e and e.kind is :forbidden
   })
 }
+
+test "a manager sets the cutoff, the time zone and the open days" with test_tabs {
+  play(() => {
+    manager = signed_in("admin")
+    tab = manager.open_tab("/office")
+    tab.type("Cutoff on the day before", "15:30")
+    tab.click("Fri")
+    tab.type("Time zone", "Atlantis")
+    tab.click("Save schedule")
+    expect tab.is_visible("Choose a time zone from the list, such as Europe/London.")
+
+    tab.type("Time zone", "new york")
+    tab.click("America/New_York")
+    tab.click("Save schedule")
+    saved = manager.send(Server.office.current_schedule())
+    expect (saved.cutoff.hour, saved.cutoff.minute) == (15, 30)
+    expect saved.zone == "America/New_York" and saved.open_days == [1, 2, 3, 4]
+  })
+}

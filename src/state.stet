@@ -4,6 +4,7 @@ import server/members
 import server/saved_state
 import server/store
 import ../share/plan { Plan, TeamId }
+import ../share/schedule { Schedule }
 import ./roles { Role }
 
 // A form shows the message that follows each `where`.
@@ -12,6 +13,7 @@ pub type UserName = Text
 
 pub type State {
   pub plan: Plan = Plan {},
+  pub schedule: Schedule = Schedule {},
 
   // By user id. Show these to others, and not email addresses.
   pub names: store.Table<Text, UserName> = store.Table(),
@@ -39,13 +41,13 @@ pub State is saved_state.Stored {
   // This runs after every change, whichever mutation, job or sign-up made it. If a rule is broken,
   // nothing is saved. A `proved require` shows that no mutation or job can break its rule.
   fn rules(before: State, after: State, edit tx: saved_state.Tx) {
-    State { plan: _, names, memberships } = after
+    State { plan: _, schedule: _, names, memberships } = after
     is_manager = roles.is_manager(tx.role)
 
     only_own_name = names.all_changes(before.names, (id, _, _) => id == tx.user_id)
     tx.guard_rule("only a manager can set someone else's name", only_own_name or is_manager)
 
-    same_office = after.plan == before.plan
+    same_office = after.plan == before.plan and after.schedule == before.schedule
     kept_office = tx.keeps_rule("only a manager sets up the office", same_office or is_manager)
     proved require kept_office
 

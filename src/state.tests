@@ -22,6 +22,8 @@ test "only a manager sets up the office" {
   expect broken_rule("meg", db => { db.plan = plan_of(9, [3, 3, 3]) }) is none
   expect broken_rule("ann", db => { db.plan = plan_of(9, [3, 3, 3]) })
     == "only a manager sets up the office"
+  expect broken_rule("ann", db => { db.schedule.zone = "Asia/Tokyo" })
+    == "only a manager sets up the office"
 }
 
 test "only a manager puts people in teams, and only in ones that exist" {

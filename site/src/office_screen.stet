@@ -2,13 +2,18 @@
 import ../../src/office
 import ./layout { Shell }
 import ./plan_form { PlanForm }
+import ./schedule_form { ScheduleForm }
 
 view OfficeScreen() at "/office" in Shell {
   live plan = await Server.office.current_plan()
+  live schedule = await Server.office.current_schedule()
 
   <title>"Office"</title>
   <main class="flow">
     <h1>"Office"</h1>
-    <PlanForm saved={@plan}/>
+    <div class="columns">
+      <PlanForm saved={@plan}/>
+      <ScheduleForm saved={@schedule}/>
+    </div>
   </main>
 }

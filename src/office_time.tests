@@ -1,0 +1,27 @@
+pub fn march(day: Int) -> Date { Date.of(2027, 3, day) else panic("no such day") }
+pub fn moment(text: Str) -> Moment { time.parse(text) else panic("no such time") }
+
+test "the cutoff is on the day before, even if the office is closed then" {
+  expect cutoff_for(Schedule {}, march(2)) == moment("2027-03-01T17:00:00Z")
+  expect cutoff_for(Schedule {}, march(1)) == moment("2027-02-28T17:00:00Z")
+}
+
+test "the cutoff follows the office's clocks as they go forward" {
+  new_york = Schedule { zone: "America/New_York" }
+  expect cutoff_for(new_york, march(14)) == moment("2027-03-13T22:00:00Z")
+  expect cutoff_for(new_york, march(15)) == moment("2027-03-14T21:00:00Z")
+
+  skipped = Schedule { ..new_york, cutoff: time.TimeOfDay.of(2, 30, 0) else never }
+  expect cutoff_for(skipped, march(15)) == moment("2027-03-14T07:30:00Z")
+}
+
+test "today is the office's date" {
+  now = moment("2027-03-01T20:00:00Z")
+  expect today(Schedule {}, now) == march(1)
+  expect today(Schedule { zone: "Asia/Tokyo" }, now) == march(2)
+}
+
+test "another week opens each Monday" {
+  expect last_bookable(Schedule {}, moment("2027-02-28T23:59:59Z")) == march(21)
+  expect last_bookable(Schedule {}, moment("2027-03-01T00:00:00Z")) == march(28)
+}
