@@ -18,3 +18,6 @@ pub Plan is Json
 
 pub fn Plan.team(self, id: TeamId) -> Team? { @teams.first_where(team => team.id == id) }
 pub fn Plan.has_team(self, id: TeamId) -> Bool { @teams.any(team => team.id == id) }
+
+// A team that isn't in the plan has no share, so all of its people borrow.
+pub fn Plan.share_of(self, id: TeamId) -> DeskCount { @team(id)?.share else 0 }

@@ -1,0 +1,96 @@
+// One day's bookings, and who gets the desks. There's no clock or store here, and no user.
+import ../share/plan { Plan, TeamId }
+
+// Both `waiting` and `displaced` are on the waiting list, where they're treated alike.
+pub type Seat = desk | waiting | displaced
+
+pub data Booking { person_id: Text, team_id: TeamId, booked_at: Moment, seat: Seat }
+
+// A day has its own copy of the plan and the cutoff, so that a manager's later changes can't reach
+// it once it's final. `bookings` is in the order that they were made, which decides who is latest
+// even if two have the same time.
+pub data Day { plan: Plan, cutoff: Moment, bookings: List<Booking> = [] }
+
+// What someone would get by booking now. To `reclaim` is to displace a borrower.
+pub type Offer = share | reclaim | borrow | wait
+
+pub fn Booking.has_desk(self) -> Bool { @seat is :desk }
+
+pub fn Day.is_final(self, now: Moment) -> Bool { now >= @cutoff }
+
+pub fn Day.position_of(self, person_id: Str) -> Size? {
+  @bookings.find_where(booking => booking.person_id == person_id)
+}
+
+pub fn Day.free_desks(self) -> Int { @plan.desks - @bookings.count(booking => booking.has_desk()) }
+
+pub fn Day.used_by(self, team_id: TeamId) -> Size {
+  @bookings.count(booking => booking.has_desk() and booking.team_id == team_id)
+}
+
+// How many desks a team is borrowing. It's negative if the team has some of its share left.
+pub fn Day.excess(self, team_id: TeamId) -> Int { @used_by(team_id) - @plan.share_of(team_id) }
+
+// ## Who is next
+
+// Returns the position of the latest borrower from the team furthest over its share.
+pub fn Day.next_to_displace(self) -> Size? {
+  var chosen: Size? = none, furthest = 1
+  for position, booking in @bookings {
+    if not booking.has_desk() { continue }
+    excess = @excess(booking.team_id)
+
+    // On a tie, the later booking takes over.
+    if excess >= furthest { (chosen, furthest) = (some(position), excess) }
+  }
+
+  chosen
+}
+
+// Returns the position of whoever gets the next free desk.
+pub fn Day.next_in_line(self) -> Size? {
+  owed = @bookings.find_where(booking => not booking.has_desk() and @excess(booking.team_id) < 0)
+  if owed is none { @bookings.find_where(booking => not booking.has_desk()) } else { owed }
+}
+
+// ## Booking and canceling
+
+pub fn Day.offer(self, team_id: TeamId, now: Moment) -> Offer {
+  offer_when(
+    is_full: @free_desks() <= 0,
+    has_share_left: @excess(team_id) < 0,
+    is_final: @is_final(now),
+  )
+}
+
+table offer_when(is_full: Bool, has_share_left: Bool, is_final: Bool) -> Offer {
+  false | true  | _     => :share
+  false | false | _     => :borrow
+  true  | true  | false => :reclaim
+  true  | _     | _     => :wait
+}
+
+pub fn Day.book(edit self, person_id: Str, team_id: TeamId, now: Moment) {
+  require @position_of(person_id) is none
+
+  offer = @offer(team_id, now)
+  if offer is :reclaim { @displace_one() }
+  seat = if offer is :wait { Seat.waiting } else { Seat.desk }
+  @bookings.push(Booking { person_id, team_id, booked_at: now, seat })
+}
+
+// Does nothing if they have no booking.
+pub fn Day.cancel(edit self, person_id: Str) {
+  position = @position_of(person_id) else return
+  canceled = @bookings.remove(position)
+  if canceled.has_desk() { @seat_next_in_line() }
+}
+
+fn Day.displace_one(edit self) {
+  position = @next_to_displace() else panic("the shares fit in the office, so someone is borrowing")
+  @bookings[position].seat = :displaced
+}
+
+fn Day.seat_next_in_line(edit self) {
+  if @next_in_line() is some(position) { @bookings[position].seat = :desk }
+}

@@ -1,0 +1,85 @@
+import ./office { design, plan_of, sales, support }
+
+pub const cutoff = Moment.epoch() + 17h
+pub const in_time = cutoff - 1ms
+
+// In these tests a name's first letter gives the team: d1 is in Design, s1 in Sales and u1 in
+// Support.
+pub fn team_of(name: Str) -> TeamId {
+  match name[0] {
+    'd' => design
+    's' => sales
+    else => support
+  }
+}
+
+// Returns a day that these people have booked, in this order.
+pub fn booked_day(desks: Int, shares: [Int], names: Str) -> Day {
+  var day = Day { plan: plan_of(desks, shares), cutoff }
+  for name in names.words() { day.book(name, team_of(name), in_time) }
+  day
+}
+
+fn who(day: Day, seat: Seat) -> Text {
+  day.bookings.filter(booking => booking.seat == seat).map(booking => booking.person_id).join(" ")
+}
+
+test "a team may borrow every desk that the others haven't booked" {
+  day = booked_day(4, [1, 2], "d1 d2 d3 d4 d5")
+  expect who(day, :desk) == "d1 d2 d3 d4" and who(day, :waiting) == "d5"
+}
+
+test "nobody is displaced while a desk is free" {
+  expect who(booked_day(4, [1, 3], "d1 d2 d3 s1"), :desk) == "d1 d2 d3 s1"
+}
+
+test "the team furthest over its share gives way, though another borrowed more recently" {
+  expect who(booked_day(5, [1, 1, 3], "d1 d2 d3 s1 s2 u1"), :displaced) == "d3"
+}
+
+test "furthest over is counted in desks, and not in proportion" {
+  expect who(booked_day(8, [4, 1, 3], "d1 d2 d3 d4 d5 d6 s1 s2 u1"), :displaced) == "d6"
+}
+
+test "the largest team isn't always the furthest over" {
+  expect who(booked_day(7, [3, 1, 3], "s1 s2 s3 d1 d2 d3 d4 u1"), :displaced) == "s3"
+}
+
+test "a tie between teams goes against the latest booking" {
+  expect who(booked_day(4, [1, 1, 2], "d1 s1 d2 s2 u1"), :displaced) == "s2"
+  expect who(booked_day(4, [1, 1, 2], "d1 s1 s2 d2 u1"), :displaced) == "d2"
+}
+
+test "a borrower displaces nobody" {
+  day = booked_day(4, [1, 1], "d1 d2 d3 s1 s2")
+  expect who(day, :waiting) == "s2" and who(day, :displaced) == ""
+}
+
+test "from the moment of the cutoff, nobody is displaced" {
+  var day = booked_day(2, [1, 1], "d1 d2")
+  day.book("s1", sales, cutoff + each(0ms, 1ms, 24h))
+  expect who(day, :desk) == "d1 d2" and who(day, :waiting) == "s1"
+}
+
+test "a free desk goes first to someone whose team has share left" {
+  var day = booked_day(2, [1, 1], "d1 d2 d3")
+  day.book("s1", sales, cutoff)
+  day.cancel("d2")
+  expect who(day, :desk) == "d1 s1"
+}
+
+test "someone who is displaced waits ahead of those who booked after them" {
+  var day = booked_day(2, [1, 1], "d1 d2 u1 s1")
+  day.cancel("s1")
+  expect who(day, :desk) == "d1 d2" and who(day, :waiting) == "u1"
+}
+
+test "leaving the waiting list frees no desk" {
+  var day = booked_day(1, [1], "d1 d2 d3")
+  day.cancel("d2")
+  expect who(day, :desk) == "d1" and who(day, :waiting) == "d3"
+}
+
+test "in an office with no desks, everyone waits" {
+  expect who(booked_day(0, [0], "d1"), :waiting) == "d1"
+}
