@@ -49,8 +49,12 @@ pub fn Day.next_to_displace(self) -> Size? {
 
 // Returns the position of whoever gets the next free desk.
 pub fn Day.next_in_line(self) -> Size? {
-  owed = @bookings.find_where(booking => not booking.has_desk() and @excess(booking.team_id) < 0)
+  owed = @first_owed_a_desk()
   if owed is none { @bookings.find_where(booking => not booking.has_desk()) } else { owed }
+}
+
+fn Day.first_owed_a_desk(self) -> Size? {
+  @bookings.find_where(booking => not booking.has_desk() and @excess(booking.team_id) < 0)
 }
 
 // ## Booking and canceling
@@ -84,6 +88,15 @@ pub fn Day.cancel(edit self, person_id: Str) {
   position = @position_of(person_id) else return
   canceled = @bookings.remove(position)
   if canceled.has_desk() { @seat_next_in_line() }
+}
+
+// Moves as few people as the new plan needs. Those who now have a share get their desks first, and
+// borrowers then give way in the usual order.
+pub fn Day.replan(edit self, take new_plan: Plan) {
+  @plan = new_plan
+  while @first_owed_a_desk() is not none { @seat_next_in_line() }
+  while @free_desks() < 0 { @displace_one() }
+  while @free_desks() > 0 and @next_in_line() is not none { @seat_next_in_line() }
 }
 
 fn Day.displace_one(edit self) {

@@ -83,3 +83,98 @@ test "leaving the waiting list frees no desk" {
 test "in an office with no desks, everyone waits" {
   expect who(booked_day(0, [0], "d1"), :waiting) == "d1"
 }
+
+// ## A new plan
+
+test "with fewer desks, borrowers give way in the usual order" {
+  var day = booked_day(6, [1, 1], "d1 d2 d3 d4 s1 s2")
+  day.replan(plan_of(3, [1, 1]))
+  expect who(day, :displaced) == "d3 d4 s2"
+}
+
+test "new desks go to those who are waiting" {
+  var day = booked_day(2, [1, 1], "d1 s1 s2 d2 s3")
+  day.replan(plan_of(4, [1, 1]))
+  expect who(day, :waiting) == "s3"
+}
+
+test "a larger share is honored at once" {
+  var day = booked_day(3, [2, 1], "d1 d2 s1 s2")
+  day.replan(plan_of(3, [1, 2]))
+  expect who(day, :desk) == "d1 s1 s2" and who(day, :displaced) == "d2"
+}
+
+// ## Against a model
+
+type TeamNumber = Int where 0 <= it <= 2
+type Few = Int where 0 <= it <= 3
+
+type Step = book(TeamNumber) | cancel(u8) | replan(shares: [Few; 3], spare: Few)
+
+// Each team has a list of the tickets that have desks, and of those that wait. Tickets count up.
+data Model {
+  desks: Int,
+  shares: List<Int>,
+  seated: List<List<Int>> = List.filled(3, List<Int>()),
+  waiting: List<List<Int>> = List.filled(3, List<Int>()),
+}
+
+fn Model.free(self) -> Int { @desks - @seated.sum(tickets => tickets.size) }
+fn Model.over(self, team: Int) -> Int { @seated[team].size - @shares[team] }
+
+fn Model.displace(edit self) {
+  team = [0, 1, 2].max_by(it => (@over(it), @seated[it].max() else -1)) else never
+  latest = @seated[team].max() else never
+  @seated[team].retain(ticket => ticket != latest)
+  @waiting[team].push(latest)
+}
+
+fn Model.settle(edit self, may_displace: Bool) {
+  while @free() < 0 { @displace() }
+  loop {
+    hopeful = [0, 1, 2].filter(it => not @waiting[it].is_empty())
+    team = hopeful.min_by(it => (@over(it) >= 0, @waiting[it].min() else 0)) else return
+    if @free() == 0 {
+      if not may_displace or @over(team) >= 0 { return }
+      @displace()
+    }
+
+    first = @waiting[team].min() else never
+    @waiting[team].retain(ticket => ticket != first)
+    @seated[team].push(first)
+  }
+}
+
+test "a day agrees with a plain model" (
+  crowd: [TeamNumber; 8],
+  steps: List<Step>,
+  final_steps: u8,
+) {
+  var day = booked_day(6, [1, 2, 3], ""), model = Model { desks: 6, shares: [1, 2, 3] }
+  all_steps = crowd.map(team => Step.book(team)) + steps
+  for ticket, step in all_steps {
+    is_final = ticket >= all_steps.size - Int(final_steps % 8)
+    match step {
+      :book(team) => {
+        day.book("{ticket}", team + 1, if is_final { cutoff } else { in_time })
+        model.waiting[team].push(ticket)
+      }
+      :cancel(choice) => {
+        canceled = Int(choice) % ticket
+        day.cancel("{canceled}")
+        for edit tickets in model.seated { tickets.retain(it => it != canceled) }
+        for edit tickets in model.waiting { tickets.retain(it => it != canceled) }
+      }
+      :replan(shares, spare) => {
+        if is_final { continue }
+        model.shares = shares.map(share => Int(share))
+        model.desks = model.shares.sum() + spare
+        day.replan(plan_of(model.desks, model.shares))
+      }
+    }
+
+    model.settle(may_displace: not is_final)
+    expected = model.seated.flat_map(tickets => copy tickets).sorted()
+    expect who(day, :desk) == expected.map(it => "{it}").join(" ")
+  }
+}
