@@ -20,4 +20,12 @@ pub fn Plan.team(self, id: TeamId) -> Team? { @teams.first_where(team => team.id
 pub fn Plan.has_team(self, id: TeamId) -> Bool { @teams.any(team => team.id == id) }
 
 // A team that isn't in the plan has no share, so all of its people borrow.
-pub fn Plan.share_of(self, id: TeamId) -> DeskCount { @team(id)?.share else 0 }
+pub fn Plan.share_of(self, id: TeamId) -> DeskCount {
+  claim if @teams.any(team => team.id == id) {
+    any team in @teams { team.id == id and team.share == result }
+  } else {
+    result == 0
+  }
+
+  @team(id)?.share else 0
+}

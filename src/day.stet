@@ -1,5 +1,9 @@
 // One day's bookings, and who gets the desks. There's no clock or store here, and no user.
 import ../share/plan { Plan, TeamId }
+import ./day_proofs
+import ./day_rules {
+  desks_held, desks_taken, honors_shares, is_sound, keeps_desks, must_give_way, over_share,
+}
 
 // Both `waiting` and `displaced` are on the waiting list, where they're treated alike.
 pub type Seat = desk | waiting | displaced
@@ -31,14 +35,49 @@ pub fn Day.used_by(self, team_id: TeamId) -> Size {
 // How many desks a team is borrowing. It's negative if the team has some of its share left.
 pub fn Day.excess(self, team_id: TeamId) -> Int { @used_by(team_id) - @plan.share_of(team_id) }
 
+// Counts every team's desks in one pass, since a new plan may displace hundreds of people.
+fn Day.used_by_each(self) -> Map<TeamId, Size> {
+  claim every id: TeamId { (result.get(id) else 0) == desks_held(@bookings, id) }
+
+  var used = Map<TeamId, Size>()
+  for position, booking in @bookings {
+    invariant every id: TeamId {
+      (used.get(id) else 0) == desks_held(@bookings[..position], id)
+    }
+
+    if booking.has_desk() { used.get_or_insert(booking.team_id, 0) += 1 }
+  }
+
+  used
+}
+
 // ## Who is next
 
 // Returns the position of the latest borrower from the team furthest over its share.
 pub fn Day.next_to_displace(self) -> Size? {
+  claim if result is some(position) { must_give_way(self, position) }
+  claim (result is none) == every booking in @bookings {
+    booking.seat is not :desk or over_share(self, booking.team_id) <= 0
+  }
+
+  used = @used_by_each()
   var chosen: Size? = none, furthest = 1
   for position, booking in @bookings {
+    invariant if chosen is some(at) {
+      at < position
+        and @bookings[at].seat is :desk
+        and 0 < furthest == over_share(self, @bookings[at].team_id)
+    } else {
+      furthest == 1
+    }
+
+    invariant every i in 0..position {
+      @bookings[i].seat is not :desk
+        or over_share(self, @bookings[i].team_id) < furthest + Int(chosen is some(at) and i <= at)
+    }
+
     if not booking.has_desk() { continue }
-    excess = @excess(booking.team_id)
+    excess = (used.get(booking.team_id) else 0) - @plan.share_of(booking.team_id)
 
     // On a tie, the later booking takes over.
     if excess >= furthest { (chosen, furthest) = (some(position), excess) }
@@ -54,7 +93,10 @@ pub fn Day.next_in_line(self) -> Size? {
 }
 
 fn Day.first_owed_a_desk(self) -> Size? {
-  @bookings.find_where(booking => not booking.has_desk() and @excess(booking.team_id) < 0)
+  used = @used_by_each()
+  @bookings.find_where(booking => {
+    not booking.has_desk() and (used.get(booking.team_id) else 0) < @plan.share_of(booking.team_id)
+  })
 }
 
 // ## Booking and canceling
@@ -76,7 +118,33 @@ table offer_when(is_full: Bool, has_share_left: Bool, is_final: Bool) -> Offer {
 
 pub fn Day.book(edit self, person_id: Str, team_id: TeamId, now: Moment) {
   require @position_of(person_id) is none
+  spec was = old self
+  spec was_full = desks_taken(was.bookings) >= was.plan.desks
+  spec is_entitled = now < was.cutoff and over_share(was, team_id) < 0
+  claim never panics
+  claim identical(@plan, was.plan) and @cutoff == was.cutoff
+  claim if is_sound(was) { is_sound(self) }
+  claim if now < @cutoff and is_sound(was) and honors_shares(was) { honors_shares(self) }
 
+  // They get a desk if one is free, or if they're within their share and in time.
+  claim @bookings.size == was.bookings.size + 1
+  claim @bookings.last() == Booking {
+    person_id,
+    team_id,
+    booked_at: now,
+    seat: if is_entitled or not was_full { :desk } else { :waiting },
+  }
+
+  // The person who has to give way is displaced, and nobody else is touched.
+  claim every i, booking in was.bookings {
+    if was_full and is_entitled and must_give_way(was, i) {
+      @bookings[i] == Booking { ..booking, seat: :displaced }
+    } else {
+      @bookings[i] == booking
+    }
+  }
+
+  proof day_proofs.shares_fit(self, team_id)
   offer = @offer(team_id, now)
   if offer is :reclaim { @displace_one() }
   seat = if offer is :wait { Seat.waiting } else { Seat.desk }
@@ -85,6 +153,11 @@ pub fn Day.book(edit self, person_id: Str, team_id: TeamId, now: Moment) {
 
 // Does nothing if they have no booking.
 pub fn Day.cancel(edit self, person_id: Str) {
+  claim identical(@plan, old @plan) and @cutoff == old @cutoff
+  claim if is_sound(old self) { is_sound(self) and @position_of(person_id) is none }
+  claim if honors_shares(old self) { honors_shares(self) }
+  claim keeps_desks(old self, self, person_id)
+
   position = @position_of(person_id) else return
   canceled = @bookings.remove(position)
   if canceled.has_desk() { @seat_next_in_line() }
@@ -93,9 +166,18 @@ pub fn Day.cancel(edit self, person_id: Str) {
 // Moves as few people as the new plan needs. Those who now have a share get their desks first, and
 // borrowers then give way in the usual order.
 pub fn Day.replan(edit self, take new_plan: Plan) {
+  claim never panics
+  claim @plan == new_plan and @cutoff == old @cutoff
+  claim if is_sound(old self) { is_sound(self) }
+  claim if honors_shares(old self) { honors_shares(self) }
+
   @plan = new_plan
   while @first_owed_a_desk() is not none { @seat_next_in_line() }
-  while @free_desks() < 0 { @displace_one() }
+  while @free_desks() < 0 {
+    proof day_proofs.shares_fit(self, 0)
+    @displace_one()
+  }
+
   while @free_desks() > 0 and @next_in_line() is not none { @seat_next_in_line() }
 }
 

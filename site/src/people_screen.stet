@@ -1,6 +1,6 @@
 // A manager's list of accounts. For anyone else the query is refused, and they get the error page.
 import avatar { Avatar }
-import calls { Seen }
+import calls
 import icons { Icon }
 import extra/data_table { DataTable }
 import widgets/dialog
@@ -70,12 +70,13 @@ view NameCell(person: Person) {
 }
 
 view TeamMenu(person: Person, teams: [Team]) {
+  live decision = calls.deciding_on(person.team_id)
+
   action move_to(team: Team) {
     skip if running
 
-    (id, seen_team) = (person.id, person.team_id)
-    if seen_team == team.id { return }
-    await Server.people.set_team(id, Seen.of(seen_team), team.id)
+    if person.team_id == team.id { return }
+    await Server.people.set_team(person.id, @decision.seen, team.id)
   }
 
   <menus.Menu

@@ -1,0 +1,71 @@
+// The rules about a day, as NOTES.md gives them. day.stet is proved to follow them, and the store
+// tests them on every save. They share no code with day.stet, so that one slip can't change both.
+import ../share/plan { TeamId }
+import ./day { Booking, Day }
+
+pub fn desks_taken(bookings: [Booking]) -> Size { bookings.count(booking => booking.seat is :desk) }
+
+pub fn desks_held(bookings: [Booking], team_id: TeamId) -> Size {
+  bookings.count(booking => booking.seat is :desk and booking.team_id == team_id)
+}
+
+pub fn over_share(on: Day, team_id: TeamId) -> Int {
+  desks_held(on.bookings, team_id) - on.plan.share_of(team_id)
+}
+
+// ## True of every day
+
+pub fn is_sound(on: Day) -> Bool {
+  is_within_capacity(on) and has_everyone_once(on) and wastes_no_desk(on)
+}
+
+pub fn is_within_capacity(on: Day) -> Bool { desks_taken(on.bookings) <= on.plan.desks }
+
+pub fn has_everyone_once(on: Day) -> Bool {
+  every i, first in on.bookings {
+    every j, second in on.bookings { j <= i or first.person_id != second.person_id }
+  }
+}
+
+pub fn wastes_no_desk(on: Day) -> Bool {
+  desks_taken(on.bookings) >= on.plan.desks or on.bookings.all(booking => booking.seat is :desk)
+}
+
+// ## True until the cutoff
+
+// Together these say that the first of a team to book, up to its share, all have desks.
+pub fn honors_shares(on: Day) -> Bool { only_borrowers_wait(on) and serves_teammates_in_order(on) }
+
+pub fn only_borrowers_wait(on: Day) -> Bool {
+  on.bookings.all(booking => booking.seat is :desk or over_share(on, booking.team_id) >= 0)
+}
+
+// Nobody waits while a teammate who booked later has a desk.
+pub fn serves_teammates_in_order(on: Day) -> Bool {
+  every i, first in on.bookings {
+    first.seat is :desk or every j, second in on.bookings {
+      j <= i or second.team_id != first.team_id or second.seat is not :desk
+    }
+  }
+}
+
+// ## Who is displaced
+
+// Whether this is the latest borrower from the team furthest over its share, with ties going
+// against the latest booking.
+pub fn must_give_way(on: Day, position: Int) -> Bool {
+  chosen = on.bookings.get(position) else return false
+  furthest = over_share(on, chosen.team_id)
+  chosen.seat is :desk and furthest > 0 and every i, other in on.bookings {
+    other.seat is not :desk
+      or over_share(on, other.team_id) < furthest
+      or (over_share(on, other.team_id) == furthest and i <= position)
+  }
+}
+
+// Everyone who had a desk still has it, apart from `leaver_id`.
+pub fn keeps_desks(before: Day, after: Day, leaver_id: Str) -> Bool {
+  before.bookings.all(booking => {
+    booking.seat is not :desk or booking.person_id == leaver_id or after.bookings.has(booking)
+  })
+}
