@@ -2,8 +2,10 @@ import server/access_test { Customer }
 import server/scenarios { anonymous }
 import server/two_worlds
 import ./account { joined, signed_in }
+import ./bookings { book_any }
 import ./main { play }
-import ./people { invited }
+import ./office { design, divide }
+import ./people { employee, invited }
 
 // This fails if a user can see or change what's another's, or use what's only for managers. It
 // finds each export by itself. What the app is meant to share is listed here.
@@ -33,7 +35,10 @@ test "only a manager can tell what someone's email address is" with scenarios {
 // This is called for each of two users, on one server. If the test can't make an export work, it
 // prints a line to add here, and a release waits for that.
 fn set_up_users(name: Str) -> Customer {
-  (user, signed_out, admin) = (joined(name), joined("old-{name}"), signed_in("admin"))
+  admin = signed_in("admin")
+  divide(admin, 4, [2, 2])
+  (user, signed_out) = (employee(name, design), joined("old-{name}"))
+  book_any(user)
   expect signed_out.post("/_calls/sign_out", "").status() == 204
   (leaver, leaver_id) = invited("left-{name}", :manager)
   Customer {

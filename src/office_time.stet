@@ -19,9 +19,7 @@ pub fn add_days(date: Date, count: Int) -> Date {
   date.plus_days(count) else panic("only dates near today are used")
 }
 
-pub fn last_bookable(hours: Schedule, now: Moment) -> Date {
-  add_days(today(hours, now).monday(), bookable_weeks * 7 - 1)
-}
+pub fn last_bookable(on: Date) -> Date { add_days(on.monday(), bookable_weeks * 7 - 1) }
 
 pub fn is_open(hours: Schedule, date: Date) -> Bool { hours.open_days.has(date.weekday()) }
 

@@ -22,6 +22,6 @@ test "today is the office's date" {
 }
 
 test "another week opens each Monday" {
-  expect last_bookable(Schedule {}, moment("2027-02-28T23:59:59Z")) == march(21)
-  expect last_bookable(Schedule {}, moment("2027-03-01T00:00:00Z")) == march(28)
+  expect last_bookable(march(each(1, 7))) == march(28)
+  expect last_bookable(march(8)) == Date { year: 2027, month: 4, day: 4 }
 }

@@ -1,10 +1,15 @@
 // What the server saves, and the rules that it follows. Rows are held in memory, and each change is
 // synced to a log on disk before the reply is sent.
+import time { Date }
 import server/members
 import server/saved_state
 import server/store
 import ../share/plan { Plan, TeamId }
 import ../share/schedule { Schedule }
+import ./day { Day }
+import ./day_changes
+import ./day_rules
+import ./office_time
 import ./roles { Role }
 
 // A form shows the message that follows each `where`.
@@ -18,6 +23,7 @@ pub type State {
   // By user id. Show these to others, and not email addresses.
   pub names: store.Table<Text, UserName> = store.Table(),
   pub memberships: store.Table<Text, TeamId> = store.Table(),  // each person's team, by user id
+  pub days: store.Table<Date, Day> = store.Table(),
 }
 
 pub State is store.Tables
@@ -41,7 +47,7 @@ pub State is saved_state.Stored {
   // This runs after every change, whichever mutation, job or sign-up made it. If a rule is broken,
   // nothing is saved. A `proved require` shows that no mutation or job can break its rule.
   fn rules(before: State, after: State, edit tx: saved_state.Tx) {
-    State { plan: _, schedule: _, names, memberships } = after
+    State { plan: _, schedule: _, names, memberships, days: _ } = after
     is_manager = roles.is_manager(tx.role)
 
     only_own_name = names.all_changes(before.names, (id, _, _) => id == tx.user_id)
@@ -54,6 +60,9 @@ pub State is saved_state.Stored {
     same_teams = memberships.all_changes(before.memberships, (_, _, _) => false)
     kept_teams = tx.keeps_rule("only a manager puts people in teams", same_teams or is_manager)
     proved require kept_teams
+
+    keep_day_rules(before, after, edit tx)
+    if after.plan == before.plan and same_teams { keep_booking_rules(before, after, edit tx) }
   }
 
   // These are true of all the rows, so a new release also tests them on the rows that it finds.
@@ -65,5 +74,68 @@ pub State is saved_state.Stored {
     }
 
     checks.guard_rule("everyone's team exists", teams_exist)
+
+    days_are_sound = after.days.all_changes(
+      before.days,
+      (_, _, new_day) => day_rules.is_sound(new_day else return true),
+    )
+    checks.guard_rule("nobody is overbooked, booked twice or kept from a free desk", days_are_sound)
+    proved require if before.has_sound_days() and checks.have_passed() { after.has_sound_days() }
   }
+}
+
+spec fn State.has_sound_days(self) -> Bool {
+  every date: Date {
+    if @days.row(date) is some(saved) { day_rules.is_sound(saved) }
+  }
+}
+
+pub proof fn new_state_has_sound_days() { claim State {}.has_sound_days() }
+
+// These hold for managers too.
+fn keep_day_rules(before: State, after: State, edit tx: saved_state.Tx) {
+  respects_cutoffs = after.days.all_changes(
+    before.days,
+    (_, old_day, new_day) => day_changes.respects_cutoff(old_day, new_day, tx.user_id, tx.now),
+  )
+  kept_cutoffs = tx.keeps_rule("after the cutoff, nobody loses their desk", respects_cutoffs)
+  proved require kept_cutoffs
+
+  keeps_shares = after.days.all_changes(
+    before.days,
+    (_, old_day, new_day) => day_changes.keeps_shares(old_day, new_day, tx.now),
+  )
+  tx.guard_rule("until the cutoff, everyone within their share has a desk", keeps_shares)
+  if not tx.skips_proof {
+    proved require if before.has_sound_days() { keeps_shares and after.has_sound_days() }
+  }
+
+  follows_plan = after.days.all_changes(
+    before.days,
+    (_, old_day, new_day) => day_changes.follows_plan(old_day, new_day, after.plan),
+  )
+  tx.guard_rule("a day's shares are the ones that the manager set", follows_plan)
+
+  only_ahead = after.days.all_changes(
+    before.days,
+    (date, _, _) => date >= office_time.today(before.schedule, tx.now),
+  )
+  tx.guard_rule("a day that's over never changes", only_ahead)
+}
+
+// These hold unless a manager is changing the plan or someone's team, which can move many people.
+fn keep_booking_rules(before: State, after: State, edit tx: saved_state.Tx) {
+  team_id = before.memberships.get(tx.user_id)
+
+  only_own = after.days.all_changes(
+    before.days,
+    (_, old_day, new_day) => day_changes.books_only_for(old_day, new_day, tx.user_id, team_id),
+  )
+  tx.guard_rule("people book and cancel only for themselves", only_own)
+
+  is_fair = after.days.all_changes(
+    before.days,
+    (_, old_day, new_day) => day_changes.displaces_fairly(old_day, new_day, team_id),
+  )
+  tx.guard_rule("only the borrower whose turn it is can be displaced", is_fair)
 }

@@ -1,0 +1,114 @@
+// These call the server directly, as anyone could.
+import tasks
+import server/scenarios { TestClient, anonymous, kill, start, wait }
+import ./account { joined, signed_in }
+import ./main { play }
+import ./office { design, divide, sales }
+import ./office_time { march }
+import ./people { employee }
+
+with scenarios
+
+// Scenes start on Monday, March 1, just after 09:00. Tuesday's cutoff is eight hours later.
+pub const tuesday = Date { year: 2027, month: 3, day: 2 }
+
+// Ann and Bo are in Design, and Cy is in Sales. There are two desks, and each team has one.
+pub data SmallOffice { manager: TestClient, ann: TestClient, bo: TestClient, cy: TestClient }
+
+pub fn small_office() -> SmallOffice {
+  manager = signed_in("admin")
+  divide(manager, 2, [1, 1])
+  SmallOffice {
+    manager,
+    ann: employee("ann", design),
+    bo: employee("bo", design),
+    cy: employee("cy", sales),
+  }
+}
+
+// On Tuesday Ann has Design's desk, and Bo is borrowing the other.
+pub fn full_office() -> SmallOffice {
+  people = small_office()
+  expect book_any(people.ann) is :share and book_any(people.bo) is :borrow
+  people
+}
+
+// Takes whatever is on offer.
+pub fn book_any(person: TestClient, date: Date = tuesday) -> ignorable Offer {
+  person.send(Server.bookings.book(date, :wait))
+}
+
+test "someone within their share gets a desk in a full office, even after a restart" {
+  play(() => {
+    cy = full_office().cy
+    kill()
+    start([])
+    expect cy.send(Server.bookings.book(tuesday, each(:share, :reclaim))) is :reclaim
+  })
+}
+
+test "after the cutoff, an offer to displace someone no longer stands" {
+  play(() => {
+    cy = full_office().cy
+    wait(8h)
+    expect cy.send(Server.bookings.book(tuesday, :reclaim)) fails e
+      and e.message.starts_with("The cutoff has passed")
+    expect book_any(cy) is :wait
+  })
+}
+
+test "nobody is given less than their screen offered" {
+  play(() => {
+    SmallOffice { ann, bo, cy, .. } = small_office()
+    book_any(ann)
+    expect bo.send(Server.bookings.book(tuesday, :share)) fails e
+      and e.message.ends_with("borrow a desk.")
+    book_any(cy)
+    expect bo.send(Server.bookings.book(tuesday, :borrow)) fails e
+      and e.message.starts_with("The office is full")
+  })
+}
+
+test "a day can be booked once, if it's open and between today and the fourth week's end" {
+  play(() => {
+    ann = small_office().ann
+    expect book_any(ann, march(1)) is :share and book_any(ann, march(26)) is :share
+    expect book_any(ann, march(1)) fails e and e.message == "You've already booked that day."
+    expect book_any(ann, march(6)) fails e and e.message == "The office is closed that day."
+    for date in [march(29), Date { year: 9999, month: 12, day: 31 }] {
+      expect book_any(ann, date) fails e and e.message == "Booking hasn't opened for that day yet."
+    }
+
+    for date in [Date { year: 2027, month: 2, day: 26 }, Date { year: 0, month: 1, day: 1 }] {
+      expect book_any(ann, date) fails e and e.message == "That day has passed."
+    }
+  })
+}
+
+test "only someone in a team can book" {
+  play(() => {
+    expect book_any(small_office().manager) fails e
+      and e.message.starts_with("You need to be in a team")
+    expect book_any(joined("mal")) fails e and e.message.starts_with("Ask the office manager")
+    expect book_any(anonymous()) fails e and e.kind is :signed_out
+  })
+}
+
+test "three teammates race for their last desk, and just one displaces the borrower" {
+  play(() => {
+    racers = [full_office().cy, employee("di", sales), employee("ed", sales)]
+    offers = simulate(only: [], () => tasks.map_index(racers.size, i => book_any(racers[i])))
+    expect offers.count(offer => offer is :reclaim) == 1
+    expect offers.count(offer => offer is :wait) == 2
+  })
+}
+
+test "a booking is made once, even if the server crashes or its disk fails" {
+  play(() => {
+    cy = full_office().cy
+    same_call = cy.with_header("idempotency-key", "first")
+    _ = simulate(() => same_call.post_call(Server.bookings.book(tuesday, :reclaim)))
+    expect same_call.send(Server.bookings.book(tuesday, :reclaim)) is :reclaim
+    expect book_any(cy) fails e and e.message == "You've already booked that day."
+  })
+}

@@ -1,0 +1,50 @@
+// The ways in which a saved day may change. `State.rules` tests each of these on every save.
+import ../share/plan { Plan, TeamId }
+import ./day { Day }
+import ./day_rules { desks_taken, honors_shares, keeps_desks, must_give_way, over_share }
+
+pub fn respects_cutoff(before: Day?, after: Day?, user_id: Str, now: Moment) -> Bool {
+  was = before else return true
+  if now < was.cutoff { return true }
+  after is some(saved)
+    and saved.cutoff == was.cutoff
+    and saved.plan == was.plan
+    and keeps_desks(was, saved, user_id)
+}
+
+// A day's shares can only be unmet before its cutoff if the clock has been set back past that.
+pub fn keeps_shares(before: Day?, after: Day?, now: Moment) -> Bool {
+  saved = after else return true
+  now >= saved.cutoff or honors_shares(saved) or (before is some(was) and not honors_shares(was))
+}
+
+pub fn follows_plan(before: Day?, after: Day?, office_plan: Plan) -> Bool {
+  after is some(saved) and (saved.plan == office_plan or before?.plan == saved.plan)
+}
+
+// Other people's bookings stay in order, and one that's new is the last, under the user's own team.
+pub fn books_only_for(before: Day?, after: Day?, user_id: Str, team_id: TeamId?) -> Bool {
+  (was, saved) = (bookers(before), bookers(after))
+  others = was.filter(((person_id, _)) => person_id != user_id)
+  saved == was
+    or saved == others
+    or (team_id is some(id) and saved == others + [(Text(user_id), id)])
+}
+
+fn bookers(on: Day?) -> List<(Text, TeamId)> {
+  (on else return []).bookings.map(booking => (copy booking.person_id, booking.team_id))
+}
+
+// `team_id` is the team of whoever made the change.
+pub fn displaces_fairly(before: Day?, after: Day?, team_id: TeamId?) -> Bool {
+  was = before else return true
+  saved = after else return true
+  is_full = desks_taken(was.bookings) >= was.plan.desks
+  may_displace = is_full and team_id is some(id) and over_share(was, id) < 0
+  waiting = Set.of(saved.bookings.filter(it => it.seat is not :desk).map(it => copy it.person_id))
+  every position, booking in was.bookings {
+    booking.seat is not :desk
+      or not waiting.has(booking.person_id)
+      or (may_displace and must_give_way(was, position))
+  }
+}
