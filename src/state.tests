@@ -1,15 +1,37 @@
 // These tests break each rule in `State.rules` on purpose. The mutations never do, so nothing else
 // would notice if a rule were weakened or removed.
-import ./office { design, plan_of }
+import ./day { booked_day, cutoff, in_time, team_of }
+import ./office { design, plan_of, sales, support }
+
+// The rules are run on January 1, 1970.
+const tomorrow = Date { year: 1970, month: 1, day: 2 }
 
 // Returns the rule that stops `user_id` from making this edit, if any does. Meg is the manager.
-fn broken_rule(user_id: Str, make_edit: fn(edit State)) -> Text? {
-  before = State { plan: plan_of(3, [1, 1, 1]) }
+// Tomorrow is full, with d2 and then s2 borrowing from Support.
+fn broken_rule(user_id: Str, now: Moment = in_time, make_edit: fn(edit State)) -> Text? {
+  var before = State { plan: plan_of(4, [1, 1, 2]) }
+  for name in "d1 d2 d3 s1 s2 u1".words() { before.memberships.put(name, team_of(name)) }
+  before.days.put(tomorrow, booked_day(4, [1, 1, 2], "d1 d2 s1 s2"))
+
   role = if user_id == "meg" { Role.manager } else { Role.employee }
-  var after = copy before, tx = saved_state.fake_tx(user_id, Moment.epoch(), role.rank())
+  var after = copy before, tx = saved_state.fake_tx(user_id, now, role.rank())
   make_edit(edit after)
   saved_state.run_rules(before, after, edit tx)
   tx.broken_rule.map(rule => "{rule.text()}")
+}
+
+fn broken_day_rule(user_id: Str, now: Moment = in_time, make_edit: fn(edit Day)) -> Text? {
+  broken_rule(user_id, now, db => { _ = db.days.update(tomorrow, saved => make_edit(edit saved)) })
+}
+
+fn force_booking(edit saved: Day, name: Str, seat: day.Seat, displacing: Int? = none) {
+  if displacing is some(position) { saved.bookings[position].seat = :displaced }
+  saved.bookings.push(day.Booking {
+    person_id: name,
+    team_id: team_of(name),
+    booked_at: in_time,
+    seat,
+  })
 }
 
 test "only a manager can set someone else's name" {
@@ -31,4 +53,64 @@ test "only a manager puts people in teams, and only in ones that exist" {
   expect broken_rule("zed", db => db.memberships.put("zed", design))
     == "only a manager puts people in teams"
   expect broken_rule("meg", db => db.memberships.put("zed", 99)) == "everyone's team exists"
+}
+
+test "nobody is overbooked, booked twice or kept from a free desk" {
+  rule = "nobody is overbooked, booked twice or kept from a free desk"
+  expect broken_day_rule("u1", saved => force_booking(edit saved, "u1", :desk)) == rule
+  expect broken_rule("meg", db => {
+    db.plan.desks = 5
+    _ = db.days.update(tomorrow, saved => match each("twice", "idle") {
+      "twice" => force_booking(edit saved, "d2", :waiting)
+      else => saved.bookings[1].seat = :displaced
+    })
+  }) == rule
+}
+
+test "after the cutoff, nobody loses their desk" {
+  rule = "after the cutoff, nobody loses their desk"
+  expect broken_day_rule("s2", cutoff, saved => saved.cancel("s2")) is none
+  expect broken_day_rule("u1", cutoff, saved => saved.book("u1", support, in_time)) == rule
+  expect broken_day_rule("meg", cutoff, saved => saved.cancel("s2")) == rule
+  expect broken_day_rule("meg", cutoff, saved => { saved.cutoff += 1h }) == rule
+  expect broken_day_rule("meg", cutoff, saved => saved.replan(plan_of(4, [2, 2]))) == rule
+  expect broken_rule("meg", cutoff, db => db.days.remove(tomorrow)) == rule
+}
+
+test "until the cutoff, everyone within their share has a desk" {
+  rule = "until the cutoff, everyone within their share has a desk"
+  expect broken_day_rule("u1", cutoff, saved => force_booking(edit saved, "u1", :waiting)) is none
+  expect broken_day_rule("u1", saved => force_booking(edit saved, "u1", :waiting)) == rule
+  expect broken_day_rule("u1", saved => force_booking(edit saved, "u1", :desk, displacing: 2))
+    == rule
+}
+
+test "only the borrower whose turn it is can be displaced" {
+  rule = "only the borrower whose turn it is can be displaced"
+  expect broken_day_rule("u1", saved => force_booking(edit saved, "u1", :desk, displacing: 3))
+    is none
+  expect broken_day_rule("u1", saved => force_booking(edit saved, "u1", :desk, displacing: 1))
+    == rule
+  expect broken_day_rule("d3", saved => force_booking(edit saved, "d3", :desk, displacing: 3))
+    == rule
+}
+
+test "people book and cancel only for themselves" {
+  rule = "people book and cancel only for themselves"
+  expect broken_day_rule(each("d1", "meg"), saved => saved.cancel("d2")) == rule
+  expect broken_day_rule("d1", saved => saved.book("d3", design, in_time)) == rule
+  expect broken_day_rule("d3", saved => saved.book("d3", sales, in_time)) == rule
+  expect broken_day_rule("d2", saved => saved.bookings.swap(0, 1)) == rule
+}
+
+test "a day's shares are the ones that the manager set" {
+  expect broken_day_rule("d2", saved => saved.replan(plan_of(4, [2, 2])))
+    == "a day's shares are the ones that the manager set"
+}
+
+test "a day that's over never changes" {
+  midnight = Moment.epoch() + 48h
+  expect broken_day_rule("d1", midnight - 1ms, saved => saved.cancel("d1")) is none
+  expect broken_day_rule("d1", midnight, saved => saved.cancel("d1"))
+    == "a day that's over never changes"
 }
