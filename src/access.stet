@@ -16,6 +16,7 @@ pub fn is_manager(user: User) -> Bool { roles.is_manager(user.role) }
 pub check Viewer {
   pub readonly id: Text,
   pub readonly team_id: TeamId?,
+  pub readonly now: Moment,
   pub readonly today: Date,
   sees_past_days: Bool,
 }
@@ -29,7 +30,7 @@ pub fn viewer(db: State, user: User, now: Moment) -> Viewer {
   }
 
   today = office_time.today(db.schedule, now)
-  Viewer { id: user.id, team_id, today, sees_past_days: is_manager(user) }
+  Viewer { id: user.id, team_id, now, today, sees_past_days: is_manager(user) }
 }
 
 pub fn Viewer.team_to_book_for(self) -> TeamId {

@@ -2,7 +2,7 @@ import server/access_test { Customer }
 import server/scenarios { anonymous }
 import server/two_worlds
 import ./account { joined, signed_in }
-import ./bookings { book_any }
+import ./bookings { book_any, small_office, tuesday }
 import ./main { play }
 import ./office { design, divide }
 import ./people { employee, invited }
@@ -14,6 +14,7 @@ test "each route keeps users apart" with scenarios {
   access_test.run(play, set_up_users, [
     :shared("/_calls/account/join"),
     :shared("/_calls/reset/*"),
+    :shared_reply("/_calls/calendar/*"),  // Everyone in a team sees how full each day is.
   ])
 }
 
@@ -28,6 +29,18 @@ test "only a manager can tell what someone's email address is" with scenarios {
       outsiders: [bo, anonymous()],
       () => admin.post_call(Server.people.invite("Ann", "ann@example.com", :employee)),
       () => admin.post_call(Server.people.invite("Ann", "amy@example.com", :employee)),
+    )
+  })
+}
+
+test "a newcomer or a visitor can't tell that anyone has booked" with scenarios {
+  set_time_limit(5m)
+  two_worlds.run(play, worlds => {
+    ann = small_office().ann
+    _ = worlds.secretly(
+      owner: ann,
+      outsiders: [joined("mal"), anonymous()],
+      () => ann.post_call(Server.bookings.book(tuesday, :share)),
     )
   })
 }

@@ -3,15 +3,14 @@ import calls { Seen }
 import time { Date }
 import server/backend { Tx, User }
 import ./access
-import ./day { Day, Offer }
+import ./day { Booking, Offer }
 import ./office_time
 import ./state { State }
 
 // A booking as its owner saw it when they chose to cancel it.
 pub data OwnBooking { date: Date, booked_at: Moment, has_desk: Bool }
 
-pub fn own_booking(on: Day, date: Date, person_id: Str) -> OwnBooking? {
-  booking = on.bookings[try on.position_of(person_id)]
+pub fn OwnBooking.new(date: Date, booking: Booking) -> OwnBooking {
   OwnBooking { date, booked_at: booking.booked_at, has_desk: booking.has_desk() }
 }
 
@@ -58,7 +57,8 @@ const share_is_used = "Your team's share has just been used up. You can still bo
 export mutation cancel(user: User, edit db: State, edit tx: Tx, seen: Seen<OwnBooking>) {
   date = seen.value.date
   var booked = access.viewer(db, user, tx.now).day_to_change(db, date)
-  current = own_booking(booked, date, tx.user_id) else return
+  position = booked.position_of(tx.user_id) else return
+  current = OwnBooking(date, booked.bookings[position])
   seen.check_unchanged(current, message: "Your booking has changed. Check it, and then try again.")
   booked.cancel(tx.user_id)
   db.days.put(date, booked)

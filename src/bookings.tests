@@ -2,6 +2,7 @@
 import tasks
 import server/scenarios { TestClient, anonymous, kill, start, wait }
 import ./account { joined, signed_in }
+import ./calendar { position_on, seen_booking, standing_on }
 import ./main { play }
 import ./office { design, divide, sales }
 import ./office_time { march }
@@ -40,20 +41,23 @@ pub fn book_any(person: TestClient, date: Date = tuesday) -> ignorable Offer {
 
 test "someone within their share gets a desk in a full office, even after a restart" {
   play(() => {
-    cy = full_office().cy
+    SmallOffice { ann, bo, cy, .. } = full_office()
     kill()
     start([])
     expect cy.send(Server.bookings.book(tuesday, each(:share, :reclaim))) is :reclaim
+    expect standing_on(ann) == :within_share and standing_on(cy) == :within_share
+    expect standing_on(bo) == :waiting(1)
   })
 }
 
 test "after the cutoff, an offer to displace someone no longer stands" {
   play(() => {
-    cy = full_office().cy
+    SmallOffice { bo, cy, .. } = full_office()
     wait(8h)
     expect cy.send(Server.bookings.book(tuesday, :reclaim)) fails e
       and e.message.starts_with("The cutoff has passed")
     expect book_any(cy) is :wait
+    expect standing_on(bo) == :borrowing(1)
   })
 }
 
@@ -110,5 +114,37 @@ test "a booking is made once, even if the server crashes or its disk fails" {
     _ = simulate(() => same_call.post_call(Server.bookings.book(tuesday, :reclaim)))
     expect same_call.send(Server.bookings.book(tuesday, :reclaim)) is :reclaim
     expect book_any(cy) fails e and e.message == "You've already booked that day."
+  })
+}
+
+test "a canceled desk goes to the waiting list, and canceling again does no harm" {
+  play(() => {
+    SmallOffice { ann, bo, cy, .. } = full_office()
+    book_any(cy)
+    canceling = Server.bookings.cancel(seen_booking(ann))
+    for _ in 0..2 { ann.send(canceling) }
+    expect position_on(ann) == :offered(:wait) and standing_on(bo) == :within_share
+  })
+}
+
+test "a screen that's out of date doesn't cancel a desk that it never showed" {
+  play(() => {
+    SmallOffice { bo, cy, .. } = full_office()
+    book_any(cy)
+    leaving_the_list = Server.bookings.cancel(seen_booking(bo))
+    cy.send(Server.bookings.cancel(seen_booking(cy)))
+    expect bo.send(leaving_the_list) fails e and e.message.starts_with("Your booking has changed.")
+    expect standing_on(bo) == :borrowing(1)
+  })
+}
+
+test "nobody cancels someone else's booking, or one for a day that's over" {
+  play(() => {
+    SmallOffice { ann, cy, .. } = full_office()
+    canceling = Server.bookings.cancel(seen_booking(ann))
+    cy.send(canceling)
+    expect standing_on(ann) == :within_share
+    wait(40h)
+    expect ann.send(canceling) fails e and e.message == "That day has passed."
   })
 }

@@ -4,6 +4,7 @@ import server/http
 import ./account
 import ./account_mail
 import ./bookings
+import ./calendar
 import ./office
 import ./people
 import ./reset
@@ -20,6 +21,7 @@ pub fn config() -> http.Config {
 pub fn add(edit router: backend.Router) {
   account.add_routes(edit router)
   bookings.add_routes(edit router)
+  calendar.add_routes(edit router)
   office.add_routes(edit router)
   people.add_routes(edit router)
   reset.add_routes(edit router)

@@ -1,0 +1,33 @@
+import ./day { booked_day, cutoff, in_time }
+import ./office { sales }
+
+test "a team's first bookings are within its share, and the rest borrow or wait" {
+  expect of_everyone(booked_day(5, [1, 1], "d1 d2 d3 s1 s2 s3"))
+    == [:within_share, :borrowing(3), :borrowing(1), :within_share, :borrowing(2), :waiting(1)]
+}
+
+test "when a teammate cancels, the earliest borrower moves into the share" {
+  var booked = booked_day(3, [1, 1], "d1 d2 d3")
+  booked.cancel("d1")
+  expect of_everyone(booked) == [:within_share, :borrowing(1)]
+}
+
+test "only as many go to the front of the waiting list as their team has share left" {
+  var booked = booked_day(2, [1, 1], "d1 d2 d3")
+  for name in ["s1", "s2"] { booked.book(name, sales, cutoff) }
+  expect of_everyone(booked)[2..] == [:waiting(2), :waiting(1), :waiting(3)]
+}
+
+test "borrowers are displaced in the order that they're shown" (teams: [u8; 9]) {
+  var booked = booked_day(9, [1, 2, 0], "")
+  for i, team in teams { booked.book("{i}", Int(team % 3) + 1, in_time) }
+  shown = of_everyone(booked)
+  var place = 0
+  while booked.next_to_displace() is some(position) {
+    place += 1
+    expect shown[position] == :borrowing(place)
+    booked.bookings[position].seat = :displaced
+  }
+
+  expect place == shown.count(standing => standing is :borrowing(_))
+}
