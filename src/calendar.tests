@@ -1,6 +1,14 @@
 import calls { Seen }
-import server/scenarios { TestClient }
-import ./bookings { tuesday }
+import test_tabs { BrowserTab, css }
+import server/scenarios { TestClient, becomes_true, wait }
+import ./account { joined }
+import ./bookings { SmallOffice, book_any, full_office, small_office, tuesday }
+import ./main { play }
+import ./office { divide, sales }
+import ./office_time { march }
+import ./people { id_of }
+
+with scenarios
 
 pub fn position_on(person: TestClient, date: Date = tuesday) -> Position {
   days = person.send(Server.calendar.upcoming()).days
@@ -14,4 +22,97 @@ pub fn standing_on(person: TestClient, date: Date = tuesday) -> Standing? {
 pub fn seen_booking(person: TestClient, date: Date = tuesday) -> Seen<OwnBooking> {
   :booked(booking, _) = position_on(person, date) else panic("they haven't booked")
   Seen.of(booking)
+}
+
+// Returns the lines and the button on the card for a day in March.
+pub fn card(tab: BrowserTab, day_of_month: Int) -> List<Text> {
+  tab.texts(css(".day:has([href='/days/{march(day_of_month)}']) :is(p, button)"))
+}
+
+test "the calendar has the open days from today to the fourth week's end" with test_tabs {
+  play(() => {
+    ann = small_office().ann
+    wait(81h)
+    tab = ann.open_tab("/")
+    expect tab.texts(css("h2")) == ["This week", "Next week", "Week of Mar 15", "Week of Mar 22"]
+    dates = tab.texts(css(".day a"))
+    expect dates[..3] == ["Thu, Mar 4", "Fri, Mar 5", "Mon, Mar 8"]
+    expect dates.size == 17 and dates.last() == "Fri, Mar 26"
+    expect tab.texts(css(".day .badge")) == ["Today", "Final"]
+  })
+}
+
+test "a card shows the office's desks, and the reader's own team" with test_tabs {
+  play(() => {
+    SmallOffice { manager, ann, bo, cy } = small_office()
+    divide(manager, 7, [1, 4])
+    book_any(ann)
+    expect card(bo.open_tab("/"), 2)
+      == ["6 of 7 desks free", "Design: 1 of 1 used", "Borrow a desk"]
+    book_any(bo)
+    tab = cy.open_tab("/")
+    expect card(tab, 2) == ["5 of 7 desks free", "Sales: 0 of 4 used", "Book a desk"]
+
+    tab.click("Book a desk on Tue, Mar 2")
+    expect card(tab, 2) == ["4 of 7 desks free", "Within your share", "Give up desk"]
+    widths =
+      [1, 2, 3].map(n => tab.attribute(css(".is-within .bar :nth-child({n})"), "style") else "")
+    expect widths == ["flex-grow: 2;", "flex-grow: 1;", "flex-grow: 4;"]
+  })
+}
+
+test "a borrower sees themselves displaced, and then given a desk again" with test_tabs {
+  play(() => {
+    SmallOffice { bo, cy, .. } = full_office()
+    (borrower, owner) = (bo.open_tab("/"), cy.open_tab("/"))
+    expect card(borrower, 2) == ["Full", "Borrowing", "Give up desk"]
+    owner.click("Reclaim a desk on Tue, Mar 2")
+    wait(3s)
+    expect card(borrower, 2) == ["Full, 1 waiting", "Waiting, no. 1", "Leave waiting list"]
+
+    owner.click("Give up desk on Tue, Mar 2")
+    owner.click("Keep my place")
+    expect standing_on(cy) == :within_share
+    owner.click("Give up desk on Tue, Mar 2")
+    owner.click(css("dialog button", text: "Give up desk"))
+    expect becomes_true(3s, () => card(borrower, 2) == ["Full", "Borrowing", "Give up desk"])
+  })
+}
+
+test "a screen from before the cutoff displaces nobody after it" with test_tabs {
+  play(() => {
+    SmallOffice { bo, cy, .. } = full_office()
+    wait(8h - 1m)
+    tab = cy.open_tab("/")
+
+    // The page would follow the cutoff by itself, so it's cut off from the server meanwhile.
+    tab.set_network(:offline)
+    wait(2m)
+    tab.click("Reclaim a desk on Tue, Mar 2")
+    tab.set_network(:ok)
+    wait(20s)
+    expect tab.has_text(css("body"), "The cutoff has passed, so nobody can be displaced.")
+    expect card(tab, 2) == ["Full", "Sales: 0 of 1 used", "Join waiting list"]
+    expect standing_on(bo) == :borrowing(1)
+  })
+}
+
+test "a desk is booked once, whatever the network does" with test_tabs {
+  play(() => {
+    tab = small_office().ann.open_tab("/")
+    tab.set_network(each(:lost_request(1), :lost_reply(1), :repeat(5s)))
+    tab.click("Book a desk on Tue, Mar 2")
+    wait(45s)
+    expect card(tab, 2) == ["1 of 2 desks free", "Within your share", "Give up desk"]
+    expect not tab.has_text(css("body"), "already booked")
+  })
+}
+
+test "a newcomer's calendar appears once they're in a team" with test_tabs {
+  play(() => {
+    (manager, tab) = (small_office().manager, joined("di").open_tab("/"))
+    expect tab.is_visible("You're not in a team yet")
+    manager.send(Server.people.set_team(id_of(manager, "di"), Seen.of(none), sales))
+    expect becomes_true(15s, () => tab.is_visible("This week"))
+  })
 }

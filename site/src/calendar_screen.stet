@@ -1,6 +1,111 @@
-// The first screen.
+// The first screen has a card for each day that can be booked.
+import icons { Icon }
+import locale
+import time { Date }
+import ../../src/account
+import ../../src/calendar { Calendar, DaySummary }
+import ./booking_buttons { BookingButton, StandingLabel, tint }
 import ./layout { Shell }
+import ./wording
 
 view CalendarScreen() at "/" in Shell {
-  <main class="flow"><h1>"Book a desk"</h1></main>
+  live me = await Server.account.me()
+  live upcoming = await Server.calendar.upcoming()
+  live weekdays = weekdays_to_show(@upcoming)
+  live days = @upcoming.days.filter(day => @weekdays.has(day.date.weekday()))
+  live mondays = Set.of(@days.map(day => day.date.monday()))
+
+  <title>"Book a desk"</title>
+  <main class="flow">
+    <header>
+      <hgroup>
+        <h1>"Book a desk"</h1>
+        <p>
+          "Your team's share is guaranteed until {locale.time(@upcoming.schedule.cutoff)} on the day before ({@upcoming.schedule.zone}). After that, nobody is displaced."
+        </p>
+      </hgroup>
+      <ul class="legend">
+        <li class="in-share">"In a share"</li>
+        <li class="borrowed">"Borrowed"</li>
+        <li>"Free"</li>
+      </ul>
+    </header>
+    if @me.team is none {
+      <p class="alert">
+        <span>
+          "To book for yourself, "
+          <a href="/office">"divide the desks"</a>
+          " and then "
+          <a href="/people">"join a team"</a> "."
+        </span>
+      </p>
+    }
+    for monday in @mondays key "{monday}" {
+      <div class="stack">
+        <h2>{week_name(monday, @upcoming.today)}</h2>
+        <ul class="week" style.--days={@weekdays.size}>
+          for day in @days if day.date.monday() == monday {
+            <DayCard
+              day={day}
+              is_today={day.date == @upcoming.today}
+              column={@weekdays.count(it => it <= day.date.weekday())}
+            />
+          }
+        </ul>
+      </div>
+    }
+  </main>
+}
+
+// A weekday that has been closed keeps its column while the reader still has a booking on it.
+fn weekdays_to_show(upcoming: Calendar) -> List<Int> {
+  [1, 2, 3, 4, 5, 6, 7].filter(weekday => {
+    upcoming.days.any(
+      day => day.date.weekday() == weekday and (day.is_open or day.position is :booked(_, _))
+    )
+  })
+}
+
+fn week_name(monday: Date, today: Date) -> Text {
+  match time.days_between(today.monday(), monday) {
+    0 => "This week"
+    7 => "Next week"
+    else => "Week of {locale.date(monday, :month_and_day)}"
+  }
+}
+
+view DayCard(day: DaySummary, is_today: Bool, column: Int) {
+  <li
+    class="card day {tint(day)}"
+    class.closed={not day.is_open}
+    style.--column={column}
+    tabindex="-1"
+  >
+    <h3>
+      <a href="/days/{day.date}">{wording.short_day(day.date)}</a>
+      if is_today {
+        <span class="badge primary">"Today"</span>
+      } else if day.is_final and day.is_open {
+        <span class="badge" data-tip="The cutoff has passed, so nobody can be displaced.">
+          <Icon name={icons.lock}/>"Final"
+        </span>
+      }
+    </h3>
+    if day.is_open {
+      <div class="bar" aria-hidden="true">
+        <span class="in-share" style.flex-grow={day.desks - day.free - day.borrowed}></span>
+        <span class="borrowed" style.flex-grow={day.borrowed}></span>
+        <span style.flex-grow={day.free}></span>
+      </div>
+    }
+    <div class="figures">
+      <p>{wording.availability(day)}</p>
+      if day.position is :booked(_, standing) {
+        <p><StandingLabel standing={standing}/></p>
+      } else if day.is_open and day.my_team is some(team) {
+        <p class="muted">"{team.name}: {team.used} of {team.share} used"</p>
+      }
+    </div>
+    <BookingButton summary={day}/>
+  </li>
 }

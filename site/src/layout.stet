@@ -34,17 +34,23 @@ pub view Shell(children: view()) in Layout {
   <div class="shell">
     <header>
       <a class="brand" href="/"><Icon name={icons.lamp_desk}/>"Team Desks"</a>
-      if @me.is_manager {
-        <nav>
+      <nav>
+        <a href="/" aria-current={if @section is "" | "days" { "page" }}>
+          <Icon name={icons.calendar_days}/>"Calendar"
+        </a>
+        if @me.is_manager {
           <a href="/office" aria-current={if @section == "office" { "page" }}>
             <Icon name={icons.building_2}/>"Office"
           </a>
           <a href="/people" aria-current={if @section == "people" { "page" }}>
             <Icon name={icons.users}/>"People"
           </a>
-        </nav>
-      }
-      <div class="row end"><AccountMenu name={@me.name}/></div>
+        }
+      </nav>
+      <div class="row end">
+        if @me.team is some(team) { <span class="badge">{team}</span> }
+        <AccountMenu name={@me.name}/>
+      </div>
     </header>
     children()
   </div>

@@ -1,0 +1,96 @@
+// The buttons that book and cancel, for the calendar and for a day's own screen.
+import calls
+import icons { Icon }
+import time { Date }
+import widgets/dialog
+import widgets/toasts
+import ../../src/bookings { OwnBooking }
+import ../../src/calendar { DaySummary }
+import ../../src/day { Offer }
+import ../../src/standings { Standing }
+import ./wording
+
+pub view BookingButton(summary: DaySummary, is_main: Bool = false) {
+  match summary.position {
+    :offered(offer) => <BookButton date={summary.date} offer={offer} is_main={is_main}/>
+    :booked(booking, _) => <CancelButton
+      key={booking.has_desk}
+      booking={booking}
+      is_full={summary.free == 0}
+    />
+    :unavailable => {}
+  }
+}
+
+pub view StandingLabel(standing: Standing) {
+  <strong class="standing">
+    match standing {
+      :within_share => <Icon name={icons.shield_check}/>
+      :borrowing(_) => <Icon name={icons.handshake}/>
+      :waiting(_) => <Icon name={icons.hourglass}/>
+    }
+    {wording.standing(standing)}
+  </strong>
+}
+
+// The class that tints a card by where its reader stands.
+pub fn tint(summary: DaySummary) -> Literal {
+  match summary.position {
+    :booked(_, :within_share) => "is-within"
+    :booked(_, :borrowing(_)) => "is-borrowing"
+    :booked(_, :waiting(_)) => "is-waiting"
+    else => "is-unbooked"
+  }
+}
+
+table verb(offer: Offer) -> Str {
+  :share   => "Book a desk"
+  :reclaim => "Reclaim a desk"
+  :borrow  => "Borrow a desk"
+  :wait    => "Join waiting list"
+}
+
+table outcome(offer: Offer) -> Str {
+  :share   => "You have a desk in your team's share."
+  :reclaim => "You have a desk in your team's share. A borrower has moved to the waiting list."
+  :borrow  => "You're borrowing a desk."
+  :wait    => "You're on the waiting list."
+}
+
+view BookButton(date: Date, offer: Offer, is_main: Bool) {
+  <button
+    class.primary={is_main}
+    aria-label="{verb(offer)} on {wording.short_day(date)}"
+    on.click={
+      given = await Server.bookings.book(date, offer)
+      toasts.show("{wording.short_day(date)}: {outcome(given)}")
+    }
+  >
+    {verb(offer)}
+  </button>
+}
+
+// It asks first if the office is full, since booking again might not bring the same place back.
+view CancelButton(booking: OwnBooking, is_full: Bool) {
+  live decision = calls.deciding_on(booking)
+  live label = if booking.has_desk { "Give up desk" } else { "Leave waiting list" }
+  live full_label = "{@label} on {wording.short_day(booking.date)}"
+
+  <button
+    aria-label={@full_label}
+    on.click={
+      detail = "The office is full, so you may not get your place back."
+      if not is_full
+          or await dialog.confirm(
+            "{@full_label}?",
+            detail: detail,
+            accept: @label,
+            decline: "Keep my place",
+          ) {
+        await Server.bookings.cancel(@decision.seen)
+      }
+    }
+  >
+    {@label}
+  </button>
+}

@@ -1,0 +1,29 @@
+// The words for days and standings that several screens use.
+import locale
+import time { Date }
+import ../../src/calendar { DaySummary }
+import ../../src/standings { Standing }
+
+pub fn short_day(date: Date) -> Text {
+  "{locale.date(date, :short_weekday)}, {locale.date(date, :month_and_day)}"
+}
+
+pub fn long_day(date: Date) -> Text {
+  "{locale.date(date, :weekday)}, {locale.date(date, :month_and_day)}"
+}
+
+pub fn desks(count: Int) -> Text { count.with_noun("desk", "desks") }
+
+pub fn standing(shown: Standing) -> Text {
+  match shown {
+    :within_share => "Within your share"
+    :borrowing(_) => "Borrowing"
+    :waiting(place) => "Waiting, no. {place}"
+  }
+}
+
+pub fn availability(day: DaySummary) -> Text {
+  if not day.is_open { return "Closed" }
+  if day.free > 0 { return "{day.free} of {desks(day.desks)} free" }
+  if day.waiting > 0 { "Full, {day.waiting} waiting" } else { "Full" }
+}
