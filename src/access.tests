@@ -14,7 +14,7 @@ test "each route keeps users apart" with scenarios {
   access_test.run(play, set_up_users, [
     :shared("/_calls/account/join"),
     :shared("/_calls/reset/*"),
-    :shared_reply("/_calls/calendar/*"),  // Everyone in a team sees how full each day is.
+    :shared_reply("/_calls/calendar/* /_calls/roster/*"),  // Colleagues see who has booked.
   ])
 }
 

@@ -61,8 +61,11 @@ pub fn summarize(db: State, viewer: Viewer, date: Date, on: Day) -> DaySummary {
   }
 }
 
-// A day that's final may be older than the team, or may have outlived it.
 pub fn share_use(db: State, on: Day, id: TeamId) -> ShareUse {
-  name = db.plan.team(id)?.name else (on.plan.team(id)?.name else "Former team")
-  ShareUse { name, share: on.plan.share_of(id), used: on.used_by(id) }
+  ShareUse { name: team_name(db, on, id), share: on.plan.share_of(id), used: on.used_by(id) }
+}
+
+// A day that's final may be older than the team, or may have outlived it.
+pub fn team_name(db: State, on: Day, id: TeamId) -> Text {
+  db.plan.team(id)?.name else (on.plan.team(id)?.name else "Former team")
 }

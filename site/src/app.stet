@@ -6,6 +6,7 @@ import site
 import ./layout { Layout }
 import ./account_screen
 import ./calendar_screen
+import ./day_screen
 import ./office_screen
 import ./people_screen
 import ./reset_screens

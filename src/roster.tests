@@ -1,0 +1,81 @@
+import test_tabs { BrowserTab, css }
+import server/scenarios { TestClient, wait }
+import ./account { signed_in }
+import ./bookings { SmallOffice, book_any, full_office, tuesday }
+import ./day { team_of }
+import ./main { play }
+import ./office { divide }
+import ./people { employee }
+
+with scenarios
+
+// Has these people join and book Tuesday, in this order. Their first letters give their teams.
+fn book_all(names: Str) -> List<TestClient> {
+  people = names.words().list().map(name => employee(name, team_of(name)))
+  for person in people { book_any(person) }
+  people
+}
+
+fn advice(tab: BrowserTab) -> Text { tab.texts(css(".your-day p")).join("") }
+
+test "a day shows who is in, who would be displaced next, and who waits" with test_tabs {
+  play(() => {
+    divide(signed_in("admin"), 6, [1, 1, 3])
+    people = book_all("d1 d2 d3 d4 s1 s2 s3 u1")
+    tab = people[5].open_tab("/")
+    tab.click("Tue, Mar 2")
+    expect tab.is_visible("Borrowers can be displaced until 5:00 PM on Mar 1.")
+    expect tab.texts(css(".stats dd")) == ["6", "0", "3", "2"]
+    expect tab.texts(css(".team p"))
+      == ["Share of 1, borrowing 2", "Share of 1, borrowing 1", "Share of 3, 2 unused"]
+    expect tab.texts(css(".desks .is-within div span")) == ["d1", "s1", "u1"]
+    expect tab.texts(css(".desks .is-borrowing div span")) == ["d2", "d3", "s2 (you)"]
+    expect tab.count(css(".vacant")) == 2
+    expect tab.texts(css(".borrowers .name")) == ["d3", "s2 (you)", "d2"]
+    expect tab.texts(css(".waiting-list :is(.name, .badge)")) == ["d4", "Displaced", "s3"]
+  })
+}
+
+test "a borrower is told how close they are to being displaced" with test_tabs {
+  play(() => {
+    divide(signed_in("admin"), 5, [1, 1])
+    people = book_all("d1 d2 d3")
+    expect advice(people[1].open_tab("/days/{tuesday}"))
+      .ends_with("no team has enough share left to displace you.")
+    expect advice(people[2].open_tab("/days/{tuesday}"))
+      .ends_with("at least 3 more bookings to displace you.")
+  })
+}
+
+test "an open screen changes by itself at the cutoff" with test_tabs {
+  play(() => {
+    bo = full_office().bo
+    wait(8h - 1m)
+    tab = bo.open_tab("/days/{tuesday}")
+    expect tab.is_visible("First to be displaced")
+    wait(70s)
+    expect advice(tab) == "The cutoff has passed, so this desk is yours."
+    expect tab.count(css(".borrowers")) == 0
+  })
+}
+
+test "a day that nobody has booked can be booked from its screen" with test_tabs {
+  play(() => {
+    tab = full_office().ann.open_tab("/days/2027-03-03")
+    expect tab.is_visible("Nobody is borrowing.") and tab.is_visible("Nobody is waiting.")
+    tab.click("Book a desk on Wed, Mar 3")
+    expect advice(tab) == "Nobody can displace you."
+    expect tab.texts(css(".stats dd")) == ["2", "1", "0", "0"]
+  })
+}
+
+test "only a manager sees who came on a day that's over" {
+  play(() => {
+    SmallOffice { manager, ann, .. } = full_office()
+    wait(48h)
+    expect manager.send(Server.roster.of_day(tuesday)).people.size == 2
+    expect ann.send(Server.roster.of_day(tuesday)) fails e and e.message == "That day has passed."
+    expect manager.send(Server.roster.of_day(Date { year: 0, month: 1, day: 1 })) fails e
+      and e.kind is :not_found
+  })
+}
