@@ -29,3 +29,16 @@ The brief leaves these open. Each says what the app does today.
 8. Nobody within their team's share is ever displaced.
 9. After the cutoff, nobody loses a desk unless they give it up, whatever an old screen shows and whatever a manager changes.
 10. A day that's over never changes.
+
+## Other rules
+- A team's first bookings for a day, up to its share, are within it. When one is canceled, the team's earliest borrower moves into the share.
+- Desks that are in no team's share are for anyone to borrow.
+- People can book from today to the end of the fourth week, counting this one. Dates and the cutoff go by the office's time zone.
+- The cutoff is on the calendar day before, so Monday's is on Sunday. A booking at the very moment of the cutoff is after it.
+- After the cutoff, a free desk can still be booked, and one that's given up still goes to the waiting list.
+- If a booking would get less than its screen offered, it's refused with the reason, and the person can press again.
+- New shares or a new cutoff apply at once to each day whose cutoff hasn't passed, and to any that nobody has ever booked. Borrowers then give way in the usual order. A later cutoff doesn't reopen a booked day.
+- Closing a day stops new bookings for it. Those already made stay until they're canceled.
+- Someone who changes team has their bookings made afresh under the new one, except on days that are past their cutoff.
+- Disabling an account takes the person out of their team and cancels their bookings, except for a desk that's past its cutoff.
+- A team can only be removed once it has nobody in it.

@@ -35,6 +35,12 @@ pub fn Day.used_by(self, team_id: TeamId) -> Size {
 // How many desks a team is borrowing. It's negative if the team has some of its share left.
 pub fn Day.excess(self, team_id: TeamId) -> Int { @used_by(team_id) - @plan.share_of(team_id) }
 
+// The bookings of those who have gained or lost a desk, and had a booking in `earlier` too.
+pub fn Day.moved_since(self, earlier: Day) -> List<Booking> {
+  had_desk = Map.of(earlier.bookings, booking => (copy booking.person_id, booking.has_desk()))
+  @bookings.filter(booking => had_desk.get(booking.person_id) == (not booking.has_desk()))
+}
+
 // Counts every team's desks in one pass, since a new plan may displace hundreds of people.
 fn Day.used_by_each(self) -> Map<TeamId, Size> {
   claim every id: TeamId { (result.get(id) else 0) == desks_held(@bookings, id) }

@@ -1,9 +1,61 @@
 // Reading and saving days. A day has no row until it's first needed.
 import time { Date }
+import server/backend { Tx }
+import ../share/plan { TeamId }
+import ../share/schedule { Schedule }
 import ./day { Day }
 import ./office_time
 import ./state { State }
 
 pub fn get(db: State, date: Date) -> Day {
   db.days.get(date) else Day { plan: db.plan, cutoff: office_time.cutoff_for(db.schedule, date) }
+}
+
+// The dates from today on that have a row.
+pub fn dates_ahead(db: State, now: Moment) -> List<Date> {
+  db.days.all().from(office_time.today(db.schedule, now)).keys()
+}
+
+// ## Carrying a manager's changes to the days ahead
+
+pub fn apply_plan(edit db: State, edit tx: Tx) {
+  for date in dates_ahead(db, tx.now) {
+    var booked = db.days.get(date) else continue
+    if booked.is_final(tx.now) { continue }
+    booked.replan(db.plan)
+    db.days.put(date, booked)
+  }
+}
+
+// A later cutoff doesn't reopen a day that's final, since its borrowers have been told that their
+// desks are safe.
+pub fn apply_schedule(edit db: State, edit tx: Tx, wanted: Schedule) {
+  for date in dates_ahead(db, tx.now) {
+    var booked = db.days.get(date) else continue
+    if booked.is_final(tx.now) { continue }
+    booked.cutoff = office_time.cutoff_for(wanted, date)
+    db.days.put(date, booked)
+  }
+}
+
+// Each booking is made afresh, so that it doesn't push a new teammate out of the share.
+pub fn rebook_under(edit db: State, edit tx: Tx, person_id: Str, team_id: TeamId) {
+  for date in dates_ahead(db, tx.now) {
+    var booked = db.days.get(date) else continue
+    if booked.is_final(tx.now) or booked.position_of(person_id) is none { continue }
+    booked.cancel(person_id)
+    booked.book(person_id, team_id, tx.now)
+    db.days.put(date, booked)
+  }
+}
+
+// Cancels a leaver's bookings, apart from any desk that's already final.
+pub fn release(edit db: State, edit tx: Tx, person_id: Str) {
+  for date in dates_ahead(db, tx.now) {
+    var booked = db.days.get(date) else continue
+    position = booked.position_of(person_id) else continue
+    if booked.is_final(tx.now) and booked.bookings[position].has_desk() { continue }
+    booked.cancel(person_id)
+    db.days.put(date, booked)
+  }
 }

@@ -2,21 +2,38 @@
 import calls { Edit }
 import tzdata
 import unicode
-import server/backend { Staff }
+import server/backend { Now, Staff, Tx }
 import ../share/plan { Plan }
 import ../share/schedule { Schedule }
+import ./days
 import ./office_time
 import ./state { State }
 
 export query current_plan(_: Staff, db: State) -> Plan { db.plan }
 
 // allow(mass-assignment): a manager may set all of the plan.
-export mutation set_plan(_: Staff, edit db: State, change: Edit<Plan>) -> Plan {
+export mutation set_plan(_: Staff, edit db: State, edit tx: Tx, change: Edit<Plan>) -> Plan {
   wanted = change.over(db.plan)
   check_teams_differ(wanted)
   check_removed_teams_are_empty(db, wanted)
   db.plan = wanted
+  days.apply_plan(edit db, edit tx)
   wanted
+}
+
+// How many bookings would lose their desks if this plan were saved.
+// allow(mass-assignment): nothing is saved.
+export query desks_lost_under(_: Staff, db: State, now: Now, wanted: Plan) -> Int {
+  var lost = 0
+  for date in days.dates_ahead(db, now) {
+    before = days.get(db, date)
+    if before.is_final(now) { continue }
+    var after = copy before
+    after.replan(wanted)
+    lost += after.moved_since(before).count(booking => not booking.has_desk())
+  }
+
+  lost
 }
 
 fn check_teams_differ(wanted: Plan) {
@@ -46,12 +63,18 @@ export query current_schedule(_: Staff, db: State) -> Schedule { db.schedule }
 export query zone_names(_: Staff, _db: State) -> List<Text> { tzdata.names() }
 
 // allow(mass-assignment): a manager may set all of the schedule.
-export mutation set_schedule(_: Staff, edit db: State, change: Edit<Schedule>) -> Schedule {
+export mutation set_schedule(
+  _: Staff,
+  edit db: State,
+  edit tx: Tx,
+  change: Edit<Schedule>,
+) -> Schedule {
   wanted = change.over(db.schedule)
   if not office_time.is_zone(wanted.zone) {
     fail calls.invalid("Choose a time zone from the list, such as Europe/London.")
   }
 
+  days.apply_schedule(edit db, edit tx, wanted)
   db.schedule = wanted
   wanted
 }

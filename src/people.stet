@@ -12,7 +12,7 @@ import ../share/plan { TeamId }
 import ./account
 import ./account { UserName }
 import ./account_mail
-import ./roles
+import ./days
 import ./roles { Role }
 import ./state { database, State }
 
@@ -78,7 +78,7 @@ Invitation is backend.Change {
     member = password_reset.invite(edit tx, @email, members.as_staff(staff), database)
     members.set_role(edit tx, member.id, @role.rank(), members.as_staff(staff), database)
     db.names.put(member.id, @name)
-    if @team_id is some(team_id) { join_team(edit db, member.id, team_id) }
+    if @team_id is some(team_id) { join_team(edit db, edit tx, member.id, team_id) }
   }
 }
 
@@ -100,19 +100,27 @@ export mutation set_team(
     db.memberships.get(id),
     message: "Another manager has just changed their team.",
   )
-  join_team(edit db, id, team_id)
+  join_team(edit db, edit tx, id, team_id)
 }
 
-fn join_team(edit db: State, id: Str, team_id: TeamId) {
+fn join_team(edit db: State, edit tx: Tx, id: Str, team_id: TeamId) {
   if not db.plan.has_team(team_id) { fail calls.invalid("That team has been removed.") }
+  if db.memberships.get(id) == team_id { return }
   db.memberships.put(id, team_id)
+  days.rebook_under(edit db, edit tx, id, team_id)
+}
+
+fn leave_team(edit db: State, edit tx: Tx, id: Str) {
+  if not db.memberships.has(id) { return }
+  db.memberships.remove(id)
+  days.release(edit db, edit tx, id)
 }
 
 // Removes someone who hasn't accepted, which ends their link and frees their address.
 export mutation withdraw(staff: Staff, edit db: State, edit tx: Tx, id: Text) {
   members.withdraw_invitation(edit tx, id, members.as_staff(staff), database)
   db.names.remove(id)
-  db.memberships.remove(id)
+  leave_team(edit db, edit tx, id)
 }
 
 export mutation set_role(staff: Staff, edit _db: State, edit tx: Tx, id: Text, role: Role) {
@@ -129,7 +137,7 @@ export mutation set_disabled(
 ) {
   if is_disabled {
     members.disable(edit tx, id, members.as_staff(staff), database)
-    db.memberships.remove(id)
+    leave_team(edit db, edit tx, id)
   } else {
     members.enable(edit tx, id, members.as_staff(staff), database)
   }

@@ -76,7 +76,16 @@ view TeamMenu(person: Person, teams: [Team]) {
     skip if running
 
     if person.team_id == team.id { return }
-    await Server.people.set_team(person.id, @decision.seen, team.id)
+    detail =
+      "Their bookings are made afresh under {team.name}, so on a full day they may have to wait."
+    if person.team_id is none
+        or await dialog.confirm(
+          "Move {person.name} to {team.name}?",
+          detail: detail,
+          accept: "Move",
+        ) {
+      await Server.people.set_team(person.id, @decision.seen, team.id)
+    }
   }
 
   <menus.Menu
@@ -100,7 +109,7 @@ view AccountActions(person: Person) {
   action disable() {
     skip if running
 
-    detail = "They're signed out, and leave their team."
+    detail = "They're signed out and leave their team. Their bookings are canceled, apart from desks that are already final."
     if await dialog.confirm(
       "Disable {person.name}?",
       detail: detail,

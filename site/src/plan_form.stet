@@ -10,6 +10,7 @@ pub view PlanForm(saved: Plan) {
   var draft = Draft.of(saved)
   live desks = @draft.desks.value() else 0
   live spare = @desks - @draft.teams.sum(team => team.share.value() else 0)
+  live desks_lost = Server.office.desks_lost_under(@draft.value() else saved)
 
   <form
     class="card wide"
@@ -37,6 +38,11 @@ pub view PlanForm(saved: Plan) {
     <output class={if @spare < 0 { "danger" } else { "muted" }}>
       {describe_spare(@spare)}
     </output>
+    if @desks_lost is some(count) and count > 0 {
+      <p class="alert warning" role="status">
+        "Saving this moves {count.with_noun("booking", "bookings")} to the waiting list."
+      </p>
+    }
     <footer>
       <button type="button" on.click={@draft.teams.add().id.set(Random.below(1 << 50))}>
         <Icon name={icons.plus}/>"Add a team"
