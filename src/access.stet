@@ -3,6 +3,7 @@
 import calls
 import time { Date }
 import server/backend { User }
+import server/private_rows { Private }
 import ../share/plan { TeamId }
 import ./day { Day }
 import ./days
@@ -11,6 +12,15 @@ import ./roles
 import ./state { State }
 
 pub fn is_manager(user: User) -> Bool { roles.is_manager(user.role) }
+
+// Returns none if the row is someone else's.
+pub fn own<T>(user: User, stored: Private<T>) -> read T? {
+  from stored
+
+  claim if result is not none { stored.owner == user.id }
+
+  stored.read(private_rows.read_as(user.id))
+}
 
 // A manager, or someone in a team. Only this module can make one, so a query can't skip the check.
 pub check Viewer {

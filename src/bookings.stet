@@ -4,6 +4,7 @@ import time { Date }
 import server/backend { Tx, User }
 import ./access
 import ./day { Booking, Offer }
+import ./days
 import ./office_time
 import ./state { State }
 
@@ -34,7 +35,7 @@ export mutation book(user: User, edit db: State, edit tx: Tx, date: Date, shown:
   }
 
   booked.book(tx.user_id, team_id, tx.now)
-  db.days.put(date, booked)
+  days.save(edit db, edit tx, date, booked)
   offer
 }
 
@@ -61,5 +62,5 @@ export mutation cancel(user: User, edit db: State, edit tx: Tx, seen: Seen<OwnBo
   current = OwnBooking(date, booked.bookings[position])
   seen.check_unchanged(current, message: "Your booking has changed. Check it, and then try again.")
   booked.cancel(tx.user_id)
-  db.days.put(date, booked)
+  days.save(edit db, edit tx, date, booked)
 }

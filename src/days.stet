@@ -4,11 +4,18 @@ import server/backend { Tx }
 import ../share/plan { TeamId }
 import ../share/schedule { Schedule }
 import ./day { Day }
+import ./notices
 import ./office_time
 import ./state { State }
 
 pub fn get(db: State, date: Date) -> Day {
   db.days.get(date) else Day { plan: db.plan, cutoff: office_time.cutoff_for(db.schedule, date) }
+}
+
+// Saves a day, and tells everyone who has gained or lost a desk.
+pub fn save(edit db: State, edit tx: Tx, date: Date, take changed: Day) {
+  if db.days.get(date) is some(earlier) { notices.post(edit db, edit tx, date, earlier, changed) }
+  db.days.put(date, changed)
 }
 
 // The dates from today on that have a row.
@@ -23,7 +30,7 @@ pub fn apply_plan(edit db: State, edit tx: Tx) {
     var booked = db.days.get(date) else continue
     if booked.is_final(tx.now) { continue }
     booked.replan(db.plan)
-    db.days.put(date, booked)
+    save(edit db, edit tx, date, booked)
   }
 }
 
@@ -34,7 +41,7 @@ pub fn apply_schedule(edit db: State, edit tx: Tx, wanted: Schedule) {
     var booked = db.days.get(date) else continue
     if booked.is_final(tx.now) { continue }
     booked.cutoff = office_time.cutoff_for(wanted, date)
-    db.days.put(date, booked)
+    save(edit db, edit tx, date, booked)
   }
 }
 
@@ -45,7 +52,7 @@ pub fn rebook_under(edit db: State, edit tx: Tx, person_id: Str, team_id: TeamId
     if booked.is_final(tx.now) or booked.position_of(person_id) is none { continue }
     booked.cancel(person_id)
     booked.book(person_id, team_id, tx.now)
-    db.days.put(date, booked)
+    save(edit db, edit tx, date, booked)
   }
 }
 
@@ -56,6 +63,6 @@ pub fn release(edit db: State, edit tx: Tx, person_id: Str) {
     position = booked.position_of(person_id) else continue
     if booked.is_final(tx.now) and booked.bookings[position].has_desk() { continue }
     booked.cancel(person_id)
-    db.days.put(date, booked)
+    save(edit db, edit tx, date, booked)
   }
 }

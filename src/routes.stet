@@ -5,6 +5,7 @@ import ./account
 import ./account_mail
 import ./bookings
 import ./calendar
+import ./notices
 import ./office
 import ./people
 import ./reset
@@ -23,6 +24,7 @@ pub fn add(edit router: backend.Router) {
   account.add_routes(edit router)
   bookings.add_routes(edit router)
   calendar.add_routes(edit router)
+  notices.add_routes(edit router)
   office.add_routes(edit router)
   people.add_routes(edit router)
   reset.add_routes(edit router)

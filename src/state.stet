@@ -2,6 +2,7 @@
 // synced to a log on disk before the reply is sent.
 import time { Date }
 import server/members
+import server/private_rows { Private }
 import server/saved_state
 import server/store
 import ../share/plan { Plan, TeamId }
@@ -16,6 +17,9 @@ import ./roles { Role }
 pub type UserName = Text
   where not it.is_blank() and it.char_count() <= 100, "Enter a name of up to 100 characters."
 
+// Says that someone has gained or lost a desk, until they dismiss it.
+pub data Notice { has_desk: Bool, at: Moment }
+
 pub type State {
   pub plan: Plan = Plan {},
   pub schedule: Schedule = Schedule {},
@@ -24,6 +28,7 @@ pub type State {
   pub names: store.Table<Text, UserName> = store.Table(),
   pub memberships: store.Table<Text, TeamId> = store.Table(),  // each person's team, by user id
   pub days: store.Table<Date, Day> = store.Table(),
+  pub notices: store.Table<(Text, Date), Private<Notice>> = store.Table(),  // by user id and day
 }
 
 pub State is store.Tables
@@ -47,7 +52,7 @@ pub State is saved_state.Stored {
   // This runs after every change, whichever mutation, job or sign-up made it. If a rule is broken,
   // nothing is saved. A `proved require` shows that no mutation or job can break its rule.
   fn rules(before: State, after: State, edit tx: saved_state.Tx) {
-    State { plan: _, schedule: _, names, memberships, days: _ } = after
+    State { plan: _, schedule: _, names, memberships, days: _, notices } = after
     is_manager = roles.is_manager(tx.role)
 
     only_own_name = names.all_changes(before.names, (id, _, _) => id == tx.user_id)
@@ -60,6 +65,12 @@ pub State is saved_state.Stored {
     same_teams = memberships.all_changes(before.memberships, (_, _, _) => false)
     kept_teams = tx.keeps_rule("only a manager puts people in teams", same_teams or is_manager)
     proved require kept_teams
+
+    is_addressed_right = notices.all_changes(
+      before.notices,
+      (key, _, notice) => notice is none or notice?.owner == key.0,
+    )
+    tx.guard_rule("a notice can only be read by the person that it's about", is_addressed_right)
 
     keep_day_rules(before, after, edit tx)
     if after.plan == before.plan and same_teams { keep_booking_rules(before, after, edit tx) }

@@ -114,3 +114,10 @@ test "a day that's over never changes" {
   expect broken_day_rule("d1", midnight, saved => saved.cancel("d1"))
     == "a day that's over never changes"
 }
+
+test "a notice can only be read by the person that it's about" {
+  notice = Private("d1", Notice { has_desk: true, at: in_time })
+  expect broken_rule("u1", db => db.notices.put(("d1", tomorrow), notice)) is none
+  expect broken_rule("u1", db => db.notices.put(("d2", tomorrow), notice))
+    == "a notice can only be read by the person that it's about"
+}

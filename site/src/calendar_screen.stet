@@ -4,13 +4,16 @@ import locale
 import time { Date }
 import ../../src/account
 import ../../src/calendar { Calendar, DaySummary }
+import ../../src/notices
 import ./booking_buttons { BookingButton, StandingLabel, tint }
 import ./layout { Shell }
+import ./notice_list { NoticeList }
 import ./wording
 
 view CalendarScreen() at "/" in Shell {
   live me = await Server.account.me()
   live upcoming = await Server.calendar.upcoming()
+  live news = await Server.notices.mine()
   live weekdays = weekdays_to_show(@upcoming)
   live days = @upcoming.days.filter(day => @weekdays.has(day.date.weekday()))
   live mondays = Set.of(@days.map(day => day.date.monday()))
@@ -30,6 +33,7 @@ view CalendarScreen() at "/" in Shell {
         <li>"Free"</li>
       </ul>
     </header>
+    <NoticeList shown={@news}/>
     if @me.team is none {
       <p class="alert">
         <span>
