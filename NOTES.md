@@ -42,3 +42,4 @@ The brief leaves these open. Each says what the app does today.
 - Someone who changes team has their bookings made afresh under the new one, except on days that are past their cutoff.
 - Disabling an account takes the person out of their team and cancels their bookings, except for a desk that's past its cutoff.
 - A team can only be removed once it has nobody in it.
+- Whoever loses or gains a desk gets an email, and a notice on their calendar until they dismiss it or the day is over.

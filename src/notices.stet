@@ -4,6 +4,7 @@ import server/backend { Now, Tx, User }
 import server/private_rows { Private }
 import ./access
 import ./day { Day }
+import ./notice_mail
 import ./office_time
 import ./state { Notice, State }
 
@@ -19,6 +20,7 @@ pub fn post(edit db: State, edit tx: Tx, date: Date, earlier: Day, changed: Day)
   for moved in changed.moved_since(earlier) {
     notice = Notice { has_desk: moved.has_desk(), at: tx.now }
     db.notices.put((moved.person_id, date), Private(moved.person_id, notice))
+    notice_mail.queue(edit tx, moved.person_id, date)
   }
 }
 

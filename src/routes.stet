@@ -5,6 +5,7 @@ import ./account
 import ./account_mail
 import ./bookings
 import ./calendar
+import ./notice_mail
 import ./notices
 import ./office
 import ./people
@@ -32,6 +33,7 @@ pub fn add(edit router: backend.Router) {
   backend.add_sign_out(edit router, database)
   router.background(() => account_mail.send_codes(database))
   router.background(() => account_mail.send_links(database))
+  router.background(() => notice_mail.send_queued())
 }
 
 // Says who sent each request.
