@@ -116,3 +116,17 @@ test "a newcomer's calendar appears once they're in a team" with test_tabs {
     expect becomes_true(15s, () => tab.is_visible("This week"))
   })
 }
+
+test "a holiday takes no new bookings, and keeps those already made" with test_tabs {
+  play(() => {
+    SmallOffice { manager, ann, cy, .. } = full_office()
+    settings = manager.open_tab("/office")
+    settings.click("Add a holiday")
+    settings.type("Holiday 1", "{tuesday}")
+    settings.click("Save schedule")
+
+    expect card(cy.open_tab("/"), 2) == ["Closed"]
+    expect book_any(cy) fails e and e.message == "The office is closed that day."
+    expect card(ann.open_tab("/"), 2) == ["Closed", "Within your share", "Give up desk"]
+  })
+}

@@ -21,7 +21,9 @@ pub fn add_days(date: Date, count: Int) -> Date {
 
 pub fn last_bookable(on: Date) -> Date { add_days(on.monday(), bookable_weeks * 7 - 1) }
 
-pub fn is_open(hours: Schedule, date: Date) -> Bool { hours.open_days.has(date.weekday()) }
+pub fn is_open(hours: Schedule, date: Date) -> Bool {
+  hours.open_days.has(date.weekday()) and not hours.holidays.any(holiday => holiday.date == date)
+}
 
 // If the clocks change at the cutoff, it's the later of the two moments that it could be, so that
 // nobody has less time than they expected.

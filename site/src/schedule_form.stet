@@ -1,10 +1,11 @@
 // The form that sets the cutoff, the office's time zone and the days that it's open.
 import editing { Draft }
+import icons { Icon }
 import locale
 import text_search
 import widgets/combobox
 import widgets/toasts
-import ../../share/schedule { Schedule }
+import ../../share/schedule { Holiday, Schedule }
 import ../../src/office
 import ./layout { Field }
 
@@ -39,8 +40,36 @@ pub view ScheduleForm(saved: Schedule) {
         }
       </div>
     </fieldset>
+    <HolidayFields holidays={edit @draft.holidays}/>
     <footer><button>"Save schedule"</button></footer>
   </form>
+}
+
+view HolidayFields(edit holidays: Draft<List<Holiday>>) {
+  <fieldset>
+    <legend>"Holidays"</legend>
+    <p class="muted">"A closed day takes no new bookings, but keeps those already made."</p>
+    for i, holiday in @holidays {
+      <div class="row">
+        <div>
+          <input aria-label="Holiday {i + 1}" type="date" value={edit @holidays[i].date} required/>
+        </div>
+        <button
+          type="button"
+          class="ghost icon"
+          aria-label="Remove holiday {i + 1}"
+          on.click={_ = @holidays.remove(i)}
+        >
+          <Icon name={icons.x}/>
+        </button>
+      </div>
+    }
+    <div>
+      <button type="button" class="small" on.click={@holidays.add().id.set(Random.below(1 << 50))}>
+        <Icon name={icons.plus}/>"Add a holiday"
+      </button>
+    </div>
+  </fieldset>
 }
 
 view ZoneField(edit zone: Draft<Text>) {
