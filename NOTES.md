@@ -7,6 +7,7 @@ The brief leaves these open. Each says what the app does today.
 - **Can a share differ by weekday?** No. A team has the same share on every day.
 - **Who gets a desk that comes free?** Whoever booked first among those waiting whose team has some of its share left, or else whoever booked first. Someone who was displaced keeps the time of their booking.
 - **What if someone within their share finds the office full after the cutoff?** They wait, ahead of those who would be borrowing.
+- **When does a team "keep" borrowing, or leaving desks empty?** When it has done so at least twice in the chosen period, and on at least two days in five. A team can do both.
 - **Does a desk count as empty if it's booked and nobody comes?** No. There's no check-in, so the manager's figures go by bookings.
 
 ## Rules that always hold
@@ -43,3 +44,4 @@ The brief leaves these open. Each says what the app does today.
 - Disabling an account takes the person out of their team and cancels their bookings, except for a desk that's past its cutoff.
 - A team can only be removed once it has nobody in it.
 - Whoever loses or gains a desk gets an email, and a notice on their calendar until they dismiss it or the day is over.
+- A team leaves a desk empty if it doesn't book that part of its share, whether or not another team borrows it. Each day is judged by the shares that it had, and an open day that nobody booked counts from that evening.

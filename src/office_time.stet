@@ -15,6 +15,8 @@ fn zone_of(hours: Schedule) -> Zone {
 
 pub fn today(hours: Schedule, now: Moment) -> Date { zone_of(hours).to_local(now).date }
 
+pub fn hour(hours: Schedule, now: Moment) -> Int { zone_of(hours).to_local(now).time.hour }
+
 pub fn add_days(date: Date, count: Int) -> Date {
   date.plus_days(count) else panic("only dates near today are used")
 }

@@ -1,10 +1,12 @@
 // The server's routes.
 import server/backend
 import server/http
+import server/jobs
 import ./account
 import ./account_mail
 import ./bookings
 import ./calendar
+import ./housekeeping
 import ./notice_mail
 import ./notices
 import ./office
@@ -12,6 +14,7 @@ import ./people
 import ./reset
 import ./roster
 import ./state { database }
+import ./usage
 
 // To keep one user from filling the server, add `calls_per_tenant` (`stet doc OVERLOAD`).
 pub fn config() -> http.Config {
@@ -30,10 +33,12 @@ pub fn add(edit router: backend.Router) {
   people.add_routes(edit router)
   reset.add_routes(edit router)
   roster.add_routes(edit router)
+  usage.add_routes(edit router)
   backend.add_sign_out(edit router, database)
   router.background(() => account_mail.send_codes(database))
   router.background(() => account_mail.send_links(database))
   router.background(() => notice_mail.send_queued())
+  router.background(() => jobs.every(database, "housekeeping", 1h, housekeeping.tidy))
 }
 
 // Says who sent each request.

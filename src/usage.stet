@@ -1,0 +1,98 @@
+// Which teams keep borrowing, and which keep leaving desks empty.
+import fields
+import time { Date }
+import server/backend { Now, Staff }
+import ../share/plan { Team, TeamId }
+import ./day { Day }
+import ./office_time { add_days }
+import ./state { State }
+
+// The first three end today.
+pub type Period = two_weeks | four_weeks | twelve_weeks | days_ahead
+
+// One team on one day, with the share that it had then.
+pub data DayUse { key date: Date, share: Int, used: Int, borrowed: Int, unused: Int, waiting: Int }
+
+// `borrowed`, `unused` and `waiting` are totals over all of the days.
+pub data TeamUse {
+  key id: TeamId,
+  name: Text,
+  share: Int,
+  average_wanted: F64,
+  days_over: Int,
+  borrowed: Int,
+  days_under: Int,
+  unused: Int,
+  waiting: Int,
+  keeps_borrowing: Bool,
+  keeps_leaving_empty: Bool,
+  days: List<DayUse>,
+}
+
+pub TeamUse is fields.Fields
+
+pub data Report { dates: List<Date>, teams: List<TeamUse> }
+
+export query report(_: Staff, db: State, now: Now, period: Period) -> Report {
+  counted = days_in(db, period, office_time.today(db.schedule, now))
+  Report {
+    dates: counted.map(((date, _)) => date),
+    teams: db.plan.teams.map(team => total(team, use_by(team.id, counted))),
+  }
+}
+
+// A day with no bookings is an empty office only once it has come, and if the office was open.
+fn days_in(db: State, period: Period, today: Date) -> List<(Date, Day)> {
+  (first, last) = match period {
+    :two_weeks => (add_days(today, -13), today)
+    :four_weeks => (add_days(today, -27), today)
+    :twelve_weeks => (add_days(today, -83), today)
+    :days_ahead => (add_days(today, 1), office_time.last_bookable(today))
+  }
+
+  db.days.all().from(first).through(last).to_list().filter(((date, saved)) => {
+    not saved.bookings.is_empty() or (date <= today and office_time.is_open(db.schedule, date))
+  })
+}
+
+// Leaves out the days from before the team was made.
+fn use_by(team_id: TeamId, counted: [(Date, Day)]) -> List<DayUse> {
+  since_made = counted.filter(((_, saved)) => saved.plan.has_team(team_id))
+  since_made.map(((date, saved)) => use_on(date, saved, team_id))
+}
+
+fn use_on(date: Date, saved: Day, team_id: TeamId) -> DayUse {
+  (share, used) = (saved.plan.share_of(team_id), saved.used_by(team_id))
+  wanted = saved.bookings.count(booking => booking.team_id == team_id)
+  DayUse {
+    date,
+    share,
+    used,
+    borrowed: max(0, used - share),
+    unused: max(0, share - wanted),
+    waiting: wanted - used,
+  }
+}
+
+fn total(team: Team, take days: List<DayUse>) -> TeamUse {
+  days_over = days.count(it => it.borrowed > 0)
+  days_under = days.count(it => it.unused > 0)
+  TeamUse {
+    id: team.id,
+    name: team.name,
+    share: team.share,
+    average_wanted: F64(days.sum(it => it.used + it.waiting)) / F64(max(1, days.size)),
+    days_over,
+    borrowed: days.sum(it => it.borrowed),
+    days_under,
+    unused: days.sum(it => it.unused),
+    waiting: days.sum(it => it.waiting),
+    keeps_borrowing: is_habit(days_over, days.size),
+    keeps_leaving_empty: is_habit(days_under, days.size),
+    days,
+  }
+}
+
+// Two days in five is enough, so that a team which borrows midweek and is away on Mondays and
+// Fridays shows up for both.
+fn is_habit(times: Int, out_of: Int) -> Bool { times >= 2 and times * 5 >= out_of * 2 }
