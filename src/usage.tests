@@ -1,9 +1,11 @@
+import test_tabs { css }
 import server/scenarios { stored_rows, wait }
-import ./bookings { SmallOffice, book_any, full_office }
+import ./bookings { SmallOffice, book_any, full_office, small_office }
 import ./day { booked_day, cutoff }
 import ./main { play }
-import ./office { plan_of, sales }
+import ./office { design, divide, plan_of, sales }
 import ./office_time { march }
+import ./people { employee }
 
 test "a habit is at least twice, and at least two days in five" {
   expect is_habit(2, 5) and is_habit(8, 20) and is_habit(2, 2)
@@ -42,5 +44,49 @@ test "open days that nobody booked count, weekends don't, and old notices are dr
     expect manager.send(Server.usage.report(:two_weeks)).dates == march(1).through(march(5))
     expect ann.send(Server.usage.report(:two_weeks)) fails e and e.kind is :forbidden
     expect stored_rows("notices").is_empty()
+  })
+}
+
+// ## Through the page
+
+test "a manager sees who keeps borrowing, and who keeps leaving desks empty"
+    with scenarios, test_tabs {
+  play(() => {
+    SmallOffice { manager, ann, bo, cy } = small_office()
+    (di, ed) = (employee("di", design), employee("ed", design))
+    divide(manager, 4, [1, 3])
+
+    // Design has 3, 2 and 0 desks, with one person left waiting. Sales has 1, 0 and 1.
+    for person in [copy ann, copy bo, di, ed, copy cy] { book_any(person, march(2)) }
+    for person in [copy ann, bo] { book_any(person, march(3)) }
+    book_any(cy, march(4))
+
+    // Nobody came on Monday, and Friday is yet to come.
+    book_any(ann, march(5))
+    wait(72h, jumps: 100)
+
+    tab = manager.open_tab("/usage")
+    expect tab.texts(css(".habit.borrowed li > *")) == ["Design", "On 2 of 4 days, 3 desks in all"]
+    expect tab.texts(css(".habit.unused li > *"))
+      == ["Sales", "On 4 of 4 days, 10 desks in all", "Design", "On 2 of 4 days, 2 desks in all"]
+    expect tab.texts(css("tbody :is(th, td)")).join(" ")
+      == "Design 1 1.5 2 3 2 2 1 Sales 3 0.5 0 0 4 10 0"
+
+    design_bars = "[aria-label='Design, Tue, Mar 2: 3 in, with a share of 1']"
+    expect tab.attribute(css("{design_bars} .borrowed"), "style") == "height: 66%;"
+    expect tab.attribute(css("{design_bars} .unused"), "style") == "height: 0%;"
+    sales_bars = "[aria-label='Sales, Wed, Mar 3: 0 in, with a share of 3']"
+    expect tab.attribute(css("{sales_bars} .unused"), "style") == "height: 100%;"
+
+    tab.click("Booked ahead")
+    expect tab.is_visible("Totals for 1 day") and tab.is_visible("No team borrows regularly.")
+  })
+}
+
+test "a new office has no usage to show" with scenarios, test_tabs {
+  play(() => {
+    expect small_office().manager
+      .open_tab("/usage")
+      .is_visible("There are no bookings in this period yet.")
   })
 }

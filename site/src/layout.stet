@@ -39,6 +39,9 @@ pub view Shell(children: view()) in Layout {
           <Icon name={icons.calendar_days}/>"Calendar"
         </a>
         if @me.is_manager {
+          <a href="/usage" aria-current={if @section == "usage" { "page" }}>
+            <Icon name={icons.chart_column}/>"Usage"
+          </a>
           <a href="/office" aria-current={if @section == "office" { "page" }}>
             <Icon name={icons.building_2}/>"Office"
           </a>
