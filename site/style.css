@@ -32,9 +32,14 @@
 .bar { display: flex; height: 0.5rem; overflow: hidden; border-radius: 1rem; background: var(--border) }
 .bar > .in-share, .bar > .borrowed { background: var(--tone) }
 
-.legend { display: flex; flex-wrap: wrap; gap: 0.25rem 1rem; margin: 0; padding: 0; color: var(--muted-foreground) }
+.legend { display: flex; flex-wrap: wrap; gap: 0.25rem 1rem; margin-block: 0; padding: 0; color: var(--muted-foreground) }
 .legend li { display: flex; align-items: center; gap: 0.375rem; margin: 0 }
 .legend li::before { content: ""; width: 0.625rem; height: 0.625rem; border-radius: 3px; background: var(--tone, var(--border)) }
+
+/* On a phone, toasts stay clear of the nav along the bottom. */
+@media (max-width: 48rem) {
+  .toasts { --toasts-inset: auto 1rem 4.5rem auto }
+}
 
 .sign-in { width: 100%; max-width: 24rem; margin-inline: auto }
 .signed-out { visibility: hidden }

@@ -5,6 +5,7 @@ import ./account { joined, signed_in }
 import ./bookings { book_any, small_office, tuesday }
 import ./main { play }
 import ./office { design, divide }
+import ./office_time { march }
 import ./people { employee, invited }
 
 // This fails if a user can see or change what's another's, or use what's only for managers. It
@@ -15,6 +16,8 @@ test "each route keeps users apart" with scenarios {
     :shared("/_calls/account/join"),
     :shared("/_calls/reset/*"),
     :shared_reply("/_calls/calendar/* /_calls/roster/*"),  // Colleagues see who has booked.
+    // A day's row has everyone's bookings, and `State.rules` guards each one.
+    :shared_table("days"),
   ])
 }
 
@@ -51,13 +54,18 @@ fn set_up_users(name: Str) -> Customer {
   admin = signed_in("admin")
   divide(admin, 4, [2, 2])
   (user, signed_out) = (employee(name, design), joined("old-{name}"))
-  book_any(user)
+  book_any(user, if name == access_test.names[0] { march(2) } else { march(3) })
   expect signed_out.post("/_calls/sign_out", "").status() == 204
   (leaver, leaver_id) = invited("left-{name}", :manager)
+
+  // Closing every desk and then opening them again leaves the user with a notice.
+  divide(admin, 0, [0, 0])
+  divide(admin, 6, [3, 3])
+
   Customer {
     people: [user],
     staff: [copy admin],  // They may see every user's data.
-    staff_only: ["/_calls/people/*", "/_calls/office/*"],
+    staff_only: ["/_calls/people/*", "/_calls/office/*", "/_calls/usage/*"],
     refused: [(signed_out, "/_calls/account/me")],
     leavers: [(leaver, admin.new_call(Server.people.set_disabled(leaver_id, true)))],
   }

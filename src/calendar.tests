@@ -48,10 +48,10 @@ test "a card shows the office's desks, and the reader's own team" with test_tabs
     divide(manager, 7, [1, 4])
     book_any(ann)
     expect card(bo.open_tab("/"), 2)
-      == ["6 of 7 desks free", "Design: 1 of 1 used", "Borrow a desk"]
+      == ["6 of 7 desks free", "Design has 0 of its 1 left", "Borrow a desk"]
     book_any(bo)
     tab = cy.open_tab("/")
-    expect card(tab, 2) == ["5 of 7 desks free", "Sales: 0 of 4 used", "Book a desk"]
+    expect card(tab, 2) == ["5 of 7 desks free", "Sales has 4 of its 4 left", "Book a desk"]
 
     tab.click("Book a desk on Tue, Mar 2")
     expect card(tab, 2) == ["4 of 7 desks free", "Within your share", "Give up desk"]
@@ -92,7 +92,7 @@ test "a screen from before the cutoff displaces nobody after it" with test_tabs 
     tab.set_network(:ok)
     wait(20s)
     expect tab.has_text(css("body"), "The cutoff has passed, so nobody can be displaced.")
-    expect card(tab, 2) == ["Full", "Sales: 0 of 1 used", "Join waiting list"]
+    expect card(tab, 2) == ["Full", "Sales has 1 of its 1 left", "Join waiting list"]
     expect standing_on(bo) == :borrowing(1)
   })
 }

@@ -33,12 +33,9 @@ view ErrorPage(error: CallError) at else in Layout {
 }
 
 view WaitingForTeam() {
-  task live { await Server.follow_changes() }
-
   <div class="empty">
     <Icon name={icons.users}/>
     <h1>"You're not in a team yet"</h1>
     <p>"Ask the office manager to put you in one. You can book a desk as soon as they have."</p>
-    <button on.click={Server.sign_out("/")}>"Sign out"</button>
   </div>
 }

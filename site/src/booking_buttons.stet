@@ -59,6 +59,7 @@ table outcome(offer: Offer) -> Str {
 
 view BookButton(date: Date, offer: Offer, is_main: Bool) {
   <button
+    class="book"
     class.primary={is_main}
     aria-label="{verb(offer)} on {wording.short_day(date)}"
     on.click={
@@ -77,6 +78,7 @@ view CancelButton(booking: OwnBooking, is_full: Bool) {
   live full_label = "{@label} on {wording.short_day(booking.date)}"
 
   <button
+    class="cancel ghost"
     aria-label={@full_label}
     on.click={
       detail = "The office is full, so you may not get your place back."

@@ -14,6 +14,7 @@ view CalendarScreen() at "/" in Shell {
   live me = await Server.account.me()
   live upcoming = await Server.calendar.upcoming()
   live news = await Server.notices.mine()
+  live cutoff = "{locale.time(@upcoming.schedule.cutoff)} ({@upcoming.schedule.zone})"
   live weekdays = weekdays_to_show(@upcoming)
   live days = @upcoming.days.filter(day => @weekdays.has(day.date.weekday()))
   live mondays = Set.of(@days.map(day => day.date.monday()))
@@ -23,9 +24,7 @@ view CalendarScreen() at "/" in Shell {
     <header>
       <hgroup>
         <h1>"Book a desk"</h1>
-        <p>
-          "Your team's share is guaranteed until {locale.time(@upcoming.schedule.cutoff)} on the day before ({@upcoming.schedule.zone}). After that, nobody is displaced."
-        </p>
+        <p>"Your team's share is guaranteed until {@cutoff} on the day before."</p>
       </hgroup>
       <ul class="legend">
         <li class="in-share">"In a share"</li>
@@ -45,15 +44,16 @@ view CalendarScreen() at "/" in Shell {
       </p>
     }
     for monday in @mondays key "{monday}" {
-      <div class="stack">
+      <div class="stack week-group">
         <h2>{week_name(monday, @upcoming.today)}</h2>
         <ul class="week" style.--days={@weekdays.size}>
+          if monday == @upcoming.today.monday() {
+            for weekday in @weekdays if weekday < @upcoming.today.weekday() {
+              <li class="gone" aria-hidden="true">{locale.weekday_name(weekday, short: true)}</li>
+            }
+          }
           for day in @days if day.date.monday() == monday {
-            <DayCard
-              day={day}
-              is_today={day.date == @upcoming.today}
-              column={@weekdays.count(it => it <= day.date.weekday())}
-            />
+            <DayCard day={day} is_today={day.date == @upcoming.today}/>
           }
         </ul>
       </div>
@@ -78,15 +78,10 @@ fn week_name(monday: Date, today: Date) -> Text {
   }
 }
 
-view DayCard(day: DaySummary, is_today: Bool, column: Int) {
-  <li
-    class="card day {tint(day)}"
-    class.closed={not day.is_open}
-    style.--column={column}
-    tabindex="-1"
-  >
+view DayCard(day: DaySummary, is_today: Bool) {
+  <li class="card day {tint(day)}" class.closed={not day.is_open} tabindex="-1">
     <h3>
-      <a href="/days/{day.date}">{wording.short_day(day.date)}</a>
+      <a href="/days/{day.date}">{wording.short_day(day.date)}<Icon name={icons.chevron_right}/></a>
       if is_today {
         <span class="badge primary">"Today"</span>
       } else if day.is_final and day.is_open {
@@ -107,7 +102,9 @@ view DayCard(day: DaySummary, is_today: Bool, column: Int) {
       if day.position is :booked(_, standing) {
         <p><StandingLabel standing={standing}/></p>
       } else if day.is_open and day.my_team is some(team) {
-        <p class="muted">"{team.name}: {team.used} of {team.share} used"</p>
+        <p class="muted">
+          "{team.name} has {max(0, team.share - team.used)} of its {team.share} left"
+        </p>
       }
     </div>
     <BookingButton summary={day}/>

@@ -29,7 +29,7 @@ pub view TeamCard(team: ShareUse, people: [Attendee]) {
       if @unused > max_unused_tiles {
         <li class="vacant">"{@unused} unused"</li>
       } else {
-        for i in 0..max(0, @unused) key i { <li class="vacant">"Unused"</li> }
+        for i in 0..max(0, @unused) key i { <li class="vacant">"Unused share"</li> }
       }
     </ul>
   </div>

@@ -19,7 +19,7 @@ view DayScreen(date: Date) at "/days/{date}" in Shell {
         <h1>{wording.long_day(date)}</h1>
         <p>{describe_cutoff(@day)}</p>
       </hgroup>
-      <a class="button ghost wide-only" href="/"><Icon name={icons.arrow_left}/>"All days"</a>
+      <a class="button" href="/"><Icon name={icons.arrow_left}/>"All days"</a>
     </header>
     <YourDay day={@day}/>
     <dl class="stats">
@@ -28,8 +28,8 @@ view DayScreen(date: Date) at "/days/{date}" in Shell {
       <div><dt>"Borrowed"</dt><dd>{@summary.borrowed}</dd></div>
       <div><dt>"Waiting"</dt><dd>{@summary.waiting}</dd></div>
     </dl>
-    <div class="columns">
-      <div class="stack wide">
+    <div class="columns lists">
+      <div class="stack wide" style.--gap="0.75rem">
         <h2>"Who's in"</h2>
         for team in @day.teams {
           <TeamCard

@@ -34,11 +34,11 @@ pub view Shell(children: view()) in Layout {
   <div class="shell">
     <header>
       <a class="brand" href="/"><Icon name={icons.lamp_desk}/>"Team Desks"</a>
-      <nav>
-        <a href="/" aria-current={if @section is "" | "days" { "page" }}>
-          <Icon name={icons.calendar_days}/>"Calendar"
-        </a>
-        if @me.is_manager {
+      if @me.is_manager {
+        <nav>
+          <a href="/" aria-current={if @section is "" | "days" { "page" }}>
+            <Icon name={icons.calendar_days}/>"Calendar"
+          </a>
           <a href="/usage" aria-current={if @section == "usage" { "page" }}>
             <Icon name={icons.chart_column}/>"Usage"
           </a>
@@ -48,8 +48,8 @@ pub view Shell(children: view()) in Layout {
           <a href="/people" aria-current={if @section == "people" { "page" }}>
             <Icon name={icons.users}/>"People"
           </a>
-        }
-      </nav>
+        </nav>
+      }
       <div class="row end">
         if @me.team is some(team) { <span class="badge">{team}</span> }
         <AccountMenu name={@me.name}/>

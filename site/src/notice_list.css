@@ -3,5 +3,5 @@
 .notices:not(:has(.alert)) { position: absolute }
 
 .alert { display: flex; align-items: center; gap: 0.75rem }
-.alert p { display: flex; flex: 1; flex-wrap: wrap; gap: 0 0.75rem }
+.alert p { display: flex; flex: 1; flex-wrap: wrap; gap: 0 0.75rem; max-width: none }
 .alert a { color: inherit; font-weight: 500; text-decoration: none }

@@ -19,8 +19,7 @@ view PeopleScreen() at "/people" in Shell {
     person => person.team_id is none and person.may_change and not person.is_disabled
   )
   live columns = [
-    data_table.column("name", "Name"),
-    data_table.column("email", "Email"),
+    data_table.column("name", "Name", also_shows: ["email"]),
     data_table.column("team", "Team", filter: true),
     data_table.column("role", "Role", filter: true),
     data_table.actions_column("Actions"),
@@ -63,7 +62,9 @@ view PeopleScreen() at "/people" in Shell {
 view NameCell(person: Person) {
   <span class="row">
     <Avatar name={person.name}/>
-    <strong>{person.name}</strong>
+    <span class="name">
+      <strong>{person.name}</strong><small class="muted">{person.email}</small>
+    </span>
     if person.is_invited { <span class="badge">"Invited"</span> }
     if person.is_disabled { <span class="badge danger">"Disabled"</span> }
   </span>

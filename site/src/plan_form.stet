@@ -13,7 +13,7 @@ pub view PlanForm(saved: Plan) {
   live desks_lost = Server.office.desks_lost_under(@draft.value() else saved)
 
   <form
-    class="card wide"
+    class="card"
     edits={edit @draft}
     key={1}
     on.submit={

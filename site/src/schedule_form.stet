@@ -31,7 +31,7 @@ pub view ScheduleForm(saved: Schedule) {
     <ZoneField zone={edit @draft.zone}/>
     <fieldset>
       <legend>"Open on"</legend>
-      <div class="row">
+      <div class="row" style.column-gap="1.25rem">
         for weekday in 1..=7 {
           <label>
             <input type="checkbox" value={weekday} checked={edit @draft.open_days}/>

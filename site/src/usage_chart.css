@@ -1,6 +1,7 @@
 .chart { display: grid; grid-template-columns: minmax(0, 1fr); gap: 0.25rem 1rem; align-items: center }
-.chart h3 { overflow-wrap: anywhere }
+.chart h3 { margin: 0; overflow-wrap: anywhere }
 .axis { display: flex; grid-column: -2; justify-content: space-between }
+.letters small { flex: 1; text-align: center }
 
 @media (min-width: 40rem) {
   .chart { grid-template-columns: 8rem minmax(0, 1fr) }

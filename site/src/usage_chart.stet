@@ -1,4 +1,5 @@
 // Each team's days, as bars above its share for what it borrowed, and below for what it left.
+import locale
 import time { Date }
 import ../../src/usage { DayUse, Report }
 import ./wording
@@ -45,7 +46,17 @@ view DayBars(team: Str, day: DayUse, tallest: Int) {
   </a>
 }
 
+// Beyond this many days there's no room for each one's letter.
+const max_lettered_days = 28
+
 view Axis(dates: [Date]) {
+  if dates.size <= max_lettered_days {
+    <div class="axis letters muted" aria-hidden="true">
+      for date in dates key "{date}" {
+        <small>{locale.date(date, :short_weekday).first_bytes(1)}</small>
+      }
+    </div>
+  }
   <div class="axis muted">
     if dates.first() is some(first) { <span>{wording.short_day(first)}</span> }
     if dates.size > 1 and dates.last() is some(last) { <span>{wording.short_day(last)}</span> }

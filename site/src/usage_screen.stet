@@ -45,7 +45,7 @@ view UsageScreen(edit period: Period = :four_weeks) at "/usage" in Shell {
 }
 
 table period_name(period: Period) -> Str {
-  :two_weeks    => "2 weeks"
+  :two_weeks    => "Last 2 weeks"
   :four_weeks   => "4 weeks"
   :twelve_weeks => "12 weeks"
   :days_ahead   => "Booked ahead"
