@@ -163,6 +163,7 @@ pub fn Day.cancel(edit self, person_id: Str) {
   claim if is_sound(old self) { is_sound(self) and @position_of(person_id) is none }
   claim if honors_shares(old self) { honors_shares(self) }
   claim keeps_desks(old self, self, person_id)
+  claim @bookings.size == old @bookings.size - Int(old @position_of(person_id) is not none)
 
   position = @position_of(person_id) else return
   canceled = @bookings.remove(position)
@@ -176,6 +177,12 @@ pub fn Day.replan(edit self, take new_plan: Plan) {
   claim @plan == new_plan and @cutoff == old @cutoff
   claim if is_sound(old self) { is_sound(self) }
   claim if honors_shares(old self) { honors_shares(self) }
+
+  // Whoever loses a desk is still on the waiting list.
+  claim @bookings.size == old @bookings.size
+  claim every i, booking in old @bookings {
+    @bookings[i] == Booking { ..booking, seat: @bookings[i].seat }
+  }
 
   @plan = new_plan
   while @first_owed_a_desk() is not none { @seat_next_in_line() }

@@ -4,6 +4,7 @@ import server/backend { Tx }
 import ../share/plan { TeamId }
 import ../share/schedule { Schedule }
 import ./day { Day }
+import ./day_changes
 import ./notices
 import ./office_time
 import ./state { State }
@@ -14,6 +15,9 @@ pub fn get(db: State, date: Date) -> Day {
 
 // Saves a day, and tells everyone who has gained or lost a desk.
 pub fn save(edit db: State, edit tx: Tx, date: Date, take changed: Day) {
+  claim db.days.differs_only_at(old db.days, date) and identical(db.days.row(date), some(changed))
+  claim tx.now == old tx.now and tx.user_id == old tx.user_id and tx.role == old tx.role
+
   if db.days.get(date) is some(earlier) { notices.post(edit db, edit tx, date, earlier, changed) }
   db.days.put(date, changed)
 }
@@ -27,6 +31,8 @@ pub fn dates_ahead(db: State, now: Moment) -> List<Date> {
 
 pub fn apply_plan(edit db: State, edit tx: Tx) {
   for date in dates_ahead(db, tx.now) {
+    invariant follows_day_rules(old db, db, old tx, tx)
+
     var booked = db.days.get(date) else continue
     if booked.is_final(tx.now) { continue }
     booked.replan(db.plan)
@@ -38,6 +44,8 @@ pub fn apply_plan(edit db: State, edit tx: Tx) {
 // desks are safe.
 pub fn apply_schedule(edit db: State, edit tx: Tx, wanted: Schedule) {
   for date in dates_ahead(db, tx.now) {
+    invariant follows_day_rules(old db, db, old tx, tx)
+
     var booked = db.days.get(date) else continue
     if booked.is_final(tx.now) { continue }
     booked.cutoff = office_time.cutoff_for(wanted, date)
@@ -48,6 +56,8 @@ pub fn apply_schedule(edit db: State, edit tx: Tx, wanted: Schedule) {
 // Each booking is made afresh, so that it doesn't push a new teammate out of the share.
 pub fn rebook_under(edit db: State, edit tx: Tx, person_id: Str, team_id: TeamId) {
   for date in dates_ahead(db, tx.now) {
+    invariant follows_day_rules(old db, db, old tx, tx)
+
     var booked = db.days.get(date) else continue
     if booked.is_final(tx.now) or booked.position_of(person_id) is none { continue }
     booked.cancel(person_id)
@@ -59,10 +69,23 @@ pub fn rebook_under(edit db: State, edit tx: Tx, person_id: Str, team_id: TeamId
 // Cancels a leaver's bookings, apart from any desk that's already final.
 pub fn release(edit db: State, edit tx: Tx, person_id: Str) {
   for date in dates_ahead(db, tx.now) {
+    invariant follows_day_rules(old db, db, old tx, tx)
+
     var booked = db.days.get(date) else continue
     position = booked.position_of(person_id) else continue
     if booked.is_final(tx.now) and booked.bookings[position].has_desk() { continue }
     booked.cancel(person_id)
     save(edit db, edit tx, date, booked)
+  }
+}
+
+// What each of the loops above has to keep true, for the proofs in `State.rules`.
+spec fn follows_day_rules(before: State, after: State, first_tx: Tx, tx: Tx) -> Bool {
+  tx.now == first_tx.now and tx.user_id == first_tx.user_id and every date: Date {
+    day_changes.respects_cutoff(before.days.row(date), after.days.row(date), tx.user_id, tx.now)
+      and if before.has_sound_days() {
+        after.has_sound_days()
+          and day_changes.keeps_shares(before.days.row(date), after.days.row(date), tx.now)
+      }
   }
 }

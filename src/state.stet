@@ -95,7 +95,7 @@ pub State is saved_state.Stored {
   }
 }
 
-spec fn State.has_sound_days(self) -> Bool {
+pub spec fn State.has_sound_days(self) -> Bool {
   every date: Date {
     if @days.row(date) is some(saved) { day_rules.is_sound(saved) }
   }
