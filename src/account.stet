@@ -1,5 +1,5 @@
 // Joining, signing in, and a user's own account.
-import calls
+import calls { Edit }
 import server/backend { Password, Session, User }
 import ../share/joining { anyone_may_join }
 import ../share/plan { Team }
@@ -13,7 +13,7 @@ pub fn name_of(db: State, user_id: Str) -> Text { db.names.get(user_id) else "" 
 
 pub fn team_of(db: State, user_id: Str) -> Team? { db.plan.team(try db.memberships.get(user_id)) }
 
-pub data Me { name: Text, team: Text?, is_manager: Bool }
+pub data Me { name: UserName, team: Text?, is_manager: Bool }
 
 export query me(user: User, db: State) -> Me {
   Me {
@@ -21,6 +21,12 @@ export query me(user: User, db: State) -> Me {
     team: team_of(db, user.id)?.name,
     is_manager: access.is_manager(user),
   }
+}
+
+export mutation rename(user: User, edit db: State, change: Edit<UserName>) -> UserName {
+  name = change.over(db.names.get(user.id) else fail calls.not_found())
+  db.names.put(user.id, name)
+  name
 }
 
 // The page calls this twice: the first call mails a code, and the second brings it. Without that, a
