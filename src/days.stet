@@ -61,6 +61,8 @@ pub fn rebook_under(edit db: State, edit tx: Tx, person_id: Str, team_id: TeamId
     var booked = db.days.get(date) else continue
     if booked.is_final(tx.now) or booked.position_of(person_id) is none { continue }
     booked.cancel(person_id)
+
+    // allow(slow-guard): booking goes through the day's bookings anyway.
     booked.book(person_id, team_id, tx.now)
     save(edit db, edit tx, date, booked)
   }
