@@ -4,9 +4,9 @@ import server/scenarios { TestClient, becomes_true, wait }
 import ./account { joined }
 import ./bookings { SmallOffice, book_any, full_office, small_office, tuesday }
 import ./main { play }
-import ./office { divide, sales }
+import ./office { design, divide, reschedule, sales }
 import ./office_time { march }
-import ./people { id_of }
+import ./people { employee, id_of }
 
 with scenarios
 
@@ -128,5 +128,42 @@ test "a holiday takes no new bookings, and keeps those already made" with test_t
     expect card(cy.open_tab("/"), 2) == ["Closed"]
     expect book_any(cy) fails e and e.message == "The office is closed that day."
     expect card(ann.open_tab("/"), 2) == ["Closed", "Within your share", "Give up desk"]
+  })
+}
+
+test "a booking on a weekday that has since been closed can still be canceled" with test_tabs {
+  play(() => {
+    SmallOffice { manager, ann, .. } = small_office()
+    book_any(ann)
+    reschedule(manager, wanted => { wanted.open_days = [1, 3] })
+    tab = ann.open_tab("/")
+    tab.click("Give up desk on Tue, Mar 2")
+    expect tab.texts(css(".day a"))[..2] == ["Mon, Mar 1", "Wed, Mar 3"]
+  })
+}
+
+test "a day that's final shows the desks and shares that it had" with test_tabs {
+  play(() => {
+    (SmallOffice { manager, cy, .. }, di) = (full_office(), employee("di", design))
+    wait(8h)
+    divide(manager, 9, [4, 5])
+    tab = cy.open_tab("/")
+    expect card(tab, 2) == ["Full", "Sales has 1 of its 1 left", "Join waiting list"]
+    expect card(tab, 3) == ["9 of 9 desks free", "Sales has 5 of its 5 left", "Book a desk"]
+    expect card(di.open_tab("/"), 2)[1] == "Design has 0 of its 1 left"
+  })
+}
+
+test "today and the cutoff go by the office's clocks" with test_tabs {
+  play(() => {
+    SmallOffice { manager, cy, .. } = full_office()
+    reschedule(manager, wanted => { wanted.zone = "Asia/Tokyo" })
+
+    // It's 18:00 in Tokyo, and six hours later it's Tuesday there.
+    expect book_any(cy) is :wait
+    wait(6h)
+    expect book_any(cy, march(1)) fails e and e.message == "That day has passed."
+    tab = cy.open_tab("/days/2027-03-03")
+    expect tab.is_visible("Borrowers can be displaced until 5:00 PM on Mar 2.")
   })
 }

@@ -5,17 +5,14 @@ import server/scenarios { TestClient, wait }
 import ./bookings { SmallOffice, book_any, full_office }
 import ./calendar { position_on, seen_booking, standing_on }
 import ./main { play }
-import ./office { design, divide, sales }
+import ./office { design, divide, reschedule, sales }
 import ./office_time { march }
 import ./people { id_of }
 
 with scenarios
 
 fn set_cutoff(manager: TestClient, hour: time.Hour) {
-  seen = manager.send(Server.office.current_schedule())
-  var wanted = copy seen
-  wanted.cutoff.hour = hour
-  _ = manager.send(Server.office.set_schedule(Edit.of(seen, wanted)))
+  reschedule(manager, wanted => { wanted.cutoff.hour = hour })
 }
 
 test "a new plan reaches the days ahead, but not one that's final" {
@@ -37,6 +34,7 @@ test "a manager is warned of the desks that a plan would take away" with test_ta
 
     wait(8h)
     tab = manager.open_tab("/office")
+    tab.type("Desks in the office", "3")
     tab.type("Share of team 2", "0")
     expect tab.count(css(".alert")) == 0
     tab.type("Desks in the office", "1")

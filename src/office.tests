@@ -22,6 +22,13 @@ pub fn divide(manager: TestClient, desks: Int, shares: [Int]) {
   _ = manager.send(Server.office.set_plan(Edit.of(seen, plan_of(desks, shares))))
 }
 
+pub fn reschedule(manager: TestClient, make_edit: fn(edit Schedule)) {
+  seen = manager.send(Server.office.current_schedule())
+  var wanted = copy seen
+  make_edit(edit wanted)
+  _ = manager.send(Server.office.set_schedule(Edit.of(seen, wanted)))
+}
+
 test "a manager divides the desks, but can't give out more than there are" with test_tabs {
   play(() => {
     manager = signed_in("admin")

@@ -32,6 +32,8 @@ test "a day shows who is in, who would be displaced next, and who waits" with te
     expect tab.texts(css(".desks .is-borrowing div span")) == ["d2", "d3", "s2 (you)"]
     expect tab.count(css(".vacant")) == 2
     expect tab.texts(css(".borrowers .name")) == ["d3", "s2 (you)", "d2"]
+    teams = tab.texts(css(".borrowers small")).map(line => Text(line.cut(',').0))
+    expect teams == ["Design", "Sales", "Design"]
     expect tab.texts(css(".waiting-list :is(.name, .badge)")) == ["d4", "Displaced", "s3"]
   })
 }

@@ -56,21 +56,21 @@ test "a manager sees who keeps borrowing, and who keeps leaving desks empty"
     (di, ed) = (employee("di", design), employee("ed", design))
     divide(manager, 4, [1, 3])
 
-    // Design has 3, 2 and 0 desks, with one person left waiting. Sales has 1, 0 and 1.
+    // Design has 3, 2 and 2 desks, with one person left waiting. Sales has 1, 0 and 1.
     for person in [copy ann, copy bo, di, ed, copy cy] { book_any(person, march(2)) }
-    for person in [copy ann, bo] { book_any(person, march(3)) }
-    book_any(cy, march(4))
+    for person in [copy ann, copy bo] { book_any(person, march(3)) }
+    for person in [copy ann, bo, cy] { book_any(person, march(4)) }
 
-    // Nobody came on Monday, and Friday is yet to come.
-    book_any(ann, march(5))
-    wait(72h, jumps: 100)
+    // Nobody came on Monday or Friday, and next week is yet to come.
+    book_any(ann, march(8))
+    wait(24h * 5, jumps: 200)
 
     tab = manager.open_tab("/usage")
-    expect tab.texts(css(".habit.borrowed li > *")) == ["Design", "On 2 of 4 days, 3 desks in all"]
+    expect tab.texts(css(".habit.borrowed li > *")) == ["Design", "On 3 of 5 days, 4 desks in all"]
     expect tab.texts(css(".habit.unused li > *"))
-      == ["Sales", "On 4 of 4 days, 10 desks in all", "Design", "On 2 of 4 days, 2 desks in all"]
+      == ["Sales", "On 5 of 5 days, 13 desks in all", "Design", "On 2 of 5 days, 2 desks in all"]
     expect tab.texts(css("tbody :is(th, td)")).join(" ")
-      == "Design 1 1.5 2 3 2 2 1 Sales 3 0.5 0 0 4 10 0"
+      == "Design 1 1.6 3 4 2 2 1 Sales 3 0.4 0 0 5 13 0"
 
     design_bars = "[aria-label='Design, Tue, Mar 2: 3 in, with a share of 1']"
     expect tab.attribute(css("{design_bars} .borrowed"), "style") == "height: 66%;"
