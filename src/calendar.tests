@@ -1,7 +1,7 @@
 import calls { Seen }
 import test_tabs { BrowserTab, css }
 import server/scenarios { TestClient, becomes_true, wait }
-import ./account { joined }
+import ./account { joined, signed_in }
 import ./bookings { SmallOffice, book_any, full_office, small_office, tuesday }
 import ./main { play }
 import ./office { design, divide, reschedule, sales }
@@ -165,5 +165,14 @@ test "today and the cutoff go by the office's clocks" with test_tabs {
     expect book_any(cy, march(1)) fails e and e.message == "That day has passed."
     tab = cy.open_tab("/days/2027-03-03")
     expect tab.is_visible("Borrowers can be displaced until 5:00 PM on Mar 2.")
+  })
+}
+
+test "a new office asks its manager to divide the desks, and isn't shown as full" with test_tabs {
+  play(() => {
+    tab = signed_in("admin").open_tab("/")
+    expect tab.count(css(".day")) == 0
+    tab.click("Divide the desks")
+    expect tab.address() == "/office"
   })
 }

@@ -15,50 +15,65 @@ view CalendarScreen() at "/" in Shell {
   live upcoming = await Server.calendar.upcoming()
   live news = await Server.notices.mine()
   live cutoff = "{locale.time(@upcoming.schedule.cutoff)} ({@upcoming.schedule.zone})"
-  live weekdays = weekdays_to_show(@upcoming)
-  live days = @upcoming.days.filter(day => @weekdays.has(day.date.weekday()))
-  live mondays = Set.of(@days.map(day => day.date.monday()))
 
   <title>"Book a desk"</title>
   <main class="flow">
-    <header>
-      <hgroup>
-        <h1>"Book a desk"</h1>
-        <p>"Your team's share is guaranteed until {@cutoff} on the day before."</p>
-      </hgroup>
-      <ul class="legend">
-        <li class="in-share">"In a share"</li>
-        <li class="borrowed">"Borrowed"</li>
-        <li>"Free"</li>
-      </ul>
-    </header>
-    <NoticeList shown={@news}/>
-    if @me.team is none {
-      <p class="alert">
-        <span>
-          "To book for yourself, "
-          <a href="/office">"divide the desks"</a>
-          " and then "
-          <a href="/people">"join a team"</a> "."
-        </span>
-      </p>
-    }
-    for monday in @mondays key "{monday}" {
-      <div class="stack week-group">
-        <h2>{week_name(monday, @upcoming.today)}</h2>
-        <ul class="week" style.--days={@weekdays.size}>
-          if monday == @upcoming.today.monday() {
-            for weekday in @weekdays if weekday < @upcoming.today.weekday() {
-              <li class="gone" aria-hidden="true">{locale.weekday_name(weekday, short: true)}</li>
-            }
-          }
-          for day in @days if day.date.monday() == monday {
-            <DayCard day={day} is_today={day.date == @upcoming.today}/>
-          }
+    if @me.team is none and @upcoming.days.all(day => day.desks == 0) {
+      <NewOffice/>
+    } else {
+      <header>
+        <hgroup>
+          <h1>"Book a desk"</h1>
+          <p>"Your team's share is guaranteed if you book before {@cutoff} on the day before."</p>
+        </hgroup>
+        <ul class="legend">
+          <li class="in-share">"In a share"</li>
+          <li class="borrowed">"Borrowed"</li>
+          <li>"Free"</li>
         </ul>
-      </div>
+      </header>
+      <NoticeList shown={@news}/>
+      if @me.team is none {
+        <div class="alert">
+          <p>"To book for yourself, " <a href="/people">"join a team"</a> "."</p>
+        </div>
+      }
+      <Weeks upcoming={@upcoming}/>
     }
   </main>
+}
+
+// Only a manager gets this far without a team.
+view NewOffice() {
+  <div class="empty">
+    <Icon name={icons.building_2}/>
+    <h1>"Set up your office"</h1>
+    <p>
+      "Say how many desks there are, give each team its daily share, and choose a cutoff. Then invite people into their teams."
+    </p>
+    <a class="button primary" href="/office">"Divide the desks"</a>
+  </div>
+}
+
+view Weeks(upcoming: Calendar) {
+  live today = upcoming.today
+  live weekdays = weekdays_to_show(upcoming)
+  live days = upcoming.days.filter(day => @weekdays.has(day.date.weekday()))
+  live mondays = Set.of(@days.map(day => day.date.monday()))
+
+  for monday in @mondays key "{monday}" {
+    <div class="stack week-group">
+      <h2>{week_name(monday, @today)}</h2>
+      <ul class="week" style.--days={@weekdays.size}>
+        for weekday in @weekdays if monday == @today.monday() and weekday < @today.weekday() {
+          <li class="gone" aria-hidden="true">{locale.weekday_name(weekday, short: true)}</li>
+        }
+        for day in @days if day.date.monday() == monday {
+          <DayCard day={day} is_today={day.date == @today}/>
+        }
+      </ul>
+    </div>
+  }
 }
 
 // A weekday that has been closed keeps its column while the reader still has a booking on it.

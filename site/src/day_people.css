@@ -25,3 +25,4 @@
 .desks .vacant { justify-content: center; border: 1px dashed var(--input); color: var(--muted-foreground) }
 
 .place { min-width: 1.25rem; color: var(--muted-foreground); font-weight: 600; text-align: center }
+.list small { white-space: normal }
