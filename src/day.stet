@@ -2,7 +2,8 @@
 import ../share/plan { Plan, TeamId }
 import ./day_proofs
 import ./day_rules {
-  desks_held, desks_taken, honors_shares, is_sound, keeps_desks, must_give_way, over_share,
+  desks_held, desks_taken, honors_shares, is_next_in_line, is_sound, keeps_desks, must_give_way,
+  over_share, without,
 }
 
 // Both `waiting` and `displaced` are on the waiting list, where they're treated alike.
@@ -94,6 +95,9 @@ pub fn Day.next_to_displace(self) -> Size? {
 
 // Returns the position of whoever gets the next free desk.
 pub fn Day.next_in_line(self) -> Size? {
+  claim if result is some(position) { is_next_in_line(self, position) }
+  claim (result is none) == every booking in @bookings { booking.seat is :desk }
+
   owed = @first_owed_a_desk()
   if owed is none { @bookings.find_where(booking => not booking.has_desk()) } else { owed }
 }
@@ -164,6 +168,21 @@ pub fn Day.cancel(edit self, person_id: Str) {
   claim if honors_shares(old self) { honors_shares(self) }
   claim keeps_desks(old self, self, person_id)
   claim @bookings.size == old @bookings.size - Int(old @position_of(person_id) is not none)
+
+  // If they had a desk, it goes to whoever is next in line once they've left. Nobody else is
+  // touched.
+  claim if old @position_of(person_id) is some(at) {
+    rest = without(old self, at)
+    every i, booking in rest.bookings {
+      if old @bookings[at].seat is :desk and is_next_in_line(rest, i) {
+        @bookings[i] == Booking { ..booking, seat: :desk }
+      } else {
+        @bookings[i] == booking
+      }
+    }
+  } else {
+    identical(self, old self)
+  }
 
   position = @position_of(person_id) else return
   canceled = @bookings.remove(position)

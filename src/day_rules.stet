@@ -69,3 +69,23 @@ pub fn keeps_desks(before: Day, after: Day, leaver_id: Str) -> Bool {
     booking.seat is not :desk or booking.person_id == leaver_id or after.bookings.has(booking)
   })
 }
+
+// ## Who gets a desk that comes free
+
+// Whether this is whoever booked first among those waiting whose team has some of its share left,
+// or else whoever booked first.
+pub fn is_next_in_line(on: Day, position: Int) -> Bool {
+  chosen = on.bookings.get(position) else return false
+  is_owed = over_share(on, chosen.team_id) < 0
+  chosen.seat is not :desk and every i, other in on.bookings {
+    other.seat is :desk
+      or if (over_share(on, other.team_id) < 0) == is_owed { position <= i } else { is_owed }
+  }
+}
+
+pub fn without(take on: Day, position: Size) -> Day {
+  require position < on.bookings.size
+
+  on.bookings.remove(position)
+  on
+}
