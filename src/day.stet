@@ -1,9 +1,13 @@
 // One day's bookings, and who gets the desks. There's no clock or store here, and no user.
 import ../share/plan { Plan, TeamId }
+import ./day_moves
+import ./day_moves_proofs {
+  has_displaced, has_seated_borrowers, has_seated_owed, moves_one, nobody_lost,
+}
 import ./day_proofs
 import ./day_rules {
   desks_held, desks_taken, honors_shares, is_next_in_line, is_sound, keeps_desks, must_give_way,
-  over_share, without,
+  only_borrowers_wait, over_share, without,
 }
 
 // Both `waiting` and `displaced` are on the waiting list, where they're treated alike.
@@ -135,6 +139,7 @@ pub fn Day.book(edit self, person_id: Str, team_id: TeamId, now: Moment) {
   claim identical(@plan, was.plan) and @cutoff == was.cutoff
   claim if is_sound(was) { is_sound(self) }
   claim if now < @cutoff and is_sound(was) and honors_shares(was) { honors_shares(self) }
+  claim if is_sound(was) { day_moves.are_fair(was, self) }
 
   // They get a desk if one is free, or if they're within their share and in time.
   claim @bookings.size == was.bookings.size + 1
@@ -157,8 +162,12 @@ pub fn Day.book(edit self, person_id: Str, team_id: TeamId, now: Moment) {
   proof day_proofs.shares_fit(self, team_id)
   offer = @offer(team_id, now)
   if offer is :reclaim { @displace_one() }
+  spec cleared = self
   seat = if offer is :wait { Seat.waiting } else { Seat.desk }
   @bookings.push(Booking { person_id, team_id, booked_at: now, seat })
+  prove if is_sound(was) { day_moves.are_fair(was, self) } by {
+    day_moves_proofs.booking_is_fair(was, cleared, self)
+  }
 }
 
 // Does nothing if they have no booking.
@@ -166,6 +175,7 @@ pub fn Day.cancel(edit self, person_id: Str) {
   claim identical(@plan, old @plan) and @cutoff == old @cutoff
   claim if is_sound(old self) { is_sound(self) and @position_of(person_id) is none }
   claim if honors_shares(old self) { honors_shares(self) }
+  claim if is_sound(old self) { day_moves.are_fair(old self, self) }
   claim keeps_desks(old self, self, person_id)
   claim @bookings.size == old @bookings.size - Int(old @position_of(person_id) is not none)
 
@@ -196,6 +206,8 @@ pub fn Day.replan(edit self, take new_plan: Plan) {
   claim @plan == new_plan and @cutoff == old @cutoff
   claim if is_sound(old self) { is_sound(self) }
   claim if honors_shares(old self) { honors_shares(self) }
+  claim only_borrowers_wait(self)
+  claim if is_sound(old self) { day_moves.are_fair(old self, self) }
 
   // Whoever loses a desk is still on the waiting list.
   claim @bookings.size == old @bookings.size
@@ -203,21 +215,48 @@ pub fn Day.replan(edit self, take new_plan: Plan) {
     @bookings[i] == Booking { ..booking, seat: @bookings[i].seat }
   }
 
+  spec was = old self
   @plan = new_plan
-  while @first_owed_a_desk() is not none { @seat_next_in_line() }
-  while @free_desks() < 0 {
-    proof day_proofs.shares_fit(self, 0)
-    @displace_one()
+  while @first_owed_a_desk() is not none {
+    invariant has_seated_owed(was, self)
+
+    spec earlier = self
+    @seat_next_in_line()
+    proof day_moves_proofs.seating_one_owed(was, earlier, self)
   }
 
-  while @free_desks() > 0 and @next_in_line() is not none { @seat_next_in_line() }
+  while @free_desks() < 0 {
+    invariant has_displaced(was, self) and (nobody_lost(was, self) or @free_desks() <= 0)
+
+    proof day_proofs.shares_fit(self, 0)
+    spec earlier = self
+    @displace_one()
+    proof day_moves_proofs.displacing_one(was, earlier, self)
+  }
+
+  while @free_desks() > 0 and @next_in_line() is not none {
+    invariant has_seated_borrowers(was, self) or (has_displaced(was, self) and @free_desks() <= 0)
+
+    spec earlier = self
+    @seat_next_in_line()
+    proof day_moves_proofs.seating_one_borrower(was, earlier, self)
+  }
+
+  prove if is_sound(was) { day_moves.are_fair(was, self) } by {
+    day_moves_proofs.reseating_is_fair(was, self)
+  }
 }
 
 fn Day.displace_one(edit self) {
+  claim old @next_to_displace() is some(at) and moves_one(old self, self, at)
+  claim @free_desks() == old @free_desks() + 1
+
   position = @next_to_displace() else panic("the shares fit in the office, so someone is borrowing")
   @bookings[position].seat = :displaced
 }
 
 fn Day.seat_next_in_line(edit self) {
+  claim if old @next_in_line() is some(at) { moves_one(old self, self, at) }
+
   if @next_in_line() is some(position) { @bookings[position].seat = :desk }
 }

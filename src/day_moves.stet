@@ -1,0 +1,72 @@
+// Who may lose a desk, and who may gain one, when a day goes from `before` to `after`. These
+// compare just the two ends, so they fit any change, however many people it moves.
+import ./day { Booking, Day }
+import ./day_rules { over_share }
+
+pub fn are_fair(before: Day, after: Day) -> Bool {
+  displaces_in_order(before, after)
+    and displaces_only_for_shares(before, after)
+    and seats_in_order(before, after)
+}
+
+// Anyone who lost a desk, if they alone had it back, would be the latest borrower from the team
+// furthest over its share, with ties going against the latest booking.
+pub fn displaces_in_order(before: Day, after: Day) -> Bool {
+  over = after.bookings.map(booking => over_share(after, booking.team_id))
+  every position, loser in after.bookings {
+    not lost_desk(before, loser)
+      or (over[position] >= 0 and every i, other in after.bookings {
+        other.seat is not :desk
+          or if other.team_id == loser.team_id {
+            i < position
+          } else {
+            over[i] <= over[position] + Int(i < position)
+          }
+      })
+  }
+}
+
+// Nobody is displaced so that someone else can borrow. Since nobody waits while a desk is free,
+// this settles how many lose their desks.
+pub fn displaces_only_for_shares(before: Day, after: Day) -> Bool {
+  not after.bookings.any(booking => lost_desk(before, booking)) or after.bookings.all(booking => {
+    not has_new_desk(before, booking) or over_share(after, booking.team_id) <= 0
+  })
+}
+
+// Whoever got a desk from the waiting list was ahead of everyone who is still on it. Those whose
+// teams have share left go first, and then whoever booked first.
+pub fn seats_in_order(before: Day, after: Day) -> Bool {
+  over = after.bookings.map(booking => over_share(after, booking.team_id))
+  every position, seated in after.bookings {
+    seated.seat is not :desk
+      or not was_waiting(before, seated)
+      or every i, other in after.bookings {
+        (was_owed, is_owed) = (over[position] <= 0, over[i] < 0)
+        goes_by_time = other.team_id == seated.team_id or is_owed == was_owed
+        was_ahead = if goes_by_time { position < i } else { was_owed }
+        other.seat is :desk or was_ahead or not was_waiting(before, other)
+      }
+  }
+}
+
+pub fn lost_desk(before: Day, booking: Booking) -> Bool {
+  booking.seat is not :desk and had_desk(before, booking)
+}
+
+pub fn has_new_desk(before: Day, booking: Booking) -> Bool {
+  booking.seat is :desk and not had_desk(before, booking)
+}
+
+pub fn had_desk(before: Day, booking: Booking) -> Bool {
+  before.bookings.any(earlier => earlier.seat is :desk and is_same(earlier, booking))
+}
+
+pub fn was_waiting(before: Day, booking: Booking) -> Bool {
+  before.bookings.any(earlier => earlier.seat is not :desk and is_same(earlier, booking))
+}
+
+// A booking that's made afresh under another team is a different one.
+fn is_same(first: Booking, second: Booking) -> Bool {
+  first.team_id == second.team_id and first.person_id == second.person_id
+}
