@@ -2,7 +2,7 @@
 import ../share/plan { Plan, TeamId }
 import ./day_moves
 import ./day_moves_proofs {
-  has_displaced, has_seated_borrowers, has_seated_owed, moves_one, nobody_lost,
+  adds_one, has_displaced, has_seated_borrowers, has_seated_owed, moves_one, nobody_lost,
 }
 import ./day_proofs
 import ./day_rules {
@@ -139,7 +139,7 @@ pub fn Day.book(edit self, person_id: Str, team_id: TeamId, now: Moment) {
   claim identical(@plan, was.plan) and @cutoff == was.cutoff
   claim if is_sound(was) { is_sound(self) }
   claim if now < @cutoff and is_sound(was) and honors_shares(was) { honors_shares(self) }
-  claim if is_sound(was) { day_moves.are_fair(was, self) }
+  claim adds_one(was, self) and if is_sound(was) { day_moves.are_fair(was, self) }
 
   // They get a desk if one is free, or if they're within their share and in time.
   claim @bookings.size == was.bookings.size + 1
@@ -162,11 +162,10 @@ pub fn Day.book(edit self, person_id: Str, team_id: TeamId, now: Moment) {
   proof day_proofs.shares_fit(self, team_id)
   offer = @offer(team_id, now)
   if offer is :reclaim { @displace_one() }
-  spec cleared = self
   seat = if offer is :wait { Seat.waiting } else { Seat.desk }
   @bookings.push(Booking { person_id, team_id, booked_at: now, seat })
   prove if is_sound(was) { day_moves.are_fair(was, self) } by {
-    day_moves_proofs.booking_is_fair(was, cleared, self)
+    day_moves_proofs.booking_is_fair(was, self)
   }
 }
 
@@ -197,6 +196,45 @@ pub fn Day.cancel(edit self, person_id: Str) {
   position = @position_of(person_id) else return
   canceled = @bookings.remove(position)
   if canceled.has_desk() { @seat_next_in_line() }
+}
+
+// Cancels their booking, and makes it afresh under their new team, so that it doesn't push a new
+// teammate out of the share. Does nothing unless they have a booking under another team.
+pub fn Day.rebook(edit self, person_id: Str, team_id: TeamId, now: Moment) {
+  claim identical(@plan, old @plan) and @cutoff == old @cutoff
+  claim if is_sound(old self) { is_sound(self) and day_moves.are_fair(old self, self) }
+  claim if now < @cutoff and is_sound(old self) and honors_shares(old self) { honors_shares(self) }
+  claim if any it in old @bookings { it.person_id == person_id and it.team_id != team_id } {
+    @bookings.last() is some(it) and it == Booking { person_id, team_id, booked_at: now, seat: it.seat }
+  } else {
+    identical(self, old self)
+  }
+
+  if not @bookings.any(it => it.person_id == person_id and it.team_id != team_id) { return }
+  was = copy self
+  @cancel(person_id)
+  spec freed = self
+
+  // allow(slow-guard): booking goes through the day's bookings anyway.
+  @book(person_id, team_id, now)
+  @forget_brief_desk(was)
+  prove adds_one(freed, self)
+  prove if is_sound(was) { day_moves.are_fair(was, self) } by {
+    day_moves_proofs.rebooking_is_fair(was, freed, self)
+  }
+}
+
+// Someone who got a desk and lost it in one change never had it, so they aren't shown as displaced.
+fn Day.forget_brief_desk(edit self, earlier: Day) {
+  claim identical(@plan, old @plan) and @cutoff == old @cutoff
+  claim day_moves_proofs.moves_nobody(old self, self)
+
+  found = @bookings.find_where(booking => {
+    booking.seat is :displaced
+      and earlier.bookings.any(it => it.seat is :waiting and it.person_id == booking.person_id)
+  })
+
+  if found is some(position) { @bookings[position].seat = :waiting }
 }
 
 // Moves as few people as the new plan needs. Those who now have a share get their desks first, and

@@ -29,9 +29,20 @@ pub fn displaces_in_order(before: Day, after: Day) -> Bool {
 // Nobody is displaced so that someone else can borrow. Since nobody waits while a desk is free,
 // this settles how many lose their desks.
 pub fn displaces_only_for_shares(before: Day, after: Day) -> Bool {
-  not after.bookings.any(booking => lost_desk(before, booking)) or after.bookings.all(booking => {
-    not has_new_desk(before, booking) or over_share(after, booking.team_id) <= 0
-  })
+  not after.bookings.any(booking => lost_desk(before, booking))
+    or after.bookings.all(it => not has_new_desk(before, it) or over_share(after, it.team_id) <= 0)
+    or reclaims_for_new_team(before, after)
+}
+
+// A change of team is two steps. The person's old desk may go to a borrower who was waiting, and
+// their new booking may then displace one person, if it's within their new team's share.
+fn reclaims_for_new_team(before: Day, after: Day) -> Bool {
+  added = after.bookings.last() else return false
+  first_loser = after.bookings.find_where(booking => lost_desk(before, booking))
+  before.bookings.any(it => it.person_id == added.person_id and it.team_id != added.team_id)
+    and added.seat is :desk
+    and over_share(after, added.team_id) <= 0
+    and every i, booking in after.bookings { not lost_desk(before, booking) or first_loser == i }
 }
 
 // Whoever got a desk from the waiting list was ahead of everyone who is still on it. Those whose
@@ -39,8 +50,7 @@ pub fn displaces_only_for_shares(before: Day, after: Day) -> Bool {
 pub fn seats_in_order(before: Day, after: Day) -> Bool {
   over = after.bookings.map(booking => over_share(after, booking.team_id))
   every position, seated in after.bookings {
-    seated.seat is not :desk
-      or not was_waiting(before, seated)
+    not was_seated(before, seated)
       or every i, other in after.bookings {
         (was_owed, is_owed) = (over[position] <= 0, over[i] < 0)
         goes_by_time = other.team_id == seated.team_id or is_owed == was_owed
@@ -54,7 +64,11 @@ pub fn lost_desk(before: Day, booking: Booking) -> Bool {
   booking.seat is not :desk and had_desk(before, booking)
 }
 
-pub fn has_new_desk(before: Day, booking: Booking) -> Bool {
+pub fn was_seated(before: Day, booking: Booking) -> Bool {
+  booking.seat is :desk and was_waiting(before, booking)
+}
+
+fn has_new_desk(before: Day, booking: Booking) -> Bool {
   booking.seat is :desk and not had_desk(before, booking)
 }
 

@@ -1,6 +1,6 @@
 // A rule that allowed too much would be proved too. So these try every other way of seating a day.
 import ./day { booked_day, in_time }
-import ./office { plan_of }
+import ./office { plan_of, support }
 
 type TeamNumber = Int where 1 <= it <= 3
 type Few = Int where 0 <= it <= 2
@@ -59,4 +59,14 @@ test "the rules leave a cancellation just one way to seat people" (
   var after = copy before
   after.cancel("{who % 7}")
   expect allowed_seatings(before, after) == [seating(after)]
+}
+
+test "a change of team may seat a borrower, and displace one person but not two" {
+  before = booked_day(5, [1, 1, 3], "d1 d2 d3 s1 s2 s3 s4")
+  var after = copy before
+  after.rebook("s1", support, in_time)
+  expect seating(after) == [true, true, false, true, true, false, true] and are_fair(before, after)
+
+  (after.bookings[1].seat, after.bookings[5].seat) = (:displaced, :desk)
+  expect not displaces_only_for_shares(before, after)
 }

@@ -1,9 +1,9 @@
 // Why each change to a day is fair. None of this is compiled.
 import ../share/plan { TeamId }
 import ./day { Booking, Day }
-import ./day_moves { had_desk, was_waiting }
+import ./day_moves { had_desk, lost_desk, was_seated, was_waiting }
 import ./day_rules {
-  has_everyone_once, must_give_way, only_borrowers_wait, over_share,
+  desks_taken, has_everyone_once, is_sound, keeps_desks, only_borrowers_wait, over_share,
 }
 
 // ## Days that have the same bookings, in the same positions
@@ -12,6 +12,13 @@ pub spec fn only_seats_differ(before: Day, after: Day) -> Bool {
   after.bookings.size == before.bookings.size and every i, booking in before.bookings {
     after.bookings[i] == Booking { ..booking, seat: after.bookings[i].seat }
   }
+}
+
+pub spec fn moves_nobody(before: Day, after: Day) -> Bool {
+  only_seats_differ(before, after)
+    and desks_taken(after.bookings) == desks_taken(before.bookings)
+    and (every i, booking in before.bookings { (after.bookings[i].seat is :desk) == (booking.seat is :desk) })
+    and every id: TeamId { over_share(after, id) == over_share(before, id) }
 }
 
 // The booking at `position` has gained a desk or lost one, and no other has changed.
@@ -124,26 +131,46 @@ pub proof fn reseating_is_fair(before: Day, after: Day) {
 
 // ## A new booking
 
-// `cleared` is the day once room has been made for the booking, which is the last in `after`.
-pub spec fn adds_one(before: Day, cleared: Day, after: Day) -> Bool {
+// The last booking in `after` is new. If it has a desk in a full office, a borrower gave way.
+pub spec fn adds_one(before: Day, after: Day) -> Bool {
   added = after.bookings.last() else return false
-  identical(after.plan, cleared.plan)
-    and after.bookings == cleared.bookings + [added]
-    and (every booking in before.bookings { booking.person_id != added.person_id })
-    and (identical(cleared, before) or (added.seat is :desk and over_share(before, added.team_id) < 0 and any position, _ in before.bookings {
-      must_give_way(before, position) and moves_one(before, cleared, position)
-    }))
+  reclaims = added.seat is :desk and desks_taken(before.bookings) >= before.plan.desks
+  loser: Int = if reclaims { before.next_to_displace() else -1 } else { -1 }
+  after.bookings.size == before.bookings.size + 1
+    and (not reclaims or (loser >= 0 and over_share(before, added.team_id) < 0))
+    and (every i, booking in before.bookings {
+      booking.person_id != added.person_id
+        and after.bookings[i] == Booking { ..booking, seat: after.bookings[i].seat }
+        and (after.bookings[i].seat is :desk) == (booking.seat is :desk and i != loser)
+    })
+    and every id: TeamId {
+      over_share(after, id) - over_share(before, id)
+        == Int(added.seat is :desk and added.team_id == id) - Int(reclaims and before.bookings[loser].team_id == id)
+    }
 }
 
-pub proof fn booking_is_fair(before: Day, cleared: Day, after: Day) {
-  require has_everyone_once(before) and adds_one(before, cleared, after)
+pub proof fn booking_is_fair(before: Day, after: Day) {
+  require has_everyone_once(before) and adds_one(before, after)
   claim day_moves.are_fair(before, after)
 
-  spec added = after.bookings[cleared.bookings.size]
-  prove only_seats_differ(before, cleared)
-  prove every id: TeamId {
-    over_share(after, id) == over_share(cleared, id) + Int(added.seat is :desk and added.team_id == id)
-  }
   prove every i, booking in after.bookings { had_desk(before, booking) == (i < before.bookings.size and before.bookings[i].seat is :desk) }
   prove every i, booking in after.bookings { was_waiting(before, booking) == (i < before.bookings.size and before.bookings[i].seat is not :desk) }
+}
+
+// `freed` is the day between the cancellation and the new booking.
+pub proof fn rebooking_is_fair(before: Day, freed: Day, after: Day) {
+  require is_sound(before) and is_sound(freed) and adds_one(freed, after)
+  spec added = after.bookings[freed.bookings.size]
+  require keeps_desks(before, freed, added.person_id) and day_moves.seats_in_order(before, freed)
+  require any booking in before.bookings { booking.person_id == added.person_id and booking.team_id != added.team_id }
+  require every i, first in freed.bookings {
+    every j, second in freed.bookings { i == j or not (was_seated(before, first) and was_seated(before, second)) }
+  }
+  claim day_moves.are_fair(before, after)
+
+  prove not had_desk(before, added) and not was_waiting(before, added)
+  prove every booking in freed.bookings { not lost_desk(before, booking) }
+  prove every i, booking in freed.bookings { had_desk(before, after.bookings[i]) == had_desk(before, booking) }
+  prove every i, booking in freed.bookings { was_waiting(before, after.bookings[i]) == was_waiting(before, booking) }
+  prove every i, booking in after.bookings { if lost_desk(before, booking) { freed.next_to_displace() == i and added.seat is :desk and over_share(freed, added.team_id) < 0 } }
 }

@@ -53,17 +53,13 @@ pub fn apply_schedule(edit db: State, edit tx: Tx, wanted: Schedule) {
   }
 }
 
-// Each booking is made afresh, so that it doesn't push a new teammate out of the share.
 pub fn rebook_under(edit db: State, edit tx: Tx, person_id: Str, team_id: TeamId) {
   for date in dates_ahead(db, tx.now) {
     invariant follows_day_rules(old db, db, old tx, tx)
 
     var booked = db.days.get(date) else continue
     if booked.is_final(tx.now) or booked.position_of(person_id) is none { continue }
-    booked.cancel(person_id)
-
-    // allow(slow-guard): booking goes through the day's bookings anyway.
-    booked.book(person_id, team_id, tx.now)
+    booked.rebook(person_id, team_id, tx.now)
     save(edit db, edit tx, date, booked)
   }
 }

@@ -7,7 +7,8 @@ import ./calendar { position_on, seen_booking, standing_on }
 import ./main { play }
 import ./office { design, divide, reschedule, sales }
 import ./office_time { march }
-import ./people { id_of }
+import ./people { employee, id_of }
+import ./roster
 
 with scenarios
 
@@ -62,6 +63,17 @@ test "someone's bookings follow them to a new team, until the cutoff" {
     wait(8h)
     manager.send(Server.people.set_team(id_of(manager, "bo"), Seen.of(some(design)), sales))
     expect standing_on(bo) == :borrowing(1) and standing_on(bo, march(3)) == :within_share
+  })
+}
+
+test "someone who goes on waiting through a change of team isn't shown as displaced" {
+  play(() => {
+    manager = full_office().manager
+    expect book_any(employee("di", design)) is :wait
+    manager.send(Server.people.set_team(id_of(manager, "bo"), Seen.of(some(design)), sales))
+    people = manager.send(Server.roster.of_day(march(2))).people
+    expect people.map(it => it.standing) == [:within_share, :waiting(1), :within_share]
+    expect not people.any(it => it.was_displaced)
   })
 }
 
