@@ -1,6 +1,7 @@
 // The ways in which a saved day may change. `State.rules` tests each of these on every save.
 import ../share/plan { Plan, TeamId }
 import ./day { Day }
+import ./day_moves
 import ./day_rules { desks_taken, honors_shares, keeps_desks, must_give_way, over_share }
 
 pub fn respects_cutoff(before: Day?, after: Day?, user_id: Str, now: Moment) -> Bool {
@@ -16,6 +17,11 @@ pub fn respects_cutoff(before: Day?, after: Day?, user_id: Str, now: Moment) -> 
 pub fn keeps_shares(before: Day?, after: Day?, now: Moment) -> Bool {
   saved = after else return true
   now >= saved.cutoff or honors_shares(saved) or (before is some(was) and not honors_shares(was))
+}
+
+pub fn moves_fairly(before: Day?, after: Day?) -> Bool {
+  (was, saved) = (before else return true, after else return true)
+  saved == was or day_moves.are_fair(was, saved)
 }
 
 pub fn follows_plan(before: Day?, after: Day?, office_plan: Plan) -> Bool {

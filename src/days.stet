@@ -30,8 +30,9 @@ pub fn dates_ahead(db: State, now: Moment) -> List<Date> {
 // ## Carrying a manager's changes to the days ahead
 
 pub fn apply_plan(edit db: State, edit tx: Tx) {
-  for date in dates_ahead(db, tx.now) {
-    invariant follows_day_rules(old db, db, old tx, tx)
+  dates = dates_ahead(db, tx.now)
+  for done, date in dates {
+    invariant follows_day_rules(old db, db, old tx, tx) and is_same_on(dates[done..], old db, db)
 
     var booked = db.days.get(date) else continue
     if booked.is_final(tx.now) { continue }
@@ -43,8 +44,9 @@ pub fn apply_plan(edit db: State, edit tx: Tx) {
 // A later cutoff doesn't reopen a day that's final, since its borrowers have been told that their
 // desks are safe.
 pub fn apply_schedule(edit db: State, edit tx: Tx, wanted: Schedule) {
-  for date in dates_ahead(db, tx.now) {
-    invariant follows_day_rules(old db, db, old tx, tx)
+  dates = dates_ahead(db, tx.now)
+  for done, date in dates {
+    invariant follows_day_rules(old db, db, old tx, tx) and is_same_on(dates[done..], old db, db)
 
     var booked = db.days.get(date) else continue
     if booked.is_final(tx.now) { continue }
@@ -54,8 +56,9 @@ pub fn apply_schedule(edit db: State, edit tx: Tx, wanted: Schedule) {
 }
 
 pub fn rebook_under(edit db: State, edit tx: Tx, person_id: Str, team_id: TeamId) {
-  for date in dates_ahead(db, tx.now) {
-    invariant follows_day_rules(old db, db, old tx, tx)
+  dates = dates_ahead(db, tx.now)
+  for done, date in dates {
+    invariant follows_day_rules(old db, db, old tx, tx) and is_same_on(dates[done..], old db, db)
 
     var booked = db.days.get(date) else continue
     if booked.is_final(tx.now) or booked.position_of(person_id) is none { continue }
@@ -66,8 +69,9 @@ pub fn rebook_under(edit db: State, edit tx: Tx, person_id: Str, team_id: TeamId
 
 // Cancels a leaver's bookings, apart from any desk that's already final.
 pub fn release(edit db: State, edit tx: Tx, person_id: Str) {
-  for date in dates_ahead(db, tx.now) {
-    invariant follows_day_rules(old db, db, old tx, tx)
+  dates = dates_ahead(db, tx.now)
+  for done, date in dates {
+    invariant follows_day_rules(old db, db, old tx, tx) and is_same_on(dates[done..], old db, db)
 
     var booked = db.days.get(date) else continue
     position = booked.position_of(person_id) else continue
@@ -84,6 +88,11 @@ spec fn follows_day_rules(before: State, after: State, first_tx: Tx, tx: Tx) -> 
       and if before.has_sound_days() {
         after.has_sound_days()
           and day_changes.keeps_shares(before.days.row(date), after.days.row(date), tx.now)
+          and day_changes.moves_fairly(before.days.row(date), after.days.row(date))
       }
   }
+}
+
+spec fn is_same_on(dates: [Date], before: State, after: State) -> Bool {
+  every date in dates { identical(before.days.row(date), after.days.row(date)) }
 }

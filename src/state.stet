@@ -74,6 +74,7 @@ pub State is saved_state.Stored {
 
     keep_day_rules(before, after, edit tx)
     if after.plan == before.plan and same_teams { keep_booking_rules(before, after, edit tx) }
+    keep_moves_fair(before, after, edit tx)
   }
 
   // These are true of all the rows, so a new release also tests them on the rows that it finds.
@@ -132,6 +133,18 @@ fn keep_day_rules(before: State, after: State, edit tx: saved_state.Tx) {
     (date, _, _) => date >= office_time.today(before.schedule, tx.now),
   )
   tx.guard_rule("a day that's over never changes", only_ahead)
+}
+
+// This holds for a booking, a cancellation, new shares and a change of team alike.
+fn keep_moves_fair(before: State, after: State, edit tx: saved_state.Tx) {
+  are_fair = after.days.all_changes(
+    before.days,
+    (_, old_day, new_day) => day_changes.moves_fairly(old_day, new_day),
+  )
+  tx.guard_rule("desks are only lost and gained in turn", are_fair)
+  if not tx.skips_proof {
+    proved require if before.has_sound_days() { are_fair }
+  }
 }
 
 // These hold unless a manager is changing the plan or someone's team, which can move many people.

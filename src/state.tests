@@ -8,10 +8,15 @@ const tomorrow = Date { year: 1970, month: 1, day: 2 }
 
 // Returns the rule that stops `user_id` from making this edit, if any does. Meg is the manager.
 // Tomorrow is full, with d2 and then s2 borrowing from Support.
-fn broken_rule(user_id: Str, now: Moment = in_time, make_edit: fn(edit State)) -> Text? {
+fn broken_rule(
+  user_id: Str,
+  now: Moment = in_time,
+  waiting: Str = "",
+  make_edit: fn(edit State),
+) -> Text? {
   var before = State { plan: plan_of(4, [1, 1, 2]) }
   for name in "d1 d2 d3 s1 s2 u1".words() { before.memberships.put(name, team_of(name)) }
-  before.days.put(tomorrow, booked_day(4, [1, 1, 2], "d1 d2 s1 s2"))
+  before.days.put(tomorrow, booked_day(4, [1, 1, 2], "d1 d2 s1 s2 {waiting}"))
 
   role = if user_id == "meg" { Role.manager } else { Role.employee }
   var after = copy before, tx = saved_state.fake_tx(user_id, now, role.rank())
@@ -62,7 +67,7 @@ test "nobody is overbooked, booked twice or kept from a free desk" {
     db.plan.desks = 5
     _ = db.days.update(tomorrow, saved => match each("twice", "idle") {
       "twice" => force_booking(edit saved, "d2", :waiting)
-      else => saved.bookings[1].seat = :displaced
+      else => saved.bookings[3].seat = :displaced
     })
   }) == rule
 }
@@ -93,6 +98,48 @@ test "only the borrower whose turn it is can be displaced" {
     == rule
   expect broken_day_rule("d3", saved => force_booking(edit saved, "d3", :desk, displacing: 3))
     == rule
+}
+
+// Meg saves a plan with one desk fewer, and takes it from the booking at `position`.
+fn broken_by_shrinking(position: Int) -> Text? {
+  broken_rule("meg", db => {
+    smaller = plan_of(3, [1, 1, 1])
+    db.plan = smaller
+    _ = db.days.update(tomorrow, saved => {
+      saved.plan = smaller
+      saved.bookings[position].seat = :displaced
+    })
+  })
+}
+
+test "new shares only displace the borrower whose turn it is" {
+  expect broken_by_shrinking(3) is none
+  expect broken_by_shrinking(1) == "desks are only lost and gained in turn"
+}
+
+test "a change of team only displaces the borrower whose turn it is" {
+  position = each(1, 3)
+  broken = broken_rule("meg", waiting: "d3", db => {
+    db.memberships.put("d3", support)
+    _ = db.days.update(tomorrow, saved => {
+      saved.bookings[position].seat = :displaced
+      (saved.bookings[4].team_id, saved.bookings[4].seat) = (support, :desk)
+    })
+  })
+
+  expect broken == if position == 3 { none } else { some("desks are only lost and gained in turn") }
+}
+
+test "a freed desk only goes to whoever is next in line" {
+  position = each(3, 4)
+  broken = broken_rule("d2", waiting: "s3 d3", db => {
+    _ = db.days.update(tomorrow, saved => {
+      saved.bookings.remove(1)
+      saved.bookings[position].seat = :desk
+    })
+  })
+
+  expect broken == if position == 3 { none } else { some("desks are only lost and gained in turn") }
 }
 
 test "people book and cancel only for themselves" {
