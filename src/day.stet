@@ -175,7 +175,8 @@ pub fn Day.cancel(edit self, person_id: Str) {
   claim if is_sound(old self) { is_sound(self) and @position_of(person_id) is none }
   claim if honors_shares(old self) { honors_shares(self) }
   claim if is_sound(old self) { day_moves.are_fair(old self, self) }
-  claim keeps_desks(old self, self, person_id)
+  claim if is_sound(old self) { keeps_desks(old self, self, person_id) }
+  claim if old @position_of(person_id) is some(at) and old @bookings[at].seat is not :desk { keeps_desks(old self, self, none) }
   claim @bookings.size == old @bookings.size - Int(old @position_of(person_id) is not none)
 
   // If they had a desk, it goes to whoever is next in line once they've left. Nobody else is

@@ -4,13 +4,14 @@ import ./day { Day }
 import ./day_moves
 import ./day_rules { desks_taken, honors_shares, keeps_desks, must_give_way, over_share }
 
-pub fn respects_cutoff(before: Day?, after: Day?, user_id: Str, now: Moment) -> Bool {
+// `leaver_id` is whoever may give up their own desk in this change, if anyone may.
+pub fn respects_cutoff(before: Day?, after: Day?, leaver_id: Str?, now: Moment) -> Bool {
   was = before else return true
   if now < was.cutoff { return true }
   after is some(saved)
     and saved.cutoff == was.cutoff
     and saved.plan == was.plan
-    and keeps_desks(was, saved, user_id)
+    and keeps_desks(was, saved, leaver_id)
 }
 
 // A day's shares can only be unmet before its cutoff if the clock has been set back past that.
@@ -21,7 +22,7 @@ pub fn keeps_shares(before: Day?, after: Day?, now: Moment) -> Bool {
 
 pub fn moves_fairly(before: Day?, after: Day?) -> Bool {
   (was, saved) = (before else return true, after else return true)
-  saved == was or day_moves.are_fair(was, saved)
+  saved.bookings == was.bookings or day_moves.are_fair(was, saved)
 }
 
 pub fn follows_plan(before: Day?, after: Day?, office_plan: Plan) -> Bool {

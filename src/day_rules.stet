@@ -63,11 +63,17 @@ pub fn must_give_way(on: Day, position: Int) -> Bool {
   }
 }
 
-// Everyone who had a desk still has it, apart from `leaver_id`.
-pub fn keeps_desks(before: Day, after: Day, leaver_id: Str) -> Bool {
+// Everyone who had a desk still has it, apart from `leaver_id` if their booking is gone altogether.
+pub fn keeps_desks(before: Day, after: Day, leaver_id: Str?) -> Bool {
   before.bookings.all(booking => {
-    booking.seat is not :desk or booking.person_id == leaver_id or after.bookings.has(booking)
+    booking.seat is not :desk
+      or after.bookings.has(booking)
+      or (leaver_id is some(id) and booking.person_id == id and not has_booked(after, id))
   })
+}
+
+pub fn has_booked(on: Day, person_id: Str) -> Bool {
+  on.bookings.any(booking => booking.person_id == person_id)
 }
 
 // ## Who gets a desk that comes free

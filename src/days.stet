@@ -5,6 +5,7 @@ import ../share/plan { TeamId }
 import ../share/schedule { Schedule }
 import ./day { Day }
 import ./day_changes
+import ./day_rules
 import ./notices
 import ./office_time
 import ./state { State }
@@ -84,13 +85,19 @@ pub fn release(edit db: State, edit tx: Tx, person_id: Str) {
 // What each of the loops above has to keep true, for the proofs in `State.rules`.
 spec fn follows_day_rules(before: State, after: State, first_tx: Tx, tx: Tx) -> Bool {
   tx.now == first_tx.now and tx.user_id == first_tx.user_id and every date: Date {
-    day_changes.respects_cutoff(before.days.row(date), after.days.row(date), tx.user_id, tx.now)
-      and if before.has_sound_days() {
-        after.has_sound_days()
-          and day_changes.keeps_shares(before.days.row(date), after.days.row(date), tx.now)
-          and day_changes.moves_fairly(before.days.row(date), after.days.row(date))
-      }
+    (was, saved) = (before.days.row(date), after.days.row(date))
+    identical(was, saved) or is_allowed(was, saved, tx.now)
   }
+}
+
+spec fn is_allowed(before: Day?, after: Day?, now: Moment) -> Bool {
+  before is some(was) and after is some(saved)
+    and day_changes.respects_cutoff(before, after, none, now)
+    and if day_rules.is_sound(was) {
+      day_rules.is_sound(saved)
+        and day_changes.keeps_shares(before, after, now)
+        and day_changes.moves_fairly(before, after)
+    }
 }
 
 spec fn is_same_on(dates: [Date], before: State, after: State) -> Bool {

@@ -72,6 +72,9 @@ pub State is saved_state.Stored {
     )
     tx.guard_rule("a notice can only be read by the person that it's about", is_addressed_right)
 
+    // A manager who is changing the office or a team isn't giving up their own desk.
+    leaver_id: Text? = if same_office and same_teams { copy tx.user_id } else { none }
+    keep_cutoffs(before, after, leaver_id, edit tx)
     keep_day_rules(before, after, edit tx)
     if after.plan == before.plan and same_teams { keep_booking_rules(before, after, edit tx) }
     keep_moves_fair(before, after, edit tx)
@@ -104,15 +107,19 @@ pub spec fn State.has_sound_days(self) -> Bool {
 
 pub proof fn new_state_has_sound_days() { claim State {}.has_sound_days() }
 
-// These hold for managers too.
-fn keep_day_rules(before: State, after: State, edit tx: saved_state.Tx) {
+fn keep_cutoffs(before: State, after: State, leaver_id: Str?, edit tx: saved_state.Tx) {
   respects_cutoffs = after.days.all_changes(
     before.days,
-    (_, old_day, new_day) => day_changes.respects_cutoff(old_day, new_day, tx.user_id, tx.now),
+    (_, old_day, new_day) => day_changes.respects_cutoff(old_day, new_day, leaver_id, tx.now),
   )
-  kept_cutoffs = tx.keeps_rule("after the cutoff, nobody loses their desk", respects_cutoffs)
-  proved require kept_cutoffs
+  tx.guard_rule("after the cutoff, nobody loses their desk", respects_cutoffs)
+  if not tx.skips_proof {
+    proved require if before.has_sound_days() { respects_cutoffs }
+  }
+}
 
+// These hold for managers too.
+fn keep_day_rules(before: State, after: State, edit tx: saved_state.Tx) {
   keeps_shares = after.days.all_changes(
     before.days,
     (_, old_day, new_day) => day_changes.keeps_shares(old_day, new_day, tx.now),

@@ -6,19 +6,20 @@ import ./office { design, plan_of, sales, support }
 // The rules are run on January 1, 1970.
 const tomorrow = Date { year: 1970, month: 1, day: 2 }
 
-// Returns the rule that stops `user_id` from making this edit, if any does. Meg is the manager.
+// Returns the rule that stops `user_id` from making this edit, if any does.
 // Tomorrow is full, with d2 and then s2 borrowing from Support.
 fn broken_rule(
   user_id: Str,
   now: Moment = in_time,
   waiting: Str = "",
+  manager_id: Str = "meg",
   make_edit: fn(edit State),
 ) -> Text? {
   var before = State { plan: plan_of(4, [1, 1, 2]) }
   for name in "d1 d2 d3 s1 s2 u1".words() { before.memberships.put(name, team_of(name)) }
   before.days.put(tomorrow, booked_day(4, [1, 1, 2], "d1 d2 s1 s2 {waiting}"))
 
-  role = if user_id == "meg" { Role.manager } else { Role.employee }
+  role = if user_id == manager_id { Role.manager } else { Role.employee }
   var after = copy before, tx = saved_state.fake_tx(user_id, now, role.rank())
   make_edit(edit after)
   saved_state.run_rules(before, after, edit tx)
@@ -80,6 +81,31 @@ test "after the cutoff, nobody loses their desk" {
   expect broken_day_rule("meg", cutoff, saved => { saved.cutoff += 1h }) == rule
   expect broken_day_rule("meg", cutoff, saved => saved.replan(plan_of(4, [2, 2]))) == rule
   expect broken_rule("meg", cutoff, db => db.days.remove(tomorrow)) == rule
+}
+
+test "after the cutoff, your own desk can't become a place on the waiting list" {
+  broken = broken_rule("s2", cutoff, waiting: "d3", db => {
+    _ = db.days.update(tomorrow, saved => {
+      saved.cancel("s2")
+      saved.book("s2", sales, cutoff)
+    })
+  })
+
+  expect broken == "after the cutoff, nobody loses their desk"
+}
+
+test "after the cutoff, a manager's change can't cost them their own desk" {
+  broken = broken_rule("s2", cutoff, manager_id: "s2", db => {
+    match each("plan", "schedule", "team") {
+      "plan" => db.plan.desks = 5
+      "schedule" => db.schedule.open_days = [1]
+      else => db.memberships.put("s2", design)
+    }
+
+    _ = db.days.update(tomorrow, saved => saved.cancel("s2"))
+  })
+
+  expect broken == "after the cutoff, nobody loses their desk"
 }
 
 test "until the cutoff, everyone within their share has a desk" {
