@@ -1,7 +1,7 @@
 // Reading and saving days. A day has no row until it's first needed.
 import time { Date }
 import server/backend { Tx }
-import ../share/plan { TeamId }
+import ../share/plan { Plan, TeamId }
 import ../share/schedule { Schedule }
 import ./day { Day }
 import ./day_changes
@@ -23,83 +23,75 @@ pub fn save(edit db: State, edit tx: Tx, date: Date, take changed: Day) {
   db.days.put(date, changed)
 }
 
-// The dates from today on that have a row.
+// The dates from today on that have a row. A proof can't tell that `from` would find the same ones.
 pub fn dates_ahead(db: State, now: Moment) -> List<Date> {
-  db.days.all().from(office_time.today(db.schedule, now)).keys()
+  today = office_time.today(db.schedule, now)
+  db.days.all().keys().filter(date => date >= today)
 }
 
 // ## Carrying a manager's changes to the days ahead
 
-pub fn apply_plan(edit db: State, edit tx: Tx) {
+pub type Change =
+  | plan(Plan)
+  | schedule(Schedule)
+  | team(person_id: Text, team_id: TeamId)
+  | leaver(person_id: Text)
+
+pub fn carry(edit db: State, edit tx: Tx, change: Change) {
+  spec today = office_time.today(old db.schedule, old tx.now)
+  claim tx.now == old tx.now and tx.user_id == old tx.user_id and tx.role == old tx.role
+  claim every date: Date {
+    if date >= today and old db.days.row(date) is some(was) {
+      db.days.row(date) is some(saved) and is_carried(was, saved, tx.now)
+    } else {
+      identical(db.days.row(date), old db.days.row(date))
+    }
+  }
+
   dates = dates_ahead(db, tx.now)
   for done, date in dates {
-    invariant follows_day_rules(old db, db, old tx, tx) and is_same_on(dates[done..], old db, db)
+    invariant tx.now == old tx.now and tx.user_id == old tx.user_id and tx.role == old tx.role
+    invariant every it: Date {
+      if dates[..done].has(it) and old db.days.row(it) is some(was) {
+        db.days.row(it) is some(saved) and is_carried(was, saved, tx.now)
+      } else {
+        identical(db.days.row(it), old db.days.row(it))
+      }
+    }
 
-    var booked = db.days.get(date) else continue
-    if booked.is_final(tx.now) { continue }
-    booked.replan(db.plan)
-    save(edit db, edit tx, date, booked)
+    earlier = db.days.get(date) else continue
+    var booked = copy earlier
+    change.apply(edit booked, date, tx.now)
+    if booked != earlier { save(edit db, edit tx, date, booked) }
   }
 }
 
-// A later cutoff doesn't reopen a day that's final, since its borrowers have been told that their
-// desks are safe.
-pub fn apply_schedule(edit db: State, edit tx: Tx, wanted: Schedule) {
-  dates = dates_ahead(db, tx.now)
-  for done, date in dates {
-    invariant follows_day_rules(old db, db, old tx, tx) and is_same_on(dates[done..], old db, db)
+fn Change.apply(self, edit booked: Day, date: Date, now: Moment) {
+  claim is_carried(old booked, booked, now)
 
-    var booked = db.days.get(date) else continue
-    if booked.is_final(tx.now) { continue }
-    booked.cutoff = office_time.cutoff_for(wanted, date)
-    save(edit db, edit tx, date, booked)
+  match self {
+    // A leaver keeps a desk that's already final, but waits for none.
+    :leaver(person_id) => {
+      position = booked.position_of(person_id) else return
+      if booked.is_final(now) and booked.bookings[position].has_desk() { return }
+      booked.cancel(person_id)
+    }
+
+    // Even a later cutoff doesn't reopen a day, since its borrowers have been told that their desks
+    // are safe.
+    _ if booked.is_final(now) => {}
+    :plan(wanted) => booked.replan(wanted)
+    :schedule(wanted) => booked.cutoff = office_time.cutoff_for(wanted, date)
+    :team(person_id, team_id) => booked.rebook(person_id, team_id, now)
   }
 }
 
-pub fn rebook_under(edit db: State, edit tx: Tx, person_id: Str, team_id: TeamId) {
-  dates = dates_ahead(db, tx.now)
-  for done, date in dates {
-    invariant follows_day_rules(old db, db, old tx, tx) and is_same_on(dates[done..], old db, db)
-
-    var booked = db.days.get(date) else continue
-    if booked.is_final(tx.now) or booked.position_of(person_id) is none { continue }
-    booked.rebook(person_id, team_id, tx.now)
-    save(edit db, edit tx, date, booked)
-  }
-}
-
-// Cancels a leaver's bookings, apart from any desk that's already final.
-pub fn release(edit db: State, edit tx: Tx, person_id: Str) {
-  dates = dates_ahead(db, tx.now)
-  for done, date in dates {
-    invariant follows_day_rules(old db, db, old tx, tx) and is_same_on(dates[done..], old db, db)
-
-    var booked = db.days.get(date) else continue
-    position = booked.position_of(person_id) else continue
-    if booked.is_final(tx.now) and booked.bookings[position].has_desk() { continue }
-    booked.cancel(person_id)
-    save(edit db, edit tx, date, booked)
-  }
-}
-
-// What each of the loops above has to keep true, for the proofs in `State.rules`.
-spec fn follows_day_rules(before: State, after: State, first_tx: Tx, tx: Tx) -> Bool {
-  tx.now == first_tx.now and tx.user_id == first_tx.user_id and every date: Date {
-    (was, saved) = (before.days.row(date), after.days.row(date))
-    identical(was, saved) or is_allowed(was, saved, tx.now)
-  }
-}
-
-spec fn is_allowed(before: Day?, after: Day?, now: Moment) -> Bool {
-  before is some(was) and after is some(saved)
-    and day_changes.respects_cutoff(before, after, none, now)
+// What a change does to a day, as far as the proofs in `State.rules` need to know.
+pub spec fn is_carried(was: Day, saved: Day, now: Moment) -> Bool {
+  day_changes.respects_cutoff(was, saved, none, now)
     and if day_rules.is_sound(was) {
       day_rules.is_sound(saved)
-        and day_changes.keeps_shares(before, after, now)
-        and day_changes.moves_fairly(before, after)
+        and day_changes.keeps_shares(was, saved, now)
+        and day_changes.moves_fairly(was, saved)
     }
-}
-
-spec fn is_same_on(dates: [Date], before: State, after: State) -> Bool {
-  every date in dates { identical(before.days.row(date), after.days.row(date)) }
 }

@@ -23,9 +23,9 @@ import ./state { database }
 // Only access.own can look inside a saved notice.
 claim never uses private_rows.read_as except [access.own]
 
-// The rules can't tell which mutation made a change, so this says which may cancel a booking. The
-// two in days.stet are proved to take no desk after its cutoff, even the manager's own.
-claim never uses day.Day.cancel except [bookings.cancel, days.rebook_under, days.release]
+// The rules can't tell which mutation made a change, so this says which may cancel a booking. It's
+// proved that days.carry takes no desk after its cutoff, even the manager's own.
+claim never uses day.Day.cancel except [bookings.cancel, days.carry]
 
 fn main() {
   system.private_file_modes()  // so that this machine's other users can't read what it saves

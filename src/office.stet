@@ -17,7 +17,7 @@ export mutation set_plan(_: Staff, edit db: State, edit tx: Tx, change: Edit<Pla
   check_teams_differ(wanted)
   check_removed_teams_are_empty(db, wanted)
   db.plan = wanted
-  days.apply_plan(edit db, edit tx)
+  days.carry(edit db, edit tx, :plan(wanted))
   wanted
 }
 
@@ -74,7 +74,7 @@ export mutation set_schedule(
     fail calls.invalid("Choose a time zone from the list, such as Europe/London.")
   }
 
-  days.apply_schedule(edit db, edit tx, wanted)
+  days.carry(edit db, edit tx, :schedule(wanted))
   db.schedule = wanted
   wanted
 }

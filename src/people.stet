@@ -107,13 +107,13 @@ fn join_team(edit db: State, edit tx: Tx, id: Str, team_id: TeamId) {
   if not db.plan.has_team(team_id) { fail calls.invalid("That team has been removed.") }
   if db.memberships.get(id) == team_id { return }
   db.memberships.put(id, team_id)
-  days.rebook_under(edit db, edit tx, id, team_id)
+  days.carry(edit db, edit tx, :team(id, team_id))
 }
 
 fn leave_team(edit db: State, edit tx: Tx, id: Str) {
   if not db.memberships.has(id) { return }
   db.memberships.remove(id)
-  days.release(edit db, edit tx, id)
+  days.carry(edit db, edit tx, :leaver(id))
 }
 
 // Removes someone who hasn't accepted, which ends their link and frees their address.
