@@ -176,7 +176,10 @@ pub fn Day.cancel(edit self, person_id: Str) {
   claim if honors_shares(old self) { honors_shares(self) }
   claim if is_sound(old self) { day_moves.are_fair(old self, self) }
   claim if is_sound(old self) { keeps_desks(old self, self, person_id) }
-  claim if old @position_of(person_id) is some(at) and old @bookings[at].seat is not :desk { keeps_desks(old self, self, none) }
+  claim if old @position_of(person_id) is some(at) and old @bookings[at].seat is not :desk {
+    keeps_desks(old self, self, none)
+  }
+
   claim @bookings.size == old @bookings.size - Int(old @position_of(person_id) is not none)
 
   // If they had a desk, it goes to whoever is next in line once they've left. Nobody else is
@@ -206,7 +209,8 @@ pub fn Day.rebook(edit self, person_id: Str, team_id: TeamId, now: Moment) {
   claim if is_sound(old self) { is_sound(self) and day_moves.are_fair(old self, self) }
   claim if now < @cutoff and is_sound(old self) and honors_shares(old self) { honors_shares(self) }
   claim if any it in old @bookings { it.person_id == person_id and it.team_id != team_id } {
-    @bookings.last() is some(it) and it == Booking { person_id, team_id, booked_at: now, seat: it.seat }
+    @bookings.last() is some(it)
+      and it == Booking { person_id, team_id, booked_at: now, seat: it.seat }
   } else {
     identical(self, old self)
   }

@@ -50,13 +50,12 @@ fn reclaims_for_new_team(before: Day, after: Day) -> Bool {
 pub fn seats_in_order(before: Day, after: Day) -> Bool {
   over = after.bookings.map(booking => over_share(after, booking.team_id))
   every position, seated in after.bookings {
-    not was_seated(before, seated)
-      or every i, other in after.bookings {
-        (was_owed, is_owed) = (over[position] <= 0, over[i] < 0)
-        goes_by_time = other.team_id == seated.team_id or is_owed == was_owed
-        was_ahead = if goes_by_time { position < i } else { was_owed }
-        other.seat is :desk or was_ahead or not was_waiting(before, other)
-      }
+    not was_seated(before, seated) or every i, other in after.bookings {
+      (was_owed, is_owed) = (over[position] <= 0, over[i] < 0)
+      goes_by_time = other.team_id == seated.team_id or is_owed == was_owed
+      was_ahead = if goes_by_time { position < i } else { was_owed }
+      other.seat is :desk or was_ahead or not was_waiting(before, other)
+    }
   }
 }
 

@@ -17,7 +17,9 @@ pub spec fn only_seats_differ(before: Day, after: Day) -> Bool {
 pub spec fn moves_nobody(before: Day, after: Day) -> Bool {
   only_seats_differ(before, after)
     and desks_taken(after.bookings) == desks_taken(before.bookings)
-    and (every i, booking in before.bookings { (after.bookings[i].seat is :desk) == (booking.seat is :desk) })
+    and (every i, booking in before.bookings {
+      (after.bookings[i].seat is :desk) == (booking.seat is :desk)
+    })
     and every id: TeamId { over_share(after, id) == over_share(before, id) }
 }
 
@@ -86,15 +88,25 @@ spec fn gains_in_order(before: Day, after: Day) -> Bool {
 // ## The three stages of a new plan
 
 pub spec fn has_seated_owed(first: Day, on: Day) -> Bool {
-  only_seats_differ(first, on) and nobody_lost(first, on) and gains_are_owed(first, on) and gains_in_order(first, on)
+  only_seats_differ(first, on)
+    and nobody_lost(first, on)
+    and gains_are_owed(first, on)
+    and gains_in_order(first, on)
 }
 
 pub spec fn has_displaced(first: Day, on: Day) -> Bool {
-  only_seats_differ(first, on) and only_borrowers_wait(on) and gains_are_owed(first, on) and gains_in_order(first, on) and losses_in_order(first, on)
+  only_seats_differ(first, on)
+    and only_borrowers_wait(on)
+    and gains_are_owed(first, on)
+    and gains_in_order(first, on)
+    and losses_in_order(first, on)
 }
 
 pub spec fn has_seated_borrowers(first: Day, on: Day) -> Bool {
-  only_seats_differ(first, on) and only_borrowers_wait(on) and nobody_lost(first, on) and gains_in_order(first, on)
+  only_seats_differ(first, on)
+    and only_borrowers_wait(on)
+    and nobody_lost(first, on)
+    and gains_in_order(first, on)
 }
 
 pub proof fn seating_one_owed(first: Day, before: Day, after: Day) {
@@ -145,7 +157,8 @@ pub spec fn adds_one(before: Day, after: Day) -> Bool {
     })
     and every id: TeamId {
       over_share(after, id) - over_share(before, id)
-        == Int(added.seat is :desk and added.team_id == id) - Int(reclaims and before.bookings[loser].team_id == id)
+        == Int(added.seat is :desk and added.team_id == id)
+          - Int(reclaims and before.bookings[loser].team_id == id)
     }
 }
 
@@ -153,24 +166,48 @@ pub proof fn booking_is_fair(before: Day, after: Day) {
   require has_everyone_once(before) and adds_one(before, after)
   claim day_moves.are_fair(before, after)
 
-  prove every i, booking in after.bookings { had_desk(before, booking) == (i < before.bookings.size and before.bookings[i].seat is :desk) }
-  prove every i, booking in after.bookings { was_waiting(before, booking) == (i < before.bookings.size and before.bookings[i].seat is not :desk) }
+  prove every i, booking in after.bookings {
+    had_desk(before, booking) == (i < before.bookings.size and before.bookings[i].seat is :desk)
+  }
+
+  prove every i, booking in after.bookings {
+    was_waiting(before, booking)
+      == (i < before.bookings.size and before.bookings[i].seat is not :desk)
+  }
 }
 
 // `freed` is the day between the cancellation and the new booking.
 pub proof fn rebooking_is_fair(before: Day, freed: Day, after: Day) {
   require is_sound(before) and is_sound(freed) and adds_one(freed, after)
+
   spec added = after.bookings[freed.bookings.size]
+
   require keeps_desks(before, freed, added.person_id) and day_moves.seats_in_order(before, freed)
-  require any booking in before.bookings { booking.person_id == added.person_id and booking.team_id != added.team_id }
-  require every i, first in freed.bookings {
-    every j, second in freed.bookings { i == j or not (was_seated(before, first) and was_seated(before, second)) }
+  require any booking in before.bookings {
+    booking.person_id == added.person_id and booking.team_id != added.team_id
   }
+
+  require every i, first in freed.bookings {
+    every j, second in freed.bookings {
+      i == j or not (was_seated(before, first) and was_seated(before, second))
+    }
+  }
+
   claim day_moves.are_fair(before, after)
 
   prove not had_desk(before, added) and not was_waiting(before, added)
   prove every booking in freed.bookings { not lost_desk(before, booking) }
-  prove every i, booking in freed.bookings { had_desk(before, after.bookings[i]) == had_desk(before, booking) }
-  prove every i, booking in freed.bookings { was_waiting(before, after.bookings[i]) == was_waiting(before, booking) }
-  prove every i, booking in after.bookings { if lost_desk(before, booking) { freed.next_to_displace() == i and added.seat is :desk and over_share(freed, added.team_id) < 0 } }
+  prove every i, booking in freed.bookings {
+    had_desk(before, after.bookings[i]) == had_desk(before, booking)
+  }
+
+  prove every i, booking in freed.bookings {
+    was_waiting(before, after.bookings[i]) == was_waiting(before, booking)
+  }
+
+  prove every i, booking in after.bookings {
+    if lost_desk(before, booking) {
+      freed.next_to_displace() == i and added.seat is :desk and over_share(freed, added.team_id) < 0
+    }
+  }
 }

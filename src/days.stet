@@ -42,7 +42,7 @@ pub fn carry(edit db: State, edit tx: Tx, change: Change) {
   claim tx.now == old tx.now and tx.user_id == old tx.user_id and tx.role == old tx.role
   claim every date: Date {
     if date >= today and old db.days.row(date) is some(was) {
-      db.days.row(date) is some(saved) and is_carried(was, saved, tx.now)
+      db.days.row(date) is some(saved) and is_carried(change, date, was, saved, tx.now)
     } else {
       identical(db.days.row(date), old db.days.row(date))
     }
@@ -53,7 +53,7 @@ pub fn carry(edit db: State, edit tx: Tx, change: Change) {
     invariant tx.now == old tx.now and tx.user_id == old tx.user_id and tx.role == old tx.role
     invariant every it: Date {
       if dates[..done].has(it) and old db.days.row(it) is some(was) {
-        db.days.row(it) is some(saved) and is_carried(was, saved, tx.now)
+        db.days.row(it) is some(saved) and is_carried(change, it, was, saved, tx.now)
       } else {
         identical(db.days.row(it), old db.days.row(it))
       }
@@ -67,7 +67,7 @@ pub fn carry(edit db: State, edit tx: Tx, change: Change) {
 }
 
 fn Change.apply(self, edit booked: Day, date: Date, now: Moment) {
-  claim is_carried(old booked, booked, now)
+  claim is_carried(self, date, old booked, booked, now)
 
   match self {
     // A leaver keeps a desk that's already final, but waits for none.
@@ -87,8 +87,18 @@ fn Change.apply(self, edit booked: Day, date: Date, now: Moment) {
 }
 
 // What a change does to a day, as far as the proofs in `State.rules` need to know.
-pub spec fn is_carried(was: Day, saved: Day, now: Moment) -> Bool {
-  day_changes.respects_cutoff(was, saved, none, now)
+pub spec fn is_carried(change: Change, date: Date, was: Day, saved: Day, now: Moment) -> Bool {
+  is_in_time = now < was.cutoff
+  new_plan = if change is :plan(wanted) and is_in_time { wanted } else { was.plan }
+  new_cutoff = if change is :schedule(wanted) and is_in_time {
+    office_time.cutoff_for(wanted, date)
+  } else {
+    was.cutoff
+  }
+
+  saved.plan == new_plan
+    and saved.cutoff == new_cutoff
+    and day_changes.respects_cutoff(was, saved, none, now)
     and if day_rules.is_sound(was) {
       day_rules.is_sound(saved)
         and day_changes.keeps_shares(was, saved, now)

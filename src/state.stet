@@ -9,6 +9,7 @@ import ../share/plan { Plan, TeamId }
 import ../share/schedule { Schedule }
 import ./day { Day }
 import ./day_changes
+import ./day_copies
 import ./day_rules
 import ./office_time
 import ./roles { Role }
@@ -58,7 +59,7 @@ pub State is saved_state.Stored {
     only_own_name = names.all_changes(before.names, (id, _, _) => id == tx.user_id)
     tx.guard_rule("only a manager can set someone else's name", only_own_name or is_manager)
 
-    same_office = after.plan == before.plan and after.schedule == before.schedule
+    same_office = day_copies.has_same_office(before, after)
     kept_office = tx.keeps_rule("only a manager sets up the office", same_office or is_manager)
     proved require kept_office
 
@@ -78,6 +79,7 @@ pub State is saved_state.Stored {
     keep_day_rules(before, after, edit tx)
     if after.plan == before.plan and same_teams { keep_booking_rules(before, after, edit tx) }
     keep_moves_fair(before, after, edit tx)
+    keep_copies_current(before, after, edit tx)
   }
 
   // These are true of all the rows, so a new release also tests them on the rows that it finds.
@@ -139,7 +141,14 @@ fn keep_day_rules(before: State, after: State, edit tx: saved_state.Tx) {
     before.days,
     (date, _, _) => date >= office_time.today(before.schedule, tx.now),
   )
-  tx.guard_rule("a day that's over never changes", only_ahead)
+  kept_past = tx.keeps_rule("a day that's over never changes", only_ahead)
+  proved require kept_past
+}
+
+fn keep_copies_current(before: State, after: State, edit tx: saved_state.Tx) {
+  keep_up = day_copies.keep_up(before, after, office_time.today(before.schedule, tx.now), tx.now)
+  kept_copies = tx.keeps_rule("until its cutoff, a day has the office's shares and cutoff", keep_up)
+  proved require kept_copies
 }
 
 // This holds for a booking, a cancellation, new shares and a change of team alike.

@@ -47,7 +47,7 @@ test "only a manager can set someone else's name" {
 }
 
 test "only a manager sets up the office" {
-  expect broken_rule("meg", db => { db.plan = plan_of(9, [3, 3, 3]) }) is none
+  expect broken_rule("meg", cutoff, db => { db.plan = plan_of(9, [3, 3, 3]) }) is none
   expect broken_rule("ann", db => { db.plan = plan_of(9, [3, 3, 3]) })
     == "only a manager sets up the office"
   expect broken_rule("ann", db => { db.schedule.zone = "Asia/Tokyo" })
@@ -65,7 +65,7 @@ test "nobody is overbooked, booked twice or kept from a free desk" {
   rule = "nobody is overbooked, booked twice or kept from a free desk"
   expect broken_day_rule("u1", saved => force_booking(edit saved, "u1", :desk)) == rule
   expect broken_rule("meg", db => {
-    db.plan.desks = 5
+    db.memberships.put("d2", sales)
     _ = db.days.update(tomorrow, saved => match each("twice", "idle") {
       "twice" => force_booking(edit saved, "d2", :waiting)
       else => saved.bookings[3].seat = :displaced
@@ -179,6 +179,34 @@ test "people book and cancel only for themselves" {
 test "a day's shares are the ones that the manager set" {
   expect broken_day_rule("d2", saved => saved.replan(plan_of(4, [2, 2])))
     == "a day's shares are the ones that the manager set"
+}
+
+test "until its cutoff, a day has the office's shares and cutoff" {
+  rule = "until its cutoff, a day has the office's shares and cutoff"
+  expect broken_rule("meg", db => { db.plan = plan_of(9, [3, 3, 3]) }) == rule
+  expect broken_rule("meg", db => { db.schedule.cutoff.hour = 18 }) == rule
+  expect broken_day_rule(each("d1", "meg"), saved => { saved.cutoff += each(1h, -1h) }) == rule
+  expect broken_rule("meg", db => {
+    db.schedule.cutoff.hour = 18
+    _ = db.days.update(tomorrow, saved => { saved.cutoff += 1h })
+  }) is none
+
+  day_after = office_time.add_days(tomorrow, 1)
+  expect broken_rule("d1", db => db.days.put(day_after, Day { plan: db.plan, cutoff })) == rule
+  expect broken_rule("d1", db => db.days.put(day_after, Day {
+    plan: db.plan,
+    cutoff: cutoff + 24h,
+  })) is none
+}
+
+test "a day that's behind the office, since the clock was set back, can still be booked" {
+  var before = State { plan: plan_of(9, [3, 3, 3]) }
+  before.memberships.put("d1", design)
+  before.days.put(tomorrow, booked_day(4, [1, 1, 2], ""))
+  var after = copy before, tx = saved_state.fake_tx("d1", in_time)
+  after.days.put(tomorrow, booked_day(4, [1, 1, 2], "d1"))
+  saved_state.run_rules(before, after, edit tx)
+  expect tx.broken_rule is none
 }
 
 test "a day that's over never changes" {
