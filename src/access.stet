@@ -43,8 +43,8 @@ pub fn viewer(db: State, user: User, now: Moment) -> Viewer {
   Viewer { id: user.id, team_id, now, today, sees_past_days: is_manager(user) }
 }
 
-pub fn Viewer.team_to_book_for(self) -> TeamId {
-  @team_id else fail calls.forbidden("You need to be in a team to book a desk.")
+pub fn team_to_book_for(db: State, user_id: Str) -> TeamId {
+  db.memberships.get(user_id) else fail calls.forbidden("You need to be in a team to book a desk.")
 }
 
 pub fn Viewer.day_to_show(self, db: State, date: Date) -> Day {

@@ -4,6 +4,7 @@ import time { Date }
 import server/backend { Tx, User }
 import ./access
 import ./day { Booking, Offer }
+import ./day_rules { desks_taken, has_booked, is_sound, over_share }
 import ./days
 import ./office_time
 import ./state { State }
@@ -18,8 +19,45 @@ pub fn OwnBooking.new(date: Date, booking: Booking) -> OwnBooking {
 // `shown` is the offer that was on the person's screen. It only ever leads to a refusal, and never
 // decides what they get, which is what this returns.
 export mutation book(user: User, edit db: State, edit tx: Tx, date: Date, shown: Offer) -> Offer {
+  spec was = days.get(old db, date)
+  spec team = old db.memberships.row(old tx.user_id)
+  spec today = office_time.today(old db.schedule, old tx.now)
+  spec is_valid = team is not none
+    and today <= date <= office_time.last_bookable(today)
+    and office_time.is_open(old db.schedule, date)
+    and not has_booked(was, old tx.user_id)
+  spec is_in_share = team is some(id) and over_share(was, id) < 0
+  spec is_full = desks_taken(was.bookings) >= was.plan.desks
+  spec gets_desk = not is_full or (is_in_share and old tx.now < was.cutoff)
+  spec is_as_shown = shown is :wait or (gets_desk and (is_in_share or shown is :borrow))
+
+  // A valid booking is only refused if it would get less than its screen offered, so one that's
+  // within the share and in time never is. The server always gives `user` and `tx` the same id.
+  claim if user.id == tx.user_id { succeeds == (is_valid and is_as_shown) }
+
+  // It's saved, and the answer says what they got.
+  claim if succeeds {
+    team is some(id)
+      and db.days.row(date) is some(saved)
+      and saved.bookings.last() == Booking {
+        person_id: tx.user_id,
+        team_id: id,
+        booked_at: tx.now,
+        seat: if gets_desk { :desk } else { :waiting },
+      }
+  }
+
+  claim if succeeds {
+    match result {
+      :share => is_in_share and not is_full
+      :reclaim => gets_desk and is_full
+      :borrow => gets_desk and not is_in_share
+      :wait => not gets_desk
+    }
+  }
+
   viewer = access.viewer(db, user, tx.now)
-  team_id = viewer.team_to_book_for()
+  team_id = access.team_to_book_for(db, tx.user_id)
   var booked = viewer.day_to_change(db, date)
   if not office_time.is_open(db.schedule, date) {
     fail calls.invalid("The office is closed that day.")
@@ -56,6 +94,16 @@ const office_is_full =
 const share_is_used = "Your team's share has just been used up. You can still borrow a desk."
 
 export mutation cancel(user: User, edit db: State, edit tx: Tx, seen: Seen<OwnBooking>) {
+  spec was = days.get(old db, seen.value.date)
+  spec today = office_time.today(old db.schedule, old tx.now)
+  spec is_valid = (old db.memberships).has(user.id)
+    and today <= seen.value.date <= office_time.last_bookable(today)
+    and was.position_of(old tx.user_id) is some(at)
+    and OwnBooking(seen.value.date, was.bookings[at]) == seen.value
+
+  claim if is_valid { succeeds }
+  claim if succeeds and is_sound(was) { not has_booked(days.get(db, seen.value.date), tx.user_id) }
+
   date = seen.value.date
   var booked = access.viewer(db, user, tx.now).day_to_change(db, date)
   position = booked.position_of(tx.user_id) else return
