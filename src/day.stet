@@ -139,6 +139,7 @@ pub fn Day.book(edit self, person_id: Str, team_id: TeamId, now: Moment) {
   claim identical(@plan, was.plan) and @cutoff == was.cutoff
   claim if is_sound(was) { is_sound(self) }
   claim if now < @cutoff and is_sound(was) and honors_shares(was) { honors_shares(self) }
+  claim day_moves.rebooks_only(was, self, person_id, team_id)
   claim adds_one(was, self) and if is_sound(was) { day_moves.are_fair(was, self) }
 
   // They get a desk if one is free, or if they're within their share and in time.
@@ -175,6 +176,7 @@ pub fn Day.cancel(edit self, person_id: Str) {
   claim if is_sound(old self) { is_sound(self) and @position_of(person_id) is none }
   claim if honors_shares(old self) { honors_shares(self) }
   claim if is_sound(old self) { day_moves.are_fair(old self, self) }
+  claim day_moves.rebooks_only(old self, self, person_id, none)
   claim if is_sound(old self) { keeps_desks(old self, self, person_id) }
   claim if old @position_of(person_id) is some(at) and old @bookings[at].seat is not :desk {
     keeps_desks(old self, self, none)
@@ -208,6 +210,7 @@ pub fn Day.rebook(edit self, person_id: Str, team_id: TeamId, now: Moment) {
   claim identical(@plan, old @plan) and @cutoff == old @cutoff
   claim if is_sound(old self) { is_sound(self) and day_moves.are_fair(old self, self) }
   claim if now < @cutoff and is_sound(old self) and honors_shares(old self) { honors_shares(self) }
+  claim day_moves.rebooks_only(old self, self, person_id, team_id)
   claim if any it in old @bookings { it.person_id == person_id and it.team_id != team_id } {
     @bookings.last() is some(it)
       and it == Booking { person_id, team_id, booked_at: now, seat: it.seat }
@@ -250,6 +253,7 @@ pub fn Day.replan(edit self, take new_plan: Plan) {
   claim if is_sound(old self) { is_sound(self) }
   claim if honors_shares(old self) { honors_shares(self) }
   claim only_borrowers_wait(self)
+  claim day_moves.rebooks_only(old self, self, none, none)
   claim if is_sound(old self) { day_moves.are_fair(old self, self) }
 
   // Whoever loses a desk is still on the waiting list.

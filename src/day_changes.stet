@@ -1,6 +1,6 @@
 // The ways in which a saved day may change. `State.rules` tests each of these on every save.
 import ../share/plan { Plan, TeamId }
-import ./day { Day }
+import ./day { Booking, Day }
 import ./day_moves
 import ./day_rules { desks_taken, honors_shares, keeps_desks, must_give_way, over_share }
 
@@ -27,6 +27,20 @@ pub fn moves_fairly(before: Day?, after: Day?) -> Bool {
 
 pub fn follows_plan(before: Day?, after: Day?, office_plan: Plan) -> Bool {
   after is some(saved) and (saved.plan == office_plan or before?.plan == saved.plan)
+}
+
+// Tests each of the bookings in `on` that `other` doesn't have.
+pub inline fn all_not_in(on: Day?, other: Day?, is_allowed: fn(Booking) -> Bool) -> Bool {
+  (on else return true).bookings.all(booking => {
+    (other is some(it) and day_moves.has_booking(it, booking)) or is_allowed(booking)
+  })
+}
+
+// The bookings that are in both days are in the same order, which is what decides who is latest.
+pub fn keeps_order(before: Day?, after: Day?) -> Bool {
+  (was, saved) = (bookers(before), bookers(after))
+  (old_ones, new_ones) = (Set.of(was), Set.of(saved))
+  was.filter(it => new_ones.has(it)) == saved.filter(it => old_ones.has(it))
 }
 
 // Other people's bookings stay in order, and one that's new is the last, under the user's own team.

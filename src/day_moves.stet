@@ -1,5 +1,6 @@
 // Who may lose a desk, and who may gain one, when a day goes from `before` to `after`. These
 // compare just the two ends, so they fit any change, however many people it moves.
+import ../share/plan { TeamId }
 import ./day { Booking, Day }
 import ./day_rules { over_share }
 
@@ -77,6 +78,18 @@ pub fn had_desk(before: Day, booking: Booking) -> Bool {
 
 pub fn was_waiting(before: Day, booking: Booking) -> Bool {
   before.bookings.any(earlier => earlier.seat is not :desk and is_same(earlier, booking))
+}
+
+pub fn has_booking(on: Day, booking: Booking) -> Bool {
+  on.bookings.any(other => is_same(other, booking))
+}
+
+// Nobody has gained or lost a booking but `person_id`, and any that they've gained is under `team_id`.
+pub spec fn rebooks_only(before: Day, after: Day, person_id: Str?, team_id: TeamId?) -> Bool {
+  (every it in before.bookings { has_booking(after, it) or person_id == it.person_id })
+    and every it in after.bookings {
+      has_booking(before, it) or (person_id == it.person_id and team_id == it.team_id)
+    }
 }
 
 // A booking that's made afresh under another team is a different one.

@@ -5,6 +5,7 @@ import ../share/plan { Plan, TeamId }
 import ../share/schedule { Schedule }
 import ./day { Day }
 import ./day_changes
+import ./day_moves { rebooks_only }
 import ./day_rules
 import ./notices
 import ./office_time
@@ -98,6 +99,11 @@ pub spec fn is_carried(change: Change, date: Date, was: Day, saved: Day, now: Mo
 
   saved.plan == new_plan
     and saved.cutoff == new_cutoff
+    and match change {
+      :team(person_id, team_id) => rebooks_only(was, saved, person_id, team_id)
+      :leaver(person_id) => rebooks_only(was, saved, person_id, none)
+      else => rebooks_only(was, saved, none, none)
+    }
     and day_changes.respects_cutoff(was, saved, none, now)
     and if day_rules.is_sound(was) {
       day_rules.is_sound(saved)

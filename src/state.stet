@@ -73,11 +73,12 @@ pub State is saved_state.Stored {
     )
     tx.guard_rule("a notice can only be read by the person that it's about", is_addressed_right)
 
-    // A manager who is changing the office or a team isn't giving up their own desk.
-    leaver_id: Text? = if same_office and same_teams { copy tx.user_id } else { none }
-    keep_cutoffs(before, after, leaver_id, edit tx)
+    // A manager who is changing the office or a team isn't booking, or giving up their desk.
+    booker_id: Text? = if same_office and same_teams { copy tx.user_id } else { none }
+    keep_cutoffs(before, after, booker_id, edit tx)
     keep_day_rules(before, after, edit tx)
     if after.plan == before.plan and same_teams { keep_booking_rules(before, after, edit tx) }
+    keep_bookings(before, after, booker_id, edit tx)
     keep_moves_fair(before, after, edit tx)
     keep_copies_current(before, after, edit tx)
   }
@@ -149,6 +150,34 @@ fn keep_copies_current(before: State, after: State, edit tx: saved_state.Tx) {
   keep_up = day_copies.keep_up(before, after, office_time.today(before.schedule, tx.now), tx.now)
   kept_copies = tx.keeps_rule("until its cutoff, a day has the office's shares and cutoff", keep_up)
   proved require kept_copies
+}
+
+fn keep_bookings(before: State, after: State, booker_id: Str?, edit tx: saved_state.Tx) {
+  by_owner = after.days.all_changes(before.days, (_, old_day, new_day) => {
+    day_changes.all_not_in(
+      old_day,
+      new_day,
+      gone => may_rebook(before, after, booker_id, gone.person_id),
+    )
+      and day_changes.all_not_in(new_day, old_day, added => {
+        may_rebook(before, after, booker_id, added.person_id)
+          and after.memberships.get(added.person_id) == added.team_id
+      })
+  })
+
+  kept_bookings =
+    tx.keeps_rule("only its owner, or a change of their team, makes or cancels a booking", by_owner)
+  proved require kept_bookings
+
+  keeps_order = after.days.all_changes(
+    before.days,
+    (_, old_day, new_day) => day_changes.keeps_order(old_day, new_day),
+  )
+  tx.guard_rule("bookings stay in the order that they were made", keeps_order)
+}
+
+fn may_rebook(before: State, after: State, booker_id: Str?, person_id: Str) -> Bool {
+  booker_id == person_id or after.memberships.get(person_id) != before.memberships.get(person_id)
 }
 
 // This holds for a booking, a cancellation, new shares and a change of team alike.

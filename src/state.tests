@@ -59,6 +59,8 @@ test "only a manager puts people in teams, and only in ones that exist" {
   expect broken_rule("zed", db => db.memberships.put("zed", design))
     == "only a manager puts people in teams"
   expect broken_rule("meg", db => db.memberships.put("zed", 99)) == "everyone's team exists"
+  expect broken_rule("meg", cutoff, db => { db.plan = plan_of(4, [2, 2]) })
+    == "everyone's team exists"
 }
 
 test "nobody is overbooked, booked twice or kept from a free desk" {
@@ -67,7 +69,10 @@ test "nobody is overbooked, booked twice or kept from a free desk" {
   expect broken_rule("meg", db => {
     db.memberships.put("d2", sales)
     _ = db.days.update(tomorrow, saved => match each("twice", "idle") {
-      "twice" => force_booking(edit saved, "d2", :waiting)
+      "twice" => {
+        force_booking(edit saved, "d2", :waiting)
+        saved.bookings[4].team_id = sales
+      }
       else => saved.bookings[3].seat = :displaced
     })
   }) == rule
@@ -174,6 +179,24 @@ test "people book and cancel only for themselves" {
   expect broken_day_rule("d1", saved => saved.book("d3", design, in_time)) == rule
   expect broken_day_rule("d3", saved => saved.book("d3", sales, in_time)) == rule
   expect broken_day_rule("d2", saved => saved.bookings.swap(0, 1)) == rule
+}
+
+test "a change of team leaves everyone else's bookings alone" {
+  rule = "only its owner, or a change of their team, makes or cancels a booking"
+  expect broken_by_move(saved => saved.rebook("d2", support, in_time)) is none
+  expect broken_by_move(saved => saved.rebook("d2", sales, in_time)) == rule
+  expect broken_by_move(saved => saved.cancel("s2")) == rule
+  expect broken_by_move(saved => saved.book("d3", design, in_time)) == rule
+  expect broken_by_move(saved => saved.bookings.swap(1, 3))
+    == "bookings stay in the order that they were made"
+}
+
+// Meg moves d2 to Support, and makes this edit in the same change.
+fn broken_by_move(make_edit: fn(edit Day)) -> Text? {
+  broken_rule("meg", db => {
+    db.memberships.put("d2", support)
+    _ = db.days.update(tomorrow, saved => make_edit(edit saved))
+  })
 }
 
 test "a day's shares are the ones that the manager set" {
