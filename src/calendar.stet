@@ -7,6 +7,7 @@ import ./access { Viewer }
 import ./bookings { OwnBooking }
 import ./day { Day, Offer }
 import ./office_time
+import ./standing_rules { is_standing }
 import ./standings { Standing }
 import ./state { State }
 
@@ -38,6 +39,12 @@ export query upcoming(user: User, db: State, now: Now) -> Calendar {
 }
 
 pub fn summarize(db: State, viewer: Viewer, date: Date, on: Day) -> DaySummary {
+  claim if on.position_of(viewer.id) is some(at) {
+    result.position is :booked(_, standing) and is_standing(on, at, standing)
+  } else {
+    result.position is not :booked(_, _)
+  }
+
   everyone = standings.of_everyone(on)
   is_open = office_time.is_open(db.schedule, date)
   position: Position = if on.position_of(viewer.id) is some(at) {

@@ -47,7 +47,7 @@ pub fn Day.moved_since(self, earlier: Day) -> List<Booking> {
 }
 
 // Counts every team's desks in one pass, since a new plan may displace hundreds of people.
-fn Day.used_by_each(self) -> Map<TeamId, Size> {
+pub fn Day.used_by_each(self) -> Map<TeamId, Size> {
   claim every id: TeamId { (result.get(id) else 0) == desks_held(@bookings, id) }
 
   var used = Map<TeamId, Size>()

@@ -84,7 +84,8 @@ pub fn has_booking(on: Day, booking: Booking) -> Bool {
   on.bookings.any(other => is_same(other, booking))
 }
 
-// Nobody has gained or lost a booking but `person_id`, and any that they've gained is under `team_id`.
+// Nobody has gained or lost a booking but `person_id`, and any that they've gained is under
+// `team_id`.
 pub spec fn rebooks_only(before: Day, after: Day, person_id: Str?, team_id: TeamId?) -> Bool {
   (every it in before.bookings { has_booking(after, it) or person_id == it.person_id })
     and every it in after.bookings {

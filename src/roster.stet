@@ -6,6 +6,7 @@ import ./access
 import ./account
 import ./calendar { DaySummary, ShareUse }
 import ./day { Day }
+import ./standing_rules { is_standing }
 import ./standings { Standing }
 import ./state { State }
 
@@ -52,6 +53,11 @@ export query of_day(user: User, db: State, now: Now, date: Date) -> Roster {
 }
 
 fn attendees(db: State, on: Day, viewer_id: Str) -> List<Attendee> {
+  claim result.size == on.bookings.size and every i, person in result {
+    person.name == account.name_of(db, on.bookings[i].person_id)
+      and is_standing(on, i, person.standing)
+  }
+
   var people = List<Attendee>()
   for position, standing in standings.of_everyone(on) {
     booking = on.bookings[position]

@@ -31,3 +31,17 @@ test "borrowers are displaced in the order that they're shown" (teams: [u8; 9]) 
 
   expect place == shown.count(standing => standing is :borrowing(_))
 }
+
+test "someone within their share isn't shown as borrowing, even after the clock is set back" {
+  var booked = booked_day(2, [1, 1], "d1 d2")
+  booked.book("s1", sales, cutoff)
+  booked.book("s2", sales, in_time)
+  expect of_everyone(booked) == [:within_share, :waiting(1), :waiting(2), :within_share]
+}
+
+test "a teammate's desk goes to their own team first, even past someone who was shown ahead" {
+  var booked = booked_day(2, [1, 1], "d1 s1 d2 s2")
+  expect of_everyone(booked)[2..] == [:waiting(1), :waiting(2)]
+  booked.cancel("s1")
+  expect of_everyone(booked)[1..] == [:waiting(1), :within_share]
+}
