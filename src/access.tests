@@ -1,10 +1,11 @@
+import calls { Seen }
 import server/access_test { Customer }
 import server/scenarios { anonymous }
 import server/two_worlds
 import ./account { joined, signed_in }
-import ./bookings { book_any, small_office, tuesday }
+import ./bookings { small_office, tuesday }
 import ./main { play }
-import ./office { design, divide }
+import ./office { design, divide, sales }
 import ./office_time { march }
 import ./people { employee, invited }
 
@@ -12,7 +13,7 @@ import ./people { employee, invited }
 // finds each export by itself. What the app is meant to share is listed here.
 test "each route keeps users apart" with scenarios {
   set_time_limit(5m)
-  access_test.run(play, set_up_users, [
+  access_test.run(play_in_office, set_up_users, [
     :shared("/_calls/account/join"),
     :shared("/_calls/reset/*"),
     :shared_reply("/_calls/calendar/* /_calls/roster/*"),  // Colleagues see who has booked.
@@ -26,13 +27,24 @@ test "each route keeps users apart" with scenarios {
 test "only a manager can tell what someone's email address is" with scenarios {
   set_time_limit(5m)
   two_worlds.run(play, worlds => {
-    (admin, (bo, _)) = (signed_in("admin"), invited("bo"))
+    admin = signed_in("admin")
+    divide(admin, 2, [1, 1])
+    outsiders = [employee("bo", design), joined("mal"), anonymous()]
     _ = worlds.secretly_either(
       owner: admin,
-      outsiders: [bo, anonymous()],
+      outsiders: outsiders,
       () => admin.post_call(Server.people.invite("Ann", "ann@example.com", :employee)),
       () => admin.post_call(Server.people.invite("Ann", "amy@example.com", :employee)),
     )
+
+    everyone = admin.send(Server.people.list())
+    ann = everyone.first_where(person => person.name == "Ann") else panic("not listed")
+    moving = Server.people.set_team(ann.id, Seen.of(none), design)
+    for outsider in outsiders {
+      expect outsider.send(moving) fails e and e.kind is :forbidden | :signed_out
+    }
+
+    admin.send(moving)
   })
 }
 
@@ -48,25 +60,42 @@ test "a newcomer or a visitor can't tell that anyone has booked" with scenarios 
   })
 }
 
+// The office has two desks, both in Sales's share.
+fn play_in_office(scene: fn()) {
+  play(() => {
+    divide(signed_in("admin"), 2, [0, 2])
+    scene()
+  })
+}
+
+// A route that's added later is covered too.
+const needs_signing_in = """
+  /_calls/* except /_calls/account/join /_calls/account/sign_in /_calls/reset/* /_calls/session
+  /_calls/sign_out
+  """
+
 // This is called for each of two users, on one server. If the test can't make an export work, it
 // prints a line to add here, and a release waits for that.
 fn set_up_users(name: Str) -> Customer {
   admin = signed_in("admin")
-  divide(admin, 4, [2, 2])
   (user, signed_out) = (employee(name, design), joined("old-{name}"))
-  book_any(user, if name == access_test.names[0] { march(2) } else { march(3) })
   expect signed_out.post("/_calls/sign_out", "").status() == 204
-  (leaver, leaver_id) = invited("left-{name}", :manager)
+  (first, second) = (employee("first-{name}", sales), employee("second-{name}", sales))
+  (leaver, leaver_id) = invited("left-{name}", :manager, sales)
+  admin.send(Server.people.set_disabled(leaver_id, true))
 
-  // Closing every desk and then opening them again leaves the user with a notice.
-  divide(admin, 0, [0, 0])
-  divide(admin, 6, [3, 3])
+  // Sales takes back both of its desks, which leaves the user with a notice.
+  date = if name == access_test.names[0] { march(2) } else { march(3) }
+  expect user.send(Server.bookings.book(date, :borrow)) is :borrow
+  expect first.send(Server.bookings.book(date, :share)) is :share
+  expect second.send(Server.bookings.book(date, :reclaim)) is :reclaim
 
   Customer {
     people: [user],
     staff: [copy admin],  // They may see every user's data.
     staff_only: ["/_calls/people/*", "/_calls/office/*", "/_calls/usage/*"],
-    refused: [(signed_out, "/_calls/account/me")],
-    leavers: [(leaver, admin.new_call(Server.people.set_disabled(leaver_id, true)))],
+
+    // `leavers` only tries private records that have ids, and a day is shared.
+    refused: [(signed_out, needs_signing_in), (leaver, needs_signing_in)],
   }
 }

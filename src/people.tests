@@ -1,11 +1,14 @@
 import test_tabs { css }
 import server/scenarios { TestClient, anonymous, checkpoint, wait }
 import ./account { joined, mailed_code, signed_in }
+import ./bookings { SmallOffice, book_any, full_office, tuesday }
+import ./calendar { seen_booking }
 import ./main { play }
 import ./office { design, divide, sales }
 import ./people
 import ./reset
 import ./roles { Role }
+import ./roster
 
 // Returns someone whom the manager has invited, and their account's id.
 pub fn invited(name: Str, role: Role = :employee, team_id: TeamId? = none) -> (TestClient, Text) {
@@ -53,6 +56,28 @@ test "a manager can disable another, even the first, but not themselves" with sc
     ann.send(Server.people.set_disabled(id_of(ann, "admin"), true))
     expect first.send(Server.people.list()) fails e and e.kind is :signed_out
     expect ann.send(Server.people.set_disabled(ann_id, true)) fails e and e.kind is :forbidden
+  })
+}
+
+test "a leaver's open screen, password and mailed link all stop working" with scenarios, test_tabs {
+  play(() => {
+    SmallOffice { manager, ann, bo, cy } = full_office()
+    (tab, asked) = (bo.open_tab("/days/{tuesday}"), checkpoint())
+    anonymous().send(Server.reset.send_link("bo@example.com"))
+    code = mailed_code("bo", asked)
+    canceling = Server.bookings.cancel(seen_booking(bo))
+    wait(8h)
+    manager.send(Server.people.set_disabled(id_of(manager, "bo"), true))
+
+    since = checkpoint()
+    book_any(cy)
+    wait(90s)
+    expect not tab.is_visible("cy") and since.outgoing_calls("MAIL bo@example.com").is_empty()
+    expect ann.open_tab("/days/{tuesday}").is_visible("cy")
+    expect bo.send(Server.roster.of_day(tuesday)) fails e and e.kind is :signed_out
+    expect bo.send(canceling) fails e and e.kind is :signed_out
+    expect anonymous().send(Server.reset.set_password(code, "another-password")) fails _
+    expect anonymous().send(Server.account.sign_in("bo@example.com", "a-password")) fails _
   })
 }
 
