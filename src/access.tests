@@ -1,13 +1,14 @@
 import calls { Seen }
 import server/access_test { Customer }
-import server/scenarios { anonymous }
+import server/scenarios { TestClient, anonymous, wait }
 import server/two_worlds
 import ./account { joined, signed_in }
-import ./bookings { small_office, tuesday }
+import ./bookings { SmallOffice, book_any, full_office, small_office, tuesday }
 import ./main { play }
 import ./office { design, divide, sales }
 import ./office_time { march }
-import ./people { employee, invited }
+import ./people { employee, id_of, invited }
+import ./notices
 
 // This fails if a user can see or change what's another's, or use what's only for managers. It
 // finds each export by itself. What the app is meant to share is listed here.
@@ -58,6 +59,41 @@ test "a newcomer or a visitor can't tell that anyone has booked" with scenarios 
       () => ann.post_call(Server.bookings.book(tuesday, :share)),
     )
   })
+}
+
+test "an employee can't tell who came on a day that's over" with scenarios {
+  set_time_limit(5m)
+  two_worlds.run(play, worlds => {
+    SmallOffice { manager, ann, bo, .. } = small_office()
+    _ = worlds.secretly(
+      owner: manager,
+      outsiders: [bo],
+      () => ann.post_call(Server.bookings.book(march(1), :share)),
+    )
+    wait(15h)
+    try_changing_team(manager, [bo])
+  })
+}
+
+test "not even a manager can tell that someone has dismissed a notice" with scenarios {
+  set_time_limit(5m)
+  two_worlds.run(play, worlds => {
+    SmallOffice { manager, bo, cy, .. } = full_office()
+    book_any(cy)
+    dismissing = Server.notices.dismiss(bo.send(Server.notices.mine())[0])
+    _ = worlds.secretly(owner: bo, outsiders: [manager, copy cy], () => bo.post_call(dismissing))
+    cy.send(dismissing)
+    try_changing_team(manager, [cy])
+    manager.send(Server.people.invite("di", "di@example.com", :employee))
+    manager.send(Server.people.withdraw(id_of(manager, "di")))
+  })
+}
+
+// two_worlds can't make up a call to set_team, so this gives it one to copy.
+fn try_changing_team(manager: TestClient, others: [TestClient]) {
+  moving = Server.people.set_team(id_of(manager, "bo"), Seen.of(some(design)), sales)
+  for other in others { expect other.send(moving) fails e and e.kind is :forbidden }
+  manager.send(moving)
 }
 
 // The office has two desks, both in Sales's share.

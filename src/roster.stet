@@ -9,6 +9,7 @@ import ./day { Day }
 import ./standing_rules { is_standing }
 import ./standings { Standing }
 import ./state { State }
+import ./office_time
 
 pub data Attendee {
   name: Text,
@@ -33,6 +34,10 @@ pub data Roster {
 }
 
 export query of_day(user: User, db: State, now: Now, date: Date) -> Roster {
+  claim if succeeds and not access.is_manager(user) {
+    db.memberships.has(user.id) and date >= office_time.today(db.schedule, now)
+  }
+
   viewer = access.viewer(db, user, now)
   shown = viewer.day_to_show(db, date)
   team_ids =
