@@ -107,6 +107,26 @@ test "three teammates race for their last desk, and just one displaces the borro
   })
 }
 
+test "a booking races with new shares and a cancellation, and each order ends the same way" {
+  play(() => {
+    SmallOffice { manager, ann, bo, cy } = full_office()
+    di = employee("di", design)
+    expect book_any(di) is :wait
+
+    // Ann is within her share under both plans, so her screen is never out of date.
+    canceling = Server.bookings.cancel(seen_booking(ann))
+    _ = simulate(only: [], () => tasks.map_index(3, racer => match racer {
+      0 => _ = book_any(cy)
+      1 => divide(manager, 1, [1, 0])
+      else => ann.send(canceling)
+    }))
+
+    expect [bo, di, cy].map(person => standing_on(person))
+      == [some(:within_share), some(:waiting(1)), some(:waiting(2))]
+    expect position_on(ann) == :offered(:wait)
+  })
+}
+
 test "a booking is made once, even if the server crashes or its disk fails" {
   play(() => {
     cy = full_office().cy

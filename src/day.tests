@@ -112,7 +112,7 @@ type Few = Int where 0 <= it <= 3
 type Step = book(TeamNumber) | cancel(u8) | replan(shares: [Few; 3], spare: Few)
 
 // Each team has a list of the tickets that have desks, and of those that wait. Tickets count up.
-data Model {
+pub data Model {
   desks: Int,
   shares: List<Int>,
   seated: List<List<Int>> = List.filled(3, List<Int>()),
@@ -122,6 +122,11 @@ data Model {
 fn Model.free(self) -> Int { @desks - @seated.sum(tickets => tickets.size) }
 fn Model.over(self, team: Int) -> Int { @seated[team].size - @shares[team] }
 
+pub fn Model.cancel(edit self, canceled: Int) {
+  for edit tickets in @seated { tickets.retain(it => it != canceled) }
+  for edit tickets in @waiting { tickets.retain(it => it != canceled) }
+}
+
 fn Model.displace(edit self) {
   team = [0, 1, 2].max_by(it => (@over(it), @seated[it].max() else -1)) else never
   latest = @seated[team].max() else never
@@ -129,7 +134,7 @@ fn Model.displace(edit self) {
   @waiting[team].push(latest)
 }
 
-fn Model.settle(edit self, may_displace: Bool) {
+pub fn Model.settle(edit self, may_displace: Bool) {
   while @free() < 0 { @displace() }
   loop {
     hopeful = [0, 1, 2].filter(it => not @waiting[it].is_empty())
@@ -162,8 +167,7 @@ test "a day agrees with a plain model" (
       :cancel(choice) => {
         canceled = Int(choice) % ticket
         day.cancel("{canceled}")
-        for edit tickets in model.seated { tickets.retain(it => it != canceled) }
-        for edit tickets in model.waiting { tickets.retain(it => it != canceled) }
+        model.cancel(canceled)
       }
       :replan(shares, spare) => {
         if is_final { continue }

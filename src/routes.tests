@@ -1,0 +1,172 @@
+// The whole server against a plain model of NOTES.md, while a manager changes things and time
+// passes.
+import calls { Seen }
+import time
+import server/scenarios { TestClient, kill, start, wait }
+import ./account { signed_in }
+import ./bookings { book_any }
+import ./calendar { seen_booking }
+import ./day { Model }
+import ./main { play }
+import ./office { divide, reschedule }
+import ./office_time { march, moment }
+import ./people { employee, id_of }
+
+type Who = Int where 0 <= it <= 4
+type TeamNumber = Int where 0 <= it <= 2
+type Few = Int where 0 <= it <= 2
+
+type Step =
+  | book_or_cancel(Who)
+  | replan(shares: [Few; 3], has_spare: Bool)
+  | set_cutoff(time.Hour)
+  | move(Who, TeamNumber)
+  | leave(Who)
+  | wait_five_hours
+  | restart
+
+// Hours count from the start of Monday. `tickets` and `notices` are by person.
+data ModelDay {
+  day_of_month: Int,
+  cutoff_hour: Int,
+  seats: Model = Model { desks: 3, shares: [1, 1, 1] },
+  tickets: Map<Int, Int> = Map(),
+  issued: Int = 0,
+  notices: Map<Int, Bool> = Map(),
+}
+
+fn ModelDay.has_desk(self, who: Int) -> Bool? {
+  ticket = try @tickets.get(who)
+  @seats.seated.any(tickets => tickets.has(ticket))
+}
+
+fn ModelDay.book(edit self, who: Int, team: Int, hour: Int) {
+  @issued += 1
+  @tickets[who] = @issued
+  @seats.waiting[team].push(@issued)
+  @seats.settle(may_displace: hour < @cutoff_hour)
+}
+
+fn ModelDay.cancel(edit self, who: Int) {
+  ticket = @tickets.swap_remove(who) else return
+  @seats.cancel(ticket)
+  @seats.settle(may_displace: false)
+}
+
+// `teams` has each person's team before the step.
+fn ModelDay.follow(edit self, step: Step, teams: [Int?], hour: Int) {
+  is_final = hour >= @cutoff_hour
+  had_desks = List.filled_by(teams.size, who => @has_desk(who))
+  match step {
+    :book_or_cancel(who) => if teams[who] is some(team) {
+      if @tickets.has(who) { @cancel(who) } else { @book(who, team, hour) }
+    }
+    :replan(shares, has_spare) => if not is_final {
+      @seats.shares = shares.map(share => Int(share))
+      @seats.desks = @seats.shares.sum() + Int(has_spare)
+      @seats.settle(may_displace: true)
+    }
+    :set_cutoff(at) => if not is_final { @cutoff_hour = (@day_of_month - 2) * 24 + at }
+    :move(who, team) => if not is_final and teams[who] != team and @tickets.has(who) {
+      @cancel(who)
+      @book(who, team, hour)
+    }
+    :leave(who) => if not is_final or had_desks[who] == false { @cancel(who) }
+    :wait_five_hours | :restart => {}
+  }
+
+  for who, had_desk in had_desks {
+    match @has_desk(who) {
+      none => _ = @notices.swap_remove(who)
+      some(has_desk) => if had_desk == (not has_desk) { @notices[who] = has_desk }
+    }
+  }
+}
+
+data Trial {
+  manager: TestClient,
+  people: List<TestClient>,
+  teams: List<Int?>,
+  hour: Int = 9,
+  days: List<ModelDay> = [
+    ModelDay { day_of_month: 2, cutoff_hour: 17 },
+    ModelDay { day_of_month: 3, cutoff_hour: 41 },
+  ],
+}
+
+fn Trial.take_step(edit self, step: Step) {
+  earlier_teams = copy @teams
+  match step {
+    :book_or_cancel(who) => for modeled in @days {
+      (person, date) = (@people[who], march(modeled.day_of_month))
+      if @teams[who] is none {
+        expect book_any(person, date) fails e and e.code == "no_team"
+      } else if modeled.tickets.has(who) {
+        person.send(Server.bookings.cancel(seen_booking(person, date)))
+      } else {
+        book_any(person, date)
+      }
+    }
+    :replan(shares, has_spare) => {
+      wanted = shares.map(share => Int(share))
+      divide(@manager, wanted.sum() + Int(has_spare), wanted)
+    }
+    :set_cutoff(at) => reschedule(@manager, wanted => { wanted.cutoff.hour = at })
+    :move(who, team) => {
+      seen = Seen.of(@teams[who].map(number => number + 1))
+      @manager.send(Server.people.set_team(id_of(@manager, "p{who}"), seen, team + 1))
+      @teams[who] = team
+    }
+    :leave(who) => {
+      id = id_of(@manager, "p{who}")
+      for is_disabled in [true, false] {
+        @manager.send(Server.people.set_disabled(id, is_disabled))
+      }
+
+      @people[who] = signed_in("p{who}")
+      @teams[who] = none
+    }
+    :wait_five_hours => {
+      wait(5h)
+      @hour += 5
+    }
+    :restart => {
+      kill()
+      start([])
+    }
+  }
+
+  for edit modeled in @days { modeled.follow(step, earlier_teams, @hour) }
+}
+
+fn Trial.compare(self) {
+  for modeled in @days {
+    shown = @manager.send(Server.roster.of_day(march(modeled.day_of_month)))
+    expect shown.cutoff == moment("2027-03-01T00:00:00Z") + 1h * modeled.cutoff_hour
+    expect shown.summary.desks == modeled.seats.desks
+    in_order = modeled.tickets.keys().sorted_by(who => modeled.tickets.get(who) else 0)
+    expect shown.people.map(it => (copy it.name, some(it.standing is not :waiting(_))))
+      == in_order.map(who => ("p{who}", modeled.has_desk(who)))
+  }
+
+  for who, person in @people {
+    expect person.send(Server.notices.mine()).map(notice => (notice.date, notice.has_desk))
+      == @days.filter_map(it => some((march(it.day_of_month), try it.notices.get(who))))
+  }
+}
+
+test "the server agrees with a plain model" (teams: [TeamNumber; 5], steps: [Step; 7])
+    with scenarios {
+  set_time_limit(5m)
+  play(() => {
+    manager = signed_in("admin")
+    divide(manager, 3, [1, 1, 1])
+    clients = List.filled_by(teams.size, who => employee("p{who}", teams[who] + 1))
+    var trial = Trial { manager, people: clients, teams: teams.map(team => some(Int(team))) }
+    for who in 0..5 { trial.take_step(:book_or_cancel(who)) }
+    for step in steps {
+      trial.take_step(step)
+      trial.compare()
+    }
+  })
+}
