@@ -176,6 +176,7 @@ pub fn Day.cancel(edit self, person_id: Str) {
   claim if is_sound(old self) { is_sound(self) and @position_of(person_id) is none }
   claim if honors_shares(old self) { honors_shares(self) }
   claim if is_sound(old self) { day_moves.are_fair(old self, self) }
+  claim if is_sound(old self) { day_moves_proofs.seats_at_most_one(old self, self) }
   claim day_moves.rebooks_only(old self, self, person_id, none)
   claim if is_sound(old self) { keeps_desks(old self, self, person_id) }
   claim if old @position_of(person_id) is some(at) and old @bookings[at].seat is not :desk {
@@ -201,7 +202,17 @@ pub fn Day.cancel(edit self, person_id: Str) {
 
   position = @position_of(person_id) else return
   canceled = @bookings.remove(position)
+  spec rest = self
   if canceled.has_desk() { @seat_next_in_line() }
+  prove if honors_shares(old self) { honors_shares(self) } by {
+    day_moves_proofs.seating_restores_shares(rest, self, canceled.team_id)
+  }
+
+  prove if is_sound(old self) {
+    day_moves.are_fair(old self, self) and day_moves_proofs.seats_at_most_one(old self, self)
+  } by {
+    day_moves_proofs.canceling_is_fair(old self, rest, self)
+  }
 }
 
 // Cancels their booking, and makes it afresh under their new team, so that it doesn't push a new

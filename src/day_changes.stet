@@ -31,9 +31,21 @@ pub fn follows_plan(before: Day?, after: Day?, office_plan: Plan) -> Bool {
 
 // Tests each of the bookings in `on` that `other` doesn't have.
 pub inline fn all_not_in(on: Day?, other: Day?, is_allowed: fn(Booking) -> Bool) -> Bool {
-  (on else return true).bookings.all(booking => {
-    (other is some(it) and day_moves.has_booking(it, booking)) or is_allowed(booking)
-  })
+  tested = on else return true
+  every position, booking in tested.bookings {
+    (other is some(it) and has_booking_near(it, booking, position)) or is_allowed(booking)
+  }
+}
+
+// A booking seldom moves by more than one position, so looking there first saves a search.
+fn has_booking_near(on: Day, booking: Booking, position: Size) -> Bool {
+  claim result == day_moves.has_booking(on, booking)
+
+  for near in position - 1..position + 2 {
+    if on.bookings.get(near) is some(it) and day_moves.is_same(it, booking) { return true }
+  }
+
+  day_moves.has_booking(on, booking)
 }
 
 // The bookings that are in both days are in the same order, which is what decides who is latest.

@@ -94,6 +94,6 @@ pub spec fn rebooks_only(before: Day, after: Day, person_id: Str?, team_id: Team
 }
 
 // A booking that's made afresh under another team is a different one.
-fn is_same(first: Booking, second: Booking) -> Bool {
+pub fn is_same(first: Booking, second: Booking) -> Bool {
   first.team_id == second.team_id and first.person_id == second.person_id
 }

@@ -176,6 +176,45 @@ pub proof fn booking_is_fair(before: Day, after: Day) {
   }
 }
 
+// ## A cancellation, and a change of team
+
+pub spec fn seats_at_most_one(before: Day, after: Day) -> Bool {
+  every i, first in after.bookings {
+    every j, second in after.bookings {
+      i == j or not (was_seated(before, first) and was_seated(before, second))
+    }
+  }
+}
+
+// `rest` is the day without the canceled booking, before anyone has been given its desk.
+pub proof fn canceling_is_fair(before: Day, rest: Day, after: Day) {
+  require has_everyone_once(before)
+    and every booking in rest.bookings { before.bookings.has(booking) }
+  require identical(after, rest) or (rest.next_in_line() is some(at) and moves_one(rest, after, at))
+  claim day_moves.are_fair(before, after) and seats_at_most_one(before, after)
+
+  prove only_seats_differ(rest, after)
+  prove every i, booking in after.bookings {
+    had_desk(before, booking) == (rest.bookings[i].seat is :desk)
+  }
+
+  prove every i, booking in after.bookings {
+    was_waiting(before, booking) == (rest.bookings[i].seat is not :desk)
+  }
+}
+
+// Only the leaver's team can be short of its share, and by one desk, which then goes to that team.
+pub proof fn seating_restores_shares(rest: Day, after: Day, team_id: TeamId) {
+  require day_rules.serves_teammates_in_order(rest)
+  require every booking in rest.bookings {
+    booking.seat is :desk or over_share(rest, booking.team_id) >= -Int(booking.team_id == team_id)
+  }
+
+  require (identical(after, rest) and only_borrowers_wait(rest))
+    or (rest.next_in_line() is some(at) and moves_one(rest, after, at))
+  claim day_rules.honors_shares(after)
+}
+
 // `freed` is the day between the cancellation and the new booking.
 pub proof fn rebooking_is_fair(before: Day, freed: Day, after: Day) {
   require is_sound(before) and is_sound(freed) and adds_one(freed, after)
@@ -187,11 +226,7 @@ pub proof fn rebooking_is_fair(before: Day, freed: Day, after: Day) {
     booking.person_id == added.person_id and booking.team_id != added.team_id
   }
 
-  require every i, first in freed.bookings {
-    every j, second in freed.bookings {
-      i == j or not (was_seated(before, first) and was_seated(before, second))
-    }
-  }
+  require seats_at_most_one(before, freed)
 
   claim day_moves.are_fair(before, after)
 

@@ -61,9 +61,18 @@ pub fn carry(edit db: State, edit tx: Tx, change: Change) {
     }
 
     earlier = db.days.get(date) else continue
+    prove not dates[..done].has(date)
     var booked = copy earlier
     change.apply(edit booked, date, tx.now)
+    spec carried = booked
     if booked != earlier { save(edit db, edit tx, date, booked) }
+
+    // Without these, the invariant takes a much longer search.
+    prove identical(db.days.row(date), some(carried))
+      and identical(old db.days.row(date), some(earlier))
+    prove every it: Date {
+      dates[..done + 1].has(it) == (it == date or dates[..done].has(it))
+    }
   }
 }
 

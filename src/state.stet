@@ -78,7 +78,7 @@ pub State is saved_state.Stored {
     keep_cutoffs(before, after, booker_id, edit tx)
     keep_day_rules(before, after, edit tx)
     if after.plan == before.plan and same_teams { keep_booking_rules(before, after, edit tx) }
-    keep_bookings(before, after, booker_id, edit tx)
+    keep_bookings_owned(before, after, booker_id, edit tx)
     keep_moves_fair(before, after, edit tx)
     keep_copies_current(before, after, edit tx)
   }
@@ -152,7 +152,7 @@ fn keep_copies_current(before: State, after: State, edit tx: saved_state.Tx) {
   proved require kept_copies
 }
 
-fn keep_bookings(before: State, after: State, booker_id: Str?, edit tx: saved_state.Tx) {
+fn keep_bookings_owned(before: State, after: State, booker_id: Str?, edit tx: saved_state.Tx) {
   by_owner = after.days.all_changes(before.days, (_, old_day, new_day) => {
     day_changes.all_not_in(
       old_day,
