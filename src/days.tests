@@ -2,10 +2,10 @@
 import calls { Edit, Seen }
 import test_tabs { css }
 import server/scenarios { TestClient, wait }
-import ./bookings { SmallOffice, book_any, full_office }
+import ./bookings { SmallOffice, book_any, full_office, small_office }
 import ./calendar { position_on, seen_booking, standing_on }
 import ./main { play }
-import ./office { design, divide, reschedule, sales }
+import ./office { design, divide, reschedule, sales, support }
 import ./office_time { march }
 import ./people { employee, id_of }
 import ./roster
@@ -74,6 +74,20 @@ test "someone who goes on waiting through a change of team isn't shown as displa
     people = manager.send(Server.roster.of_day(march(2))).people
     expect people.map(it => it.standing) == [:within_share, :waiting(1), :within_share]
     expect not people.any(it => it.was_displaced)
+  })
+}
+
+test "a change of team doesn't hand one borrower's desk to another" {
+  play(() => {
+    SmallOffice { manager, ann, bo, cy } = small_office()
+    divide(manager, 4, [0, 1, 1])
+    (di, ed) = (employee("di", sales), employee("ed", sales))
+    for person in [ann, copy bo, copy cy, di, copy ed] { book_any(person) }
+
+    // Cy has a desk before the move and after it, so there's no need to take Bo's.
+    manager.send(Server.people.set_team(id_of(manager, "cy"), Seen.of(some(sales)), support))
+    expect standing_on(cy) == :within_share
+    expect standing_on(bo) == :borrowing(1) and standing_on(ed) == :waiting(1)
   })
 }
 
