@@ -8,6 +8,7 @@ pub fn are_fair(before: Day, after: Day) -> Bool {
   displaces_in_order(before, after)
     and displaces_only_for_shares(before, after)
     and seats_in_order(before, after)
+    and new_bookings_borrow_last(before, after)
 }
 
 // Anyone who lost a desk, if they alone had it back, would be the latest borrower from the team
@@ -32,18 +33,6 @@ pub fn displaces_in_order(before: Day, after: Day) -> Bool {
 pub fn displaces_only_for_shares(before: Day, after: Day) -> Bool {
   not after.bookings.any(booking => lost_desk(before, booking))
     or after.bookings.all(it => not has_new_desk(before, it) or over_share(after, it.team_id) <= 0)
-    or reclaims_for_new_team(before, after)
-}
-
-// A change of team is two steps. The person's old desk may go to a borrower who was waiting, and
-// their new booking may then displace one person, if it's within their new team's share.
-fn reclaims_for_new_team(before: Day, after: Day) -> Bool {
-  added = after.bookings.last() else return false
-  first_loser = after.bookings.find_where(booking => lost_desk(before, booking))
-  before.bookings.any(it => it.person_id == added.person_id and it.team_id != added.team_id)
-    and added.seat is :desk
-    and over_share(after, added.team_id) <= 0
-    and every i, booking in after.bookings { not lost_desk(before, booking) or first_loser == i }
 }
 
 // Whoever got a desk from the waiting list was ahead of everyone who is still on it. Those whose
@@ -58,6 +47,13 @@ pub fn seats_in_order(before: Day, after: Day) -> Bool {
       other.seat is :desk or was_ahead or not was_waiting(before, other)
     }
   }
+}
+
+// A new booking only borrows a desk if nobody is waiting, even one that a change of team makes.
+pub fn new_bookings_borrow_last(before: Day, after: Day) -> Bool {
+  after.bookings.all(it => it.seat is :desk) or after.bookings.all(it => {
+    it.seat is not :desk or has_booking(before, it) or over_share(after, it.team_id) <= 0
+  })
 }
 
 pub fn lost_desk(before: Day, booking: Booking) -> Bool {

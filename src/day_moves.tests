@@ -1,6 +1,6 @@
 // A rule that allowed too much would be proved too. So these try every other way of seating a day.
 import ./day { booked_day, in_time }
-import ./office { plan_of, support }
+import ./office { plan_of }
 
 type TeamNumber = Int where 1 <= it <= 3
 type Few = Int where 0 <= it <= 2
@@ -61,12 +61,13 @@ test "the rules leave a cancellation just one way to seat people" (
   expect allowed_seatings(before, after) == [seating(after)]
 }
 
-test "a change of team may seat a borrower, and displace one person but not two" {
-  before = booked_day(5, [1, 1, 3], "d1 d2 d3 s1 s2 s3 s4")
-  var after = copy before
-  after.rebook("s1", support, in_time)
-  expect seating(after) == [true, true, false, true, true, false, true] and are_fair(before, after)
-
-  (after.bookings[1].seat, after.bookings[5].seat) = (:displaced, :desk)
-  expect not displaces_only_for_shares(before, after)
+test "the rules leave a change of team just one way to seat people" (teams: [TeamNumber; 6]) {
+  before = crowded_day(teams)
+  for booking in before.bookings {
+    for team in 1..=3 {
+      var after = copy before
+      after.rebook(booking.person_id, team, in_time)
+      expect allowed_seatings(before, after) == [seating(after)]
+    }
+  }
 }

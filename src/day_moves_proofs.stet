@@ -163,7 +163,7 @@ pub spec fn adds_one(before: Day, after: Day) -> Bool {
 }
 
 pub proof fn booking_is_fair(before: Day, after: Day) {
-  require has_everyone_once(before) and adds_one(before, after)
+  require is_sound(before) and adds_one(before, after)
   claim day_moves.are_fair(before, after)
 
   prove every i, booking in after.bookings {
