@@ -6,7 +6,6 @@ The brief leaves these open. Each says what the app does today.
 - **Is "furthest over its share" counted in desks, or in proportion?** In desks. A team that's 3 over a share of 10 is further over than one that's 2 over a share of 1.
 - **Can a share differ by weekday?** No. A team has the same share on every day.
 - **Who gets a desk that comes free?** Whoever booked first among those waiting whose team has some of its share left, or else whoever booked first. Someone who was displaced keeps the time of their booking.
-- **Does a change of team count as one step, or as a cancellation and then a booking?** As two. So the person's old desk can go to a borrower who was waiting, while their new booking displaces another borrower.
 - **Can a change of time zone bring back a day that's over?** Yes, if it's still that day in the new zone. "Over" goes by the office's present zone. That day stays past its cutoff.
 - **What if someone within their share finds the office full after the cutoff?** They wait, ahead of those who would be borrowing.
 - **When does a team "keep" borrowing, or leaving desks empty?** When it has done so at least twice in the chosen period, and on at least two days in five. A team can do both.
@@ -33,7 +32,7 @@ The brief leaves these open. Each says what the app does today.
 9. After the cutoff, nobody loses a desk unless they give it up, whatever an old screen shows and whatever a manager changes.
 10. A day that's over never changes.
 11. Until its cutoff, a day has the office's present shares and cutoff.
-12. New shares displace people in the order of rule 7, and no more of them than they have to.
+12. New shares or a change of team displace people in the order of rule 7, and never so that someone else can borrow.
 13. A desk that comes free goes to whoever is next in line.
 14. Only its owner, or a change of their team, makes or cancels a booking.
 

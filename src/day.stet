@@ -6,8 +6,8 @@ import ./day_moves_proofs {
 }
 import ./day_proofs
 import ./day_rules {
-  desks_held, desks_taken, honors_shares, is_next_in_line, is_sound, keeps_desks, must_give_way,
-  only_borrowers_wait, over_share, without,
+  desks_held, desks_taken, has_everyone_once, honors_shares, is_next_in_line, is_sound, keeps_desks,
+  must_give_way, only_borrowers_wait, over_share, without,
 }
 
 // Both `waiting` and `displaced` are on the waiting list, where they're treated alike.
@@ -176,7 +176,6 @@ pub fn Day.cancel(edit self, person_id: Str) {
   claim if is_sound(old self) { is_sound(self) and @position_of(person_id) is none }
   claim if honors_shares(old self) { honors_shares(self) }
   claim if is_sound(old self) { day_moves.are_fair(old self, self) }
-  claim if is_sound(old self) { day_moves_proofs.seats_at_most_one(old self, self) }
   claim day_moves.rebooks_only(old self, self, person_id, none)
   claim if is_sound(old self) { keeps_desks(old self, self, person_id) }
   claim if old @position_of(person_id) is some(at) and old @bookings[at].seat is not :desk {
@@ -208,15 +207,13 @@ pub fn Day.cancel(edit self, person_id: Str) {
     day_moves_proofs.seating_restores_shares(rest, self, canceled.team_id)
   }
 
-  prove if is_sound(old self) {
-    day_moves.are_fair(old self, self) and day_moves_proofs.seats_at_most_one(old self, self)
-  } by {
+  prove if is_sound(old self) { day_moves.are_fair(old self, self) } by {
     day_moves_proofs.canceling_is_fair(old self, rest, self)
   }
 }
 
-// Cancels their booking, and makes it afresh under their new team, so that it doesn't push a new
-// teammate out of the share. Does nothing unless they have a booking under another team.
+// Makes their booking afresh under their new team, so that it doesn't push a new teammate out of
+// the share. Does nothing unless they have a booking under another team.
 pub fn Day.rebook(edit self, person_id: Str, team_id: TeamId, now: Moment) {
   claim identical(@plan, old @plan) and @cutoff == old @cutoff
   claim if is_sound(old self) { is_sound(self) and day_moves.are_fair(old self, self) }
@@ -229,31 +226,17 @@ pub fn Day.rebook(edit self, person_id: Str, team_id: TeamId, now: Moment) {
     identical(self, old self)
   }
 
-  if not @bookings.any(it => it.person_id == person_id and it.team_id != team_id) { return }
-  was = copy self
-  @cancel(person_id)
-  spec freed = self
+  position =
+    @bookings.find_where(it => it.person_id == person_id and it.team_id != team_id) else return
+  @bookings.remove(position)
+  @bookings.push(Booking { person_id, team_id, booked_at: now, seat: :waiting })
+  spec queued = self
 
-  // allow(slow-guard): booking goes through the day's bookings anyway.
-  @book(person_id, team_id, now)
-  @forget_brief_desk(was)
-  prove adds_one(freed, self)
-  prove if is_sound(was) { day_moves.are_fair(was, self) } by {
-    day_moves_proofs.rebooking_is_fair(was, freed, self)
+  // Their old desk is only given out now that they're in line for it too.
+  @replan(copy @plan)
+  prove if is_sound(old self) { day_moves.are_fair(old self, self) } by {
+    day_moves_proofs.rebooking_is_fair(old self, queued, self)
   }
-}
-
-// Someone who got a desk and lost it in one change never had it, so they aren't shown as displaced.
-fn Day.forget_brief_desk(edit self, earlier: Day) {
-  claim identical(@plan, old @plan) and @cutoff == old @cutoff
-  claim day_moves_proofs.moves_nobody(old self, self)
-
-  found = @bookings.find_where(booking => {
-    booking.seat is :displaced
-      and earlier.bookings.any(it => it.seat is :waiting and it.person_id == booking.person_id)
-  })
-
-  if found is some(position) { @bookings[position].seat = :waiting }
 }
 
 // Moves as few people as the new plan needs. Those who now have a share get their desks first, and
@@ -261,11 +244,11 @@ fn Day.forget_brief_desk(edit self, earlier: Day) {
 pub fn Day.replan(edit self, take new_plan: Plan) {
   claim never panics
   claim @plan == new_plan and @cutoff == old @cutoff
-  claim if is_sound(old self) { is_sound(self) }
-  claim if honors_shares(old self) { honors_shares(self) }
+  claim if has_everyone_once(old self) { is_sound(self) }
+  claim if day_rules.serves_teammates_in_order(old self) { honors_shares(self) }
   claim only_borrowers_wait(self)
   claim day_moves.rebooks_only(old self, self, none, none)
-  claim if is_sound(old self) { day_moves.are_fair(old self, self) }
+  claim if has_everyone_once(old self) { day_moves.are_fair(old self, self) }
 
   // Whoever loses a desk is still on the waiting list.
   claim @bookings.size == old @bookings.size
@@ -300,7 +283,7 @@ pub fn Day.replan(edit self, take new_plan: Plan) {
     proof day_moves_proofs.seating_one_borrower(was, earlier, self)
   }
 
-  prove if is_sound(was) { day_moves.are_fair(was, self) } by {
+  prove if has_everyone_once(was) { day_moves.are_fair(was, self) } by {
     day_moves_proofs.reseating_is_fair(was, self)
   }
 }

@@ -14,15 +14,6 @@ pub spec fn only_seats_differ(before: Day, after: Day) -> Bool {
   }
 }
 
-pub spec fn moves_nobody(before: Day, after: Day) -> Bool {
-  only_seats_differ(before, after)
-    and desks_taken(after.bookings) == desks_taken(before.bookings)
-    and (every i, booking in before.bookings {
-      (after.bookings[i].seat is :desk) == (booking.seat is :desk)
-    })
-    and every id: TeamId { over_share(after, id) == over_share(before, id) }
-}
-
 // The booking at `position` has gained a desk or lost one, and no other has changed.
 pub spec fn moves_one(before: Day, after: Day, position: Int) -> Bool {
   moved = before.bookings.get(position) else return false
@@ -178,20 +169,12 @@ pub proof fn booking_is_fair(before: Day, after: Day) {
 
 // ## A cancellation, and a change of team
 
-pub spec fn seats_at_most_one(before: Day, after: Day) -> Bool {
-  every i, first in after.bookings {
-    every j, second in after.bookings {
-      i == j or not (was_seated(before, first) and was_seated(before, second))
-    }
-  }
-}
-
 // `rest` is the day without the canceled booking, before anyone has been given its desk.
 pub proof fn canceling_is_fair(before: Day, rest: Day, after: Day) {
   require has_everyone_once(before)
     and every booking in rest.bookings { before.bookings.has(booking) }
   require identical(after, rest) or (rest.next_in_line() is some(at) and moves_one(rest, after, at))
-  claim day_moves.are_fair(before, after) and seats_at_most_one(before, after)
+  claim day_moves.are_fair(before, after)
 
   prove only_seats_differ(rest, after)
   prove every i, booking in after.bookings {
@@ -215,34 +198,27 @@ pub proof fn seating_restores_shares(rest: Day, after: Day, team_id: TeamId) {
   claim day_rules.honors_shares(after)
 }
 
-// `freed` is the day between the cancellation and the new booking.
-pub proof fn rebooking_is_fair(before: Day, freed: Day, after: Day) {
-  require is_sound(before) and is_sound(freed) and adds_one(freed, after)
-
-  spec added = after.bookings[freed.bookings.size]
-
-  require keeps_desks(before, freed, added.person_id) and day_moves.seats_in_order(before, freed)
-  require any booking in before.bookings {
-    booking.person_id == added.person_id and booking.team_id != added.team_id
+// `queued` is the day with the new booking at the end of the waiting list, before anyone has moved.
+pub proof fn rebooking_is_fair(before: Day, queued: Day, after: Day) {
+  require has_everyone_once(before) and has_everyone_once(queued)
+  require every i, booking in queued.bookings {
+    if i < queued.bookings.size - 1 {
+      before.bookings.has(booking)
+    } else {
+      booking.seat is :waiting and not day_moves.has_booking(before, booking)
+    }
   }
 
-  require seats_at_most_one(before, freed)
-
+  require only_seats_differ(queued, after) and day_moves.are_fair(queued, after)
   claim day_moves.are_fair(before, after)
 
-  prove not had_desk(before, added) and not was_waiting(before, added)
-  prove every booking in freed.bookings { not lost_desk(before, booking) }
-  prove every i, booking in freed.bookings {
-    had_desk(before, after.bookings[i]) == had_desk(before, booking)
-  }
-
-  prove every i, booking in freed.bookings {
-    was_waiting(before, after.bookings[i]) == was_waiting(before, booking)
+  prove every i, booking in after.bookings {
+    had_desk(before, booking) == (queued.bookings[i].seat is :desk)
+      and had_desk(queued, booking) == (queued.bookings[i].seat is :desk)
   }
 
   prove every i, booking in after.bookings {
-    if lost_desk(before, booking) {
-      freed.next_to_displace() == i and added.seat is :desk and over_share(freed, added.team_id) < 0
-    }
+    was_waiting(queued, booking) == (queued.bookings[i].seat is not :desk)
+      and was_waiting(before, booking) == (queued.bookings[i].seat is not :desk and i < queued.bookings.size - 1)
   }
 }

@@ -67,8 +67,10 @@ fn ModelDay.follow(edit self, step: Step, teams: [Int?], hour: Int) {
       @seats.settle(may_displace: true)
     }
     :set_cutoff(at) => if not is_final { @cutoff_hour = (@day_of_month - 2) * 24 + at }
-    :move(who, team) => if not is_final and teams[who] != team and @tickets.has(who) {
-      @cancel(who)
+    :move(who, team) => if not is_final
+        and teams[who] != team
+        and @tickets.get(who) is some(ticket) {
+      @seats.cancel(ticket)
       @book(who, team, hour)
     }
     :leave(who) => if not is_final or had_desks[who] == false { @cancel(who) }
