@@ -3,7 +3,7 @@ import server/scenarios { stored_rows, wait }
 import ./bookings { SmallOffice, book_any, full_office, small_office }
 import ./day { booked_day, cutoff }
 import ./main { play }
-import ./office { design, divide, plan_of, sales }
+import ./office { design, divide, plan_of, reschedule, sales }
 import ./office_time { march }
 import ./people { employee }
 
@@ -44,6 +44,28 @@ test "open days that nobody booked count, weekends don't, and old notices are dr
     expect manager.send(Server.usage.report(:two_weeks)).dates == march(1).through(march(5))
     expect ann.send(Server.usage.report(:two_weeks)) fails e and e.kind is :forbidden
     expect stored_rows("notices").is_empty()
+  })
+}
+
+test "no team leaves desks empty on a day that was closed, though someone had booked it"
+    with scenarios {
+  play(() => {
+    SmallOffice { manager, ann, cy, .. } = small_office()
+    for date in march(1).through(march(5)) { book_any(ann, date) }
+    for date in march(1).through(march(3)) { book_any(cy, date) }
+    reschedule(manager, wanted => { wanted.open_days = [1, 2, 3] })
+    wait(24h * 5, jumps: 200)
+    teams = manager.send(Server.usage.report(:two_weeks)).teams
+    expect teams.map(team => (team.unused, team.keeps_leaving_empty)) == [(0, false), (0, false)]
+  })
+}
+
+test "closing a weekday doesn't erase the times that it stood empty" with scenarios {
+  play(() => {
+    manager = small_office().manager
+    wait(24h, jumps: 200)
+    reschedule(manager, wanted => { wanted.open_days = [2, 3, 4, 5] })
+    expect manager.send(Server.usage.report(:two_weeks)).dates == [march(1)]
   })
 }
 
