@@ -1,5 +1,6 @@
 import test_tabs { css }
 import server/scenarios { stored_rows, wait }
+import ../share/schedule { Holiday }
 import ./bookings { SmallOffice, book_any, full_office, small_office }
 import ./day { booked_day, cutoff }
 import ./main { play }
@@ -66,6 +67,38 @@ test "closing a weekday doesn't erase the times that it stood empty" with scenar
     wait(24h, jumps: 200)
     reschedule(manager, wanted => { wanted.open_days = [2, 3, 4, 5] })
     expect manager.send(Server.usage.report(:two_weeks)).dates == [march(1)]
+  })
+}
+
+// On each of three mornings, Ann books some days, and the manager then sets the holidays.
+data Morning { booked: [Bool; 3], closed: [Bool; 3] }
+
+test "a day counts if it was open when it ended, whatever is closed before or after" (
+  mornings: [Morning; 3],
+) with scenarios {
+  set_time_limit(5m)
+  play(() => {
+    SmallOffice { manager, ann, .. } = small_office()
+    dates = march(1).through(march(3))
+    var closed = [false; 3], booked = [false; 3], counted = List<Date>()
+    for today, morning in mornings {
+      for i in today..3 {
+        if not morning.booked[i] or booked[i] or closed[i] { continue }
+        book_any(ann, dates[i])
+        booked[i] = true
+      }
+
+      closed = morning.closed
+      holidays = [0, 1, 2].filter(i => closed[i]).map(i => Holiday { id: i, date: dates[i] })
+      reschedule(manager, wanted => { wanted.holidays = holidays })
+      expect manager.send(Server.usage.report(:days_ahead)).dates
+        == [0, 1, 2].filter(i => i > today and booked[i] and not closed[i]).map(i => dates[i])
+
+      wait(14h, jumps: 20)
+      if not closed[today] { counted.push(dates[today]) }
+      expect manager.send(Server.usage.report(:two_weeks)).dates == counted
+      wait(10h)
+    }
   })
 }
 
