@@ -51,4 +51,4 @@ The brief leaves these open. Each says what the app does today.
 - Disabling an account takes the person out of their team and cancels their bookings, except for a desk that's past its cutoff.
 - A team can only be removed once it has nobody in it.
 - Whoever loses or gains a desk gets an email, and a notice on their calendar until they dismiss it or the day is over.
-- A team leaves a desk empty if it doesn't book that part of its share, whether or not another team borrows it. Each day is judged by the shares that it had, and an open day that nobody booked counts from that evening.
+- A team leaves a desk empty if it doesn't book that part of its share, whether or not another team borrows it. Each day is judged by the shares that it had, and an open day that nobody booked counts from that evening. A day that was closed when it ended doesn't count, even if it had bookings.

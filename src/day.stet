@@ -17,8 +17,9 @@ pub data Booking { person_id: Text, team_id: TeamId, booked_at: Moment, seat: Se
 
 // A day has its own copy of the plan and the cutoff, so that a manager's later changes can't reach
 // it once it's final. `bookings` is in the order that they were made, which decides who is latest
-// even if two have the same time.
-pub data Day { plan: Plan, cutoff: Moment, bookings: List<Booking> = [] }
+// even if two have the same time. `is_open` follows the schedule until the day is over, and is then
+// the record that the manager's figures go by.
+pub data Day { plan: Plan, cutoff: Moment, bookings: List<Booking> = [], is_open: Bool = true }
 
 // What someone would get by booking now. To `reclaim` is to displace a borrower.
 pub type Offer = share | reclaim | borrow | wait

@@ -12,7 +12,11 @@ import ./office_time
 import ./state { State }
 
 pub fn get(db: State, date: Date) -> Day {
-  db.days.get(date) else Day { plan: db.plan, cutoff: office_time.cutoff_for(db.schedule, date) }
+  db.days.get(date) else Day {
+    plan: db.plan,
+    cutoff: office_time.cutoff_for(db.schedule, date),
+    is_open: office_time.is_open(db.schedule, date),
+  }
 }
 
 // Saves a day, and tells everyone who has gained or lost a desk.
@@ -87,11 +91,16 @@ fn Change.apply(self, edit booked: Day, date: Date, now: Moment) {
       booked.cancel(person_id)
     }
 
-    // Even a later cutoff doesn't reopen a day, since its borrowers have been told that their desks
-    // are safe.
+    :schedule(wanted) => {
+      booked.is_open = office_time.is_open(wanted, date)
+
+      // Even a later cutoff doesn't reopen a day, since its borrowers have been told that their
+      // desks are safe.
+      if not booked.is_final(now) { booked.cutoff = office_time.cutoff_for(wanted, date) }
+    }
+
     _ if booked.is_final(now) => {}
     :plan(wanted) => booked.replan(wanted)
-    :schedule(wanted) => booked.cutoff = office_time.cutoff_for(wanted, date)
     :team(person_id, team_id) => booked.rebook(person_id, team_id, now)
   }
 }

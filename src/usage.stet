@@ -41,7 +41,8 @@ export query report(_: Staff, db: State, now: Now, period: Period) -> Report {
   }
 }
 
-// A day with no bookings is an empty office only once it has come, and if the office was open.
+// A closed day doesn't count, even if it has bookings, since the rest of the office couldn't book
+// it. A day with no bookings is an empty office only once it has come.
 fn days_in(db: State, period: Period, today: Date) -> List<(Date, Day)> {
   (first, last) = match period {
     :two_weeks => (add_days(today, -13), today)
@@ -51,7 +52,7 @@ fn days_in(db: State, period: Period, today: Date) -> List<(Date, Day)> {
   }
 
   db.days.all().from(first).through(last).to_list().filter(((date, saved)) => {
-    not saved.bookings.is_empty() or (date <= today and office_time.is_open(db.schedule, date))
+    saved.is_open and (date <= today or not saved.bookings.is_empty())
   })
 }
 
