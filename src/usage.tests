@@ -4,7 +4,7 @@ import ../share/schedule { Holiday }
 import ./bookings { SmallOffice, book_any, full_office, small_office }
 import ./day { booked_day, cutoff }
 import ./main { play }
-import ./office { design, divide, plan_of, reschedule, sales }
+import ./office { design, divide, plan_of, reschedule, sales, support }
 import ./office_time { march }
 import ./people { employee }
 
@@ -27,6 +27,18 @@ test "a day is judged by its own shares, and only for the teams that it had" {
   counted = [(march(1), booked_day(3, [3], "d1 d2")), (march(2), booked_day(3, [1, 2], "d1 d2"))]
   teams = plan_of(9, [2, 7]).teams.map(team => total(team, use_by(team.id, counted)))
   expect teams.map(team => (team.days.size, team.borrowed, team.unused)) == [(2, 1, 1), (1, 0, 2)]
+}
+
+test "a new team's borrowing counts on a day that was final before the team was made"
+    with scenarios {
+  play(() => {
+    SmallOffice { manager, ann, .. } = small_office()
+    book_any(ann, march(1))
+    divide(manager, 3, [1, 1, 1])
+    expect book_any(employee("di", support), march(1)) is :borrow
+    expect manager.send(Server.usage.report(:two_weeks)).teams.map(team => team.borrowed)
+      == [0, 0, 1]
+  })
 }
 
 test "a desk that a team asked for too late wasn't left empty by them" {
