@@ -4,6 +4,7 @@ import time { Date }
 import server/backend { Now, Staff }
 import ../share/plan { Team, TeamId }
 import ./day { Day }
+import ./day_rules { over_share }
 import ./office_time { add_days }
 import ./state { State }
 
@@ -58,6 +59,11 @@ fn days_in(db: State, period: Period, today: Date) -> List<(Date, Day)> {
 
 // Leaves out the days from before the team was made.
 fn use_by(team_id: TeamId, counted: [(Date, Day)]) -> List<DayUse> {
+  // Every desk that the team borrowed is counted, and so is every booking that it made.
+  claim result.sum(it => it.borrowed) == counted.sum(it => max(0, over_share(it.1, team_id)))
+  claim result.sum(it => it.used + it.waiting)
+    == counted.sum(it => it.1.bookings.count(booking => booking.team_id == team_id))
+
   since_made = counted.filter(((_, saved)) => saved.plan.has_team(team_id))
   since_made.map(((date, saved)) => use_on(date, saved, team_id))
 }
