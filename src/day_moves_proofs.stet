@@ -219,6 +219,7 @@ pub proof fn rebooking_is_fair(before: Day, queued: Day, after: Day) {
 
   prove every i, booking in after.bookings {
     was_waiting(queued, booking) == (queued.bookings[i].seat is not :desk)
-      and was_waiting(before, booking) == (queued.bookings[i].seat is not :desk and i < queued.bookings.size - 1)
+      and was_waiting(before, booking)
+        == (queued.bookings[i].seat is not :desk and i < queued.bookings.size - 1)
   }
 }

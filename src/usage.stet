@@ -57,14 +57,18 @@ fn days_in(db: State, period: Period, today: Date) -> List<(Date, Day)> {
   })
 }
 
-// Leaves out the days from before the team was made.
+// Leaves out the days from before the team was made. It can book one that was already final then,
+// though it has no share in it.
 fn use_by(team_id: TeamId, counted: [(Date, Day)]) -> List<DayUse> {
   // Every desk that the team borrowed is counted, and so is every booking that it made.
   claim result.sum(it => it.borrowed) == counted.sum(it => max(0, over_share(it.1, team_id)))
   claim result.sum(it => it.used + it.waiting)
     == counted.sum(it => it.1.bookings.count(booking => booking.team_id == team_id))
 
-  since_made = counted.filter(((_, saved)) => saved.plan.has_team(team_id))
+  since_made = counted.filter(
+    ((_, saved)) => saved.plan.has_team(team_id)
+      or saved.bookings.any(booking => booking.team_id == team_id)
+  )
   since_made.map(((date, saved)) => use_on(date, saved, team_id))
 }
 
