@@ -38,3 +38,35 @@ test "mail that's held up outlasts a restart, and says how things stand when it'
     expect not mails.is_empty() and mails.all(sent => sent.body.starts_with("You have a desk"))
   })
 }
+
+test "booking and canceling over and over doesn't flood a borrower with mail" {
+  play(() => {
+    (cy, since) = (full_office().cy, checkpoint())
+    for _ in 0..15 {
+      book_any(cy)
+      wait(1s)
+      cy.send(Server.bookings.cancel(seen_booking(cy)))
+    }
+
+    wait(1h)
+    expect since.outgoing_calls("MAIL").size == 2
+  })
+}
+
+test "a mail doesn't overtake an earlier one that the relay is slow to take" {
+  play(() => {
+    cy = full_office().cy
+
+    // A queue only sends several mails at once after some have gone well.
+    book_any(cy)
+    wait(1h)
+    since = checkpoint()
+    set_peer("smtp", :slow(20s))
+    cy.send(Server.bookings.cancel(seen_booking(cy)))
+    wait(1s)
+    set_peer("smtp", :ok)
+    book_any(cy)
+    wait(15s)
+    expect since.outgoing_calls("MAIL").size == 1
+  })
+}
