@@ -2,6 +2,7 @@ import server/scenarios { checkpoint, kill, set_peer, start, wait }
 import ./bookings { SmallOffice, book_any, full_office }
 import ./calendar { seen_booking }
 import ./main { play }
+import ./office_time { march }
 
 with scenarios
 
@@ -68,5 +69,51 @@ test "a mail doesn't overtake an earlier one that the relay is slow to take" {
     book_any(cy)
     wait(15s)
     expect since.outgoing_calls("MAIL").size == 1
+  })
+}
+
+type Minutes = Int where 0 <= it <= 7
+
+// To `flip` a day, Cy reclaims Bo's desk or gives it back.
+type Step = flip_tuesday | flip_wednesday | pause(Minutes) | outage
+
+test "mail about a day is five minutes apart, and the last says how things stand" (
+  steps: [Step; 10],
+) {
+  set_time_limit(5m)
+  play(() => {
+    SmallOffice { ann, bo, cy, .. } = full_office()
+    for person in [ann, bo] { book_any(person, march(3)) }
+    since = checkpoint()
+    var has_desk = Map<Int, Bool>()
+    for step in steps {
+      match step {
+        :flip_tuesday | :flip_wednesday => {
+          day_of_month = if step is :flip_tuesday { 2 } else { 3 }
+          had_desk = has_desk.get(day_of_month) else true
+          if had_desk {
+            book_any(cy, march(day_of_month))
+          } else {
+            cy.send(Server.bookings.cancel(seen_booking(cy, march(day_of_month))))
+          }
+
+          has_desk[day_of_month] = not had_desk
+        }
+        :pause(minutes) => {
+          wait(1m * minutes + 1s)
+          set_peer("smtp", :ok, optional: true)
+        }
+        :outage => set_peer("smtp", :down, optional: true)
+      }
+    }
+
+    set_peer("smtp", :ok, optional: true)
+    wait(30m)
+    for day_of_month, ends_with_desk in has_desk {
+      mails = since.outgoing_calls("MAIL bo@example.com")
+        .filter(sent => sent.body.contains("March {day_of_month}."))
+      expect mails.last()?.body.starts_with("You have a desk") == ends_with_desk
+      for i in 1..mails.size { expect mails[i].at - mails[i - 1].at >= 5m.ms() }
+    }
   })
 }
