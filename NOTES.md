@@ -50,5 +50,5 @@ The brief leaves these open. Each says what the app does today.
 - Someone who changes team has their bookings made afresh under the new one, except on days that are past their cutoff.
 - Disabling an account takes the person out of their team and cancels their bookings, except for a desk that's past its cutoff.
 - A team can only be removed once it has nobody in it.
-- Whoever loses or gains a desk gets an email, and a notice on their calendar until they dismiss it or the day is over.
+- Whoever loses or gains a desk gets an email, and a notice on their calendar until they dismiss it or the day is over. If they move again within five minutes of an email, the next waits until they haven't moved for five minutes, and says how things stand then.
 - A team leaves a desk empty if it doesn't book that part of its share, whether or not another team borrows it. Each day is judged by the shares that it had, and an open day that nobody booked counts from that evening. A day that was closed when it ended doesn't count, even if it had bookings.

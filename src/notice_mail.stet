@@ -9,10 +9,17 @@ import server/jobs
 import server/mail
 import ./mail_settings { Mailer }
 import ./office_time
-import ./state { database }
+import ./state { database, State }
 
-// Mail can go late or out of order, so a job only names the booking, and reads it when it's sent.
-data MovedBooking { person_id: Text, date: Date }
+// The time between mails about one booking. Without it, a colleague who kept reclaiming a desk and
+// giving it up could flood the borrower, and one mail could overtake another.
+const pause = 5m
+
+// Each mail is followed by a job that's `only_pause`, so that `queue` can tell that it was recent.
+type Timing = at_once | after_pause | only_pause
+
+// Mail can go late, so a job only names the booking, and reads it when it's sent.
+data MovedBooking { person_id: Text, date: Date, timing: Timing = :at_once }
 
 MovedBooking is Json { is_saved = true }
 
@@ -23,14 +30,35 @@ NoticeMails is jobs.Queue {
   Value = MovedBooking
 }
 
+// A booking has at most one job, and a new move replaces it.
+fn MovedBooking.owner(self) -> Text { "{@person_id} {@date}" }
+
 pub fn queue(edit tx: Tx, person_id: Str, date: Date) {
-  NoticeMails {}.add(edit tx, person_id, MovedBooking { person_id, date })
+  var moved = MovedBooking { person_id, date }
+  owner = moved.owner()
+  if NoticeMails {}.count_for(tx, owner) > 0 {
+    NoticeMails {}.remove_for(edit tx, owner)
+    moved.timing = :after_pause
+  }
+
+  NoticeMails {}.add(edit tx, owner, moved)
 }
 
 // Runs until the server stops. `account_mail.send_links` logs what's wrong with the settings.
 pub fn send_queued() {
   (mailer, site_url) = (mail_settings.mailer(), mail_settings.site_url()) catch _ { return }
-  NoticeMails {}.run_calls(database, :one_peer, job => send(mailer, site_url, job.value))
+  NoticeMails {}.run(database, :one_peer, job => send_when_due(mailer, site_url, job), pause_after)
+}
+
+fn send_when_due(mailer: Mailer, site_url: Href, job: jobs.Job<MovedBooking>) {
+  time_left = job.added_at + pause - Clock.now()
+  if job.value.timing is not :at_once and time_left > 0s { fail jobs.again_in(time_left) }
+  if job.value.timing is not :only_pause { send(mailer, site_url, job.value) }
+}
+
+fn pause_after(edit _db: State, edit tx: Tx, done: MovedBooking, _answer: ()) {
+  if done.timing is :only_pause { return }
+  NoticeMails {}.add(edit tx, done.owner(), MovedBooking { ..done, timing: :only_pause })
 }
 
 fn send(mailer: Mailer, site_url: Href, moved: MovedBooking) {

@@ -12,7 +12,8 @@ test "only the person who loses or gains a desk is mailed" {
     book_any(cy)
     wait(10s)
     cy.send(Server.bookings.cancel(seen_booking(cy)))
-    wait(10s)
+    expect since.outgoing_calls("MAIL").size == 1
+    wait(5m + 10s)
 
     mails = since.outgoing_calls("MAIL bo@example.com")
     expect mails.size == 2 and since.outgoing_calls("MAIL").size == 2
@@ -69,6 +70,24 @@ test "a mail doesn't overtake an earlier one that the relay is slow to take" {
     book_any(cy)
     wait(15s)
     expect since.outgoing_calls("MAIL").size == 1
+  })
+}
+
+test "a mail is only held back by a recent one about the same day" {
+  play(() => {
+    SmallOffice { ann, bo, cy, .. } = full_office()
+    for person in [ann, bo] { book_any(person, march(3)) }
+    since = checkpoint()
+    for date in [march(2), march(3)] {
+      book_any(cy, date)
+      wait(10s)
+    }
+
+    expect since.outgoing_calls("MAIL").size == 2
+    wait(5m)
+    cy.send(Server.bookings.cancel(seen_booking(cy)))
+    wait(10s)
+    expect since.outgoing_calls("MAIL").size == 3
   })
 }
 
