@@ -97,6 +97,16 @@ test "a manager puts a newcomer in a team" with scenarios, test_tabs {
   })
 }
 
+test "someone who is invited again with no team sees nothing of the office" with scenarios {
+  play(() => {
+    manager = full_office().manager
+    since = checkpoint()
+    manager.send(Server.people.invite("di", "di@example.com", :employee, sales))
+    _ = mailed_code("di", since)
+    expect invited("di").0.send(Server.roster.of_day(tuesday)) fails e and e.code == "no_team"
+  })
+}
+
 test "nobody chooses their own team, and a stale screen doesn't undo a move" with scenarios {
   play(() => {
     manager = signed_in("admin")
