@@ -107,6 +107,19 @@ test "someone who is invited again with no team sees nothing of the office" with
   })
 }
 
+test "nothing is left of an invitation that another has replaced" with scenarios {
+  play(() => {
+    manager = signed_in("admin")
+    divide(manager, 4, [2, 2])
+    for name in ["Di", "Diana"] {
+      (role, team_id) = (each(Role.employee, Role.manager), each(some(design), some(sales), none))
+      manager.send(Server.people.invite(name, "di@example.com", role, team_id))
+      listed = manager.send(Server.people.list()).filter(person => person.is_invited)
+      expect listed.map(it => (copy it.name, it.role, it.team_id)) == [(Text(name), role, team_id)]
+    }
+  })
+}
+
 test "nobody chooses their own team, and a stale screen doesn't undo a move" with scenarios {
   play(() => {
     manager = signed_in("admin")
