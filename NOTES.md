@@ -49,6 +49,7 @@ The brief leaves these open. Each says what the app does today.
 - Closing a day stops new bookings for it. Those already made stay until they're canceled.
 - Someone who changes team has their bookings made afresh under the new one, except on days that are past their cutoff.
 - Disabling an account takes the person out of their team and cancels their bookings, except for a desk that's past its cutoff.
+- Inviting someone again, before they've accepted, replaces their link, name, role and team.
 - A team can only be removed once it has nobody in it.
 - Whoever loses or gains a desk gets an email, and a notice on their calendar until they dismiss it or the day is over. If they move again within five minutes of an email, the next waits until they haven't moved for five minutes, and says how things stand then.
 - A team leaves a desk empty if it doesn't book that part of its share, whether or not another team borrows it. Each day is judged by the shares that it had, and an open day that nobody booked counts from that evening. A day that was closed when it ended doesn't count, even if it had bookings.

@@ -78,7 +78,11 @@ Invitation is backend.Change {
     member = password_reset.invite(edit tx, @email, members.as_staff(staff), database)
     members.set_role(edit tx, member.id, @role.rank(), members.as_staff(staff), database)
     db.names.put(member.id, @name)
-    if @team_id is some(team_id) { join_team(edit db, edit tx, member.id, team_id) }
+    if @team_id is some(team_id) {
+      join_team(edit db, edit tx, member.id, team_id)
+    } else {
+      leave_team(edit db, edit tx, member.id)
+    }
   }
 }
 
