@@ -48,11 +48,12 @@ fn has_booking_near(on: Day, booking: Booking, position: Size) -> Bool {
   day_moves.has_booking(on, booking)
 }
 
-// The bookings that are in both days are in the same order, which is what decides who is latest.
+// The bookings that are in both days come first, in the same order. That decides who is latest.
 pub fn keeps_order(before: Day?, after: Day?) -> Bool {
-  (was, saved) = (bookers(before), bookers(after))
-  (old_ones, new_ones) = (Set.of(was), Set.of(saved))
-  was.filter(it => new_ones.has(it)) == saved.filter(it => old_ones.has(it))
+  saved = bookers(after)
+  still_there = Set.of(saved)
+  kept = bookers(before).filter(it => still_there.has(it))
+  every position, booker in kept { saved.get(position) == booker }
 }
 
 // Other people's bookings stay in order, and one that's new is the last, under the user's own team.

@@ -191,6 +191,17 @@ test "a change of team leaves everyone else's bookings alone" {
     == "bookings stay in the order that they were made"
 }
 
+test "a booking that's made afresh can't go ahead of earlier ones" {
+  position = each(0..4)
+  broken = broken_by_move(saved => {
+    moved = saved.bookings.remove(1)
+    saved.bookings.insert(position, day.Booking { ..moved, team_id: support })
+  })
+
+  expect broken
+    == if position == 3 { none } else { some("bookings stay in the order that they were made") }
+}
+
 // Meg moves d2 to Support, and makes this edit in the same change.
 fn broken_by_move(make_edit: fn(edit Day)) -> Text? {
   broken_rule("meg", db => {
