@@ -2,7 +2,7 @@
 import ../share/plan { Plan, TeamId }
 import ./day_moves
 import ./day_moves_proofs {
-  adds_one, has_displaced, has_seated_borrowers, has_seated_owed, moves_one, nobody_lost,
+  has_displaced, has_seated_borrowers, has_seated_owed, moves_one, nobody_lost,
 }
 import ./day_proofs
 import ./day_rules {
@@ -141,7 +141,7 @@ pub fn Day.book(edit self, person_id: Str, team_id: TeamId, now: Moment) {
   claim if is_sound(was) { is_sound(self) }
   claim if now < @cutoff and is_sound(was) and honors_shares(was) { honors_shares(self) }
   claim day_moves.rebooks_only(was, self, person_id, team_id)
-  claim adds_one(was, self) and if is_sound(was) { day_moves.are_fair(was, self) }
+  claim if is_sound(was) { day_moves.are_fair(was, self) }
 
   // They get a desk if one is free, or if they're within their share and in time.
   claim @bookings.size == was.bookings.size + 1
