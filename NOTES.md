@@ -1,12 +1,19 @@
 # Notes
 
 ## Open questions
-The brief leaves these open. Each says what the app does today.
+The brief leaves these open. Each says what the app does today. The first eight can harm someone, so they need the owner's answer before a release.
 
+- **May a new cutoff or time zone make tomorrow final at once?** Yes, with no warning, and it can't be undone if tomorrow has been booked. So saving 5:00 for 17:00 costs every team its guarantee for that day. Instead, such a change could start from the day after.
+- **Can a change of time zone bring back a day that's over?** Yes, if it's still that day in the new zone. Employees can then see it, and book or cancel for it, though a booked day stays past its cutoff. Instead the change could be refused until that day is over there too, but then a wrong zone couldn't always be put right at once.
+- **Does a cutoff stay passed if the server's clock is set back?** No. A borrower who was told that their desk was safe can be displaced until the clock reaches the cutoff again. Instead a day could be locked for good, but then a clock that ran fast would lock days early.
+- **Does someone who changes team keep their desk?** Not always. They go to the back of the line, so if the new team's share is used, anyone who was waiting gets the desk. Instead they could keep the time of their booking, which could push a new teammate out of the share.
+- **Should a leaver's desk be freed after the cutoff?** It isn't, and nobody can cancel it, so it stands empty while others wait. Instead, being disabled could count as giving it up.
+- **Should closing a day cancel its bookings?** It doesn't, and nobody is told. Someone who is waiting can even be mailed that they have a desk on it. Instead they could all be canceled and told, but reopening the day wouldn't bring their places back.
+- **Can a desk be given up after it has been used?** Yes, until midnight, which takes it out of the manager's figures. So a team can hide its borrowing. Instead, canceling could end at some hour of the day.
+- **Does a day that nobody booked count if the server is off from 20:00 to midnight?** No, so a server that's stopped each night understates the empty desks. Instead, missed days could be filled in later, though nobody could have booked during a long outage.
 - **Is "furthest over its share" counted in desks, or in proportion?** In desks. A team that's 3 over a share of 10 is further over than one that's 2 over a share of 1.
 - **Can a share differ by weekday?** No. A team has the same share on every day.
 - **Who gets a desk that comes free?** Whoever booked first among those waiting whose team has some of its share left, or else whoever booked first. Someone who was displaced keeps the time of their booking.
-- **Can a change of time zone bring back a day that's over?** Yes, if it's still that day in the new zone. "Over" goes by the office's present zone. That day stays past its cutoff.
 - **What if someone within their share finds the office full after the cutoff?** They wait, ahead of those who would be borrowing.
 - **When does a team "keep" borrowing, or leaving desks empty?** When it has done so at least twice in the chosen period, and on at least two days in five. A team can do both.
 - **Does a desk count as empty if it's booked and nobody comes?** No. There's no check-in, so the manager's figures go by bookings.
@@ -30,7 +37,7 @@ The brief leaves these open. Each says what the app does today.
 7. The person displaced is the latest borrower from the team furthest over its share. If teams tie, it's whichever of their borrowers booked last.
 8. Nobody within their team's share is ever displaced.
 9. After the cutoff, nobody loses a desk unless they give it up, whatever an old screen shows and whatever a manager changes.
-10. A day that's over never changes.
+10. A day that's over, in the office's present time zone, never changes.
 11. Until its cutoff, a day has the office's present shares and cutoff.
 12. New shares or a change of team displace people in the order of rule 7, and never so that someone else can borrow.
 13. A desk that comes free goes to whoever is next in line.
