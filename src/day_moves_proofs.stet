@@ -2,9 +2,7 @@
 import ../share/plan { TeamId }
 import ./day { Booking, Day }
 import ./day_moves { had_desk, lost_desk, was_seated, was_waiting }
-import ./day_rules {
-  desks_taken, has_everyone_once, is_sound, only_borrowers_wait, over_share,
-}
+import ./day_rules { desks_taken, has_everyone_once, is_sound, only_borrowers_wait, over_share }
 
 // ## Days that have the same bookings, in the same positions
 
