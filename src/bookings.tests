@@ -34,6 +34,26 @@ pub fn full_office() -> SmallOffice {
   people
 }
 
+pub data CrowdedOffice {
+  manager: TestClient,
+  ann: TestClient,
+  bo: TestClient,
+  cy: TestClient,
+  di: TestClient,
+}
+
+// It's 10:00. On Tuesday Ann is within Design's share, Bo is borrowing, and Cy, who is in Design
+// too, is waiting. Di is in Sales, and hasn't booked.
+pub fn crowded_office() -> CrowdedOffice {
+  manager = signed_in("admin")
+  divide(manager, 2, [1, 1])
+  (ann, bo, cy) = (employee("ann", design), employee("bo", design), employee("cy", design))
+  expect book_any(ann) is :share and book_any(bo) is :borrow and book_any(cy) is :wait
+  di = employee("di", sales)
+  wait(1h)
+  CrowdedOffice { manager, ann, bo, cy, di }
+}
+
 // Takes whatever is on offer.
 pub fn book_any(person: TestClient, date: Date = tuesday) -> ignorable Offer {
   person.send(Server.bookings.book(date, :wait))

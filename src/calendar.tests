@@ -2,9 +2,11 @@ import calls { Seen }
 import test_tabs { BrowserTab, css }
 import server/scenarios { TestClient, becomes_true, wait }
 import ./account { joined, signed_in }
-import ./bookings { SmallOffice, book_any, full_office, small_office, tuesday }
+import ./bookings {
+  CrowdedOffice, SmallOffice, book_any, crowded_office, full_office, small_office, tuesday,
+}
 import ./main { play }
-import ./office { design, divide, reschedule, sales }
+import ./office { design, divide, reschedule, sales, set_holidays }
 import ./office_time { march }
 import ./people { employee, id_of }
 
@@ -117,6 +119,8 @@ test "a newcomer's calendar appears once they're in a team" with test_tabs {
   })
 }
 
+const kept = "Your booking is kept in case it reopens."
+
 test "a holiday takes no new bookings, and keeps those already made" with test_tabs {
   play(() => {
     SmallOffice { manager, ann, cy, .. } = full_office()
@@ -128,6 +132,31 @@ test "a holiday takes no new bookings, and keeps those already made" with test_t
     expect card(cy.open_tab("/"), 2) == ["Closed"]
     expect book_any(cy) fails e and e.message == "The office is closed that day."
     expect card(ann.open_tab("/"), 2) == ["Closed", "Within your share", "Give up desk"]
+  })
+}
+
+test "a closed day shows nobody their standing, until it reopens" with test_tabs {
+  play(() => {
+    CrowdedOffice { manager, ann, bo, cy, .. } = crowded_office()
+    who = each(0..3)
+    tab = [ann, bo, cy][who].open_tab("/")
+    set_holidays(manager, [tuesday])
+    wait(3s)
+    expect card(tab, 2) == ["Closed", kept, "Cancel booking"]
+    expect tab.count(css(".is-within, .is-borrowing, .is-waiting")) == 0
+
+    tab.visit("/days/{tuesday}")
+    expect tab.texts(css(".your-day :is(strong, p, button)"))
+      == ["The office is closed on this day. {kept}", "Cancel booking"]
+    expect tab.count(css(".is-within, .is-borrowing, .is-waiting, .borrowers, .waiting-list")) == 0
+    var names: List<Text> = ["ann", "bo", "cy"]
+    names[who] += " (you)"
+    expect tab.texts(css(".kept .name")) == names
+
+    set_holidays(manager, [])
+    wait(3s)
+    expect tab.texts(css(".standing"))
+      == [["Within your share", "Borrowing", "Waiting, no. 1"][who]]
   })
 }
 

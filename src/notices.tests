@@ -1,9 +1,10 @@
 import test_tabs { css }
-import server/scenarios { TestClient, wait }
-import ./bookings { SmallOffice, book_any, full_office }
-import ./calendar { seen_booking }
+import server/scenarios { Checkpoint, TestClient, checkpoint, wait }
+import ./bookings { CrowdedOffice, SmallOffice, book_any, crowded_office, full_office, tuesday }
+import ./calendar { seen_booking, standing_on }
 import ./main { play }
-import ./office { divide }
+import ./office { divide, reschedule, set_holidays }
+import ./office_time { march }
 
 with scenarios
 
@@ -47,5 +48,105 @@ test "a notice goes when its booking is canceled, or its day is over" {
     expect news(bo) == [false]
     if each(true, false) { bo.send(Server.bookings.cancel(seen_booking(bo))) } else { wait(40h) }
     expect news(bo).is_empty()
+  })
+}
+
+// ## Closing a day, and reopening it
+
+fn notices_of(person: TestClient) -> List<Text> {
+  tab = person.open_tab("/")
+  shown = tab.texts(css(".notices a"))
+  tab.close()
+  shown
+}
+
+// Returns the first sentence of each mail that someone has been sent.
+fn mails_to(name: Str, since: Checkpoint) -> List<Text> {
+  since.outgoing_calls("MAIL {name}@example.com").map(sent => Text(sent.body.cut('.').0))
+}
+
+const closed_notice = "The office is closed on Tuesday, Mar 2."
+const closed_mail = "The office is closed on Tuesday, March 2"
+
+test "everyone who has booked a day hears that it's closed, and no more until it reopens"
+    with test_tabs {
+  play(() => {
+    (CrowdedOffice { manager, ann, bo, cy, di }, at_first) = (crowded_office(), checkpoint())
+    set_holidays(manager, [tuesday])
+    wait(10s)
+    for name in ["ann", "bo", "cy"] { expect mails_to(name, at_first) == [closed_mail] }
+    for person in [copy ann, copy bo, copy cy] { expect notices_of(person) == [closed_notice] }
+    expect mails_to("di", at_first).is_empty() and notices_of(di).is_empty()
+
+    since = checkpoint()
+    bo.open_tab("/").click("Dismiss the notice for Tuesday, Mar 2")
+    wait(8m)
+    reschedule(manager, wanted => { wanted.cutoff.hour = 16 })
+    wait(2m)
+    ann.send(Server.bookings.cancel(seen_booking(ann)))
+    wait(10m)
+    expect since.outgoing_calls("MAIL").is_empty()
+    expect notices_of(bo).is_empty() and notices_of(cy) == [closed_notice]
+
+    set_holidays(manager, [])
+    wait(10s)
+    for (name, person) in [("bo", copy bo), ("cy", copy cy)] {
+      expect mails_to(name, since)
+        == ["The office is open again on Tuesday, March 2, and you have a desk"]
+      expect notices_of(person)
+        == ["The office is open again on Tuesday, Mar 2, and you have a desk."]
+    }
+
+    expect standing_on(bo) == :within_share and standing_on(cy) == :borrowing(1)
+    expect mails_to("ann", since).is_empty() and notices_of(ann).is_empty()
+  })
+}
+
+test "a mail that was held back says that its day has since been closed" with test_tabs {
+  play(() => {
+    (CrowdedOffice { manager, bo, di, .. }, at_first) = (crowded_office(), checkpoint())
+    book_any(di)
+    wait(1m)
+    di.send(Server.bookings.cancel(seen_booking(di)))
+    wait(1m)
+    expect mails_to("bo", at_first) == ["You no longer have a desk on Tuesday, March 2"]
+
+    since = checkpoint()
+    set_holidays(manager, [tuesday])
+    expect notices_of(bo) == [closed_notice]
+    wait(10s)
+    for name in ["ann", "cy"] { expect mails_to(name, since) == [closed_mail] }
+    wait(4m + 40s)
+    expect mails_to("bo", since).is_empty()
+    wait(20s)
+    expect mails_to("bo", since) == [closed_mail]
+    wait(1h)
+    expect since.outgoing_calls("MAIL").size == 3
+  })
+}
+
+test "closing a weekday and opening it again is told for each day, even a final one"
+    with test_tabs {
+  play(() => {
+    (CrowdedOffice { manager, ann, cy, di, .. }, at_first) = (crowded_office(), checkpoint())
+    book_any(ann, march(9))
+    wait(8h)
+    reschedule(manager, wanted => { wanted.open_days = [1, 3, 4, 5] })
+    wait(10m)
+    expect notices_of(ann) == [closed_notice, "The office is closed on Tuesday, Mar 9."]
+    expect mails_to("ann", at_first).sorted()
+      == [closed_mail, "The office is closed on Tuesday, March 9"]
+    for name in ["bo", "cy"] { expect mails_to(name, at_first) == [closed_mail] }
+
+    since = checkpoint()
+    reschedule(manager, wanted => { wanted.open_days = [1, 2, 3, 4, 5] })
+    wait(10s)
+    reopened = "The office is open again on Tuesday,"
+    expect mails_to("ann", since).sorted()
+      == [2, 9].map(day_of_month => "{reopened} March {day_of_month}, and you have a desk")
+    expect mails_to("bo", since) == ["{reopened} March 2, and you have a desk"]
+    expect mails_to("cy", since) == ["{reopened} March 2, and you're on the waiting list"]
+    expect notices_of(cy) == ["{reopened} Mar 2, and you're on the waiting list."]
+    expect book_any(di) is :wait
   })
 }

@@ -1,6 +1,8 @@
 import test_tabs { css }
+import time { Date }
 import server/scenarios { TestClient }
 import ../share/plan { Team }
+import ../share/schedule { Holiday }
 import ./account { joined, signed_in }
 import ./main { play }
 
@@ -27,6 +29,11 @@ pub fn reschedule(manager: TestClient, make_edit: fn(edit Schedule)) {
   var wanted = copy seen
   make_edit(edit wanted)
   _ = manager.send(Server.office.set_schedule(Edit.of(seen, wanted)))
+}
+
+pub fn set_holidays(manager: TestClient, dates: [Date]) {
+  holidays = List.filled_by(dates.size, i => Holiday { id: i, date: dates[i] })
+  reschedule(manager, wanted => { wanted.holidays = holidays })
 }
 
 test "a manager divides the desks, but can't give out more than there are" with test_tabs {
