@@ -1,7 +1,8 @@
-import server/scenarios { checkpoint, kill, set_peer, start, wait }
-import ./bookings { SmallOffice, book_any, full_office }
-import ./calendar { seen_booking }
+import server/scenarios { OutgoingCall, TestClient, checkpoint, kill, now, set_peer, start, wait }
+import ./bookings { CrowdedOffice, SmallOffice, book_any, crowded_office, full_office, tuesday }
+import ./calendar { seen_booking, standing_on }
 import ./main { play }
+import ./office { divide, reschedule, set_holidays }
 import ./office_time { march }
 
 with scenarios
@@ -135,4 +136,101 @@ test "mail about a day is five minutes apart, and the last says how things stand
       for i in 1..mails.size { expect mails[i].at - mails[i - 1].at >= 5m.ms() }
     }
   })
+}
+
+// ## Closed days
+
+type Who = Int where 0 <= it <= 3
+type Event = flip_holiday | flip_weekday | book_or_cancel(Who) | set_shares(Bool) | pause(Minutes)
+
+// What someone needs to know before they set out.
+type Outlook = closed | desk | no_desk
+
+// An outlook, and when it began. It's none while the person has no booking.
+data Spell { from: Int, outlook: Outlook? }
+
+fn outlook_in(mail_text: Str) -> Outlook {
+  if mail_text.contains("is closed") { return :closed }
+  if mail_text.lower_ascii().contains("you have a desk") { :desk } else { :no_desk }
+}
+
+fn outlook_for(person: TestClient, is_closed: Bool) -> Outlook? {
+  match try standing_on(person) {
+    _ if is_closed => :closed
+    :waiting(_) => :no_desk
+    else => :desk
+  }
+}
+
+test "people are mailed just when their outlook changes, and each mail is true when it's sent" (
+  events: [Event; 10],
+) {
+  set_time_limit(5m)
+  play(() => {
+    (CrowdedOffice { manager, ann, bo, cy, di }, since) = (crowded_office(), checkpoint())
+    people = [ann, bo, cy, di]
+    var is_holiday = false, opens_tuesdays = true
+    var histories = people.map(person => List.filled(1, Spell {
+      from: now(),
+      outlook: outlook_for(person, false),
+    }))
+
+    for event in events {
+      began = now()
+      match event {
+        :flip_holiday => {
+          is_holiday = not is_holiday
+          if is_holiday { set_holidays(manager, [tuesday]) } else { set_holidays(manager, []) }
+        }
+        :flip_weekday => {
+          opens_tuesdays = not opens_tuesdays
+          reschedule(manager, wanted => {
+            wanted.open_days = [if opens_tuesdays { 2 } else { 3 }]
+          })
+        }
+        :book_or_cancel(who) => if standing_on(people[who]) is not none {
+          people[who].send(Server.bookings.cancel(seen_booking(people[who])))
+        } else if opens_tuesdays and not is_holiday {
+          book_any(people[who])
+        }
+        :set_shares(has_two) => divide(manager, 1 + Int(has_two), [1, Int(has_two)])
+        :pause(minutes) => wait(1m * minutes)
+      }
+
+      for who, person in people {
+        outlook = outlook_for(person, is_holiday or not opens_tuesdays)
+        if histories[who].last()?.outlook != outlook {
+          histories[who].push(Spell { from: began, outlook })
+        }
+      }
+
+      wait(2s)
+    }
+
+    wait(6m)
+    for who, name in ["ann", "bo", "cy", "di"] {
+      check_mails(since.outgoing_calls("MAIL {name}@example.com"), histories[who])
+    }
+  })
+}
+
+fn check_mails(mails: [OutgoingCall], history: [Spell]) {
+  for i, sent in mails {
+    expect history.last_where(spell => spell.from <= sent.at)?.outlook == outlook_in(sent.body)
+    if i > 0 { expect sent.at - mails[i - 1].at >= 5m.ms() }
+  }
+
+  // Booking or canceling is no news to whoever did it.
+  var news_times = List<Int>()
+  for i in 1..history.size {
+    if history[i - 1].outlook is none or history[i].outlook is none { continue }
+    news_times.push(history[i].from)
+    if i == history.size - 1 {
+      expect mails.last() is some(sent) and 0 <= sent.at - history[i].from <= (5m + 1s).ms()
+    }
+  }
+
+  for i, sent in mails {
+    expect news_times.any(from => from <= sent.at and (i == 0 or from > mails[i - 1].at))
+  }
 }
