@@ -28,6 +28,9 @@ None.
 13. A desk that comes free goes to whoever is next in line.
 14. Only its owner, or a change of their team, makes or cancels a booking.
 
+### The schedule
+15. Nobody is told that they have a desk on a day while it's closed, and everyone booked on it is told that it's closed.
+
 ## Other rules
 - A team has the same share on every weekday.
 - How far a team is over its share is counted in desks. One that's 3 over a share of 10 is further over than one that's 2 over a share of 1.
@@ -44,12 +47,14 @@ None.
 - If a booking would get less than its screen offered, it's refused with the reason, and the person can press again.
 - New shares or a new cutoff apply at once to each day whose cutoff hasn't passed, and to any that nobody has ever booked. Borrowers then give way in the usual order. A later cutoff doesn't reopen a booked day.
 - A change of time zone brings back a day that was over, if it's still that day in the new zone. Employees can then see it, and book or cancel for it, though a booked day stays past its cutoff.
-- Closing a day stops new bookings for it. Those already made stay until they're canceled.
+- Closing a day stops new bookings for it. Those already made stay until they're canceled, and desks still move by the usual rules, but nobody hears of that while it's closed.
 - Someone who changes team has their bookings made afresh under the new one, except on days that are past their cutoff. They go to the back of the line, so if the new team's share is used, anyone who was waiting gets their desk.
 - Disabling an account takes the person out of their team and cancels their bookings, except for a desk that's past its cutoff. Nobody can cancel that one, so it stands empty even if others wait.
 - Inviting someone again, before they've accepted, replaces their link, name, role and team.
 - A team can only be removed once it has nobody in it.
-- Whoever loses or gains a desk gets an email, and a notice on their calendar until they dismiss it or the day is over. If they move again within five minutes of an email, the next waits until they haven't moved for five minutes, and says how things stand then.
+- Whoever loses or gains a desk gets an email, and a notice on their calendar until they dismiss it or the day is over. So does everyone who has booked a day, from today on, when it's closed or reopened, even a leaver who still has a desk. News of a reopening says whether they have a desk or are waiting. A save that neither closes nor reopens a day tells nobody about it.
+- A day that a new time zone brings back counts as closed or reopened by that save, if the schedule has closed or reopened it since it ended.
+- A person has one notice for each day, which is the latest. If there's more news within five minutes of an email about that booking, the next waits until there has been none for five minutes, and says how things stand then. It still tells of a reopening that hasn't been mailed.
 - A team leaves a desk empty if it doesn't book that part of its share, whether or not another team borrows it. Each day is judged by the shares that it had, and an open day that nobody booked counts from that evening, unless the server is off from 20:00 to midnight. A day that was closed when it ended doesn't count, even if it had bookings.
 - There's no check-in, so the figures count a booked desk as used even if nobody comes.
 - A team "keeps" borrowing, or leaving desks empty, when it has done so at least twice in the chosen period, and on at least two days in five. A team can do both.

@@ -19,7 +19,7 @@ pub fn get(db: State, date: Date) -> Day {
   }
 }
 
-// Saves a day, and tells everyone who has gained or lost a desk.
+// Saves a day, and if it's open, tells everyone who has gained or lost a desk.
 pub fn save(edit db: State, edit tx: Tx, date: Date, take changed: Day) {
   claim db.days.differs_only_at(old db.days, date) and identical(db.days.row(date), some(changed))
   claim tx.now == old tx.now and tx.user_id == old tx.user_id and tx.role == old tx.role

@@ -1,4 +1,5 @@
-// Each notice is mailed too, so that nobody travels in for a desk that they've lost.
+// Each notice is mailed too, so that nobody travels in for a desk that they've lost, or to an
+// office that's closed.
 import error
 import json { Json }
 import smtp
@@ -8,6 +9,7 @@ import server/backend { Tx }
 import server/jobs
 import server/mail
 import ./mail_settings { Mailer }
+import ./news { Cause, News }
 import ./office_time
 import ./state { database, State }
 
@@ -19,7 +21,7 @@ const pause = 5m
 type Timing = at_once | after_pause | only_pause
 
 // Mail can go late, so a job only names the booking, and reads it when it's sent.
-data MovedBooking { person_id: Text, date: Date, timing: Timing = :at_once }
+data MovedBooking { person_id: Text, date: Date, timing: Timing = :at_once, cause: Cause = :move }
 
 MovedBooking is Json { is_saved = true }
 
@@ -30,13 +32,18 @@ NoticeMails is jobs.Queue {
   Value = MovedBooking
 }
 
-// A booking has at most one job, and a new move replaces it.
+// A booking has at most one job, and later news replaces it.
 fn MovedBooking.owner(self) -> Text { "{@person_id} {@date}" }
 
-pub fn queue(edit tx: Tx, person_id: Str, date: Date) {
-  var moved = MovedBooking { person_id, date }
+pub fn queue(edit tx: Tx, person_id: Str, date: Date, cause: Cause) {
+  var moved = MovedBooking { person_id, date, cause }
   owner = moved.owner()
-  if NoticeMails {}.count_for(tx, owner) > 0 {
+  if NoticeMails {}.first_for(tx, owner)?.value is some(replaced) {
+    // A move mustn't swallow the news of a reopening that hasn't been mailed yet.
+    if replaced.cause is :schedule and replaced.timing is not :only_pause {
+      moved.cause = :schedule
+    }
+
     NoticeMails {}.remove_for(edit tx, owner)
     moved.timing = :after_pause
   }
@@ -62,24 +69,13 @@ fn pause_after(edit _db: State, edit tx: Tx, done: MovedBooking, _answer: ()) {
 }
 
 fn send(mailer: Mailer, site_url: Href, moved: MovedBooking) {
-  has_desk = has_desk_now(moved) else return
+  latest = news_now(moved) else return
   member = database.members().get(moved.person_id) else return
   address =
     smtp.Address.parse_international(member.name) else fail jobs.give_up(error.other("bad address"))
 
   day = zone.format("%A, %B %-d", moved.date.start_of_day())
-  (subject, explanation) = if has_desk {
-    (
-      "You have a desk on {day}",
-      "You're off the waiting list. If you no longer need the desk, please give it up.",
-    )
-  } else {
-    (
-      "You no longer have a desk on {day}",
-      "You're on the waiting list, and we'll write again if you get a desk.",
-    )
-  }
-
+  (subject, explanation) = wording(latest, day)
   link: Href = "{site_url}/days/{moved.date}"
   message = smtp.Mail {
     sender: smtp.Mailbox { name: "Team Desks", address: mailer.sender },
@@ -91,10 +87,36 @@ fn send(mailer: Mailer, site_url: Href, moved: MovedBooking) {
   jobs.require_sent(mail.try_send_smtp(mailer.relay, "", message))
 }
 
+fn wording(latest: News, day: Str) -> (Text, Text) {
+  match latest {
+    :moved(true) => (
+      "You have a desk on {day}",
+      "You're off the waiting list. If you no longer need the desk, please give it up.",
+    )
+    :moved(false) => (
+      "You no longer have a desk on {day}",
+      "You're on the waiting list, and we'll write again if you get a desk.",
+    )
+    :closed => (
+      "The office is closed on {day}",
+      "Your booking is kept in case it reopens, and we'll write again if it does.",
+    )
+    :reopened(true) => (
+      "The office is open again on {day}, and you have a desk",
+      "If you no longer need the desk, please give it up.",
+    )
+    :reopened(false) => (
+      "The office is open again on {day}, and you're on the waiting list",
+      "We'll write again if you get a desk.",
+    )
+  }
+}
+
 // Returns none if the booking has been canceled, or its day is over.
-fn has_desk_now(moved: MovedBooking) -> Bool? {
+fn news_now(moved: MovedBooking) -> News? {
   db = database.state()
   if moved.date < office_time.today(db.schedule, Clock.now()) { return none }
   booked = try db.days.get(moved.date)
-  booked.bookings[try booked.position_of(moved.person_id)].has_desk()
+  booking = booked.bookings[try booked.position_of(moved.person_id)]
+  news.about(db.schedule, moved.date, moved.cause, booking.has_desk())
 }

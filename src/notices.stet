@@ -1,14 +1,18 @@
-// Telling people that they've lost or gained a desk by someone else's doing.
+// Telling people that they've lost or gained a desk by someone else's doing, or that their day has
+// been closed or reopened.
 import time { Date }
 import server/backend { Now, Tx, User }
 import server/private_rows { Private }
+import ../share/schedule { Schedule }
 import ./access
-import ./day { Day }
+import ./day { Booking, Day }
+import ./days
+import ./news { Cause, News }
 import ./notice_mail
 import ./office_time
 import ./state { Notice, State }
 
-pub data ShownNotice { key date: Date, has_desk: Bool, at: Moment }
+pub data ShownNotice { key date: Date, news: News, at: Moment }
 
 // A person has at most one notice for each day, and it always agrees with their booking.
 pub fn post(edit db: State, edit tx: Tx, date: Date, earlier: Day, changed: Day) {
@@ -17,20 +21,52 @@ pub fn post(edit db: State, edit tx: Tx, date: Date, earlier: Day, changed: Day)
     if not still_booked.has(booking.person_id) { db.notices.remove((booking.person_id, date)) }
   }
 
-  for moved in changed.moved_since(earlier) {
-    notice = Notice { has_desk: moved.has_desk(), at: tx.now }
-    db.notices.put((moved.person_id, date), Private(moved.person_id, notice))
-    notice_mail.queue(edit tx, moved.person_id, date)
+  // On a closed day, people only hear where they stand once it reopens.
+  if not office_time.is_open(db.schedule, date) { return }
+  for moved in changed.moved_since(earlier) { tell(edit db, edit tx, date, moved, :move) }
+}
+
+// Tells everyone who has booked a day that has been closed or reopened since the `earlier`
+// schedule.
+pub fn post_closures(edit db: State, edit tx: Tx, earlier: Schedule) {
+  for date in days.dates_ahead(db, tx.now) {
+    booked = days.get(db, date)
+
+    // A new time zone can bring back a day that was over, which nobody has had news of since.
+    was_over = date < office_time.today(earlier, tx.now)
+    was_open = if was_over { booked.is_open } else { office_time.is_open(earlier, date) }
+    if was_open == office_time.is_open(db.schedule, date) { continue }
+    for booking in booked.bookings { tell(edit db, edit tx, date, booking, :schedule) }
+  }
+}
+
+fn tell(edit db: State, edit tx: Tx, date: Date, booking: Booking, cause: Cause) {
+  notice = Notice { has_desk: booking.has_desk(), at: tx.now, cause }
+  db.notices.put((booking.person_id, date), Private(booking.person_id, notice))
+  notice_mail.queue(edit tx, booking.person_id, date, cause)
+}
+
+fn show(db: State, date: Date, notice: Notice) -> ShownNotice {
+  ShownNotice {
+    date,
+    news: news.about(db.schedule, date, notice.cause, notice.has_desk),
+    at: notice.at,
   }
 }
 
 export query mine(user: User, db: State, now: Now) -> List<ShownNotice> {
+  claim if succeeds {
+    every notice in result {
+      (notice.news is :closed) == (not office_time.is_open(db.schedule, notice.date))
+    }
+  }
+
   today = office_time.today(db.schedule, now)
   var shown = List<ShownNotice>()
   for row in db.notices.all().under(user.id) {
     (date, stored) = (row.key().1, row.value())
     if date >= today and access.own(user, stored) is some(notice) {
-      shown.push(ShownNotice { date, has_desk: notice.has_desk, at: notice.at })
+      shown.push(show(db, date, notice))
     }
   }
 
@@ -40,7 +76,7 @@ export query mine(user: User, db: State, now: Now) -> List<ShownNotice> {
 // A newer notice than the one that was seen stays.
 export mutation dismiss(user: User, edit db: State, seen: ShownNotice) {
   stored = db.notices.get((user.id, seen.date)) else return
-  if access.own(user, stored) == Notice { has_desk: seen.has_desk, at: seen.at } {
+  if access.own(user, stored) is some(notice) and show(db, seen.date, notice) == seen {
     db.notices.remove((user.id, seen.date))
   }
 }

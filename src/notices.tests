@@ -1,5 +1,6 @@
+import tasks
 import test_tabs { css }
-import server/scenarios { Checkpoint, TestClient, checkpoint, wait }
+import server/scenarios { Checkpoint, TestClient, checkpoint, kill, set_peer, start, wait }
 import ./bookings { CrowdedOffice, SmallOffice, book_any, crowded_office, full_office, tuesday }
 import ./calendar { seen_booking, standing_on }
 import ./main { play }
@@ -8,8 +9,8 @@ import ./office_time { march }
 
 with scenarios
 
-fn news(person: TestClient) -> List<Bool> {
-  person.send(Server.notices.mine()).map(notice => notice.has_desk)
+fn news_for(person: TestClient) -> List<News> {
+  person.send(Server.notices.mine()).map(notice => notice.news)
 }
 
 test "a borrower is told when they're displaced, and when they have a desk again" with test_tabs {
@@ -20,13 +21,13 @@ test "a borrower is told when they're displaced, and when they have a desk again
     wait(3s)
     expect tab.texts(css(".notices a"))
       == ["You no longer have a desk on Tuesday, Mar 2, and are on the waiting list."]
-    expect news(ann).is_empty() and news(cy).is_empty()
+    expect news_for(ann).is_empty() and news_for(cy).is_empty()
 
     cy.send(Server.bookings.cancel(seen_booking(cy)))
     wait(4s)
     expect tab.texts(css(".notices a")) == ["You now have a desk on Tuesday, Mar 2."]
     tab.click("Dismiss the notice for Tuesday, Mar 2")
-    expect news(bo).is_empty()
+    expect news_for(bo).is_empty()
   })
 }
 
@@ -37,7 +38,7 @@ test "dismissing an old notice doesn't hide a newer one" {
     dismissing = Server.notices.dismiss(bo.send(Server.notices.mine())[0])
     divide(manager, 2, [1, 1])
     bo.send(dismissing)
-    expect news(bo) == [true]
+    expect news_for(bo) == [:moved(true)]
   })
 }
 
@@ -45,9 +46,9 @@ test "a notice goes when its booking is canceled, or its day is over" {
   play(() => {
     SmallOffice { bo, cy, .. } = full_office()
     book_any(cy)
-    expect news(bo) == [false]
+    expect news_for(bo) == [:moved(false)]
     if each(true, false) { bo.send(Server.bookings.cancel(seen_booking(bo))) } else { wait(40h) }
-    expect news(bo).is_empty()
+    expect news_for(bo).is_empty()
   })
 }
 
@@ -148,5 +149,65 @@ test "closing a weekday and opening it again is told for each day, even a final 
     expect mails_to("cy", since) == ["{reopened} March 2, and you're on the waiting list"]
     expect notices_of(cy) == ["{reopened} Mar 2, and you're on the waiting list."]
     expect book_any(di) is :wait
+  })
+}
+
+test "someone who moves before they've been mailed of a reopening still hears of it" {
+  play(() => {
+    CrowdedOffice { manager, di, .. } = crowded_office()
+    set_holidays(manager, [tuesday])
+    wait(1m)
+    since = checkpoint()
+    set_holidays(manager, [])
+    book_any(di)
+    wait(6m)
+    di.send(Server.bookings.cancel(seen_booking(di)))
+    wait(6m)
+    expect mails_to("bo", since) == [
+      "The office is open again on Tuesday, March 2, and you're on the waiting list",
+      "You have a desk on Tuesday, March 2",
+    ]
+  })
+}
+
+test "closing today is told too, through an outage and a restart" {
+  play(() => {
+    CrowdedOffice { manager, cy, .. } = crowded_office()
+    wait(21h)
+    set_peer("smtp", :down)
+    set_holidays(manager, [tuesday])
+    wait(10s)
+    kill()
+    since = checkpoint()
+    set_peer("smtp", :ok)
+    start([])
+    wait(10m)
+    for name in ["ann", "bo", "cy"] { expect mails_to(name, since) == [closed_mail] }
+    expect news_for(cy) == [:closed]
+  })
+}
+
+test "people hear that a day is closed if a new time zone brings it back so" {
+  play(() => {
+    CrowdedOffice { manager, bo, .. } = crowded_office()
+    wait(39h)
+    reschedule(manager, wanted => { wanted.open_days = [1, 3, 4, 5] })
+    expect news_for(bo).is_empty()
+    reschedule(manager, wanted => { wanted.zone = "Pacific/Honolulu" })
+    expect news_for(bo) == [:closed]
+  })
+}
+
+test "a closure races with a cancellation, and the last word is that the day is closed" {
+  play(() => {
+    (CrowdedOffice { manager, ann, cy, .. }, since) = (crowded_office(), checkpoint())
+    _ = simulate(only: [], () => tasks.map_index(2, racer => match racer {
+      0 => set_holidays(manager, [tuesday])
+      else => ann.send(Server.bookings.cancel(seen_booking(ann)))
+    }))
+
+    wait(6m)
+    expect news_for(cy) == [:closed] and mails_to("cy", since).last() == closed_mail
+    expect news_for(ann).is_empty() and standing_on(cy) == :borrowing(1)
   })
 }

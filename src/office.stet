@@ -6,6 +6,7 @@ import server/backend { Now, Staff, Tx }
 import ../share/plan { Plan }
 import ../share/schedule { Schedule }
 import ./days
+import ./notices
 import ./office_time
 import ./state { State }
 
@@ -75,6 +76,7 @@ export mutation set_schedule(
   }
 
   days.carry(edit db, edit tx, :schedule(wanted))
-  db.schedule = wanted
+  earlier = replace(edit db.schedule, wanted)
+  notices.post_closures(edit db, edit tx, earlier)
   wanted
 }

@@ -8,7 +8,8 @@ import ./bookings { book_any }
 import ./calendar { seen_booking }
 import ./day { Model }
 import ./main { play }
-import ./office { divide, reschedule }
+import ./news { News }
+import ./office { divide, reschedule, set_holidays }
 import ./office_time { march, moment }
 import ./people { employee, id_of }
 
@@ -20,6 +21,7 @@ type Step =
   | book_or_cancel(Who)
   | replan(shares: [Few; 3], has_spare: Bool)
   | set_cutoff(time.Hour)
+  | close_or_reopen(is_tuesday: Bool)
   | move(Who, TeamNumber)
   | leave(Who)
   | wait_five_hours
@@ -32,7 +34,8 @@ data ModelDay {
   seats: Model = Model { desks: 3, shares: [1, 1, 1] },
   tickets: Map<Int, Int> = Map(),
   issued: Int = 0,
-  notices: Map<Int, Bool> = Map(),
+  notices: Map<Int, News> = Map(),
+  is_open: Bool = true,
 }
 
 fn ModelDay.has_desk(self, who: Int) -> Bool? {
@@ -53,13 +56,17 @@ fn ModelDay.cancel(edit self, who: Int) {
   @seats.settle(may_displace: false)
 }
 
+fn ModelDay.is_open_after(self, step: Step) -> Bool {
+  if step == :close_or_reopen(@day_of_month == 2) { not @is_open } else { @is_open }
+}
+
 // `teams` has each person's team before the step.
 fn ModelDay.follow(edit self, step: Step, teams: [Int?], hour: Int) {
-  is_final = hour >= @cutoff_hour
+  (is_final, was_open) = (hour >= @cutoff_hour, @is_open)
   had_desks = List.filled_by(teams.size, who => @has_desk(who))
   match step {
     :book_or_cancel(who) => if teams[who] is some(team) {
-      if @tickets.has(who) { @cancel(who) } else { @book(who, team, hour) }
+      if @tickets.has(who) { @cancel(who) } else if @is_open { @book(who, team, hour) }
     }
     :replan(shares, has_spare) => if not is_final {
       @seats.shares = shares.map(share => Int(share))
@@ -67,6 +74,7 @@ fn ModelDay.follow(edit self, step: Step, teams: [Int?], hour: Int) {
       @seats.settle(may_displace: true)
     }
     :set_cutoff(at) => if not is_final { @cutoff_hour = (@day_of_month - 2) * 24 + at }
+    :close_or_reopen(_) => @is_open = @is_open_after(step)
     :move(who, team) => if not is_final
         and teams[who] != team
         and @tickets.get(who) is some(ticket) {
@@ -80,7 +88,9 @@ fn ModelDay.follow(edit self, step: Step, teams: [Int?], hour: Int) {
   for who, had_desk in had_desks {
     match @has_desk(who) {
       none => _ = @notices.swap_remove(who)
-      some(has_desk) => if had_desk == (not has_desk) { @notices[who] = has_desk }
+      some(_) if not @is_open => if was_open { @notices[who] = :closed }
+      some(has_desk) if not was_open => @notices[who] = :reopened(has_desk)
+      some(has_desk) => if had_desk == (not has_desk) { @notices[who] = :moved(has_desk) }
     }
   }
 }
@@ -105,8 +115,10 @@ fn Trial.take_step(edit self, step: Step) {
         expect book_any(person, date) fails e and e.code == "no_team"
       } else if modeled.tickets.has(who) {
         person.send(Server.bookings.cancel(seen_booking(person, date)))
-      } else {
+      } else if modeled.is_open {
         book_any(person, date)
+      } else {
+        expect book_any(person, date) fails e and e.message == "The office is closed that day."
       }
     }
     :replan(shares, has_spare) => {
@@ -114,6 +126,10 @@ fn Trial.take_step(edit self, step: Step) {
       divide(@manager, wanted.sum() + Int(has_spare), wanted)
     }
     :set_cutoff(at) => reschedule(@manager, wanted => { wanted.cutoff.hour = at })
+    :close_or_reopen(_) => {
+      closed = @days.filter(modeled => not modeled.is_open_after(step))
+      set_holidays(@manager, closed.map(modeled => march(modeled.day_of_month)))
+    }
     :move(who, team) => {
       seen = Seen.of(@teams[who].map(number => number + 1))
       @manager.send(Server.people.set_team(id_of(@manager, "p{who}"), seen, team + 1))
@@ -152,7 +168,7 @@ fn Trial.compare(self) {
   }
 
   for who, person in @people {
-    expect person.send(Server.notices.mine()).map(notice => (notice.date, notice.has_desk))
+    expect person.send(Server.notices.mine()).map(notice => (notice.date, notice.news))
       == @days.filter_map(it => some((march(it.day_of_month), try it.notices.get(who))))
   }
 }

@@ -11,6 +11,7 @@ import ./day { Day }
 import ./day_changes
 import ./day_copies
 import ./day_rules
+import ./news { Cause }
 import ./office_time
 import ./roles { Role }
 
@@ -18,8 +19,8 @@ import ./roles { Role }
 pub type UserName = Text
   where not it.is_blank() and it.char_count() <= 100, "Enter a name of up to 100 characters."
 
-// Says that someone has gained or lost a desk, until they dismiss it.
-pub data Notice { has_desk: Bool, at: Moment }
+// Says that there's news of someone's booking, until they dismiss it.
+pub data Notice { has_desk: Bool, at: Moment, cause: Cause = :move }
 
 pub type State {
   pub plan: Plan = Plan {},

@@ -48,7 +48,7 @@ pub view ScheduleForm(saved: Schedule) {
 view HolidayFields(edit holidays: Draft<List<Holiday>>) {
   <fieldset>
     <legend>"Holidays"</legend>
-    <p class="muted">"A closed day takes no new bookings, but keeps those already made."</p>
+    <p class="muted">"A closed day takes no new bookings, but keeps those already made. Everyone who has booked it is told."</p>
     for i, holiday in @holidays {
       <div class="row">
         <div>
