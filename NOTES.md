@@ -48,6 +48,7 @@ None.
 - New shares or a new cutoff apply at once to each day whose cutoff hasn't passed, and to any that nobody has ever booked. Borrowers then give way in the usual order. A later cutoff doesn't reopen a booked day.
 - A change of time zone brings back a day that was over, if it's still that day in the new zone. Employees can then see it, and book or cancel for it, though a booked day stays past its cutoff.
 - Closing a day stops new bookings for it. Those already made stay until they're canceled, and desks still move by the usual rules, but nobody hears of that while it's closed.
+- Someone who has booked a closed day sees that their booking is kept, in place of their standing. The day's screen shows them who else has booked, but not who has a desk.
 - Someone who changes team has their bookings made afresh under the new one, except on days that are past their cutoff. They go to the back of the line, so if the new team's share is used, anyone who was waiting gets their desk.
 - Disabling an account takes the person out of their team and cancels their bookings, except for a desk that's past its cutoff. Nobody can cancel that one, so it stands empty even if others wait.
 - Inviting someone again, before they've accepted, replaces their link, name, role and team.

@@ -26,6 +26,9 @@ pub data DaySummary {
   waiting: Int,
   my_team: ShareUse?,
   position: Position,
+
+  // They've booked a day that's closed and may yet reopen, so they aren't shown their standing.
+  is_on_hold: Bool,
 }
 
 // `days` runs from today, and has the closed days too.
@@ -66,6 +69,7 @@ pub fn summarize(db: State, viewer: Viewer, date: Date, on: Day) -> DaySummary {
     free: on.free_desks(),
     waiting: everyone.count(standing => standing is :waiting(_)),
     my_team: viewer.team_id.map(id => share_use(db, on, id)),
+    is_on_hold: position is :booked(_, _) and not is_open and date >= viewer.today,
     position,
   }
 }

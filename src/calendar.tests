@@ -131,7 +131,7 @@ test "a holiday takes no new bookings, and keeps those already made" with test_t
 
     expect card(cy.open_tab("/"), 2) == ["Closed"]
     expect book_any(cy) fails e and e.message == "The office is closed that day."
-    expect card(ann.open_tab("/"), 2) == ["Closed", "Within your share", "Give up desk"]
+    expect card(ann.open_tab("/"), 2) == ["Closed", kept, "Cancel booking"]
   })
 }
 
@@ -160,13 +160,37 @@ test "a closed day shows nobody their standing, until it reopens" with test_tabs
   })
 }
 
+test "canceling on a closed day that's full asks first, and the desk moves on" with test_tabs {
+  play(() => {
+    CrowdedOffice { manager, bo, cy, .. } = crowded_office()
+    set_holidays(manager, [tuesday])
+    tab = bo.open_tab("/")
+    tab.click("Cancel booking on Tue, Mar 2")
+    expect tab.is_visible("If the day reopens, you may not get your place back.")
+    tab.click(css("dialog button", text: "Cancel booking"))
+    expect card(tab, 2) == ["Closed"] and standing_on(cy) == :borrowing(1)
+  })
+}
+
+test "a booking for a day that's over isn't kept in case its weekday reopens" with test_tabs {
+  play(() => {
+    manager = small_office().manager
+    manager.send(Server.people.set_team(id_of(manager, "admin"), Seen.of(none), sales))
+    book_any(manager)
+    wait(40h)
+    reschedule(manager, wanted => { wanted.open_days = [1, 3] })
+    expect manager.open_tab("/days/{tuesday}").texts(css(".your-day :is(strong, p)"))
+      == ["Within your share", "This day is over."]
+  })
+}
+
 test "a booking on a weekday that has since been closed can still be canceled" with test_tabs {
   play(() => {
     SmallOffice { manager, ann, .. } = small_office()
     book_any(ann)
     reschedule(manager, wanted => { wanted.open_days = [1, 3] })
     tab = ann.open_tab("/")
-    tab.click("Give up desk on Tue, Mar 2")
+    tab.click("Cancel booking on Tue, Mar 2")
     expect tab.texts(css(".day a"))[..2] == ["Mon, Mar 1", "Wed, Mar 3"]
   })
 }

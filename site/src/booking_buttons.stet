@@ -17,6 +17,7 @@ pub view BookingButton(summary: DaySummary, is_main: Bool = false) {
       key={booking.has_desk}
       booking={booking}
       is_full={summary.free == 0}
+      is_on_hold={summary.is_on_hold}
     />
     :unavailable => {}
   }
@@ -36,6 +37,7 @@ pub view StandingLabel(standing: Standing) {
 // The class that tints a card by where its reader stands.
 pub fn tint(summary: DaySummary) -> Literal {
   match summary.position {
+    _ if summary.is_on_hold => "is-on-hold"
     :booked(_, :within_share) => "is-within"
     :booked(_, :borrowing(_)) => "is-borrowing"
     :booked(_, :waiting(_)) => "is-waiting"
@@ -71,17 +73,28 @@ view BookButton(date: Date, offer: Offer, is_main: Bool) {
   </button>
 }
 
+table cancel_verb(is_on_hold: Bool, has_desk: Bool) -> Str {
+  true  | _     => "Cancel booking"
+  false | true  => "Give up desk"
+  false | false => "Leave waiting list"
+}
+
 // It asks first if the office is full, since booking again might not bring the same place back.
-view CancelButton(booking: OwnBooking, is_full: Bool) {
+view CancelButton(booking: OwnBooking, is_full: Bool, is_on_hold: Bool) {
   live decision = calls.deciding_on(booking)
-  live label = if booking.has_desk { "Give up desk" } else { "Leave waiting list" }
+  live label = cancel_verb(is_on_hold, booking.has_desk)
   live full_label = "{@label} on {wording.short_day(booking.date)}"
 
   <button
     class="cancel ghost"
     aria-label={@full_label}
     on.click={
-      detail = "The office is full, so you may not get your place back."
+      detail = if is_on_hold {
+        "If the day reopens, you may not get your place back."
+      } else {
+        "The office is full, so you may not get your place back."
+      }
+
       if not is_full
           or await dialog.confirm(
             "{@full_label}?",

@@ -114,7 +114,9 @@ view DayCard(day: DaySummary, is_today: Bool) {
     }
     <div class="figures">
       <p>{wording.availability(day)}</p>
-      if day.position is :booked(_, standing) {
+      if day.is_on_hold {
+        <p>{wording.booking_kept}</p>
+      } else if day.position is :booked(_, standing) {
         <p><StandingLabel standing={standing}/></p>
       } else if day.is_open and day.my_team is some(team) {
         <p class="muted">

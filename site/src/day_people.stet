@@ -51,6 +51,18 @@ fn describe_use(team: ShareUse) -> Text {
   "Share of {team.share}, all used"
 }
 
+// Says who has booked a closed day, and not who has a desk.
+pub view KeptList(people: [Attendee]) {
+  <div class="stack kept">
+    <h2>"Who has booked"</h2>
+    <ul class="list">
+      for i, person in people key i {
+        <li><Booker person={person}/></li>
+      }
+    </ul>
+  </div>
+}
+
 pub view BorrowerList(people: [Attendee]) {
   <Queue
     class="borrowers"
@@ -91,16 +103,18 @@ view Queue(title: Str, rule: Str, empty: Str, people: [Attendee], ...div) {
         for person in people.sorted_by(place_of) key place_of(person) {
           <li>
             <span class="place">{place_of(person)}</span>
-            <div>
-              <span class="name">{label(person)}</span>
-              <small>
-                "{person.team}, booked " <RelativeTime at={person.booked_at} is_past={true}/>
-              </small>
-            </div>
+            <Booker person={person}/>
             if person.was_displaced { <span class="badge warning">"Displaced"</span> }
           </li>
         }
       </ol>
     }
+  </div>
+}
+
+view Booker(person: Attendee) {
+  <div>
+    <span class="name">{label(person)}</span>
+    <small>"{person.team}, booked " <RelativeTime at={person.booked_at} is_past={true}/></small>
   </div>
 }

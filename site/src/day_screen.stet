@@ -4,7 +4,7 @@ import locale
 import time { Date }
 import ../../src/roster { Roster }
 import ./booking_buttons { BookingButton, StandingLabel, tint }
-import ./day_people { BorrowerList, TeamCard, WaitingList }
+import ./day_people { BorrowerList, KeptList, TeamCard, WaitingList }
 import ./layout { Shell }
 import ./wording
 
@@ -28,21 +28,25 @@ view DayScreen(date: Date) at "/days/{date}" in Shell {
       <div><dt>"Borrowed"</dt><dd>{@summary.borrowed}</dd></div>
       <div><dt>"Waiting"</dt><dd>{@summary.waiting}</dd></div>
     </dl>
-    <div class="columns lists">
-      <div class="stack wide" style.--gap="0.75rem">
-        <h2>"Who's in"</h2>
-        for team in @day.teams {
-          <TeamCard
-            team={team.share_use}
-            people={@day.people.filter(person => person.team_id == team.id)}
-          />
-        }
+    if @summary.is_on_hold {
+      <KeptList people={@day.people}/>
+    } else {
+      <div class="columns lists">
+        <div class="stack wide" style.--gap="0.75rem">
+          <h2>"Who's in"</h2>
+          for team in @day.teams {
+            <TeamCard
+              team={team.share_use}
+              people={@day.people.filter(person => person.team_id == team.id)}
+            />
+          }
+        </div>
+        <div class="stack" style.--gap="2rem">
+          if not @summary.is_final { <BorrowerList people={@day.people}/> }
+          <WaitingList people={@day.people}/>
+        </div>
       </div>
-      <div class="stack" style.--gap="2rem">
-        if not @summary.is_final { <BorrowerList people={@day.people}/> }
-        <WaitingList people={@day.people}/>
-      </div>
-    </div>
+    }
   </main>
 }
 
@@ -58,7 +62,7 @@ fn describe_cutoff(day: Roster) -> Text {
 view YourDay(day: Roster) {
   <div class="card row your-day {tint(day.summary)}" tabindex="-1">
     <div>
-      if day.summary.position is :booked(_, standing) { <StandingLabel standing={standing}/> }
+      if day.summary.position is :booked(_, standing) and not day.summary.is_on_hold { <StandingLabel standing={standing}/> }
       <p>{advice(day)}</p>
     </div>
     <BookingButton summary={day.summary} is_main={true}/>
@@ -69,6 +73,7 @@ fn advice(day: Roster) -> Text {
   summary = day.summary
   match summary.position {
     _ if summary.date < day.today => "This day is over."
+    _ if summary.is_on_hold => "The office is closed on this day. {wording.booking_kept}"
     _ if not summary.is_open => "The office is closed on this day."
     :unavailable => "You need to be in a team to book a desk."
     :offered(:share) => "Your team has some of its share left, so your desk would be guaranteed."

@@ -14,6 +14,8 @@ pub fn long_day(date: Date) -> Text {
 
 pub fn desks(count: Int) -> Text { count.with_noun("desk", "desks") }
 
+pub const booking_kept = "Your booking is kept in case it reopens."
+
 pub fn standing(shown: Standing) -> Text {
   match shown {
     :within_share => "Within your share"
