@@ -30,6 +30,7 @@ None.
 
 ### The schedule
 15. Nobody is told that they have a desk on a day while it's closed, and everyone booked on it is told that it's closed.
+16. Closing a day, or reopening it, changes nobody's desk or place in line.
 
 ## Other rules
 - A team has the same share on every weekday.

@@ -25,6 +25,14 @@ pub fn moves_fairly(before: Day?, after: Day?) -> Bool {
   saved.bookings == was.bookings or day_moves.are_fair(was, saved)
 }
 
+// The shares count too, since they decide who is next in line.
+pub fn moves_nobody(before: Day?, after: Day?) -> Bool {
+  before is some(was)
+    and after is some(saved)
+    and saved.bookings == was.bookings
+    and saved.plan == was.plan
+}
+
 pub fn follows_plan(before: Day?, after: Day?, office_plan: Plan) -> Bool {
   after is some(saved) and (saved.plan == office_plan or before?.plan == saved.plan)
 }

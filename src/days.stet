@@ -122,6 +122,7 @@ pub spec fn is_carried(change: Change, date: Date, was: Day, saved: Day, now: Mo
       :leaver(person_id) => rebooks_only(was, saved, person_id, none)
       else => rebooks_only(was, saved, none, none)
     }
+    and (change is not :schedule(_) or saved.bookings == was.bookings)
     and day_changes.respects_cutoff(was, saved, none, now)
     and if day_rules.is_sound(was) {
       day_rules.is_sound(saved)

@@ -38,17 +38,20 @@ fn MovedBooking.owner(self) -> Text { "{@person_id} {@date}" }
 pub fn queue(edit tx: Tx, person_id: Str, date: Date, cause: Cause) {
   var moved = MovedBooking { person_id, date, cause }
   owner = moved.owner()
-  if NoticeMails {}.first_for(tx, owner)?.value is some(replaced) {
+  if NoticeMails {}.count_for(tx, owner) > 0 {
     // A move mustn't swallow the news of a reopening that hasn't been mailed yet.
-    if replaced.cause is :schedule and replaced.timing is not :only_pause {
-      moved.cause = :schedule
-    }
-
+    if unsent_cause(tx, owner) is some(:schedule) { moved.cause = :schedule }
     NoticeMails {}.remove_for(edit tx, owner)
     moved.timing = :after_pause
   }
 
   NoticeMails {}.add(edit tx, owner, moved)
+}
+
+// After a rollback, a job may be one that this build can't read, which mustn't stop a booking.
+fn unsent_cause(tx: Tx, owner: Str) -> Cause? {
+  job = try (NoticeMails {}.first_for(tx, owner) catch _ { return none })
+  if job.value.timing is :only_pause { none } else { job.value.cause }
 }
 
 // Runs until the server stops. `account_mail.send_links` logs what's wrong with the settings.

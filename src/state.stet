@@ -82,6 +82,7 @@ pub State is saved_state.Stored {
     keep_bookings_owned(before, after, booker_id, edit tx)
     keep_moves_fair(before, after, edit tx)
     keep_copies_current(before, after, edit tx)
+    if after.schedule != before.schedule { keep_schedule_rules(before, after, edit tx) }
   }
 
   // These are true of all the rows, so a new release also tests them on the rows that it finds.
@@ -151,6 +152,29 @@ fn keep_copies_current(before: State, after: State, edit tx: saved_state.Tx) {
   keep_up = day_copies.keep_up(before, after, office_time.today(before.schedule, tx.now), tx.now)
   kept_copies = tx.keeps_rule("until its cutoff, a day has the office's shares and cutoff", keep_up)
   proved require kept_copies
+}
+
+fn keep_schedule_rules(before: State, after: State, edit tx: saved_state.Tx) {
+  moves_nobody = after.days.all_changes(
+    before.days,
+    (_, old_day, new_day) => day_changes.moves_nobody(old_day, new_day),
+  )
+  kept_places = tx.keeps_rule("a new schedule changes nobody's desk or place in line", moves_nobody)
+  proved require kept_places
+
+  all_are_told = tells_of_closures(before, after, tx.now)
+  tx.guard_rule("whoever has booked a day is told when it's closed or reopened", all_are_told)
+}
+
+fn tells_of_closures(before: State, after: State, now: Moment) -> Bool {
+  today = max(office_time.today(before.schedule, now), office_time.today(after.schedule, now))
+  after.days.all().from(today).keys().all(date => {
+    office_time.is_open(before.schedule, date) == office_time.is_open(after.schedule, date)
+      or (after.days.get(date) else return true).bookings.all(booking => {
+        notice = Notice { has_desk: booking.has_desk(), at: now, cause: :schedule }
+        after.notices.get((booking.person_id, date)) == Private(booking.person_id, notice)
+      })
+  })
 }
 
 fn keep_bookings_owned(before: State, after: State, booker_id: Str?, edit tx: saved_state.Tx) {

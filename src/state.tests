@@ -256,3 +256,30 @@ test "a notice can only be read by the person that it's about" {
   expect broken_rule("u1", db => db.notices.put(("d2", tomorrow), notice))
     == "a notice can only be read by the person that it's about"
 }
+
+test "a new schedule changes nobody's desk or place in line" {
+  broken = broken_rule("meg", db => {
+    db.schedule.open_days = [5]
+    db.memberships.remove("d2")
+    _ = db.days.update(tomorrow, saved => saved.cancel("d2"))
+  })
+
+  expect broken == "a new schedule changes nobody's desk or place in line"
+}
+
+// Meg closes tomorrow, and gives these people a notice.
+fn broken_by_closing(names: Str, cause: Cause) -> Text? {
+  broken_rule("meg", db => {
+    db.schedule.open_days = [1]
+    for name in names.words() {
+      db.notices.put((name, tomorrow), Private(name, Notice { has_desk: true, at: in_time, cause }))
+    }
+  })
+}
+
+test "whoever has booked a day is told when it's closed or reopened" {
+  rule = "whoever has booked a day is told when it's closed or reopened"
+  expect broken_by_closing("d1 d2 s1 s2", :schedule) is none
+  expect broken_by_closing("d1 d2 s1", :schedule) == rule
+  expect broken_by_closing("d1 d2 s1 s2", :move) == rule
+}
