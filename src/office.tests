@@ -1,9 +1,10 @@
-import test_tabs { css }
+import test_tabs { BrowserTab, css }
 import time { Date }
-import server/scenarios { TestClient }
+import server/scenarios { TestClient, move_clock }
 import ../share/plan { Team }
 import ../share/schedule { Holiday }
 import ./account { joined, signed_in }
+import ./bookings { CrowdedOffice, book_any, crowded_office }
 import ./main { play }
 
 with scenarios
@@ -114,5 +115,102 @@ test "a manager sets the cutoff, the time zone and the open days" with test_tabs
     saved = manager.send(Server.office.current_schedule())
     expect (saved.cutoff.hour, saved.cutoff.minute) == (15, 30)
     expect saved.zone == "America/New_York" and saved.open_days == [1, 2, 3, 4]
+  })
+}
+
+// ## Asking before a day is made final
+
+fn question(tab: BrowserTab) -> List<Text> { tab.texts(css("dialog h2")) }
+
+fn saved_hour(manager: TestClient) -> Int {
+  manager.send(Server.office.current_schedule()).cutoff.hour
+}
+
+fn typed_cutoff(manager: TestClient, cutoff: Str) -> BrowserTab {
+  tab = manager.open_tab("/office")
+  tab.type("Cutoff on the day before", cutoff)
+  tab
+}
+
+test "a cutoff that would make tomorrow final is only saved if the manager confirms it"
+    with test_tabs {
+  play(() => {
+    CrowdedOffice { manager, di, .. } = crowded_office()
+    tab = typed_cutoff(manager, "05:00")
+    tab.click("Save schedule")
+    expect question(tab) == ["Make Tuesday, Mar 2 final now?"]
+    expect tab.has_text(
+      css("dialog"),
+      "Teams could no longer reclaim their shares on it. This can't be undone once the day has been booked.",
+    )
+
+    tab.click("Don't save")
+    expect saved_hour(manager) == 17 and tab.value("Cutoff on the day before") == "05:00"
+    expect not tab.is_visible("The schedule is saved.")
+    if each("decline", "confirm") == "decline" {
+      expect book_any(di) is :reclaim
+      return
+    }
+
+    tab.click("Save schedule")
+    tab.click("Save and make final")
+    expect saved_hour(manager) == 5 and tab.is_visible("The schedule is saved.")
+    expect book_any(di) is :wait
+
+    // The form goes on from what was saved.
+    tab.type("Cutoff on the day before", "06:00")
+    tab.click("Save schedule")
+    expect saved_hour(manager) == 6
+  })
+}
+
+test "the question goes by when the schedule is saved, and not when it was typed" with test_tabs {
+  play(() => {
+    manager = crowded_office().manager
+    (tab, is_late) = (typed_cutoff(manager, "12:00"), each(false, true))
+    if is_late { move_clock(2h) }
+    tab.click("Save schedule")
+    if is_late {
+      expect question(tab) == ["Make Tuesday, Mar 2 final now?"] and saved_hour(manager) == 17
+    } else {
+      expect question(tab).is_empty() and saved_hour(manager) == 12
+    }
+  })
+}
+
+test "a new time zone asks about each day that it would make final" with test_tabs {
+  play(() => {
+    manager = crowded_office().manager
+    (zone, cutoff, named) = each(
+      ("Europe/Paris", "17:00", ""),
+      ("Asia/Tokyo", "17:00", "Tuesday, Mar 2"),
+      ("Pacific/Kiritimati", "00:00", "Tuesday, Mar 2 and Wednesday, Mar 3"),
+    )
+
+    tab = typed_cutoff(manager, cutoff)
+    tab.type("Time zone", zone)
+    tab.click(zone)
+    tab.click("Save schedule")
+    if not named.is_empty() {
+      expect question(tab) == ["Make {named} final now?"]
+      expect manager.send(Server.office.current_schedule()) == Schedule {}
+      tab.click("Save and make final")
+    }
+
+    expect question(tab).is_empty() and manager.send(Server.office.current_schedule()).zone == zone
+  })
+}
+
+test "a confirmation only covers the days that it named" with test_tabs {
+  play(() => {
+    manager = crowded_office().manager
+    tab = typed_cutoff(manager, "05:00")
+    tab.click("Save schedule")
+    move_clock(24h)
+    expect question(tab) == ["Make Tuesday, Mar 2 final now?"]
+    tab.click("Save and make final")
+    expect question(tab) == ["Make Wednesday, Mar 3 final now?"] and saved_hour(manager) == 17
+    tab.click("Save and make final")
+    expect saved_hour(manager) == 5
   })
 }
