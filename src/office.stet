@@ -1,5 +1,6 @@
 // What a manager decides for the whole office.
 import calls { Edit }
+import time { Date }
 import tzdata
 import unicode
 import server/backend { Now, Staff, Tx }
@@ -63,13 +64,24 @@ export query current_schedule(_: Staff, db: State) -> Schedule { db.schedule }
 
 export query zone_names(_: Staff, _db: State) -> List<Text> { tzdata.names() }
 
+// `confirmed` has the days that the manager has agreed to make final.
 // allow(mass-assignment): a manager may set all of the schedule.
 export mutation set_schedule(
   _: Staff,
   edit db: State,
   edit tx: Tx,
   change: Edit<Schedule>,
+  confirmed: List<Date> = [],
 ) -> Schedule {
+  spec today = office_time.today(old db.schedule, old tx.now)
+  claim if succeeds {
+    every date in today.through(office_time.last_bookable(today)) {
+      (was, saved) = (days.get(old db, date), days.get(db, date))
+      is_in_use = office_time.is_open(db.schedule, date) or not saved.bookings.is_empty()
+      if is_in_use and saved.cutoff <= tx.now < was.cutoff { confirmed.has(date) }
+    }
+  }
+
   wanted = change.over(db.schedule)
   if not office_time.is_zone(wanted.zone) {
     fail calls.invalid("Choose a time zone from the list, such as Europe/London.")

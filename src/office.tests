@@ -4,7 +4,8 @@ import server/scenarios { TestClient, move_clock }
 import ../share/plan { Team }
 import ../share/schedule { Holiday }
 import ./account { joined, signed_in }
-import ./bookings { CrowdedOffice, book_any, crowded_office }
+import ./bookings { CrowdedOffice, book_any, crowded_office, tuesday }
+import ./calendar
 import ./main { play }
 
 with scenarios
@@ -212,5 +213,46 @@ test "a confirmation only covers the days that it named" with test_tabs {
     expect question(tab) == ["Make Wednesday, Mar 3 final now?"] and saved_hour(manager) == 17
     tab.click("Save and make final")
     expect saved_hour(manager) == 5
+  })
+}
+
+type ZoneNumber = Int where 0 <= it <= 3
+
+const zones: [Str] = ["UTC", "Asia/Tokyo", "Pacific/Kiritimati", "Pacific/Pago_Pago"]
+
+data Save { hours_later: time.Hour, cutoff: time.Hour, zone: ZoneNumber, opens_midweek: Bool }
+
+test "a schedule needs just the open or booked days that it makes final to be confirmed" (
+  saves: [Save; 4],
+) {
+  set_time_limit(5m)
+  play(() => {
+    manager = crowded_office().manager
+    for save in saves {
+      move_clock(1h * save.hours_later)
+      before = manager.send(Server.calendar.upcoming())
+      var wanted = Schedule { zone: zones[save.zone] }
+      wanted.cutoff.hour = save.cutoff
+      if not save.opens_midweek { wanted.open_days = [1] }
+
+      // A set of days is tried after all of its subsets, so the first to be saved is what's needed.
+      var confirmed = List<Date>()
+      for bits in 0..16 {
+        confirmed = [0, 1, 2, 3].filter(i => ((bits >> i) & 1) == 1).map(i => before.days[i].date)
+        saving = Server.office.set_schedule(Edit.of(before.schedule, wanted), confirmed)
+        if manager.post_call(saving).status() == 200 { break }
+        expect manager.send(Server.calendar.upcoming()) == before
+      }
+
+      after = manager.send(Server.calendar.upcoming())
+      made_final = before.days.filter(was => {
+        is_final =
+          was.date < after.today or after.days.any(it => it.date == was.date and it.is_final)
+        is_in_use = was.date == tuesday or wanted.open_days.has(was.date.weekday())
+        is_in_use and is_final and not was.is_final
+      })
+
+      expect after.schedule == wanted and confirmed == made_final.map(it => it.date)
+    }
   })
 }
