@@ -14,6 +14,7 @@
 .in-share, .is-within { --tone: var(--in-share) }
 .borrowed, .is-borrowing { --tone: var(--borrowed) }
 .is-waiting { --tone: var(--waiting) }
+.is-on-hold { --tone: var(--muted-foreground) }
 .unused { --tone: var(--unused) }
 
 .is-within, .is-borrowing, .is-waiting {

@@ -62,7 +62,9 @@ fn describe_cutoff(day: Roster) -> Text {
 view YourDay(day: Roster) {
   <div class="card row your-day {tint(day.summary)}" tabindex="-1">
     <div>
-      if day.summary.position is :booked(_, standing) and not day.summary.is_on_hold { <StandingLabel standing={standing}/> }
+      if day.summary.position is :booked(_, standing) and not day.summary.is_on_hold {
+        <StandingLabel standing={standing}/>
+      }
       <p>{advice(day)}</p>
     </div>
     <BookingButton summary={day.summary} is_main={true}/>
