@@ -31,6 +31,7 @@ None.
 ### The schedule
 15. Nobody is told that they have a desk on a day while it's closed, and everyone booked on it is told that it's closed.
 16. Closing a day, or reopening it, changes nobody's desk or place in line.
+17. No change of schedule makes an open or booked day final at once, unless the manager confirmed that very day.
 
 ## Other rules
 - A team has the same share on every weekday.
@@ -47,6 +48,8 @@ None.
 - A desk can be given up until midnight, even after it has been used, which takes it out of the manager's figures.
 - If a booking would get less than its screen offered, it's refused with the reason, and the person can press again.
 - New shares or a new cutoff apply at once to each day whose cutoff hasn't passed, and to any that nobody has ever booked. Borrowers then give way in the usual order. A later cutoff doesn't reopen a booked day.
+- If a new cutoff or time zone would at once put a day past its cutoff, and that day has bookings or is open under the new schedule, the manager is asked about it by name. If they decline, nothing is saved, and the form keeps what they typed. This goes by the moment of saving, so a question that's left open can lead to another.
+- Any other save of the schedule asks nothing, even one that reopens a day whose cutoff has already passed.
 - A change of time zone brings back a day that was over, if it's still that day in the new zone. Employees can then see it, and book or cancel for it, though a booked day stays past its cutoff.
 - Closing a day stops new bookings for it. Those already made stay until they're canceled, and desks still move by the usual rules, but nobody hears of that while it's closed.
 - Someone who has booked a closed day sees that their booking is kept, in place of their standing. The day's screen shows them who else has booked, but not who has a desk.

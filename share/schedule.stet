@@ -18,3 +18,6 @@ pub data Schedule {
 }
 
 pub Schedule is Json
+
+// The code that a schedule is refused with if it would make a day final that wasn't confirmed.
+pub const unconfirmed = "unconfirmed"

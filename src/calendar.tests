@@ -210,7 +210,7 @@ test "a day that's final shows the desks and shares that it had" with test_tabs 
 test "today and the cutoff go by the office's clocks" with test_tabs {
   play(() => {
     SmallOffice { manager, cy, .. } = full_office()
-    reschedule(manager, wanted => { wanted.zone = "Asia/Tokyo" })
+    reschedule(manager, confirmed: [tuesday], wanted => { wanted.zone = "Asia/Tokyo" })
 
     // It's 18:00 in Tokyo, and six hours later it's Tuesday there.
     expect book_any(cy) is :wait

@@ -12,8 +12,8 @@ import ./roster
 
 with scenarios
 
-fn set_cutoff(manager: TestClient, hour: time.Hour) {
-  reschedule(manager, wanted => { wanted.cutoff.hour = hour })
+fn set_cutoff(manager: TestClient, hour: time.Hour, confirmed: List<Date> = []) {
+  reschedule(manager, confirmed, wanted => { wanted.cutoff.hour = hour })
 }
 
 test "a new plan reaches the days ahead, but not one that's final" {
@@ -49,7 +49,7 @@ test "the cutoff can be moved until it has passed, and not after" {
     set_cutoff(manager, 20)
     wait(9h)
     expect position_on(cy) == :offered(:reclaim)
-    set_cutoff(manager, 18)
+    set_cutoff(manager, 18, confirmed: [march(2)])
     expect position_on(cy) == :offered(:wait)
     set_cutoff(manager, 23)
     expect book_any(cy) is :wait

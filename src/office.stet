@@ -5,7 +5,7 @@ import tzdata
 import unicode
 import server/backend { Now, Staff, Tx }
 import ../share/plan { Plan }
-import ../share/schedule { Schedule }
+import ../share/schedule { Schedule, unconfirmed }
 import ./days
 import ./notices
 import ./office_time
@@ -73,22 +73,76 @@ export mutation set_schedule(
   change: Edit<Schedule>,
   confirmed: List<Date> = [],
 ) -> Schedule {
-  spec today = office_time.today(old db.schedule, old tx.now)
   claim if succeeds {
-    every date in today.through(office_time.last_bookable(today)) {
-      (was, saved) = (days.get(old db, date), days.get(db, date))
-      is_in_use = office_time.is_open(db.schedule, date) or not saved.bookings.is_empty()
-      if is_in_use and saved.cutoff <= tx.now < was.cutoff { confirmed.has(date) }
+    every date in dates_to_book(old db, old tx.now) {
+      if days.get(old db, date) returns was and days.get(db, date) returns saved {
+        is_in_use = office_time.is_open(db.schedule, date) or not saved.bookings.is_empty()
+        if is_in_use and saved.cutoff <= old tx.now < was.cutoff { confirmed.has(date) }
+      }
     }
   }
 
   wanted = change.over(db.schedule)
-  if not office_time.is_zone(wanted.zone) {
-    fail calls.invalid("Choose a time zone from the list, such as Europe/London.")
+  check_zone(wanted)
+  if not made_final(db, wanted, tx.now).all(date => confirmed.has(date)) {
+    fail calls.invalid("Confirm each day that this would make final.").with_code(unconfirmed)
   }
 
   days.carry(edit db, edit tx, :schedule(wanted))
   earlier = replace(edit db.schedule, wanted)
   notices.post_closures(edit db, edit tx, earlier)
   wanted
+}
+
+// The days to ask about, if this change were saved now.
+// allow(mass-assignment): nothing is saved.
+export query days_made_final(_: Staff, db: State, now: Now, change: Edit<Schedule>) -> List<Date> {
+  wanted = change.over(db.schedule)
+  check_zone(wanted)
+  made_final(db, wanted, now)
+}
+
+fn check_zone(wanted: Schedule) {
+  if not office_time.is_zone(wanted.zone) {
+    fail calls.invalid("Choose a time zone from the list, such as Europe/London.")
+  }
+}
+
+// The open or booked days that a schedule would at once put past their cutoffs.
+fn made_final(db: State, wanted: Schedule, now: Moment) -> List<Date> {
+  claim dates_to_book(db, now) returns _
+  claim every date in dates_to_book(db, now) { is_listed_if_due(result, db, wanted, date, now) }
+
+  dates = dates_to_book(db, now)
+  var found = List<Date>()
+  for done, date in dates {
+    invariant every it in dates[..done] { is_listed_if_due(found, db, wanted, it, now) }
+
+    if makes_final(db, wanted, date, now) { found.push(date) }
+  }
+
+  found
+}
+
+fn makes_final(db: State, wanted: Schedule, date: Date, now: Moment) -> Bool {
+  booked = days.get(db, date)
+  is_in_use = office_time.is_open(wanted, date) or not booked.bookings.is_empty()
+  is_in_use and not booked.is_final(now) and now >= office_time.cutoff_for(wanted, date)
+}
+
+// The time library isn't proved to return, so this also records that it did.
+spec fn is_listed_if_due(
+  found: [Date],
+  db: State,
+  wanted: Schedule,
+  date: Date,
+  now: Moment,
+) -> Bool {
+  makes_final(db, wanted, date, now) returns _
+    and (found.has(date) or not makes_final(db, wanted, date, now))
+}
+
+fn dates_to_book(db: State, now: Moment) -> List<Date> {
+  today = office_time.today(db.schedule, now)
+  today.through(office_time.last_bookable(today))
 }

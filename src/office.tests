@@ -1,6 +1,6 @@
 import test_tabs { BrowserTab, css }
 import time { Date }
-import server/scenarios { TestClient, move_clock }
+import server/scenarios { TestClient, move_clock, wait }
 import ../share/plan { Team }
 import ../share/schedule { Holiday }
 import ./account { joined, signed_in }
@@ -26,11 +26,11 @@ pub fn divide(manager: TestClient, desks: Int, shares: [Int]) {
   _ = manager.send(Server.office.set_plan(Edit.of(seen, plan_of(desks, shares))))
 }
 
-pub fn reschedule(manager: TestClient, make_edit: fn(edit Schedule)) {
+pub fn reschedule(manager: TestClient, confirmed: List<Date> = [], make_edit: fn(edit Schedule)) {
   seen = manager.send(Server.office.current_schedule())
   var wanted = copy seen
   make_edit(edit wanted)
-  _ = manager.send(Server.office.set_schedule(Edit.of(seen, wanted)))
+  _ = manager.send(Server.office.set_schedule(Edit.of(seen, wanted), confirmed))
 }
 
 pub fn set_holidays(manager: TestClient, dates: [Date]) {
@@ -213,6 +213,21 @@ test "a confirmation only covers the days that it named" with test_tabs {
     expect question(tab) == ["Make Wednesday, Mar 3 final now?"] and saved_hour(manager) == 17
     tab.click("Save and make final")
     expect saved_hour(manager) == 5
+  })
+}
+
+test "confirming doesn't undo what another manager saved while the question was open"
+    with test_tabs {
+  play(() => {
+    manager = crowded_office().manager
+    tab = typed_cutoff(manager, "05:00")
+    tab.click("Save schedule")
+    set_holidays(manager, [tuesday])
+    wait(3s)
+    tab.click("Save and make final")
+    expect saved_hour(manager) == 17 and tab.value("Cutoff on the day before") == "05:00"
+    expect manager.send(Server.office.current_schedule()).holidays.size == 1
+    expect tab.count(css(".form-error")) == 1
   })
 }
 

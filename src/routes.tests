@@ -38,6 +38,8 @@ data ModelDay {
   is_open: Bool = true,
 }
 
+fn ModelDay.hour_on_eve(self, at: time.Hour) -> Int { (@day_of_month - 2) * 24 + at }
+
 fn ModelDay.has_desk(self, who: Int) -> Bool? {
   ticket = try @tickets.get(who)
   @seats.seated.any(tickets => tickets.has(ticket))
@@ -73,7 +75,7 @@ fn ModelDay.follow(edit self, step: Step, teams: [Int?], hour: Int) {
       @seats.desks = @seats.shares.sum() + Int(has_spare)
       @seats.settle(may_displace: true)
     }
-    :set_cutoff(at) => if not is_final { @cutoff_hour = (@day_of_month - 2) * 24 + at }
+    :set_cutoff(at) => if not is_final { @cutoff_hour = @hour_on_eve(at) }
     :close_or_reopen(_) => @is_open = @is_open_after(step)
     :move(who, team) => if not is_final
         and teams[who] != team
@@ -125,7 +127,11 @@ fn Trial.take_step(edit self, step: Step) {
       wanted = shares.map(share => Int(share))
       divide(@manager, wanted.sum() + Int(has_spare), wanted)
     }
-    :set_cutoff(at) => reschedule(@manager, wanted => { wanted.cutoff.hour = at })
+    :set_cutoff(at) => {
+      made_final = @days.filter(it => it.hour_on_eve(at) <= @hour < it.cutoff_hour)
+      confirmed = made_final.map(it => march(it.day_of_month))
+      reschedule(@manager, confirmed, wanted => { wanted.cutoff.hour = at })
+    }
     :close_or_reopen(_) => {
       closed = @days.filter(modeled => not modeled.is_open_after(step))
       set_holidays(@manager, closed.map(modeled => march(modeled.day_of_month)))

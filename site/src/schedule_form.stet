@@ -1,28 +1,24 @@
 // The form that sets the cutoff, the office's time zone and the days that it's open.
+import calls { Edit }
 import editing { Draft }
 import icons { Icon }
 import locale
 import text_search
+import time { Date }
 import widgets/combobox
+import widgets/dialog
 import widgets/toasts
-import ../../share/schedule { Holiday, Schedule }
+import ../../share/schedule { Holiday, Schedule, unconfirmed }
 import ../../src/office
 import ./layout { Field }
+import ./wording
 
 const zones_offered = 8
 
 pub view ScheduleForm(saved: Schedule) {
   var draft = Draft.of(saved)
 
-  <form
-    class="card"
-    edits={edit @draft}
-    key={1}
-    on.submit={
-      await Server.office.set_schedule(form)
-      toasts.show("The schedule is saved.", kind: :success)
-    }
-  >
+  <form class="card" edits={edit @draft} key={1} on.submit={await save(form)}>
     <hgroup>
       <h2>"Schedule"</h2>
       <p>"After a day's cutoff, nobody can be displaced, and its shares no longer change."</p>
@@ -45,10 +41,40 @@ pub view ScheduleForm(saved: Schedule) {
   </form>
 }
 
+// The server goes by the moment of each try, so a question that was left open can lead to another.
+fn save(change: Edit<Schedule>) {
+  var confirmed = List<Date>()
+  loop {
+    _ = await Server.office.set_schedule(change, confirmed) catch e {
+      if e.code != unconfirmed { fail e }
+      dates = await Server.office.days_made_final(change)
+      if not dates.is_empty() and not await confirm_final(dates) { return }
+      confirmed = dates
+      continue
+    }
+
+    toasts.show("The schedule is saved.", kind: :success)
+    return
+  }
+}
+
+fn confirm_final(dates: [Date]) -> Bool {
+  (them, the_day) = if dates.size == 1 { ("it", "the day") } else { ("them", "a day") }
+  await dialog.confirm(
+    "Make {dates.map(wording.long_day).join(" and ")} final now?",
+    detail: "This schedule would put {them} past the cutoff. Teams could no longer reclaim their shares on {them}. This can't be undone once {the_day} has been booked.",
+    accept: "Save and make final",
+    decline: "Don't save",
+    is_destructive: true,
+  )
+}
+
 view HolidayFields(edit holidays: Draft<List<Holiday>>) {
   <fieldset>
     <legend>"Holidays"</legend>
-    <p class="muted">"A closed day takes no new bookings, but keeps those already made. Everyone who has booked it is told."</p>
+    <p class="muted">
+      "A closed day takes no new bookings, but keeps those already made. Everyone who has booked it is told."
+    </p>
     for i, holiday in @holidays {
       <div class="row">
         <div>
