@@ -1,5 +1,5 @@
 #!/usr/bin/env python3
-"""Has 300 people rush for a week's 200 desks on the built server, and then restarts it."""
+"""Has 300 people rush for a week's 200 desks, restarts the built server, and closes that week."""
 import json
 import os
 import re
@@ -91,6 +91,19 @@ def rush(people, dates):
     print(f"{len(people) * len(dates)} bookings took {time.monotonic() - began:.1f} s")
 
 
+def close(manager, dates):
+    was = call(manager, "office/current_schedule")
+    holidays = [{"id": id, "date": date} for id, date in enumerate(dates)]
+    began = time.monotonic()
+    change = {"was": was, "now": dict(was, holidays=holidays)}
+    call(manager, "office/set_schedule", change=change)
+    print(f"closing {len(dates)} days took {time.monotonic() - began:.1f} s")
+
+
+def count_closure_mails():
+    return open("server.log").read().count("Your booking is kept in case it reopens")
+
+
 server = start_server()
 try:
     wait_until_serving()
@@ -107,6 +120,12 @@ try:
     wait_until_serving()
 
     # The last team displaced 100 borrowers, which left the other two each 10 over their shares.
+    for date in dates:
+        assert desks_by_team(manager, date) == [30, 70, 100], date
+
+    # Those who were displaced have just been mailed, so only those at desks are mailed at once.
+    close(manager, dates)
+    wait_for(lambda: count_closure_mails() == 200 * len(dates))
     for date in dates:
         assert desks_by_team(manager, date) == [30, 70, 100], date
 finally:
