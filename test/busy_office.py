@@ -60,8 +60,8 @@ def hire(manager, team_id, number):
     email = f"t{team_id}p{number}@example.com"
     call(manager, "people/invite", name=email, email=email, role="employee", team_id=team_id)
 
-    # With SMTP=log, the server prints each mail.
-    link = re.compile(rf"{email}.*?/reset#([\w.-]+)", re.S)
+    # With SMTP=log, the server prints each mail. A link is only whole once its quote is closed.
+    link = re.compile(rf'{email}.*?/reset#([\w.-]+)"', re.S)
     code = wait_for(lambda: link.search(open("server.log").read()))[1]
     call("", "reset/set_password", code=code, password=PASSWORD)
     return sign_in(email)
