@@ -9,11 +9,11 @@ None.
 - A **visitor** can only join, sign in, or ask for a new password.
 - A **newcomer** has an account but no team. They see nothing of the office, and can't book.
 - An **employee** is in one team. They see who has booked today and the days ahead, and book and cancel only for themselves.
-- Only a **manager** sets the desks, the shares and the cutoff, puts people in teams, and sees email addresses, past days and each team's usage. A manager books as anyone does, once they're in a team.
+- Only a **manager** sets the desks, the shares and the cutoff, puts people in teams, and sees email addresses, past days, each team's usage and suggested shares. A manager books as anyone does, once they're in a team.
 - Nobody reads someone else's notices.
 
 ### Desks
-1. The shares never add up to more than the desks.
+1. On no weekday, even a closed one, do the shares add up to more than the desks.
 2. No day has more people at desks than it has desks.
 3. Nobody has two bookings for one day.
 4. Nobody waits while a desk is free.
@@ -23,7 +23,7 @@ None.
 8. Nobody within their team's share is ever displaced.
 9. After the cutoff, nobody loses a desk unless they give it up, whatever an old screen shows and whatever a manager changes.
 10. A day that's over, in the office's present time zone, never changes.
-11. Until its cutoff, a day has the office's present shares and cutoff.
+11. Until its cutoff, a day has the office's present cutoff, and the present shares of its own weekday.
 12. New shares or a change of team displace people in the order of rule 7, and never so that someone else can borrow.
 13. A desk that comes free goes to whoever is next in line.
 14. Only its owner, or a change of their team, makes or cancels a booking.
@@ -33,8 +33,15 @@ None.
 16. Closing a day, or reopening it, changes nobody's desk or place in line.
 17. No change of schedule makes an open or booked day final at once, unless the manager confirmed that very day.
 
+### Each weekday's shares
+18. Changing only one weekday's shares changes nobody's desk, standing or notices on any other weekday.
+19. A suggestion keeps each weekday's total of shares, and changes nothing until it's saved.
+
 ## Other rules
-- A team has the same share on every weekday.
+- Each team has a share for each of the seven weekdays, and the number of desks is one figure. In data from before that, a team has its old share on all seven.
+- The shares form marks closed weekdays, gives each weekday's unshared desks, and names each weekday that's over. It marks each figure that differs from the saved one, which a new team doesn't have. "All week" gives a team one figure for all seven days.
+- Before shares are saved, the form names each date on which people would lose desks, and how many.
+- Where the reader's team has a share of 0 on an open day, the calendar says that it has no share that day, even once they've booked.
 - How far a team is over its share is counted in desks. One that's 3 over a share of 10 is further over than one that's 2 over a share of 1.
 - Next in line is whoever booked first among those waiting whose team has some of its share left, or else whoever booked first. Someone who was displaced keeps the time of their booking.
 - A team's first bookings for a day, up to its share, are within it. When one is canceled, the team's earliest borrower moves into the share.
@@ -53,6 +60,7 @@ None.
 - A change of time zone brings back a day that was over, if it's still that day in the new zone. Employees can then see it, and book or cancel for it, though a booked day stays past its cutoff.
 - Closing a day stops new bookings for it. Those already made stay until they're canceled, and desks still move by the usual rules, but nobody hears of that while it's closed.
 - Someone who has booked a closed day sees that their booking is kept, in place of their standing. The day's screen shows them who else has booked, but not who has a desk.
+- A closed day's screen leaves out its cutoff and its counts of desks, for the office and for each team. A day that's over goes by whether it was closed when it ended.
 - Someone who changes team has their bookings made afresh under the new one, except on days that are past their cutoff. They go to the back of the line, so if the new team's share is used, anyone who was waiting gets their desk.
 - Disabling an account takes the person out of their team and cancels their bookings, except for a desk that's past its cutoff. Nobody can cancel that one, so it stands empty even if others wait.
 - Inviting someone again, before they've accepted, replaces their link, name, role and team.
@@ -62,4 +70,8 @@ None.
 - A person has one notice for each day, which is the latest. If there's more news within five minutes of an email about that booking, the next waits until there has been none for five minutes, and says how things stand then. It still tells of a reopening that hasn't been mailed.
 - A team leaves a desk empty if it doesn't book that part of its share, whether or not another team borrows it. Each day is judged by the shares that it had, and an open day that nobody booked counts from that evening, unless the server is off from 20:00 to midnight. A day that was closed when it ended doesn't count, even if it had bookings.
 - There's no check-in, so the figures count a booked desk as used even if nobody comes.
-- A team "keeps" borrowing, or leaving desks empty, when it has done so at least twice in the chosen period, and on at least two days in five. A team can do both.
+- A day counts for a team if the team had been made by the time that the day's shares were fixed, or booked it all the same.
+- A team is turned away on a day when anyone in it is left waiting.
+- A team "keeps" borrowing, leaving desks empty or being turned away when it has done so at least twice, and on at least two in five of its days, either over the whole period or on any one weekday. Its row has the whole period's figures, and names each such weekday. A team can be on all three lists.
+- Usage gives each team's present share and average bookings, waiting included, for each weekday. There's no average where no day counts for the team, and a closed weekday is left out unless some day of it counts.
+- Shares are suggested from the chosen period, for each weekday by itself. A team with no average keeps its share, and if no team booked, all do. The other teams' shares are pooled, and divided in proportion to their exact averages. Each gets the whole part, and the desks left go one each to the largest fractions, with ties going to the team that's first on the form.
