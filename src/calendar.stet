@@ -51,7 +51,9 @@ pub fn summarize(db: State, viewer: Viewer, date: Date, on: Day) -> DaySummary {
   }
 
   everyone = standings.of_everyone(on)
-  is_open = office_time.is_open(db.schedule, date)
+
+  // A day that's over goes by its own record, since the schedule may have changed after it.
+  is_open = if date < viewer.today { on.is_open } else { office_time.is_open(db.schedule, date) }
   position: Position = if on.position_of(viewer.id) is some(at) {
     :booked(OwnBooking(date, on.bookings[at]), everyone[at])
   } else if viewer.team_id is some(team_id) and is_open and date >= viewer.today {

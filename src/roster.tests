@@ -4,7 +4,7 @@ import ./account { signed_in }
 import ./bookings { SmallOffice, book_any, full_office, tuesday }
 import ./day { team_of }
 import ./main { play }
-import ./office { divide }
+import ./office { divide, reschedule, set_holidays }
 import ./people { employee }
 
 with scenarios
@@ -68,6 +68,41 @@ test "a day that nobody has booked can be booked from its screen" with test_tabs
     tab.click("Book a desk on Wed, Mar 3")
     expect advice(tab) == "Nobody can displace you."
     expect tab.texts(css(".stats dd")) == ["2", "1", "0", "0"]
+  })
+}
+
+const cutoff_and_counts = "hgroup:has(h1) p, .stats dd, .team p, .vacant"
+
+test "a closed day's screen has no cutoff and no counts, until it reopens" with test_tabs {
+  play(() => {
+    SmallOffice { manager, bo, cy, .. } = full_office()
+    if each("in time", "final") == "final" { wait(8h) }
+    tab = [bo, cy][each(0, 1)].open_tab("/days/{tuesday}")
+    while_open = tab.texts(css(cutoff_and_counts))
+    expect while_open.size == 8
+
+    set_holidays(manager, [tuesday])
+    wait(3s)
+    expect tab.texts(css(cutoff_and_counts)).is_empty()
+
+    set_holidays(manager, [])
+    wait(3s)
+    expect tab.texts(css(cutoff_and_counts)) == while_open
+  })
+}
+
+test "a day that's over has its counts if it was open when it ended" with test_tabs {
+  play(() => {
+    (manager, was_open) = (full_office().manager, each(true, false))
+    if not was_open { set_holidays(manager, [tuesday]) }
+    wait(40h)
+    reschedule(manager, wanted => {
+      wanted.holidays = []
+      if was_open { wanted.open_days = [1, 3] }
+    })
+
+    counts = manager.open_tab("/days/{tuesday}").texts(css(".stats dd"))
+    expect counts.join(" ") == if was_open { "2 0 1 0" } else { "" }
   })
 }
 

@@ -7,13 +7,14 @@ import ../../src/roster { Attendee }
 // Beyond this many, one tile stands for all of a team's unused desks.
 const max_unused_tiles = 12
 
-pub view TeamCard(team: ShareUse, people: [Attendee]) {
-  live unused = team.share - team.used
+// On a closed day it counts no desks, since that would read as if the office were open.
+pub view TeamCard(team: ShareUse, people: [Attendee], is_open: Bool) {
+  live unused = if is_open { team.share - team.used } else { 0 }
 
   <div class="card stack team">
     <div class="row">
       <h3>{team.name}</h3>
-      <p class="muted end">{describe_use(team)}</p>
+      if is_open { <p class="muted end">{describe_use(team)}</p> }
     </div>
     <ul class="desks">
       for i, person in people if person.standing is not :waiting(_) key i {

@@ -17,17 +17,19 @@ view DayScreen(date: Date) at "/days/{date}" in Shell {
     <header>
       <hgroup>
         <h1>{wording.long_day(date)}</h1>
-        <p>{describe_cutoff(@day)}</p>
+        if @summary.is_open { <p>{describe_cutoff(@day)}</p> }
       </hgroup>
       <a class="button" href="/"><Icon name={icons.arrow_left}/>"All days"</a>
     </header>
     <YourDay day={@day}/>
-    <dl class="stats">
-      <div><dt>"Desks"</dt><dd>{@summary.desks}</dd></div>
-      <div><dt>"Free"</dt><dd>{@summary.free}</dd></div>
-      <div><dt>"Borrowed"</dt><dd>{@summary.borrowed}</dd></div>
-      <div><dt>"Waiting"</dt><dd>{@summary.waiting}</dd></div>
-    </dl>
+    if @summary.is_open {
+      <dl class="stats">
+        <div><dt>"Desks"</dt><dd>{@summary.desks}</dd></div>
+        <div><dt>"Free"</dt><dd>{@summary.free}</dd></div>
+        <div><dt>"Borrowed"</dt><dd>{@summary.borrowed}</dd></div>
+        <div><dt>"Waiting"</dt><dd>{@summary.waiting}</dd></div>
+      </dl>
+    }
     if @summary.is_on_hold {
       <KeptList people={@day.people}/>
     } else {
@@ -38,6 +40,7 @@ view DayScreen(date: Date) at "/days/{date}" in Shell {
             <TeamCard
               team={team.share_use}
               people={@day.people.filter(person => person.team_id == team.id)}
+              is_open={@summary.is_open}
             />
           }
         </div>
