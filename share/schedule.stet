@@ -5,6 +5,8 @@ import time { Date, TimeOfDay }
 // From 1 for Monday to 7 for Sunday.
 pub type Weekday = Int where 1 <= it <= 7
 
+pub const weekdays: [Weekday; 7] = [1, 2, 3, 4, 5, 6, 7]
+
 pub type OpenDays = List<Weekday> where 1 <= it.size <= 7, "Choose at least one day."
 
 pub data Holiday { key id: Int, date: Date }

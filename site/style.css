@@ -13,7 +13,7 @@
 
 .in-share, .is-within { --tone: var(--in-share) }
 .borrowed, .is-borrowing { --tone: var(--borrowed) }
-.is-waiting { --tone: var(--waiting) }
+.turned-away, .is-waiting { --tone: var(--waiting) }
 .is-on-hold { --tone: var(--muted-foreground) }
 .unused { --tone: var(--unused) }
 

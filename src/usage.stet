@@ -1,8 +1,9 @@
-// Which teams keep borrowing, and which keep leaving desks empty.
+// Which teams keep borrowing, leaving desks empty or being turned away, and on which weekdays.
 import fields
 import time { Date }
 import server/backend { Now, Staff }
 import ../share/plan { Team, TeamId }
+import ../share/schedule { Weekday, weekdays }
 import ./day { Day }
 import ./day_rules { over_share }
 import ./office_time { add_days }
@@ -14,19 +15,19 @@ pub type Period = two_weeks | four_weeks | twelve_weeks | days_ahead
 // One team on one day, with the share that it had then.
 pub data DayUse { key date: Date, share: Int, used: Int, borrowed: Int, unused: Int, waiting: Int }
 
-// `borrowed`, `unused` and `waiting` are totals over all of the days.
+// Something that a team may keep doing. It did so on `days` days of the whole period, with `total`
+// desks or bookings in all. `is_kept` is true if it keeps doing so over the period, or on any of
+// the weekdays in `kept_on`.
+pub data Habit { days: Int, total: Int, is_kept: Bool, kept_on: List<Weekday> }
+
 pub data TeamUse {
   key id: TeamId,
   name: Text,
   share: Int,
   average_wanted: F64,
-  days_over: Int,
-  borrowed: Int,
-  days_under: Int,
-  unused: Int,
-  waiting: Int,
-  keeps_borrowing: Bool,
-  keeps_leaving_empty: Bool,
+  borrowed: Habit,
+  unused: Habit,
+  waiting: Habit,
   days: List<DayUse>,
 }
 
@@ -86,22 +87,35 @@ fn use_on(date: Date, saved: Day, team_id: TeamId) -> DayUse {
 }
 
 fn total(team: Team, take days: List<DayUse>) -> TeamUse {
-  days_over = days.count(it => it.borrowed > 0)
-  days_under = days.count(it => it.unused > 0)
   TeamUse {
     id: team.id,
     name: team.name,
     share: team.share,
     average_wanted: F64(days.sum(it => it.used + it.waiting)) / F64(max(1, days.size)),
-    days_over,
-    borrowed: days.sum(it => it.borrowed),
-    days_under,
-    unused: days.sum(it => it.unused),
-    waiting: days.sum(it => it.waiting),
-    keeps_borrowing: is_habit(days_over, days.size),
-    keeps_leaving_empty: is_habit(days_under, days.size),
+    borrowed: habit_of(days, it => it.borrowed),
+    unused: habit_of(days, it => it.unused),
+    waiting: habit_of(days, it => it.waiting),
     days,
   }
+}
+
+fn habit_of(days: [DayUse], amount: fn(DayUse) -> Int) -> Habit {
+  times = days.count(it => amount(it) > 0)
+  kept_on = weekdays.filter(weekday => {
+    those = falling_on(weekday, days)
+    is_habit(those.count(it => amount(it) > 0), those.size)
+  })
+
+  Habit {
+    days: times,
+    total: days.sum(it => amount(it)),
+    is_kept: is_habit(times, days.size) or not kept_on.is_empty(),
+    kept_on,
+  }
+}
+
+fn falling_on(weekday: Weekday, days: [DayUse]) -> List<DayUse> {
+  days.filter(it => it.date.weekday() == weekday)
 }
 
 // Two days in five is enough, so that a team which borrows midweek and is away on Mondays and

@@ -1,6 +1,7 @@
-import test_tabs { css }
-import server/scenarios { stored_rows, wait }
+import test_tabs { BrowserTab, css }
+import server/scenarios { TestClient, stored_rows, wait }
 import ../share/schedule { Holiday }
+import ./account { signed_in }
 import ./bookings { SmallOffice, book_any, full_office, small_office }
 import ./day { booked_day, cutoff }
 import ./main { play }
@@ -11,6 +12,36 @@ import ./people { employee }
 test "a habit is at least twice, and at least two days in five" {
   expect is_habit(2, 5) and is_habit(8, 20) and is_habit(2, 2)
   expect not (is_habit(2, 6) or is_habit(7, 20) or is_habit(1, 1) or is_habit(0, 0))
+}
+
+// Sales has no share, and is turned away on these days of the four weeks from March 1.
+fn turned_away_on(days_of_month: [Int]) -> Habit {
+  counted = march(1).through(march(28)).filter(date => date.weekday() <= 5).map(date => {
+    (date, booked_day(1, [1, 0], if days_of_month.has(date.day) { "d1 s1 s2" } else { "d1" }))
+  })
+
+  habit_of(use_by(sales, counted), it => it.waiting)
+}
+
+test "a habit is kept over the whole period, or on any one weekday" {
+  expect turned_away_on([2, 23]) == Habit { days: 2, total: 4, is_kept: true, kept_on: [2] }
+  expect turned_away_on([1, 2, 3, 4, 5])
+    == Habit { days: 5, total: 10, is_kept: false, kept_on: [] }
+  expect turned_away_on([1, 5, 8, 9, 12]).kept_on == [1, 5]
+
+  one_week = march(1).through(march(5)).map(date => (date, booked_day(2, [1], "d1 d2")))
+  expect habit_of(use_by(design, one_week), it => it.borrowed)
+    == Habit { days: 5, total: 5, is_kept: true, kept_on: [] }
+}
+
+test "twice on one weekday isn't a habit if that's fewer than two in five of those days" {
+  (weeks, is_kept) = each((5, true), (6, false))
+  mondays = List.filled_by(weeks, week => {
+    (add_days(march(1), week * 7), booked_day(2, [1], if week < 2 { "d1 d2" } else { "d1" }))
+  })
+
+  tuesdays = mondays.map(((date, _)) => (add_days(date, 1), booked_day(2, [1], "d1")))
+  expect habit_of(use_by(design, mondays + tuesdays), it => it.borrowed).is_kept == is_kept
 }
 
 test "each period has just its own days" {
@@ -26,7 +57,8 @@ test "each period has just its own days" {
 test "a day is judged by its own shares, and only for the teams that it had" {
   counted = [(march(1), booked_day(3, [3], "d1 d2")), (march(2), booked_day(3, [1, 2], "d1 d2"))]
   teams = plan_of(9, [2, 7]).teams.map(team => total(team, use_by(team.id, counted)))
-  expect teams.map(team => (team.days.size, team.borrowed, team.unused)) == [(2, 1, 1), (1, 0, 2)]
+  expect teams.map(team => (team.days.size, team.borrowed.total, team.unused.total))
+    == [(2, 1, 1), (1, 0, 2)]
 }
 
 test "a new team's borrowing counts on a day that was final before the team was made"
@@ -36,7 +68,7 @@ test "a new team's borrowing counts on a day that was final before the team was 
     book_any(ann, march(1))
     divide(manager, 3, [1, 1, 1])
     expect book_any(employee("di", support), march(1)) is :borrow
-    expect manager.send(Server.usage.report(:two_weeks)).teams.map(team => team.borrowed)
+    expect manager.send(Server.usage.report(:two_weeks)).teams.map(team => team.borrowed.total)
       == [0, 0, 1]
   })
 }
@@ -69,7 +101,7 @@ test "no team leaves desks empty on a day that was closed, though someone had bo
     reschedule(manager, wanted => { wanted.open_days = [1, 2, 3] })
     wait(24h * 5, jumps: 200)
     teams = manager.send(Server.usage.report(:two_weeks)).teams
-    expect teams.map(team => (team.unused, team.keeps_leaving_empty)) == [(0, false), (0, false)]
+    expect teams.map(team => (team.unused.total, team.unused.is_kept)) == [(0, false), (0, false)]
   })
 }
 
@@ -133,8 +165,9 @@ test "a manager sees who keeps borrowing, and who keeps leaving desks empty"
     wait(24h * 5, jumps: 200)
 
     tab = manager.open_tab("/usage")
-    expect tab.texts(css(".habit.borrowed li > *")) == ["Design", "On 3 of 5 days, 4 desks in all"]
-    expect tab.texts(css(".habit.unused li > *"))
+    expect tab.texts(css(".habit.borrowed li div > *"))
+      == ["Design", "On 3 of 5 days, 4 desks in all"]
+    expect tab.texts(css(".habit.unused li div > *"))
       == ["Sales", "On 5 of 5 days, 13 desks in all", "Design", "On 2 of 5 days, 2 desks in all"]
     expect tab.texts(css("tbody :is(th, td)")).join(" ")
       == "Design 1 1.6 3 4 2 2 1 Sales 3 0.4 0 0 5 13 0"
@@ -145,8 +178,54 @@ test "a manager sees who keeps borrowing, and who keeps leaving desks empty"
     sales_bars = "[aria-label='Sales, Wed, Mar 3: 0 in, with a share of 3']"
     expect tab.attribute(css("{sales_bars} .unused"), "style") == "height: 100%;"
 
+    expect tab.is_visible("No team is turned away regularly.")
+
     tab.click("Booked ahead")
     expect tab.is_visible("Totals for 1 day") and tab.is_visible("No team borrows regularly.")
+  })
+}
+
+// Returns the manager, at 22:00 on Friday, March 26. There have been four desks since March 1, with
+// two in each team's share.
+pub fn after_four_weeks() -> TestClient {
+  manager = signed_in("admin")
+  divide(manager, 4, [2, 2])
+  designers = List.filled_by(4, i => employee("d{i}", design))
+  sellers = List.filled_by(3, i => employee("s{i}", sales))
+  for week in 0..4 {
+    bookings = [([1, 2, 2, 2][week], 2), ([4, 4, 3, 3][week], 1), (2, 2), (2, 3)]
+    for offset, (by_design, by_sales) in bookings {
+      for person in designers[..by_design] + sellers[..by_sales] {
+        book_any(person, march(1 + week * 7 + offset))
+      }
+    }
+  }
+
+  // The Fridays, which nobody booked, are recorded each evening.
+  for week in 0..4 {
+    wait(if week == 0 { 24h * 4 + 10h } else { 24h * 7 - 3h }, jumps: 20)
+    wait(3h, jumps: 20)
+  }
+
+  signed_in("admin")
+}
+
+fn listed(tab: BrowserTab, habit: Str) -> List<Text> { tab.texts(css(".habit.{habit} li div > *")) }
+
+test "a manager sees on which weekdays each team borrows, leaves desks empty or is turned away"
+    with scenarios, test_tabs {
+  play(() => {
+    tab = after_four_weeks().open_tab("/usage")
+    expect listed(tab, "borrowed")
+      == ["Design", "On 4 of 20 days, 4 desks in all", "Regularly on Tuesdays"]
+    expect listed(tab, "unused") == [
+      "Sales", "On 8 of 20 days, 12 desks in all", "Regularly on Tuesdays and Fridays",
+      "Design", "On 5 of 20 days, 9 desks in all", "Regularly on Fridays",
+    ]
+    expect listed(tab, "turned-away") == [
+      "Sales", "On 4 of 20 days, 4 bookings in all", "Regularly on Thursdays",
+      "Design", "On 2 of 20 days, 2 bookings in all", "Regularly on Tuesdays",
+    ]
   })
 }
 

@@ -4,3 +4,5 @@
   border-color: color-mix(in oklab, var(--tone) 45%, var(--card));
   background: color-mix(in oklab, var(--tone) 7%, var(--card));
 }
+
+.habit small { white-space: normal }

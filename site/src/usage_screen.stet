@@ -3,7 +3,7 @@ import icons { Icon }
 import locale
 import extra/data_table
 import widgets/tabs
-import ../../src/usage { Period, Report, TeamUse }
+import ../../src/usage { Habit, Period, Report, TeamUse }
 import ./layout { Shell }
 import ./usage_chart { UsageChart }
 import ./wording
@@ -36,6 +36,7 @@ view UsageScreen(edit period: Period = :four_weeks) at "/usage" in Shell {
         <div class="columns">
           <Borrowers teams={@report.teams}/>
           <Lenders teams={@report.teams}/>
+          <TurnedAway teams={@report.teams}/>
         </div>
         <UsageChart report={@report}/>
         <Totals report={@report}/>
@@ -52,18 +53,13 @@ table period_name(period: Period) -> Str {
 }
 
 view Borrowers(teams: [TeamUse]) {
-  live listed = teams.filter(team => team.keeps_borrowing).sorted_by(team => -team.borrowed)
+  live listed = teams.filter(team => team.borrowed.is_kept).sorted_by(team => -team.borrowed.total)
 
   <div class="card stack habit borrowed">
     <h2 class="standing"><Icon name={icons.trending_up}/>"Keep borrowing"</h2>
     <ul class="list">
       for team in @listed {
-        <HabitRow
-          name={team.name}
-          desks={team.borrowed}
-          days={team.days_over}
-          out_of={team.days.size}
-        />
+        <HabitRow team={team} habit={team.borrowed} total={wording.desks(team.borrowed.total)}/>
       }
       if @listed.is_empty() { <li class="muted">"No team borrows regularly."</li> }
     </ul>
@@ -71,18 +67,13 @@ view Borrowers(teams: [TeamUse]) {
 }
 
 view Lenders(teams: [TeamUse]) {
-  live listed = teams.filter(team => team.keeps_leaving_empty).sorted_by(team => -team.unused)
+  live listed = teams.filter(team => team.unused.is_kept).sorted_by(team => -team.unused.total)
 
   <div class="card stack habit unused">
     <h2 class="standing"><Icon name={icons.trending_down}/>"Keep leaving desks empty"</h2>
     <ul class="list">
       for team in @listed {
-        <HabitRow
-          name={team.name}
-          desks={team.unused}
-          days={team.days_under}
-          out_of={team.days.size}
-        />
+        <HabitRow team={team} habit={team.unused} total={wording.desks(team.unused.total)}/>
       }
       if @listed.is_empty() {
         <li class="muted">"No team leaves desks empty regularly."</li>
@@ -91,10 +82,30 @@ view Lenders(teams: [TeamUse]) {
   </div>
 }
 
-view HabitRow(name: Str, desks: Int, days: Int, out_of: Int) {
+view TurnedAway(teams: [TeamUse]) {
+  live listed = teams.filter(team => team.waiting.is_kept).sorted_by(team => -team.waiting.days)
+
+  <div class="card stack habit turned-away">
+    <h2 class="standing"><Icon name={icons.hourglass}/>"Keep being turned away"</h2>
+    <ul class="list">
+      for team in @listed {
+        total = team.waiting.total.with_noun("booking", "bookings")
+        <HabitRow team={team} habit={team.waiting} total={total}/>
+      }
+      if @listed.is_empty() { <li class="muted">"No team is turned away regularly."</li> }
+    </ul>
+  </div>
+}
+
+view HabitRow(team: TeamUse, habit: Habit, total: Str) {
   <li>
-    <div><strong>{name}</strong></div>
-    <span>"On {days} of {out_of} days, {wording.desks(desks)} in all"</span>
+    <div>
+      <strong>{team.name}</strong>
+      <small>"On {habit.days} of {team.days.size} days, {total} in all"</small>
+      if not habit.kept_on.is_empty() {
+        <small>"Regularly on {wording.weekdays(habit.kept_on)}"</small>
+      }
+    </div>
   </li>
 }
 
@@ -103,14 +114,14 @@ view Totals(report: Report) {
     data_table.column("name", "Team"),
     data_table.column("share", "Share now"),
     data_table.column("average_wanted", "Bookings a day"),
-    data_table.column("days_over", "Days over"),
-    data_table.column("borrowed", "Desks borrowed"),
-    data_table.column("days_under", "Days under"),
-    data_table.column("unused", "Desks unused"),
-    data_table.column("waiting", "Left waiting"),
+    data_table.column("borrowed.days", "Days over"),
+    data_table.column("borrowed.total", "Desks borrowed"),
+    data_table.column("unused.days", "Days under"),
+    data_table.column("unused.total", "Desks unused"),
+    data_table.column("waiting.total", "Left waiting"),
   ]
   live table =
-    data_table.table(report.teams, team => "{team.id}", @columns, default_sort: "-borrowed")
+    data_table.table(report.teams, team => "{team.id}", @columns, default_sort: "-borrowed.total")
 
   <div class="stack">
     <h2>"Totals for {report.dates.size.with_noun("day", "days")}"</h2>

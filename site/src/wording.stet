@@ -1,6 +1,7 @@
 // The words for days and standings that several screens use.
 import locale
 import time { Date }
+import ../../share/schedule { Weekday }
 import ../../src/calendar { DaySummary }
 import ../../src/standings { Standing }
 
@@ -10,6 +11,11 @@ pub fn short_day(date: Date) -> Text {
 
 pub fn long_day(date: Date) -> Text {
   "{locale.date(date, :weekday)}, {locale.date(date, :month_and_day)}"
+}
+
+// As in "Tuesdays and Fridays".
+pub fn weekdays(listed: [Weekday]) -> Text {
+  locale.list(listed.map(weekday => "{locale.weekday_name(weekday)}s"))
 }
 
 pub fn desks(count: Int) -> Text { count.with_noun("desk", "desks") }
