@@ -20,10 +20,13 @@ pub data DayUse { key date: Date, share: Int, used: Int, borrowed: Int, unused: 
 // the weekdays in `kept_on`.
 pub data Habit { days: Int, total: Int, is_kept: Bool, kept_on: List<Weekday> }
 
+// A team's present share of one weekday, and all that it booked on those `days` that count for it.
+pub data WeekdayUse { weekday: Weekday, share: Int, bookings: Int, days: Int }
+
 pub data TeamUse {
   key id: TeamId,
   name: Text,
-  share: Int,
+  by_weekday: List<WeekdayUse>,
   average_wanted: F64,
   borrowed: Habit,
   unused: Habit,
@@ -33,12 +36,16 @@ pub data TeamUse {
 
 pub TeamUse is fields.Fields
 
-pub data Report { dates: List<Date>, teams: List<TeamUse> }
+// `weekdays` leaves out any that's closed and has none of the `dates`.
+pub data Report { dates: List<Date>, weekdays: List<Weekday>, teams: List<TeamUse> }
 
 export query report(_: Staff, db: State, now: Now, period: Period) -> Report {
   counted = days_in(db, period, office_time.today(db.schedule, now))
   Report {
     dates: counted.map(((date, _)) => date),
+    weekdays: weekdays.filter(weekday => {
+      db.schedule.open_days.has(weekday) or counted.any(((date, _)) => date.weekday() == weekday)
+    }),
     teams: db.plan.teams.map(team => total(team, use_by(team.id, counted))),
   }
 }
@@ -90,12 +97,22 @@ fn total(team: Team, take days: List<DayUse>) -> TeamUse {
   TeamUse {
     id: team.id,
     name: team.name,
-    share: team.share,
+    by_weekday: weekdays.map(weekday => use_on_weekday(team, weekday, days)),
     average_wanted: F64(days.sum(it => it.used + it.waiting)) / F64(max(1, days.size)),
     borrowed: habit_of(days, it => it.borrowed),
     unused: habit_of(days, it => it.unused),
     waiting: habit_of(days, it => it.waiting),
     days,
+  }
+}
+
+fn use_on_weekday(team: Team, weekday: Weekday, days: [DayUse]) -> WeekdayUse {
+  those = falling_on(weekday, days)
+  WeekdayUse {
+    weekday,
+    share: team.share,
+    bookings: those.sum(it => it.used + it.waiting),
+    days: those.size,
   }
 }
 

@@ -148,6 +148,12 @@ test "a day counts if it was open when it ended, whatever is closed before or af
 
 // ## Through the page
 
+// The shares or the averages in one team's row, without their words.
+fn weekday_row(tab: BrowserTab, row: Int, part: Str) -> Text {
+  cells = tab.texts(css(".by-weekday tbody tr:nth-child({row}) .{part}"))
+  cells.join(" ").replace("Share of ", "").replace(" booked", "")
+}
+
 test "a manager sees who keeps borrowing, and who keeps leaving desks empty"
     with scenarios, test_tabs {
   play(() => {
@@ -169,8 +175,8 @@ test "a manager sees who keeps borrowing, and who keeps leaving desks empty"
       == ["Design", "On 3 of 5 days, 4 desks in all"]
     expect tab.texts(css(".habit.unused li div > *"))
       == ["Sales", "On 5 of 5 days, 13 desks in all", "Design", "On 2 of 5 days, 2 desks in all"]
-    expect tab.texts(css("tbody :is(th, td)")).join(" ")
-      == "Design 1 1.6 3 4 2 2 1 Sales 3 0.4 0 0 5 13 0"
+    expect tab.texts(css(".totals tbody :is(th, td)")).join(" ")
+      == "Design 1.6 3 4 2 2 1 Sales 0.4 0 0 5 13 0"
 
     design_bars = "[aria-label='Design, Tue, Mar 2: 3 in, with a share of 1']"
     expect tab.attribute(css("{design_bars} .borrowed"), "style") == "height: 66%;"
@@ -179,6 +185,9 @@ test "a manager sees who keeps borrowing, and who keeps leaving desks empty"
     expect tab.attribute(css("{sales_bars} .unused"), "style") == "height: 100%;"
 
     expect tab.is_visible("No team is turned away regularly.")
+
+    expect weekday_row(tab, 1, "share") == "1 1 1 1 1"
+      and weekday_row(tab, 2, "share") == "3 3 3 3 3"
 
     tab.click("Booked ahead")
     expect tab.is_visible("Totals for 1 day") and tab.is_visible("No team borrows regularly.")
@@ -226,6 +235,40 @@ test "a manager sees on which weekdays each team borrows, leaves desks empty or 
       "Sales", "On 4 of 20 days, 4 bookings in all", "Regularly on Thursdays",
       "Design", "On 2 of 20 days, 2 bookings in all", "Regularly on Tuesdays",
     ]
+  })
+}
+
+test "a manager sees each team's share and average bookings for each weekday"
+    with scenarios, test_tabs {
+  play(() => {
+    manager = after_four_weeks()
+    tab = manager.open_tab("/usage")
+    expect tab.texts(css(".by-weekday thead th")).join(" ")
+      == "Team Monday Tuesday Wednesday Thursday Friday"
+    expect weekday_row(tab, 1, "average") == "1.8 3.5 2.0 2.0 0.0"
+    expect weekday_row(tab, 2, "average") == "2.0 1.0 2.0 3.0 0.0"
+    expect weekday_row(tab, 1, "share") == "2 2 2 2 2"
+
+    tab.click("Last 2 weeks")
+    expect weekday_row(tab, 1, "average") == "2.0 3.0 2.0 2.0 0.0"
+
+    // No day counts for a new team.
+    divide(manager, 4, [2, 1, 1])
+    wait(3s)
+    expect weekday_row(tab, 3, "share") == "1 1 1 1 1" and weekday_row(tab, 3, "average") == ""
+  })
+}
+
+test "a closed weekday is left out of the table, unless a day of it counts"
+    with scenarios, test_tabs {
+  play(() => {
+    SmallOffice { manager, ann, .. } = small_office()
+    book_any(ann, march(1))
+    wait(15h)
+    reschedule(manager, wanted => { wanted.open_days = [3, 6] })
+    tab = manager.open_tab("/usage")
+    expect tab.texts(css(".by-weekday thead th")).join(" ") == "Team Monday Wednesday Saturday"
+    expect weekday_row(tab, 1, "share") == "1 1 1" and weekday_row(tab, 1, "average") == "1.0"
   })
 }
 

@@ -6,6 +6,7 @@ import widgets/tabs
 import ../../src/usage { Habit, Period, Report, TeamUse }
 import ./layout { Shell }
 import ./usage_chart { UsageChart }
+import ./weekday_table { WeekdayTable }
 import ./wording
 
 view UsageScreen(edit period: Period = :four_weeks) at "/usage" in Shell {
@@ -38,6 +39,9 @@ view UsageScreen(edit period: Period = :four_weeks) at "/usage" in Shell {
           <Lenders teams={@report.teams}/>
           <TurnedAway teams={@report.teams}/>
         </div>
+      }
+      if not @report.teams.is_empty() { <WeekdayTable report={@report}/> }
+      if not @report.dates.is_empty() {
         <UsageChart report={@report}/>
         <Totals report={@report}/>
       }
@@ -112,7 +116,6 @@ view HabitRow(team: TeamUse, habit: Habit, total: Str) {
 view Totals(report: Report) {
   live columns = [
     data_table.column("name", "Team"),
-    data_table.column("share", "Share now"),
     data_table.column("average_wanted", "Bookings a day"),
     data_table.column("borrowed.days", "Days over"),
     data_table.column("borrowed.total", "Desks borrowed"),
@@ -123,7 +126,7 @@ view Totals(report: Report) {
   live table =
     data_table.table(report.teams, team => "{team.id}", @columns, default_sort: "-borrowed.total")
 
-  <div class="stack">
+  <div class="stack totals">
     <h2>"Totals for {report.dates.size.with_noun("day", "days")}"</h2>
     <data_table.Table table={@table} label="Totals">
       view cell(team, field) {
