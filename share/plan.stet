@@ -1,4 +1,4 @@
-// How the manager has divided the desks. A form shows the message that follows each `where`.
+// How the desks are divided on one day. A form shows the message that follows each `where`.
 import json { Json }
 
 pub type DeskCount = Int where 0 <= it <= 10_000, "Enter a whole number from 0 to 10,000."

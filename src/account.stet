@@ -2,7 +2,7 @@
 import calls { Edit }
 import server/backend { Password, Session, User }
 import ../share/joining { anyone_may_join }
-import ../share/plan { Team }
+import ../share/week_plan { WeekTeam }
 import ./access
 import ./account_mail
 import ./state { database, State }
@@ -11,7 +11,9 @@ pub type UserName = state.UserName
 
 pub fn name_of(db: State, user_id: Str) -> Text { db.names.get(user_id) else "" }
 
-pub fn team_of(db: State, user_id: Str) -> Team? { db.plan.team(try db.memberships.get(user_id)) }
+pub fn team_of(db: State, user_id: Str) -> WeekTeam? {
+  db.plan.team(try db.memberships.get(user_id))
+}
 
 pub data Me { name: UserName, team: Text?, is_manager: Bool }
 

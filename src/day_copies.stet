@@ -1,5 +1,5 @@
-// Each day has its own copy of the shares and the cutoff, and every other rule goes by that. This
-// rule keeps the copy the same as the office's, until the day's cutoff.
+// Each day has its own copy of its weekday's shares and of the cutoff, and every other rule goes by
+// that. This rule keeps the copy the same as the office's, until the day's cutoff.
 import time { Date }
 import ../share/schedule { Schedule }
 import ./day { Day }
@@ -50,10 +50,11 @@ fn keeps_up(
   if was is some(earlier) and now >= earlier.cutoff { return true }
 
   // A copy can only be behind already if the clock has been set back past its cutoff. It may then
-  // stay so until the office next changes, or nobody could book that day.
-  same_plans = was?.plan == saved.plan and before.plan == after.plan
+  // stay so until what it's a copy of next changes, or nobody could book that day.
+  office_plan = after.plan.on(date.weekday())
+  same_plans = was?.plan == saved.plan and before.plan.on(date.weekday()) == office_plan
   same_cutoffs = was?.cutoff == saved.cutoff and before.schedule == after.schedule
-  (same_plans or saved.plan == after.plan)
+  (same_plans or saved.plan == office_plan)
     and (same_cutoffs or cutoff_by(after.schedule, date) == saved.cutoff)
 }
 
@@ -71,7 +72,7 @@ pub spec fn are_kept(before: State, after: State, today: Date, now: Moment) -> B
 pub spec fn are_current(db: State, today: Date, now: Moment) -> Bool {
   every date: Date {
     if date >= today and db.days.row(date) is some(saved) and now < saved.cutoff {
-      saved.plan == db.plan and cutoff_by(db.schedule, date) == saved.cutoff
+      saved.plan == db.plan.on(date.weekday()) and cutoff_by(db.schedule, date) == saved.cutoff
     }
   }
 }

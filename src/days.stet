@@ -3,6 +3,7 @@ import time { Date }
 import server/backend { Tx }
 import ../share/plan { Plan, TeamId }
 import ../share/schedule { Schedule }
+import ../share/week_plan { WeekPlan }
 import ./day { Day }
 import ./day_changes
 import ./day_moves { rebooks_only }
@@ -13,7 +14,7 @@ import ./state { State }
 
 pub fn get(db: State, date: Date) -> Day {
   db.days.get(date) else Day {
-    plan: db.plan,
+    plan: db.plan.on(date.weekday()),
     cutoff: office_time.cutoff_for(db.schedule, date),
     is_open: office_time.is_open(db.schedule, date),
   }
@@ -37,7 +38,7 @@ pub fn dates_ahead(db: State, now: Moment) -> List<Date> {
 // ## Carrying a manager's changes to the days ahead
 
 pub type Change =
-  | plan(Plan)
+  | plan(earlier: WeekPlan, wanted: WeekPlan)
   | schedule(Schedule)
   | team(person_id: Text, team_id: TeamId)
   | leaver(person_id: Text)
@@ -100,15 +101,28 @@ fn Change.apply(self, edit booked: Day, date: Date, now: Moment) {
     }
 
     _ if booked.is_final(now) => {}
-    :plan(wanted) => booked.replan(wanted)
+    :plan(earlier, wanted) => if new_plan_for(date, earlier, wanted) is some(it) {
+      booked.replan(it)
+    }
     :team(person_id, team_id) => booked.rebook(person_id, team_id, now)
   }
+}
+
+// Returns none if the change leaves this date's weekday as it was.
+pub fn new_plan_for(date: Date, earlier: WeekPlan, wanted: WeekPlan) -> Plan? {
+  new_plan = wanted.on(date.weekday())
+  if new_plan == earlier.on(date.weekday()) { none } else { new_plan }
 }
 
 // What a change does to a day, as far as the proofs in `State.rules` need to know.
 pub spec fn is_carried(change: Change, date: Date, was: Day, saved: Day, now: Moment) -> Bool {
   is_in_time = now < was.cutoff
-  new_plan = if change is :plan(wanted) and is_in_time { wanted } else { was.plan }
+  new_plan = if change is :plan(earlier, wanted) and is_in_time {
+    new_plan_for(date, earlier, wanted) else was.plan
+  } else {
+    was.plan
+  }
+
   new_cutoff = if change is :schedule(wanted) and is_in_time {
     office_time.cutoff_for(wanted, date)
   } else {

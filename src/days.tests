@@ -1,13 +1,15 @@
 // What a manager's changes do to days that people have already booked.
 import calls { Edit, Seen }
 import test_tabs { css }
-import server/scenarios { TestClient, wait }
+import server/scenarios { TestClient, move_clock, wait }
+import ./account { signed_in }
 import ./bookings { SmallOffice, book_any, full_office, small_office }
 import ./calendar { position_on, seen_booking, standing_on }
 import ./main { play }
-import ./office { design, divide, reschedule, sales, support }
+import ./office { design, divide, reschedule, save_plan, sales, support, uneven_week }
 import ./office_time { march }
 import ./people { employee, id_of }
+import ./notices
 import ./roster
 
 with scenarios
@@ -36,7 +38,7 @@ test "a manager is warned of the desks that a plan would take away" with test_ta
     wait(8h)
     tab = manager.open_tab("/office")
     tab.type("Desks in the office", "3")
-    tab.type("Share of team 2", "0")
+    tab.type("Share of team 2 all week", "0")
     expect tab.count(css(".alert")) == 0
     tab.type("Desks in the office", "1")
     expect tab.texts(css(".alert")) == ["Saving this moves 2 bookings to the waiting list."]
@@ -118,5 +120,100 @@ test "a leaver's desk isn't taken away after the cutoff" {
     wait(8h)
     manager.send(Server.people.set_disabled(id_of(manager, "bo"), true))
     expect book_any(cy) is :wait
+  })
+}
+
+// ## A share for each weekday
+
+data UnevenOffice { manager: TestClient, people: Map<Text, TestClient> }
+
+// It's 10:00, and the shares are those of `uneven_week`. All six have booked these days in March,
+// Sales before Design, and Ann has booked Wednesday the 3rd.
+fn uneven_office(days_of_month: [Int]) -> UnevenOffice {
+  manager = signed_in("admin")
+  save_plan(manager, uneven_week())
+  var people = Map<Text, TestClient>()
+  for name in "ed flo gus".words() { people[name] = employee(name, sales) }
+  for name in "ann bo cy".words() { people[name] = employee(name, design) }
+  for day in days_of_month {
+    for _, person in people { book_any(person, march(day)) }
+  }
+
+  expect book_any(people["ann"], march(3)) is :borrow
+  wait(1h)
+  UnevenOffice { manager, people }
+}
+
+// Everyone who has booked, in that order. "+" marks a borrower, and a number is a place on the
+// waiting list.
+fn UnevenOffice.lineup(self, day_of_month: Int) -> Text {
+  shown = @manager.send(Server.roster.of_day(march(day_of_month)))
+  shown.people
+    .map(person => match person.standing {
+      :within_share => copy person.name
+      :borrowing(_) => "{person.name}+"
+      :waiting(place) => "{person.name}{place}"
+    })
+    .join(" ")
+}
+
+fn UnevenOffice.told_of(self, day_of_month: Int) -> Text {
+  told = @people.keys().filter(name => {
+    @people[name].send(Server.notices.mine()).any(notice => notice.date == march(day_of_month))
+  })
+
+  told.join(" ")
+}
+
+fn UnevenOffice.dismiss_notices(self) {
+  for _, person in @people {
+    for notice in person.send(Server.notices.mine()) { person.send(Server.notices.dismiss(notice)) }
+  }
+}
+
+test "each day goes by the shares of its own weekday" {
+  play(() => {
+    office = uneven_office([2, 4])
+    expect office.lineup(2) == "ed flo1 gus2 ann bo cy" and office.told_of(2) == "flo gus"
+    expect office.lineup(3) == "ann+"
+    expect office.lineup(4) == "ed flo gus1 ann bo cy2" and office.told_of(4) == "gus"
+  })
+}
+
+test "new shares for Tuesdays reach each Tuesday that isn't final, and no other day"
+    with test_tabs {
+  play(() => {
+    (office, is_late) = (uneven_office([2, 4, 9]), each(false, true))
+    office.dismiss_notices()
+    tab = office.manager.open_tab("/office")
+    tab.type("Share of team 1 on Tuesday", "1")
+    tab.type("Share of team 2 on Tuesday", "3")
+    if is_late { move_clock(7h) }
+    tab.click("Save shares")
+
+    for day in if is_late { [9][..] } else { [2, 9][..] } {
+      expect office.lineup(day) == "ed flo gus ann bo1 cy2"
+      expect office.told_of(day) == "flo gus bo cy"
+    }
+
+    if is_late {
+      expect office.lineup(2) == "ed flo1 gus2 ann bo cy" and office.told_of(2) == ""
+      teams = office.manager.send(Server.roster.of_day(march(2))).teams
+      expect teams.map(team => team.share_use.share) == [3, 1]
+    }
+
+    expect office.lineup(3) == "ann+" and office.lineup(4) == "ed flo gus1 ann bo cy2"
+    expect office.told_of(3) == "" and office.told_of(4) == ""
+  })
+}
+
+test "a change of team goes by each day's own shares" {
+  play(() => {
+    office = uneven_office([2, 4])
+    ann_id = id_of(office.manager, "ann")
+    office.manager.send(Server.people.set_team(ann_id, Seen.of(some(design)), sales))
+    expect office.lineup(2) == "ed flo+ gus1 bo cy ann2"
+    expect office.lineup(3) == "ann"
+    expect office.lineup(4) == "ed flo gus1 bo cy ann2"
   })
 }

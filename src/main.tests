@@ -1,9 +1,16 @@
 // Scenes run the real main on a simulated network, disk and clock.
-import server/scenarios
-import ./account { joined }  // so that stet eval has it
+import server/scenarios { checkpoint, kill, start, stored_rows, wait }
+import ./account { joined, signed_in }  // `joined` is so that stet eval has it.
+import ./office { save_plan, uneven_week, week_of }
+import ./office_time { march }
+import ./roster
+import ./usage
 
 // Starts the server and runs a scene.
-pub fn play(scene: fn()) {
+pub fn play(scene: fn()) { play_on([], scene) }
+
+// The same, on a disk that starts with these files.
+fn play_on(files: [(Str, [u8])], scene: fn()) {
   settings: [Str] = [
     "ADMIN_EMAIL=admin@example.com",
     "ADMIN_PASSWORD=a-password",
@@ -12,5 +19,46 @@ pub fn play(scene: fn()) {
     "SITE_URL=https://app.example",
   ]
 
-  scenarios.run(main, settings: settings, scene)
+  scenarios.run(main, settings: settings, files: files, scene)
+}
+
+// A scene saved these when a team had one share for the whole week. Design had three of the four
+// desks, and Sales one. Ann, Ed and Flo booked March 1, Ann, Bo, Cy, Ed and Flo booked the 4th, and
+// the server was stopped on the 2nd. The zeros at the end of state.1 are left off.
+const old_head: [u8] = embed "../test/one_share_data/state.0"
+const old_log: [u8] = embed "../test/one_share_data/state.1"
+const old_end: [u8] = embed "../test/one_share_data/state.end"
+const old_repeats: [u8] = embed "../test/one_share_data/state.repeats"
+const old_log_size = 81_920
+
+test "data with one share for each team opens with that share on every weekday" with scenarios {
+  log = concat([old_log, List.filled(old_log_size - old_log.size, u8(0))])
+  files: [(Str, [u8])] = [
+    ("data/state.0", old_head),
+    ("data/state.1", log),
+    ("data/state.end", old_end),
+    ("data/state.repeats", old_repeats),
+  ]
+
+  play_on(files, () => {
+    since = checkpoint()
+    wait(25h)
+    manager = signed_in("admin")
+    expect manager.send(Server.office.current_plan()) == week_of(4, [3, 1])
+
+    ahead = manager.send(Server.roster.of_day(march(4))).people
+    expect ahead.map(it => copy it.name) == ["ann", "bo", "cy", "ed", "flo"]
+    expect ahead[..4].all(it => it.standing is :within_share) and ahead[4].standing == :waiting(1)
+    expect stored_rows("notices").is_empty() and since.outgoing_calls("MAIL").is_empty()
+
+    past = manager.send(Server.usage.report(:two_weeks)).teams.flat_map(team => copy team.days)
+    expect past.map(it => (it.date.day, it.share, it.used, it.borrowed, it.unused))
+      == [(1, 3, 1, 0, 2), (1, 1, 2, 1, 0)]
+
+    // Shares that are saved over the old ones aren't upgraded again.
+    save_plan(manager, uneven_week())
+    kill()
+    start([])
+    expect manager.send(Server.office.current_plan()) == uneven_week()
+  })
 }

@@ -4,41 +4,46 @@ import time { Date }
 import tzdata
 import unicode
 import server/backend { Now, Staff, Tx }
-import ../share/plan { Plan }
 import ../share/schedule { Schedule, unconfirmed }
+import ../share/week_plan { WeekPlan }
 import ./days
 import ./notices
 import ./office_time
 import ./state { State }
 
-export query current_plan(_: Staff, db: State) -> Plan { db.plan }
+export query current_plan(_: Staff, db: State) -> WeekPlan { db.plan }
 
 // allow(mass-assignment): a manager may set all of the plan.
-export mutation set_plan(_: Staff, edit db: State, edit tx: Tx, change: Edit<Plan>) -> Plan {
+export mutation set_plan(
+  _: Staff,
+  edit db: State,
+  edit tx: Tx,
+  change: Edit<WeekPlan>,
+) -> WeekPlan {
   wanted = change.over(db.plan)
   check_teams_differ(wanted)
   check_removed_teams_are_empty(db, wanted)
-  db.plan = wanted
-  days.carry(edit db, edit tx, :plan(wanted))
+  earlier = replace(edit db.plan, wanted)
+  days.carry(edit db, edit tx, :plan(earlier, wanted))
   wanted
 }
 
 // How many bookings would lose their desks if this plan were saved.
 // allow(mass-assignment): nothing is saved.
-export query desks_lost_under(_: Staff, db: State, now: Now, wanted: Plan) -> Int {
+export query desks_lost_under(_: Staff, db: State, now: Now, wanted: WeekPlan) -> Int {
   var lost = 0
   for date in days.dates_ahead(db, now) {
     before = days.get(db, date)
     if before.is_final(now) { continue }
     var after = copy before
-    after.replan(wanted)
+    after.replan(days.new_plan_for(date, db.plan, wanted) else continue)
     lost += after.moved_since(before).count(booking => not booking.has_desk())
   }
 
   lost
 }
 
-fn check_teams_differ(wanted: Plan) {
+fn check_teams_differ(wanted: WeekPlan) {
   var ids = Set<Int>(), names = Set<Text>()
   for team in wanted.teams {
     name = unicode.name_key(team.name)
@@ -51,7 +56,7 @@ fn check_teams_differ(wanted: Plan) {
   }
 }
 
-fn check_removed_teams_are_empty(db: State, wanted: Plan) {
+fn check_removed_teams_are_empty(db: State, wanted: WeekPlan) {
   teams_with_people = Set.of(db.memberships.all().values())
   for team in db.plan.teams {
     if teams_with_people.has(team.id) and not wanted.has_team(team.id) {

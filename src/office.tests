@@ -1,8 +1,9 @@
 import test_tabs { BrowserTab, css }
 import time { Date }
 import server/scenarios { TestClient, move_clock, wait }
-import ../share/plan { Team }
-import ../share/schedule { Holiday }
+import ../share/plan { Plan, Team }
+import ../share/schedule { Holiday, Weekday }
+import ../share/week_plan { WeekTeam, all_week }
 import ./account { joined, signed_in }
 import ./bookings { CrowdedOffice, book_any, crowded_office, tuesday }
 import ./calendar
@@ -21,9 +22,27 @@ pub fn plan_of(desks: Int, shares: [Int]) -> Plan {
   Plan { desks, teams }
 }
 
-pub fn divide(manager: TestClient, desks: Int, shares: [Int]) {
+// Gives each team the same share on every weekday.
+pub fn week_of(desks: Int, shares: [Int]) -> WeekPlan { all_week(plan_of(desks, shares)) }
+
+pub fn with_shares(take week: WeekPlan, weekday: Weekday, shares: [Int]) -> WeekPlan {
+  var teams = copy week.teams
+  for i, share in shares { teams[i].shares[weekday - 1] = share }
+  WeekPlan { desks: week.desks, teams }
+}
+
+// Each team has two of the four desks, but Design has three on Tuesdays and none on Wednesdays.
+pub fn uneven_week() -> WeekPlan {
+  with_shares(with_shares(week_of(4, [2, 2]), 2, [3, 1]), 3, [0, 4])
+}
+
+pub fn save_plan(manager: TestClient, wanted: WeekPlan) {
   seen = manager.send(Server.office.current_plan())
-  _ = manager.send(Server.office.set_plan(Edit.of(seen, plan_of(desks, shares))))
+  _ = manager.send(Server.office.set_plan(Edit.of(seen, wanted)))
+}
+
+pub fn divide(manager: TestClient, desks: Int, shares: [Int]) {
+  save_plan(manager, week_of(desks, shares))
 }
 
 pub fn reschedule(manager: TestClient, confirmed: List<Date> = [], make_edit: fn(edit Schedule)) {
@@ -38,6 +57,8 @@ pub fn set_holidays(manager: TestClient, dates: [Date]) {
   reschedule(manager, wanted => { wanted.holidays = holidays })
 }
 
+fn unshared(tab: BrowserTab) -> Text { tab.texts(css(".unshared .count")).join(", ") }
+
 test "a manager divides the desks, but can't give out more than there are" with test_tabs {
   play(() => {
     manager = signed_in("admin")
@@ -46,27 +67,73 @@ test "a manager divides the desks, but can't give out more than there are" with 
     for i, name in ["Design", "Sales"] {
       tab.click("Add a team")
       tab.type("Name of team {i + 1}", name)
-      tab.type("Share of team {i + 1}", "3")
+      tab.type("Share of team {i + 1} all week", "3")
     }
 
-    expect tab.texts(css("output")) == ["That's 1 desk more than the office has."]
+    expect unshared(tab) == ["1 over"; 7].join(", ")
     tab.click("Save shares")
     expect tab.is_visible("Teams: The shares add up to more desks than there are.")
-    expect manager.send(Server.office.current_plan()) == Plan {}
+    expect manager.send(Server.office.current_plan()) == WeekPlan {}
 
-    tab.type("Share of team 2", "1")
-    expect tab.texts(css("output")) == ["1 desk is in no team's share, for anyone to borrow."]
+    tab.type("Share of team 2 all week", "1")
+    tab.type("Share of team 2 on Wednesday", "2")
+    expect unshared(tab) == "1, 1, 0, 1, 1, 1, 1"
+    expect tab.value("Share of team 1 all week") == "3"
+      and tab.value("Share of team 2 all week") == ""
     tab.click("Save shares")
     saved = manager.send(Server.office.current_plan())
     expect saved.desks == 5
-    expect saved.teams.map(team => "{team.name} {team.share}") == ["Design 3", "Sales 1"]
+    expect saved.teams.map(team => copy team.name) == ["Design", "Sales"]
+    expect saved.teams.map(team => copy team.shares)
+      == [[3, 3, 3, 3, 3, 3, 3], [1, 1, 2, 1, 1, 1, 1]]
+  })
+}
+
+test "the form names each weekday whose shares are over, even a closed one" with test_tabs {
+  play(() => {
+    manager = signed_in("admin")
+    save_plan(manager, uneven_week())
+    tab = manager.open_tab("/office")
+    tab.type("Share of team 1 on Thursday", "3")
+    tab.click("Save shares")
+    expect tab.texts(css("output"))
+      == ["The shares add up to more desks than there are on Thursdays."]
+    expect manager.send(Server.office.current_plan()) == uneven_week()
+
+    tab.type("Desks in the office", "3")
+    for day in ["Monday", "Tuesday", "Wednesday", "Thursday", "Friday"] {
+      tab.type("Share of team 1 on {day}", "2")
+      tab.type("Share of team 2 on {day}", "1")
+    }
+
+    tab.click("Save shares")
+    expect tab.texts(css("output"))
+      == ["The shares add up to more desks than there are on Saturdays and Sundays."]
+    expect manager.send(Server.office.current_plan()) == uneven_week()
+
+    tab.type("Share of team 1 all week", "2")
+    tab.type("Share of team 2 all week", "1")
+    tab.click("Save shares")
+    expect manager.send(Server.office.current_plan()) == week_of(3, [2, 1])
+    expect tab.count(css(".form-error, .field-error")) == 0
+  })
+}
+
+test "the server refuses shares that are over on any one weekday" {
+  play(() => {
+    manager = signed_in("admin")
+    wanted = with_shares(week_of(99, [2, 2]), each(1..8), [88, 11])
+    var call = manager.new_call(Server.office.set_plan(Edit.of(WeekPlan {}, wanted)))
+    call.body = call.body.replace("88", "89")
+    expect call.send().contains("The shares add up to more desks than there are.")
+    expect manager.send(Server.office.current_plan()) == WeekPlan {}
   })
 }
 
 test "the server refuses too large a share, even without the page" {
   play(() => {
     manager = signed_in("admin")
-    var call = manager.new_call(Server.office.set_plan(Edit.of(Plan {}, plan_of(77, [9]))))
+    var call = manager.new_call(Server.office.set_plan(Edit.of(WeekPlan {}, week_of(77, [9]))))
     call.body = call.body.replace("77", "8")
     expect call.send().contains("The shares add up to more desks than there are.")
   })
@@ -74,11 +141,11 @@ test "the server refuses too large a share, even without the page" {
 
 test "two teams can't have the same name" {
   play(() => {
-    teams: List<Team> = [
-      Team { id: 1, name: "Sales", share: 1 },
-      Team { id: 2, name: "sales ", share: 1 },
+    teams: List<WeekTeam> = [
+      WeekTeam { id: 1, name: "Sales", shares: List.filled(7, 1) },
+      WeekTeam { id: 2, name: "sales ", shares: List.filled(7, 1) },
     ]
-    saving = Server.office.set_plan(Edit.of(Plan {}, Plan { desks: 2, teams }))
+    saving = Server.office.set_plan(Edit.of(WeekPlan {}, WeekPlan { desks: 2, teams }))
     expect signed_in("admin").send(saving) fails e and e.message.contains("listed twice")
   })
 }
@@ -87,7 +154,7 @@ test "a form that's out of date doesn't undo another manager's shares" {
   play(() => {
     manager = signed_in("admin")
     divide(manager, 4, [2, 2])
-    saving = Server.office.set_plan(Edit.of(Plan {}, plan_of(9, [9])))
+    saving = Server.office.set_plan(Edit.of(WeekPlan {}, week_of(9, [9])))
     expect manager.send(saving) fails e and e.code == "changed_elsewhere"
   })
 }
@@ -95,7 +162,7 @@ test "a form that's out of date doesn't undo another manager's shares" {
 test "only a manager divides the desks" {
   play(() => {
     expect divide(joined("ann"), 4, [4]) fails e and e.kind is :forbidden
-    saving = Server.office.set_plan(Edit.of(Plan {}, plan_of(9, [9])))
+    saving = Server.office.set_plan(Edit.of(WeekPlan {}, week_of(9, [9])))
     expect joined("bo").send(saving) fails e and e.kind is :forbidden
   })
 }

@@ -5,8 +5,9 @@ import server/members
 import server/private_rows { Private }
 import server/saved_state
 import server/store
-import ../share/plan { Plan, TeamId }
+import ../share/plan { TeamId }
 import ../share/schedule { Schedule }
+import ../share/week_plan { WeekPlan }
 import ./day { Day }
 import ./day_changes
 import ./day_copies
@@ -23,7 +24,7 @@ pub type UserName = Text
 pub data Notice { has_desk: Bool, at: Moment, cause: Cause = :move }
 
 pub type State {
-  pub plan: Plan = Plan {},
+  pub plan: WeekPlan = WeekPlan {},
   pub schedule: Schedule = Schedule {},
 
   // By user id. Show these to others, and not email addresses.
@@ -136,7 +137,11 @@ fn keep_day_rules(before: State, after: State, edit tx: saved_state.Tx) {
 
   follows_plan = after.days.all_changes(
     before.days,
-    (_, old_day, new_day) => day_changes.follows_plan(old_day, new_day, after.plan),
+    (date, old_day, new_day) => day_changes.follows_plan(
+      old_day,
+      new_day,
+      after.plan.on(date.weekday()),
+    ),
   )
   tx.guard_rule("a day's shares are the ones that the manager set", follows_plan)
 

@@ -1,7 +1,7 @@
 // These tests break each rule in `State.rules` on purpose. The mutations never do, so nothing else
 // would notice if a rule were weakened or removed.
 import ./day { booked_day, cutoff, in_time, team_of }
-import ./office { design, plan_of, sales, support }
+import ./office { design, plan_of, sales, support, week_of }
 
 // The rules are run on January 1, 1970.
 const tomorrow = Date { year: 1970, month: 1, day: 2 }
@@ -15,7 +15,7 @@ fn broken_rule(
   manager_id: Str = "meg",
   make_edit: fn(edit State),
 ) -> Text? {
-  var before = State { plan: plan_of(4, [1, 1, 2]) }
+  var before = State { plan: week_of(4, [1, 1, 2]) }
   for name in "d1 d2 d3 s1 s2 u1".words() { before.memberships.put(name, team_of(name)) }
   before.days.put(tomorrow, booked_day(4, [1, 1, 2], "d1 d2 s1 s2 {waiting}"))
 
@@ -47,8 +47,8 @@ test "only a manager can set someone else's name" {
 }
 
 test "only a manager sets up the office" {
-  expect broken_rule("meg", cutoff, db => { db.plan = plan_of(9, [3, 3, 3]) }) is none
-  expect broken_rule("ann", db => { db.plan = plan_of(9, [3, 3, 3]) })
+  expect broken_rule("meg", cutoff, db => { db.plan = week_of(9, [3, 3, 3]) }) is none
+  expect broken_rule("ann", db => { db.plan = week_of(9, [3, 3, 3]) })
     == "only a manager sets up the office"
   expect broken_rule("ann", db => { db.schedule.zone = "Asia/Tokyo" })
     == "only a manager sets up the office"
@@ -59,7 +59,7 @@ test "only a manager puts people in teams, and only in ones that exist" {
   expect broken_rule("zed", db => db.memberships.put("zed", design))
     == "only a manager puts people in teams"
   expect broken_rule("meg", db => db.memberships.put("zed", 99)) == "everyone's team exists"
-  expect broken_rule("meg", cutoff, db => { db.plan = plan_of(4, [2, 2]) })
+  expect broken_rule("meg", cutoff, db => { db.plan = week_of(4, [2, 2]) })
     == "everyone's team exists"
 }
 
@@ -135,7 +135,7 @@ test "only the borrower whose turn it is can be displaced" {
 fn broken_by_shrinking(position: Int) -> Text? {
   broken_rule("meg", db => {
     smaller = plan_of(3, [1, 1, 1])
-    db.plan = smaller
+    db.plan = week_of(3, [1, 1, 1])
     _ = db.days.update(tomorrow, saved => {
       saved.plan = smaller
       saved.bookings[position].seat = :displaced
@@ -217,7 +217,7 @@ test "a day's shares are the ones that the manager set" {
 
 test "until its cutoff, a day has the office's shares and cutoff" {
   rule = "until its cutoff, a day has the office's shares and cutoff"
-  expect broken_rule("meg", db => { db.plan = plan_of(9, [3, 3, 3]) }) == rule
+  expect broken_rule("meg", db => { db.plan = week_of(9, [3, 3, 3]) }) == rule
   expect broken_rule("meg", db => { db.schedule.cutoff.hour = 18 }) == rule
   expect broken_day_rule(each("d1", "meg"), saved => { saved.cutoff += each(1h, -1h) }) == rule
   expect broken_rule("meg", db => {
@@ -226,15 +226,19 @@ test "until its cutoff, a day has the office's shares and cutoff" {
   }) is none
 
   day_after = office_time.add_days(tomorrow, 1)
-  expect broken_rule("d1", db => db.days.put(day_after, Day { plan: db.plan, cutoff })) == rule
   expect broken_rule("d1", db => db.days.put(day_after, Day {
-    plan: db.plan,
+    plan: db.plan.on(day_after.weekday()),
+    cutoff,
+  })) == rule
+
+  expect broken_rule("d1", db => db.days.put(day_after, Day {
+    plan: db.plan.on(day_after.weekday()),
     cutoff: cutoff + 24h,
   })) is none
 }
 
 test "a day that's behind the office, since the clock was set back, can still be booked" {
-  var before = State { plan: plan_of(9, [3, 3, 3]) }
+  var before = State { plan: week_of(9, [3, 3, 3]) }
   before.memberships.put("d1", design)
   before.days.put(tomorrow, booked_day(4, [1, 1, 2], ""))
   var after = copy before, tx = saved_state.fake_tx("d1", in_time)

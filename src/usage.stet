@@ -2,8 +2,9 @@
 import fields
 import time { Date }
 import server/backend { Now, Staff }
-import ../share/plan { Team, TeamId }
+import ../share/plan { TeamId }
 import ../share/schedule { Weekday, weekdays }
+import ../share/week_plan { WeekTeam }
 import ./day { Day }
 import ./day_rules { over_share }
 import ./office_time { add_days }
@@ -93,7 +94,7 @@ fn use_on(date: Date, saved: Day, team_id: TeamId) -> DayUse {
   }
 }
 
-fn total(team: Team, take days: List<DayUse>) -> TeamUse {
+fn total(team: WeekTeam, take days: List<DayUse>) -> TeamUse {
   TeamUse {
     id: team.id,
     name: team.name,
@@ -106,11 +107,11 @@ fn total(team: Team, take days: List<DayUse>) -> TeamUse {
   }
 }
 
-fn use_on_weekday(team: Team, weekday: Weekday, days: [DayUse]) -> WeekdayUse {
+fn use_on_weekday(team: WeekTeam, weekday: Weekday, days: [DayUse]) -> WeekdayUse {
   those = falling_on(weekday, days)
   WeekdayUse {
     weekday,
-    share: team.share,
+    share: team.share_on(weekday),
     bookings: those.sum(it => it.used + it.waiting),
     days: those.size,
   }

@@ -5,7 +5,7 @@ import ./account { signed_in }
 import ./bookings { SmallOffice, book_any, full_office, small_office }
 import ./day { booked_day, cutoff }
 import ./main { play }
-import ./office { design, divide, plan_of, reschedule, sales, support }
+import ./office { design, divide, reschedule, sales, support, week_of }
 import ./office_time { march }
 import ./people { employee }
 
@@ -56,7 +56,7 @@ test "each period has just its own days" {
 
 test "a day is judged by its own shares, and only for the teams that it had" {
   counted = [(march(1), booked_day(3, [3], "d1 d2")), (march(2), booked_day(3, [1, 2], "d1 d2"))]
-  teams = plan_of(9, [2, 7]).teams.map(team => total(team, use_by(team.id, counted)))
+  teams = week_of(9, [2, 7]).teams.map(team => total(team, use_by(team.id, counted)))
   expect teams.map(team => (team.days.size, team.borrowed.total, team.unused.total))
     == [(2, 1, 1), (1, 0, 2)]
 }

@@ -74,7 +74,9 @@ def desks_by_team(manager, date):
 
 
 def set_plan(manager, desks):
-    teams = [{"id": id, "name": f"Team {id}", "share": share} for id, share in SHARES.items()]
+    teams = [
+        {"id": id, "name": f"Team {id}", "shares": [share] * 7} for id, share in SHARES.items()
+    ]
     change = {"was": call(manager, "office/current_plan"), "now": {"desks": desks, "teams": teams}}
     call(manager, "office/set_plan", change=change)
 

@@ -49,7 +49,7 @@ view NewOffice() {
     <Icon name={icons.building_2}/>
     <h1>"Set up your office"</h1>
     <p>
-      "Say how many desks there are, give each team its daily share, and choose a cutoff. Then invite people into their teams."
+      "Say how many desks there are, give each team its share of each weekday, and choose a cutoff. Then invite people into their teams."
     </p>
     <a class="button primary" href="/office">"Divide the desks"</a>
   </div>

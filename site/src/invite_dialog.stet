@@ -1,11 +1,11 @@
 // Inviting someone by email, straight into a team.
 import widgets/dialog
 import widgets/toasts
-import ../../share/plan { Team }
+import ../../share/week_plan { WeekTeam }
 import ../../src/people
 import ./layout { Field }
 
-pub view InviteDialog(teams: [Team], on.close) {
+pub view InviteDialog(teams: [WeekTeam], on.close) {
   <dialog.Dialog aria-label="Invitation" on.close={on.close()}>
     <form
       on.submit={

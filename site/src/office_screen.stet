@@ -11,9 +11,7 @@ view OfficeScreen() at "/office" in Shell {
   <title>"Office"</title>
   <main class="flow">
     <h1>"Office"</h1>
-    <div class="columns" style.align-items="start" style.--column-width="22rem">
-      <PlanForm saved={@plan}/>
-      <ScheduleForm saved={@schedule}/>
-    </div>
+    <PlanForm saved={@plan}/>
+    <ScheduleForm saved={@schedule}/>
   </main>
 }

@@ -5,7 +5,7 @@ import icons { Icon }
 import extra/data_table { DataTable }
 import widgets/dialog
 import widgets/menus
-import ../../share/plan { Team }
+import ../../share/week_plan { WeekTeam }
 import ../../src/office
 import ../../src/people { Person }
 import ../../src/roles { Role }
@@ -70,10 +70,10 @@ view NameCell(person: Person) {
   </span>
 }
 
-view TeamMenu(person: Person, teams: [Team]) {
+view TeamMenu(person: Person, teams: [WeekTeam]) {
   live decision = calls.deciding_on(person.team_id)
 
-  action move_to(team: Team) {
+  action move_to(team: WeekTeam) {
     skip if running
 
     if person.team_id == team.id { return }

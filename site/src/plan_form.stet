@@ -1,16 +1,27 @@
-// The form that divides the desks among the teams.
+// The form that divides the desks among the teams, for each weekday.
 import editing { Draft }
 import icons { Icon }
+import locale
 import widgets/toasts
-import ../../share/plan { Plan, Team }
+import ../../share/schedule { weekdays }
+import ../../share/week_plan { WeekPlan, WeekTeam }
 import ../../src/office
 import ./layout { Field }
+import ./wording
 
-pub view PlanForm(saved: Plan) {
+pub view PlanForm(saved: WeekPlan) {
   var draft = Draft.of(saved)
   live desks = @draft.desks.value() else 0
-  live spare = @desks - @draft.teams.sum(team => team.share.value() else 0)
+  live spare = weekdays.map(
+    weekday => @desks - @draft.teams.sum(team => team.shares[weekday - 1].value() else 0)
+  )
   live desks_lost = Server.office.desks_lost_under(@draft.value() else saved)
+
+  fn add_team() {
+    edit team = @draft.teams.add()
+    team.id.set(Random.below(1 << 50))
+    team.shares.set(List.filled(7, 0))
+  }
 
   <form
     class="card"
@@ -23,28 +34,31 @@ pub view PlanForm(saved: Plan) {
   >
     <hgroup>
       <h2>"Desks and shares"</h2>
-      <p>"Each team is guaranteed its share every day. Others may borrow what it doesn't use."</p>
+      <p>
+        "Each team is guaranteed its share of each weekday. Others may borrow what it doesn't use."
+      </p>
     </hgroup>
     <Field label="Desks in the office" type="number" min="0" value={edit @draft.desks} required/>
     if not @draft.teams.is_empty() {
-      <div class="team-fields headings" aria-hidden="true">
-        <span>"Team"</span>
-        <span>"Daily share"</span>
+      <div class="share-row headings" aria-hidden="true">
+        <span class="name">"Team"</span>
+        <span class="all-week">"All week"</span>
+        for weekday in weekdays {
+          <span class="share">{locale.weekday_name(weekday, short: true)}</span>
+        }
       </div>
     }
     for i, team in @draft.teams {
       <TeamFields team={edit @draft.teams[i]} position={i} on.remove={_ = @draft.teams.remove(i)}/>
     }
-    <output class={if @spare < 0 { "danger" } else { "muted" }}>
-      {describe_spare(@spare)}
-    </output>
+    <Unshared spare={@spare}/>
     if @desks_lost is some(count) and count > 0 {
       <p class="alert warning" role="status">
         "Saving this moves {count.with_noun("booking", "bookings")} to the waiting list."
       </p>
     }
     <footer>
-      <button type="button" on.click={@draft.teams.add().id.set(Random.below(1 << 50))}>
+      <button type="button" on.click={add_team()}>
         <Icon name={icons.plus}/>"Add a team"
       </button>
       <button class="primary">"Save shares"</button>
@@ -52,20 +66,37 @@ pub view PlanForm(saved: Plan) {
   </form>
 }
 
-view TeamFields(edit team: Draft<Team>, position: Int, on.remove) {
+view TeamFields(edit team: Draft<WeekTeam>, position: Int, on.remove) {
   live number = position + 1
+  live mondays = @team.shares[0].text()
+  live all_week = if @team.shares.all(share => share.text() == @mondays) { @mondays } else { "" }
 
-  <div class="team-fields">
-    <div><input aria-label="Name of team {@number}" value={edit @team.name} required/></div>
-    <div>
+  <div class="share-row team">
+    <div class="name">
+      <small aria-hidden="true">"Team"</small>
+      <input aria-label="Name of team {@number}" value={edit @team.name} required/>
+    </div>
+    <div class="all-week">
+      <small aria-hidden="true">"All week"</small>
       <input
-        aria-label="Share of team {@number}"
-        type="number"
-        min="0"
-        value={edit @team.share}
-        required
+        aria-label="Share of team {@number} all week"
+        inputmode="numeric"
+        value={@all_week}
+        on.input={for i in 0..7 { editing.enter(edit @team.shares[i], value) }}
       />
     </div>
+    for weekday in weekdays {
+      <div class="share">
+        <small aria-hidden="true">{locale.weekday_name(weekday, short: true)}</small>
+        <input
+          aria-label="Share of team {@number} on {locale.weekday_name(weekday)}"
+          type="number"
+          min="0"
+          value={edit @team.shares[weekday - 1]}
+          required
+        />
+      </div>
+    }
     <button
       type="button"
       class="ghost icon"
@@ -77,11 +108,24 @@ view TeamFields(edit team: Draft<Team>, position: Int, on.remove) {
   </div>
 }
 
-fn describe_spare(spare: Int) -> Text {
-  if spare < 0 {
-    return "That's {(-spare).with_noun("desk", "desks")} more than the office has."
-  }
+// `spare` has each weekday's unshared desks, and is negative where the shares are over.
+view Unshared(spare: [Int]) {
+  live over = weekdays.filter(weekday => spare[weekday - 1] < 0)
 
-  if spare == 0 { return "Every desk is in a team's share." }
-  "{spare.with_noun("desk is", "desks are")} in no team's share, for anyone to borrow."
+  <div class="share-row unshared">
+    <span class="name">"Unshared, for anyone to borrow"</span>
+    for i, count in spare key i {
+      <div class="share">
+        <span class="sr-only">{locale.weekday_name(weekdays[i])}</span>
+        <span class="count" class.danger={count < 0}>
+          {if count < 0 { "{-count} over" } else { "{count}" }}
+        </span>
+      </div>
+    }
+  </div>
+  <output class="danger">
+    if not @over.is_empty() {
+      "The shares add up to more desks than there are on {wording.weekdays(@over)}."
+    }
+  </output>
 }

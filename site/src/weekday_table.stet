@@ -8,6 +8,7 @@ pub view WeekdayTable(report: Report) {
     name = locale.weekday_name(weekday)
     data_table.column("{weekday}", name, numeric: true, has_data: false)
   })
+
   live columns = [data_table.column("name", "Team")] + @weekday_columns
   live table = data_table.table(report.teams, team => "{team.id}", @columns)
 

@@ -1,0 +1,2 @@
+
+913929462 16268 9 6 14979
