@@ -5,7 +5,7 @@ import server/two_worlds
 import ./account { joined, signed_in }
 import ./bookings { SmallOffice, book_any, full_office, small_office, tuesday }
 import ./main { play }
-import ./office { design, divide, sales }
+import ./office { design, divide, sales, week_of }
 import ./office_time { march }
 import ./people { employee, id_of, invited }
 import ./notices
@@ -46,6 +46,7 @@ test "only a manager can tell what someone's email address is" with scenarios {
     }
 
     admin.send(moving)
+    try_previewing_shares(admin, outsiders)
   })
 }
 
@@ -71,7 +72,8 @@ test "an employee can't tell who came on a day that's over" with scenarios {
       () => ann.post_call(Server.bookings.book(march(1), :share)),
     )
     wait(15h)
-    try_changing_team(manager, [bo])
+    try_changing_team(manager, [copy bo])
+    try_previewing_shares(manager, [bo])
   })
 }
 
@@ -94,6 +96,16 @@ fn try_changing_team(manager: TestClient, others: [TestClient]) {
   moving = Server.people.set_team(id_of(manager, "bo"), Seen.of(some(design)), sales)
   for other in others { expect other.send(moving) fails e and e.kind is :forbidden }
   manager.send(moving)
+}
+
+// Nor can it try every plan, so this has the others ask about one that would displace people.
+fn try_previewing_shares(manager: TestClient, others: [TestClient]) {
+  asking = Server.office.desks_lost_under(week_of(0, [0, 0]))
+  for other in others {
+    expect other.send(asking) fails e and e.kind is :forbidden | :signed_out
+  }
+
+  _ = manager.send(asking)
 }
 
 // The office has two desks, both in Sales's share.
@@ -125,6 +137,7 @@ fn set_up_users(name: Str) -> Customer {
   expect user.send(Server.bookings.book(date, :borrow)) is :borrow
   expect first.send(Server.bookings.book(date, :share)) is :share
   expect second.send(Server.bookings.book(date, :reclaim)) is :reclaim
+  try_previewing_shares(admin, [copy user])
 
   Customer {
     people: [user],

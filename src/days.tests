@@ -41,7 +41,11 @@ test "a manager is warned of the desks that a plan would take away" with test_ta
     tab.type("Share of team 2 all week", "0")
     expect tab.count(css(".alert")) == 0
     tab.type("Desks in the office", "1")
-    expect tab.texts(css(".alert")) == ["Saving this moves 2 bookings to the waiting list."]
+    expect tab.texts(css(".alert :is(p, li)")) == [
+      "Saving this moves people from their desks to the waiting list:",
+      "1 person on Wednesday, Mar 3",
+      "1 person on Thursday, Mar 4",
+    ]
   })
 }
 
@@ -188,6 +192,8 @@ test "new shares for Tuesdays reach each Tuesday that isn't final, and no other 
     tab = office.manager.open_tab("/office")
     tab.type("Share of team 1 on Tuesday", "1")
     tab.type("Share of team 2 on Tuesday", "3")
+    warnings: List<Text> = ["2 people on Tuesday, Mar 2", "2 people on Tuesday, Mar 9"]
+    expect tab.texts(css(".alert li")) == warnings
     if is_late { move_clock(7h) }
     tab.click("Save shares")
 
@@ -203,6 +209,7 @@ test "new shares for Tuesdays reach each Tuesday that isn't final, and no other 
     }
 
     expect office.lineup(3) == "ann+" and office.lineup(4) == "ed flo gus1 ann bo cy2"
+    expect tab.count(css(".alert")) == 0
     expect office.told_of(3) == "" and office.told_of(4) == ""
   })
 }

@@ -28,16 +28,19 @@ export mutation set_plan(
   wanted
 }
 
-// How many bookings would lose their desks if this plan were saved.
+pub data DesksLost { key date: Date, people: Int }
+
+// The dates on which people would lose their desks if this plan were saved.
 // allow(mass-assignment): nothing is saved.
-export query desks_lost_under(_: Staff, db: State, now: Now, wanted: WeekPlan) -> Int {
-  var lost = 0
+export query desks_lost_under(_: Staff, db: State, now: Now, wanted: WeekPlan) -> List<DesksLost> {
+  var lost = List<DesksLost>()
   for date in days.dates_ahead(db, now) {
     before = days.get(db, date)
     if before.is_final(now) { continue }
     var after = copy before
     after.replan(days.new_plan_for(date, db.plan, wanted) else continue)
-    lost += after.moved_since(before).count(booking => not booking.has_desk())
+    people = after.moved_since(before).count(booking => not booking.has_desk())
+    if people > 0 { lost.push(DesksLost { date, people }) }
   }
 
   lost

@@ -11,6 +11,7 @@
 .headings { display: none; font-weight: 500 }
 .unshared .name { grid-column: span 7; color: var(--muted-foreground) }
 .team, .unshared { padding-top: 0.75rem; border-top: 1px solid var(--border) }
+.lost { margin-block: 0.25rem 0 }
 output:empty { position: absolute }
 
 @media (min-width: 48rem) {

@@ -5,7 +5,7 @@ import locale
 import widgets/toasts
 import ../../share/schedule { weekdays }
 import ../../share/week_plan { WeekPlan, WeekTeam }
-import ../../src/office
+import ../../src/office { DesksLost }
 import ./layout { Field }
 import ./wording
 
@@ -52,11 +52,7 @@ pub view PlanForm(saved: WeekPlan) {
       <TeamFields team={edit @draft.teams[i]} position={i} on.remove={_ = @draft.teams.remove(i)}/>
     }
     <Unshared spare={@spare}/>
-    if @desks_lost is some(count) and count > 0 {
-      <p class="alert warning" role="status">
-        "Saving this moves {count.with_noun("booking", "bookings")} to the waiting list."
-      </p>
-    }
+    if @desks_lost is some(lost) and not lost.is_empty() { <Warning lost={lost}/> }
     <footer>
       <button type="button" on.click={add_team()}>
         <Icon name={icons.plus}/>"Add a team"
@@ -128,4 +124,17 @@ view Unshared(spare: [Int]) {
       "The shares add up to more desks than there are on {wording.weekdays(@over)}."
     }
   </output>
+}
+
+view Warning(lost: [DesksLost]) {
+  <div class="alert warning" role="status">
+    <div>
+      <p>"Saving this moves people from their desks to the waiting list:"</p>
+      <ul class="lost">
+        for day in lost key "{day.date}" {
+          <li>"{day.people.with_noun("person", "people")} on {wording.long_day(day.date)}"</li>
+        }
+      </ul>
+    </div>
+  </div>
 }
