@@ -6,7 +6,7 @@ import ./bookings {
   CrowdedOffice, SmallOffice, book_any, crowded_office, full_office, small_office, tuesday,
 }
 import ./main { play }
-import ./office { design, divide, reschedule, sales, set_holidays }
+import ./office { design, divide, reschedule, sales, save_plan, set_holidays, uneven_week }
 import ./office_time { march }
 import ./people { employee, id_of }
 
@@ -60,6 +60,24 @@ test "a card shows the office's desks, and the reader's own team" with test_tabs
     widths =
       [1, 2, 3].map(n => tab.attribute(css(".is-within .bar :nth-child({n})"), "style") else "")
     expect widths == ["flex-grow: 2;", "flex-grow: 1;", "flex-grow: 4;"]
+  })
+}
+
+test "a card has its own weekday's share, and says if the team has none" with test_tabs {
+  play(() => {
+    SmallOffice { manager, ann, cy, .. } = small_office()
+    save_plan(manager, uneven_week())
+    (tab, no_share) = (ann.open_tab("/"), "Design has no share that day")
+    expect card(tab, 2) == ["4 of 4 desks free", "Design has 3 of its 3 left", "Book a desk"]
+    expect card(tab, 3) == ["4 of 4 desks free", no_share, "Borrow a desk"]
+    expect card(cy.open_tab("/"), 3)[1] == "Sales has 4 of its 4 left"
+
+    tab.click("Borrow a desk on Wed, Mar 3")
+    expect card(tab, 3) == ["3 of 4 desks free", "Borrowing", no_share, "Give up desk"]
+
+    set_holidays(manager, [march(10)])
+    wait(3s)
+    expect card(tab, 10) == ["Closed"] and card(tab, 17)[1] == no_share
   })
 }
 

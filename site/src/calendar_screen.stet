@@ -118,10 +118,15 @@ view DayCard(day: DaySummary, is_today: Bool) {
         <p>{wording.booking_kept}</p>
       } else if day.position is :booked(_, standing) {
         <p><StandingLabel standing={standing}/></p>
-      } else if day.is_open and day.my_team is some(team) {
-        <p class="muted">
-          "{team.name} has {max(0, team.share - team.used)} of its {team.share} left"
-        </p>
+      }
+      if day.is_open and day.my_team is some(team) {
+        if team.share == 0 {
+          <p class="muted">"{team.name} has no share that day"</p>
+        } else if day.position is not :booked(_, _) {
+          <p class="muted">
+            "{team.name} has {max(0, team.share - team.used)} of its {team.share} left"
+          </p>
+        }
       }
     </div>
     <BookingButton summary={day}/>
