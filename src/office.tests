@@ -119,6 +119,23 @@ test "the form names each weekday whose shares are over, even a closed one" with
   })
 }
 
+test "the shares form marks the weekdays that are closed" with test_tabs {
+  play(() => {
+    manager = signed_in("admin")
+    divide(manager, 4, [2])
+    tab = manager.open_tab("/office")
+    expect tab.texts(css(".headings .share")).join(", ")
+      == "Mon, Tue, Wed, Thu, Fri, Closed Sat, Closed Sun"
+
+    tab.click("Wed")
+    tab.click("Sun")
+    tab.click("Save schedule")
+    expect tab.texts(css(".headings .share")).join(", ")
+      == "Mon, Tue, Closed Wed, Thu, Fri, Closed Sat, Sun"
+    expect tab.attribute("Share of team 1 on Wednesday", "aria-description") == "Closed"
+  })
+}
+
 test "the server refuses shares that are over on any one weekday" {
   play(() => {
     manager = signed_in("admin")

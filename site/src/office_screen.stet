@@ -11,7 +11,7 @@ view OfficeScreen() at "/office" in Shell {
   <title>"Office"</title>
   <main class="flow">
     <h1>"Office"</h1>
-    <PlanForm saved={@plan}/>
+    <PlanForm saved={@plan} open_days={@schedule.open_days}/>
     <ScheduleForm saved={@schedule}/>
   </main>
 }

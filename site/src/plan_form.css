@@ -1,25 +1,38 @@
+form { max-width: 56rem }
+
 /* On a phone, a team's name is above its seven shares, and each field has a heading of its own. */
-.share-row { display: grid; grid-template-columns: repeat(7, minmax(0, 1fr)); gap: 0.25rem; align-items: start }
+.share-row { display: grid; grid-template-columns: repeat(7, minmax(0, 1fr)); gap: 0 0.25rem; align-items: end }
 .share-row input { width: 100%; min-width: 0 }
-.share-row small { display: block }
-.name { grid-column: span 4 }
-.all-week { grid-column: span 2 }
-.team > button { grid-area: 1 / 7; align-self: end; justify-self: end }
+.heading { display: block; margin-top: 0.25rem }
+.headings { display: none; font-weight: 500 }
+.team, .unshared { padding-top: 0.5rem; border-top: 1px solid var(--border) }
+.team .name { grid-area: 1 / span 4; align-self: start }
+.team .all-week { grid-area: 1 / span 2; align-self: start }
+.team > button { grid-area: 1 / 7; justify-self: end }
 .share, .all-week { text-align: center }
 .share input, .all-week input { padding-inline: 0; text-align: center; appearance: textfield }
 .share input::-webkit-inner-spin-button { display: none }
-.headings { display: none; font-weight: 500 }
+
+/* A share's parts are items of its row, so that a message about it can have the row's whole width. */
+.team .share { display: contents }
+.team .share .heading { grid-row: 2 }
+.team .share input { grid-row: 3 }
+.team .share :global(.field-error) { grid-column: 1 / -1; text-align: start }
+
+.closed input { border-style: dashed; background: var(--muted) }
+.closed-mark { display: block; color: var(--muted-foreground); font-size: 0.6875rem; font-weight: 400 }
+
+.unshared { align-items: start }
 .unshared .name { grid-column: span 7; color: var(--muted-foreground) }
-.team, .unshared { padding-top: 0.75rem; border-top: 1px solid var(--border) }
 .lost { margin-block: 0.25rem 0 }
 output:empty { position: absolute }
 
 @media (min-width: 48rem) {
-  .share-row { grid-template-columns: minmax(0, 1fr) 5.5rem repeat(7, 3.5rem) 2.25rem; gap: 0.375rem }
+  .share-row { grid-template-columns: minmax(0, 1fr) 5.5rem repeat(7, 3.5rem) 2.25rem; column-gap: 0.375rem }
+  .heading { display: none }
   .headings { display: grid }
-  .team { margin-top: -0.5rem; padding-top: 0; border-top: 0 }
-  .team small[aria-hidden] { display: none }
-  .name, .all-week, .team > button { grid-area: auto; align-self: start }
+  .team { align-items: start; margin-top: -0.5rem; padding-top: 0; border-top: 0 }
+  .team .name, .team .all-week, .team .share input, .team > button { grid-area: 1 / auto }
   .all-week { padding-inline-end: 0.75rem }
   .unshared .name { grid-column: span 2 }
 }

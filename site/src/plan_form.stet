@@ -3,13 +3,13 @@ import editing { Draft }
 import icons { Icon }
 import locale
 import widgets/toasts
-import ../../share/schedule { weekdays }
+import ../../share/schedule { Weekday, weekdays }
 import ../../share/week_plan { WeekPlan, WeekTeam }
 import ../../src/office { DesksLost }
 import ./layout { Field }
 import ./wording
 
-pub view PlanForm(saved: WeekPlan) {
+pub view PlanForm(saved: WeekPlan, open_days: [Weekday]) {
   var draft = Draft.of(saved)
   live desks = @draft.desks.value() else 0
   live spare = weekdays.map(
@@ -44,12 +44,17 @@ pub view PlanForm(saved: WeekPlan) {
         <span class="name">"Team"</span>
         <span class="all-week">"All week"</span>
         for weekday in weekdays {
-          <span class="share">{locale.weekday_name(weekday, short: true)}</span>
+          <span class="share"><WeekdayName weekday={weekday} open_days={open_days}/></span>
         }
       </div>
     }
     for i, team in @draft.teams {
-      <TeamFields team={edit @draft.teams[i]} position={i} on.remove={_ = @draft.teams.remove(i)}/>
+      <TeamFields
+        team={edit @draft.teams[i]}
+        position={i}
+        open_days={open_days}
+        on.remove={_ = @draft.teams.remove(i)}
+      />
     }
     <Unshared spare={@spare}/>
     if @desks_lost is some(lost) and not lost.is_empty() { <Warning lost={lost}/> }
@@ -62,18 +67,23 @@ pub view PlanForm(saved: WeekPlan) {
   </form>
 }
 
-view TeamFields(edit team: Draft<WeekTeam>, position: Int, on.remove) {
+view WeekdayName(weekday: Weekday, open_days: [Weekday]) {
+  if not open_days.has(weekday) { <span class="closed-mark">"Closed "</span> }
+  {locale.weekday_name(weekday, short: true)}
+}
+
+view TeamFields(edit team: Draft<WeekTeam>, position: Int, open_days: [Weekday], on.remove) {
   live number = position + 1
   live mondays = @team.shares[0].text()
   live all_week = if @team.shares.all(share => share.text() == @mondays) { @mondays } else { "" }
 
   <div class="share-row team">
     <div class="name">
-      <small aria-hidden="true">"Team"</small>
+      <small class="heading" aria-hidden="true">"Team"</small>
       <input aria-label="Name of team {@number}" value={edit @team.name} required/>
     </div>
     <div class="all-week">
-      <small aria-hidden="true">"All week"</small>
+      <small class="heading" aria-hidden="true">"All week"</small>
       <input
         aria-label="Share of team {@number} all week"
         inputmode="numeric"
@@ -82,10 +92,14 @@ view TeamFields(edit team: Draft<WeekTeam>, position: Int, on.remove) {
       />
     </div>
     for weekday in weekdays {
-      <div class="share">
-        <small aria-hidden="true">{locale.weekday_name(weekday, short: true)}</small>
+      is_closed = not open_days.has(weekday)
+      <div class="share" class.closed={is_closed}>
+        <small class="heading" aria-hidden="true">
+          <WeekdayName weekday={weekday} open_days={open_days}/>
+        </small>
         <input
           aria-label="Share of team {@number} on {locale.weekday_name(weekday)}"
+          aria-description={if is_closed { "Closed" }}
           type="number"
           min="0"
           value={edit @team.shares[weekday - 1]}
@@ -112,6 +126,9 @@ view Unshared(spare: [Int]) {
     <span class="name">"Unshared, for anyone to borrow"</span>
     for i, count in spare key i {
       <div class="share">
+        <small class="heading" aria-hidden="true">
+          {locale.weekday_name(weekdays[i], short: true)}
+        </small>
         <span class="sr-only">{locale.weekday_name(weekdays[i])}</span>
         <span class="count" class.danger={count < 0}>
           {if count < 0 { "{-count} over" } else { "{count}" }}
