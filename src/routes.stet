@@ -14,6 +14,7 @@ import ./people
 import ./reset
 import ./roster
 import ./state { database }
+import ./suggestions
 import ./usage
 
 // To keep one user from filling the server, add `calls_per_tenant` (`stet doc OVERLOAD`).
@@ -33,6 +34,7 @@ pub fn add(edit router: backend.Router) {
   people.add_routes(edit router)
   reset.add_routes(edit router)
   roster.add_routes(edit router)
+  suggestions.add_routes(edit router)
   usage.add_routes(edit router)
   backend.add_sign_out(edit router, database)
   router.background(() => account_mail.send_codes(database))

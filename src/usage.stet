@@ -41,6 +41,10 @@ pub TeamUse is fields.Fields
 pub data Report { dates: List<Date>, weekdays: List<Weekday>, teams: List<TeamUse> }
 
 export query report(_: Staff, db: State, now: Now, period: Period) -> Report {
+  report_on(db, period, now)
+}
+
+pub fn report_on(db: State, period: Period, now: Moment) -> Report {
   counted = days_in(db, period, office_time.today(db.schedule, now))
   Report {
     dates: counted.map(((date, _)) => date),

@@ -1,0 +1,127 @@
+import server/scenarios { wait }
+import ../share/plan { Plan, Team }
+import ../share/week_plan { all_week }
+import ./account { signed_in }
+import ./bookings { book_any, small_office }
+import ./main { play }
+import ./office { reschedule, save_plan, week_of, with_shares }
+import ./office_time { march }
+import ./people { employee }
+import ./usage { after_four_weeks }
+
+// Each team is its present share, its bookings and the days that count for it.
+fn suggested(teams: [(Int, Int, Int)]) -> List<Int> {
+  shares_for(teams.map(((share, bookings, days)) => WeekdayUse {
+    weekday: 1,
+    share,
+    bookings,
+    days,
+  }))
+}
+
+test "a team with no average keeps its share, and one that booked nothing doesn't" {
+  expect suggested([(2, 0, 0), (2, 0, 4), (2, 1, 4)]) == [2, 0, 4]
+}
+
+test "if no team booked, all keep their shares" {
+  expect suggested([(3, 0, 4), (1, 0, 2), (2, 0, 0)]) == [3, 1, 2]
+  expect suggested([]).is_empty()
+}
+
+test "desks that are in no share aren't handed out" {
+  expect suggested([(0, 9, 3), (0, 3, 3), (5, 0, 0)]) == [0, 0, 5]
+}
+
+test "shares go by the exact averages, and not by the totals or the rounded figures" {
+  expect suggested([(3, 4, 4), (3, 2, 1)]) == [2, 4]
+
+  // Both averages are shown as 0.3.
+  expect suggested([(1, 1, 4), (0, 1, 3)]) == [0, 1]
+
+  // The exact parts are 4/3, 1/3 and 7/3, whose fractions aren't equal as floats.
+  expect suggested([(4, 4, 3), (0, 1, 3), (0, 7, 3)]) == [2, 0, 2]
+}
+
+test "the largest office doesn't overflow, whatever each team's number of days" {
+  shares = suggested(List.filled_by(1000, i => (10, 10_000 * (i % 12 + 1), i % 12 + 1)))
+  expect shares == List.filled(1000, 10)
+}
+
+// ## Against a model
+
+type Few = Int where 0 <= it <= 12
+
+data Drawn { share: Few, bookings: Few, days: Few }
+
+// This is a multiple of any number of days that a period can have of one weekday.
+const all_days = 27_720
+
+// Hands out the pool a desk at a time, to the first team that's furthest below its exact part.
+fn model_shares(teams: [Drawn]) -> List<Int> {
+  averages = teams.map(it => if it.days == 0 { 0 } else { it.bookings * all_days / it.days })
+  if averages.all(average => average == 0) { return teams.map(it => Int(it.share)) }
+
+  pool = teams.filter(it => it.days > 0).sum(it => it.share)
+  var shares = teams.map(it => if it.days == 0 { Int(it.share) } else { 0 })
+  for _ in 0..pool {
+    in_pool = List.filled_by(teams.size, i => i).filter(i => teams[i].days > 0)
+    next = in_pool.min_by(i => (shares[i] * averages.sum() - pool * averages[i], i)) else never
+    shares[next] += 1
+  }
+
+  shares
+}
+
+test "a weekday's suggestion agrees with a plain model" (teams: List<Drawn>) {
+  shares = suggested(teams.map(it => (Int(it.share), Int(it.bookings), Int(it.days))))
+  expect shares == model_shares(teams) and shares.sum() == teams.sum(it => it.share)
+}
+
+// ## Through the server
+
+test "each weekday is worked out by itself, and nothing is saved" with scenarios {
+  play(() => {
+    manager = after_four_weeks()
+    expect manager.send(Server.suggestions.suggested_plan(:four_weeks))
+      == with_shares(week_of(4, [2, 2]), 2, [3, 1])
+    expect manager.send(Server.suggestions.suggested_plan(:days_ahead)) == week_of(4, [2, 2])
+    expect manager.send(Server.office.current_plan()) == week_of(4, [2, 2])
+  })
+}
+
+test "only a manager can get a suggestion" with scenarios {
+  play(() => {
+    asking = Server.suggestions.suggested_plan(:four_weeks)
+    expect small_office().ann.send(asking) fails e and e.kind is :forbidden
+  })
+}
+
+// An office of seven desks, with a team for each of these shares.
+fn seven_desks(shares: [Int]) -> WeekPlan {
+  teams =
+    List.filled_by(shares.size, i => Team { id: i + 1, name: "Team {i + 1}", share: shares[i] })
+  all_week(Plan { desks: 7, teams })
+}
+
+test "a newer team goes by its own days, and the newest keeps its share" with scenarios {
+  play(() => {
+    manager = signed_in("admin")
+    reschedule(manager, wanted => { wanted.open_days = [3] })
+    save_plan(manager, seven_desks([1, 1]))
+    var people = [employee("a", 1), employee("b", 2)].map(it => copy it)
+    for week in 0..4 {
+      if week == 2 {
+        save_plan(manager, seven_desks([1, 1, 3]))
+        people.push(employee("c", 3))
+      }
+
+      for person in people { book_any(person, march(3 + week * 7)) }
+      wait(if week < 3 { 24h * 7 } else { 24h * 3 }, jumps: 20)
+    }
+
+    present = seven_desks([1, 1, 3, 1])
+    save_plan(manager, present)
+    expect manager.send(Server.suggestions.suggested_plan(:four_weeks))
+      == with_shares(present, 3, [2, 2, 1, 1])
+  })
+}
