@@ -136,6 +136,42 @@ test "the shares form marks the weekdays that are closed" with test_tabs {
   })
 }
 
+// Each marked share, as what it is now and what it was.
+pub fn marked(tab: BrowserTab) -> List<Text> {
+  var found = List<Text>()
+  for number in 1..=tab.count(css(".share-row.team")) {
+    for day in "Monday Tuesday Wednesday Thursday Friday Saturday Sunday".words() {
+      label = "Share of team {number} on {day}"
+      mark = tab.texts(css(".changed:has([aria-label='{label}']) .was")).join("")
+      if not mark.is_empty() { found.push("{number} {day}: {tab.value(label)}, {mark}") }
+    }
+  }
+
+  found
+}
+
+test "the shares form marks each figure that differs from the saved one" with test_tabs {
+  play(() => {
+    manager = signed_in("admin")
+    save_plan(manager, uneven_week())
+    tab = manager.open_tab("/office")
+    expect marked(tab).is_empty()
+
+    // Sales is marked by its own shares, though it's now first.
+    tab.click("Remove team 1")
+    tab.type("Share of team 1 all week", "2")
+    tab.click("Add a team")
+    tab.type("Name of team 2", "Support")
+    tab.type("Share of team 2 on Friday", "1")
+    tab.type("Desks in the office", "5")
+    expect marked(tab) == ["1 Tuesday: 2, was 1", "1 Wednesday: 2, was 4"]
+    expect tab.texts(css(".desks .was")) == ["was 4"]
+
+    tab.click("Save shares")
+    expect marked(tab).is_empty() and not tab.has_text(css("form:has(.desks)"), "was")
+  })
+}
+
 test "the server refuses shares that are over on any one weekday" {
   play(() => {
     manager = signed_in("admin")

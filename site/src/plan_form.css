@@ -17,10 +17,14 @@ form { max-width: 56rem }
 .team .share { display: contents }
 .team .share .heading { grid-row: 2 }
 .team .share input { grid-row: 3 }
+.team .share .was { grid-row: 4 }
 .team .share :global(.field-error) { grid-column: 1 / -1; text-align: start }
 
 .closed input { border-style: dashed; background: var(--muted) }
 .closed-mark { display: block; color: var(--muted-foreground); font-size: 0.6875rem; font-weight: 400 }
+
+.changed input { border-color: var(--primary); background: color-mix(in oklab, var(--primary) 12%, var(--card)); font-weight: 600 }
+.was { color: var(--primary); font-size: 0.75rem }
 
 .unshared { align-items: start }
 .unshared .name { grid-column: span 7; color: var(--muted-foreground) }
@@ -33,6 +37,8 @@ output:empty { position: absolute }
   .headings { display: grid }
   .team { align-items: start; margin-top: -0.5rem; padding-top: 0; border-top: 0 }
   .team .name, .team .all-week, .team .share input, .team > button { grid-area: 1 / auto }
+  .team .share .was { grid-row: 2 }
+  .team::before { content: ""; grid-area: 2 / span 2 }
   .all-week { padding-inline-end: 0.75rem }
   .unshared .name { grid-column: span 2 }
 }

@@ -38,7 +38,10 @@ pub view PlanForm(saved: WeekPlan, open_days: [Weekday]) {
         "Each team is guaranteed its share of each weekday. Others may borrow what it doesn't use."
       </p>
     </hgroup>
-    <Field label="Desks in the office" type="number" min="0" value={edit @draft.desks} required/>
+    <div class="desks">
+      <Field label="Desks in the office" type="number" min="0" value={edit @draft.desks} required/>
+      <small class="was">{mark_for(@draft.desks.value(), saved.desks)}</small>
+    </div>
     if not @draft.teams.is_empty() {
       <div class="share-row headings" aria-hidden="true">
         <span class="name">"Team"</span>
@@ -51,6 +54,7 @@ pub view PlanForm(saved: WeekPlan, open_days: [Weekday]) {
     for i, team in @draft.teams {
       <TeamFields
         team={edit @draft.teams[i]}
+        saved={saved.teams.first_where(it => team.id.value() == it.id)}
         position={i}
         open_days={open_days}
         on.remove={_ = @draft.teams.remove(i)}
@@ -72,7 +76,7 @@ view WeekdayName(weekday: Weekday, open_days: [Weekday]) {
   {locale.weekday_name(weekday, short: true)}
 }
 
-view TeamFields(edit team: Draft<WeekTeam>, position: Int, open_days: [Weekday], on.remove) {
+view TeamFields(edit team: Draft<WeekTeam>, saved: WeekTeam?, position: Int, open_days: [Weekday], on.remove) {
   live number = position + 1
   live mondays = @team.shares[0].text()
   live all_week = if @team.shares.all(share => share.text() == @mondays) { @mondays } else { "" }
@@ -93,18 +97,20 @@ view TeamFields(edit team: Draft<WeekTeam>, position: Int, open_days: [Weekday],
     </div>
     for weekday in weekdays {
       is_closed = not open_days.has(weekday)
-      <div class="share" class.closed={is_closed}>
+      mark = mark_for(@team.shares[weekday - 1].value(), saved?.share_on(weekday))
+      <div class="share" class.closed={is_closed} class.changed={not mark.is_empty()}>
         <small class="heading" aria-hidden="true">
           <WeekdayName weekday={weekday} open_days={open_days}/>
         </small>
         <input
           aria-label="Share of team {@number} on {locale.weekday_name(weekday)}"
-          aria-description={if is_closed { "Closed" }}
+          aria-description={"{if is_closed { "Closed" } else { "" }} {mark}".trim()}
           type="number"
           min="0"
           value={edit @team.shares[weekday - 1]}
           required
         />
+        <small class="was" aria-hidden="true">{mark}</small>
       </div>
     }
     <button
@@ -116,6 +122,11 @@ view TeamFields(edit team: Draft<WeekTeam>, position: Int, open_days: [Weekday],
       <Icon name={icons.x}/>
     </button>
   </div>
+}
+
+// What's shown under a figure that differs from the saved one. A new team has none saved.
+fn mark_for(typed: Int?, saved: Int?) -> Text {
+  if saved is some(figure) and typed != figure { "was {figure}" } else { "" }
 }
 
 // `spare` has each weekday's unshared desks, and is negative where the shares are over.
