@@ -142,7 +142,9 @@ fn set_up_users(name: Str) -> Customer {
   Customer {
     people: [user],
     staff: [copy admin],  // They may see every user's data.
-    staff_only: ["/_calls/people/*", "/_calls/office/*", "/_calls/suggestions/*", "/_calls/usage/*"],
+    staff_only: [
+      "/_calls/people/*", "/_calls/office/*", "/_calls/suggestions/*", "/_calls/usage/*",
+    ],
 
     // `leavers` only tries private records that have ids, and a day is shared.
     refused: [(signed_out, needs_signing_in), (leaver, needs_signing_in)],

@@ -5,8 +5,11 @@ import ../share/week_plan { WeekPlan, WeekTeam }
 import ./state { State }
 import ./usage { Period, TeamUse, WeekdayUse }
 
-export query suggested_plan(_: Staff, db: State, now: Now, period: Period) -> WeekPlan {
-  suggest(db.plan, usage.report_on(db, period, now).teams)
+// The form gets both at once, so that it never mixes a suggestion with another plan than its own.
+pub data Suggestion { saved: WeekPlan, suggested: WeekPlan }
+
+export query from_usage(_: Staff, db: State, now: Now, period: Period) -> Suggestion {
+  Suggestion { saved: db.plan, suggested: suggest(db.plan, usage.report_on(db, period, now).teams) }
 }
 
 // `used` has the plan's teams, in the same order.

@@ -1,12 +1,14 @@
+import test_tabs { css }
 import server/scenarios { wait }
 import ../share/plan { Plan, Team }
 import ../share/week_plan { all_week }
 import ./account { signed_in }
 import ./bookings { book_any, small_office }
 import ./main { play }
-import ./office { reschedule, save_plan, week_of, with_shares }
+import ./office { marked, reschedule, save_plan, week_of, with_shares }
 import ./office_time { march }
 import ./people { employee }
+import ./roster
 import ./usage { after_four_weeks }
 
 // Each team is its present share, its bookings and the days that count for it.
@@ -82,16 +84,16 @@ test "a weekday's suggestion agrees with a plain model" (teams: List<Drawn>) {
 test "each weekday is worked out by itself, and nothing is saved" with scenarios {
   play(() => {
     manager = after_four_weeks()
-    expect manager.send(Server.suggestions.suggested_plan(:four_weeks))
+    expect manager.send(Server.suggestions.from_usage(:four_weeks)).suggested
       == with_shares(week_of(4, [2, 2]), 2, [3, 1])
-    expect manager.send(Server.suggestions.suggested_plan(:days_ahead)) == week_of(4, [2, 2])
+    expect manager.send(Server.suggestions.from_usage(:days_ahead)).suggested == week_of(4, [2, 2])
     expect manager.send(Server.office.current_plan()) == week_of(4, [2, 2])
   })
 }
 
 test "only a manager can get a suggestion" with scenarios {
   play(() => {
-    asking = Server.suggestions.suggested_plan(:four_weeks)
+    asking = Server.suggestions.from_usage(:four_weeks)
     expect small_office().ann.send(asking) fails e and e.kind is :forbidden
   })
 }
@@ -121,7 +123,97 @@ test "a newer team goes by its own days, and the newest keeps its share" with sc
 
     present = seven_desks([1, 1, 3, 1])
     save_plan(manager, present)
-    expect manager.send(Server.suggestions.suggested_plan(:four_weeks))
+    expect manager.send(Server.suggestions.from_usage(:four_weeks)).suggested
       == with_shares(present, 3, [2, 2, 1, 1])
+  })
+}
+
+// ## Through the page
+
+test "a suggestion fills in the form, and changes nothing if the manager leaves"
+    with scenarios, test_tabs {
+  play(() => {
+    manager = after_four_weeks()
+    tab = manager.open_tab("/usage")
+    tab.click("Suggest shares")
+    expect marked(tab) == ["1 Tuesday: 3, was 2", "2 Tuesday: 1, was 2"]
+    expect tab.count(css(".changed")) == 2 and tab.value("Share of team 2 on Thursday") == "2"
+
+    tab.type("Share of team 1 on Friday", "0")
+    tab.click(each("Leave without saving", "Calendar"))
+    teams = manager.send(Server.roster.of_day(march(30))).teams
+    expect teams.map(team => team.share_use.share) == [2, 2]
+    expect manager.send(Server.office.current_plan()) == week_of(4, [2, 2])
+
+    tab.click("Office")
+    expect marked(tab).is_empty()
+  })
+}
+
+test "a suggestion goes by the chosen period" with scenarios, test_tabs {
+  play(() => {
+    manager = after_four_weeks()
+    book_any(signed_in("s0"), march(29))
+    tab = manager.open_tab("/usage")
+    tab.click("Booked ahead")
+    tab.click("Suggest shares")
+    expect marked(tab) == ["1 Monday: 0, was 2", "2 Monday: 4, was 2"]
+    tab.click("Leave without saving")
+    expect tab.is_visible("Totals for 1 day")
+  })
+}
+
+test "a suggestion warns of lost desks, and can be saved as it is or edited"
+    with scenarios, test_tabs {
+  play(() => {
+    (manager, is_edited) = (after_four_weeks(), each(false, true))
+    for name in "s0 s1 d0 d1 d2".words() { book_any(signed_in(name), march(30)) }
+    tab = manager.open_tab("/usage/suggestion/four_weeks")
+    expect tab.texts(css(".alert li")) == ["1 person on Tuesday, Mar 30"]
+
+    var wanted = with_shares(week_of(4, [2, 2]), 2, [3, 1])
+    if is_edited {
+      tab.type("Share of team 1 on Friday", "0")
+      wanted = with_shares(wanted, 5, [0, 2])
+    }
+
+    tab.click("Save shares")
+    expect manager.send(Server.office.current_plan()) == wanted
+    expect tab.address() == "/office" and marked(tab).is_empty()
+
+    tab.visit("/usage")
+    expect tab.texts(css(".by-weekday tbody tr:first-child .share"))[..2]
+      == ["Share of 2", "Share of 3"]
+  })
+}
+
+test "a suggestion that's left open doesn't undo another manager's shares"
+    with scenarios, test_tabs {
+  play(() => {
+    (manager, has_begun) = (after_four_weeks(), each(false, true))
+    tab = manager.open_tab("/usage")
+    tab.click("Suggest shares")
+    if has_begun { tab.type("Share of team 1 on Monday", "1") }
+    theirs = with_shares(week_of(6, [2, 2]), 5, [2, 4])
+    save_plan(manager, theirs)
+    wait(3s)
+    tab.click("Save shares")
+    expect manager.send(Server.office.current_plan())
+      == if has_begun { theirs } else { with_shares(theirs, 2, [3, 1]) }
+    if not has_begun { return }
+
+    // The team that they haven't edited follows the new suggestion, which has the other's Friday.
+    expect marked(tab) == ["1 Monday: 1, was 2", "1 Tuesday: 3, was 2", "2 Tuesday: 1, was 2"]
+    tab.click("Keep mine")
+    tab.click("Save shares")
+    expect manager.send(Server.office.current_plan())
+      == with_shares(with_shares(theirs, 1, [1, 2]), 2, [3, 1])
+  })
+}
+
+test "an employee can't open a suggestion" with scenarios, test_tabs {
+  play(() => {
+    tab = small_office().ann.open_tab("/usage/suggestion/four_weeks")
+    expect tab.count(css("form")) == 0 and tab.is_visible("Go to the calendar")
   })
 }

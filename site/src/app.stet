@@ -11,6 +11,7 @@ import ./office_screen
 import ./people_screen
 import ./reset_screens
 import ./sign_in { SignInForm }
+import ./suggestion_screen
 import ./usage_screen
 
 const config = site.Config {}

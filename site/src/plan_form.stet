@@ -9,8 +9,8 @@ import ../../src/office { DesksLost }
 import ./layout { Field }
 import ./wording
 
-pub view PlanForm(saved: WeekPlan, open_days: [Weekday]) {
-  var draft = Draft.of(saved)
+pub view PlanForm(saved: WeekPlan, open_days: [Weekday], suggested: WeekPlan? = none, on.save) {
+  var draft = Draft.of(saved).preset((edit new) => if suggested is some(it) { new.set(it) })
   live desks = @draft.desks.value() else 0
   live spare = weekdays.map(
     weekday => @desks - @draft.teams.sum(team => team.shares[weekday - 1].value() else 0)
@@ -30,6 +30,7 @@ pub view PlanForm(saved: WeekPlan, open_days: [Weekday]) {
     on.submit={
       await Server.office.set_plan(form)
       toasts.show("The shares are saved.", kind: :success)
+      await on.save()
     }
   >
     <hgroup>
@@ -76,12 +77,18 @@ view WeekdayName(weekday: Weekday, open_days: [Weekday]) {
   {locale.weekday_name(weekday, short: true)}
 }
 
-view TeamFields(edit team: Draft<WeekTeam>, saved: WeekTeam?, position: Int, open_days: [Weekday], on.remove) {
+view TeamFields(
+  edit team: Draft<WeekTeam>,
+  saved: read WeekTeam?,
+  position: Int,
+  open_days: [Weekday],
+  on.remove,
+) {
   live number = position + 1
   live mondays = @team.shares[0].text()
   live all_week = if @team.shares.all(share => share.text() == @mondays) { @mondays } else { "" }
 
-  <div class="share-row team">
+  <div class="share-row team" tabindex="-1" form-part={edit @team.shares}>
     <div class="name">
       <small class="heading" aria-hidden="true">"Team"</small>
       <input aria-label="Name of team {@number}" value={edit @team.name} required/>

@@ -19,7 +19,10 @@ view UsageScreen(edit period: Period = :four_weeks) at "/usage" in Shell {
         <h1>"Usage"</h1>
         <p>"What each team has booked, against its share."</p>
       </hgroup>
-      <a class="button" href="/office">"Change the shares"</a>
+      <div class="row">
+        <a class="button" href="/office">"Change the shares"</a>
+        <a class="button primary" href="/usage/suggestion/{@period.name}">"Suggest shares"</a>
+      </div>
     </header>
     <tabs.Tabs
       id="periods"
