@@ -1,12 +1,15 @@
 // What a manager's changes do to days that people have already booked.
 import calls { Edit, Seen }
+import tasks
 import test_tabs { css }
-import server/scenarios { TestClient, move_clock, wait }
+import server/scenarios { TestClient, checkpoint, move_clock, wait }
 import ./account { signed_in }
 import ./bookings { SmallOffice, book_any, full_office, small_office }
 import ./calendar { position_on, seen_booking, standing_on }
 import ./main { play }
-import ./office { design, divide, reschedule, save_plan, sales, support, uneven_week }
+import ./office {
+  design, divide, reschedule, save_plan, sales, support, uneven_week, week_of, with_shares,
+}
 import ./office_time { march }
 import ./people { employee, id_of }
 import ./notices
@@ -222,5 +225,46 @@ test "a change of team goes by each day's own shares" {
     expect office.lineup(2) == "ed flo+ gus1 bo cy ann2"
     expect office.lineup(3) == "ann"
     expect office.lineup(4) == "ed flo gus1 bo cy ann2"
+  })
+}
+
+test "new shares for Tuesdays only mail those who move on a Tuesday" {
+  play(() => {
+    (office, since) = (uneven_office([2, 4]), checkpoint())
+    save_plan(office.manager, with_shares(uneven_week(), 2, [2, 2]))
+    wait(1h)
+    mails = since.outgoing_calls("MAIL")
+    expect mails.size == 2 and mails.all(mail => mail.body.contains("Tuesday, March 2"))
+    expect ["flo", "cy"].all(name => since.outgoing_calls("MAIL {name}@example.com").size == 1)
+  })
+}
+
+test "new shares for another weekday move nobody, even after the clock is set back" {
+  play(() => {
+    SmallOffice { manager, bo, cy, .. } = full_office()
+    wait(8h)
+    expect book_any(cy) is :wait
+    divide(manager, 2, [0, 2])
+    move_clock(-1h)
+    save_plan(manager, with_shares(week_of(2, [0, 2]), 3, [1, 1]))
+    expect standing_on(bo) == :borrowing(1) and standing_on(cy) == :waiting(1)
+  })
+}
+
+test "two managers race to change different weekdays, and just one weekday changes" {
+  play(() => {
+    office = uneven_office([2, 4])
+    savings = [2, 4].map(weekday => {
+      Server.office.set_plan(Edit.of(uneven_week(), with_shares(uneven_week(), weekday, [1, 3])))
+    })
+
+    are_saved = simulate(only: [], () => {
+      tasks.map_index(2, i => office.manager.post_call(savings[i]).status() == 200)
+    })
+
+    moved = "ed flo gus ann bo1 cy2"
+    expect are_saved[0] != are_saved[1]
+    expect office.lineup(2) == if are_saved[0] { moved } else { "ed flo1 gus2 ann bo cy" }
+    expect office.lineup(4) == if are_saved[1] { moved } else { "ed flo gus1 ann bo cy2" }
   })
 }

@@ -9,7 +9,7 @@ import ./calendar { seen_booking }
 import ./day { Model }
 import ./main { play }
 import ./news { News }
-import ./office { divide, reschedule, set_holidays }
+import ./office { divide, reschedule, save_plan, set_holidays, with_shares }
 import ./office_time { march, moment }
 import ./people { employee, id_of }
 
@@ -20,6 +20,7 @@ type Few = Int where 0 <= it <= 2
 type Step =
   | book_or_cancel(Who)
   | replan(shares: [Few; 3], has_spare: Bool)
+  | pass_share(is_tuesday: Bool, from: TeamNumber, to: TeamNumber)
   | set_cutoff(time.Hour)
   | close_or_reopen(is_tuesday: Bool)
   | move(Who, TeamNumber)
@@ -27,10 +28,12 @@ type Step =
   | wait_five_hours
   | restart
 
-// Hours count from the start of Monday. `tickets` and `notices` are by person.
+// Hours count from the start of Monday. `tickets` and `notices` are by person. `weekday_shares` is
+// what the manager has set for this day's weekday, which `seats` only follows until the cutoff.
 data ModelDay {
   day_of_month: Int,
   cutoff_hour: Int,
+  weekday_shares: List<Int> = [1, 1, 1],
   seats: Model = Model { desks: 3, shares: [1, 1, 1] },
   tickets: Map<Int, Int> = Map(),
   issued: Int = 0,
@@ -58,6 +61,19 @@ fn ModelDay.cancel(edit self, who: Int) {
   @seats.settle(may_displace: false)
 }
 
+fn ModelDay.take_shares(edit self, take desks: Int) {
+  (@seats.desks, @seats.shares) = (desks, copy @weekday_shares)
+  @seats.settle(may_displace: true)
+}
+
+// One team's whole share of this weekday goes to another.
+fn ModelDay.shares_after_passing(self, from: TeamNumber, to: TeamNumber) -> List<Int> {
+  var shares = copy @weekday_shares
+  passed = replace(edit shares[from], 0)
+  shares[to] += passed
+  shares
+}
+
 fn ModelDay.is_open_after(self, step: Step) -> Bool {
   if step == :close_or_reopen(@day_of_month == 2) { not @is_open } else { @is_open }
 }
@@ -70,10 +86,13 @@ fn ModelDay.follow(edit self, step: Step, teams: [Int?], hour: Int) {
     :book_or_cancel(who) => if teams[who] is some(team) {
       if @tickets.has(who) { @cancel(who) } else if @is_open { @book(who, team, hour) }
     }
-    :replan(shares, has_spare) => if not is_final {
-      @seats.shares = shares.map(share => Int(share))
-      @seats.desks = @seats.shares.sum() + Int(has_spare)
-      @seats.settle(may_displace: true)
+    :replan(shares, has_spare) => {
+      @weekday_shares = shares.map(share => Int(share))
+      if not is_final { @take_shares(@weekday_shares.sum() + Int(has_spare)) }
+    }
+    :pass_share(is_tuesday, from, to) => if is_tuesday == (@day_of_month == 2) {
+      @weekday_shares = @shares_after_passing(from, to)
+      if not is_final { @take_shares(@seats.desks) }
     }
     :set_cutoff(at) => if not is_final { @cutoff_hour = @hour_on_eve(at) }
     :close_or_reopen(_) => @is_open = @is_open_after(step)
@@ -127,6 +146,12 @@ fn Trial.take_step(edit self, step: Step) {
       wanted = shares.map(share => Int(share))
       divide(@manager, wanted.sum() + Int(has_spare), wanted)
     }
+    :pass_share(is_tuesday, from, to) => {
+      modeled = @days[if is_tuesday { 0 } else { 1 }]
+      (saved, shares) =
+        (@manager.send(Server.office.current_plan()), modeled.shares_after_passing(from, to))
+      save_plan(@manager, with_shares(saved, march(modeled.day_of_month).weekday(), shares))
+    }
     :set_cutoff(at) => {
       made_final = @days.filter(it => it.hour_on_eve(at) <= @hour < it.cutoff_hour)
       confirmed = made_final.map(it => march(it.day_of_month))
@@ -168,6 +193,7 @@ fn Trial.compare(self) {
     shown = @manager.send(Server.roster.of_day(march(modeled.day_of_month)))
     expect shown.cutoff == moment("2027-03-01T00:00:00Z") + 1h * modeled.cutoff_hour
     expect shown.summary.desks == modeled.seats.desks
+    expect shown.teams.map(team => team.share_use.share) == modeled.seats.shares
     in_order = modeled.tickets.keys().sorted_by(who => modeled.tickets.get(who) else 0)
     expect shown.people.map(it => (copy it.name, some(it.standing is not :waiting(_))))
       == in_order.map(who => ("p{who}", modeled.has_desk(who)))

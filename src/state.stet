@@ -83,6 +83,7 @@ pub State is saved_state.Stored {
     keep_bookings_owned(before, after, booker_id, edit tx)
     keep_moves_fair(before, after, edit tx)
     keep_copies_current(before, after, edit tx)
+    if after.plan != before.plan { keep_other_weekdays(before, after, edit tx) }
     if after.schedule != before.schedule { keep_schedule_rules(before, after, edit tx) }
   }
 
@@ -157,6 +158,21 @@ fn keep_copies_current(before: State, after: State, edit tx: saved_state.Tx) {
   keep_up = day_copies.keep_up(before, after, office_time.today(before.schedule, tx.now), tx.now)
   kept_copies = tx.keeps_rule("until its cutoff, a day has the office's shares and cutoff", keep_up)
   proved require kept_copies
+}
+
+fn keep_other_weekdays(before: State, after: State, edit tx: saved_state.Tx) {
+  same_days = after.days.all_changes(before.days, (date, _, _) => is_replanned(before, after, date))
+  kept_days = tx.keeps_rule("new shares move nobody on another weekday", same_days)
+  proved require kept_days
+
+  same_notices =
+    after.notices.all_changes(before.notices, (key, _, _) => is_replanned(before, after, key.1))
+  kept_notices = tx.keeps_rule("new shares change no notice about another weekday", same_notices)
+  proved require kept_notices
+}
+
+fn is_replanned(before: State, after: State, date: Date) -> Bool {
+  after.plan.on(date.weekday()) != before.plan.on(date.weekday())
 }
 
 fn keep_schedule_rules(before: State, after: State, edit tx: saved_state.Tx) {

@@ -1,7 +1,7 @@
 // These tests break each rule in `State.rules` on purpose. The mutations never do, so nothing else
 // would notice if a rule were weakened or removed.
 import ./day { booked_day, cutoff, in_time, team_of }
-import ./office { design, plan_of, sales, support, week_of }
+import ./office { design, plan_of, sales, support, week_of, with_shares }
 
 // The rules are run on January 1, 1970.
 const tomorrow = Date { year: 1970, month: 1, day: 2 }
@@ -235,6 +235,40 @@ test "until its cutoff, a day has the office's shares and cutoff" {
     plan: db.plan.on(day_after.weekday()),
     cutoff: cutoff + 24h,
   })) is none
+}
+
+// Meg gives one weekday new shares, and makes this edit in the same change. Tomorrow is a Friday.
+fn broken_by_resharing(weekday: Int, make_edit: fn(edit State)) -> Text? {
+  broken_rule("meg", db => {
+    db.plan = with_shares(db.plan, weekday, [2, 2, 0])
+    make_edit(edit db)
+  })
+}
+
+test "a day only takes the new shares of its own weekday" {
+  weekday = each(4, 5)
+  unchanged = broken_by_resharing(weekday, _ => {})
+  replanned = broken_by_resharing(weekday, db => {
+    _ = db.days.update(tomorrow, saved => saved.replan(plan_of(4, [2, 2, 0])))
+  })
+
+  if weekday == 5 {
+    expect unchanged == "until its cutoff, a day has the office's shares and cutoff"
+    expect replanned is none
+  } else {
+    expect unchanged is none and replanned == "a day's shares are the ones that the manager set"
+  }
+}
+
+test "new shares change nobody's desk or notice on another weekday" {
+  expect broken_by_resharing(4, db => {
+    db.memberships.remove("d2")
+    _ = db.days.update(tomorrow, saved => saved.cancel("d2"))
+  }) == "new shares move nobody on another weekday"
+
+  notice = Private("d1", Notice { has_desk: true, at: in_time })
+  expect broken_by_resharing(4, db => db.notices.put(("d1", tomorrow), notice))
+    == "new shares change no notice about another weekday"
 }
 
 test "a day that's behind the office, since the clock was set back, can still be booked" {
