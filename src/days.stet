@@ -23,6 +23,10 @@ pub fn get(db: State, date: Date) -> Day {
 // Saves a day, and if it's open, tells everyone who has gained or lost a desk.
 pub fn save(edit db: State, edit tx: Tx, date: Date, take changed: Day) {
   claim db.days.differs_only_at(old db.days, date) and identical(db.days.row(date), some(changed))
+  claim every key: (Text, Date) {
+    key.1 == date or identical(db.notices.row(key), old db.notices.row(key))
+  }
+
   claim tx.now == old tx.now and tx.user_id == old tx.user_id and tx.role == old tx.role
 
   if db.days.get(date) is some(earlier) { notices.post(edit db, edit tx, date, earlier, changed) }
@@ -54,6 +58,10 @@ pub fn carry(edit db: State, edit tx: Tx, change: Change) {
     }
   }
 
+  claim every key: (Text, Date) {
+    change.reaches(key.1) or identical(db.notices.row(key), old db.notices.row(key))
+  }
+
   dates = dates_ahead(db, tx.now)
   for done, date in dates {
     invariant tx.now == old tx.now and tx.user_id == old tx.user_id and tx.role == old tx.role
@@ -63,6 +71,10 @@ pub fn carry(edit db: State, edit tx: Tx, change: Change) {
       } else {
         identical(db.days.row(it), old db.days.row(it))
       }
+    }
+
+    invariant every key: (Text, Date) {
+      change.reaches(key.1) or identical(db.notices.row(key), old db.notices.row(key))
     }
 
     earlier = db.days.get(date) else continue
@@ -114,6 +126,10 @@ pub fn new_plan_for(date: Date, earlier: WeekPlan, wanted: WeekPlan) -> Plan? {
   if new_plan == earlier.on(date.weekday()) { none } else { new_plan }
 }
 
+spec fn Change.reaches(self, date: Date) -> Bool {
+  if self is :plan(earlier, wanted) { new_plan_for(date, earlier, wanted) is not none }
+}
+
 // What a change does to a day, as far as the proofs in `State.rules` need to know.
 pub spec fn is_carried(change: Change, date: Date, was: Day, saved: Day, now: Moment) -> Bool {
   is_in_time = now < was.cutoff
@@ -136,6 +152,7 @@ pub spec fn is_carried(change: Change, date: Date, was: Day, saved: Day, now: Mo
       :leaver(person_id) => rebooks_only(was, saved, person_id, none)
       else => rebooks_only(was, saved, none, none)
     }
+    and (change.reaches(date) or identical(saved, was))
     and (change is not :schedule(_) or saved.bookings == was.bookings)
     and day_changes.respects_cutoff(was, saved, none, now)
     and if day_rules.is_sound(was) {

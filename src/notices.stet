@@ -16,6 +16,10 @@ pub data ShownNotice { key date: Date, news: News, at: Moment }
 
 // A person has at most one notice for each day, and it always agrees with their booking.
 pub fn post(edit db: State, edit tx: Tx, date: Date, earlier: Day, changed: Day) {
+  claim every key: (Text, Date) {
+    key.1 == date or identical(db.notices.row(key), old db.notices.row(key))
+  }
+
   still_booked = Set.of(changed.bookings.map(booking => copy booking.person_id))
   for booking in earlier.bookings {
     if not still_booked.has(booking.person_id) { db.notices.remove((booking.person_id, date)) }

@@ -4,7 +4,7 @@ import time { Date }
 import server/backend { Now, Staff }
 import ../share/plan { TeamId }
 import ../share/schedule { Weekday, weekdays }
-import ../share/week_plan { WeekTeam }
+import ../share/week_plan { WeekPlan, WeekTeam }
 import ./day { Day }
 import ./day_rules { over_share }
 import ./office_time { add_days }
@@ -22,7 +22,7 @@ pub data DayUse { key date: Date, share: Int, used: Int, borrowed: Int, unused: 
 pub data Habit { days: Int, total: Int, is_kept: Bool, kept_on: List<Weekday> }
 
 // A team's present share of one weekday, and all that it booked on those `days` that count for it.
-pub data WeekdayUse { weekday: Weekday, share: Int, bookings: Int, days: Int }
+pub data WeekdayUse { weekday: Weekday, share: Int, bookings: Size, days: Size }
 
 pub data TeamUse {
   key id: TeamId,
@@ -45,6 +45,8 @@ export query report(_: Staff, db: State, now: Now, period: Period) -> Report {
 }
 
 pub fn report_on(db: State, period: Period, now: Moment) -> Report {
+  claim has_shares_of(db.plan, result.teams)
+
   counted = days_in(db, period, office_time.today(db.schedule, now))
   Report {
     dates: counted.map(((date, _)) => date),
@@ -52,6 +54,13 @@ pub fn report_on(db: State, period: Period, now: Moment) -> Report {
       db.schedule.open_days.has(weekday) or counted.any(((date, _)) => date.weekday() == weekday)
     }),
     teams: db.plan.teams.map(team => total(team, use_by(team.id, counted))),
+  }
+}
+
+pub spec fn has_shares_of(present: WeekPlan, used: [TeamUse]) -> Bool {
+  used.size == present.teams.size and every i, team in present.teams {
+    used[i].by_weekday.size == 7
+      and every at in 0..7 { used[i].by_weekday[at].share == team.shares[at] }
   }
 }
 
