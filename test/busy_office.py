@@ -1,5 +1,7 @@
 #!/usr/bin/env python3
-"""Has 300 people rush for a week's 200 desks, restarts the built server, and closes that week."""
+"""Has 300 people rush for a week's 200 desks, restarts the built server, closes and reopens that
+week, and changes one weekday's shares."""
+import datetime
 import json
 import os
 import re
@@ -81,6 +83,10 @@ def set_plan(manager, desks):
     call(manager, "office/set_plan", change=change)
 
 
+def weekday_of(date):
+    return datetime.date.fromisoformat(date).weekday()
+
+
 def rush(people, dates):
     def book(person):
         for date in dates:
@@ -93,12 +99,31 @@ def rush(people, dates):
     print(f"{len(people) * len(dates)} bookings took {time.monotonic() - began:.1f} s")
 
 
-def close(manager, dates):
+def try_suggestion_on_monday(manager, dates):
+    plans = call(manager, "suggestions/from_usage", period="days_ahead")
+    saved, suggested = plans["saved"], plans["suggested"]
+    for team, share in zip(suggested["teams"], [67, 67, 66]):
+        assert team["shares"] == [share] * 5 + [SHARES[team["id"]]] * 2
+        team["shares"] = [share] + [SHARES[team["id"]]] * 6
+
+    lost = call(manager, "office/desks_lost_under", wanted=suggested)
+    assert lost == [{"date": dates[0], "people": 3 + 34}], lost
+    call(manager, "office/set_plan", change={"was": saved, "now": suggested})
+    assert desks_by_team(manager, dates[0]) == [67, 67, 66]
+    for date in dates[1:]:
+        assert desks_by_team(manager, date) == [30, 70, 100], date
+
+
+def set_holidays(manager, dates):
     was = call(manager, "office/current_schedule")
     holidays = [{"id": id, "date": date} for id, date in enumerate(dates)]
-    began = time.monotonic()
     change = {"was": was, "now": dict(was, holidays=holidays)}
     call(manager, "office/set_schedule", change=change)
+
+
+def close(manager, dates):
+    began = time.monotonic()
+    set_holidays(manager, dates)
     print(f"closing {len(dates)} days took {time.monotonic() - began:.1f} s")
 
 
@@ -130,6 +155,9 @@ try:
     wait_for(lambda: count_closure_mails() == 200 * len(dates))
     for date in dates:
         assert desks_by_team(manager, date) == [30, 70, 100], date
+
+    set_holidays(manager, [])
+    try_suggestion_on_monday(manager, sorted(dates, key=weekday_of))
 finally:
     server.kill()
     server.wait()
