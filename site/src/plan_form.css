@@ -31,7 +31,7 @@ form { max-width: 56rem }
 .lost { margin-block: 0.25rem 0 }
 output:empty { position: absolute }
 
-@media (min-width: 48rem) {
+@media (min-width: 56rem) {
   .share-row { grid-template-columns: minmax(0, 1fr) 5.5rem repeat(7, 3.5rem) 2.25rem; column-gap: 0.375rem }
   .heading { display: none }
   .headings { display: grid }
