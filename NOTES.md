@@ -1,7 +1,7 @@
 # Notes
 
 ## Open questions
-None.
+- Someone who hasn't booked a closed day still sees its lists "Who's in", "First to be displaced" and "Waiting list", since only the cutoff and the counts were to go. Should they see the plain list of who has booked, as those who have booked it do?
 
 ## Rules that always hold
 
@@ -39,7 +39,7 @@ None.
 
 ## Other rules
 - Each team has a share for each of the seven weekdays, and the number of desks is one figure. In data from before that, a team has its old share on all seven.
-- The shares form marks closed weekdays, gives each weekday's unshared desks, and names each weekday that's over. It marks each figure that differs from the saved one, which a new team doesn't have. "All week" gives a team one figure for all seven days.
+- The shares form marks closed weekdays, gives each weekday's unshared desks, and names each weekday that's over. It marks each figure that differs from the saved one, which a new team doesn't have. "All week" gives a team one figure for all seven days, and a new team starts with 0. If two managers change one team's shares at once, even on different weekdays, the second to save is asked whose week to keep.
 - Before shares are saved, the form names each date on which people would lose desks, and how many.
 - Where the reader's team has a share of 0 on an open day, the calendar says that it has no share that day, even once they've booked.
 - How far a team is over its share is counted in desks. One that's 3 over a share of 10 is further over than one that's 2 over a share of 1.
@@ -54,7 +54,7 @@ None.
 - A cutoff goes by the server's clock. If that's set back past it, borrowers can be displaced until the clock reaches it again.
 - A desk can be given up until midnight, even after it has been used, which takes it out of the manager's figures.
 - If a booking would get less than its screen offered, it's refused with the reason, and the person can press again.
-- New shares or a new cutoff apply at once to each day whose cutoff hasn't passed, and to any that nobody has ever booked. Borrowers then give way in the usual order. A later cutoff doesn't reopen a booked day.
+- A weekday's new shares, or a new cutoff, apply at once to each of their days whose cutoff hasn't passed, and to any that nobody has ever booked. Borrowers then give way in the usual order. A later cutoff doesn't reopen a booked day.
 - If a new cutoff or time zone would at once put a day past its cutoff, and that day has bookings or is open under the new schedule, the manager is asked about it by name. If they decline, nothing is saved, and the form keeps what they typed. This goes by the moment of saving, so a question that's left open can lead to another.
 - Any other save of the schedule asks nothing, even one that reopens a day whose cutoff has already passed.
 - A change of time zone brings back a day that was over, if it's still that day in the new zone. Employees can then see it, and book or cancel for it, though a booked day stays past its cutoff.
