@@ -1,16 +1,17 @@
 # Notes
 
 ## Open questions
-- Someone who hasn't booked a closed day still sees its lists "Who's in", "First to be displaced" and "Waiting list", since only the cutoff and the counts were to go. Should they see the plain list of who has booked, as those who have booked it do?
+- An undo can't always leave someone where they stood, since the office may have filled up meanwhile. Rules 6, 8 and 9 win then: the booking goes back on the waiting list, or the undo is refused, as "Undoing a cancellation" says below. Should a desk that's given up be held for the five minutes instead?
+- Someone who has just moved into the share is told "Nobody can displace you", though a teammate's undo can still make them a borrower. Should their screen say so?
 
 ## Rules that always hold
 
 ### Who may see and do what
 - A **visitor** can only join, sign in, or ask for a new password.
 - A **newcomer** has an account but no team. They see nothing of the office, and can't book.
-- An **employee** is in one team. They see who has booked today and the days ahead, and book and cancel only for themselves.
+- An **employee** is in one team. They see who has booked today and the days ahead, and book, cancel and undo only for themselves.
 - Only a **manager** sets the desks, the shares and the cutoff, puts people in teams, and sees email addresses, past days, each team's usage and suggested shares. A manager books as anyone does, once they're in a team.
-- Nobody reads someone else's notices.
+- Nobody reads someone else's notices, or is offered someone else's Undo.
 
 ### Desks
 1. On no weekday, even a closed one, do the shares add up to more than the desks.
@@ -37,11 +38,15 @@
 18. Changing only one weekday's shares changes nobody's desk, standing or notices on any other weekday.
 19. A suggestion keeps each weekday's total of shares, and changes nothing until it's saved.
 
+### Undo
+20. An undo either puts the booking back with its original time, or changes nothing.
+21. People can only undo their own last cancellation of a day, and nobody can get an earlier booking time than they really had.
+
 ## Other rules
 - Each team has a share for each of the seven weekdays, and the number of desks is one figure. In data from before that, a team has its old share on all seven.
 - The shares form marks closed weekdays, gives each weekday's unshared desks, and names each weekday that's over. It marks each figure that differs from the saved one, which a new team doesn't have. "All week" gives a team one figure for all seven days, and a new team starts with 0. If two managers change one team's shares at once, even on different weekdays, the second to save is asked whose week to keep.
 - Before shares are saved, the form names each date on which people would lose desks, and how many.
-- Where the reader's team has a share of 0 on an open day, the calendar says that it has no share that day, even once they've booked.
+- Where the reader's team has a share of 0 on an open day, the calendar says that it has no share that day, even once they've booked. A day's screen and a refused booking say so too, and never that such a share is used.
 - How far a team is over its share is counted in desks. One that's 3 over a share of 10 is further over than one that's 2 over a share of 1.
 - Next in line is whoever booked first among those waiting whose team has some of its share left, or else whoever booked first. Someone who was displaced keeps the time of their booking.
 - A team's first bookings for a day, up to its share, are within it. When one is canceled, the team's earliest borrower moves into the share.
@@ -59,8 +64,8 @@
 - Any other save of the schedule asks nothing, even one that reopens a day whose cutoff has already passed.
 - A change of time zone brings back a day that was over, if it's still that day in the new zone. Employees can then see it, and book or cancel for it, though a booked day stays past its cutoff.
 - Closing a day stops new bookings for it. Those already made stay until they're canceled, and desks still move by the usual rules, but nobody hears of that while it's closed.
-- Someone who has booked a closed day sees that their booking is kept, in place of their standing. The day's screen shows them who else has booked, but not who has a desk.
-- A closed day's screen leaves out its cutoff and its counts of desks, for the office and for each team. A day that's over goes by whether it was closed when it ended.
+- Someone who has booked a closed day sees that their booking is kept, in place of their standing.
+- A closed day's screen shows everyone a plain list of who has booked it, with no standings, queues, cutoff or counts of desks. A day that's over goes by whether it was closed when it ended.
 - Someone who changes team has their bookings made afresh under the new one, except on days that are past their cutoff. They go to the back of the line, so if the new team's share is used, anyone who was waiting gets their desk.
 - Disabling an account takes the person out of their team and cancels their bookings, except for a desk that's past its cutoff. Nobody can cancel that one, so it stands empty even if others wait.
 - Inviting someone again, before they've accepted, replaces their link, name, role and team.
@@ -75,3 +80,11 @@
 - A team "keeps" borrowing, leaving desks empty or being turned away when it has done so at least twice, and on at least two in five of its days, either over the whole period or on any one weekday. Its row has the whole period's figures, and names each such weekday. A team can be on all three lists.
 - Usage gives each team's present share and average bookings, waiting included, for each weekday. There's no average where no day counts for the team, and a closed weekday is left out unless some day of it counts.
 - Shares are suggested from the chosen period, for each weekday by itself. A team with no average keeps its share, and if no team booked, all do. The other teams' shares are pooled, and divided in proportion to their exact averages. Each gets the whole part, and the desks left go one each to the largest fractions, with ties going to the team that's first on the form.
+
+### Undoing a cancellation
+- For five minutes after someone cancels their own booking, that day's card and screen offer them Undo. It's gone once it's used, once they book that day again, or at five minutes exactly by the server's clock, which an open screen follows within a few seconds.
+- Undo isn't offered, and is refused with the reason, while the day is closed, once it's over, or once their team has changed, even if it has changed back. A screen that offered it for an earlier cancellation is refused too.
+- The booking goes back to its place in the order, even among bookings that have the same time, and the page says how they now stand. It counts in Usage as any other does.
+- If a desk is free they get it, and a teammate who moved into the share in their place goes back to borrowing, with no notice.
+- If the office is full, someone whose booking is within the share displaces a borrower, until the cutoff. Rule 7 counts their desk in choosing whom. Anyone else goes back on the waiting list, even if they had a desk.
+- Until the cutoff, an undo in a full office is refused if it would displace the teammate who moved into the share (rule 8), or leave them waiting while a teammate who booked later has a desk, since a team's desks go to those who booked first. They can try again until the five minutes are up.
