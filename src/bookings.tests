@@ -54,6 +54,27 @@ pub fn crowded_office() -> CrowdedOffice {
   CrowdedOffice { manager, ann, bo, cy, di }
 }
 
+// Ann, Bo and Cy are in Design, and Ed, Flo and Gus in Sales. Each team has two of the four desks.
+pub data EvenOffice {
+  manager: TestClient,
+  ann: TestClient,
+  bo: TestClient,
+  cy: TestClient,
+  ed: TestClient,
+  flo: TestClient,
+  gus: TestClient,
+}
+
+// It's 10:00.
+pub fn even_office() -> EvenOffice {
+  manager = signed_in("admin")
+  divide(manager, 4, [2, 2])
+  (ann, bo, cy) = (employee("ann", design), employee("bo", design), employee("cy", design))
+  (ed, flo, gus) = (employee("ed", sales), employee("flo", sales), employee("gus", sales))
+  wait(1h)
+  EvenOffice { manager, ann, bo, cy, ed, flo, gus }
+}
+
 // Takes whatever is on offer.
 pub fn book_any(person: TestClient, date: Date = tuesday) -> ignorable Offer {
   person.send(Server.bookings.book(date, :wait))

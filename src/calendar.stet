@@ -27,7 +27,7 @@ pub data DaySummary {
   my_team: ShareUse?,
   position: Position,
 
-  // They've booked a day that's closed and may yet reopen, so they aren't shown their standing.
+  // They've booked a day that's closed, or was when it ended, so they aren't shown their standing.
   is_on_hold: Bool,
 }
 
@@ -71,7 +71,7 @@ pub fn summarize(db: State, viewer: Viewer, date: Date, on: Day) -> DaySummary {
     free: on.free_desks(),
     waiting: everyone.count(standing => standing is :waiting(_)),
     my_team: viewer.team_id.map(id => share_use(db, on, id)),
-    is_on_hold: position is :booked(_, _) and not is_open and date >= viewer.today,
+    is_on_hold: position is :booked(_, _) and not is_open,
     position,
   }
 }

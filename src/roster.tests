@@ -1,11 +1,13 @@
+import calls { Seen }
 import test_tabs { BrowserTab, css }
 import server/scenarios { TestClient, wait }
 import ./account { signed_in }
-import ./bookings { SmallOffice, book_any, full_office, tuesday }
+import ./bookings { EvenOffice, SmallOffice, book_any, even_office, full_office, tuesday }
 import ./day { team_of }
 import ./main { play }
-import ./office { divide, reschedule, set_holidays }
-import ./people { employee }
+import ./office { divide, reschedule, sales, set_holidays }
+import ./office_time { march }
+import ./people { employee, id_of }
 
 with scenarios
 
@@ -103,6 +105,44 @@ test "a day that's over has its counts if it was open when it ended" with test_t
 
     counts = manager.open_tab("/days/{tuesday}").texts(css(".stats dd"))
     expect counts.join(" ") == if was_open { "2 0 1 0" } else { "" }
+  })
+}
+
+const standings_and_queues =
+  ".standing, .is-within, .is-borrowing, .is-waiting, .borrowers, .waiting-list"
+
+test "those who haven't booked a closed day see the plain list, until it reopens" with test_tabs {
+  play(() => {
+    EvenOffice { manager, ann, bo, cy, ed, flo, gus } = even_office()
+    for person in [ann, bo, cy, ed, flo] { book_any(person, march(3)) }
+    set_holidays(manager, [march(3), march(4)])
+    tab = [gus, copy manager][each(0, 1)].open_tab("/days/{march(4)}")
+    expect tab.is_visible("Nobody has booked.")
+
+    tab.visit("/days/{march(3)}")
+    expect tab.texts(css(".kept .name")) == ["ann", "bo", "cy", "ed", "flo"]
+    expect tab.count(css(standings_and_queues)) == 0
+    for words in ["Borrowing", "First to be displaced", "Waiting list"] {
+      expect not tab.has_text(css("main"), words)
+    }
+
+    set_holidays(manager, [])
+    wait(3s)
+    expect tab.texts(css(".waiting-list .name")) == ["cy"] and tab.count(css(".kept")) == 0
+  })
+}
+
+test "a day that ended closed has the plain list, even for a manager who booked it" with test_tabs {
+  play(() => {
+    manager = full_office().manager
+    manager.send(Server.people.set_team(id_of(manager, "admin"), Seen.of(none), sales))
+    book_any(manager)
+    set_holidays(manager, [tuesday])
+    wait(40h)
+    set_holidays(manager, [])
+    tab = manager.open_tab("/days/{tuesday}")
+    expect tab.texts(css(".kept .name")) == ["ann", "bo", "Office manager (you)"]
+    expect advice(tab) == "This day is over." and tab.count(css(standings_and_queues)) == 0
   })
 }
 

@@ -7,14 +7,13 @@ import ../../src/roster { Attendee }
 // Beyond this many, one tile stands for all of a team's unused desks.
 const max_unused_tiles = 12
 
-// On a closed day it counts no desks, since that would read as if the office were open.
-pub view TeamCard(team: ShareUse, people: [Attendee], is_open: Bool) {
-  live unused = if is_open { team.share - team.used } else { 0 }
+pub view TeamCard(team: ShareUse, people: [Attendee]) {
+  live unused = team.share - team.used
 
   <div class="card stack team">
     <div class="row">
       <h3>{team.name}</h3>
-      if is_open { <p class="muted end">{describe_use(team)}</p> }
+      <p class="muted end">{describe_use(team)}</p>
     </div>
     <ul class="desks">
       for i, person in people if person.standing is not :waiting(_) key i {
@@ -56,11 +55,15 @@ fn describe_use(team: ShareUse) -> Text {
 pub view KeptList(people: [Attendee]) {
   <div class="stack kept">
     <h2>"Who has booked"</h2>
-    <ul class="list">
-      for i, person in people key i {
-        <li><Booker person={person}/></li>
-      }
-    </ul>
+    if people.is_empty() {
+      <p class="muted">"Nobody has booked."</p>
+    } else {
+      <ul class="list">
+        for i, person in people key i {
+          <li><Booker person={person}/></li>
+        }
+      </ul>
+    }
   </div>
 }
 

@@ -29,10 +29,6 @@ view DayScreen(date: Date) at "/days/{date}" in Shell {
         <div><dt>"Borrowed"</dt><dd>{@summary.borrowed}</dd></div>
         <div><dt>"Waiting"</dt><dd>{@summary.waiting}</dd></div>
       </dl>
-    }
-    if @summary.is_on_hold {
-      <KeptList people={@day.people}/>
-    } else {
       <div class="columns lists">
         <div class="stack wide" style.--gap="0.75rem">
           <h2>"Who's in"</h2>
@@ -40,7 +36,6 @@ view DayScreen(date: Date) at "/days/{date}" in Shell {
             <TeamCard
               team={team.share_use}
               people={@day.people.filter(person => person.team_id == team.id)}
-              is_open={@summary.is_open}
             />
           }
         </div>
@@ -49,6 +44,8 @@ view DayScreen(date: Date) at "/days/{date}" in Shell {
           <WaitingList people={@day.people}/>
         </div>
       </div>
+    } else {
+      <KeptList people={@day.people}/>
     }
   </main>
 }
