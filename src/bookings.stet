@@ -68,7 +68,8 @@ export mutation book(user: User, edit db: State, edit tx: Tx, date: Date, shown:
   }
 
   offer = booked.offer(team_id, tx.now)
-  if why_worse(shown, offer, has_share_left: booked.excess(team_id) < 0) is some(reason) {
+  (has_share, has_share_left) = (booked.plan.share_of(team_id) > 0, booked.excess(team_id) < 0)
+  if why_worse(shown, offer, has_share, has_share_left) is some(reason) {
     fail calls.invalid(reason)
   }
 
@@ -78,18 +79,25 @@ export mutation book(user: User, edit db: State, edit tx: Tx, date: Date, shown:
 }
 
 // Nobody is given less than their screen offered without being asked again.
-table why_worse(shown: Offer, offer: Offer, has_share_left: Bool) -> Str? {
-  :wait              | _       | _     => none
-  _                  | :wait   | true  => too_late
-  _                  | :wait   | false => office_is_full
-  :share or :reclaim | :borrow | _     => share_is_used
-  _                  | _       | _     => none
+table why_worse(shown: Offer, offer: Offer, has_share: Bool, has_share_left: Bool) -> Str? {
+  :wait              | _       | _     | _     => none
+  _                  | :wait   | _     | true  => too_late
+  _                  | :wait   | true  | false => office_is_full
+  _                  | :wait   | false | false => full_with_no_share
+  :share or :reclaim | :borrow | true  | _     => share_is_used
+  :share or :reclaim | :borrow | false | _     => no_share
+  _                  | _       | _     | _     => none
 }
 
 const too_late = "The cutoff has passed, so nobody can be displaced. You can join the waiting list."
 
 const office_is_full =
   "The office is full, and your team's share is used. You can join the waiting list."
+
+const full_with_no_share =
+  "The office is full, and your team has no share that day. You can join the waiting list."
+
+const no_share = "Your team has no share that day. You can still borrow a desk."
 
 const share_is_used = "Your team's share has just been used up. You can still borrow a desk."
 

@@ -114,6 +114,20 @@ test "nobody is given less than their screen offered" {
   })
 }
 
+test "a refused booking only says that the share is used if the team has one" {
+  play(() => {
+    SmallOffice { manager, ann, bo, cy } = small_office()
+    book_any(ann)
+    has_share = each(true, false)
+    if not has_share { divide(manager, 2, [0, 2]) }
+    why = if has_share { "share has just been used up" } else { "has no share that day" }
+    expect bo.send(Server.bookings.book(tuesday, :share)) fails e and e.message.contains(why)
+    book_any(cy)
+    expect bo.send(Server.bookings.book(tuesday, :borrow)) fails e
+      and e.message.contains(if has_share { "share is used" } else { why })
+  })
+}
+
 test "a day can be booked once, if it's open and between today and the fourth week's end" {
   play(() => {
     ann = small_office().ann

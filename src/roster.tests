@@ -2,10 +2,12 @@ import calls { Seen }
 import test_tabs { BrowserTab, css }
 import server/scenarios { TestClient, wait }
 import ./account { signed_in }
-import ./bookings { EvenOffice, SmallOffice, book_any, even_office, full_office, tuesday }
+import ./bookings {
+  EvenOffice, SmallOffice, book_any, even_office, full_office, small_office, tuesday,
+}
 import ./day { team_of }
 import ./main { play }
-import ./office { divide, reschedule, sales, set_holidays }
+import ./office { divide, reschedule, sales, save_plan, set_holidays, uneven_week }
 import ./office_time { march }
 import ./people { employee, id_of }
 
@@ -70,6 +72,36 @@ test "a day that nobody has booked can be booked from its screen" with test_tabs
     tab.click("Book a desk on Wed, Mar 3")
     expect advice(tab) == "Nobody can displace you."
     expect tab.texts(css(".stats dd")) == ["2", "1", "0", "0"]
+  })
+}
+
+test "a team with a share of 0 is told that it has none, and not that it's used" with test_tabs {
+  play(() => {
+    EvenOffice { manager, ann, bo, ed, flo, gus, .. } = even_office()
+    save_plan(manager, uneven_week())
+    tab = ann.open_tab("/days/{march(3)}")
+    expect advice(tab)
+      == "Your team has no share that day. You can borrow a desk, but may be displaced before the cutoff."
+    expect tab.texts(css(".team p")) == ["No share that day", "Share of 4, 4 unused"]
+
+    tab.set_network(:offline)
+    for person in [ed, flo, gus, bo] { book_any(person, march(3)) }
+    tab.click("Borrow a desk on Wed, Mar 3")
+    tab.set_network(:ok)
+    wait(20s)
+    expect tab.has_text(css("body"), "The office is full, and your team has no share that day.")
+    expect tab.texts(css(".team p")) == ["No share that day, borrowing 1", "Share of 4, 1 unused"]
+  })
+}
+
+test "after the cutoff too, a share is only used if there is one" with test_tabs {
+  play(() => {
+    SmallOffice { manager, ann, bo, .. } = small_office()
+    (share, why) = each((0, "Your team has no share that day"), (1, "Your team's share is used"))
+    divide(manager, 2, [share, 1])
+    book_any(ann)
+    wait(8h)
+    expect advice(bo.open_tab("/days/{tuesday}")) == "{why}, but a desk is free."
   })
 }
 

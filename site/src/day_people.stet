@@ -40,6 +40,14 @@ fn label(person: Attendee) -> Text {
 }
 
 fn describe_use(team: ShareUse) -> Text {
+  if team.share == 0 {
+    return if team.used > 0 {
+      "No share that day, borrowing {team.used}"
+    } else {
+      "No share that day"
+    }
+  }
+
   if team.used > team.share {
     return "Share of {team.share}, borrowing {team.used - team.share}"
   }

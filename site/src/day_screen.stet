@@ -73,6 +73,13 @@ view YourDay(day: Roster) {
 
 fn advice(day: Roster) -> Text {
   summary = day.summary
+  has_no_share = summary.my_team?.share == 0
+  why_borrow = if has_no_share {
+    "Your team has no share that day"
+  } else {
+    "Your team's share is used"
+  }
+
   match summary.position {
     _ if summary.date < day.today => "This day is over."
     _ if summary.is_on_hold => "The office is closed on this day. {wording.booking_kept}"
@@ -80,9 +87,9 @@ fn advice(day: Roster) -> Text {
     :unavailable => "You need to be in a team to book a desk."
     :offered(:share) => "Your team has some of its share left, so your desk would be guaranteed."
     :offered(:reclaim) => "The office is full, but your team has some of its share left. If you book, a borrower moves to the waiting list."
-    :offered(:borrow) if summary.is_final => "Your team's share is used, but a desk is free."
+    :offered(:borrow) if summary.is_final => "{why_borrow}, but a desk is free."
     :offered(:borrow) =>
-      "Your team's share is used. You can borrow a desk, but may be displaced before the cutoff."
+      "{why_borrow}. You can borrow a desk, but may be displaced before the cutoff."
     :offered(:wait) => "The office is full. You can wait for a desk to come free."
     :booked(_, :within_share) => "Nobody can displace you."
     :booked(_, :borrowing(_)) if summary.is_final => "The cutoff has passed, so this desk is yours."
