@@ -44,6 +44,7 @@ export mutation book(user: User, edit db: State, edit tx: Tx, date: Date, shown:
         team_id: id,
         booked_at: tx.now,
         seat: if gets_desk { :desk } else { :waiting },
+        number: was.next_number,
       }
   }
 

@@ -1,4 +1,5 @@
 // One day's bookings, and who gets the desks. There's no clock or store here, and no user.
+import server/store
 import ../share/plan { Plan, TeamId }
 import ./day_moves
 import ./day_moves_proofs {
@@ -13,13 +14,43 @@ import ./day_rules {
 // Both `waiting` and `displaced` are on the waiting list, where they're treated alike.
 pub type Seat = desk | waiting | displaced
 
-pub data Booking { person_id: Text, team_id: TeamId, booked_at: Moment, seat: Seat }
+// `number` counts a day's bookings in the order that they were made, including any since canceled.
+// Times can't keep a canceled booking's place, since two may tie, or the clock may be set back.
+pub data Booking {
+  person_id: Text,
+  team_id: TeamId,
+  booked_at: Moment,
+  seat: Seat,
+  number: Int = 0,
+}
 
 // A day has its own copy of the plan and the cutoff, so that a manager's later changes can't reach
 // it once it's final. `bookings` is in the order that they were made, which decides who is latest
 // even if two have the same time. `is_open` follows the schedule until the day is over, and is then
 // the record that the manager's figures go by.
-pub data Day { plan: Plan, cutoff: Moment, bookings: List<Booking> = [], is_open: Bool = true }
+pub data Day {
+  plan: Plan,
+  cutoff: Moment,
+  bookings: List<Booking> = [],
+  is_open: Bool = true,
+  next_number: Int = 0,
+}
+
+// Bookings used to have no numbers.
+data DayV1 { plan: Plan, cutoff: Moment, bookings: List<Booking> = [], is_open: Bool = true }
+
+pub Day is store.Row {
+  version = 2
+  fn upgrade(take old: DayV1) -> Day {
+    Day {
+      plan: old.plan,
+      cutoff: old.cutoff,
+      bookings: List.filled_by(old.bookings.size, i => Booking { ..old.bookings[i], number: i }),
+      is_open: old.is_open,
+      next_number: old.bookings.size,
+    }
+  }
+}
 
 // What someone would get by booking now. To `reclaim` is to displace a borrower.
 pub type Offer = share | reclaim | borrow | wait
@@ -136,7 +167,7 @@ pub fn Day.book(edit self, person_id: Str, team_id: TeamId, now: Moment) {
   spec was = old self
   spec was_full = desks_taken(was.bookings) >= was.plan.desks
   spec is_entitled = now < was.cutoff and over_share(was, team_id) < 0
-  claim never panics
+  claim never panics except [numbers_ran_out]
   claim identical(@plan, was.plan) and @cutoff == was.cutoff
   claim if is_sound(was) { is_sound(self) }
   claim if now < @cutoff and is_sound(was) and honors_shares(was) { honors_shares(self) }
@@ -150,6 +181,7 @@ pub fn Day.book(edit self, person_id: Str, team_id: TeamId, now: Moment) {
     team_id,
     booked_at: now,
     seat: if is_entitled or not was_full { :desk } else { :waiting },
+    number: was.next_number,
   }
 
   // The person who has to give way is displaced, and nobody else is touched.
@@ -165,7 +197,7 @@ pub fn Day.book(edit self, person_id: Str, team_id: TeamId, now: Moment) {
   offer = @offer(team_id, now)
   if offer is :reclaim { @displace_one() }
   seat = if offer is :wait { Seat.waiting } else { Seat.desk }
-  @bookings.push(Booking { person_id, team_id, booked_at: now, seat })
+  @add_booking(person_id, team_id, now, seat)
   prove if is_sound(was) { day_moves.are_fair(was, self) } by {
     day_moves_proofs.booking_is_fair(was, self)
   }
@@ -222,7 +254,8 @@ pub fn Day.rebook(edit self, person_id: Str, team_id: TeamId, now: Moment) {
   claim day_moves.rebooks_only(old self, self, person_id, team_id)
   claim if any it in old @bookings { it.person_id == person_id and it.team_id != team_id } {
     @bookings.last() is some(it)
-      and it == Booking { person_id, team_id, booked_at: now, seat: it.seat }
+      and it
+        == Booking { person_id, team_id, booked_at: now, seat: it.seat, number: old @next_number }
   } else {
     identical(self, old self)
   }
@@ -230,7 +263,7 @@ pub fn Day.rebook(edit self, person_id: Str, team_id: TeamId, now: Moment) {
   position =
     @bookings.find_where(it => it.person_id == person_id and it.team_id != team_id) else return
   @bookings.remove(position)
-  @bookings.push(Booking { person_id, team_id, booked_at: now, seat: :waiting })
+  @add_booking(person_id, team_id, now, :waiting)
   spec queued = self
 
   // Their old desk is only given out now that they're in line for it too.
@@ -288,6 +321,13 @@ pub fn Day.replan(edit self, take new_plan: Plan) {
     day_moves_proofs.reseating_is_fair(was, self)
   }
 }
+
+fn Day.add_booking(edit self, person_id: Str, team_id: TeamId, now: Moment, seat: Seat) {
+  @bookings.push(Booking { person_id, team_id, booked_at: now, seat, number: @next_number })
+  @next_number = @next_number.checked_add(1) else numbers_ran_out()
+}
+
+fn numbers_ran_out() -> never { panic("no day is booked 2^63 times") }
 
 fn Day.displace_one(edit self) {
   claim old @next_to_displace() is some(at) and moves_one(old self, self, at)

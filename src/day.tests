@@ -84,6 +84,20 @@ test "in an office with no desks, everyone waits" {
   expect who(booked_day(0, [0], "d1"), :waiting) == "d1"
 }
 
+test "no number is given twice, even once its booking has gone" {
+  var day = booked_day(2, [1, 1], "d1 d2 s1")
+  day.cancel("s1")
+  day.book("s2", sales, in_time)
+  day.rebook("d1", sales, in_time)
+  expect day.bookings.map(it => "{it.person_id}:{it.number}").join(" ") == "d2:1 s2:3 d1:4"
+}
+
+test "a day from before bookings had numbers gets them in order" {
+  numbered = Day { ..booked_day(2, [1, 1], "d1 d2 s1"), is_open: false }
+  bookings = numbered.bookings.map(booking => Booking { ..booking, number: 0 })
+  expect Day.upgrade(DayV1 { plan: numbered.plan, cutoff, bookings, is_open: false }) == numbered
+}
+
 // ## A new plan
 
 test "with fewer desks, borrowers give way in the usual order" {
