@@ -245,6 +245,37 @@ pub fn Day.cancel(edit self, person_id: Str) {
   }
 }
 
+// Puts a canceled booking back in its place in the order, and returns that position. Returns none,
+// and changes nothing, if a teammate who booked later has a desk that they'd need to give up.
+pub fn Day.restore(edit self, canceled: Booking, now: Moment) -> Size? {
+  require @position_of(canceled.person_id) is none
+
+  position = @bookings.find_where(booking => booking.number > canceled.number) else @bookings.size
+  team_id = canceled.team_id
+  desks_ahead = @bookings[..position].count(it => it.has_desk() and it.team_id == team_id)
+  if @free_desks() > 0 {
+    @bookings.insert(position, Booking { ..canceled, seat: :desk })
+  } else if not @is_final(now) and desks_ahead < @plan.share_of(team_id) {
+    var crowded = copy self
+    crowded.bookings.insert(position, Booking { ..canceled, seat: :desk })
+
+    // The teammate who moved into the share can go back to borrowing, but can't lose their desk.
+    loser =
+      crowded.next_to_displace() else panic("the office is over full, so someone is borrowing")
+    if @excess(crowded.bookings[loser].team_id) <= 0 { return none }
+    crowded.displace_one()
+    self = crowded
+  } else {
+    // Until the cutoff a team's desks go to those who booked first, yet a borrower displaces
+    // nobody.
+    if not @is_final(now) and desks_ahead < @used_by(team_id) { return none }
+    seat = if canceled.has_desk() { Seat.waiting } else { canceled.seat }
+    @bookings.insert(position, Booking { ..canceled, seat })
+  }
+
+  position
+}
+
 // Makes their booking afresh under their new team, so that it doesn't push a new teammate out of
 // the share. Does nothing unless they have a booking under another team.
 pub fn Day.rebook(edit self, person_id: Str, team_id: TeamId, now: Moment) {

@@ -98,6 +98,89 @@ test "a day from before bookings had numbers gets them in order" {
   expect Day.upgrade(DayV1 { plan: numbered.plan, cutoff, bookings, is_open: false }) == numbered
 }
 
+// ## Putting a booking back
+
+// Returns the booking that was canceled.
+pub fn cancel_for(edit day: Day, name: Str) -> Booking {
+  canceled = copy day.bookings[day.position_of(name) else panic("they haven't booked")]
+  day.cancel(name)
+  canceled
+}
+
+// `name` cancels, the `newcomers` book, and `name` undoes it. Returns who then has a desk.
+fn desks_after_undo(take day: Day, name: Str, newcomers: Str = "", now: Moment = in_time) -> Text? {
+  canceled = cancel_for(edit day, name)
+  for newcomer in newcomers.words() { day.book(newcomer, team_of(newcomer), in_time) }
+  before = copy day
+  if day.restore(canceled, now) is none {
+    expect day == before
+    return none
+  }
+
+  who(day, :desk)
+}
+
+test "bookings that have the same time get their places back, whichever is undone first" (
+  canceling: [u8; 4],
+  undoing: [u8; 4],
+) {
+  original = booked_day(6, [2, 2], "d1 d2 s1 d3 s2 d4")
+  var day = copy original, canceled = List<Booking>()
+  for choice in canceling {
+    name = copy day.bookings[Int(choice) % day.bookings.size].person_id
+    canceled.push(cancel_for(edit day, name))
+  }
+
+  for choice in undoing {
+    expect day.restore(canceled.remove(Int(choice) % canceled.size), in_time) is not none
+  }
+
+  expect day == original
+}
+
+test "a booking that's put back within the share displaces a borrower, until the cutoff" {
+  day = booked_day(2, [1, 1], "d1 s1 s2")
+  expect desks_after_undo(day, "d1") == "d1 s1"
+  expect desks_after_undo(day, "d1", now: cutoff) == "s1 s2"
+}
+
+test "a borrower's undo displaces nobody, and they wait ahead of those who booked later" {
+  var day = booked_day(2, [1, 1], "d1 d2 u1 u2")
+  canceled = cancel_for(edit day, "d2")
+  expect day.restore(canceled, each(in_time, cutoff)) == 1
+  expect who(day, :desk) == "d1 u1" and who(day, :waiting) == "d2 u2"
+}
+
+test "an undo doesn't displace the teammate who moved into the share" {
+  expect desks_after_undo(booked_day(2, [1, 1], "d1 s1 d2"), "d1") is none
+  expect desks_after_undo(booked_day(2, [1, 1], "d1 d2"), "d1", newcomers: "s1") is none
+  expect desks_after_undo(booked_day(2, [1, 1], "d1 s1 d2"), "d1", now: cutoff) == "s1 d2"
+}
+
+test "that teammate goes back to borrowing, if it's someone else's turn to give way" {
+  expect desks_after_undo(booked_day(3, [1, 1], "d1 d2 s1 s2"), "d1") == "d1 d2 s1"
+  expect desks_after_undo(booked_day(3, [1, 1], "d1 d2 s1 d3"), "d1") == "d1 d2 s1"
+}
+
+test "the desk that's put back counts toward how far its team is over" {
+  expect desks_after_undo(booked_day(4, [1, 1], "d1 d2 d3 s1 s2"), "d1") == "d1 d2 s1 s2"
+}
+
+test "until the cutoff, an undo leaves nobody waiting behind a teammate who booked later" {
+  day = booked_day(2, [1, 0], "d1 d2 d3")
+  expect desks_after_undo(day, "d2") is none
+  expect desks_after_undo(day, "d2", now: cutoff) == "d1 d3"
+}
+
+test "someone who was displaced is shown so again, unless a desk has come free" {
+  original = booked_day(2, [1, 1], "d1 d2 s1")
+  var day = copy original
+  (canceled, is_freed) = (cancel_for(edit day, "d2"), each(false, true))
+  if is_freed { day.cancel("s1") }
+  expect day.restore(canceled, in_time) == 1
+  expect if is_freed { who(day, :desk) == "d1 d2" } else { day == original }
+}
+
 // ## A new plan
 
 test "with fewer desks, borrowers give way in the usual order" {
@@ -123,7 +206,7 @@ test "a larger share is honored at once" {
 type TeamNumber = Int where 0 <= it <= 2
 type Few = Int where 0 <= it <= 3
 
-type Step = book(TeamNumber) | cancel(u8) | replan(shares: [Few; 3], spare: Few)
+type Step = book(TeamNumber) | cancel(u8) | undo(u8) | replan(shares: [Few; 3], spare: Few)
 
 // Each team has a list of the tickets that have desks, and of those that wait. Tickets count up.
 pub data Model {
@@ -164,12 +247,30 @@ pub fn Model.settle(edit self, may_displace: Bool) {
   }
 }
 
+// Returns false if the undo is refused.
+pub fn Model.undo(edit self, team: Int, ticket: Int, may_displace: Bool) -> Bool {
+  before = copy self
+  is_in_share = @seated[team].count(it => it < ticket) < @shares[team]
+  gets_desk = @free() > 0 or (may_displace and is_in_share)
+  if gets_desk { @seated[team].push(ticket) } else { @waiting[team].push(ticket) }
+  if @free() < 0 { @displace() }
+
+  takes_from_share = [0, 1, 2].any(it => {
+    before.over(it) <= 0 and before.seated[it].any(held => @waiting[it].has(held))
+  })
+
+  is_overtaken = may_displace and not gets_desk and @seated[team].any(it => it > ticket)
+  if takes_from_share or is_overtaken { self = before }
+  not (takes_from_share or is_overtaken)
+}
+
 test "a day agrees with a plain model" (
   crowd: [TeamNumber; 8],
   steps: List<Step>,
   final_steps: u8,
 ) {
   var day = booked_day(6, [1, 2, 3], ""), model = Model { desks: 6, shares: [1, 2, 3] }
+  var undoable = List<Booking>()
   all_steps = crowd.map(team => Step.book(team)) + steps
   for ticket, step in all_steps {
     is_final = ticket >= all_steps.size - Int(final_steps % 8)
@@ -180,8 +281,16 @@ test "a day agrees with a plain model" (
       }
       :cancel(choice) => {
         canceled = Int(choice) % ticket
+        if day.position_of("{canceled}") is some(at) { undoable.push(day.bookings[at]) }
         day.cancel("{canceled}")
         model.cancel(canceled)
+      }
+      :undo(choice) => {
+        if undoable.is_empty() { continue }
+        booking = undoable.remove(Int(choice) % undoable.size)
+        original = booking.person_id.to_int() else never
+        is_back = day.restore(booking, if is_final { cutoff } else { in_time }) is not none
+        expect is_back == model.undo(booking.team_id - 1, original, may_displace: not is_final)
       }
       :replan(shares, spare) => {
         if is_final { continue }

@@ -2,7 +2,7 @@
 // compare just the two ends, so they fit any change, however many people it moves.
 import ../share/plan { TeamId }
 import ./day { Booking, Day }
-import ./day_rules { over_share }
+import ./day_rules { is_in_share, over_share }
 
 pub fn are_fair(before: Day, after: Day) -> Bool {
   displaces_in_order(before, after)
@@ -31,8 +31,9 @@ pub fn displaces_in_order(before: Day, after: Day) -> Bool {
 // Nobody is displaced so that someone else can borrow. Since nobody waits while a desk is free,
 // this settles how many lose their desks.
 pub fn displaces_only_for_shares(before: Day, after: Day) -> Bool {
-  not after.bookings.any(booking => lost_desk(before, booking))
-    or after.bookings.all(it => not has_new_desk(before, it) or over_share(after, it.team_id) <= 0)
+  not after.bookings.any(booking => lost_desk(before, booking)) or every i, it in after.bookings {
+    not has_new_desk(before, it) or is_owed_desk(before, after, i)
+  }
 }
 
 // Whoever got a desk from the waiting list was ahead of everyone who is still on it. Those whose
@@ -51,9 +52,19 @@ pub fn seats_in_order(before: Day, after: Day) -> Bool {
 
 // A new booking only borrows a desk if nobody is waiting, even one that a change of team makes.
 pub fn new_bookings_borrow_last(before: Day, after: Day) -> Bool {
-  after.bookings.all(it => it.seat is :desk) or after.bookings.all(it => {
-    it.seat is not :desk or has_booking(before, it) or over_share(after, it.team_id) <= 0
-  })
+  after.bookings.all(it => it.seat is :desk) or every i, it in after.bookings {
+    it.seat is not :desk or has_booking(before, it) or is_owed_desk(before, after, i)
+  }
+}
+
+// A booking that's put back may be within the share, though teammates who booked later borrow. Any
+// other new booking is the last, so for that the two tests agree.
+fn is_owed_desk(before: Day, after: Day, position: Size) -> Bool {
+  require position < after.bookings.size
+
+  booking = after.bookings[position]
+  over_share(after, booking.team_id) <= 0
+    or (not has_booking(before, booking) and is_in_share(after, position, booking.team_id))
 }
 
 pub fn lost_desk(before: Day, booking: Booking) -> Bool {

@@ -1,5 +1,5 @@
 // A rule that allowed too much would be proved too. So these try every other way of seating a day.
-import ./day { booked_day, in_time }
+import ./day { booked_day, cancel_for, in_time }
 import ./office { plan_of }
 
 type TeamNumber = Int where 1 <= it <= 3
@@ -69,5 +69,14 @@ test "the rules leave a change of team just one way to seat people" (teams: [Tea
       after.rebook(booking.person_id, team, in_time)
       expect allowed_seatings(before, after) == [seating(after)]
     }
+  }
+}
+
+test "the rules leave an undo just one way to seat people" (teams: [TeamNumber; 7], who: u8) {
+  var before = crowded_day(teams)
+  canceled = cancel_for(edit before, "{who % 7}")
+  var after = copy before
+  if after.restore(canceled, in_time) is not none {
+    expect allowed_seatings(before, after) == [seating(after)]
   }
 }

@@ -13,6 +13,13 @@ pub fn over_share(on: Day, team_id: TeamId) -> Int {
   desks_held(on.bookings, team_id) - on.plan.share_of(team_id)
 }
 
+// Whether a desk at this position in the order is within the team's share.
+pub fn is_in_share(on: Day, position: Size, team_id: TeamId) -> Bool {
+  require position <= on.bookings.size
+
+  desks_held(on.bookings[..position], team_id) < on.plan.share_of(team_id)
+}
+
 // ## True of every day
 
 pub fn is_sound(on: Day) -> Bool {
