@@ -9,7 +9,7 @@ import ./day { Day }
 import ./days
 import ./office_time
 import ./roles
-import ./state { State }
+import ./state { Cancellation, State }
 
 pub fn is_manager(user: User) -> Bool { roles.is_manager(user.role) }
 
@@ -45,6 +45,12 @@ pub fn viewer(db: State, user: User, now: Moment) -> Viewer {
 
 pub fn team_to_book_for(db: State, user_id: Str) -> TeamId {
   db.memberships.get(user_id) else fail calls.forbidden("You need to be in a team to book a desk.")
+}
+
+pub fn last_cancellation(db: State, user_id: Str, date: Date) -> Cancellation? {
+  last = try db.cancellations.get((user_id, date))
+  if last.booking.person_id != user_id { panic("a cancellation is saved under its owner's id") }
+  last
 }
 
 pub fn Viewer.day_to_show(self, db: State, date: Date) -> Day {

@@ -4,6 +4,7 @@ import server/scenarios { TestClient, anonymous, wait }
 import server/two_worlds
 import ./account { joined, signed_in }
 import ./bookings { SmallOffice, book_any, full_office, small_office, tuesday }
+import ./cancellations { give_up, press_undo }
 import ./main { play }
 import ./office { design, divide, sales, week_of }
 import ./office_time { march }
@@ -138,6 +139,11 @@ fn set_up_users(name: Str) -> Customer {
   expect first.send(Server.bookings.book(date, :share)) is :share
   expect second.send(Server.bookings.book(date, :reclaim)) is :reclaim
   try_previewing_shares(admin, [copy user])
+
+  // The test can't make up an undo, so this gives it one to copy.
+  later = march(date.day + 7)
+  book_any(user, later)
+  press_undo(user, give_up(user, later))
 
   Customer {
     people: [user],

@@ -7,7 +7,7 @@ import ./day { Booking, Offer }
 import ./day_rules { desks_taken, has_booked, is_sound, over_share }
 import ./days
 import ./office_time
-import ./state { State }
+import ./state { Cancellation, State }
 
 // A booking as its owner saw it when they chose to cancel it.
 pub data OwnBooking { date: Date, booked_at: Moment, has_desk: Bool }
@@ -75,6 +75,7 @@ export mutation book(user: User, edit db: State, edit tx: Tx, date: Date, shown:
   }
 
   booked.book(tx.user_id, team_id, tx.now)
+  db.cancellations.remove((tx.user_id, date))
   days.save(edit db, edit tx, date, booked)
   offer
 }
@@ -118,6 +119,11 @@ export mutation cancel(user: User, edit db: State, edit tx: Tx, seen: Seen<OwnBo
   position = booked.position_of(tx.user_id) else return
   current = OwnBooking(date, booked.bookings[position])
   seen.check_unchanged(current, message: "Your booking has changed. Check it, and then try again.")
+  db.cancellations.put((tx.user_id, date), Cancellation {
+    booking: booked.bookings[position],
+    at: tx.now,
+  })
+
   booked.cancel(tx.user_id)
   days.save(edit db, edit tx, date, booked)
 }

@@ -5,6 +5,7 @@ import ../share/plan { TeamId }
 import ../share/schedule { Schedule }
 import ./access { Viewer }
 import ./bookings { OwnBooking }
+import ./cancellations { OwnCancellation }
 import ./day { Day, Offer }
 import ./office_time
 import ./standing_rules { is_standing }
@@ -26,6 +27,7 @@ pub data DaySummary {
   waiting: Int,
   my_team: ShareUse?,
   position: Position,
+  undo: OwnCancellation?,
 
   // They've booked a day that's closed, or was when it ended, so they aren't shown their standing.
   is_on_hold: Bool,
@@ -73,6 +75,7 @@ pub fn summarize(db: State, viewer: Viewer, date: Date, on: Day) -> DaySummary {
     my_team: viewer.team_id.map(id => share_use(db, on, id)),
     is_on_hold: position is :booked(_, _) and not is_open,
     position,
+    undo: cancellations.on_offer(db, viewer, date),
   }
 }
 

@@ -2,7 +2,9 @@
 import ../share/plan { Plan, TeamId }
 import ./day { Booking, Day }
 import ./day_moves
-import ./day_rules { desks_taken, honors_shares, keeps_desks, must_give_way, over_share }
+import ./day_rules {
+  desks_taken, honors_shares, keeps_desks, is_in_share, must_give_way, over_share,
+}
 
 // `leaver_id` is whoever may give up their own desk in this change, if anyone may.
 pub fn respects_cutoff(before: Day?, after: Day?, leaver_id: Str?, now: Moment) -> Bool {
@@ -57,24 +59,33 @@ fn has_booking_near(on: Day, booking: Booking, position: Size) -> Bool {
 }
 
 // The bookings that are in both days come first, in the same order. That decides who is latest.
-pub fn keeps_order(before: Day?, after: Day?) -> Bool {
-  saved = bookers(after)
+// `restored` is the position of any that an undo has put back among them, where its number says.
+pub fn keeps_order(before: Day?, after: Day?, restored: Size?) -> Bool {
+  saved = bookers(after, leaving_out: restored)
   still_there = Set.of(saved)
   kept = bookers(before).filter(it => still_there.has(it))
   every position, booker in kept { saved.get(position) == booker }
 }
 
 // Other people's bookings stay in order, and one that's new is the last, under the user's own team.
-pub fn books_only_for(before: Day?, after: Day?, user_id: Str, team_id: TeamId?) -> Bool {
-  (was, saved) = (bookers(before), bookers(after))
+pub fn books_only_for(
+  before: Day?,
+  after: Day?,
+  user_id: Str,
+  team_id: TeamId?,
+  restored: Size?,
+) -> Bool {
+  (was, saved) = (bookers(before), bookers(after, leaving_out: restored))
   others = was.filter(((person_id, _)) => person_id != user_id)
   saved == was
     or saved == others
     or (team_id is some(id) and saved == others + [(Text(user_id), id)])
 }
 
-fn bookers(on: Day?) -> List<(Text, TeamId)> {
-  (on else return []).bookings.map(booking => (copy booking.person_id, booking.team_id))
+fn bookers(on: Day?, leaving_out: Size? = none) -> List<(Text, TeamId)> {
+  var found = (on else return []).bookings.map(booking => (copy booking.person_id, booking.team_id))
+  if leaving_out is some(position) { found.remove(position) }
+  found
 }
 
 // `team_id` is the team of whoever made the change.
@@ -89,4 +100,15 @@ pub fn displaces_fairly(before: Day?, after: Day?, team_id: TeamId?) -> Bool {
       or not waiting.has(booking.person_id)
       or (may_displace and must_give_way(was, position))
   }
+}
+
+// An undo only displaces someone who was already borrowing, and only for a booking that's within
+// the share. `moves_fairly` says whose turn it is.
+pub fn undoes_fairly(before: Day?, after: Day?, restored: Size) -> Bool {
+  (was, saved) = (before else return true, after else return true)
+  is_full = desks_taken(was.bookings) >= was.plan.desks
+  may_displace = is_full and is_in_share(saved, restored, saved.bookings[restored].team_id)
+  saved.bookings.all(booking => {
+    not day_moves.lost_desk(was, booking) or (may_displace and over_share(was, booking.team_id) > 0)
+  })
 }

@@ -100,7 +100,11 @@ pub spec fn rebooks_only(before: Day, after: Day, person_id: Str?, team_id: Team
     }
 }
 
-// A booking that's made afresh under another team is a different one.
+// Only a booking's seat can change. One that's made afresh, as under another team, is a different
+// one.
 pub fn is_same(first: Booking, second: Booking) -> Bool {
-  first.team_id == second.team_id and first.person_id == second.person_id
+  first.number == second.number
+    and first.booked_at == second.booked_at
+    and first.team_id == second.team_id
+    and first.person_id == second.person_id
 }

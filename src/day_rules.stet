@@ -38,6 +38,12 @@ pub fn wastes_no_desk(on: Day) -> Bool {
   desks_taken(on.bookings) >= on.plan.desks or on.bookings.all(booking => booking.seat is :desk)
 }
 
+pub fn is_numbered(on: Day) -> Bool {
+  every i, booking in on.bookings {
+    booking.number < (on.bookings.get(i + 1)?.number else on.next_number)
+  }
+}
+
 // ## True until the cutoff
 
 // Together these say that the first of a team to book, up to its share, all have desks.

@@ -1,5 +1,6 @@
 // Housekeeping, which runs each hour.
 import server/backend { Tx }
+import ./cancellations
 import ./days
 import ./office_time
 import ./state { State }
@@ -22,4 +23,6 @@ pub fn tidy(edit db: State, edit tx: Tx) {
   for key in db.notices.all().keys() {
     if key.1 < today { db.notices.remove(key) }
   }
+
+  cancellations.forget_expired(edit db, tx.now)
 }

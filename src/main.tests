@@ -1,6 +1,7 @@
 // Scenes run the real main on a simulated network, disk and clock.
 import server/scenarios { checkpoint, kill, start, stored_rows, wait }
 import ./account { joined, signed_in }  // `joined` is so that stet eval has it.
+import ./cancellations { give_up, press_undo }
 import ./office { save_plan, uneven_week, week_of }
 import ./office_time { march }
 import ./roster
@@ -54,6 +55,13 @@ test "data with one share for each team opens with that share on every weekday" 
     past = manager.send(Server.usage.report(:two_weeks)).teams.flat_map(team => copy team.days)
     expect past.map(it => (it.date.day, it.share, it.used, it.borrowed, it.unused))
       == [(1, 3, 1, 0, 2), (1, 1, 2, 1, 0)]
+
+    // A booking that was saved without a number gets its place back too.
+    bo = signed_in("bo")
+    press_undo(bo, give_up(bo, march(4)))
+    people = manager.send(Server.roster.of_day(march(4))).people
+    expect people.map(it => (copy it.name, it.booked_at, it.standing))
+      == ahead.map(it => (copy it.name, it.booked_at, it.standing))
 
     // Shares that are saved over the old ones aren't upgraded again.
     save_plan(manager, uneven_week())

@@ -12,6 +12,7 @@ import ../share/plan { TeamId }
 import ./account
 import ./account { UserName }
 import ./account_mail
+import ./cancellations
 import ./days
 import ./roles { Role }
 import ./state { database, State }
@@ -111,12 +112,14 @@ fn join_team(edit db: State, edit tx: Tx, id: Str, team_id: TeamId) {
   if not db.plan.has_team(team_id) { fail calls.invalid("That team has been removed.") }
   if db.memberships.get(id) == team_id { return }
   db.memberships.put(id, team_id)
+  cancellations.note_change_of_team(edit db, id)
   days.carry(edit db, edit tx, :team(id, team_id))
 }
 
 fn leave_team(edit db: State, edit tx: Tx, id: Str) {
   if not db.memberships.has(id) { return }
   db.memberships.remove(id)
+  cancellations.note_change_of_team(edit db, id)
   days.carry(edit db, edit tx, :leaver(id))
 }
 

@@ -6,6 +6,7 @@ import ./account
 import ./account_mail
 import ./bookings
 import ./calendar
+import ./cancellations
 import ./housekeeping
 import ./notice_mail
 import ./notices
@@ -29,6 +30,7 @@ pub fn add(edit router: backend.Router) {
   account.add_routes(edit router)
   bookings.add_routes(edit router)
   calendar.add_routes(edit router)
+  cancellations.add_routes(edit router)
   notices.add_routes(edit router)
   office.add_routes(edit router)
   people.add_routes(edit router)

@@ -8,13 +8,14 @@ import server/store
 import ../share/plan { TeamId }
 import ../share/schedule { Schedule }
 import ../share/week_plan { WeekPlan }
-import ./day { Day }
+import ./day { Booking, Day }
 import ./day_changes
 import ./day_copies
 import ./day_rules
 import ./news { Cause }
 import ./office_time
 import ./roles { Role }
+import ./undo_rules
 
 // A form shows the message that follows each `where`.
 pub type UserName = Text
@@ -22,6 +23,10 @@ pub type UserName = Text
 
 // Says that there's news of someone's booking, until they dismiss it.
 pub data Notice { has_desk: Bool, at: Moment, cause: Cause = :move }
+
+// Someone's last cancellation of a day, which they may be able to undo. `booking` is as it was
+// then.
+pub data Cancellation { booking: Booking, at: Moment, has_changed_team: Bool = false }
 
 pub type State {
   pub plan: WeekPlan = WeekPlan {},
@@ -32,6 +37,8 @@ pub type State {
   pub memberships: store.Table<Text, TeamId> = store.Table(),  // each person's team, by user id
   pub days: store.Table<Date, Day> = store.Table(),
   pub notices: store.Table<(Text, Date), Private<Notice>> = store.Table(),  // by user id and day
+  // keyed as notices are
+  pub cancellations: store.Table<(Text, Date), Cancellation> = store.Table(),
 }
 
 pub State is store.Tables
@@ -55,7 +62,7 @@ pub State is saved_state.Stored {
   // This runs after every change, whichever mutation, job or sign-up made it. If a rule is broken,
   // nothing is saved. A `proved require` shows that no mutation or job can break its rule.
   fn rules(before: State, after: State, edit tx: saved_state.Tx) {
-    State { plan: _, schedule: _, names, memberships, days: _, notices } = after
+    State { plan: _, schedule: _, names, memberships, days: _, notices, cancellations: _ } = after
     is_manager = roles.is_manager(tx.role)
 
     only_own_name = names.all_changes(before.names, (id, _, _) => id == tx.user_id)
@@ -81,6 +88,7 @@ pub State is saved_state.Stored {
     keep_day_rules(before, after, edit tx)
     if after.plan == before.plan and same_teams { keep_booking_rules(before, after, edit tx) }
     keep_bookings_owned(before, after, booker_id, edit tx)
+    keep_undos_honest(before, after, edit tx)
     keep_moves_fair(before, after, edit tx)
     keep_copies_current(before, after, edit tx)
     if after.plan != before.plan { keep_other_weekdays(before, after, edit tx) }
@@ -96,6 +104,12 @@ pub State is saved_state.Stored {
     }
 
     checks.guard_rule("everyone's team exists", teams_exist)
+
+    are_numbered = after.days.all_changes(
+      before.days,
+      (_, _, new_day) => day_rules.is_numbered(new_day else return true),
+    )
+    checks.guard_rule("each day's bookings are numbered in order", are_numbered)
 
     days_are_sound = after.days.all_changes(
       before.days,
@@ -217,7 +231,11 @@ fn keep_bookings_owned(before: State, after: State, booker_id: Str?, edit tx: sa
 
   keeps_order = after.days.all_changes(
     before.days,
-    (_, old_day, new_day) => day_changes.keeps_order(old_day, new_day),
+    (date, old_day, new_day) => day_changes.keeps_order(
+      old_day,
+      new_day,
+      undo_rules.put_back(before, tx.user_id, date, new_day, tx.now),
+    ),
   )
   tx.guard_rule("bookings stay in the order that they were made", keeps_order)
 }
@@ -226,7 +244,34 @@ fn may_rebook(before: State, after: State, booker_id: Str?, person_id: Str) -> B
   booker_id == person_id or after.memberships.get(person_id) != before.memberships.get(person_id)
 }
 
-// This holds for a booking, a cancellation, new shares and a change of team alike.
+fn keep_undos_honest(before: State, after: State, edit tx: saved_state.Tx) {
+  have_true_times = after.days.all_changes(before.days, (date, old_day, new_day) => {
+    day_changes.all_not_in(new_day, old_day, added => {
+      added.booked_at == tx.now or undo_rules.may_put_back(before, tx.user_id, date, added, tx.now)
+    })
+  })
+
+  kept_times = tx.keeps_rule("only an undo gives a booking an earlier time", have_true_times)
+  proved require kept_times
+
+  are_true = after.cancellations.all_changes(
+    before.cancellations,
+    (key, _, _) => undo_rules.is_true_record(before, after, key, tx.user_id, tx.now),
+  )
+  tx.guard_rule("only a booking that its owner canceled is kept for an undo", are_true)
+  if not tx.skips_proof {
+    proved require if before.has_sound_days() { are_true }
+  }
+
+  are_ended = after.days.all_changes(
+    before.days,
+    (date, old_day, new_day) => undo_rules.ends_undo(after, tx.user_id, date, old_day, new_day),
+  )
+  kept_last = tx.keeps_rule("booking a day ends its undo", are_ended)
+  proved require kept_last
+}
+
+// This holds for a booking, a cancellation, an undo, new shares and a change of team alike.
 fn keep_moves_fair(before: State, after: State, edit tx: saved_state.Tx) {
   are_fair = after.days.all_changes(
     before.days,
@@ -242,15 +287,19 @@ fn keep_moves_fair(before: State, after: State, edit tx: saved_state.Tx) {
 fn keep_booking_rules(before: State, after: State, edit tx: saved_state.Tx) {
   team_id = before.memberships.get(tx.user_id)
 
-  only_own = after.days.all_changes(
-    before.days,
-    (_, old_day, new_day) => day_changes.books_only_for(old_day, new_day, tx.user_id, team_id),
-  )
+  only_own = after.days.all_changes(before.days, (date, old_day, new_day) => {
+    restored = undo_rules.put_back(before, tx.user_id, date, new_day, tx.now)
+    day_changes.books_only_for(old_day, new_day, tx.user_id, team_id, restored)
+  })
+
   tx.guard_rule("people book and cancel only for themselves", only_own)
 
-  is_fair = after.days.all_changes(
-    before.days,
-    (_, old_day, new_day) => day_changes.displaces_fairly(old_day, new_day, team_id),
-  )
+  is_fair = after.days.all_changes(before.days, (date, old_day, new_day) => {
+    match undo_rules.put_back(before, tx.user_id, date, new_day, tx.now) {
+      some(restored) => day_changes.undoes_fairly(old_day, new_day, restored)
+      none => day_changes.displaces_fairly(old_day, new_day, team_id)
+    }
+  })
+
   tx.guard_rule("only the borrower whose turn it is can be displaced", is_fair)
 }

@@ -1,6 +1,6 @@
 // These tests break each rule in `State.rules` on purpose. The mutations never do, so nothing else
 // would notice if a rule were weakened or removed.
-import ./day { booked_day, cutoff, in_time, team_of }
+import ./day { booked_day, cancel_for, cutoff, in_time, team_of }
 import ./office { design, plan_of, sales, support, week_of, with_shares }
 
 // The rules are run on January 1, 1970.
@@ -30,14 +30,23 @@ fn broken_day_rule(user_id: Str, now: Moment = in_time, make_edit: fn(edit Day))
   broken_rule(user_id, now, db => { _ = db.days.update(tomorrow, saved => make_edit(edit saved)) })
 }
 
-fn force_booking(edit saved: Day, name: Str, seat: day.Seat, displacing: Int? = none) {
+fn force_booking(
+  edit saved: Day,
+  name: Str,
+  seat: day.Seat,
+  displacing: Int? = none,
+  now: Moment = in_time,
+) {
   if displacing is some(position) { saved.bookings[position].seat = :displaced }
   saved.bookings.push(day.Booking {
     person_id: name,
     team_id: team_of(name),
-    booked_at: in_time,
+    booked_at: now,
     seat,
+    number: saved.next_number,
   })
+
+  saved.next_number += 1
 }
 
 test "only a manager can set someone else's name" {
@@ -115,7 +124,11 @@ test "after the cutoff, a manager's change can't cost them their own desk" {
 
 test "until the cutoff, everyone within their share has a desk" {
   rule = "until the cutoff, everyone within their share has a desk"
-  expect broken_day_rule("u1", cutoff, saved => force_booking(edit saved, "u1", :waiting)) is none
+  expect broken_day_rule(
+    "u1",
+    cutoff,
+    saved => force_booking(edit saved, "u1", :waiting, now: cutoff),
+  ) is none
   expect broken_day_rule("u1", saved => force_booking(edit saved, "u1", :waiting)) == rule
   expect broken_day_rule("u1", saved => force_booking(edit saved, "u1", :desk, displacing: 2))
     == rule
@@ -195,7 +208,13 @@ test "a booking that's made afresh can't go ahead of earlier ones" {
   position = each(0..4)
   broken = broken_by_move(saved => {
     moved = saved.bookings.remove(1)
-    saved.bookings.insert(position, day.Booking { ..moved, team_id: support })
+    saved.bookings.insert(position, day.Booking {
+      ..moved,
+      team_id: support,
+      number: saved.next_number,
+    })
+
+    saved.next_number += 1
   })
 
   expect broken
@@ -320,4 +339,108 @@ test "whoever has booked a day is told when it's closed or reopened" {
   expect broken_by_closing("d1 d2 s1 s2", :schedule) is none
   expect broken_by_closing("d1 d2 s1", :schedule) == rule
   expect broken_by_closing("d1 d2 s1 s2", :move) == rule
+}
+
+// ## Undoing a cancellation
+
+// `name` had booked tomorrow among `names`, and canceled it at `in_time`. They make this edit,
+// which is given the canceled booking. The four desks have shares of 2, 1 and 1.
+fn broken_after_cancel(
+  names: Str,
+  name: Str,
+  user_id: Str? = none,
+  now: Moment = in_time + 1ms,
+  has_changed_team: Bool = false,
+  make_edit: fn(edit State, Booking),
+) -> Text? {
+  var before = State { plan: week_of(4, [2, 1, 1]) }, saved = booked_day(4, [2, 1, 1], names)
+  for it in names.words() { before.memberships.put(it, team_of(it)) }
+  booking = cancel_for(edit saved, name)
+  saved.cutoff += 1h
+  before.days.put(tomorrow, saved)
+  before.cancellations.put((name, tomorrow), Cancellation {
+    booking,
+    at: in_time,
+    has_changed_team,
+  })
+
+  var after = copy before, tx = saved_state.fake_tx(user_id else name, now)
+  make_edit(edit after, booking)
+  saved_state.run_rules(before, after, edit tx)
+  tx.broken_rule.map(rule => "{rule.text()}")
+}
+
+fn force_undo(edit db: State, booking: Booking, position: Int, displacing: Int? = none) {
+  db.cancellations.remove((booking.person_id, tomorrow))
+  _ = db.days.update(tomorrow, saved => {
+    saved.bookings.insert(position, booking)
+    if displacing is some(loser) { saved.bookings[loser].seat = :displaced }
+  })
+}
+
+test "only an undo gives a booking an earlier time" {
+  rule = "only an undo gives a booking an earlier time"
+  expect broken_day_rule("u1", saved => saved.book("u1", support, in_time - 1ms)) == rule
+  expect broken_day_rule("d1", saved => { saved.bookings[0].booked_at -= 1ms }) == rule
+  expect broken_after_cancel("d1 d2", "d2", (db, booking) => {
+    force_undo(edit db, Booking { ..booking, booked_at: booking.booked_at - 1ms }, 1)
+  }) == rule
+
+  (waited, has_changed_team, is_allowed) =
+    each((5m - 1ms, false, true), (5m, false, false), (1ms, true, false))
+  broken = broken_after_cancel(
+    "d1 d2",
+    "d2",
+    now: in_time + waited,
+    has_changed_team: has_changed_team,
+    (db, booking) => force_undo(edit db, booking, 1),
+  )
+  expect broken == if is_allowed { none } else { some(rule) }
+}
+
+test "nobody undoes someone else's cancellation" {
+  expect broken_after_cancel("d1 d2", "d1", user_id: "d2", (db, it) => force_undo(edit db, it, 0))
+    == "people book and cancel only for themselves"
+}
+
+test "a booking is only put back in its own place" {
+  position = each(0..3)
+  expect broken_after_cancel("d1 d2 d3", "d2", (db, it) => force_undo(edit db, it, position))
+    == if position == 1 { none } else { some("each day's bookings are numbered in order") }
+}
+
+test "an undo only displaces a borrower, for someone within the share" {
+  rule = "only the borrower whose turn it is can be displaced"
+  expect broken_after_cancel("d1 d2 d3 s1 s2", "d1", (db, it) => force_undo(edit db, it, 0, 4))
+    is none
+  expect broken_after_cancel("d1 d2 s1 u1 d3", "d1", (db, it) => force_undo(edit db, it, 0, 4))
+    == rule
+  expect broken_after_cancel("d1 d2 d3 s1 d4", "d3", (db, it) => force_undo(edit db, it, 2, 4))
+    == rule
+  expect broken_after_cancel("d1 s1 s2 u1 u2", "d1", (db, it) => force_undo(edit db, it, 0, 2))
+    == "desks are only lost and gained in turn"
+}
+
+test "booking a day ends its undo" {
+  expect broken_after_cancel("d1 d2", "d1", (db, _) => {
+    _ = db.days.update(tomorrow, saved => saved.book("d1", design, in_time + 1ms))
+  }) == "booking a day ends its undo"
+}
+
+test "only a booking that its owner canceled is kept for an undo" {
+  rule = "only a booking that its owner canceled is kept for an undo"
+  slip = each("nothing", "earlier time", "longer undo", "other owner", "not canceled")
+  broken = broken_rule("d2", db => {
+    var saved = db.days.get(tomorrow) else never
+    var last = Cancellation { booking: cancel_for(edit saved, "d2"), at: in_time }
+    if slip == "earlier time" { last.booking.booked_at -= 1ms }
+    if slip == "longer undo" { last.at += 1ms }
+    if slip != "not canceled" { db.days.put(tomorrow, saved) }
+    db.cancellations.put((if slip == "other owner" { "d3" } else { "d2" }, tomorrow), last)
+  })
+
+  expect broken == if slip == "nothing" { none } else { some(rule) }
+  expect broken_after_cancel("d1", "d1", has_changed_team: true, (db, _) => {
+    _ = db.cancellations.update(("d1", tomorrow), last => { last.has_changed_team = false })
+  }) == rule
 }

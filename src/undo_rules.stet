@@ -1,0 +1,57 @@
+// What an undo may bring back. `State.rules` tests each of these on every save. They share no code
+// with cancellations.stet, so that one slip can't change both.
+import time { Date }
+import ./day { Booking, Day }
+import ./day_moves { is_same }
+import ./day_rules { has_booked }
+import ./state { Cancellation, State }
+
+// Whether this is the user's own booking as it was when they canceled it, and they may still undo.
+pub fn may_put_back(
+  before: State,
+  user_id: Str,
+  date: Date,
+  booking: Booking,
+  now: Moment,
+) -> Bool {
+  before.cancellations.get((user_id, date)) is some(last)
+    and booking.person_id == user_id
+    and is_same(last.booking, booking)
+    and now < last.at + 5m
+    and not last.has_changed_team
+}
+
+// The position in `saved` of the booking that this change puts back, if it's an undo.
+pub fn put_back(before: State, user_id: Str, date: Date, saved: Day?, now: Moment) -> Size? {
+  if not before.cancellations.has((user_id, date)) { return none }
+  (try saved).bookings.find_where(booking => may_put_back(before, user_id, date, booking, now))
+}
+
+// A row only ever has a booking that its owner had, and the time at which they gave that up.
+pub fn is_true_record(
+  before: State,
+  after: State,
+  key: (Text, Date),
+  user_id: Str,
+  now: Moment,
+) -> Bool {
+  last = after.cancellations.get(key) else return true
+  if before.cancellations.get(key) is some(was)
+      and last == Cancellation { ..was, has_changed_team: true } {
+    return true
+  }
+
+  key.0 == user_id
+    and last.booking.person_id == user_id
+    and last.at == now
+    and before.days.get(key.1) is some(earlier)
+    and earlier.bookings.has(last.booking)
+    and not is_on(after.days.get(key.1), user_id)
+}
+
+// Booking a day, or undoing, leaves the user no earlier cancellation of it to go back to.
+pub fn ends_undo(after: State, user_id: Str, date: Date, was: Day?, saved: Day?) -> Bool {
+  is_on(was, user_id) or not is_on(saved, user_id) or not after.cancellations.has((user_id, date))
+}
+
+fn is_on(saved: Day?, person_id: Str) -> Bool { saved is some(it) and has_booked(it, person_id) }
