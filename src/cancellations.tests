@@ -1,8 +1,9 @@
 import tasks
-import server/scenarios { TestClient, kill, move_clock, start, stored_rows, wait }
+import test_tabs { BrowserTab, css }
+import server/scenarios { TestClient, checkpoint, kill, move_clock, start, stored_rows, wait }
 import ./account { signed_in }
 import ./bookings { EvenOffice, SmallOffice, book_any, even_office, full_office, tuesday }
-import ./calendar { seen_booking, standing_on }
+import ./calendar { card, seen_booking, standing_on }
 import ./main { play }
 import ./notices
 import ./office { design, sales, set_holidays }
@@ -180,6 +181,150 @@ test "a booking gets its place back, even one that was made after the clock was 
     move_clock(-10m)
     book_any(cy, thursday)
     expect press_undo(cy, give_up(cy)) == :borrowing(1)
+  })
+}
+
+// ## On the page
+
+const undo_thursday = "Undo cancellation for Thu, Mar 4"
+const undo_friday = "Undo cancellation for Fri, Mar 5"
+
+// A screen would follow changes by itself, so it's cut off from the server until it's pressed.
+fn stale_tab(person: TestClient, address: Str = "/", browser: Str = "") -> BrowserTab {
+  tab = person.open_tab(address, browser)
+  tab.set_network(:offline)
+  tab
+}
+
+fn press_stale(tab: BrowserTab, button: Str) {
+  tab.click(button)
+  tab.set_network(:ok)
+  wait(20s)
+}
+
+fn says(tab: BrowserTab, words: Str) -> Bool { tab.has_text(css("body"), words) }
+
+test "after a reload, Undo takes back the share, and the teammate borrows again" with test_tabs {
+  play(() => {
+    EvenOffice { ann, bo, cy, ed, flo, .. } = even_office()
+    book_all([copy ann, copy bo, copy cy])
+    (tab, since) = (ann.open_tab("/"), checkpoint())
+    tab.click("Give up desk on Thu, Mar 4")
+    expect standing_on(cy, thursday) == :within_share
+    wait(4m)
+    tab.reload()
+    expect card(tab, 4)
+      == ["2 of 4 desks free", "Design has 0 of its 2 left", "Borrow a desk", "Undo"]
+    tab.click(undo_thursday)
+    expect says(tab, "Thu, Mar 4: Your booking is back. You have a desk in your team's share.")
+    expect card(tab, 4) == ["1 of 4 desks free", "Within your share", "Give up desk"]
+    expect standing_on(bo, thursday) == :within_share and standing_on(cy, thursday) == :borrowing(1)
+
+    tab.close()
+    wait(10m)
+    expect stored_rows("notices").is_empty() and since.outgoing_calls("MAIL").is_empty()
+    expect book_any(ed, thursday) is :share and book_any(flo, thursday) is :reclaim
+    expect standing_on(cy, thursday) == :waiting(1)
+  })
+}
+
+test "Undo on a day's screen takes back a place on the waiting list" with test_tabs {
+  play(() => {
+    EvenOffice { ann, bo, cy, ed, flo, gus, .. } = even_office()
+    book_all([ann, bo, ed, flo, copy cy, copy gus])
+    tab = cy.open_tab("/days/{thursday}")
+    tab.click("Leave waiting list on Thu, Mar 4")
+    tab.click(css("dialog button", text: "Leave waiting list"))
+    expect standing_on(gus, thursday) == :waiting(1)
+    expect tab.texts(css(".your-day button")) == ["Join waiting list", "Undo"]
+
+    tab.click(undo_thursday)
+    expect says(tab, "Your booking is back. You're no. 1 on the waiting list.")
+    expect tab.texts(css(".waiting-list .name")) == ["cy (you)", "gus"]
+    expect tab.texts(css(".your-day :is(strong, button)"))
+      == ["Waiting, no. 1", "Leave waiting list"]
+  })
+}
+
+test "booking again ends an Undo, and the next one brings back that booking" with test_tabs {
+  play(() => {
+    EvenOffice { ann, bo, cy, .. } = even_office()
+    book_all([copy ann, bo, cy])
+    give_up(ann)
+    earlier = stale_tab(ann)
+    wait(1m)
+    book_any(ann, thursday)
+    press_stale(earlier, undo_thursday)
+    expect says(earlier, "You already have a booking for that day")
+
+    (tab, second_time) = (ann.open_tab("/"), booked_at(ann))
+    wait(40s)
+    tab.click("Give up desk on Thu, Mar 4")
+    wait(4m)
+    tab.click(undo_thursday)
+    expect says(tab, "Your booking is back. You're borrowing a desk.")
+    expect card(tab, 4)[1] == "Borrowing" and booked_at(ann) == second_time
+  })
+}
+
+test "each day has its own Undo, which works once, and goes after five minutes" with test_tabs {
+  play(() => {
+    EvenOffice { manager, ann, bo, .. } = even_office()
+    for date in [thursday, friday] {
+      book_any(ann, date)
+      give_up(ann, date)
+    }
+
+    (second, late) = (stale_tab(ann, browser: "phone"), stale_tab(ann, browser: "tablet"))
+    tab = ann.open_tab("/")
+    expect tab.is_visible(undo_thursday) and tab.is_visible(undo_friday)
+    expect not says(bo.open_tab("/"), "Undo")
+    tab.click(undo_friday)
+    press_stale(second, undo_friday)
+    expect says(second, "You already have a booking for that day")
+    expect [thursday, friday].map(date => manager.send(Server.roster.of_day(date)).people.size)
+      == [0, 1]
+
+    wait(4m + 30s)
+    expect tab.is_visible(undo_thursday)
+    wait(13s)
+    expect not tab.is_visible(undo_thursday)
+    press_stale(late, undo_thursday)
+    expect says(late, too_late)
+    tab.click("Book a desk on Thu, Mar 4")
+    expect standing_on(ann, thursday) == :within_share
+  })
+}
+
+test "an old screen's Undo says that the team has changed, or the day is closed" with test_tabs {
+  play(() => {
+    EvenOffice { manager, ann, bo, .. } = even_office()
+    for date in [thursday, friday] { book_all([copy ann, copy bo], date) }
+    give_up(ann, thursday)
+    give_up(bo, friday)
+    (anns, bos) = (stale_tab(ann), stale_tab(bo, "/days/{friday}"))
+    move_ann(manager, design, sales)
+    set_holidays(manager, [friday])
+
+    press_stale(anns, undo_thursday)
+    expect says(anns, "Your team has changed since you canceled")
+    press_stale(bos, undo_friday)
+    expect says(bos, "The office is closed that day.")
+    expect standing_on(ann, thursday) is none and standing_on(bo, friday) is none
+    expect not anns.is_visible(undo_thursday) and not bos.is_visible(undo_friday)
+  })
+}
+
+test "a booking is put back once, whatever the network does" with test_tabs {
+  play(() => {
+    ann = full_office().ann
+    give_up(ann, tuesday)
+    tab = ann.open_tab("/")
+    tab.set_network(each(:lost_request(1), :lost_reply(1), :repeat(5s)))
+    tab.click("Undo cancellation for Tue, Mar 2")
+    wait(45s)
+    expect card(tab, 2) == ["Full", "Within your share", "Give up desk"]
+    expect not says(tab, "already")
   })
 }
 

@@ -1,4 +1,4 @@
-// The buttons that book and cancel, for the calendar and for a day's own screen.
+// The buttons that book, cancel and undo, for the calendar and for a day's own screen.
 import calls
 import icons { Icon }
 import time { Date }
@@ -6,13 +6,19 @@ import widgets/dialog
 import widgets/toasts
 import ../../src/bookings { OwnBooking }
 import ../../src/calendar { DaySummary }
+import ../../src/cancellations { OwnCancellation }
 import ../../src/day { Offer }
 import ../../src/standings { Standing }
 import ./wording
 
 pub view BookingButton(summary: DaySummary, is_main: Bool = false) {
   match summary.position {
-    :offered(offer) => <BookButton date={summary.date} offer={offer} is_main={is_main}/>
+    :offered(offer) => <div class="choices">
+      <BookButton date={summary.date} offer={offer} is_main={is_main}/>
+      if summary.undo is some(cancellation) {
+        <UndoButton key={cancellation.canceled_at} cancellation={cancellation}/>
+      }
+    </div>
     :booked(booking, _) => <CancelButton
       key={booking.has_desk}
       booking={booking}
@@ -71,6 +77,29 @@ view BookButton(date: Date, offer: Offer, is_main: Bool) {
   >
     {verb(offer)}
   </button>
+}
+
+view UndoButton(cancellation: OwnCancellation) {
+  live decision = calls.deciding_on(cancellation)
+  live day = wording.short_day(cancellation.date)
+
+  <button
+    aria-label="Undo cancellation for {@day}"
+    on.click={
+      standing = await Server.cancellations.undo(@decision.seen)
+      toasts.show("{@day}: Your booking is back. {describe_standing(standing)}")
+    }
+  >
+    "Undo"
+  </button>
+}
+
+fn describe_standing(standing: Standing) -> Text {
+  match standing {
+    :within_share => outcome(:share)
+    :borrowing(_) => outcome(:borrow)
+    :waiting(place) => "You're no. {place} on the waiting list."
+  }
 }
 
 table cancel_verb(is_on_hold: Bool, has_desk: Bool) -> Str {
