@@ -6,6 +6,7 @@ import server/scenarios { TestClient, kill, start, wait }
 import ./account { signed_in }
 import ./bookings { book_any }
 import ./calendar { seen_booking }
+import ./cancellations { OwnCancellation, offered_undo }
 import ./day { Model }
 import ./main { play }
 import ./news { News }
@@ -19,6 +20,7 @@ type Few = Int where 0 <= it <= 2
 
 type Step =
   | book_or_cancel(Who)
+  | undo(Who)
   | replan(shares: [Few; 3], has_spare: Bool)
   | pass_share(is_tuesday: Bool, from: TeamNumber, to: TeamNumber)
   | set_cutoff(time.Hour)
@@ -28,14 +30,16 @@ type Step =
   | wait_five_hours
   | restart
 
-// Hours count from the start of Monday. `tickets` and `notices` are by person. `weekday_shares` is
-// what the manager has set for this day's weekday, which `seats` only follows until the cutoff.
+// Hours count from the start of Monday. `tickets`, `undoable` and `notices` are by person.
+// `weekday_shares` is what the manager has set for this day's weekday, which `seats` only follows
+// until the cutoff.
 data ModelDay {
   day_of_month: Int,
   cutoff_hour: Int,
   weekday_shares: List<Int> = [1, 1, 1],
   seats: Model = Model { desks: 3, shares: [1, 1, 1] },
   tickets: Map<Int, Int> = Map(),
+  undoable: Map<Int, Int> = Map(),
   issued: Int = 0,
   notices: Map<Int, News> = Map(),
   is_open: Bool = true,
@@ -49,6 +53,7 @@ fn ModelDay.has_desk(self, who: Int) -> Bool? {
 }
 
 fn ModelDay.book(edit self, who: Int, team: Int, hour: Int) {
+  _ = @undoable.swap_remove(who)
   @issued += 1
   @tickets[who] = @issued
   @seats.waiting[team].push(@issued)
@@ -59,6 +64,14 @@ fn ModelDay.cancel(edit self, who: Int) {
   ticket = @tickets.swap_remove(who) else return
   @seats.cancel(ticket)
   @seats.settle(may_displace: false)
+}
+
+fn ModelDay.undo(edit self, who: Int, team: Int, hour: Int) {
+  ticket = @undoable.get(who) else return
+  if @is_open and @seats.undo(team, ticket, may_displace: hour < @cutoff_hour) {
+    _ = @undoable.swap_remove(who)
+    @tickets[who] = ticket
+  }
 }
 
 fn ModelDay.take_shares(edit self, take desks: Int) {
@@ -84,8 +97,14 @@ fn ModelDay.follow(edit self, step: Step, teams: [Int?], hour: Int) {
   had_desks = List.filled_by(teams.size, who => @has_desk(who))
   match step {
     :book_or_cancel(who) => if teams[who] is some(team) {
-      if @tickets.has(who) { @cancel(who) } else if @is_open { @book(who, team, hour) }
+      if @tickets.get(who) is some(ticket) {
+        @undoable[who] = ticket
+        @cancel(who)
+      } else if @is_open {
+        @book(who, team, hour)
+      }
     }
+    :undo(who) => if teams[who] is some(team) { @undo(who, team, hour) }
     :replan(shares, has_spare) => {
       @weekday_shares = shares.map(share => Int(share))
       if not is_final { @take_shares(@weekday_shares.sum() + Int(has_spare)) }
@@ -105,6 +124,13 @@ fn ModelDay.follow(edit self, step: Step, teams: [Int?], hour: Int) {
     :leave(who) => if not is_final or had_desks[who] == false { @cancel(who) }
     :wait_five_hours | :restart => {}
   }
+
+  @undoable.retain((who, _) => match step {
+    :move(moved, team) => moved != who or teams[who] == team
+    :leave(leaver) => leaver != who
+    :wait_five_hours => false
+    else => true
+  })
 
   for who, had_desk in had_desks {
     match @has_desk(who) {
@@ -140,6 +166,17 @@ fn Trial.take_step(edit self, step: Step) {
         book_any(person, date)
       } else {
         expect book_any(person, date) fails e and e.message == "The office is closed that day."
+      }
+    }
+    :undo(who) => if @teams[who] is not none {
+      for modeled in @days {
+        (person, date) = (@people[who], march(modeled.day_of_month))
+        offered = offered_undo(person, date)
+        expect (offered is not none) == (modeled.is_open and modeled.undoable.has(who))
+
+        // Comparing the days afterward shows whether it was done.
+        shown = offered else OwnCancellation { date, canceled_at: Moment.epoch() }
+        expect person.post_call(Server.cancellations.undo(Seen.of(shown))).status() is 200 | 400
       }
     }
     :replan(shares, has_spare) => {
@@ -216,6 +253,13 @@ test "the server agrees with a plain model" (teams: [TeamNumber; 5], steps: [Ste
     for who in 0..5 { trial.take_step(:book_or_cancel(who)) }
     for step in steps {
       trial.take_step(step)
+      trial.compare()
+    }
+
+    // Few of the random undos are by someone who has just canceled.
+    for who in 0..5 {
+      if not trial.days.any(modeled => modeled.undoable.has(who)) { continue }
+      trial.take_step(:undo(who))
       trial.compare()
     }
   })

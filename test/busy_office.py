@@ -1,6 +1,6 @@
 #!/usr/bin/env python3
-"""Has 300 people rush for a week's 200 desks, restarts the built server, closes and reopens that
-week, and changes one weekday's shares."""
+"""Has 300 people rush for a week's 200 desks, restarts the built server, has one team cancel a day
+and undo it, closes and reopens that week, and changes one weekday's shares."""
 import datetime
 import json
 import os
@@ -99,6 +99,30 @@ def rush(people, dates):
     print(f"{len(people) * len(dates)} bookings took {time.monotonic() - began:.1f} s")
 
 
+def cancel_and_undo(manager, people, date):
+    def summary(person):
+        return call(person, "roster/of_day", date=date)["summary"]
+
+    def cancel(person):
+        booking = summary(person)["position"]["booked"][0]
+        call(person, "bookings/cancel", seen=booking)
+
+    def undo(person):
+        call(person, "cancellations/undo", seen=summary(person)["undo"])
+
+    def lineup():
+        roster = call(manager, "roster/of_day", date=date)
+        return [(it["name"], it["booked_at"], it["standing"]) for it in roster["people"]]
+
+    before, began = lineup(), time.monotonic()
+    with ThreadPoolExecutor(16) as pool:
+        list(pool.map(cancel, people))
+        assert len(lineup()) == len(before) - len(people)
+        list(pool.map(undo, reversed(people)))
+    print(f"{len(people)} cancellations and undos took {time.monotonic() - began:.1f} s")
+    assert lineup() == before
+
+
 def try_suggestion_on_monday(manager, dates):
     plans = call(manager, "suggestions/from_usage", period="days_ahead")
     saved, suggested = plans["saved"], plans["suggested"]
@@ -139,7 +163,8 @@ try:
     days = call(manager, "calendar/upcoming")["days"]
     dates = [day["date"] for day in days[7:14] if day["is_open"]]
     for team_id in SHARES:
-        rush([hire(manager, team_id, number) for number in range(TEAM_SIZE)], dates)
+        team = [hire(manager, team_id, number) for number in range(TEAM_SIZE)]
+        rush(team, dates)
 
     server.kill()
     server.wait()
@@ -149,6 +174,8 @@ try:
     # The last team displaced 100 borrowers, which left the other two each 10 over their shares.
     for date in dates:
         assert desks_by_team(manager, date) == [30, 70, 100], date
+
+    cancel_and_undo(manager, team, dates[0])
 
     # Those who were displaced have just been mailed, so only those at desks are mailed at once.
     close(manager, dates)
