@@ -3,8 +3,11 @@ import calls { Seen }
 import time { Date }
 import server/backend { Tx, User }
 import ./access { Viewer }
+import ./day { Booking }
+import ./day_rules { desks_taken, has_booked, over_share }
 import ./days
 import ./office_time
+import ./standing_rules { is_standing }
 import ./standings { Standing }
 import ./state { Cancellation, State }
 
@@ -27,6 +30,37 @@ export mutation undo(
   edit tx: Tx,
   seen: Seen<OwnCancellation>,
 ) -> Standing {
+  spec was = days.get(old db, seen.value.date)
+  spec today = office_time.today(old db.schedule, old tx.now)
+  spec record = old db.cancellations.row((old tx.user_id, seen.value.date))
+  spec is_valid = record is some(it)
+    and it.at == seen.value.canceled_at
+    and old tx.now < it.at + 5m
+    and not it.has_changed_team
+    and old db.memberships.row(old tx.user_id) == it.booking.team_id
+    and today <= seen.value.date <= office_time.last_bookable(today)
+    and office_time.is_open(old db.schedule, seen.value.date)
+    and not has_booked(was, old tx.user_id)
+  spec is_contested = desks_taken(was.bookings) >= was.plan.desks
+    and old tx.now < was.cutoff
+    and record is some(it)
+    and over_share(was, it.booking.team_id) >= 0
+
+  // A valid undo can only be refused in a full office, before the cutoff, with the share used.
+  claim if succeeds { is_valid }
+  claim if user.id == tx.user_id and is_valid and not is_contested { succeeds }
+
+  // It changes nothing, or else the booking is back with its time, and the answer says how it
+  // stands.
+  claim if fails { identical(db, old db) }
+  claim if succeeds {
+    record is some(it)
+      and db.days.row(seen.value.date) is some(saved)
+      and any at, booking in saved.bookings {
+        booking == Booking { ..it.booking, seat: booking.seat } and is_standing(saved, at, result)
+      }
+  }
+
   date = seen.value.date
   var booked = access.viewer(db, user, tx.now).day_to_change(db, date)
   if booked.position_of(tx.user_id) is not none {
@@ -66,13 +100,36 @@ fn has_expired(last: Cancellation, now: Moment) -> Bool { now >= last.at + time_
 // Comparing teams wouldn't be enough, since someone who moved and moved back would then skip the
 // back of the line.
 pub fn note_change_of_team(edit db: State, person_id: Str) {
+  claim are_only_marked(old db, db)
+
   for key in db.cancellations.all().under(person_id).keys() {
-    _ = db.cancellations.update(key, last => { last.has_changed_team = true })
+    invariant are_only_marked(old db, db)
+
+    last = db.cancellations.get(key) else continue
+    db.cancellations.put(key, Cancellation { ..last, has_changed_team: true })
+  }
+}
+
+spec fn are_only_marked(before: State, after: State) -> Bool {
+  every key: (Text, Date) {
+    identical(after.cancellations.row(key), before.cancellations.row(key))
+      or (before.cancellations.row(key) is some(was)
+        and identical(
+          after.cancellations.row(key),
+          some(Cancellation { ..was, has_changed_team: true }),
+        ))
   }
 }
 
 pub fn forget_expired(edit db: State, now: Moment) {
-  for key, last in db.cancellations.all().to_map() {
-    if has_expired(last, now) { db.cancellations.remove(key) }
+  for key in db.cancellations.all().keys() {
+    invariant every it: (Text, Date) {
+      db.cancellations.row(it) is none
+        or identical(db.cancellations.row(it), old db.cancellations.row(it))
+    }
+
+    if db.cancellations.get(key) is some(last) and has_expired(last, now) {
+      db.cancellations.remove(key)
+    }
   }
 }

@@ -7,9 +7,10 @@ import ./day_moves_proofs {
 }
 import ./day_proofs
 import ./day_rules {
-  desks_held, desks_taken, has_everyone_once, honors_shares, is_next_in_line, is_sound, keeps_desks,
-  must_give_way, only_borrowers_wait, over_share, without,
+  desks_held, desks_taken, has_everyone_once, honors_shares, is_in_share, is_next_in_line, is_sound,
+  keeps_desks, must_give_way, only_borrowers_wait, over_share, without,
 }
+import ./undo_proofs
 
 // Both `waiting` and `displaced` are on the waiting list, where they're treated alike.
 pub type Seat = desk | waiting | displaced
@@ -249,31 +250,85 @@ pub fn Day.cancel(edit self, person_id: Str) {
 // and changes nothing, if a teammate who booked later has a desk that they'd need to give up.
 pub fn Day.restore(edit self, canceled: Booking, now: Moment) -> Size? {
   require @position_of(canceled.person_id) is none
+  spec was = old self
+  spec was_full = desks_taken(was.bookings) >= was.plan.desks
+  spec may_displace = was_full and now < was.cutoff
+  claim never panics
+  claim identical(@plan, was.plan) and @cutoff == was.cutoff
+  claim if is_sound(was) { is_sound(self) and day_moves.are_fair(was, self) }
+  claim if now < @cutoff and is_sound(was) and honors_shares(was) { honors_shares(self) }
+  claim day_moves.rebooks_only(was, self, canceled.person_id, canceled.team_id)
 
-  position = @bookings.find_where(booking => booking.number > canceled.number) else @bookings.size
-  team_id = canceled.team_id
-  desks_ahead = @bookings[..position].count(it => it.has_desk() and it.team_id == team_id)
-  if @free_desks() > 0 {
-    @bookings.insert(position, Booking { ..canceled, seat: :desk })
-  } else if not @is_final(now) and desks_ahead < @plan.share_of(team_id) {
-    var crowded = copy self
-    crowded.bookings.insert(position, Booking { ..canceled, seat: :desk })
-
-    // The teammate who moved into the share can go back to borrowing, but can't lose their desk.
-    loser =
-      crowded.next_to_displace() else panic("the office is over full, so someone is borrowing")
-    if @excess(crowded.bookings[loser].team_id) <= 0 { return none }
-    crowded.displace_one()
-    self = crowded
-  } else {
-    // Until the cutoff a team's desks go to those who booked first, yet a borrower displaces
-    // nobody.
-    if not @is_final(now) and desks_ahead < @used_by(team_id) { return none }
-    seat = if canceled.has_desk() { Seat.waiting } else { canceled.seat }
-    @bookings.insert(position, Booking { ..canceled, seat })
+  claim if result is none {
+    identical(self, was)
+      and may_displace
+      and over_share(was, canceled.team_id) >= 0
+      and desks_held(was.bookings, canceled.team_id) > 0
   }
 
+  // It's back as it was, just before the first booking that has a later number.
+  claim if result is some(at) {
+    day_rules.is_place_for(was, at, canceled)
+      and undo_proofs.inserts_one(was, self, at)
+      and @bookings[at] == Booking { ..canceled, seat: @bookings[at].seat }
+      and (@bookings[at].seat is :desk)
+        == (not was_full or (may_displace and is_in_share(was, at, canceled.team_id)))
+  }
+
+  // Nobody else gains a desk. Only a borrower loses one, before the cutoff, to someone in the
+  // share.
+  claim if result is some(at) {
+    every i, booking in was.bookings {
+      @bookings[i + Int(i >= at)] == booking
+        or (may_displace
+          and is_in_share(was, at, canceled.team_id)
+          and day_rules.is_latest_borrower(was, i))
+    }
+  }
+
+  position = @bookings.find_where(booking => booking.number > canceled.number) else @bookings.size
+  desks_ahead = @used_before(position, canceled.team_id)
+  (is_full, is_final) = (@free_desks() <= 0, @is_final(now))
+  reclaims = is_full and not is_final and desks_ahead < @plan.share_of(canceled.team_id)
+  gets_desk = reclaims or not is_full
+
+  // Until the cutoff a team's desks go to those who booked first, yet a borrower displaces nobody.
+  if not gets_desk and not is_final and desks_ahead < @used_by(canceled.team_id) { return none }
+
+  var restored = copy self
+  seat = if gets_desk {
+    Seat.desk
+  } else if canceled.has_desk() {
+    Seat.waiting
+  } else {
+    canceled.seat
+  }
+
+  restored.bookings.insert(position, Booking { ..canceled, seat })
+  spec crowded = restored
+  prove undo_proofs.only_inserts(was, crowded, position)
+  if reclaims {
+    proof day_proofs.shares_fit(restored, 0)
+    loser = restored.next_to_displace() else panic("the office is over full, so someone borrows")
+    proof undo_proofs.loser_is_someone_else(was, crowded, position, loser)
+
+    // The teammate who moved into the share can go back to borrowing, but can't lose their desk.
+    if @excess(restored.bookings[loser].team_id) <= 0 { return none }
+    restored.displace_one()
+    proof undo_proofs.reclaiming(was, crowded, restored, position, loser)
+  } else {
+    proof undo_proofs.moving_nobody(was, restored, position)
+  }
+
+  self = restored
   position
+}
+
+fn Day.used_before(self, position: Size, team_id: TeamId) -> Size {
+  require position <= @bookings.size
+  claim result == desks_held(@bookings[..position], team_id)
+
+  @bookings[..position].count(booking => booking.has_desk() and booking.team_id == team_id)
 }
 
 // Makes their booking afresh under their new team, so that it doesn't push a new teammate out of
@@ -283,6 +338,7 @@ pub fn Day.rebook(edit self, person_id: Str, team_id: TeamId, now: Moment) {
   claim if is_sound(old self) { is_sound(self) and day_moves.are_fair(old self, self) }
   claim if now < @cutoff and is_sound(old self) and honors_shares(old self) { honors_shares(self) }
   claim day_moves.rebooks_only(old self, self, person_id, team_id)
+  claim day_moves.only_renews(old self, self, now)
   claim if any it in old @bookings { it.person_id == person_id and it.team_id != team_id } {
     @bookings.last() is some(it)
       and it

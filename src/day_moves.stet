@@ -2,7 +2,7 @@
 // compare just the two ends, so they fit any change, however many people it moves.
 import ../share/plan { TeamId }
 import ./day { Booking, Day }
-import ./day_rules { is_in_share, over_share }
+import ./day_rules { has_booked, is_in_share, over_share }
 
 pub fn are_fair(before: Day, after: Day) -> Bool {
   displaces_in_order(before, after)
@@ -98,6 +98,13 @@ pub spec fn rebooks_only(before: Day, after: Day, person_id: Str?, team_id: Team
     and every it in after.bookings {
       has_booking(before, it) or (person_id == it.person_id and team_id == it.team_id)
     }
+}
+
+// Any new booking was made at `now`, for someone who had one already.
+pub spec fn only_renews(before: Day, after: Day, now: Moment) -> Bool {
+  every it in after.bookings {
+    has_booking(before, it) or (it.booked_at == now and has_booked(before, it.person_id))
+  }
 }
 
 // Only a booking's seat can change. One that's made afresh, as under another team, is a different

@@ -76,6 +76,13 @@ pub fn must_give_way(on: Day, position: Int) -> Bool {
   }
 }
 
+pub spec fn is_latest_borrower(on: Day, position: Int) -> Bool {
+  chosen = on.bookings.get(position) else return false
+  chosen.seat is :desk and over_share(on, chosen.team_id) > 0 and every i, other in on.bookings {
+    i <= position or other.seat is not :desk or other.team_id != chosen.team_id
+  }
+}
+
 // Everyone who had a desk still has it, apart from `leaver_id` if their booking is gone altogether.
 pub fn keeps_desks(before: Day, after: Day, leaver_id: Str?) -> Bool {
   before.bookings.all(booking => {
@@ -99,6 +106,14 @@ pub fn is_next_in_line(on: Day, position: Int) -> Bool {
   chosen.seat is not :desk and every i, other in on.bookings {
     other.seat is :desk
       or if (over_share(on, other.team_id) < 0) == is_owed { position <= i } else { is_owed }
+  }
+}
+
+// ## Where a canceled booking goes back
+
+pub spec fn is_place_for(on: Day, position: Int, canceled: Booking) -> Bool {
+  0 <= position <= on.bookings.size and every i, other in on.bookings {
+    if i <= position { (other.number > canceled.number) == (i == position) }
   }
 }
 

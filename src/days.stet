@@ -6,7 +6,7 @@ import ../share/schedule { Schedule }
 import ../share/week_plan { WeekPlan }
 import ./day { Day }
 import ./day_changes
-import ./day_moves { rebooks_only }
+import ./day_moves { only_renews, rebooks_only }
 import ./day_rules
 import ./notices
 import ./office_time
@@ -152,6 +152,7 @@ pub spec fn is_carried(change: Change, date: Date, was: Day, saved: Day, now: Mo
       :leaver(person_id) => rebooks_only(was, saved, person_id, none)
       else => rebooks_only(was, saved, none, none)
     }
+    and only_renews(was, saved, now)
     and (change.reaches(date) or identical(saved, was))
     and (change is not :schedule(_) or saved.bookings == was.bookings)
     and day_changes.respects_cutoff(was, saved, none, now)
