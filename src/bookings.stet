@@ -114,6 +114,12 @@ export mutation cancel(user: User, edit db: State, edit tx: Tx, seen: Seen<OwnBo
   claim if is_valid { succeeds }
   claim if succeeds and is_sound(was) { not has_booked(days.get(db, seen.value.date), tx.user_id) }
 
+  // It's kept for an undo, in place of any earlier cancellation.
+  claim if succeeds and was.position_of(tx.user_id) is some(at) {
+    db.cancellations.row((tx.user_id, seen.value.date))
+      == Cancellation { booking: was.bookings[at], at: tx.now }
+  }
+
   date = seen.value.date
   var booked = access.viewer(db, user, tx.now).day_to_change(db, date)
   position = booked.position_of(tx.user_id) else return
