@@ -8,7 +8,7 @@ The cases use the ticket's office unless they say otherwise: UTC, a cutoff of 17
 
 ### What I tried
 - **On the built server:** about 15,000 random bookings, cancellations, undos, new shares, changes of team and closures, on a final day and an open one, with the desk and share rules checked after each and a kill every 2,500. Then eight callers at once, and calls from a stranger.
-- **Failures:** a mail relay that was down, slow, and refused one address, with a restart meanwhile. The other mails arrived once each. A second server on the same data, and a data file cut short, were both refused.
+- **Failures:** a mail relay that was down, slow, and refused one address, with a restart meanwhile. The other mails arrived. A second server on the same data, and a data file cut short, were both refused.
 - **Size:** 1,500 people in 50 teams, each booked on 8 days. A cancellation took 0.04 s, and the slowest change by a manager 2.5 s (one run each).
 - **In scenes:** a double click, undoing twice over, a dialog left open while the booking changed, odd shares, dates and addresses, inviting an address that's in use, Undo on a phone, and the gaps listed below.
 
