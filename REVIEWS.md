@@ -39,3 +39,24 @@ I saw each of these. All but the first follow from a line in NOTES.md or README.
 7. **A leaver's final desk stays empty** while someone waits, and nobody can free it.
 8. **Setting the server's clock back** by five minutes, two minutes after a cutoff, let a borrower be displaced. Setting it back also revives an Undo that had run out.
 9. **Two small things on the page.** A manager's own booking on a past day has a "Give up desk" button, which is refused. A reload loses unsaved shares that were typed under "All week", though the page says so.
+
+## 2027-01-08, a second review, at 994d53a
+
+I found no new bug. The code hasn't changed since the review above, so its two bugs are still open. The cases use the same office and start.
+
+### What I tried
+- **The built server's page in Chromium:** double clicks and double taps, browsers in far time zones and other languages, odd office zones, long and odd names on a phone, a holiday with a two-digit year, and saving shares on a slow network before the warning had come.
+- **Managers' screens:** two managers editing the shares or the schedule at once, a suggestion that changed while it was being edited, and People's rows moving under an open dialog.
+- **Accounts:** odd addresses, invitations that were disabled, withdrawn or expired, two managers demoting each other at once, and a session that ran out in an open tab.
+- **Running it:** an upgrade from 41dd194 with bookings, notices and an invitation, which were all kept. A shares form from before it saved nothing. Going back was refused. So were a missing data folder and writes to one that was replaced while in use, and one behind a link worked. I couldn't try `stet deploy docker` or a backup, since this toolchain lacks the tool for them.
+- **Size (one run each):** 10,000 accounts in 100 teams. With 1,000 people on all 16 open days, a calendar took 5 ms and the slowest change by a manager 2.1 s. A booking slows as its day fills, from 8 ms at 1,000 bookings to 0.2 s at 5,500, where I stopped.
+
+### For the owner to decide
+I saw each of these. The first four follow from lines in NOTES.md or README.md.
+
+1. **Taking desks away doesn't reach a final day, and the shares form doesn't say so.** Ann books Tuesday. At 17:30 the manager cuts the office to 2 desks, with shares of 1, and only reads "The shares are saved." Bo, Ed and Flo then each get a desk for Tuesday, so four people come for two desks. Should the form name the days that keep their old figures, or should their free desks go?
+2. **Reopening a day after its cutoff can cost a team its whole share.** With 3 desks, and shares of 1 for A and 2 for B, Ann, Bo and Cy book Tuesday. The manager closes it at 10:00, so B can't book, and reopens it at 18:00. Ed can only wait, while two borrowers keep B's desks.
+3. **Closing a weekday also closes today, after it has been used.** Ann, Bo and Cy book today. At 19:00 the manager unticks Mondays, meaning from next week. All three are mailed, and the day drops out of Usage.
+4. **One booking is enough for a drastic suggestion.** With shares of 50 each, Ed's is the only booking for Thursday. "Booked ahead" suggests 100 for B on Thursdays, and 0 for A. Should a suggestion need more to go on?
+5. **From 20:00, today keeps its shares even if nobody has booked it.** At 20:30 the manager goes from 4 desks to 8. Tuesday, which is also unbooked and past its cutoff, has 8, but today still has 4. The code means this, but NOTES.md says that new shares apply to any day "that nobody has ever booked", so one of them should change.
+6. **A notice mail that was sent sets off a false alarm in the log.** Flo displaces Cy, whose mail goes at once. Two minutes later the log says of notice_mails that "whatever should handle it is down", and at five that it has recovered. A real outage gets the same warning, and matters: after four days without a relay, a displaced person's mail was never sent, though their day was still nearly two weeks off. After two days it was.
