@@ -6,7 +6,7 @@ import ./bookings { EvenOffice, SmallOffice, book_any, even_office, full_office,
 import ./calendar { card, seen_booking, standing_on }
 import ./main { play }
 import ./notices
-import ./office { design, sales, set_holidays }
+import ./office { design, divide, sales, set_holidays }
 import ./office_time { march }
 import ./people { id_of }
 import ./roster
@@ -355,6 +355,79 @@ test "an undo that would displace a teammate changes nothing, and can be tried a
 
     give_up(flo)
     expect press_undo(ann, shown) == :within_share and standing_on(cy, thursday) == :borrowing(1)
+  })
+}
+
+const someone_else = "The office is full, and someone else would lose their desk"
+
+test "a team can't seat one of its own by canceling and undoing" with test_tabs {
+  play(() => {
+    EvenOffice { manager, ann, bo, ed, flo, gus, .. } = even_office()
+    divide(manager, 4, [1, 1])
+    book_all([copy ann, ed, flo, copy gus, copy bo])
+    give_up(ann)
+    expect standing_on(bo, thursday) == :within_share
+
+    (day, since) = (manager.send(Server.roster.of_day(thursday)), checkpoint())
+    tab = ann.open_tab("/")
+    tab.click(undo_thursday)
+    expect manager.send(Server.roster.of_day(thursday)) == day and says(tab, someone_else)
+    tab.click("Join waiting list on Thu, Mar 4")
+    expect standing_on(ann, thursday) == :waiting(1)
+
+    tab.close()
+    wait(10m)
+    expect standing_on(gus, thursday) is some(:borrowing(_))
+    expect gus.send(Server.notices.mine()).is_empty()
+    expect since.outgoing_calls("MAIL gus@example.com").is_empty()
+  })
+}
+
+test "an undo that would displace a bystander displaces nobody in their stead" {
+  play(() => {
+    EvenOffice { manager, ann, bo, cy, ed, flo, .. } = even_office()
+    divide(manager, 4, [1, 1])
+    book_all([copy ann, bo, copy cy, ed, copy flo])
+    shown = give_up(ann)
+    kill()
+    start([])
+    expect press_undo(ann, shown) fails e and e.message.starts_with(someone_else)
+    expect [cy, flo].all(person => standing_on(person, thursday) is some(:borrowing(_)))
+  })
+}
+
+test "with the share used, an undo still displaces someone who had no desk before" {
+  play(() => {
+    EvenOffice { manager, ann, bo, ed, flo, gus, .. } = even_office()
+    divide(manager, 4, [1, 1])
+    book_all([copy ann, bo, ed, flo, copy gus])
+    shown = give_up(ann)
+    expect standing_on(gus, thursday) == :borrowing(1)
+    kill()
+    start([])
+    expect press_undo(ann, shown) == :within_share and standing_on(gus, thursday) == :waiting(1)
+  })
+}
+
+test "with share left, an undo displaces a borrower who had a desk all along" {
+  play(() => {
+    EvenOffice { ann, bo, ed, flo, gus, .. } = even_office()
+    book_all([copy ann, ed, flo, copy gus])
+    shown = give_up(ann)
+    expect book_any(bo, thursday) is :share
+    expect press_undo(ann, shown) == :within_share and standing_on(gus, thursday) == :waiting(1)
+  })
+}
+
+test "a bystander whose booking has been made afresh still had a desk before" {
+  play(() => {
+    EvenOffice { manager, ann, bo, ed, flo, gus, .. } = even_office()
+    divide(manager, 4, [1, 1])
+    book_all([copy ann, ed, flo, copy gus, bo])
+    shown = give_up(ann)
+    give_up(gus)
+    expect book_any(gus, thursday) is :borrow
+    expect press_undo(ann, shown) fails e and e.message.starts_with(someone_else)
   })
 }
 
