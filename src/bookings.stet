@@ -117,7 +117,7 @@ export mutation cancel(user: User, edit db: State, edit tx: Tx, seen: Seen<OwnBo
   // It's kept for an undo, in place of any earlier cancellation.
   claim if succeeds and was.position_of(tx.user_id) is some(at) {
     db.cancellations.row((tx.user_id, seen.value.date))
-      == Cancellation { booking: was.bookings[at], at: tx.now }
+      == Cancellation { booking: was.bookings[at], at: tx.now, desk_holders: was.desk_holders() }
   }
 
   date = seen.value.date
@@ -128,6 +128,7 @@ export mutation cancel(user: User, edit db: State, edit tx: Tx, seen: Seen<OwnBo
   db.cancellations.put((tx.user_id, date), Cancellation {
     booking: booked.bookings[position],
     at: tx.now,
+    desk_holders: booked.desk_holders(),
   })
 
   booked.cancel(tx.user_id)

@@ -70,6 +70,10 @@ pub fn Day.used_by(self, team_id: TeamId) -> Size {
   @bookings.count(booking => booking.has_desk() and booking.team_id == team_id)
 }
 
+pub fn Day.desk_holders(self) -> List<Text> {
+  @bookings.filter(booking => booking.has_desk()).map(booking => copy booking.person_id)
+}
+
 // How many desks a team is borrowing. It's negative if the team has some of its share left.
 pub fn Day.excess(self, team_id: TeamId) -> Int { @used_by(team_id) - @plan.share_of(team_id) }
 

@@ -247,8 +247,17 @@ pub fn Model.settle(edit self, may_displace: Bool) {
   }
 }
 
-// Returns false if the undo is refused.
-pub fn Model.undo(edit self, team: Int, ticket: Int, may_displace: Bool) -> Bool {
+pub fn Model.at_desks(self) -> List<Int> { @seated.flat_map(tickets => copy tickets).sorted() }
+
+// Returns false if the undo is refused. `bystanders` has the tickets of those who had desks just
+// before the cancellation.
+pub fn Model.undo(
+  edit self,
+  team: Int,
+  ticket: Int,
+  bystanders: [Int],
+  may_displace: Bool,
+) -> Bool {
   before = copy self
   is_in_share = @seated[team].count(it => it < ticket) < @shares[team]
   gets_desk = @free() > 0 or (may_displace and is_in_share)
@@ -260,8 +269,11 @@ pub fn Model.undo(edit self, team: Int, ticket: Int, may_displace: Bool) -> Bool
   })
 
   is_overtaken = may_displace and not gets_desk and @seated[team].any(it => it > ticket)
-  if takes_from_share or is_overtaken { self = before }
-  not (takes_from_share or is_overtaken)
+  takes_from_bystander = before.over(team) >= 0
+    and bystanders.any(it => before.at_desks().has(it) and not @at_desks().has(it))
+  is_refused = takes_from_share or is_overtaken or takes_from_bystander
+  if is_refused { self = before }
+  not is_refused
 }
 
 test "a day agrees with a plain model" (
@@ -270,7 +282,7 @@ test "a day agrees with a plain model" (
   final_steps: u8,
 ) {
   var day = booked_day(6, [1, 2, 3], ""), model = Model { desks: 6, shares: [1, 2, 3] }
-  var undoable = List<Booking>()
+  var undoable = List<(Booking, List<Int>)>()
   all_steps = crowd.map(team => Step.book(team)) + steps
   for ticket, step in all_steps {
     is_final = ticket >= all_steps.size - Int(final_steps % 8)
@@ -281,16 +293,20 @@ test "a day agrees with a plain model" (
       }
       :cancel(choice) => {
         canceled = Int(choice) % ticket
-        if day.position_of("{canceled}") is some(at) { undoable.push(day.bookings[at]) }
+        if day.position_of("{canceled}") is some(at) {
+          undoable.push((day.bookings[at], model.at_desks()))
+        }
+
         day.cancel("{canceled}")
         model.cancel(canceled)
       }
       :undo(choice) => {
         if undoable.is_empty() { continue }
-        booking = undoable.remove(Int(choice) % undoable.size)
+        (booking, bystanders) = undoable.remove(Int(choice) % undoable.size)
         original = booking.person_id.to_int() else never
         is_back = day.restore(booking, if is_final { cutoff } else { in_time }) is not none
-        expect is_back == model.undo(booking.team_id - 1, original, may_displace: not is_final)
+        expect is_back
+          == model.undo(booking.team_id - 1, original, bystanders, may_displace: not is_final)
       }
       :replan(shares, spare) => {
         if is_final { continue }
@@ -301,7 +317,6 @@ test "a day agrees with a plain model" (
     }
 
     model.settle(may_displace: not is_final)
-    expected = model.seated.flat_map(tickets => copy tickets).sorted()
-    expect who(day, :desk) == expected.map(it => "{it}").join(" ")
+    expect who(day, :desk) == model.at_desks().map(it => "{it}").join(" ")
   }
 }

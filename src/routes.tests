@@ -30,6 +30,9 @@ type Step =
   | wait_five_hours
   | restart
 
+// `at_desks` has the people who had desks just before.
+data Canceled { ticket: Int, at_desks: List<Int> }
+
 // Hours count from the start of Monday. `tickets`, `undoable` and `notices` are by person.
 // `weekday_shares` is what the manager has set for this day's weekday, which `seats` only follows
 // until the cutoff.
@@ -39,7 +42,7 @@ data ModelDay {
   weekday_shares: List<Int> = [1, 1, 1],
   seats: Model = Model { desks: 3, shares: [1, 1, 1] },
   tickets: Map<Int, Int> = Map(),
-  undoable: Map<Int, Int> = Map(),
+  undoable: Map<Int, Canceled> = Map(),
   issued: Int = 0,
   notices: Map<Int, News> = Map(),
   is_open: Bool = true,
@@ -67,8 +70,9 @@ fn ModelDay.cancel(edit self, who: Int) {
 }
 
 fn ModelDay.undo(edit self, who: Int, team: Int, hour: Int) {
-  ticket = @undoable.get(who) else return
-  if @is_open and @seats.undo(team, ticket, may_displace: hour < @cutoff_hour) {
+  Canceled { ticket, at_desks } = @undoable.get(who) else return
+  bystanders = at_desks.filter_map(person => @tickets.get(person))
+  if @is_open and @seats.undo(team, ticket, bystanders, may_displace: hour < @cutoff_hour) {
     _ = @undoable.swap_remove(who)
     @tickets[who] = ticket
   }
@@ -98,7 +102,11 @@ fn ModelDay.follow(edit self, step: Step, teams: [Int?], hour: Int) {
   match step {
     :book_or_cancel(who) => if teams[who] is some(team) {
       if @tickets.get(who) is some(ticket) {
-        @undoable[who] = ticket
+        @undoable[who] = Canceled {
+          ticket,
+          at_desks: @tickets.keys().filter(it => @has_desk(it) == true),
+        }
+
         @cancel(who)
       } else if @is_open {
         @book(who, team, hour)

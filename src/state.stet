@@ -25,8 +25,14 @@ pub type UserName = Text
 pub data Notice { has_desk: Bool, at: Moment, cause: Cause = :move }
 
 // Someone's last cancellation of a day, which they may be able to undo. `booking` is as it was
-// then.
-pub data Cancellation { booking: Booking, at: Moment, has_changed_team: Bool = false }
+// then, and `desk_holders` has the id of everyone who had a desk just before. Earlier builds didn't
+// record those.
+pub data Cancellation {
+  booking: Booking,
+  at: Moment,
+  has_changed_team: Bool = false,
+  desk_holders: List<Text>? = none,
+}
 
 pub type State {
   pub plan: WeekPlan = WeekPlan {},
@@ -90,6 +96,7 @@ pub State is saved_state.Stored {
     keep_bookings_owned(before, after, booker_id, edit tx)
     keep_undos_honest(before, after, edit tx)
     keep_moves_fair(before, after, edit tx)
+    keep_bystanders_seated(before, after, edit tx)
     keep_copies_current(before, after, edit tx)
     if after.plan != before.plan { keep_other_weekdays(before, after, edit tx) }
     if after.schedule != before.schedule { keep_schedule_rules(before, after, edit tx) }
@@ -269,6 +276,19 @@ fn keep_undos_honest(before: State, after: State, edit tx: saved_state.Tx) {
   )
   kept_last = tx.keeps_rule("booking a day ends its undo", are_ended)
   proved require kept_last
+}
+
+fn keep_bystanders_seated(before: State, after: State, edit tx: saved_state.Tx) {
+  are_spared = after.days.all_changes(
+    before.days,
+    (date, old_day, new_day) => undo_rules.spares_bystanders(
+      before, tx.user_id, date, old_day, new_day, tx.now,
+    ),
+  )
+  tx.guard_rule("with the share used, an undo takes no desk that was held before", are_spared)
+  if not tx.skips_proof {
+    proved require if before.has_sound_days() { are_spared }
+  }
 }
 
 // This holds for a booking, a cancellation, an undo, new shares and a change of team alike.

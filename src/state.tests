@@ -355,6 +355,7 @@ fn broken_after_cancel(
 ) -> Text? {
   var before = State { plan: week_of(4, [2, 1, 1]) }, saved = booked_day(4, [2, 1, 1], names)
   for it in names.words() { before.memberships.put(it, team_of(it)) }
+  desk_holders = saved.desk_holders()
   booking = cancel_for(edit saved, name)
   saved.cutoff += 1h
   before.days.put(tomorrow, saved)
@@ -362,6 +363,7 @@ fn broken_after_cancel(
     booking,
     at: in_time,
     has_changed_team,
+    desk_holders,
   })
 
   var after = copy before, tx = saved_state.fake_tx(user_id else name, now)
@@ -421,6 +423,11 @@ test "an undo only displaces a borrower, for someone within the share" {
     == "desks are only lost and gained in turn"
 }
 
+test "with the share used, an undo takes no desk that was held before" {
+  expect broken_after_cancel("s1 u1 u2 u3 s2", "s1", (db, it) => force_undo(edit db, it, 0, 3))
+    == "with the share used, an undo takes no desk that was held before"
+}
+
 test "booking a day ends its undo" {
   expect broken_after_cancel("d1 d2", "d1", (db, _) => {
     _ = db.days.update(tomorrow, saved => saved.book("d1", design, in_time + 1ms))
@@ -429,10 +436,21 @@ test "booking a day ends its undo" {
 
 test "only a booking that its owner canceled is kept for an undo" {
   rule = "only a booking that its owner canceled is kept for an undo"
-  slip = each("nothing", "earlier time", "longer undo", "other owner", "not canceled")
+  slip = each(
+    "nothing",
+    "earlier time",
+    "longer undo",
+    "other owner",
+    "not canceled",
+    "holder left out",
+    "no holders",
+  )
   broken = broken_rule("d2", db => {
     var saved = db.days.get(tomorrow) else never
-    var last = Cancellation { booking: cancel_for(edit saved, "d2"), at: in_time }
+    desk_holders: List<Text> = ["d1", "d2", "s1", "s2"]
+    var last = Cancellation { booking: cancel_for(edit saved, "d2"), at: in_time, desk_holders }
+    if slip == "holder left out" { last.desk_holders = desk_holders[..3].list() }
+    if slip == "no holders" { last.desk_holders = none }
     if slip == "earlier time" { last.booking.booked_at -= 1ms }
     if slip == "longer undo" { last.at += 1ms }
     if slip != "not canceled" { db.days.put(tomorrow, saved) }

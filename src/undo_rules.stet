@@ -2,8 +2,8 @@
 // with cancellations.stet, so that one slip can't change both.
 import time { Date }
 import ./day { Booking, Day }
-import ./day_moves { is_same }
-import ./day_rules { has_booked }
+import ./day_moves { is_same, lost_desk }
+import ./day_rules { has_booked, over_share }
 import ./state { Cancellation, State }
 
 // Whether this is the user's own booking as it was when they canceled it, and they may still undo.
@@ -14,8 +14,9 @@ pub fn may_put_back(
   booking: Booking,
   now: Moment,
 ) -> Bool {
-  before.cancellations.get((user_id, date)) is some(last)
-    and booking.person_id == user_id
+  // The owner is tested first, since reading the row copies it.
+  booking.person_id == user_id
+    and before.cancellations.get((user_id, date)) is some(last)
     and is_same(last.booking, booking)
     and now < last.at + 5m
     and not last.has_changed_team
@@ -27,7 +28,26 @@ pub fn put_back(before: State, user_id: Str, date: Date, saved: Day?, now: Momen
   (try saved).bookings.find_where(booking => may_put_back(before, user_id, date, booking, now))
 }
 
-// A row only ever has a booking that its owner had, and the time at which they gave that up.
+// Unless the team has share left, whoever loses a desk to an undo had none just before the
+// cancellation.
+pub fn spares_bystanders(
+  before: State,
+  user_id: Str,
+  date: Date,
+  old_day: Day?,
+  new_day: Day?,
+  now: Moment,
+) -> Bool {
+  last = before.cancellations.get((user_id, date)) else return true
+  (was, saved) = (old_day else return true, new_day else return true)
+  is_undone = not has_booked(was, user_id) and saved.bookings.any(it => may_put_back(before, user_id, date, it, now))
+  not is_undone or over_share(was, last.booking.team_id) < 0 or saved.bookings.all(booking => {
+    not lost_desk(was, booking) or (last.desk_holders is some(ids) and not ids.has(booking.person_id))
+  })
+}
+
+// A row only ever has a booking that its owner had, the time at which they gave that up, and who had
+// desks until then.
 pub fn is_true_record(
   before: State,
   after: State,
@@ -46,6 +66,7 @@ pub fn is_true_record(
     and last.at == now
     and before.days.get(key.1) is some(earlier)
     and earlier.bookings.has(last.booking)
+    and last.desk_holders == earlier.bookings.filter(it => it.seat is :desk).map(it => copy it.person_id)
     and not is_on(after.days.get(key.1), user_id)
 }
 
