@@ -1,8 +1,7 @@
 # Notes
 
 ## Open questions
-- An undo can't always leave someone where they stood, since the office may have filled up meanwhile. Rules 6, 8 and 9 win then: the booking goes back on the waiting list, or the undo is refused, as "Undoing a cancellation" says below. Should a desk that's given up be held for the five minutes instead?
-- Someone who has just moved into the share is told "Nobody can displace you", though a teammate's undo can still make them a borrower. Should their screen say so?
+None.
 
 ## Rules that always hold
 
@@ -41,6 +40,7 @@
 ### Undo
 20. An undo either puts the booking back with its original time, or changes nothing.
 21. People can only undo their own last cancellation of a day, and nobody can get an earlier booking time than they really had.
+22. Unless their team has share left, nobody's undo takes a desk from someone who had one just before the cancellation.
 
 ## Other rules
 - Each team has a share for each of the seven weekdays, and the number of desks is one figure. In data from before that, a team has its old share on all seven.
@@ -85,6 +85,8 @@
 - For five minutes after someone cancels their own booking, that day's card and screen offer them Undo. It's gone once it's used, once they book that day again, or at five minutes exactly by the server's clock, which an open screen follows within a few seconds.
 - Undo isn't offered, and is refused with the reason, while the day is closed, once it's over, or once their team has changed, even if it has changed back. A screen that offered it for an earlier cancellation is refused too.
 - The booking goes back to its place in the order, even among bookings that have the same time, and the page says how they now stand. It counts in Usage as any other does.
-- If a desk is free they get it, and a teammate who moved into the share in their place goes back to borrowing, with no notice.
+- A desk that's given up isn't held for the five minutes.
+- If a desk is free they get it, and a teammate who moved into the share in their place goes back to borrowing, with no notice. That teammate is told "Nobody can displace you" meanwhile.
 - If the office is full, someone whose booking is within the share displaces a borrower, until the cutoff. Rule 7 counts their desk in choosing whom. Anyone else goes back on the waiting list, even if they had a desk.
-- Until the cutoff, an undo in a full office is refused if it would displace the teammate who moved into the share (rule 8), or leave them waiting while a teammate who booked later has a desk, since a team's desks go to those who booked first. They can try again until the five minutes are up.
+- If rule 7 picks someone whom rule 22 protects, the undo is refused, saying that the office is full and someone else would lose their desk. Nobody is displaced in their stead. It goes by the person, even if they've booked afresh or changed team since. For a cancellation made before the upgrade that brought rule 22, everyone is protected.
+- Until the cutoff, an undo in a full office is also refused if it would displace the teammate who moved into the share (rule 8), or leave them waiting while a teammate who booked later has a desk, since a team's desks go to those who booked first. They can try again until the five minutes are up.

@@ -3,7 +3,7 @@ import calls { Seen }
 import time { Date }
 import server/backend { Tx, User }
 import ./access { Viewer }
-import ./day { Booking }
+import ./day { Booking, UndoRefusal }
 import ./day_rules { desks_taken, has_booked, over_share }
 import ./days
 import ./office_time
@@ -74,7 +74,12 @@ export mutation undo(
     message: "You've canceled that day again since then. Check it, and then try again.",
   )
 
-  position = booked.restore(last.booking, tx.now) else fail calls.invalid(teammate_has_desk)
+  // If an earlier build kept no record of who had desks, anyone who has one now may have had it.
+  desk_holders = last.desk_holders else booked.desk_holders()
+  position = booked.restore(last.booking, desk_holders, tx.now) catch refusal {
+    fail calls.invalid(explain(refusal))
+  }
+
   standing = standings.of_everyone(booked)[position]
   db.cancellations.remove((tx.user_id, date))
   days.save(edit db, edit tx, date, booked)
@@ -83,7 +88,10 @@ export mutation undo(
 
 const too_late = "A cancellation can only be undone for five minutes."
 
-const teammate_has_desk = "The office is full, and an undo can't take a desk from the teammate who now has your place. You can join the waiting list."
+table explain(refusal: UndoRefusal) -> Str {
+  :bystander_has_desk => "The office is full, and someone else would lose their desk, so that can't be undone. You can join the waiting list."
+  :teammate_has_desk  => "The office is full, and an undo can't take a desk from the teammate who now has your place. You can join the waiting list."
+}
 
 fn why_not(db: State, date: Date, last: Cancellation, now: Moment) -> Str? {
   if has_expired(last, now) { return too_late }

@@ -350,7 +350,7 @@ test "an undo that would displace a teammate changes nothing, and can be tried a
     book_all([copy ann, bo, ed, copy flo, copy cy])
     shown = give_up(ann)
     day = manager.send(Server.roster.of_day(thursday))
-    expect press_undo(ann, shown) fails e and e.message == teammate_has_desk
+    expect press_undo(ann, shown) fails e and e.message == explain(:teammate_has_desk)
     expect manager.send(Server.roster.of_day(thursday)) == day
 
     give_up(flo)

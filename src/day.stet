@@ -56,6 +56,9 @@ pub Day is store.Row {
 // What someone would get by booking now. To `reclaim` is to displace a borrower.
 pub type Offer = share | reclaim | borrow | wait
 
+// Whose desk stands in the way of an undo. A `bystander` had theirs just before the cancellation.
+pub type UndoRefusal = bystander_has_desk | teammate_has_desk
+
 pub fn Booking.has_desk(self) -> Bool { @seat is :desk }
 
 pub fn Day.is_final(self, now: Moment) -> Bool { now >= @cutoff }
@@ -71,6 +74,8 @@ pub fn Day.used_by(self, team_id: TeamId) -> Size {
 }
 
 pub fn Day.desk_holders(self) -> List<Text> {
+  claim every it in @bookings { it.seat is not :desk or result.has(it.person_id) }
+
   @bookings.filter(booking => booking.has_desk()).map(booking => copy booking.person_id)
 }
 
@@ -198,6 +203,11 @@ pub fn Day.book(edit self, person_id: Str, team_id: TeamId, now: Moment) {
     }
   }
 
+  // So nobody loses a desk to a borrower, or after the cutoff.
+  claim if is_sound(was) and not is_entitled {
+    every it in @bookings { not day_moves.lost_desk(was, it) }
+  }
+
   proof day_proofs.shares_fit(self, team_id)
   offer = @offer(team_id, now)
   if offer is :reclaim { @displace_one() }
@@ -250,9 +260,9 @@ pub fn Day.cancel(edit self, person_id: Str) {
   }
 }
 
-// Puts a canceled booking back in its place in the order, and returns that position. Returns none,
-// and changes nothing, if a teammate who booked later has a desk that they'd need to give up.
-pub fn Day.restore(edit self, canceled: Booking, now: Moment) -> Size? {
+// Puts a canceled booking back in its place in the order, and returns that position, or else fails
+// and changes nothing. `desk_holders` has everyone who had a desk just before the cancellation.
+pub fn Day.restore(edit self, canceled: Booking, desk_holders: [Text], now: Moment) -> Size {
   require @position_of(canceled.person_id) is none
   spec was = old self
   spec was_full = desks_taken(was.bookings) >= was.plan.desks
@@ -263,7 +273,7 @@ pub fn Day.restore(edit self, canceled: Booking, now: Moment) -> Size? {
   claim if now < @cutoff and is_sound(was) and honors_shares(was) { honors_shares(self) }
   claim day_moves.rebooks_only(was, self, canceled.person_id, canceled.team_id)
 
-  claim if result is none {
+  claim if fails {
     identical(self, was)
       and may_displace
       and over_share(was, canceled.team_id) >= 0
@@ -271,22 +281,29 @@ pub fn Day.restore(edit self, canceled: Booking, now: Moment) -> Size? {
   }
 
   // It's back as it was, just before the first booking that has a later number.
-  claim if result is some(at) {
-    day_rules.is_place_for(was, at, canceled)
-      and undo_proofs.inserts_one(was, self, at)
-      and @bookings[at] == Booking { ..canceled, seat: @bookings[at].seat }
-      and (@bookings[at].seat is :desk)
-        == (not was_full or (may_displace and is_in_share(was, at, canceled.team_id)))
+  claim if succeeds {
+    day_rules.is_place_for(was, result, canceled)
+      and undo_proofs.inserts_one(was, self, result)
+      and @bookings[result] == Booking { ..canceled, seat: @bookings[result].seat }
+      and (@bookings[result].seat is :desk)
+        == (not was_full or (may_displace and is_in_share(was, result, canceled.team_id)))
   }
 
   // Nobody else gains a desk. Only a borrower loses one, before the cutoff, to someone in the
   // share.
-  claim if result is some(at) {
+  claim if succeeds {
     every i, booking in was.bookings {
-      @bookings[i + Int(i >= at)] == booking
+      @bookings[i + Int(i >= result)] == booking
         or (may_displace
-          and is_in_share(was, at, canceled.team_id)
+          and is_in_share(was, result, canceled.team_id)
           and day_rules.is_latest_borrower(was, i))
+    }
+  }
+
+  // Unless the team has share left, whoever loses a desk had none before the cancellation.
+  claim if is_sound(was) and over_share(was, canceled.team_id) >= 0 {
+    every it in @bookings {
+      not (day_moves.lost_desk(was, it) and desk_holders.has(it.person_id))
     }
   }
 
@@ -297,7 +314,9 @@ pub fn Day.restore(edit self, canceled: Booking, now: Moment) -> Size? {
   gets_desk = reclaims or not is_full
 
   // Until the cutoff a team's desks go to those who booked first, yet a borrower displaces nobody.
-  if not gets_desk and not is_final and desks_ahead < @used_by(canceled.team_id) { return none }
+  if not gets_desk and not is_final and desks_ahead < @used_by(canceled.team_id) {
+    fail UndoRefusal.teammate_has_desk
+  }
 
   var restored = copy self
   seat = if gets_desk {
@@ -316,8 +335,13 @@ pub fn Day.restore(edit self, canceled: Booking, now: Moment) -> Size? {
     loser = restored.next_to_displace() else panic("the office is over full, so someone borrows")
     proof undo_proofs.loser_is_someone_else(was, crowded, position, loser)
 
+    // With the share used, a new booking would displace nobody, so this only takes a desk back.
+    if @excess(canceled.team_id) >= 0 and desk_holders.has(restored.bookings[loser].person_id) {
+      fail UndoRefusal.bystander_has_desk
+    }
+
     // The teammate who moved into the share can go back to borrowing, but can't lose their desk.
-    if @excess(restored.bookings[loser].team_id) <= 0 { return none }
+    if @excess(restored.bookings[loser].team_id) <= 0 { fail UndoRefusal.teammate_has_desk }
     restored.displace_one()
     proof undo_proofs.reclaiming(was, crowded, restored, position, loser)
   } else {

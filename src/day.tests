@@ -108,13 +108,14 @@ pub fn cancel_for(edit day: Day, name: Str) -> Booking {
 }
 
 // `name` cancels, the `newcomers` book, and `name` undoes it. Returns who then has a desk.
-fn desks_after_undo(take day: Day, name: Str, newcomers: Str = "", now: Moment = in_time) -> Text? {
+fn desks_after_undo(take day: Day, name: Str, newcomers: Str = "", now: Moment = in_time) -> Text {
+  desk_holders = day.desk_holders()
   canceled = cancel_for(edit day, name)
   for newcomer in newcomers.words() { day.book(newcomer, team_of(newcomer), in_time) }
   before = copy day
-  if day.restore(canceled, now) is none {
+  _ = day.restore(canceled, desk_holders, now) catch refusal {
     expect day == before
-    return none
+    fail refusal
   }
 
   who(day, :desk)
@@ -132,7 +133,7 @@ test "bookings that have the same time get their places back, whichever is undon
   }
 
   for choice in undoing {
-    expect day.restore(canceled.remove(Int(choice) % canceled.size), in_time) is not none
+    _ = day.restore(canceled.remove(Int(choice) % canceled.size), original.desk_holders(), in_time)
   }
 
   expect day == original
@@ -147,13 +148,20 @@ test "a booking that's put back within the share displaces a borrower, until the
 test "a borrower's undo displaces nobody, and they wait ahead of those who booked later" {
   var day = booked_day(2, [1, 1], "d1 d2 u1 u2")
   canceled = cancel_for(edit day, "d2")
-  expect day.restore(canceled, each(in_time, cutoff)) == 1
+  expect day.restore(canceled, ["d1", "d2"], each(in_time, cutoff)) == 1
   expect who(day, :desk) == "d1 u1" and who(day, :waiting) == "d2 u2"
 }
 
 test "an undo doesn't displace the teammate who moved into the share" {
-  expect desks_after_undo(booked_day(2, [1, 1], "d1 s1 d2"), "d1") is none
-  expect desks_after_undo(booked_day(2, [1, 1], "d1 d2"), "d1", newcomers: "s1") is none
+  expect desks_after_undo(
+    booked_day(2, [1, 1], "d1 s1 d2"),
+    "d1",
+  ) fails UndoRefusal.teammate_has_desk
+  expect desks_after_undo(
+    booked_day(2, [1, 1], "d1 d2"),
+    "d1",
+    newcomers: "s1",
+  ) fails UndoRefusal.bystander_has_desk
   expect desks_after_undo(booked_day(2, [1, 1], "d1 s1 d2"), "d1", now: cutoff) == "s1 d2"
 }
 
@@ -163,12 +171,17 @@ test "that teammate goes back to borrowing, if it's someone else's turn to give 
 }
 
 test "the desk that's put back counts toward how far its team is over" {
-  expect desks_after_undo(booked_day(4, [1, 1], "d1 d2 d3 s1 s2"), "d1") == "d1 d2 s1 s2"
+  expect desks_after_undo(booked_day(4, [1, 1], "d1 d2 s1"), "d1", newcomers: "d3 s2")
+    == "d1 d2 s1 s2"
+  expect desks_after_undo(
+    booked_day(4, [1, 1], "d1 d2 d3 s1 s2"),
+    "d1",
+  ) fails UndoRefusal.bystander_has_desk
 }
 
 test "until the cutoff, an undo leaves nobody waiting behind a teammate who booked later" {
   day = booked_day(2, [1, 0], "d1 d2 d3")
-  expect desks_after_undo(day, "d2") is none
+  expect desks_after_undo(day, "d2") fails UndoRefusal.teammate_has_desk
   expect desks_after_undo(day, "d2", now: cutoff) == "d1 d3"
 }
 
@@ -177,7 +190,7 @@ test "someone who was displaced is shown so again, unless a desk has come free" 
   var day = copy original
   (canceled, is_freed) = (cancel_for(edit day, "d2"), each(false, true))
   if is_freed { day.cancel("s1") }
-  expect day.restore(canceled, in_time) == 1
+  expect day.restore(canceled, original.desk_holders(), in_time) == 1
   expect if is_freed { who(day, :desk) == "d1 d2" } else { day == original }
 }
 
@@ -304,7 +317,15 @@ test "a day agrees with a plain model" (
         if undoable.is_empty() { continue }
         (booking, bystanders) = undoable.remove(Int(choice) % undoable.size)
         original = booking.person_id.to_int() else never
-        is_back = day.restore(booking, if is_final { cutoff } else { in_time }) is not none
+        var is_back = true
+        _ = day.restore(
+          booking,
+          bystanders.map(it => "{it}"),
+          if is_final { cutoff } else { in_time },
+        ) catch _ {
+          is_back = false
+        }
+
         expect is_back
           == model.undo(booking.team_id - 1, original, bystanders, may_displace: not is_final)
       }

@@ -76,7 +76,6 @@ test "the rules leave an undo just one way to seat people" (teams: [TeamNumber; 
   var before = crowded_day(teams)
   canceled = cancel_for(edit before, "{who % 7}")
   var after = copy before
-  if after.restore(canceled, in_time) is not none {
-    expect allowed_seatings(before, after) == [seating(after)]
-  }
+  _ = after.restore(canceled, [], in_time) catch _ { return }
+  expect allowed_seatings(before, after) == [seating(after)]
 }

@@ -40,14 +40,15 @@ pub fn spares_bystanders(
 ) -> Bool {
   last = before.cancellations.get((user_id, date)) else return true
   (was, saved) = (old_day else return true, new_day else return true)
-  is_undone = not has_booked(was, user_id) and saved.bookings.any(it => may_put_back(before, user_id, date, it, now))
-  not is_undone or over_share(was, last.booking.team_id) < 0 or saved.bookings.all(booking => {
-    not lost_desk(was, booking) or (last.desk_holders is some(ids) and not ids.has(booking.person_id))
+  is_undone = not has_booked(was, user_id)
+    and saved.bookings.any(it => may_put_back(before, user_id, date, it, now))
+  not is_undone or over_share(was, last.booking.team_id) < 0 or saved.bookings.all(it => {
+    not lost_desk(was, it) or (last.desk_holders is some(ids) and not ids.has(it.person_id))
   })
 }
 
-// A row only ever has a booking that its owner had, the time at which they gave that up, and who had
-// desks until then.
+// A row only ever has a booking that its owner had, the time at which they gave that up, and who
+// had desks until then.
 pub fn is_true_record(
   before: State,
   after: State,
@@ -66,7 +67,8 @@ pub fn is_true_record(
     and last.at == now
     and before.days.get(key.1) is some(earlier)
     and earlier.bookings.has(last.booking)
-    and last.desk_holders == earlier.bookings.filter(it => it.seat is :desk).map(it => copy it.person_id)
+    and last.desk_holders
+      == earlier.bookings.filter(it => it.seat is :desk).map(it => copy it.person_id)
     and not is_on(after.days.get(key.1), user_id)
 }
 
