@@ -1,10 +1,10 @@
 // What a manager's changes do to days that people have already booked.
 import calls { Edit, Seen }
 import tasks
-import test_tabs { css }
+import test_tabs { BrowserTab, css }
 import server/scenarios { TestClient, checkpoint, move_clock, wait }
 import ./account { signed_in }
-import ./bookings { SmallOffice, book_any, full_office, small_office }
+import ./bookings { EvenOffice, SmallOffice, book_any, even_office, full_office, small_office }
 import ./calendar { position_on, seen_booking, standing_on }
 import ./main { play }
 import ./office {
@@ -127,6 +127,79 @@ test "a leaver's desk isn't taken away after the cutoff" {
     wait(8h)
     manager.send(Server.people.set_disabled(id_of(manager, "bo"), true))
     expect book_any(cy) is :wait
+  })
+}
+
+// ## Days that keep their figures
+
+fn kept_days(tab: BrowserTab) -> List<Text> { tab.texts(css(".kept li")) }
+
+fn type_figures(tab: BrowserTab, desks: Int, shares: [Int], when: Str = "all week") {
+  tab.type("Desks in the office", "{desks}")
+  for i, share in shares { tab.type("Share of team {i + 1} {when}", "{share}") }
+}
+
+fn desks_on(manager: TestClient, day_of_month: Int) -> Int {
+  manager.send(Server.roster.of_day(march(day_of_month))).summary.desks
+}
+
+test "the form names a day that will keep its desks, until it has the new figures" with test_tabs {
+  play(() => {
+    EvenOffice { manager, ann, .. } = even_office()
+    book_any(ann)
+    wait(7h + 30m)
+    tab = manager.open_tab("/office")
+    type_figures(tab, 2, [1, 1])
+    expect tab.texts(css(".alert :is(p, li)")) == [
+      "These days are past their cutoff, so saving this won't change their desks or shares:",
+      "Tuesday, Mar 2 keeps its 4 desks, with 1 taken",
+    ]
+
+    tab.click("Save shares")
+    expect desks_on(manager, 2) == 4 and desks_on(manager, 3) == 2
+    expect tab.count(css(".alert")) == 0
+    type_figures(tab, 4, [2, 2])
+    expect tab.count(css(".alert")) == 0
+  })
+}
+
+test "a day is named for new shares of its own weekday, and not for a new name" with test_tabs {
+  play(() => {
+    EvenOffice { manager, ann, .. } = even_office()
+    book_any(ann)
+    wait(7h + 30m)
+    tab = manager.open_tab("/office")
+    type_figures(tab, 4, [3, 1], "on Wednesday")
+    tab.type("Name of team 1", "Drawing")
+    tab.click("Add a team")
+    tab.type("Name of team 3", "Support")
+    expect kept_days(tab).is_empty()
+    type_figures(tab, 4, [3, 1], "on Tuesday")
+    expect kept_days(tab) == ["Tuesday, Mar 2 keeps its 4 desks, with 1 taken"]
+  })
+}
+
+test "from 20:00 today is named, though nobody has booked it" with test_tabs {
+  play(() => {
+    manager = even_office().manager
+    wait(10h + 30m)
+    tab = manager.open_tab("/office")
+    tab.type("Desks in the office", "8")
+    expect kept_days(tab) == ["Monday, Mar 1 keeps its 4 desks, with none taken"]
+    tab.click("Save shares")
+    expect desks_on(manager, 1) == 4 and desks_on(manager, 2) == 8
+  })
+}
+
+test "a form that's left open names a day once its cutoff passes" with test_tabs {
+  play(() => {
+    manager = full_office().manager
+    wait(8h - 1m)
+    tab = manager.open_tab("/office")
+    tab.type("Desks in the office", "3")
+    expect kept_days(tab).is_empty()
+    wait(1m + 10s)
+    expect kept_days(tab) == ["Tuesday, Mar 2 keeps its 2 desks, with 2 taken"]
   })
 }
 
