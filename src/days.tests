@@ -8,7 +8,8 @@ import ./bookings { EvenOffice, SmallOffice, book_any, even_office, full_office,
 import ./calendar { position_on, seen_booking, standing_on }
 import ./main { play }
 import ./office {
-  design, divide, reschedule, save_plan, sales, support, uneven_week, week_of, with_shares,
+  design, divide, reschedule, save_plan, sales, set_holidays, support, uneven_week, week_of,
+  with_shares,
 }
 import ./office_time { march }
 import ./people { employee, id_of }
@@ -200,6 +201,76 @@ test "a form that's left open names a day once its cutoff passes" with test_tabs
     expect kept_days(tab).is_empty()
     wait(1m + 10s)
     expect kept_days(tab) == ["Tuesday, Mar 2 keeps its 2 desks, with 2 taken"]
+  })
+}
+
+type Few = Int where 0 <= it <= 2
+type Hours = Int where 0 <= it <= 14
+
+// Some hours on, Ann books a day and the manager may close one. The manager then types new figures,
+// with the shares for one day's weekday or else for all week. Days count from today.
+data Round {
+  hours_later: Hours,
+  booked: Few,
+  closed: Few?,
+  has_spare: Bool,
+  gives_sales_more: Bool,
+  reshared: Few?,
+}
+
+fn figures_of(daily: Plan) -> (Int, List<Int>) {
+  (daily.desks, daily.teams.map(it => Int(it.share)))
+}
+
+test "the form names just the open days that a save then leaves with old figures" (
+  rounds: [Round; 3],
+) with test_tabs {
+  set_time_limit(5m)
+  play(() => {
+    SmallOffice { manager, ann, .. } = small_office()
+    for round in rounds {
+      move_clock(1h * round.hours_later)
+      wait(3s)
+      dates = manager.send(Server.calendar.upcoming()).days[..4].map(it => it.date)
+      if position_on(ann, dates[round.booked]) is :offered(_) { book_any(ann, dates[round.booked]) }
+      if round.closed is some(i) {
+        set_holidays(manager, [dates[i]])
+      } else {
+        set_holidays(manager, [])
+      }
+
+      (earlier, tab) = (manager.send(Server.office.current_plan()), manager.open_tab("/office"))
+      weekday_names: [Str] = ["Monday", "Tuesday", "Wednesday", "Thursday", "Friday"]
+      when = round.reshared.map(i => "on {weekday_names[dates[i].weekday() - 1]}") else "all week"
+      type_figures(
+        tab,
+        2 + Int(round.has_spare),
+        if round.gives_sales_more { [0, 2] } else { [1, 1] },
+        when,
+      )
+      named = kept_days(tab)
+      tab.click("Save shares")
+      expect tab.is_visible("The shares are saved.")
+      tab.close()
+
+      saved = manager.send(Server.office.current_plan())
+      var left_behind = List<Text>()
+      for date in dates {
+        shown = manager.send(Server.roster.of_day(date))
+        (desks, taken) = (shown.summary.desks, shown.summary.desks - shown.summary.free)
+        wanted = figures_of(saved.on(date.weekday()))
+        if shown.summary.is_open
+            and wanted != figures_of(earlier.on(date.weekday()))
+            and wanted != (desks, shown.teams.map(team => team.share_use.share)) {
+          day = "{weekday_names[date.weekday() - 1]}, Mar {date.day}"
+          left_behind.push(
+            "{day} keeps its {desks} desks, with {if taken == 0 { "none" } else { "{taken}" }} taken"
+          )
+        }
+      }
+
+      expect named == left_behind
+    }
   })
 }
 
