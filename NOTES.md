@@ -1,7 +1,7 @@
 # Notes
 
 ## Open questions
-None.
+- The warning of days that keep their figures doesn't stop the save, and takes a moment to follow what's typed, or a cutoff that has just passed. A manager who saves within that moment, as on a slow network, misses it (rule 23). Should the save wait for it?
 
 ## Rules that always hold
 
@@ -42,10 +42,14 @@ None.
 21. People can only undo their own last cancellation of a day, and nobody can get an earlier booking time than they really had.
 22. Unless their team has share left, nobody's undo takes a desk from someone who had one just before the cancellation.
 
+### Days that keep their figures
+23. A manager is told, before saving, of every open day that will keep its old desks or shares.
+
 ## Other rules
 - Each team has a share for each of the seven weekdays, and the number of desks is one figure. In data from before that, a team has its old share on all seven.
 - The shares form marks closed weekdays, gives each weekday's unshared desks, and names each weekday that's over. It marks each figure that differs from the saved one, which a new team doesn't have. "All week" gives a team one figure for all seven days, and a new team starts with 0. If two managers change one team's shares at once, even on different weekdays, the second to save is asked whose week to keep.
 - Before shares are saved, the form names each date on which people would lose desks, and how many.
+- It also names each open day, from today on, that won't get the number of desks or the weekday's shares that the edit changes, with the desks that it keeps and how many are taken. It leaves out a day that already has the new figures. Renaming a team, or adding or removing one that has no share, changes no figure. Neither warning stops the save.
 - Where the reader's team has a share of 0 on an open day, the calendar says that it has no share that day, even once they've booked. A day's screen and a refused booking say so too, and never that such a share is used.
 - How far a team is over its share is counted in desks. One that's 3 over a share of 10 is further over than one that's 2 over a share of 1.
 - Next in line is whoever booked first among those waiting whose team has some of its share left, or else whoever booked first. Someone who was displaced keeps the time of their booking.
@@ -59,7 +63,8 @@ None.
 - A cutoff goes by the server's clock. If that's set back past it, borrowers can be displaced until the clock reaches it again.
 - A desk can be given up until midnight, even after it has been used, which takes it out of the manager's figures.
 - If a booking would get less than its screen offered, it's refused with the reason, and the person can press again.
-- A weekday's new shares, or a new cutoff, apply at once to each of their days whose cutoff hasn't passed, and to any that nobody has ever booked. Borrowers then give way in the usual order. A later cutoff doesn't reopen a booked day.
+- A weekday's new shares, or a new cutoff, apply at once to each of their days whose cutoff hasn't passed, and to any that nobody has ever booked, apart from today once it's evening. Borrowers then give way in the usual order. A later cutoff doesn't reopen a booked day.
+- From 20:00, today keeps its desks and shares even if nobody has booked it. That's done once an hour, so it's up to an hour later if the day was closed or had no teams at 20:00, or if the time zone isn't a whole number of hours from UTC.
 - If a new cutoff or time zone would at once put a day past its cutoff, and that day has bookings or is open under the new schedule, the manager is asked about it by name. If they decline, nothing is saved, and the form keeps what they typed. This goes by the moment of saving, so a question that's left open can lead to another.
 - Any other save of the schedule asks nothing, even one that reopens a day whose cutoff has already passed.
 - A change of time zone brings back a day that was over, if it's still that day in the new zone. Employees can then see it, and book or cancel for it, though a booked day stays past its cutoff.

@@ -29,3 +29,13 @@ pub fn Plan.share_of(self, id: TeamId) -> DeskCount {
 
   @team(id)?.share else 0
 }
+
+// The teams' names and order don't matter, and nor does a team that has no share.
+pub fn Plan.has_same_figures(self, other: Plan) -> Bool {
+  claim result
+    == (@desks == other.desks and every id: TeamId { @share_of(id) == other.share_of(id) })
+
+  @desks == other.desks
+    and @teams.all(team => @share_of(team.id) == other.share_of(team.id))
+    and other.teams.all(team => @share_of(team.id) == other.share_of(team.id))
+}

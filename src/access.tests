@@ -102,11 +102,13 @@ fn try_changing_team(manager: TestClient, others: [TestClient]) {
 // Nor can it try every plan, so this has the others ask about one that would displace people.
 fn try_previewing_shares(manager: TestClient, others: [TestClient]) {
   asking = Server.office.desks_lost_under(week_of(0, [0, 0]))
+  asking_kept = Server.office.days_kept_under(week_of(0, [0, 0]))
   for other in others {
     expect other.send(asking) fails e and e.kind is :forbidden | :signed_out
+    expect other.send(asking_kept) fails e and e.kind is :forbidden | :signed_out
   }
 
-  _ = manager.send(asking)
+  _ = (manager.send(asking), manager.send(asking_kept))
 }
 
 // The office has two desks, both in Sales's share.

@@ -43,13 +43,19 @@ test "a manager is warned of the desks that a plan would take away" with test_ta
     tab = manager.open_tab("/office")
     tab.type("Desks in the office", "3")
     tab.type("Share of team 2 all week", "0")
-    expect tab.count(css(".alert")) == 0
-    tab.type("Desks in the office", "1")
-    expect tab.texts(css(".alert :is(p, li)")) == [
-      "Saving this moves people from their desks to the waiting list:",
-      "1 person on Wednesday, Mar 3",
-      "1 person on Thursday, Mar 4",
+    kept: List<Text> = [
+      "These days are past their cutoff, so saving this won't change their desks or shares:",
+      "Tuesday, Mar 2 keeps its 2 desks, with 2 taken",
     ]
+
+    expect tab.texts(css(".alert :is(p, li)")) == kept
+    tab.type("Desks in the office", "1")
+    expect tab.texts(css(".alert :is(p, li)"))
+      == [
+        "Saving this moves people from their desks to the waiting list:",
+        "1 person on Wednesday, Mar 3",
+        "1 person on Thursday, Mar 4",
+      ] + kept
   })
 }
 

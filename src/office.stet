@@ -20,6 +20,20 @@ export mutation set_plan(
   edit tx: Tx,
   change: Edit<WeekPlan>,
 ) -> WeekPlan {
+  // The days that the form warns of are just the open ones that miss their weekday's new figures.
+  claim if succeeds {
+    every date: Date {
+      if date >= office_time.today(db.schedule, old tx.now) {
+        new_plan = db.plan.on(date.weekday())
+        keeps_figures(old db, db.plan, date, old tx.now)
+          == (office_time.is_open(db.schedule, date)
+            and not new_plan.has_same_figures(old db.plan.on(date.weekday()))
+            and db.days.row(date) is some(saved)
+            and not new_plan.has_same_figures(saved.plan))
+      }
+    }
+  }
+
   wanted = change.over(db.plan)
   check_teams_differ(wanted)
   check_removed_teams_are_empty(db, wanted)
@@ -44,6 +58,46 @@ export query desks_lost_under(_: Staff, db: State, now: Now, wanted: WeekPlan) -
   }
 
   lost
+}
+
+pub data KeptDay { key date: Date, desks: Int, taken: Int }
+
+// The open days that wouldn't get their new desks or shares if this plan were saved.
+// allow(mass-assignment): nothing is saved.
+export query days_kept_under(_: Staff, db: State, now: Now, wanted: WeekPlan) -> List<KeptDay> {
+  claim if succeeds {
+    every date: Date {
+      result.any(it => it.date == date)
+        == (date >= office_time.today(db.schedule, now) and keeps_figures(db, wanted, date, now))
+    }
+  }
+
+  dates = days.dates_ahead(db, now)
+  var kept = List<KeptDay>()
+  for done, date in dates {
+    invariant every other: Date {
+      kept.any(it => it.date == other)
+        == (dates[..done].has(other) and keeps_figures(db, wanted, other, now))
+    }
+
+    if not keeps_figures(db, wanted, date, now) { continue }
+    saved = days.get(db, date)
+    kept.push(KeptDay {
+      date,
+      desks: saved.plan.desks,
+      taken: saved.plan.desks - saved.free_desks(),
+    })
+  }
+
+  kept
+}
+
+fn keeps_figures(db: State, wanted: WeekPlan, date: Date, now: Moment) -> Bool {
+  (saved, new_plan) = (db.days.get(date) else return false, wanted.on(date.weekday()))
+  saved.is_final(now)
+    and office_time.is_open(db.schedule, date)
+    and not new_plan.has_same_figures(db.plan.on(date.weekday()))
+    and not new_plan.has_same_figures(saved.plan)
 }
 
 fn check_teams_differ(wanted: WeekPlan) {

@@ -28,7 +28,7 @@ form { max-width: 56rem }
 
 .unshared { align-items: start }
 .unshared .name { grid-column: span 7; color: var(--muted-foreground) }
-.lost { margin-block: 0.25rem 0 }
+.lost, .kept { margin-block: 0.25rem 0 }
 output:empty { position: absolute }
 
 @media (min-width: 56rem) {

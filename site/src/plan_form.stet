@@ -5,7 +5,7 @@ import locale
 import widgets/toasts
 import ../../share/schedule { Weekday, weekdays }
 import ../../share/week_plan { WeekPlan, WeekTeam }
-import ../../src/office { DesksLost }
+import ../../src/office { DesksLost, KeptDay }
 import ./layout { Field }
 import ./wording
 
@@ -16,6 +16,7 @@ pub view PlanForm(saved: WeekPlan, open_days: [Weekday], suggested: WeekPlan? = 
     weekday => @desks - @draft.teams.sum(team => team.shares[weekday - 1].value() else 0)
   )
   live desks_lost = Server.office.desks_lost_under(@draft.value() else saved)
+  live days_kept = Server.office.days_kept_under(@draft.value() else saved)
 
   fn add_team() {
     edit team = @draft.teams.add()
@@ -62,7 +63,8 @@ pub view PlanForm(saved: WeekPlan, open_days: [Weekday], suggested: WeekPlan? = 
       />
     }
     <Unshared spare={@spare}/>
-    if @desks_lost is some(lost) and not lost.is_empty() { <Warning lost={lost}/> }
+    if @desks_lost is some(lost) and not lost.is_empty() { <LostWarning lost={lost}/> }
+    if @days_kept is some(kept) and not kept.is_empty() { <KeptWarning kept={kept}/> }
     <footer>
       <button type="button" on.click={add_team()}>
         <Icon name={icons.plus}/>"Add a team"
@@ -161,13 +163,29 @@ view Unshared(spare: [Int]) {
   </output>
 }
 
-view Warning(lost: [DesksLost]) {
+view LostWarning(lost: [DesksLost]) {
   <div class="alert warning" role="status">
     <div>
       <p>"Saving this moves people from their desks to the waiting list:"</p>
       <ul class="lost">
         for day in lost key "{day.date}" {
           <li>"{day.people.with_noun("person", "people")} on {wording.long_day(day.date)}"</li>
+        }
+      </ul>
+    </div>
+  </div>
+}
+
+view KeptWarning(kept: [KeptDay]) {
+  <div class="alert warning" role="status">
+    <div>
+      <p>"These days are past their cutoff, so saving this won't change their desks or shares:"</p>
+      <ul class="kept">
+        for day in kept key "{day.date}" {
+          taken = if day.taken == 0 { "none" } else { "{day.taken}" }
+          <li>
+            "{wording.long_day(day.date)} keeps its {wording.desks(day.desks)}, with {taken} taken"
+          </li>
         }
       </ul>
     </div>
