@@ -1,5 +1,10 @@
-import server/scenarios { OutgoingCall, TestClient, checkpoint, kill, now, set_peer, start, wait }
-import ./bookings { CrowdedOffice, SmallOffice, book_any, crowded_office, full_office, tuesday }
+import server/scenarios {
+  Checkpoint, OutgoingCall, TestClient, checkpoint, kill, now, set_peer, start, wait,
+}
+import ./bookings {
+  CrowdedOffice, EvenOffice, SmallOffice, book_any, crowded_office, even_office, full_office,
+  tuesday,
+}
 import ./calendar { seen_booking, standing_on }
 import ./main { play }
 import ./office { divide, reschedule, set_holidays }
@@ -135,6 +140,64 @@ test "mail about a day is five minutes apart, and the last says how things stand
       expect mails.last()?.body.starts_with("You have a desk") == ends_with_desk
       for i in 1..mails.size { expect mails[i].at - mails[i - 1].at >= 5m.ms() }
     }
+  })
+}
+
+// ## Outages, and the log
+
+// The queues and the timed changes only write to the log when something is wrong.
+fn warnings(since: Checkpoint) -> List<Text> {
+  since.log_lines().filter(line => line.contains("jobs:"))
+}
+
+// Flo takes back the desk that Cy was borrowing.
+fn displace_cy(office: EvenOffice, date: Date) {
+  for person in [copy office.ann, copy office.bo, copy office.cy, copy office.ed] {
+    book_any(person, date)
+  }
+
+  expect book_any(office.flo, date) is :reclaim
+}
+
+test "while the relay works, the log warns of nothing, even while a mail waits" {
+  play(() => {
+    (office, since) = (even_office(), checkpoint())
+    displace_cy(office, march(18))
+    wait(1m)
+    expect since.outgoing_calls("MAIL cy@example.com").size == 1
+    office.flo.send(Server.bookings.cancel(seen_booking(office.flo, march(18))))
+    wait(5m - 1s)
+    expect since.outgoing_calls("MAIL cy@example.com").size == 1
+    wait(2s)
+    expect since.outgoing_calls("MAIL cy@example.com").size == 2
+    wait(54m)
+    expect warnings(since) == []
+  })
+}
+
+test "a mail outlasts four days without a relay, unless its day is over" {
+  play(() => {
+    (office, since) = (even_office(), checkpoint())
+    set_peer("smtp", :down)
+    for date in [march(3), march(18)] { displace_cy(office, date) }
+    wait(96h)
+    expect since.was_logged("the relay isn't accepting mail")
+    set_peer("smtp", :ok)
+    wait(1h)
+    expect since.outgoing_calls("MAIL cy@example.com").map(sent => Text(sent.body.cut('.').0))
+      == ["You no longer have a desk on Thursday, March 18"]
+  })
+}
+
+test "an address that the relay refuses is given up on" {
+  play(() => {
+    (cy, since) = (full_office().cy, checkpoint())
+    set_peer("smtp", :status(550))
+    book_any(cy)
+    wait(10s)
+    set_peer("smtp", :ok)
+    wait(1h)
+    expect since.was_logged("the mail was refused") and since.outgoing_calls("MAIL").is_empty()
   })
 }
 
