@@ -10,6 +10,7 @@ import server/compression
 import server/config
 import server/earlier_pages
 import server/http
+import server/jobs
 import server/private_rows
 import server/saved_state
 import ./access
@@ -26,6 +27,9 @@ claim never uses private_rows.read_as except [access.own]
 // The rules can't tell which mutation made a change, so this says which may cancel a booking. It's
 // proved that days.carry takes no desk after its cutoff, even the manager's own.
 claim never uses day.Day.cancel except [bookings.cancel, days.carry]
+
+// A job that's put off goes on waiting in its queue, which the log reports as an outage.
+claim never uses jobs.again_in
 
 fn main() {
   system.private_file_modes()  // so that this machine's other users can't read what it saves

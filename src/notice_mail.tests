@@ -3,7 +3,7 @@ import server/scenarios {
 }
 import ./bookings {
   CrowdedOffice, EvenOffice, SmallOffice, book_any, crowded_office, even_office, full_office,
-  tuesday,
+  small_office, tuesday,
 }
 import ./calendar { seen_booking, standing_on }
 import ./main { play }
@@ -189,6 +189,50 @@ test "a mail outlasts four days without a relay, unless its day is over" {
   })
 }
 
+type DaysAhead = Int where 1 <= it <= 27
+type OutageDays = Int where 0 <= it <= 30
+
+test "a mail outlasts an outage of any length, until its day is over" (
+  ahead: DaysAhead,
+  outage: OutageDays,
+  is_held_back: Bool,
+  restarts: Bool,
+) {
+  set_time_limit(5m)
+  play(() => {
+    SmallOffice { manager, ann, bo, cy } = small_office()
+    reschedule(manager, wanted => { wanted.open_days = [1, 2, 3, 4, 5, 6, 7] })
+    date = march(1 + ahead)
+    for person in [ann, bo] { book_any(person, date) }
+    if is_held_back {
+      book_any(cy, date)
+      wait(10s)
+      cy.send(Server.bookings.cancel(seen_booking(cy, date)))
+    }
+
+    since = checkpoint()
+    set_peer("smtp", :down)
+    book_any(cy, date)
+    wait(24h * outage + 10m, jumps: 20)
+    expect not warnings(since).is_empty()
+    if restarts {
+      kill()
+      start([])
+    }
+
+    set_peer("smtp", :ok, optional: true)
+    wait(1h, jumps: 20)
+    mails = since.outgoing_calls("MAIL")
+    expect mails.size == Int(outage <= ahead)
+    expect mails.all(sent => sent.body.starts_with("You no longer have a desk"))
+
+    // Nothing is left in the queue to go on warning of.
+    afterward = checkpoint()
+    wait(1h, jumps: 20)
+    expect warnings(afterward) == []
+  })
+}
+
 test "an address that the relay refuses is given up on" {
   play(() => {
     (cy, since) = (full_office().cy, checkpoint())
@@ -271,6 +315,7 @@ test "people are mailed just when their outlook changes, and each mail is true w
     }
 
     wait(6m)
+    expect warnings(since) == []
     for who, name in ["ann", "bo", "cy", "di"] {
       check_mails(since.outgoing_calls("MAIL {name}@example.com"), histories[who])
     }
