@@ -78,6 +78,8 @@
 - Whoever loses or gains a desk gets an email, and a notice on their calendar until they dismiss it or the day is over. So does everyone who has booked a day, from today on, when it's closed or reopened, even a leaver who still has a desk. News of a reopening says whether they have a desk or are waiting. A save that neither closes nor reopens a day tells nobody about it.
 - A day that a new time zone brings back counts as closed or reopened by that save, if the schedule has closed or reopened it since it ended.
 - A person has one notice for each day, which is the latest. If there's more news within five minutes of an email about that booking, the next waits until there has been none for five minutes, and says how things stand then. It still tells of a reopening that hasn't been mailed.
+- A notice's mail outlasts an outage of any length, until its day is over. An address that the relay refuses is given up on, and that's logged.
+- The log tells of a mail outage. While the relay works and keeps up, it warns of nothing, even while a mail waits out its five minutes.
 - A team leaves a desk empty if it doesn't book that part of its share, whether or not another team borrows it. Each day is judged by the shares that it had, and an open day that nobody booked counts from that evening, unless the server is off from 20:00 to midnight. A day that was closed when it ended doesn't count, even if it had bookings.
 - There's no check-in, so the figures count a booked desk as used even if nobody comes.
 - A day counts for a team if the team had been made by the time that the day's shares were fixed, or booked it all the same.

@@ -1,7 +1,7 @@
 // Scenes run the real main on a simulated network, disk and clock.
 import server/scenarios { checkpoint, kill, start, stored_rows, wait }
 import ./account { joined, signed_in }  // `joined` is so that stet eval has it.
-import ./cancellations { give_up, press_undo }
+import ./cancellations { give_up, offered_undo, press_undo }
 import ./office { save_plan, uneven_week, week_of }
 import ./office_time { march }
 import ./roster
@@ -23,6 +23,10 @@ fn play_on(files: [(Str, [u8])], scene: fn()) {
   scenarios.run(main, settings: settings, files: files, scene)
 }
 
+fn with_zeros(log: [u8], size: Int) -> List<u8> {
+  concat([log, List.filled(size - log.size, u8(0))])
+}
+
 // A scene saved these when a team had one share for the whole week. Design had three of the four
 // desks, and Sales one. Ann, Ed and Flo booked March 1, Ann, Bo, Cy, Ed and Flo booked the 4th, and
 // the server was stopped on the 2nd. The zeros at the end of state.1 are left off.
@@ -33,7 +37,7 @@ const old_repeats: [u8] = embed "../test/one_share_data/state.repeats"
 const old_log_size = 81_920
 
 test "data with one share for each team opens with that share on every weekday" with scenarios {
-  log = concat([old_log, List.filled(old_log_size - old_log.size, u8(0))])
+  log = with_zeros(old_log, old_log_size)
   files: [(Str, [u8])] = [
     ("data/state.0", old_head),
     ("data/state.1", log),
@@ -68,5 +72,39 @@ test "data with one share for each team opens with that share on every weekday" 
     kill()
     start([])
     expect manager.send(Server.office.current_plan()) == uneven_week()
+  })
+}
+
+// A scene saved these when a pause between mails was a job, and a cancellation didn't say who had
+// desks. Ann had just given up her desk for March 3, and Cy had been mailed that it was his. Bo had
+// been mailed that he'd lost his for the 4th, and the news that he had it back was being held.
+const paused_head: [u8] = embed "../test/paused_mail_data/state.0"
+const paused_log: [u8] = embed "../test/paused_mail_data/state.1"
+const paused_end: [u8] = embed "../test/paused_mail_data/state.end"
+const paused_repeats: [u8] = embed "../test/paused_mail_data/state.repeats"
+const paused_log_size = 73_728
+
+test "after an upgrade, held mail goes once, and an earlier undo displaces nobody" with scenarios {
+  log = with_zeros(paused_log, paused_log_size)
+  files: [(Str, [u8])] = [
+    ("data/state.0", paused_head),
+    ("data/state.1", log),
+    ("data/state.end", paused_end),
+    ("data/state.repeats", paused_repeats),
+  ]
+
+  play_on(files, () => {
+    // Each scene numbers its calls' keys from the start, and the data remembers the last one's.
+    (since, ann) = (checkpoint(), signed_in("ann").with_header("idempotency-key", "upgraded"))
+    shown = offered_undo(ann, march(3)) else panic("no undo is offered")
+    expect press_undo(ann, shown) fails e and e.message.contains("someone else would lose")
+
+    wait(5m)
+    expect since.outgoing_calls("MAIL").is_empty()
+    wait(1h)
+    mails = since.outgoing_calls("MAIL")
+    expect mails.size == 1 and mails[0].contains("bo@example.com")
+    expect mails[0].body.starts_with("You have a desk on Thursday, March 4.")
+    expect stored_rows("mail_pauses").is_empty()
   })
 }

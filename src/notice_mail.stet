@@ -11,13 +11,13 @@ import server/mail
 import ./mail_settings { Mailer }
 import ./news { Cause, News }
 import ./office_time
-import ./state { database, State }
+import ./state { database, MailPause, State }
 
 // The time between mails about one booking. Without it, a colleague who kept reclaiming a desk and
 // giving it up could flood the borrower, and one mail could overtake another.
 const pause = 5m
 
-// Each mail is followed by a job that's `only_pause`, so that `queue` can tell that it was recent.
+// Earlier builds waited out a pause in the queue. A job that's left from that only starts a pause.
 type Timing = at_once | after_pause | only_pause
 
 // Mail can go late, so a job only names the booking, and reads it when it's sent.
@@ -32,20 +32,21 @@ NoticeMails is jobs.Queue {
   Value = MovedBooking
 }
 
-// A booking has at most one job, and later news replaces it.
 fn MovedBooking.owner(self) -> Text { "{@person_id} {@date}" }
 
-pub fn queue(edit tx: Tx, person_id: Str, date: Date, cause: Cause) {
-  var moved = MovedBooking { person_id, date, cause }
-  owner = moved.owner()
-  if NoticeMails {}.count_for(tx, owner) > 0 {
-    // A move mustn't swallow the news of a reopening that hasn't been mailed yet.
-    if unsent_cause(tx, owner) is some(:schedule) { moved.cause = :schedule }
-    NoticeMails {}.remove_for(edit tx, owner)
-    moved.timing = :after_pause
+// A booking has a job or a pause, but never both, and later news replaces either with a new pause.
+pub fn queue(edit db: State, edit tx: Tx, person_id: Str, date: Date, cause: Cause) {
+  moved = MovedBooking { person_id, date, cause }
+  (owner, paused) = (moved.owner(), db.mail_pauses.get((person_id, date)))
+  if paused is none and NoticeMails {}.count_for(tx, owner) == 0 {
+    return NoticeMails {}.add(edit tx, owner, moved)
   }
 
-  NoticeMails {}.add(edit tx, owner, moved)
+  // A move mustn't swallow the news of a reopening that hasn't been mailed yet.
+  unsent = if paused is some(it) { it.held } else { unsent_cause(tx, owner) }
+  held = if unsent is some(:schedule) { Cause.schedule } else { cause }
+  NoticeMails {}.remove_for(edit tx, owner)
+  db.mail_pauses.put((person_id, date), MailPause { ends: tx.now + pause, held })
 }
 
 // After a rollback, a job may be one that this build can't read, which mustn't stop a booking.
@@ -57,18 +58,31 @@ fn unsent_cause(tx: Tx, owner: Str) -> Cause? {
 // Runs until the server stops. `account_mail.send_links` logs what's wrong with the settings.
 pub fn send_queued() {
   (mailer, site_url) = (mail_settings.mailer(), mail_settings.site_url()) catch _ { return }
-  NoticeMails {}.run(database, :one_peer, job => send_when_due(mailer, site_url, job), pause_after)
+  NoticeMails {}.run(
+    database,
+    :one_peer,
+    job => if job.value.timing is :at_once { send(mailer, site_url, job.value) },
+    pause_after,
+    // No job goes on for good, since there's nothing to send once its day is over.
+    options: jobs.Options { give_up: :not_ever },
+  )
 }
 
-fn send_when_due(mailer: Mailer, site_url: Href, job: jobs.Job<MovedBooking>) {
-  time_left = job.added_at + pause - Clock.now()
-  if job.value.timing is not :at_once and time_left > 0s { fail jobs.again_in(time_left) }
-  if job.value.timing is not :only_pause { send(mailer, site_url, job.value) }
+fn pause_after(edit db: State, edit tx: Tx, done: MovedBooking, _answer: ()) {
+  held: Cause? = if done.timing is :after_pause { done.cause } else { none }
+  db.mail_pauses.put((done.person_id, done.date), MailPause { ends: tx.now + pause, held })
 }
 
-fn pause_after(edit _db: State, edit tx: Tx, done: MovedBooking, _answer: ()) {
-  if done.timing is :only_pause { return }
-  NoticeMails {}.add(edit tx, done.owner(), MovedBooking { ..done, timing: :only_pause })
+// Runs until the server stops.
+pub fn end_pauses() {
+  jobs.when_due(database, db => db.mail_pauses.times(it => it.ends), end_pause)
+}
+
+fn end_pause(edit db: State, edit tx: Tx, key: (Text, Date)) {
+  ended = db.mail_pauses.get(key) else panic("a row that's due is there")
+  db.mail_pauses.remove(key)
+  moved = MovedBooking { person_id: key.0, date: key.1, cause: ended.held else return }
+  NoticeMails {}.add(edit tx, moved.owner(), moved)
 }
 
 fn send(mailer: Mailer, site_url: Href, moved: MovedBooking) {
@@ -87,7 +101,10 @@ fn send(mailer: Mailer, site_url: Href, moved: MovedBooking) {
     text: "{subject}. {explanation}\n\n{link}\n",
   }
 
-  jobs.require_sent(mail.try_send_smtp(mailer.relay, "", message))
+  // This queue never gives up by itself, even on an address that the relay refuses.
+  verdict = mail.try_send_smtp(mailer.relay, "", message)
+  if verdict is :give_up(reason, _) { fail jobs.give_up(reason) }
+  jobs.require_sent(verdict)
 }
 
 fn wording(latest: News, day: Str) -> (Text, Text) {

@@ -47,7 +47,7 @@ pub fn post_closures(edit db: State, edit tx: Tx, earlier: Schedule) {
 fn tell(edit db: State, edit tx: Tx, date: Date, booking: Booking, cause: Cause) {
   notice = Notice { has_desk: booking.has_desk(), at: tx.now, cause }
   db.notices.put((booking.person_id, date), Private(booking.person_id, notice))
-  notice_mail.queue(edit tx, booking.person_id, date, cause)
+  notice_mail.queue(edit db, edit tx, booking.person_id, date, cause)
 }
 
 fn show(db: State, date: Date, notice: Notice) -> ShownNotice {

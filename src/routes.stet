@@ -42,6 +42,7 @@ pub fn add(edit router: backend.Router) {
   router.background(() => account_mail.send_codes(database))
   router.background(() => account_mail.send_links(database))
   router.background(() => notice_mail.send_queued())
+  router.background(() => notice_mail.end_pauses())
   router.background(() => jobs.every(database, "housekeeping", 1h, housekeeping.tidy))
 }
 

@@ -34,6 +34,15 @@ pub data Cancellation {
   desk_holders: List<Text>? = none,
 }
 
+// No mail about a booking goes until the pause `ends`. `held` is the news that's waiting for that.
+pub data MailPause { ends: Moment, held: Cause? }
+
+pub data PauseIndexes { ends: store.Due }
+
+pub PauseIndexes is store.Indexes<(Text, Date), MailPause> {
+  fn add_keys(edit self, _key: (Text, Date), pause: MailPause) { @ends.add(pause.ends) }
+}
+
 pub type State {
   pub plan: WeekPlan = WeekPlan {},
   pub schedule: Schedule = Schedule {},
@@ -43,8 +52,10 @@ pub type State {
   pub memberships: store.Table<Text, TeamId> = store.Table(),  // each person's team, by user id
   pub days: store.Table<Date, Day> = store.Table(),
   pub notices: store.Table<(Text, Date), Private<Notice>> = store.Table(),  // by user id and day
-  // keyed as notices are
+
+  // These are keyed as notices are.
   pub cancellations: store.Table<(Text, Date), Cancellation> = store.Table(),
+  pub mail_pauses: store.Table<(Text, Date), MailPause, store.InMemory, PauseIndexes> = store.Table(),
 }
 
 pub State is store.Tables
@@ -68,7 +79,7 @@ pub State is saved_state.Stored {
   // This runs after every change, whichever mutation, job or sign-up made it. If a rule is broken,
   // nothing is saved. A `proved require` shows that no mutation or job can break its rule.
   fn rules(before: State, after: State, edit tx: saved_state.Tx) {
-    State { plan: _, schedule: _, names, memberships, days: _, notices, cancellations: _ } = after
+    State { plan: _, schedule: _, names, memberships, days: _, notices, cancellations: _, mail_pauses: _ } = after
     is_manager = roles.is_manager(tx.role)
 
     only_own_name = names.all_changes(before.names, (id, _, _) => id == tx.user_id)
