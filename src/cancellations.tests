@@ -8,7 +8,7 @@ import ./main { play }
 import ./notices
 import ./office { design, divide, sales, set_holidays }
 import ./office_time { march }
-import ./people { id_of }
+import ./people { id_of, invited }
 import ./roster
 import ./usage
 import ./day
@@ -243,6 +243,46 @@ test "Undo on a day's screen takes back a place on the waiting list" with test_t
     expect tab.texts(css(".waiting-list .name")) == ["cy (you)", "gus"]
     expect tab.texts(css(".your-day :is(strong, button)"))
       == ["Waiting, no. 1", "Leave waiting list"]
+  })
+}
+
+test "a change of team before the cancellation leaves Undo, and one after it doesn't"
+    with test_tabs {
+  play(() => {
+    EvenOffice { manager, ann, bo, cy, ed, flo, gus } = even_office()
+    (today, cy_id) = (march(1), id_of(manager, "cy"))
+    book_all([ann, bo, ed, flo, copy cy, gus], today)
+    manager.send(Server.people.set_team(cy_id, Seen.of(some(design)), sales))
+    people = manager.send(Server.roster.of_day(today)).people
+    expect people[4].team_id == design and people[4].standing == :waiting(1)
+
+    wait(30m)
+    cy.send(Server.bookings.cancel(seen_booking(cy, today)))
+    tab = cy.open_tab("/")
+    expect card(tab, 1).last() == "Undo"
+    tab.visit("/days/{today}")
+    tab.click("Undo cancellation for Mon, Mar 1")
+    expect says(tab, "Your booking is back. You're no. 1 on the waiting list.")
+    expect manager.send(Server.roster.of_day(today)).people == people
+
+    shown = give_up(cy, today)
+    manager.send(Server.people.set_team(cy_id, Seen.of(some(sales)), design))
+    expect press_undo(cy, shown) fails e and e.message.starts_with("Your team has changed")
+  })
+}
+
+test "a manager who had left their team before they gave up a final desk gets Undo" with test_tabs {
+  play(() => {
+    manager = even_office().manager
+    (meg, id) = invited("meg", :manager, design)
+    book_any(meg, march(1))
+    for is_disabled in [true, false] { manager.send(Server.people.set_disabled(id, is_disabled)) }
+
+    tab = signed_in("meg").open_tab("/")
+    tab.click("Give up desk on Mon, Mar 1")
+    expect card(tab, 1) == ["4 of 4 desks free", "Undo"]
+    tab.click("Undo cancellation for Mon, Mar 1")
+    expect card(tab, 1) == ["3 of 4 desks free", "Within your share", "Give up desk"]
   })
 }
 
