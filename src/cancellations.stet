@@ -18,6 +18,12 @@ pub data OwnCancellation { date: Date, canceled_at: Moment }
 
 // It's offered in a full office too, where whether it can be done changes with each booking.
 pub fn on_offer(db: State, viewer: Viewer, date: Date) -> OwnCancellation? {
+  claim (result is not none) == (db.cancellations.row((viewer.id, date)) is some(it)
+    and viewer.now < it.at + 5m
+    and not it.has_changed_team
+    and date >= viewer.today
+    and office_time.is_open(db.schedule, date))
+
   last = try access.last_cancellation(db, viewer.id, date)
   if date < viewer.today or why_not(db, date, last, viewer.now) is not none { return none }
   OwnCancellation { date, canceled_at: last.at }
@@ -37,7 +43,7 @@ export mutation undo(
     and it.at == seen.value.canceled_at
     and old tx.now < it.at + 5m
     and not it.has_changed_team
-    and old db.memberships.row(old tx.user_id) == it.booking.team_id
+    and ((old db.memberships).has(user.id) or access.is_manager(user))
     and today <= seen.value.date <= office_time.last_bookable(today)
     and office_time.is_open(old db.schedule, seen.value.date)
     and not has_booked(was, old tx.user_id)
@@ -108,20 +114,23 @@ fn has_expired(last: Cancellation, now: Moment) -> Bool { now >= last.at + time_
 // Comparing teams wouldn't be enough, since someone who moved and moved back would then skip the
 // back of the line.
 pub fn note_change_of_team(edit db: State, person_id: Str) {
-  claim are_only_marked(old db, db)
+  claim are_only_marked(old db, db, person_id)
+  claim every date: Date { db.cancellations.row((person_id, date))?.has_changed_team != false }
 
-  for key in db.cancellations.all().under(person_id).keys() {
-    invariant are_only_marked(old db, db)
+  keys = db.cancellations.all().under(person_id).keys()
+  for done, key in keys {
+    invariant are_only_marked(old db, db, person_id)
+    invariant every it in keys[..done] { db.cancellations.row(it)?.has_changed_team != false }
 
     last = db.cancellations.get(key) else continue
     db.cancellations.put(key, Cancellation { ..last, has_changed_team: true })
   }
 }
 
-spec fn are_only_marked(before: State, after: State) -> Bool {
+spec fn are_only_marked(before: State, after: State, person_id: Str) -> Bool {
   every key: (Text, Date) {
     identical(after.cancellations.row(key), before.cancellations.row(key))
-      or (before.cancellations.row(key) is some(was)
+      or (key.0 == person_id and before.cancellations.row(key) is some(was)
         and identical(
           after.cancellations.row(key),
           some(Cancellation { ..was, has_changed_team: true }),

@@ -30,8 +30,9 @@ type Step =
   | wait_five_hours
   | restart
 
-// `at_desks` has the people who had desks just before.
-data Canceled { ticket: Int, at_desks: List<Int> }
+// `team` is the one that the booking was under, and `at_desks` has the people who had desks just
+// before.
+data Canceled { ticket: Int, team: Int, at_desks: List<Int> }
 
 // Hours count from the start of Monday. `tickets`, `undoable` and `notices` are by person.
 // `weekday_shares` is what the manager has set for this day's weekday, which `seats` only follows
@@ -69,8 +70,13 @@ fn ModelDay.cancel(edit self, who: Int) {
   @seats.settle(may_displace: false)
 }
 
-fn ModelDay.undo(edit self, who: Int, team: Int, hour: Int) {
-  Canceled { ticket, at_desks } = @undoable.get(who) else return
+fn ModelDay.team_of(self, ticket: Int) -> Int {
+  [0, 1, 2].first_where(it => @seats.seated[it].has(ticket) or @seats.waiting[it].has(ticket))
+    else never
+}
+
+fn ModelDay.undo(edit self, who: Int, hour: Int) {
+  Canceled { ticket, team, at_desks } = @undoable.get(who) else return
   bystanders = at_desks.filter_map(person => @tickets.get(person))
   if @is_open and @seats.undo(team, ticket, bystanders, may_displace: hour < @cutoff_hour) {
     _ = @undoable.swap_remove(who)
@@ -104,6 +110,7 @@ fn ModelDay.follow(edit self, step: Step, teams: [Int?], hour: Int) {
       if @tickets.get(who) is some(ticket) {
         @undoable[who] = Canceled {
           ticket,
+          team: @team_of(ticket),
           at_desks: @tickets.keys().filter(it => @has_desk(it) == true),
         }
 
@@ -112,7 +119,7 @@ fn ModelDay.follow(edit self, step: Step, teams: [Int?], hour: Int) {
         @book(who, team, hour)
       }
     }
-    :undo(who) => if teams[who] is some(team) { @undo(who, team, hour) }
+    :undo(who) => if teams[who] is not none { @undo(who, hour) }
     :replan(shares, has_spare) => {
       @weekday_shares = shares.map(share => Int(share))
       if not is_final { @take_shares(@weekday_shares.sum() + Int(has_spare)) }
@@ -242,6 +249,8 @@ fn Trial.compare(self) {
     in_order = modeled.tickets.keys().sorted_by(who => modeled.tickets.get(who) else 0)
     expect shown.people.map(it => (copy it.name, some(it.standing is not :waiting(_))))
       == in_order.map(who => ("p{who}", modeled.has_desk(who)))
+    expect shown.people.map(it => it.team_id - 1)
+      == in_order.map(who => modeled.team_of(modeled.tickets[who]))
   }
 
   for who, person in @people {
@@ -253,6 +262,26 @@ fn Trial.compare(self) {
 test "the server agrees with a plain model" (teams: [TeamNumber; 5], steps: [Step; 7])
     with scenarios {
   set_time_limit(5m)
+  run_trial(teams, steps)
+}
+
+// It starts after Tuesday's cutoff, and before Wednesday's.
+test "the server agrees with the model when people change team, and then cancel and undo" (
+  teams: [TeamNumber; 5],
+  moves: [(Who, TeamNumber); 2],
+  between: Step,
+) with scenarios {
+  set_time_limit(5m)
+  run_trial(
+    teams,
+    [Step.wait_five_hours, :wait_five_hours]
+      + moves.map(((who, team)) => Step.move(who, team))
+      + moves.map(((who, _)) => Step.book_or_cancel(who))
+      + [between],
+  )
+}
+
+fn run_trial(teams: [TeamNumber], steps: [Step]) {
   play(() => {
     manager = signed_in("admin")
     divide(manager, 3, [1, 1, 1])

@@ -55,7 +55,8 @@ pub type State {
 
   // These are keyed as notices are.
   pub cancellations: store.Table<(Text, Date), Cancellation> = store.Table(),
-  pub mail_pauses: store.Table<(Text, Date), MailPause, store.InMemory, PauseIndexes> = store.Table(),
+  pub mail_pauses: store.Table<(Text, Date), MailPause, store.InMemory, PauseIndexes> =
+    store.Table(),
 }
 
 pub State is store.Tables
@@ -79,7 +80,17 @@ pub State is saved_state.Stored {
   // This runs after every change, whichever mutation, job or sign-up made it. If a rule is broken,
   // nothing is saved. A `proved require` shows that no mutation or job can break its rule.
   fn rules(before: State, after: State, edit tx: saved_state.Tx) {
-    State { plan: _, schedule: _, names, memberships, days: _, notices, cancellations: _, mail_pauses: _ } = after
+    State {
+      plan: _,
+      schedule: _,
+      names,
+      memberships,
+      days: _,
+      notices,
+      cancellations: _,
+      mail_pauses: _,
+    } = after
+
     is_manager = roles.is_manager(tx.role)
 
     only_own_name = names.all_changes(before.names, (id, _, _) => id == tx.user_id)
@@ -287,6 +298,13 @@ fn keep_undos_honest(before: State, after: State, edit tx: saved_state.Tx) {
   )
   kept_last = tx.keeps_rule("booking a day ends its undo", are_ended)
   proved require kept_last
+
+  are_marked = after.memberships.all_changes(
+    before.memberships,
+    (id, _, _) => after.cancellations.all().under(id).values().all(last => last.has_changed_team),
+  )
+  kept_marks = tx.keeps_rule("a change of team ends every undo", are_marked)
+  proved require kept_marks
 }
 
 fn keep_bystanders_seated(before: State, after: State, edit tx: saved_state.Tx) {

@@ -366,7 +366,8 @@ fn broken_after_cancel(
     desk_holders,
   })
 
-  var after = copy before, tx = saved_state.fake_tx(user_id else name, now)
+  role = if user_id == "meg" { Role.manager } else { Role.employee }
+  var after = copy before, tx = saved_state.fake_tx(user_id else name, now, role.rank())
   make_edit(edit after, booking)
   saved_state.run_rules(before, after, edit tx)
   tx.broken_rule.map(rule => "{rule.text()}")
@@ -428,6 +429,23 @@ test "with the share used, an undo takes no desk that was held before" {
     == "with the share used, an undo takes no desk that was held before"
 }
 
+test "a change of team ends every undo, and nothing else marks one so" {
+  (moves, marks, rule) = each(
+    (true, true, ""),
+    (true, false, "a change of team ends every undo"),
+    (false, true, "only a booking that its owner canceled is kept for an undo"),
+  )
+
+  broken = broken_after_cancel("d1", "d1", user_id: "meg", (db, _) => {
+    if moves { db.memberships.put("d1", sales) }
+    if marks {
+      _ = db.cancellations.update(("d1", tomorrow), last => { last.has_changed_team = true })
+    }
+  })
+
+  expect (broken else "") == rule
+}
+
 test "booking a day ends its undo" {
   expect broken_after_cancel("d1 d2", "d1", (db, _) => {
     _ = db.days.update(tomorrow, saved => saved.book("d1", design, in_time + 1ms))
@@ -443,6 +461,7 @@ test "only a booking that its owner canceled is kept for an undo" {
     "other owner",
     "not canceled",
     "holder left out",
+    "marked",
     "no holders",
   )
   broken = broken_rule("d2", db => {
@@ -450,6 +469,7 @@ test "only a booking that its owner canceled is kept for an undo" {
     desk_holders: List<Text> = ["d1", "d2", "s1", "s2"]
     var last = Cancellation { booking: cancel_for(edit saved, "d2"), at: in_time, desk_holders }
     if slip == "holder left out" { last.desk_holders = desk_holders[..3].list() }
+    if slip == "marked" { last.has_changed_team = true }
     if slip == "no holders" { last.desk_holders = none }
     if slip == "earlier time" { last.booking.booked_at -= 1ms }
     if slip == "longer undo" { last.at += 1ms }

@@ -48,7 +48,7 @@ pub fn spares_bystanders(
 }
 
 // A row only ever has a booking that its owner had, the time at which they gave that up, and who
-// had desks until then.
+// had desks until then. Only a change of their team since then marks it.
 pub fn is_true_record(
   before: State,
   after: State,
@@ -58,13 +58,15 @@ pub fn is_true_record(
 ) -> Bool {
   last = after.cancellations.get(key) else return true
   if before.cancellations.get(key) is some(was)
-      and last == Cancellation { ..was, has_changed_team: true } {
+      and last == Cancellation { ..was, has_changed_team: true }
+      and after.memberships.get(key.0) != before.memberships.get(key.0) {
     return true
   }
 
   key.0 == user_id
     and last.booking.person_id == user_id
     and last.at == now
+    and not last.has_changed_team
     and before.days.get(key.1) is some(earlier)
     and earlier.bookings.has(last.booking)
     and last.desk_holders
