@@ -90,8 +90,8 @@
 
 ### Undoing a cancellation
 - For five minutes after someone cancels their own booking, that day's card and screen offer them Undo. It's gone once it's used, once they book that day again, or at five minutes exactly by the server's clock, which an open screen follows within a few seconds.
-- Undo isn't offered, and is refused with the reason, while the day is closed, once it's over, or once their team has changed, even if it has changed back. A screen that offered it for an earlier cancellation is refused too.
-- The booking goes back to its place in the order, even among bookings that have the same time, and the page says how they now stand. It counts in Usage as any other does.
+- Undo isn't offered, and is refused with the reason, while the day is closed, once it's over, or if their team has changed since they canceled, even if it has changed back. A screen that offered it for an earlier cancellation is refused too.
+- The booking goes back under the team that it had, which is an earlier one if they moved after the day's cutoff. It takes its place in the order, even among bookings that have the same time, and the page says how they now stand. It counts in Usage as any other does.
 - A desk that's given up isn't held for the five minutes.
 - If a desk is free they get it, and a teammate who moved into the share in their place goes back to borrowing, with no notice. That teammate is told "Nobody can displace you" meanwhile.
 - If the office is full, someone whose booking is within the share displaces a borrower, until the cutoff. Rule 7 counts their desk in choosing whom. Anyone else goes back on the waiting list, even if they had a desk.

@@ -18,11 +18,12 @@ pub data OwnCancellation { date: Date, canceled_at: Moment }
 
 // It's offered in a full office too, where whether it can be done changes with each booking.
 pub fn on_offer(db: State, viewer: Viewer, date: Date) -> OwnCancellation? {
-  claim (result is not none) == (db.cancellations.row((viewer.id, date)) is some(it)
-    and viewer.now < it.at + 5m
-    and not it.has_changed_team
-    and date >= viewer.today
-    and office_time.is_open(db.schedule, date))
+  claim (result is not none)
+    == (db.cancellations.row((viewer.id, date)) is some(it)
+      and viewer.now < it.at + 5m
+      and not it.has_changed_team
+      and date >= viewer.today
+      and office_time.is_open(db.schedule, date))
 
   last = try access.last_cancellation(db, viewer.id, date)
   if date < viewer.today or why_not(db, date, last, viewer.now) is not none { return none }
@@ -101,7 +102,7 @@ table explain(refusal: UndoRefusal) -> Str {
 
 fn why_not(db: State, date: Date, last: Cancellation, now: Moment) -> Str? {
   if has_expired(last, now) { return too_late }
-  if last.has_changed_team or db.memberships.get(last.booking.person_id) != last.booking.team_id {
+  if last.has_changed_team {
     return "Your team has changed since you canceled, so that can't be undone."
   }
 
@@ -112,10 +113,12 @@ fn why_not(db: State, date: Date, last: Cancellation, now: Moment) -> Str? {
 fn has_expired(last: Cancellation, now: Moment) -> Bool { now >= last.at + time_to_undo }
 
 // Comparing teams wouldn't be enough, since someone who moved and moved back would then skip the
-// back of the line.
+// back of the line. Nor would it be right, since a final day's booking stays under the old team.
 pub fn note_change_of_team(edit db: State, person_id: Str) {
   claim are_only_marked(old db, db, person_id)
-  claim every date: Date { db.cancellations.row((person_id, date))?.has_changed_team != false }
+  claim every date: Date {
+    db.cancellations.row((person_id, date))?.has_changed_team != false
+  }
 
   keys = db.cancellations.all().under(person_id).keys()
   for done, key in keys {
@@ -130,7 +133,8 @@ pub fn note_change_of_team(edit db: State, person_id: Str) {
 spec fn are_only_marked(before: State, after: State, person_id: Str) -> Bool {
   every key: (Text, Date) {
     identical(after.cancellations.row(key), before.cancellations.row(key))
-      or (key.0 == person_id and before.cancellations.row(key) is some(was)
+      or (key.0 == person_id
+        and before.cancellations.row(key) is some(was)
         and identical(
           after.cancellations.row(key),
           some(Cancellation { ..was, has_changed_team: true }),

@@ -242,7 +242,7 @@ fn tells_of_closures(before: State, after: State, now: Moment) -> Bool {
 }
 
 fn keep_bookings_owned(before: State, after: State, booker_id: Str?, edit tx: saved_state.Tx) {
-  by_owner = after.days.all_changes(before.days, (_, old_day, new_day) => {
+  by_owner = after.days.all_changes(before.days, (date, old_day, new_day) => {
     day_changes.all_not_in(
       old_day,
       new_day,
@@ -250,7 +250,8 @@ fn keep_bookings_owned(before: State, after: State, booker_id: Str?, edit tx: sa
     )
       and day_changes.all_not_in(new_day, old_day, added => {
         may_rebook(before, after, booker_id, added.person_id)
-          and after.memberships.get(added.person_id) == added.team_id
+          and (after.memberships.get(added.person_id) == added.team_id
+            or undo_rules.may_put_back(before, tx.user_id, date, added, tx.now))
       })
   })
 

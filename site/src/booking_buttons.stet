@@ -25,7 +25,11 @@ pub view BookingButton(summary: DaySummary, is_main: Bool = false) {
       is_full={summary.free == 0}
       is_on_hold={summary.is_on_hold}
     />
-    :unavailable => {}
+
+    // A manager who is in no team can't book, but may have canceled a desk from when they were.
+    :unavailable => if summary.undo is some(cancellation) {
+      <UndoButton key={cancellation.canceled_at} cancellation={cancellation}/>
+    }
   }
 }
 
