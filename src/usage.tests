@@ -2,10 +2,10 @@ import test_tabs { BrowserTab, css }
 import server/scenarios { TestClient, stored_rows, wait }
 import ../share/schedule { Holiday }
 import ./account { signed_in }
-import ./bookings { SmallOffice, book_any, full_office, small_office }
+import ./bookings { EvenOffice, SmallOffice, book_any, even_office, full_office, small_office }
 import ./day { booked_day, cutoff }
 import ./main { play }
-import ./office { design, divide, reschedule, sales, support, week_of }
+import ./office { design, divide, reschedule, sales, set_holidays, support, week_of }
 import ./office_time { march }
 import ./people { employee }
 
@@ -143,6 +143,63 @@ test "a day counts if it was open when it ended, whatever is closed before or af
       expect manager.send(Server.usage.report(:two_weeks)).dates == counted
       wait(10h)
     }
+  })
+}
+
+// ## New time zones
+
+fn move_to_new_york(manager: TestClient) {
+  reschedule(manager, wanted => { wanted.zone = "America/New_York" })
+}
+
+test "a day that a new time zone brings back open is counted" with scenarios, test_tabs {
+  play(() => {
+    EvenOffice { manager, ann, bo, cy, .. } = even_office()
+    book_any(ann, march(1))
+    set_holidays(manager, [march(1)])
+    wait(15h)
+    set_holidays(manager, [])
+    move_to_new_york(manager)
+    for person in [bo, cy] { book_any(person, march(1)) }
+    wait(6h)
+
+    figures = manager.send(Server.usage.report(:two_weeks))
+    expect figures.dates == [march(1)] and figures.teams.map(team => team.borrowed.total) == [1, 0]
+    tab = manager.open_tab("/days/{march(1)}")
+    expect tab.is_visible("This day is over.")
+      and tab.texts(css(".stats dd")) == ["4", "1", "1", "0"]
+    expect tab.is_visible("Borrowing")
+  })
+}
+
+test "a day that a new time zone brings back closed isn't counted" with scenarios, test_tabs {
+  play(() => {
+    EvenOffice { manager, ann, .. } = even_office()
+    book_any(ann, march(1))
+    wait(15h)
+    set_holidays(manager, [march(1)])
+    move_to_new_york(manager)
+    wait(6h)
+
+    expect manager.send(Server.usage.report(:two_weeks)).dates.is_empty()
+    tab = manager.open_tab("/days/{march(1)}")
+    expect tab.is_visible("This day is over.") and tab.count(css(".stats")) == 0
+    expect tab.is_visible("ann")
+  })
+}
+
+test "a save that ends a day by its time zone comes too late to close or reopen it" with scenarios {
+  play(() => {
+    (EvenOffice { manager, ann, .. }, was_open) = (even_office(), each(false, true))
+    book_any(ann, march(1))
+    if not was_open { set_holidays(manager, [march(1)]) }
+    wait(8h)
+    reschedule(manager, wanted => {
+      wanted.zone = "Asia/Tokyo"
+      wanted.holidays = if was_open { [Holiday { id: 1, date: march(1) }] } else { [] }
+    })
+
+    expect manager.send(Server.usage.report(:two_weeks)).dates.has(march(1)) == was_open
   })
 }
 
