@@ -147,6 +147,7 @@ pub spec fn is_carried(change: Change, date: Date, was: Day, saved: Day, now: Mo
 
   saved.plan == new_plan
     and saved.cutoff == new_cutoff
+    and (change is :schedule(_) or saved.is_open == was.is_open)
     and match change {
       :team(person_id, team_id) => rebooks_only(was, saved, person_id, team_id)
       :leaver(person_id) => rebooks_only(was, saved, person_id, none)

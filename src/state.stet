@@ -120,6 +120,7 @@ pub State is saved_state.Stored {
     keep_moves_fair(before, after, edit tx)
     keep_bystanders_seated(before, after, edit tx)
     keep_copies_current(before, after, edit tx)
+    keep_openings_recorded(before, after, edit tx)
     if after.plan != before.plan { keep_other_weekdays(before, after, edit tx) }
     if after.schedule != before.schedule { keep_schedule_rules(before, after, edit tx) }
   }
@@ -201,6 +202,24 @@ fn keep_copies_current(before: State, after: State, edit tx: saved_state.Tx) {
   keep_up = day_copies.keep_up(before, after, office_time.today(before.schedule, tx.now), tx.now)
   kept_copies = tx.keeps_rule("until its cutoff, a day has the office's shares and cutoff", keep_up)
   proved require kept_copies
+}
+
+// Which days are over goes by the time zone as the change leaves it.
+fn keep_openings_recorded(before: State, after: State, edit tx: saved_state.Tx) {
+  today = office_time.today(after.schedule, tx.now)
+
+  are_true = after.days.all_changes(before.days, (date, old_day, new_day) => {
+    new_day?.is_open == old_day?.is_open
+      or (date >= today and new_day?.is_open == office_time.is_open(after.schedule, date))
+  })
+
+  are_current = after.schedule == before.schedule or after.days.all().keys().all(date => {
+    date < today or after.days.get(date)?.is_open == office_time.is_open(after.schedule, date)
+  })
+
+  kept_records =
+    tx.keeps_rule("a day is recorded as open or closed as it last was", are_true and are_current)
+  proved require kept_records
 }
 
 fn keep_other_weekdays(before: State, after: State, edit tx: saved_state.Tx) {

@@ -253,6 +253,7 @@ test "until its cutoff, a day has the office's shares and cutoff" {
   expect broken_rule("d1", db => db.days.put(day_after, Day {
     plan: db.plan.on(day_after.weekday()),
     cutoff: cutoff + 24h,
+    is_open: false,
   })) is none
 }
 
@@ -328,6 +329,7 @@ test "a new schedule changes nobody's desk or place in line" {
 fn broken_by_closing(names: Str, cause: Cause) -> Text? {
   broken_rule("meg", db => {
     db.schedule.open_days = [1]
+    _ = db.days.update(tomorrow, saved => { saved.is_open = false })
     for name in names.words() {
       db.notices.put((name, tomorrow), Private(name, Notice { has_desk: true, at: in_time, cause }))
     }
@@ -339,6 +341,26 @@ test "whoever has booked a day is told when it's closed or reopened" {
   expect broken_by_closing("d1 d2 s1 s2", :schedule) is none
   expect broken_by_closing("d1 d2 s1", :schedule) == rule
   expect broken_by_closing("d1 d2 s1 s2", :move) == rule
+}
+
+// Meg sets this time zone and may close tomorrow, which has been open, and then makes this edit.
+fn broken_by_rezoning(now: Moment, zone: Str, closes: Bool, make_edit: fn(edit Day)) -> Text? {
+  broken_rule("meg", now, db => {
+    db.schedule.zone = zone
+    if closes { db.schedule.open_days = [1] }
+    _ = db.days.update(tomorrow, saved => make_edit(edit saved))
+  })
+}
+
+test "a day is recorded as open or closed as it last was" {
+  rule = "a day is recorded as open or closed as it last was"
+  midnight = Moment.epoch() + 48h
+  expect broken_day_rule("meg", saved => { saved.is_open = false }) == rule
+  expect broken_by_rezoning(midnight, "America/New_York", closes: true, _ => {}) == rule
+  expect broken_by_rezoning(midnight - 1h, "Asia/Tokyo", closes: true, _ => {}) is none
+  expect broken_by_rezoning(midnight - 1h, "Asia/Tokyo", closes: true, saved => {
+    saved.is_open = false
+  }) == rule
 }
 
 // ## Undoing a cancellation

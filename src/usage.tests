@@ -1,5 +1,5 @@
 import test_tabs { BrowserTab, css }
-import server/scenarios { TestClient, stored_rows, wait }
+import server/scenarios { TestClient, move_clock, stored_rows, wait }
 import ../share/schedule { Holiday }
 import ./account { signed_in }
 import ./bookings { EvenOffice, SmallOffice, book_any, even_office, full_office, small_office }
@@ -7,7 +7,9 @@ import ./day { booked_day, cutoff }
 import ./main { play }
 import ./office { design, divide, reschedule, sales, set_holidays, support, week_of }
 import ./office_time { march }
+import ./roster
 import ./people { employee }
+import ./calendar
 
 test "a habit is at least twice, and at least two days in five" {
   expect is_habit(2, 5) and is_habit(8, 20) and is_habit(2, 2)
@@ -200,6 +202,44 @@ test "a save that ends a day by its time zone comes too late to close or reopen 
     })
 
     expect manager.send(Server.usage.report(:two_weeks)).dates.has(march(1)) == was_open
+  })
+}
+
+type Hours = Int where 0 <= it <= 12
+type ZoneNumber = Int where 0 <= it <= 2
+
+data Save { hours_later: Hours, zone: ZoneNumber, closed: [Bool; 3] }
+
+test "a day goes by whether it was closed when it last ended, whatever the time zone does" (
+  saves: [Save; 5],
+) with scenarios {
+  set_time_limit(5m)
+  play(() => {
+    SmallOffice { manager, ann, .. } = small_office()
+    dates = march(1).through(march(3))
+    for date in dates { book_any(ann, date) }
+
+    // Whether each day was open when the calendar last had it.
+    var was_open = [true; 3]
+    for save in saves {
+      move_clock(1h * save.hours_later)
+      reschedule(manager, confirmed: march(1).through(march(8)), wanted => {
+        wanted.zone = ["UTC", "Pacific/Kiritimati", "Pacific/Pago_Pago"][save.zone]
+        wanted.holidays =
+          [0, 1, 2].filter(i => save.closed[i]).map(i => Holiday { id: i, date: dates[i] })
+      })
+
+      for shown in ann.send(Server.calendar.upcoming()).days {
+        if dates.find(shown.date) is some(i) { was_open[i] = shown.is_open }
+      }
+    }
+
+    move_clock(96h)
+    counted = manager.send(Server.usage.report(:two_weeks)).dates
+    for i, date in dates {
+      expect counted.has(date) == was_open[i]
+      expect manager.send(Server.roster.of_day(date)).summary.is_open == was_open[i]
+    }
   })
 }
 
