@@ -45,6 +45,9 @@
 ### Days that keep their figures
 23. A manager is told, before saving, of every open day that will keep its old desks or shares.
 
+### Usage
+24. Usage counts no day that was closed when it last ended.
+
 ## Other rules
 - Each team has a share for each of the seven weekdays, and the number of desks is one figure. In data from before that, a team has its old share on all seven.
 - The shares form marks closed weekdays, gives each weekday's unshared desks, and names each weekday that's over. It marks each figure that differs from the saved one, which a new team doesn't have. "All week" gives a team one figure for all seven days, and a new team starts with 0. If two managers change one team's shares at once, even on different weekdays, the second to save is asked whose week to keep.
@@ -70,17 +73,17 @@
 - A change of time zone brings back a day that was over, if it's still that day in the new zone. Employees can then see it, and book or cancel for it, though a booked day stays past its cutoff.
 - Closing a day stops new bookings for it. Those already made stay until they're canceled, and desks still move by the usual rules, but nobody hears of that while it's closed.
 - Someone who has booked a closed day sees that their booking is kept, in place of their standing.
-- A closed day's screen shows everyone a plain list of who has booked it, with no standings, queues, cutoff or counts of desks. A day that's over goes by whether it was closed when it ended.
+- A closed day's screen shows everyone a plain list of who has booked it, with no standings, queues, cutoff or counts of desks. A day that's over goes by whether it was closed when it last ended.
 - Someone who changes team has their bookings made afresh under the new one, except on days that are past their cutoff. They go to the back of the line, so if the new team's share is used, anyone who was waiting gets their desk.
 - Disabling an account takes the person out of their team and cancels their bookings, except for a desk that's past its cutoff. Nobody can cancel that one, so it stands empty even if others wait.
 - Inviting someone again, before they've accepted, replaces their link, name, role and team.
 - A team can only be removed once it has nobody in it.
 - Whoever loses or gains a desk gets an email, and a notice on their calendar until they dismiss it or the day is over. So does everyone who has booked a day, from today on, when it's closed or reopened, even a leaver who still has a desk. News of a reopening says whether they have a desk or are waiting. A save that neither closes nor reopens a day tells nobody about it.
-- A day that a new time zone brings back counts as closed or reopened by that save, if the schedule has closed or reopened it since it ended.
+- A day that a new time zone brings back counts as closed or reopened by that save, if the schedule has closed or reopened it since it ended. One that a new time zone ends stays as it was, even if the same save closes or reopens it.
 - A person has one notice for each day, which is the latest. If there's more news within five minutes of an email about that booking, the next waits until there has been none for five minutes, and says how things stand then. It still tells of a reopening that hasn't been mailed.
 - A notice's mail outlasts an outage of any length, until its day is over. An address that the relay refuses is given up on, and that's logged.
 - The log tells of a mail outage. While the relay works and keeps up, it warns of nothing, even while a mail waits out its five minutes.
-- A team leaves a desk empty if it doesn't book that part of its share, whether or not another team borrows it. Each day is judged by the shares that it had, and an open day that nobody booked counts from that evening, unless the server is off from 20:00 to midnight. A day that was closed when it ended doesn't count, even if it had bookings.
+- A team leaves a desk empty if it doesn't book that part of its share, whether or not another team borrows it. Each day is judged by the shares that it had, and an open day that nobody booked counts from that evening, unless the server is off from 20:00 to midnight. A day that was closed when it last ended doesn't count, even if it had bookings.
 - There's no check-in, so the figures count a booked desk as used even if nobody comes.
 - A day counts for a team if the team had been made by the time that the day's shares were fixed, or booked it all the same.
 - A team is turned away on a day when anyone in it is left waiting.

@@ -35,6 +35,10 @@ pub fn moves_nobody(before: Day?, after: Day?) -> Bool {
     and saved.plan == was.plan
 }
 
+pub fn only_opens_or_closes(before: Day?, after: Day?) -> Bool {
+  before is some(was) and after is some(saved) and saved == Day { ..was, is_open: saved.is_open }
+}
+
 pub fn follows_plan(before: Day?, after: Day?, office_plan: Plan) -> Bool {
   after is some(saved) and (saved.plan == office_plan or before?.plan == saved.plan)
 }

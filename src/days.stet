@@ -39,6 +39,30 @@ pub fn dates_ahead(db: State, now: Moment) -> List<Date> {
   db.days.all().keys().filter(date => date >= today)
 }
 
+// Records whether each day is open, once a new schedule is in place. Its time zone says which days
+// are over, so this reaches one that it has brought back, and not one that it has ended.
+pub fn record_openings(edit db: State, now: Moment) {
+  spec today = office_time.today(old db.schedule, now)
+  claim every date: Date { is_recorded(old db, db, date, is_ahead: date >= today) }
+
+  dates = dates_ahead(db, now)
+  for done, date in dates {
+    invariant every it: Date { is_recorded(old db, db, it, is_ahead: dates[..done].has(it)) }
+
+    (saved, is_open) = (db.days.get(date) else continue, office_time.is_open(db.schedule, date))
+    if saved.is_open != is_open { db.days.put(date, Day { ..saved, is_open }) }
+  }
+}
+
+spec fn is_recorded(before: State, after: State, date: Date, is_ahead: Bool) -> Bool {
+  if is_ahead and before.days.row(date) is some(was) {
+    is_open = office_time.is_open(before.schedule, date)
+    identical(after.days.row(date), some(Day { ..was, is_open }))
+  } else {
+    identical(after.days.row(date), before.days.row(date))
+  }
+}
+
 // ## Carrying a manager's changes to the days ahead
 
 pub type Change =
@@ -104,15 +128,10 @@ fn Change.apply(self, edit booked: Day, date: Date, now: Moment) {
       booked.cancel(person_id)
     }
 
-    :schedule(wanted) => {
-      booked.is_open = office_time.is_open(wanted, date)
-
-      // Even a later cutoff doesn't reopen a day, since its borrowers have been told that their
-      // desks are safe.
-      if not booked.is_final(now) { booked.cutoff = office_time.cutoff_for(wanted, date) }
-    }
-
+    // Even a later cutoff doesn't reopen a day, since its borrowers have been told that their desks
+    // are safe.
     _ if booked.is_final(now) => {}
+    :schedule(wanted) => booked.cutoff = office_time.cutoff_for(wanted, date)
     :plan(earlier, wanted) => if new_plan_for(date, earlier, wanted) is some(it) {
       booked.replan(it)
     }
@@ -147,7 +166,7 @@ pub spec fn is_carried(change: Change, date: Date, was: Day, saved: Day, now: Mo
 
   saved.plan == new_plan
     and saved.cutoff == new_cutoff
-    and (change is :schedule(_) or saved.is_open == was.is_open)
+    and saved.is_open == was.is_open
     and match change {
       :team(person_id, team_id) => rebooks_only(was, saved, person_id, team_id)
       :leaver(person_id) => rebooks_only(was, saved, person_id, none)

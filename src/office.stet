@@ -152,7 +152,10 @@ export mutation set_schedule(
 
   days.carry(edit db, edit tx, :schedule(wanted))
   earlier = replace(edit db.schedule, wanted)
+
+  // This goes first, since it compares a day that's brought back with its old record.
   notices.post_closures(edit db, edit tx, earlier)
+  days.record_openings(edit db, tx.now)
   wanted
 }
 

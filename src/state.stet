@@ -190,10 +190,13 @@ fn keep_day_rules(before: State, after: State, edit tx: saved_state.Tx) {
   )
   tx.guard_rule("a day's shares are the ones that the manager set", follows_plan)
 
-  only_ahead = after.days.all_changes(
-    before.days,
-    (date, _, _) => date >= office_time.today(before.schedule, tx.now),
-  )
+  // A day that a new time zone brings back is no longer over, so that save can close or reopen it.
+  only_ahead = after.days.all_changes(before.days, (date, old_day, new_day) => {
+    date >= office_time.today(before.schedule, tx.now)
+      or (date >= office_time.today(after.schedule, tx.now)
+        and day_changes.only_opens_or_closes(old_day, new_day))
+  })
+
   kept_past = tx.keeps_rule("a day that's over never changes", only_ahead)
   proved require kept_past
 }

@@ -363,6 +363,20 @@ test "a day is recorded as open or closed as it last was" {
   }) == rule
 }
 
+test "the save that brings a day back can only close or reopen it" {
+  (midnight, rule) = (Moment.epoch() + 48h, "a day that's over never changes")
+  (zone, adds_number, broken) = each(
+    ("America/New_York", false, ""),
+    ("America/New_York", true, rule),
+    ("Europe/London", false, rule),
+  )
+
+  expect (broken_by_rezoning(midnight, zone, closes: true, saved => {
+    saved.is_open = false
+    saved.next_number += Int(adds_number)
+  }) else "") == broken
+}
+
 // ## Undoing a cancellation
 
 // `name` had booked tomorrow among `names`, and canceled it at `in_time`. They make this edit,
