@@ -2,14 +2,16 @@ import calls { Seen }
 import server/access_test { Customer }
 import server/scenarios { TestClient, anonymous, wait }
 import server/two_worlds
-import ./account { joined, signed_in }
-import ./bookings { SmallOffice, book_any, full_office, small_office, tuesday }
-import ./cancellations { give_up, press_undo }
+import ./bookings
 import ./main { play }
-import ./office { design, divide, sales, week_of }
-import ./office_time { march }
-import ./people { employee, id_of, invited }
 import ./notices
+import ./office
+import ./people
+import ./samples { design, march, sales, tuesday, week_of }
+import ./scenes {
+  SmallOffice, book_any, divide, employee, full_office, give_up, id_of, invited, joined, press_undo,
+  signed_in, small_office,
+}
 
 // This fails if a user can see or change what's another's, or use what's only for managers. It
 // finds each export by itself. What the app is meant to share is listed here.

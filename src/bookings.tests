@@ -1,84 +1,14 @@
 // These call the server directly, as anyone could.
 import tasks
-import server/scenarios { TestClient, anonymous, kill, start, wait }
-import ./account { joined, signed_in }
-import ./calendar { position_on, seen_booking, standing_on }
+import server/scenarios { anonymous, kill, start, wait }
 import ./main { play }
-import ./office { design, divide, sales }
-import ./office_time { march }
-import ./people { employee }
+import ./samples { design, march, sales, tuesday }
+import ./scenes {
+  SmallOffice, book_any, divide, employee, full_office, joined, position_on, seen_booking,
+  small_office, standing_on,
+}
 
 with scenarios
-
-// Scenes start on Monday, March 1, just after 09:00. Tuesday's cutoff is eight hours later.
-pub const tuesday = Date { year: 2027, month: 3, day: 2 }
-
-// Ann and Bo are in Design, and Cy is in Sales. There are two desks, and each team has one.
-pub data SmallOffice { manager: TestClient, ann: TestClient, bo: TestClient, cy: TestClient }
-
-pub fn small_office() -> SmallOffice {
-  manager = signed_in("admin")
-  divide(manager, 2, [1, 1])
-  SmallOffice {
-    manager,
-    ann: employee("ann", design),
-    bo: employee("bo", design),
-    cy: employee("cy", sales),
-  }
-}
-
-// On Tuesday Ann has Design's desk, and Bo is borrowing the other.
-pub fn full_office() -> SmallOffice {
-  people = small_office()
-  expect book_any(people.ann) is :share and book_any(people.bo) is :borrow
-  people
-}
-
-pub data CrowdedOffice {
-  manager: TestClient,
-  ann: TestClient,
-  bo: TestClient,
-  cy: TestClient,
-  di: TestClient,
-}
-
-// It's 10:00. On Tuesday Ann is within Design's share, Bo is borrowing, and Cy, who is in Design
-// too, is waiting. Di is in Sales, and hasn't booked.
-pub fn crowded_office() -> CrowdedOffice {
-  manager = signed_in("admin")
-  divide(manager, 2, [1, 1])
-  (ann, bo, cy) = (employee("ann", design), employee("bo", design), employee("cy", design))
-  expect book_any(ann) is :share and book_any(bo) is :borrow and book_any(cy) is :wait
-  di = employee("di", sales)
-  wait(1h)
-  CrowdedOffice { manager, ann, bo, cy, di }
-}
-
-// Ann, Bo and Cy are in Design, and Ed, Flo and Gus in Sales. Each team has two of the four desks.
-pub data EvenOffice {
-  manager: TestClient,
-  ann: TestClient,
-  bo: TestClient,
-  cy: TestClient,
-  ed: TestClient,
-  flo: TestClient,
-  gus: TestClient,
-}
-
-// It's 10:00.
-pub fn even_office() -> EvenOffice {
-  manager = signed_in("admin")
-  divide(manager, 4, [2, 2])
-  (ann, bo, cy) = (employee("ann", design), employee("bo", design), employee("cy", design))
-  (ed, flo, gus) = (employee("ed", sales), employee("flo", sales), employee("gus", sales))
-  wait(1h)
-  EvenOffice { manager, ann, bo, cy, ed, flo, gus }
-}
-
-// Takes whatever is on offer.
-pub fn book_any(person: TestClient, date: Date = tuesday) -> ignorable Offer {
-  person.send(Server.bookings.book(date, :wait))
-}
 
 test "someone within their share gets a desk in a full office, even after a restart" {
   play(() => {

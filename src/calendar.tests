@@ -1,35 +1,15 @@
 import calls { Seen }
-import test_tabs { BrowserTab, css }
-import server/scenarios { TestClient, becomes_true, wait }
-import ./account { joined, signed_in }
-import ./bookings {
-  CrowdedOffice, SmallOffice, book_any, crowded_office, full_office, small_office, tuesday,
-}
+import test_tabs { css }
+import server/scenarios { becomes_true, wait }
 import ./main { play }
-import ./office { design, divide, reschedule, sales, save_plan, set_holidays, uneven_week }
-import ./office_time { march }
-import ./people { employee, id_of }
+import ./people
+import ./samples { design, march, sales, tuesday, uneven_week }
+import ./scenes {
+  CrowdedOffice, SmallOffice, book_any, card, crowded_office, divide, employee, full_office, id_of,
+  joined, reschedule, save_plan, set_holidays, signed_in, small_office, standing_on,
+}
 
 with scenarios
-
-pub fn position_on(person: TestClient, date: Date = tuesday) -> Position {
-  days = person.send(Server.calendar.upcoming()).days
-  days.first_where(summary => summary.date == date)?.position else panic("not in the calendar")
-}
-
-pub fn standing_on(person: TestClient, date: Date = tuesday) -> Standing? {
-  if position_on(person, date) is :booked(_, standing) { standing } else { none }
-}
-
-pub fn seen_booking(person: TestClient, date: Date = tuesday) -> Seen<OwnBooking> {
-  :booked(booking, _) = position_on(person, date) else panic("they haven't booked")
-  Seen.of(booking)
-}
-
-// Returns the lines and the button on the card for a day in March.
-pub fn card(tab: BrowserTab, day_of_month: Int) -> List<Text> {
-  tab.texts(css(".day:has([href='/days/{march(day_of_month)}']) :is(p, button)"))
-}
 
 test "the calendar has the open days from today to the fourth week's end" with test_tabs {
   play(() => {

@@ -1,40 +1,20 @@
 import tasks
 import test_tabs { BrowserTab, css }
 import server/scenarios { TestClient, checkpoint, kill, move_clock, start, stored_rows, wait }
-import ./account { signed_in }
-import ./bookings { EvenOffice, SmallOffice, book_any, even_office, full_office, tuesday }
-import ./calendar { card, seen_booking, standing_on }
+import ./bookings
+import ./day
 import ./main { play }
 import ./notices
-import ./office { design, divide, sales, set_holidays }
-import ./office_time { march }
-import ./people { id_of, invited }
+import ./people
 import ./roster
+import ./samples { design, friday, march, sales, thursday, tuesday }
+import ./scenes {
+  EvenOffice, SmallOffice, book_all, book_any, card, divide, even_office, full_office, give_up,
+  id_of, invited, offered_undo, press_undo, seen_booking, set_holidays, signed_in, standing_on,
+}
 import ./usage
-import ./day
 
 with scenarios
-
-const thursday = Date { year: 2027, month: 3, day: 4 }
-const friday = Date { year: 2027, month: 3, day: 5 }
-
-pub fn offered_undo(person: TestClient, date: Date) -> OwnCancellation? {
-  person.send(Server.roster.of_day(date)).summary.undo
-}
-
-// Returns what their screen then offers to undo.
-pub fn give_up(person: TestClient, date: Date = thursday) -> ignorable OwnCancellation {
-  person.send(Server.bookings.cancel(seen_booking(person, date)))
-  offered_undo(person, date) else panic("no undo is offered")
-}
-
-pub fn press_undo(person: TestClient, shown: OwnCancellation) -> ignorable Standing {
-  person.send(Server.cancellations.undo(Seen.of(shown)))
-}
-
-fn book_all(people: [TestClient], date: Date = thursday) {
-  for person in people { book_any(person, date) }
-}
 
 fn booked_at(person: TestClient) -> Moment { seen_booking(person, thursday).value.booked_at }
 

@@ -1,24 +1,4 @@
-import ./office { design, plan_of, sales, support }
-
-pub const cutoff = Moment.epoch() + 17h
-pub const in_time = cutoff - 1ms
-
-// In these tests a name's first letter gives the team: d1 is in Design, s1 in Sales and u1 in
-// Support.
-pub fn team_of(name: Str) -> TeamId {
-  match name[0] {
-    'd' => design
-    's' => sales
-    else => support
-  }
-}
-
-// Returns a day that these people have booked, in this order.
-pub fn booked_day(desks: Int, shares: [Int], names: Str) -> Day {
-  var day = Day { plan: plan_of(desks, shares), cutoff }
-  for name in names.words() { day.book(name, team_of(name), in_time) }
-  day
-}
+import ./samples { booked_day, cancel_for, cutoff, in_time, plan_of, sales, team_of }
 
 fn who(day: Day, seat: Seat) -> Text {
   day.bookings.filter(booking => booking.seat == seat).map(booking => booking.person_id).join(" ")
@@ -99,13 +79,6 @@ test "a day from before bookings had numbers gets them in order" {
 }
 
 // ## Putting a booking back
-
-// Returns the booking that was canceled.
-pub fn cancel_for(edit day: Day, name: Str) -> Booking {
-  canceled = copy day.bookings[day.position_of(name) else panic("they haven't booked")]
-  day.cancel(name)
-  canceled
-}
 
 // `name` cancels, the `newcomers` book, and `name` undoes it. Returns who then has a desk.
 fn desks_after_undo(take day: Day, name: Str, newcomers: Str = "", now: Moment = in_time) -> Text {

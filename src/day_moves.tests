@@ -1,6 +1,5 @@
 // A rule that allowed too much would be proved too. So these try every other way of seating a day.
-import ./day { booked_day, cancel_for, in_time }
-import ./office { plan_of }
+import ./samples { booked_day, cancel_for, in_time, plan_of }
 
 type TeamNumber = Int where 1 <= it <= 3
 type Few = Int where 0 <= it <= 2

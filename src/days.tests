@@ -3,18 +3,18 @@ import calls { Edit, Seen }
 import tasks
 import test_tabs { BrowserTab, css }
 import server/scenarios { TestClient, checkpoint, move_clock, wait }
-import ./account { signed_in }
-import ./bookings { EvenOffice, SmallOffice, book_any, even_office, full_office, small_office }
-import ./calendar { position_on, seen_booking, standing_on }
+import ./bookings
+import ./calendar
 import ./main { play }
-import ./office {
-  design, divide, reschedule, save_plan, sales, set_holidays, support, uneven_week, week_of,
-  with_shares,
-}
-import ./office_time { march }
-import ./people { employee, id_of }
 import ./notices
+import ./office
+import ./people
 import ./roster
+import ./samples { design, march, sales, support, uneven_week, week_of, with_shares }
+import ./scenes {
+  EvenOffice, SmallOffice, book_any, divide, employee, even_office, full_office, id_of, position_on,
+  reschedule, save_plan, seen_booking, set_holidays, signed_in, small_office, standing_on,
+}
 
 with scenarios
 

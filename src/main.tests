@@ -1,10 +1,11 @@
 // Scenes run the real main on a simulated network, disk and clock.
 import server/scenarios { checkpoint, kill, start, stored_rows, wait }
-import ./account { joined, signed_in }  // `joined` is so that stet eval has it.
-import ./cancellations { give_up, offered_undo, press_undo }
-import ./office { save_plan, uneven_week, week_of }
-import ./office_time { march }
+import ./office
 import ./roster
+import ./samples { march, uneven_week, week_of }
+
+// `joined` is for stet eval.
+import ./scenes { give_up, joined, offered_undo, press_undo, save_plan, signed_in }
 import ./usage
 
 // Starts the server and runs a scene.

@@ -1,14 +1,13 @@
 import server/scenarios {
   Checkpoint, OutgoingCall, TestClient, checkpoint, kill, now, set_peer, start, wait,
 }
-import ./bookings {
-  CrowdedOffice, EvenOffice, SmallOffice, book_any, crowded_office, even_office, full_office,
-  small_office, tuesday,
-}
-import ./calendar { seen_booking, standing_on }
+import ./bookings
 import ./main { play }
-import ./office { divide, reschedule, set_holidays }
-import ./office_time { march }
+import ./samples { march, tuesday }
+import ./scenes {
+  CrowdedOffice, EvenOffice, SmallOffice, book_any, crowded_office, divide, even_office,
+  full_office, reschedule, seen_booking, set_holidays, small_office, standing_on,
+}
 
 with scenarios
 

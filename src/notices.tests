@@ -1,11 +1,13 @@
 import tasks
 import test_tabs { css }
 import server/scenarios { Checkpoint, TestClient, checkpoint, kill, set_peer, start, wait }
-import ./bookings { CrowdedOffice, SmallOffice, book_any, crowded_office, full_office, tuesday }
-import ./calendar { seen_booking, standing_on }
+import ./bookings
 import ./main { play }
-import ./office { divide, reschedule, set_holidays }
-import ./office_time { march }
+import ./samples { march, tuesday }
+import ./scenes {
+  CrowdedOffice, SmallOffice, book_any, crowded_office, divide, full_office, reschedule,
+  seen_booking, set_holidays, standing_on,
+}
 
 with scenarios
 

@@ -1,61 +1,16 @@
 import test_tabs { BrowserTab, css }
 import time { Date }
 import server/scenarios { TestClient, move_clock, wait }
-import ../share/plan { Plan, Team }
-import ../share/schedule { Holiday, Weekday }
-import ../share/week_plan { WeekTeam, all_week }
-import ./account { joined, signed_in }
-import ./bookings { CrowdedOffice, book_any, crowded_office, tuesday }
+import ../share/week_plan { WeekTeam }
 import ./calendar
 import ./main { play }
+import ./samples { tuesday, uneven_week, week_of, with_shares }
+import ./scenes {
+  CrowdedOffice, book_any, crowded_office, divide, joined, marked, save_plan, set_holidays,
+  signed_in,
+}
 
 with scenarios
-
-pub const design = 1
-pub const sales = 2
-pub const support = 3
-
-// `shares` are those of Design, Sales and Support, for as many teams as it lists.
-pub fn plan_of(desks: Int, shares: [Int]) -> Plan {
-  names: [Str] = ["Design", "Sales", "Support"]
-  teams = List.filled_by(shares.size, i => Team { id: i + 1, name: names[i], share: shares[i] })
-  Plan { desks, teams }
-}
-
-// Gives each team the same share on every weekday.
-pub fn week_of(desks: Int, shares: [Int]) -> WeekPlan { all_week(plan_of(desks, shares)) }
-
-pub fn with_shares(take week: WeekPlan, weekday: Weekday, shares: [Int]) -> WeekPlan {
-  var teams = copy week.teams
-  for i, share in shares { teams[i].shares[weekday - 1] = share }
-  WeekPlan { desks: week.desks, teams }
-}
-
-// Each team has two of the four desks, but Design has three on Tuesdays and none on Wednesdays.
-pub fn uneven_week() -> WeekPlan {
-  with_shares(with_shares(week_of(4, [2, 2]), 2, [3, 1]), 3, [0, 4])
-}
-
-pub fn save_plan(manager: TestClient, wanted: WeekPlan) {
-  seen = manager.send(Server.office.current_plan())
-  _ = manager.send(Server.office.set_plan(Edit.of(seen, wanted)))
-}
-
-pub fn divide(manager: TestClient, desks: Int, shares: [Int]) {
-  save_plan(manager, week_of(desks, shares))
-}
-
-pub fn reschedule(manager: TestClient, confirmed: List<Date> = [], make_edit: fn(edit Schedule)) {
-  seen = manager.send(Server.office.current_schedule())
-  var wanted = copy seen
-  make_edit(edit wanted)
-  _ = manager.send(Server.office.set_schedule(Edit.of(seen, wanted), confirmed))
-}
-
-pub fn set_holidays(manager: TestClient, dates: [Date]) {
-  holidays = List.filled_by(dates.size, i => Holiday { id: i, date: dates[i] })
-  reschedule(manager, wanted => { wanted.holidays = holidays })
-}
 
 fn unshared(tab: BrowserTab) -> Text { tab.texts(css(".unshared .count")).join(", ") }
 
@@ -134,20 +89,6 @@ test "the shares form marks the weekdays that are closed" with test_tabs {
       == "Mon, Tue, Closed Wed, Thu, Fri, Closed Sat, Sun"
     expect tab.attribute("Share of team 1 on Wednesday", "aria-description") == "Closed"
   })
-}
-
-// Each marked share, as what it is now and what it was.
-pub fn marked(tab: BrowserTab) -> List<Text> {
-  var found = List<Text>()
-  for number in 1..=tab.count(css(".share-row.team")) {
-    for day in "Monday Tuesday Wednesday Thursday Friday Saturday Sunday".words() {
-      label = "Share of team {number} on {day}"
-      mark = tab.texts(css(".changed:has([aria-label='{label}']) .was")).join("")
-      if not mark.is_empty() { found.push("{number} {day}: {tab.value(label)}, {mark}") }
-    }
-  }
-
-  found
 }
 
 test "the shares form marks each figure that differs from the saved one" with test_tabs {

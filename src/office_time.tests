@@ -1,5 +1,4 @@
-pub fn march(day: Int) -> Date { Date.of(2027, 3, day) else panic("no such day") }
-pub fn moment(text: Str) -> Moment { time.parse(text) else panic("no such time") }
+import ./samples { march, moment }
 
 test "the cutoff is on the day before, even if the office is closed then" {
   expect cutoff_for(Schedule {}, march(2)) == moment("2027-03-01T17:00:00Z")

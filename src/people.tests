@@ -1,28 +1,15 @@
 import test_tabs { css }
-import server/scenarios { TestClient, anonymous, checkpoint, wait }
-import ./account { joined, mailed_code, signed_in }
-import ./bookings { SmallOffice, book_any, full_office, tuesday }
-import ./calendar { seen_booking }
+import server/scenarios { anonymous, checkpoint, wait }
+import ./bookings
 import ./main { play }
-import ./office { design, divide, sales }
 import ./people
 import ./reset
 import ./roles { Role }
 import ./roster
-
-// Returns someone whom the manager has invited, and their account's id.
-pub fn invited(name: Str, role: Role = :employee, team_id: TeamId? = none) -> (TestClient, Text) {
-  (admin, since) = (signed_in("admin"), checkpoint())
-  admin.send(Server.people.invite(name, "{name}@example.com", role, team_id))
-  anonymous().send(Server.reset.set_password(mailed_code(name, since), "a-password"))
-  (signed_in(name), id_of(admin, name))
-}
-
-pub fn employee(name: Str, team_id: TeamId) -> TestClient { invited(name, team_id: team_id).0 }
-
-pub fn id_of(staff: TestClient, name: Str) -> Text {
-  everyone = staff.send(Server.people.list())
-  copy (everyone.first_where(it => it.email == "{name}@example.com") else panic("not listed")).id
+import ./samples { design, sales, tuesday }
+import ./scenes {
+  SmallOffice, book_any, divide, employee, full_office, id_of, invited, joined, mailed_code,
+  seen_booking, signed_in,
 }
 
 test "a manager invites someone as a manager, demotes them, and disables them"

@@ -1,20 +1,18 @@
 import calls { Seen }
 import test_tabs { BrowserTab, css }
 import server/scenarios { TestClient, wait }
-import ./account { signed_in }
-import ./bookings {
-  EvenOffice, SmallOffice, book_any, even_office, full_office, small_office, tuesday,
-}
-import ./day { team_of }
 import ./main { play }
-import ./office { divide, reschedule, sales, save_plan, set_holidays, uneven_week }
-import ./office_time { march }
-import ./people { employee, id_of }
+import ./people
+import ./samples { march, sales, team_of, tuesday, uneven_week }
+import ./scenes {
+  EvenOffice, SmallOffice, book_any, divide, employee, even_office, full_office, id_of, reschedule,
+  save_plan, set_holidays, signed_in, small_office,
+}
 
 with scenarios
 
 // Has these people join and book Tuesday, in this order. Their first letters give their teams.
-fn book_all(names: Str) -> List<TestClient> {
+fn join_and_book(names: Str) -> List<TestClient> {
   people = names.words().list().map(name => employee(name, team_of(name)))
   for person in people { book_any(person) }
   people
@@ -25,7 +23,7 @@ fn advice(tab: BrowserTab) -> Text { tab.texts(css(".your-day p")).join("") }
 test "a day shows who is in, who would be displaced next, and who waits" with test_tabs {
   play(() => {
     divide(signed_in("admin"), 6, [1, 1, 3])
-    people = book_all("d1 d2 d3 d4 s1 s2 s3 u1")
+    people = join_and_book("d1 d2 d3 d4 s1 s2 s3 u1")
     tab = people[5].open_tab("/")
     tab.click("Tue, Mar 2")
     expect tab.is_visible("Borrowers can be displaced until 5:00 PM on Mar 1.")
@@ -45,7 +43,7 @@ test "a day shows who is in, who would be displaced next, and who waits" with te
 test "a borrower is told how close they are to being displaced" with test_tabs {
   play(() => {
     divide(signed_in("admin"), 5, [1, 1])
-    people = book_all("d1 d2 d3")
+    people = join_and_book("d1 d2 d3")
     expect advice(people[1].open_tab("/days/{tuesday}"))
       .ends_with("no team has enough share left to displace you.")
     expect advice(people[2].open_tab("/days/{tuesday}"))

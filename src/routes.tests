@@ -3,16 +3,15 @@
 import calls { Seen }
 import time
 import server/scenarios { TestClient, kill, start, wait }
-import ./account { signed_in }
-import ./bookings { book_any }
-import ./calendar { seen_booking }
-import ./cancellations { OwnCancellation, offered_undo }
+import ./cancellations { OwnCancellation }
 import ./day { Model }
 import ./main { play }
 import ./news { News }
-import ./office { divide, reschedule, save_plan, set_holidays, with_shares }
-import ./office_time { march, moment }
-import ./people { employee, id_of }
+import ./samples { march, moment, team_of, with_shares }
+import ./scenes {
+  book_any, divide, employee, id_of, offered_undo, reschedule, save_plan, seen_booking,
+  set_holidays, signed_in,
+}
 
 type Who = Int where 0 <= it <= 4
 type TeamNumber = Int where 0 <= it <= 2

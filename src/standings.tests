@@ -1,5 +1,4 @@
-import ./day { booked_day, cutoff, in_time }
-import ./office { sales }
+import ./samples { booked_day, cutoff, in_time, sales }
 
 test "a team's first bookings are within its share, and the rest borrow or wait" {
   expect of_everyone(booked_day(5, [1, 1], "d1 d2 d3 s1 s2 s3"))

@@ -1,7 +1,10 @@
 // These tests break each rule in `State.rules` on purpose. The mutations never do, so nothing else
 // would notice if a rule were weakened or removed.
-import ./day { booked_day, cancel_for, cutoff, in_time, team_of }
-import ./office { design, plan_of, sales, support, week_of, with_shares }
+import ./day
+import ./samples {
+  booked_day, cancel_for, cutoff, design, in_time, plan_of, sales, support, team_of, week_of,
+  with_shares,
+}
 
 // The rules are run on January 1, 1970.
 const tomorrow = Date { year: 1970, month: 1, day: 2 }

@@ -2,14 +2,13 @@ import test_tabs { css }
 import server/scenarios { wait }
 import ../share/plan { Plan, Team }
 import ../share/week_plan { all_week }
-import ./account { signed_in }
-import ./bookings { book_any, small_office }
 import ./main { play }
-import ./office { marked, reschedule, save_plan, week_of, with_shares }
-import ./office_time { march }
-import ./people { employee }
+import ./office
 import ./roster
-import ./usage { after_four_weeks }
+import ./samples { march, week_of, with_shares }
+import ./scenes {
+  after_four_weeks, book_any, employee, marked, reschedule, save_plan, signed_in, small_office,
+}
 
 // Each team is its present share, its bookings and the days that count for it.
 fn suggested(teams: [(Int, Int, Int)]) -> List<Int> {

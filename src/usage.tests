@@ -1,15 +1,14 @@
 import test_tabs { BrowserTab, css }
 import server/scenarios { TestClient, move_clock, stored_rows, wait }
 import ../share/schedule { Holiday }
-import ./account { signed_in }
-import ./bookings { EvenOffice, SmallOffice, book_any, even_office, full_office, small_office }
-import ./day { booked_day, cutoff }
-import ./main { play }
-import ./office { design, divide, reschedule, sales, set_holidays, support, week_of }
-import ./office_time { march }
-import ./roster
-import ./people { employee }
 import ./calendar
+import ./main { play }
+import ./roster
+import ./samples { booked_day, cutoff, design, march, sales, support, week_of }
+import ./scenes {
+  EvenOffice, SmallOffice, after_four_weeks, book_any, divide, employee, even_office, full_office,
+  reschedule, set_holidays, small_office,
+}
 
 test "a habit is at least twice, and at least two days in five" {
   expect is_habit(2, 5) and is_habit(8, 20) and is_habit(2, 2)
@@ -289,31 +288,6 @@ test "a manager sees who keeps borrowing, and who keeps leaving desks empty"
     tab.click("Booked ahead")
     expect tab.is_visible("Totals for 1 day") and tab.is_visible("No team borrows regularly.")
   })
-}
-
-// Returns the manager, at 22:00 on Friday, March 26. There have been four desks since March 1, with
-// two in each team's share.
-pub fn after_four_weeks() -> TestClient {
-  manager = signed_in("admin")
-  divide(manager, 4, [2, 2])
-  designers = List.filled_by(4, i => employee("d{i}", design))
-  sellers = List.filled_by(3, i => employee("s{i}", sales))
-  for week in 0..4 {
-    bookings = [([1, 2, 2, 2][week], 2), ([4, 4, 3, 3][week], 1), (2, 2), (2, 3)]
-    for offset, (by_design, by_sales) in bookings {
-      for person in designers[..by_design] + sellers[..by_sales] {
-        book_any(person, march(1 + week * 7 + offset))
-      }
-    }
-  }
-
-  // The Fridays, which nobody booked, are recorded each evening.
-  for week in 0..4 {
-    wait(if week == 0 { 24h * 4 + 10h } else { 24h * 7 - 3h }, jumps: 20)
-    wait(3h, jumps: 20)
-  }
-
-  signed_in("admin")
 }
 
 fn listed(tab: BrowserTab, habit: Str) -> List<Text> { tab.texts(css(".habit.{habit} li div > *")) }

@@ -1,0 +1,247 @@
+// What the scenes share: the people, the office, what they do and what they're shown. A helper that
+// only one feature needs stays with that feature's tests. `play`, in main.tests, runs a scene.
+import calls { Edit, Seen }
+import test_tabs { BrowserTab, css }
+import time { Date }
+import server/scenarios {
+  Checkpoint, Reply, TestClient, anonymous, as_user, becomes_true, checkpoint, last_as_reply, wait,
+}
+import ../share/joining { anyone_may_join }
+import ../share/plan { TeamId }
+import ../share/schedule { Holiday, Schedule }
+import ../share/week_plan { WeekPlan }
+import ./account
+import ./bookings { OwnBooking }
+import ./calendar { Position }
+import ./cancellations { OwnCancellation }
+import ./day { Offer }
+import ./office
+import ./people
+import ./reset
+import ./roles { Role }
+import ./roster
+import ./samples { design, march, sales, thursday, tuesday, week_of }
+import ./standings { Standing }
+
+// ## People
+
+// `Server.FILE.NAME(…)` makes the call that the page would. A client's `send` sends it and returns
+// the result, or fails as it would on the page. `post_call` returns the whole reply.
+pub fn joined(name: Str) -> TestClient {
+  if not anyone_may_join { return invited(name).0 }
+  since = checkpoint()
+  _ = post_join(name, none)
+  as_user(name).with_login(post_join(name, mailed_code(name, since)))
+}
+
+pub fn post_join(name: Str, code: Text?) -> Reply {
+  anonymous().post_call(Server.account.join(name, "{name}@example.com", "a-password", code))
+}
+
+// Returns the code in the newest mail to them, which starts with that or with a link that ends in
+// it.
+pub fn mailed_code(name: Str, since: Checkpoint) -> Text {
+  to_them: Text = "MAIL {name.lower_ascii()}@example.com"
+  expect becomes_true(20s, () => not since.outgoing_calls(to_them).is_empty())
+  line = copy last_as_reply(since.outgoing_calls(to_them)).body.lines()[0]
+  Text(line.cut('#').1 else line)
+}
+
+// The settings in `play` add a manager, who is `signed_in("admin")`.
+pub fn signed_in(name: Str) -> TestClient {
+  signing_in = Server.account.sign_in("{name}@example.com", "a-password")
+  as_user(name).with_login(anonymous().post_call(signing_in))
+}
+
+pub fn sign_in_by_form(tab: BrowserTab, name: Str, password: Str) {
+  tab.type("Email", "{name}@example.com")
+  tab.type("Password", password)
+  tab.click("Sign in")
+}
+
+// Returns someone whom the manager has invited, and their account's id.
+pub fn invited(name: Str, role: Role = :employee, team_id: TeamId? = none) -> (TestClient, Text) {
+  (admin, since) = (signed_in("admin"), checkpoint())
+  admin.send(Server.people.invite(name, "{name}@example.com", role, team_id))
+  anonymous().send(Server.reset.set_password(mailed_code(name, since), "a-password"))
+  (signed_in(name), id_of(admin, name))
+}
+
+pub fn employee(name: Str, team_id: TeamId) -> TestClient { invited(name, team_id: team_id).0 }
+
+pub fn id_of(staff: TestClient, name: Str) -> Text {
+  everyone = staff.send(Server.people.list())
+  copy (everyone.first_where(it => it.email == "{name}@example.com") else panic("not listed")).id
+}
+
+// ## The office
+
+// Ann and Bo are in Design, and Cy is in Sales. There are two desks, and each team has one.
+pub data SmallOffice { manager: TestClient, ann: TestClient, bo: TestClient, cy: TestClient }
+
+pub fn small_office() -> SmallOffice {
+  manager = signed_in("admin")
+  divide(manager, 2, [1, 1])
+  SmallOffice {
+    manager,
+    ann: employee("ann", design),
+    bo: employee("bo", design),
+    cy: employee("cy", sales),
+  }
+}
+
+// On Tuesday Ann has Design's desk, and Bo is borrowing the other.
+pub fn full_office() -> SmallOffice {
+  people = small_office()
+  expect book_any(people.ann) is :share and book_any(people.bo) is :borrow
+  people
+}
+
+pub data CrowdedOffice {
+  manager: TestClient,
+  ann: TestClient,
+  bo: TestClient,
+  cy: TestClient,
+  di: TestClient,
+}
+
+// It's 10:00. On Tuesday Ann is within Design's share, Bo is borrowing, and Cy, who is in Design
+// too, is waiting. Di is in Sales, and hasn't booked.
+pub fn crowded_office() -> CrowdedOffice {
+  manager = signed_in("admin")
+  divide(manager, 2, [1, 1])
+  (ann, bo, cy) = (employee("ann", design), employee("bo", design), employee("cy", design))
+  expect book_any(ann) is :share and book_any(bo) is :borrow and book_any(cy) is :wait
+  di = employee("di", sales)
+  wait(1h)
+  CrowdedOffice { manager, ann, bo, cy, di }
+}
+
+// Ann, Bo and Cy are in Design, and Ed, Flo and Gus in Sales. Each team has two of the four desks.
+pub data EvenOffice {
+  manager: TestClient,
+  ann: TestClient,
+  bo: TestClient,
+  cy: TestClient,
+  ed: TestClient,
+  flo: TestClient,
+  gus: TestClient,
+}
+
+// It's 10:00.
+pub fn even_office() -> EvenOffice {
+  manager = signed_in("admin")
+  divide(manager, 4, [2, 2])
+  (ann, bo, cy) = (employee("ann", design), employee("bo", design), employee("cy", design))
+  (ed, flo, gus) = (employee("ed", sales), employee("flo", sales), employee("gus", sales))
+  wait(1h)
+  EvenOffice { manager, ann, bo, cy, ed, flo, gus }
+}
+
+// Returns the manager, at 22:00 on Friday, March 26. There have been four desks since March 1, with
+// two in each team's share.
+pub fn after_four_weeks() -> TestClient {
+  manager = signed_in("admin")
+  divide(manager, 4, [2, 2])
+  designers = List.filled_by(4, i => employee("d{i}", design))
+  sellers = List.filled_by(3, i => employee("s{i}", sales))
+  for week in 0..4 {
+    bookings = [([1, 2, 2, 2][week], 2), ([4, 4, 3, 3][week], 1), (2, 2), (2, 3)]
+    for offset, (by_design, by_sales) in bookings {
+      for person in designers[..by_design] + sellers[..by_sales] {
+        book_any(person, march(1 + week * 7 + offset))
+      }
+    }
+  }
+
+  // The Fridays, which nobody booked, are recorded each evening.
+  for week in 0..4 {
+    wait(if week == 0 { 24h * 4 + 10h } else { 24h * 7 - 3h }, jumps: 20)
+    wait(3h, jumps: 20)
+  }
+
+  signed_in("admin")
+}
+
+// ## What a manager does
+
+pub fn save_plan(manager: TestClient, wanted: WeekPlan) {
+  seen = manager.send(Server.office.current_plan())
+  _ = manager.send(Server.office.set_plan(Edit.of(seen, wanted)))
+}
+
+pub fn divide(manager: TestClient, desks: Int, shares: [Int]) {
+  save_plan(manager, week_of(desks, shares))
+}
+
+pub fn reschedule(manager: TestClient, confirmed: List<Date> = [], make_edit: fn(edit Schedule)) {
+  seen = manager.send(Server.office.current_schedule())
+  var wanted = copy seen
+  make_edit(edit wanted)
+  _ = manager.send(Server.office.set_schedule(Edit.of(seen, wanted), confirmed))
+}
+
+pub fn set_holidays(manager: TestClient, dates: [Date]) {
+  holidays = List.filled_by(dates.size, i => Holiday { id: i, date: dates[i] })
+  reschedule(manager, wanted => { wanted.holidays = holidays })
+}
+
+// ## What an employee does
+
+// Takes whatever is on offer.
+pub fn book_any(person: TestClient, date: Date = tuesday) -> ignorable Offer {
+  person.send(Server.bookings.book(date, :wait))
+}
+
+pub fn book_all(people: [TestClient], date: Date = thursday) {
+  for person in people { book_any(person, date) }
+}
+
+// Returns what their screen then offers to undo.
+pub fn give_up(person: TestClient, date: Date = thursday) -> ignorable OwnCancellation {
+  person.send(Server.bookings.cancel(seen_booking(person, date)))
+  offered_undo(person, date) else panic("no undo is offered")
+}
+
+pub fn press_undo(person: TestClient, shown: OwnCancellation) -> ignorable Standing {
+  person.send(Server.cancellations.undo(Seen.of(shown)))
+}
+
+// ## What people are shown
+
+pub fn position_on(person: TestClient, date: Date = tuesday) -> Position {
+  days = person.send(Server.calendar.upcoming()).days
+  days.first_where(summary => summary.date == date)?.position else panic("not in the calendar")
+}
+
+pub fn standing_on(person: TestClient, date: Date = tuesday) -> Standing? {
+  if position_on(person, date) is :booked(_, standing) { standing } else { none }
+}
+
+pub fn seen_booking(person: TestClient, date: Date = tuesday) -> Seen<OwnBooking> {
+  :booked(booking, _) = position_on(person, date) else panic("they haven't booked")
+  Seen.of(booking)
+}
+
+pub fn offered_undo(person: TestClient, date: Date) -> OwnCancellation? {
+  person.send(Server.roster.of_day(date)).summary.undo
+}
+
+// Returns the lines and the button on the card for a day in March.
+pub fn card(tab: BrowserTab, day_of_month: Int) -> List<Text> {
+  tab.texts(css(".day:has([href='/days/{march(day_of_month)}']) :is(p, button)"))
+}
+
+// Each marked share, as what it is now and what it was.
+pub fn marked(tab: BrowserTab) -> List<Text> {
+  var found = List<Text>()
+  for number in 1..=tab.count(css(".share-row.team")) {
+    for day in "Monday Tuesday Wednesday Thursday Friday Saturday Sunday".words() {
+      label = "Share of team {number} on {day}"
+      mark = tab.texts(css(".changed:has([aria-label='{label}']) .was")).join("")
+      if not mark.is_empty() { found.push("{number} {day}: {tab.value(label)}, {mark}") }
+    }
+  }
+
+  found
+}
