@@ -9,8 +9,8 @@ import ./office
 import ./people
 import ./samples { design, march, sales, tuesday, week_of }
 import ./scenes {
-  SmallOffice, book_any, divide, employee, full_office, give_up, id_of, invited, joined, press_undo,
-  signed_in, small_office,
+  SmallOffice, book_any, cancel_with_undo, divide, employee, full_office, id_of, invited, joined,
+  press_undo, signed_in, small_office,
 }
 
 // This fails if a user can see or change what's another's, or use what's only for managers. It
@@ -84,7 +84,7 @@ test "not even a manager can tell that someone has dismissed a notice" with scen
   set_time_limit(5m)
   two_worlds.run(play, worlds => {
     SmallOffice { manager, bo, cy, .. } = full_office()
-    book_any(cy)
+    book_any(cy, tuesday)
     dismissing = Server.notices.dismiss(bo.send(Server.notices.mine())[0])
     _ = worlds.secretly(owner: bo, outsiders: [manager, copy cy], () => bo.post_call(dismissing))
     cy.send(dismissing)
@@ -147,7 +147,7 @@ fn set_up_users(name: Str) -> Customer {
   // The test can't make up an undo, so this gives it one to copy.
   later = march(date.day + 7)
   book_any(user, later)
-  press_undo(user, give_up(user, later))
+  press_undo(user, cancel_with_undo(user, later))
 
   Customer {
     people: [user],

@@ -4,8 +4,8 @@ import server/scenarios { anonymous, kill, start, wait }
 import ./main { play }
 import ./samples { design, march, sales, tuesday }
 import ./scenes {
-  SmallOffice, book_any, divide, employee, full_office, joined, position_on, seen_booking,
-  small_office, standing_on,
+  SmallOffice, book_any, cancel_booking, cancel_call, divide, employee, full_office, joined,
+  position_on, small_office, standing_on,
 }
 
 with scenarios
@@ -16,8 +16,8 @@ test "someone within their share gets a desk in a full office, even after a rest
     kill()
     start([])
     expect cy.send(Server.bookings.book(tuesday, each(:share, :reclaim))) is :reclaim
-    expect standing_on(ann) == :within_share and standing_on(cy) == :within_share
-    expect standing_on(bo) == :waiting(1)
+    expect standing_on(ann, tuesday) == :within_share and standing_on(cy, tuesday) == :within_share
+    expect standing_on(bo, tuesday) == :waiting(1)
   })
 }
 
@@ -27,18 +27,18 @@ test "after the cutoff, an offer to displace someone no longer stands" {
     wait(8h)
     expect cy.send(Server.bookings.book(tuesday, :reclaim)) fails e
       and e.message.starts_with("The cutoff has passed")
-    expect book_any(cy) is :wait
-    expect standing_on(bo) == :borrowing(1)
+    expect book_any(cy, tuesday) is :wait
+    expect standing_on(bo, tuesday) == :borrowing(1)
   })
 }
 
 test "nobody is given less than their screen offered" {
   play(() => {
     SmallOffice { ann, bo, cy, .. } = small_office()
-    book_any(ann)
+    book_any(ann, tuesday)
     expect bo.send(Server.bookings.book(tuesday, :share)) fails e
       and e.message.ends_with("borrow a desk.")
-    book_any(cy)
+    book_any(cy, tuesday)
     expect bo.send(Server.bookings.book(tuesday, :borrow)) fails e
       and e.message.starts_with("The office is full")
   })
@@ -47,12 +47,12 @@ test "nobody is given less than their screen offered" {
 test "a refused booking only says that the share is used if the team has one" {
   play(() => {
     SmallOffice { manager, ann, bo, cy } = small_office()
-    book_any(ann)
+    book_any(ann, tuesday)
     has_share = each(true, false)
     if not has_share { divide(manager, 2, [0, 2]) }
     why = if has_share { "share has just been used up" } else { "has no share that day" }
     expect bo.send(Server.bookings.book(tuesday, :share)) fails e and e.message.contains(why)
-    book_any(cy)
+    book_any(cy, tuesday)
     expect bo.send(Server.bookings.book(tuesday, :borrow)) fails e
       and e.message.contains(if has_share { "share is used" } else { why })
   })
@@ -76,17 +76,19 @@ test "a day can be booked once, if it's open and between today and the fourth we
 
 test "only someone in a team can book" {
   play(() => {
-    expect book_any(small_office().manager) fails e
+    expect book_any(small_office().manager, tuesday) fails e
       and e.message.starts_with("You need to be in a team")
-    expect book_any(joined("mal")) fails e and e.message.starts_with("Ask the office manager")
-    expect book_any(anonymous()) fails e and e.kind is :signed_out
+    expect book_any(joined("mal"), tuesday) fails e
+      and e.message.starts_with("Ask the office manager")
+    expect book_any(anonymous(), tuesday) fails e and e.kind is :signed_out
   })
 }
 
 test "three teammates race for their last desk, and just one displaces the borrower" {
   play(() => {
     racers = [full_office().cy, employee("di", sales), employee("ed", sales)]
-    offers = simulate(only: [], () => tasks.map_index(racers.size, i => book_any(racers[i])))
+    offers =
+      simulate(only: [], () => tasks.map_index(racers.size, i => book_any(racers[i], tuesday)))
     expect offers.count(offer => offer is :reclaim) == 1
     expect offers.count(offer => offer is :wait) == 2
   })
@@ -96,19 +98,19 @@ test "a booking races with new shares and a cancellation, and each order ends th
   play(() => {
     SmallOffice { manager, ann, bo, cy } = full_office()
     di = employee("di", design)
-    expect book_any(di) is :wait
+    expect book_any(di, tuesday) is :wait
 
     // Ann is within her share under both plans, so her screen is never out of date.
-    canceling = Server.bookings.cancel(seen_booking(ann))
+    canceling = cancel_call(ann, tuesday)
     _ = simulate(only: [], () => tasks.map_index(3, racer => match racer {
-      0 => _ = book_any(cy)
+      0 => _ = book_any(cy, tuesday)
       1 => divide(manager, 1, [1, 0])
       else => ann.send(canceling)
     }))
 
-    expect [bo, di, cy].map(person => standing_on(person))
+    expect [bo, di, cy].map(person => standing_on(person, tuesday))
       == [some(:within_share), some(:waiting(1)), some(:waiting(2))]
-    expect position_on(ann) == :offered(:wait)
+    expect position_on(ann, tuesday) == :offered(:wait)
   })
 }
 
@@ -118,37 +120,38 @@ test "a booking is made once, even if the server crashes or its disk fails" {
     same_call = cy.with_header("idempotency-key", "first")
     _ = simulate(() => same_call.post_call(Server.bookings.book(tuesday, :reclaim)))
     expect same_call.send(Server.bookings.book(tuesday, :reclaim)) is :reclaim
-    expect book_any(cy) fails e and e.message == "You've already booked that day."
+    expect book_any(cy, tuesday) fails e and e.message == "You've already booked that day."
   })
 }
 
 test "a canceled desk goes to the waiting list, and canceling again does no harm" {
   play(() => {
     SmallOffice { ann, bo, cy, .. } = full_office()
-    book_any(cy)
-    canceling = Server.bookings.cancel(seen_booking(ann))
+    book_any(cy, tuesday)
+    canceling = cancel_call(ann, tuesday)
     for _ in 0..2 { ann.send(canceling) }
-    expect position_on(ann) == :offered(:wait) and standing_on(bo) == :within_share
+    expect position_on(ann, tuesday) == :offered(:wait)
+      and standing_on(bo, tuesday) == :within_share
   })
 }
 
 test "a screen that's out of date doesn't cancel a desk that it never showed" {
   play(() => {
     SmallOffice { bo, cy, .. } = full_office()
-    book_any(cy)
-    leaving_the_list = Server.bookings.cancel(seen_booking(bo))
-    cy.send(Server.bookings.cancel(seen_booking(cy)))
+    book_any(cy, tuesday)
+    leaving_the_list = cancel_call(bo, tuesday)
+    cancel_booking(cy, tuesday)
     expect bo.send(leaving_the_list) fails e and e.message.starts_with("Your booking has changed.")
-    expect standing_on(bo) == :borrowing(1)
+    expect standing_on(bo, tuesday) == :borrowing(1)
   })
 }
 
 test "nobody cancels someone else's booking, or one for a day that's over" {
   play(() => {
     SmallOffice { ann, cy, .. } = full_office()
-    canceling = Server.bookings.cancel(seen_booking(ann))
+    canceling = cancel_call(ann, tuesday)
     cy.send(canceling)
-    expect standing_on(ann) == :within_share
+    expect standing_on(ann, tuesday) == :within_share
     wait(40h)
     expect ann.send(canceling) fails e and e.message == "That day has passed."
   })

@@ -1,12 +1,10 @@
-import calls { Seen }
 import test_tabs { css }
 import server/scenarios { becomes_true, wait }
 import ./main { play }
-import ./people
 import ./samples { design, march, sales, tuesday, uneven_week }
 import ./scenes {
-  CrowdedOffice, SmallOffice, book_any, card, crowded_office, divide, employee, full_office, id_of,
-  joined, reschedule, save_plan, set_holidays, signed_in, small_office, standing_on,
+  CrowdedOffice, SmallOffice, book_any, card, change_team, crowded_office, divide, employee,
+  full_office, joined, reschedule, save_plan, set_holidays, signed_in, small_office, standing_on,
 }
 
 with scenarios
@@ -28,10 +26,10 @@ test "a card shows the office's desks, and the reader's own team" with test_tabs
   play(() => {
     SmallOffice { manager, ann, bo, cy } = small_office()
     divide(manager, 7, [1, 4])
-    book_any(ann)
+    book_any(ann, tuesday)
     expect card(bo.open_tab("/"), 2)
       == ["6 of 7 desks free", "Design has 0 of its 1 left", "Borrow a desk"]
-    book_any(bo)
+    book_any(bo, tuesday)
     tab = cy.open_tab("/")
     expect card(tab, 2) == ["5 of 7 desks free", "Sales has 4 of its 4 left", "Book a desk"]
 
@@ -72,7 +70,7 @@ test "a borrower sees themselves displaced, and then given a desk again" with te
 
     owner.click("Give up desk on Tue, Mar 2")
     owner.click("Keep my place")
-    expect standing_on(cy) == :within_share
+    expect standing_on(cy, tuesday) == :within_share
     owner.click("Give up desk on Tue, Mar 2")
     owner.click(css("dialog button", text: "Give up desk"))
     expect becomes_true(3s, () => card(borrower, 2) == ["Full", "Borrowing", "Give up desk"])
@@ -93,7 +91,7 @@ test "a screen from before the cutoff displaces nobody after it" with test_tabs 
     wait(20s)
     expect tab.has_text(css("body"), "The cutoff has passed, so nobody can be displaced.")
     expect card(tab, 2) == ["Full", "Sales has 1 of its 1 left", "Join waiting list"]
-    expect standing_on(bo) == :borrowing(1)
+    expect standing_on(bo, tuesday) == :borrowing(1)
   })
 }
 
@@ -112,7 +110,7 @@ test "a newcomer's calendar appears once they're in a team" with test_tabs {
   play(() => {
     (manager, tab) = (small_office().manager, joined("di").open_tab("/"))
     expect tab.is_visible("You're not in a team yet")
-    manager.send(Server.people.set_team(id_of(manager, "di"), Seen.of(none), sales))
+    change_team(manager, "di", from: none, to: sales)
     expect becomes_true(15s, () => tab.is_visible("This week"))
   })
 }
@@ -128,7 +126,7 @@ test "a holiday takes no new bookings, and keeps those already made" with test_t
     settings.click("Save schedule")
 
     expect card(cy.open_tab("/"), 2) == ["Closed"]
-    expect book_any(cy) fails e and e.message == "The office is closed that day."
+    expect book_any(cy, tuesday) fails e and e.message == "The office is closed that day."
     expect card(ann.open_tab("/"), 2) == ["Closed", kept, "Cancel booking"]
   })
 }
@@ -166,15 +164,15 @@ test "canceling on a closed day that's full asks first, and the desk moves on" w
     tab.click("Cancel booking on Tue, Mar 2")
     expect tab.is_visible("If the day reopens, you may not get your place back.")
     tab.click(css("dialog button", text: "Cancel booking"))
-    expect card(tab, 2) == ["Closed"] and standing_on(cy) == :borrowing(1)
+    expect card(tab, 2) == ["Closed"] and standing_on(cy, tuesday) == :borrowing(1)
   })
 }
 
 test "a booking for a day that's over isn't kept in case its weekday reopens" with test_tabs {
   play(() => {
     manager = small_office().manager
-    manager.send(Server.people.set_team(id_of(manager, "admin"), Seen.of(none), sales))
-    book_any(manager)
+    change_team(manager, "admin", from: none, to: sales)
+    book_any(manager, tuesday)
     wait(40h)
     reschedule(manager, wanted => { wanted.open_days = [1, 3] })
     expect manager.open_tab("/days/{tuesday}").texts(css(".your-day :is(strong, p)"))
@@ -185,7 +183,7 @@ test "a booking for a day that's over isn't kept in case its weekday reopens" wi
 test "a booking on a weekday that has since been closed can still be canceled" with test_tabs {
   play(() => {
     SmallOffice { manager, ann, .. } = small_office()
-    book_any(ann)
+    book_any(ann, tuesday)
     reschedule(manager, wanted => { wanted.open_days = [1, 3] })
     tab = ann.open_tab("/")
     tab.click("Cancel booking on Tue, Mar 2")
@@ -211,7 +209,7 @@ test "today and the cutoff go by the office's clocks" with test_tabs {
     reschedule(manager, confirmed: [tuesday], wanted => { wanted.zone = "Asia/Tokyo" })
 
     // It's 18:00 in Tokyo, and six hours later it's Tuesday there.
-    expect book_any(cy) is :wait
+    expect book_any(cy, tuesday) is :wait
     wait(6h)
     expect book_any(cy, march(1)) fails e and e.message == "That day has passed."
     tab = cy.open_tab("/days/2027-03-03")

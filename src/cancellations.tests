@@ -5,12 +5,12 @@ import ./bookings
 import ./day
 import ./main { play }
 import ./notices
-import ./people
 import ./roster
 import ./samples { design, friday, march, sales, thursday, tuesday }
 import ./scenes {
-  EvenOffice, SmallOffice, book_all, book_any, card, divide, even_office, full_office, give_up,
-  id_of, invited, offered_undo, press_undo, seen_booking, set_holidays, signed_in, standing_on,
+  EvenOffice, SmallOffice, book_all, book_any, cancel_booking, cancel_with_undo, card, change_team,
+  disable_and_enable, divide, even_office, full_office, invited, offered_undo, press_undo,
+  seen_booking, set_holidays, signed_in, standing_on,
 }
 import ./usage
 
@@ -18,17 +18,13 @@ with scenarios
 
 fn booked_at(person: TestClient) -> Moment { seen_booking(person, thursday).value.booked_at }
 
-fn move_ann(manager: TestClient, from: Int?, to: Int) {
-  manager.send(Server.people.set_team(id_of(manager, "ann"), Seen.of(from), to))
-}
-
 test "an undo puts everything back as it was, even after a restart, and Usage counts it" {
   play(() => {
     EvenOffice { manager, ann, bo, cy, .. } = even_office()
-    book_all([copy ann, bo, cy])
+    book_all([copy ann, bo, cy], thursday)
     day = manager.send(Server.roster.of_day(thursday))
     figures = manager.send(Server.usage.report(:days_ahead))
-    shown = give_up(ann)
+    shown = cancel_with_undo(ann, thursday)
     expect manager.send(Server.usage.report(:days_ahead)) != figures
     wait(1m)
     kill()
@@ -42,15 +38,15 @@ test "an undo puts everything back as it was, even after a restart, and Usage co
 test "only the last cancellation can be undone, and it has the time of the last booking" {
   play(() => {
     EvenOffice { ann, bo, cy, .. } = even_office()
-    book_all([copy ann, bo, cy])
-    (first_time, first) = (booked_at(ann), give_up(ann))
+    book_all([copy ann, bo, cy], thursday)
+    (first_time, first) = (booked_at(ann), cancel_with_undo(ann, thursday))
     wait(1m)
     expect book_any(ann, thursday) is :borrow and offered_undo(ann, thursday) is none
     expect press_undo(ann, first) fails e and e.message.starts_with("You already have a booking")
 
     second_time = booked_at(ann)
     wait(1m)
-    second = give_up(ann)
+    second = cancel_with_undo(ann, thursday)
     expect press_undo(ann, first) fails e
       and e.message.starts_with("You've canceled that day again")
     wait(4m)
@@ -77,7 +73,7 @@ test "after five minutes an undo is refused, and the day can be booked as usual"
   play(() => {
     ann = even_office().ann
     book_any(ann, thursday)
-    (shown, is_tidied) = (give_up(ann), each(false, true))
+    (shown, is_tidied) = (cancel_with_undo(ann, thursday), each(false, true))
     wait(if is_tidied { 2h } else { 5m })
     expect stored_rows("cancellations").is_empty() == is_tidied
     expect offered_undo(ann, thursday) is none
@@ -90,7 +86,7 @@ test "nobody is offered, or can use, someone else's undo" {
   play(() => {
     EvenOffice { manager, ann, bo, .. } = even_office()
     book_any(ann, thursday)
-    shown = give_up(ann)
+    shown = cancel_with_undo(ann, thursday)
     for other in [bo, copy manager] {
       expect offered_undo(other, thursday) is none
       expect press_undo(other, shown) fails e and e.message == too_late
@@ -105,20 +101,16 @@ test "an undo is refused once their team has changed, even if it has changed bac
   play(() => {
     EvenOffice { manager, ann, .. } = even_office()
     book_any(ann, thursday)
-    shown = give_up(ann)
+    shown = cancel_with_undo(ann, thursday)
     match each("moved", "moved back", "left and came back") {
-      "moved" => move_ann(manager, design, sales)
+      "moved" => change_team(manager, "ann", from: design, to: sales)
       "moved back" => {
-        move_ann(manager, design, sales)
-        move_ann(manager, sales, design)
+        change_team(manager, "ann", from: design, to: sales)
+        change_team(manager, "ann", from: sales, to: design)
       }
       else => {
-        id = id_of(manager, "ann")
-        for is_disabled in [true, false] {
-          manager.send(Server.people.set_disabled(id, is_disabled))
-        }
-
-        move_ann(manager, none, design)
+        disable_and_enable(manager, "ann")
+        change_team(manager, "ann", from: none, to: design)
       }
     }
 
@@ -132,7 +124,7 @@ test "an undo is refused while the day is closed, and works again if it reopens 
   play(() => {
     EvenOffice { manager, bo, .. } = even_office()
     book_any(bo, friday)
-    shown = give_up(bo, friday)
+    shown = cancel_with_undo(bo, friday)
     set_holidays(manager, [friday])
     expect press_undo(bo, shown) fails e and e.message == "The office is closed that day."
     expect offered_undo(bo, friday) is none and standing_on(bo, friday) is none
@@ -144,10 +136,10 @@ test "an undo is refused while the day is closed, and works again if it reopens 
 test "an undo is refused, and isn't offered, once the day is over" {
   play(() => {
     manager = even_office().manager
-    manager.send(Server.people.set_team(id_of(manager, "admin"), Seen.of(none), sales))
+    change_team(manager, "admin", from: none, to: sales)
     book_any(manager, march(1))
     wait(14h - 2m)
-    shown = give_up(manager, march(1))
+    shown = cancel_with_undo(manager, march(1))
     wait(2m)
     expect offered_undo(manager, march(1)) is none
     expect press_undo(manager, shown) fails e and e.message == "That day has passed."
@@ -157,10 +149,10 @@ test "an undo is refused, and isn't offered, once the day is over" {
 test "a booking gets its place back, even one that was made after the clock was set back" {
   play(() => {
     EvenOffice { ann, bo, cy, .. } = even_office()
-    book_all([ann, bo])
+    book_all([ann, bo], thursday)
     move_clock(-10m)
     book_any(cy, thursday)
-    expect press_undo(cy, give_up(cy)) == :borrowing(1)
+    expect press_undo(cy, cancel_with_undo(cy, thursday)) == :borrowing(1)
   })
 }
 
@@ -187,7 +179,7 @@ fn says(tab: BrowserTab, words: Str) -> Bool { tab.has_text(css("body"), words) 
 test "after a reload, Undo takes back the share, and the teammate borrows again" with test_tabs {
   play(() => {
     EvenOffice { ann, bo, cy, ed, flo, .. } = even_office()
-    book_all([copy ann, copy bo, copy cy])
+    book_all([copy ann, copy bo, copy cy], thursday)
     (tab, since) = (ann.open_tab("/"), checkpoint())
     tab.click("Give up desk on Thu, Mar 4")
     expect standing_on(cy, thursday) == :within_share
@@ -211,7 +203,7 @@ test "after a reload, Undo takes back the share, and the teammate borrows again"
 test "Undo on a day's screen takes back a place on the waiting list" with test_tabs {
   play(() => {
     EvenOffice { ann, bo, cy, ed, flo, gus, .. } = even_office()
-    book_all([ann, bo, ed, flo, copy cy, copy gus])
+    book_all([ann, bo, ed, flo, copy cy, copy gus], thursday)
     tab = cy.open_tab("/days/{thursday}")
     tab.click("Leave waiting list on Thu, Mar 4")
     tab.click(css("dialog button", text: "Leave waiting list"))
@@ -230,14 +222,14 @@ test "a change of team before the cancellation leaves Undo, and one after it doe
     with test_tabs {
   play(() => {
     EvenOffice { manager, ann, bo, cy, ed, flo, gus } = even_office()
-    (today, cy_id) = (march(1), id_of(manager, "cy"))
+    today = march(1)
     book_all([ann, bo, ed, flo, copy cy, gus], today)
-    manager.send(Server.people.set_team(cy_id, Seen.of(some(design)), sales))
+    change_team(manager, "cy", from: design, to: sales)
     people = manager.send(Server.roster.of_day(today)).people
     expect people[4].team_id == design and people[4].standing == :waiting(1)
 
     wait(30m)
-    cy.send(Server.bookings.cancel(seen_booking(cy, today)))
+    cancel_booking(cy, today)
     tab = cy.open_tab("/")
     expect card(tab, 1).last() == "Undo"
     tab.visit("/days/{today}")
@@ -245,8 +237,8 @@ test "a change of team before the cancellation leaves Undo, and one after it doe
     expect says(tab, "Your booking is back. You're no. 1 on the waiting list.")
     expect manager.send(Server.roster.of_day(today)).people == people
 
-    shown = give_up(cy, today)
-    manager.send(Server.people.set_team(cy_id, Seen.of(some(sales)), design))
+    shown = cancel_with_undo(cy, today)
+    change_team(manager, "cy", from: sales, to: design)
     expect press_undo(cy, shown) fails e and e.message.starts_with("Your team has changed")
   })
 }
@@ -254,9 +246,9 @@ test "a change of team before the cancellation leaves Undo, and one after it doe
 test "a manager who had left their team before they gave up a final desk gets Undo" with test_tabs {
   play(() => {
     manager = even_office().manager
-    (meg, id) = invited("meg", :manager, design)
+    meg = invited("meg", :manager, design).0
     book_any(meg, march(1))
-    for is_disabled in [true, false] { manager.send(Server.people.set_disabled(id, is_disabled)) }
+    disable_and_enable(manager, "meg")
 
     tab = signed_in("meg").open_tab("/")
     tab.click("Give up desk on Mon, Mar 1")
@@ -269,8 +261,8 @@ test "a manager who had left their team before they gave up a final desk gets Un
 test "booking again ends an Undo, and the next one brings back that booking" with test_tabs {
   play(() => {
     EvenOffice { ann, bo, cy, .. } = even_office()
-    book_all([copy ann, bo, cy])
-    give_up(ann)
+    book_all([copy ann, bo, cy], thursday)
+    cancel_with_undo(ann, thursday)
     earlier = stale_tab(ann)
     wait(1m)
     book_any(ann, thursday)
@@ -292,7 +284,7 @@ test "each day has its own Undo, which works once, and goes after five minutes" 
     EvenOffice { manager, ann, bo, .. } = even_office()
     for date in [thursday, friday] {
       book_any(ann, date)
-      give_up(ann, date)
+      cancel_with_undo(ann, date)
     }
 
     (second, late) = (stale_tab(ann, browser: "phone"), stale_tab(ann, browser: "tablet"))
@@ -320,10 +312,10 @@ test "an old screen's Undo says that the team has changed, or the day is closed"
   play(() => {
     EvenOffice { manager, ann, bo, .. } = even_office()
     for date in [thursday, friday] { book_all([copy ann, copy bo], date) }
-    give_up(ann, thursday)
-    give_up(bo, friday)
+    cancel_with_undo(ann, thursday)
+    cancel_with_undo(bo, friday)
     (anns, bos) = (stale_tab(ann), stale_tab(bo, "/days/{friday}"))
-    move_ann(manager, design, sales)
+    change_team(manager, "ann", from: design, to: sales)
     set_holidays(manager, [friday])
 
     press_stale(anns, undo_thursday)
@@ -338,7 +330,7 @@ test "an old screen's Undo says that the team has changed, or the day is closed"
 test "a booking is put back once, whatever the network does" with test_tabs {
   play(() => {
     ann = full_office().ann
-    give_up(ann, tuesday)
+    cancel_with_undo(ann, tuesday)
     tab = ann.open_tab("/")
     tab.set_network(each(:lost_request(1), :lost_reply(1), :repeat(5s)))
     tab.click("Undo cancellation for Tue, Mar 2")
@@ -353,27 +345,27 @@ test "a booking is put back once, whatever the network does" with test_tabs {
 test "an undo takes a desk back from a borrower, who is told, but not after the cutoff" {
   play(() => {
     SmallOffice { ann, bo, cy, .. } = full_office()
-    expect book_any(cy) is :reclaim
+    expect book_any(cy, tuesday) is :reclaim
     wait(8h - 2m)
-    (shown, is_late) = (give_up(cy, tuesday), each(false, true))
+    (shown, is_late) = (cancel_with_undo(cy, tuesday), each(false, true))
     if is_late { wait(3m) }
     expect press_undo(cy, shown) == if is_late { :waiting(1) } else { :within_share }
-    expect standing_on(bo) == if is_late { :borrowing(1) } else { :waiting(1) }
+    expect standing_on(bo, tuesday) == if is_late { :borrowing(1) } else { :waiting(1) }
     expect bo.send(Server.notices.mine()).map(it => it.news) == [:moved(is_late)]
-    expect standing_on(ann) == :within_share and cy.send(Server.notices.mine()).is_empty()
+    expect standing_on(ann, tuesday) == :within_share and cy.send(Server.notices.mine()).is_empty()
   })
 }
 
 test "an undo that would displace a teammate changes nothing, and can be tried again" {
   play(() => {
     EvenOffice { manager, ann, bo, cy, ed, flo, .. } = even_office()
-    book_all([copy ann, bo, ed, copy flo, copy cy])
-    shown = give_up(ann)
+    book_all([copy ann, bo, ed, copy flo, copy cy], thursday)
+    shown = cancel_with_undo(ann, thursday)
     day = manager.send(Server.roster.of_day(thursday))
     expect press_undo(ann, shown) fails e and e.message == explain(:teammate_has_desk)
     expect manager.send(Server.roster.of_day(thursday)) == day
 
-    give_up(flo)
+    cancel_with_undo(flo, thursday)
     expect press_undo(ann, shown) == :within_share and standing_on(cy, thursday) == :borrowing(1)
   })
 }
@@ -384,8 +376,8 @@ test "a team can't seat one of its own by canceling and undoing" with test_tabs 
   play(() => {
     EvenOffice { manager, ann, bo, ed, flo, gus, .. } = even_office()
     divide(manager, 4, [1, 1])
-    book_all([copy ann, ed, flo, copy gus, copy bo])
-    give_up(ann)
+    book_all([copy ann, ed, flo, copy gus, copy bo], thursday)
+    cancel_with_undo(ann, thursday)
     expect standing_on(bo, thursday) == :within_share
 
     (day, since) = (manager.send(Server.roster.of_day(thursday)), checkpoint())
@@ -407,8 +399,8 @@ test "an undo that would displace a bystander displaces nobody in their stead" {
   play(() => {
     EvenOffice { manager, ann, bo, cy, ed, flo, .. } = even_office()
     divide(manager, 4, [1, 1])
-    book_all([copy ann, bo, copy cy, ed, copy flo])
-    shown = give_up(ann)
+    book_all([copy ann, bo, copy cy, ed, copy flo], thursday)
+    shown = cancel_with_undo(ann, thursday)
     kill()
     start([])
     expect press_undo(ann, shown) fails e and e.message.starts_with(someone_else)
@@ -420,8 +412,8 @@ test "with the share used, an undo still displaces someone who had no desk befor
   play(() => {
     EvenOffice { manager, ann, bo, ed, flo, gus, .. } = even_office()
     divide(manager, 4, [1, 1])
-    book_all([copy ann, bo, ed, flo, copy gus])
-    shown = give_up(ann)
+    book_all([copy ann, bo, ed, flo, copy gus], thursday)
+    shown = cancel_with_undo(ann, thursday)
     expect standing_on(gus, thursday) == :borrowing(1)
     kill()
     start([])
@@ -432,8 +424,8 @@ test "with the share used, an undo still displaces someone who had no desk befor
 test "with share left, an undo displaces a borrower who had a desk all along" {
   play(() => {
     EvenOffice { ann, bo, ed, flo, gus, .. } = even_office()
-    book_all([copy ann, ed, flo, copy gus])
-    shown = give_up(ann)
+    book_all([copy ann, ed, flo, copy gus], thursday)
+    shown = cancel_with_undo(ann, thursday)
     expect book_any(bo, thursday) is :share
     expect press_undo(ann, shown) == :within_share and standing_on(gus, thursday) == :waiting(1)
   })
@@ -443,9 +435,9 @@ test "a bystander whose booking has been made afresh still had a desk before" {
   play(() => {
     EvenOffice { manager, ann, bo, ed, flo, gus, .. } = even_office()
     divide(manager, 4, [1, 1])
-    book_all([copy ann, ed, flo, copy gus, bo])
-    shown = give_up(ann)
-    give_up(gus)
+    book_all([copy ann, ed, flo, copy gus, bo], thursday)
+    shown = cancel_with_undo(ann, thursday)
+    cancel_with_undo(gus, thursday)
     expect book_any(gus, thursday) is :borrow
     expect press_undo(ann, shown) fails e and e.message.starts_with(someone_else)
   })
@@ -456,8 +448,8 @@ test "a bystander whose booking has been made afresh still had a desk before" {
 test "two undos race with a booking for the last desk, and each order ends the same way" {
   play(() => {
     EvenOffice { manager, ann, bo, ed, flo, gus, .. } = even_office()
-    book_all([copy ann, bo, ed, flo])
-    undoing = Server.cancellations.undo(Seen.of(give_up(ann)))
+    book_all([copy ann, bo, ed, flo], thursday)
+    undoing = Server.cancellations.undo(Seen.of(cancel_with_undo(ann, thursday)))
     statuses = simulate(only: [], () => tasks.map_index(3, racer => match racer {
       0 => gus.post_call(Server.bookings.book(thursday, :wait)).status()
       else => ann.post_call(undoing).status()
@@ -474,7 +466,7 @@ test "an undo is made once and whole, even if the server crashes or its disk fai
   play(() => {
     SmallOffice { manager, ann, .. } = full_office()
     day = manager.send(Server.roster.of_day(tuesday))
-    undoing = Server.cancellations.undo(Seen.of(give_up(ann, tuesday)))
+    undoing = Server.cancellations.undo(Seen.of(cancel_with_undo(ann, tuesday)))
     same_call = ann.with_header("idempotency-key", "first")
     _ = simulate(() => same_call.post_call(undoing))
     expect same_call.send(undoing) == :within_share

@@ -1,19 +1,18 @@
 // What a manager's changes do to days that people have already booked.
-import calls { Edit, Seen }
+import calls { Edit }
 import tasks
 import test_tabs { BrowserTab, css }
 import server/scenarios { TestClient, checkpoint, move_clock, wait }
-import ./bookings
 import ./calendar
 import ./main { play }
 import ./notices
 import ./office
-import ./people
 import ./roster
-import ./samples { design, march, sales, support, uneven_week, week_of, with_shares }
+import ./samples { design, march, sales, support, tuesday, uneven_week, week_of, with_shares }
 import ./scenes {
-  EvenOffice, SmallOffice, book_any, divide, employee, even_office, full_office, id_of, position_on,
-  reschedule, save_plan, seen_booking, set_holidays, signed_in, small_office, standing_on,
+  EvenOffice, SmallOffice, book_all, book_any, cancel_booking, change_team, disable, divide,
+  employee, even_office, full_office, position_on, reschedule, save_plan, set_holidays, signed_in,
+  small_office, standing_on,
 }
 
 with scenarios
@@ -25,10 +24,10 @@ fn set_cutoff(manager: TestClient, hour: time.Hour, confirmed: List<Date> = []) 
 test "a new plan reaches the days ahead, but not one that's final" {
   play(() => {
     SmallOffice { manager, ann, bo, .. } = full_office()
-    for person in [ann, copy bo] { book_any(person, march(3)) }
+    book_all([ann, copy bo], march(3))
     wait(8h)
     divide(manager, 1, [1, 0])
-    expect standing_on(bo) == :borrowing(1) and standing_on(bo, march(3)) == :waiting(1)
+    expect standing_on(bo, tuesday) == :borrowing(1) and standing_on(bo, march(3)) == :waiting(1)
   })
 }
 
@@ -64,29 +63,29 @@ test "the cutoff can be moved until it has passed, and not after" {
     SmallOffice { manager, cy, .. } = full_office()
     set_cutoff(manager, 20)
     wait(9h)
-    expect position_on(cy) == :offered(:reclaim)
+    expect position_on(cy, tuesday) == :offered(:reclaim)
     set_cutoff(manager, 18, confirmed: [march(2)])
-    expect position_on(cy) == :offered(:wait)
+    expect position_on(cy, tuesday) == :offered(:wait)
     set_cutoff(manager, 23)
-    expect book_any(cy) is :wait
+    expect book_any(cy, tuesday) is :wait
   })
 }
 
 test "someone's bookings follow them to a new team, until the cutoff" {
   play(() => {
     SmallOffice { manager, ann, bo, .. } = full_office()
-    for person in [ann, copy bo] { book_any(person, march(3)) }
+    book_all([ann, copy bo], march(3))
     wait(8h)
-    manager.send(Server.people.set_team(id_of(manager, "bo"), Seen.of(some(design)), sales))
-    expect standing_on(bo) == :borrowing(1) and standing_on(bo, march(3)) == :within_share
+    change_team(manager, "bo", from: design, to: sales)
+    expect standing_on(bo, tuesday) == :borrowing(1) and standing_on(bo, march(3)) == :within_share
   })
 }
 
 test "someone who goes on waiting through a change of team isn't shown as displaced" {
   play(() => {
     manager = full_office().manager
-    expect book_any(employee("di", design)) is :wait
-    manager.send(Server.people.set_team(id_of(manager, "bo"), Seen.of(some(design)), sales))
+    expect book_any(employee("di", design), tuesday) is :wait
+    change_team(manager, "bo", from: design, to: sales)
     people = manager.send(Server.roster.of_day(march(2))).people
     expect people.map(it => it.standing) == [:within_share, :waiting(1), :within_share]
     expect not people.any(it => it.was_displaced)
@@ -98,33 +97,33 @@ test "a change of team doesn't hand one borrower's desk to another" {
     SmallOffice { manager, ann, bo, cy } = small_office()
     divide(manager, 4, [0, 1, 1])
     (di, ed) = (employee("di", sales), employee("ed", sales))
-    for person in [ann, copy bo, copy cy, di, copy ed] { book_any(person) }
+    book_all([ann, copy bo, copy cy, di, copy ed], tuesday)
 
     // Cy has a desk before the move and after it, so there's no need to take Bo's.
-    manager.send(Server.people.set_team(id_of(manager, "cy"), Seen.of(some(sales)), support))
-    expect standing_on(cy) == :within_share
-    expect standing_on(bo) == :borrowing(1) and standing_on(ed) == :waiting(1)
+    change_team(manager, "cy", from: sales, to: support)
+    expect standing_on(cy, tuesday) == :within_share
+    expect standing_on(bo, tuesday) == :borrowing(1) and standing_on(ed, tuesday) == :waiting(1)
   })
 }
 
 test "choosing the team that someone is already in doesn't cost them their place" {
   play(() => {
     SmallOffice { manager, ann, .. } = full_office()
-    manager.send(Server.people.set_team(id_of(manager, "ann"), Seen.of(some(design)), design))
-    expect standing_on(ann) == :within_share
+    change_team(manager, "ann", from: design, to: design)
+    expect standing_on(ann, tuesday) == :within_share
   })
 }
 
 test "a leaver's desks are freed, and they wait for none" {
   play(() => {
     SmallOffice { manager, ann, bo, cy } = full_office()
-    for person in [copy cy, copy ann, copy bo] { book_any(person, march(3)) }
+    book_all([copy cy, copy ann, copy bo], march(3))
     wait(8h)
-    expect book_any(cy) is :wait
-    manager.send(Server.people.set_disabled(id_of(manager, "cy"), true))
+    expect book_any(cy, tuesday) is :wait
+    disable(manager, "cy")
     expect standing_on(bo, march(3)) == :borrowing(1)
-    ann.send(Server.bookings.cancel(seen_booking(ann)))
-    expect position_on(ann) == :offered(:borrow)
+    cancel_booking(ann, tuesday)
+    expect position_on(ann, tuesday) == :offered(:borrow)
   })
 }
 
@@ -132,8 +131,8 @@ test "a leaver's desk isn't taken away after the cutoff" {
   play(() => {
     SmallOffice { manager, cy, .. } = full_office()
     wait(8h)
-    manager.send(Server.people.set_disabled(id_of(manager, "bo"), true))
-    expect book_any(cy) is :wait
+    disable(manager, "bo")
+    expect book_any(cy, tuesday) is :wait
   })
 }
 
@@ -153,7 +152,7 @@ fn desks_on(manager: TestClient, day_of_month: Int) -> Int {
 test "the form names a day that will keep its desks, until it has the new figures" with test_tabs {
   play(() => {
     EvenOffice { manager, ann, .. } = even_office()
-    book_any(ann)
+    book_any(ann, tuesday)
     wait(7h + 30m)
     tab = manager.open_tab("/office")
     type_figures(tab, 2, [1, 1])
@@ -173,7 +172,7 @@ test "the form names a day that will keep its desks, until it has the new figure
 test "a day is named for new shares of its own weekday, and not for a new name" with test_tabs {
   play(() => {
     EvenOffice { manager, ann, .. } = even_office()
-    book_any(ann)
+    book_any(ann, tuesday)
     wait(7h + 30m)
     tab = manager.open_tab("/office")
     type_figures(tab, 4, [3, 1], "on Wednesday")
@@ -370,8 +369,7 @@ test "new shares for Tuesdays reach each Tuesday that isn't final, and no other 
 test "a change of team goes by each day's own shares" {
   play(() => {
     office = uneven_office([2, 4])
-    ann_id = id_of(office.manager, "ann")
-    office.manager.send(Server.people.set_team(ann_id, Seen.of(some(design)), sales))
+    change_team(office.manager, "ann", from: design, to: sales)
     expect office.lineup(2) == "ed flo+ gus1 bo cy ann2"
     expect office.lineup(3) == "ann"
     expect office.lineup(4) == "ed flo gus1 bo cy ann2"
@@ -393,11 +391,11 @@ test "new shares for another weekday move nobody, even after the clock is set ba
   play(() => {
     SmallOffice { manager, bo, cy, .. } = full_office()
     wait(8h)
-    expect book_any(cy) is :wait
+    expect book_any(cy, tuesday) is :wait
     divide(manager, 2, [0, 2])
     move_clock(-1h)
     save_plan(manager, with_shares(week_of(2, [0, 2]), 3, [1, 1]))
-    expect standing_on(bo) == :borrowing(1) and standing_on(cy) == :waiting(1)
+    expect standing_on(bo, tuesday) == :borrowing(1) and standing_on(cy, tuesday) == :waiting(1)
   })
 }
 

@@ -1,11 +1,10 @@
-// Scenes run the real main on a simulated network, disk and clock.
+// Scenes run the real main on a simulated network, disk and clock. `joined` is imported so that
+// `stet eval src/main.stet` has it.
 import server/scenarios { checkpoint, kill, start, stored_rows, wait }
 import ./office
 import ./roster
 import ./samples { march, uneven_week, week_of }
-
-// `joined` is for stet eval.
-import ./scenes { give_up, joined, offered_undo, press_undo, save_plan, signed_in }
+import ./scenes { cancel_with_undo, joined, offered_undo, press_undo, save_plan, signed_in }
 import ./usage
 
 // Starts the server and runs a scene.
@@ -63,7 +62,7 @@ test "data with one share for each team opens with that share on every weekday" 
 
     // A booking that was saved without a number gets its place back too.
     bo = signed_in("bo")
-    press_undo(bo, give_up(bo, march(4)))
+    press_undo(bo, cancel_with_undo(bo, march(4)))
     people = manager.send(Server.roster.of_day(march(4))).people
     expect people.map(it => (copy it.name, it.booked_at, it.standing))
       == ahead.map(it => (copy it.name, it.booked_at, it.standing))

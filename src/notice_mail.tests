@@ -1,12 +1,11 @@
 import server/scenarios {
   Checkpoint, OutgoingCall, TestClient, checkpoint, kill, now, set_peer, start, wait,
 }
-import ./bookings
 import ./main { play }
 import ./samples { march, tuesday }
 import ./scenes {
-  CrowdedOffice, EvenOffice, SmallOffice, book_any, crowded_office, divide, even_office,
-  full_office, reschedule, seen_booking, set_holidays, small_office, standing_on,
+  CrowdedOffice, EvenOffice, SmallOffice, book_all, book_any, cancel_booking, crowded_office,
+  divide, even_office, full_office, reschedule, set_holidays, small_office, standing_on,
 }
 
 with scenarios
@@ -14,9 +13,9 @@ with scenarios
 test "only the person who loses or gains a desk is mailed" {
   play(() => {
     (cy, since) = (full_office().cy, checkpoint())
-    book_any(cy)
+    book_any(cy, tuesday)
     wait(10s)
-    cy.send(Server.bookings.cancel(seen_booking(cy)))
+    cancel_booking(cy, tuesday)
     expect since.outgoing_calls("MAIL").size == 1
     wait(5m + 10s)
 
@@ -32,8 +31,8 @@ test "mail that's held up outlasts a restart, and says how things stand when it'
   play(() => {
     cy = full_office().cy
     set_peer("smtp", :down)
-    book_any(cy)
-    cy.send(Server.bookings.cancel(seen_booking(cy)))
+    book_any(cy, tuesday)
+    cancel_booking(cy, tuesday)
     wait(10s)
     kill()
     since = checkpoint()
@@ -50,9 +49,9 @@ test "booking and canceling over and over doesn't flood a borrower with mail" {
   play(() => {
     (cy, since) = (full_office().cy, checkpoint())
     for _ in 0..15 {
-      book_any(cy)
+      book_any(cy, tuesday)
       wait(1s)
-      cy.send(Server.bookings.cancel(seen_booking(cy)))
+      cancel_booking(cy, tuesday)
     }
 
     wait(1h)
@@ -65,14 +64,14 @@ test "a mail doesn't overtake an earlier one that the relay is slow to take" {
     cy = full_office().cy
 
     // A queue only sends several mails at once after some have gone well.
-    book_any(cy)
+    book_any(cy, tuesday)
     wait(1h)
     since = checkpoint()
     set_peer("smtp", :slow(20s))
-    cy.send(Server.bookings.cancel(seen_booking(cy)))
+    cancel_booking(cy, tuesday)
     wait(1s)
     set_peer("smtp", :ok)
-    book_any(cy)
+    book_any(cy, tuesday)
     wait(15s)
     expect since.outgoing_calls("MAIL").size == 1
   })
@@ -81,7 +80,7 @@ test "a mail doesn't overtake an earlier one that the relay is slow to take" {
 test "a mail is only held back by a recent one about the same day" {
   play(() => {
     SmallOffice { ann, bo, cy, .. } = full_office()
-    for person in [ann, bo] { book_any(person, march(3)) }
+    book_all([ann, bo], march(3))
     since = checkpoint()
     for date in [march(2), march(3)] {
       book_any(cy, date)
@@ -90,7 +89,7 @@ test "a mail is only held back by a recent one about the same day" {
 
     expect since.outgoing_calls("MAIL").size == 2
     wait(5m)
-    cy.send(Server.bookings.cancel(seen_booking(cy)))
+    cancel_booking(cy, tuesday)
     wait(10s)
     expect since.outgoing_calls("MAIL").size == 3
   })
@@ -107,7 +106,7 @@ test "mail about a day is five minutes apart, and the last says how things stand
   set_time_limit(5m)
   play(() => {
     SmallOffice { ann, bo, cy, .. } = full_office()
-    for person in [ann, bo] { book_any(person, march(3)) }
+    book_all([ann, bo], march(3))
     since = checkpoint()
     var has_desk = Map<Int, Bool>()
     for step in steps {
@@ -118,7 +117,7 @@ test "mail about a day is five minutes apart, and the last says how things stand
           if had_desk {
             book_any(cy, march(day_of_month))
           } else {
-            cy.send(Server.bookings.cancel(seen_booking(cy, march(day_of_month))))
+            cancel_booking(cy, march(day_of_month))
           }
 
           has_desk[day_of_month] = not had_desk
@@ -164,7 +163,7 @@ test "while the relay works, the log warns of nothing, even while a mail waits" 
     displace_cy(office, march(18))
     wait(1m)
     expect since.outgoing_calls("MAIL cy@example.com").size == 1
-    office.flo.send(Server.bookings.cancel(seen_booking(office.flo, march(18))))
+    cancel_booking(office.flo, march(18))
     wait(5m - 1s)
     expect since.outgoing_calls("MAIL cy@example.com").size == 1
     wait(2s)
@@ -202,11 +201,11 @@ test "a mail outlasts an outage of any length, until its day is over" (
     SmallOffice { manager, ann, bo, cy } = small_office()
     reschedule(manager, wanted => { wanted.open_days = [1, 2, 3, 4, 5, 6, 7] })
     date = march(1 + ahead)
-    for person in [ann, bo] { book_any(person, date) }
+    book_all([ann, bo], date)
     if is_held_back {
       book_any(cy, date)
       wait(10s)
-      cy.send(Server.bookings.cancel(seen_booking(cy, date)))
+      cancel_booking(cy, date)
     }
 
     since = checkpoint()
@@ -236,7 +235,7 @@ test "an address that the relay refuses is given up on" {
   play(() => {
     (cy, since) = (full_office().cy, checkpoint())
     set_peer("smtp", :status(550))
-    book_any(cy)
+    book_any(cy, tuesday)
     wait(10s)
     set_peer("smtp", :ok)
     wait(1h)
@@ -261,7 +260,7 @@ fn outlook_in(mail_text: Str) -> Outlook {
 }
 
 fn outlook_for(person: TestClient, is_closed: Bool) -> Outlook? {
-  match try standing_on(person) {
+  match try standing_on(person, tuesday) {
     _ if is_closed => :closed
     :waiting(_) => :no_desk
     else => :desk
@@ -294,10 +293,10 @@ test "people are mailed just when their outlook changes, and each mail is true w
             wanted.open_days = [if opens_tuesdays { 2 } else { 3 }]
           })
         }
-        :book_or_cancel(who) => if standing_on(people[who]) is not none {
-          people[who].send(Server.bookings.cancel(seen_booking(people[who])))
+        :book_or_cancel(who) => if standing_on(people[who], tuesday) is not none {
+          cancel_booking(people[who], tuesday)
         } else if opens_tuesdays and not is_holiday {
-          book_any(people[who])
+          book_any(people[who], tuesday)
         }
         :set_shares(has_two) => divide(manager, 1 + Int(has_two), [1, Int(has_two)])
         :pause(minutes) => wait(1m * minutes)

@@ -1,12 +1,11 @@
 import tasks
 import test_tabs { css }
 import server/scenarios { Checkpoint, TestClient, checkpoint, kill, set_peer, start, wait }
-import ./bookings
 import ./main { play }
 import ./samples { march, tuesday }
 import ./scenes {
-  CrowdedOffice, SmallOffice, book_any, crowded_office, divide, full_office, reschedule,
-  seen_booking, set_holidays, standing_on,
+  CrowdedOffice, SmallOffice, book_any, cancel_booking, crowded_office, divide, full_office,
+  reschedule, set_holidays, standing_on,
 }
 
 with scenarios
@@ -19,13 +18,13 @@ test "a borrower is told when they're displaced, and when they have a desk again
   play(() => {
     SmallOffice { ann, bo, cy, .. } = full_office()
     tab = bo.open_tab("/")
-    book_any(cy)
+    book_any(cy, tuesday)
     wait(3s)
     expect tab.texts(css(".notices a"))
       == ["You no longer have a desk on Tuesday, Mar 2, and are on the waiting list."]
     expect news_for(ann).is_empty() and news_for(cy).is_empty()
 
-    cy.send(Server.bookings.cancel(seen_booking(cy)))
+    cancel_booking(cy, tuesday)
     wait(4s)
     expect tab.texts(css(".notices a")) == ["You now have a desk on Tuesday, Mar 2."]
     tab.click("Dismiss the notice for Tuesday, Mar 2")
@@ -47,9 +46,9 @@ test "dismissing an old notice doesn't hide a newer one" {
 test "a notice goes when its booking is canceled, or its day is over" {
   play(() => {
     SmallOffice { bo, cy, .. } = full_office()
-    book_any(cy)
+    book_any(cy, tuesday)
     expect news_for(bo) == [:moved(false)]
-    if each(true, false) { bo.send(Server.bookings.cancel(seen_booking(bo))) } else { wait(40h) }
+    if each(true, false) { cancel_booking(bo, tuesday) } else { wait(40h) }
     expect news_for(bo).is_empty()
   })
 }
@@ -86,7 +85,7 @@ test "everyone who has booked a day hears that it's closed, and no more until it
     wait(8m)
     reschedule(manager, wanted => { wanted.cutoff.hour = 16 })
     wait(2m)
-    ann.send(Server.bookings.cancel(seen_booking(ann)))
+    cancel_booking(ann, tuesday)
     wait(10m)
     expect since.outgoing_calls("MAIL").is_empty()
     expect notices_of(bo).is_empty() and notices_of(cy) == [closed_notice]
@@ -100,7 +99,7 @@ test "everyone who has booked a day hears that it's closed, and no more until it
         == ["The office is open again on Tuesday, Mar 2, and you have a desk."]
     }
 
-    expect standing_on(bo) == :within_share and standing_on(cy) == :borrowing(1)
+    expect standing_on(bo, tuesday) == :within_share and standing_on(cy, tuesday) == :borrowing(1)
     expect mails_to("ann", since).is_empty() and notices_of(ann).is_empty()
   })
 }
@@ -108,9 +107,9 @@ test "everyone who has booked a day hears that it's closed, and no more until it
 test "a mail that was held back says that its day has since been closed" with test_tabs {
   play(() => {
     (CrowdedOffice { manager, bo, di, .. }, at_first) = (crowded_office(), checkpoint())
-    book_any(di)
+    book_any(di, tuesday)
     wait(1m)
-    di.send(Server.bookings.cancel(seen_booking(di)))
+    cancel_booking(di, tuesday)
     wait(1m)
     expect mails_to("bo", at_first) == ["You no longer have a desk on Tuesday, March 2"]
 
@@ -150,7 +149,7 @@ test "closing a weekday and opening it again is told for each day, even a final 
     expect mails_to("bo", since) == ["{reopened} March 2, and you have a desk"]
     expect mails_to("cy", since) == ["{reopened} March 2, and you're on the waiting list"]
     expect notices_of(cy) == ["{reopened} Mar 2, and you're on the waiting list."]
-    expect book_any(di) is :wait
+    expect book_any(di, tuesday) is :wait
   })
 }
 
@@ -161,9 +160,9 @@ test "someone who moves before they've been mailed of a reopening still hears of
     wait(1m)
     since = checkpoint()
     set_holidays(manager, [])
-    book_any(di)
+    book_any(di, tuesday)
     wait(6m)
-    di.send(Server.bookings.cancel(seen_booking(di)))
+    cancel_booking(di, tuesday)
     wait(6m)
     expect mails_to("bo", since) == [
       "The office is open again on Tuesday, March 2, and you're on the waiting list",
@@ -205,11 +204,11 @@ test "a closure races with a cancellation, and the last word is that the day is 
     (CrowdedOffice { manager, ann, cy, .. }, since) = (crowded_office(), checkpoint())
     _ = simulate(only: [], () => tasks.map_index(2, racer => match racer {
       0 => set_holidays(manager, [tuesday])
-      else => ann.send(Server.bookings.cancel(seen_booking(ann)))
+      else => cancel_booking(ann, tuesday)
     }))
 
     wait(6m)
     expect news_for(cy) == [:closed] and mails_to("cy", since).last() == closed_mail
-    expect news_for(ann).is_empty() and standing_on(cy) == :borrowing(1)
+    expect news_for(ann).is_empty() and standing_on(cy, tuesday) == :borrowing(1)
   })
 }

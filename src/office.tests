@@ -210,14 +210,14 @@ test "a cutoff that would make tomorrow final is only saved if the manager confi
     expect saved_hour(manager) == 17 and tab.value("Cutoff on the day before") == "05:00"
     expect not tab.is_visible("The schedule is saved.")
     if each("decline", "confirm") == "decline" {
-      expect book_any(di) is :reclaim
+      expect book_any(di, tuesday) is :reclaim
       return
     }
 
     tab.click("Save schedule")
     tab.click("Save and make final")
     expect saved_hour(manager) == 5 and tab.is_visible("The schedule is saved.")
-    expect book_any(di) is :wait
+    expect book_any(di, tuesday) is :wait
 
     // The form goes on from what was saved.
     tab.type("Cutoff on the day before", "06:00")

@@ -1,6 +1,5 @@
 import test_tabs { css }
 import server/scenarios { anonymous, checkpoint, wait }
-import ./bookings
 import ./main { play }
 import ./people
 import ./reset
@@ -8,8 +7,8 @@ import ./roles { Role }
 import ./roster
 import ./samples { design, sales, tuesday }
 import ./scenes {
-  SmallOffice, book_any, divide, employee, full_office, id_of, invited, joined, mailed_code,
-  seen_booking, signed_in,
+  SmallOffice, book_any, cancel_call, change_team, disable, divide, employee, full_office, id_of,
+  invited, joined, mailed_code, signed_in,
 }
 
 test "a manager invites someone as a manager, demotes them, and disables them"
@@ -52,12 +51,12 @@ test "a leaver's open screen, password and mailed link all stop working" with sc
     (tab, asked) = (bo.open_tab("/days/{tuesday}"), checkpoint())
     anonymous().send(Server.reset.send_link("bo@example.com"))
     code = mailed_code("bo", asked)
-    canceling = Server.bookings.cancel(seen_booking(bo))
+    canceling = cancel_call(bo, tuesday)
     wait(8h)
-    manager.send(Server.people.set_disabled(id_of(manager, "bo"), true))
+    disable(manager, "bo")
 
     since = checkpoint()
-    book_any(cy)
+    book_any(cy, tuesday)
     wait(90s)
     expect not tab.is_visible("cy") and since.outgoing_calls("MAIL bo@example.com").is_empty()
     expect ann.open_tab("/days/{tuesday}").is_visible("cy")
@@ -114,9 +113,9 @@ test "nobody chooses their own team, and a stale screen doesn't undo a move" wit
     (ann, id) = invited("ann", team_id: design)
     expect ann.send(Server.people.set_team(id, Seen.of(some(design)), sales)) fails e
       and e.kind is :forbidden
-    expect manager.send(Server.people.set_team(id, Seen.of(none), sales)) fails e
+    expect change_team(manager, "ann", from: none, to: sales) fails e
       and e.message == "Another manager has just changed their team."
-    expect manager.send(Server.people.set_team(id, Seen.of(some(design)), 99)) fails e
+    expect change_team(manager, "ann", from: design, to: 99) fails e
       and e.message == "That team has been removed."
   })
 }
@@ -125,12 +124,12 @@ test "a team can be removed once its people have left" with scenarios {
   play(() => {
     manager = signed_in("admin")
     divide(manager, 4, [2, 2])
-    (_, id) = invited("ann", team_id: sales)
+    _ = employee("ann", sales)
     expect divide(manager, 4, [4]) fails e
       and e.message.starts_with("Sales still has people in it.")
-    manager.send(Server.people.set_disabled(id, true))
+    disable(manager, "ann")
     divide(manager, 4, [4])
-    expect manager.send(Server.people.set_team(id, Seen.of(none), design)) fails e
+    expect change_team(manager, "ann", from: none, to: design) fails e
       and e.message.starts_with("That account is disabled.")
   })
 }

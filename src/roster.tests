@@ -1,12 +1,10 @@
-import calls { Seen }
 import test_tabs { BrowserTab, css }
 import server/scenarios { TestClient, wait }
 import ./main { play }
-import ./people
 import ./samples { march, sales, team_of, tuesday, uneven_week }
 import ./scenes {
-  EvenOffice, SmallOffice, book_any, divide, employee, even_office, full_office, id_of, reschedule,
-  save_plan, set_holidays, signed_in, small_office,
+  EvenOffice, SmallOffice, book_all, book_any, change_team, divide, employee, even_office,
+  full_office, reschedule, save_plan, set_holidays, signed_in, small_office,
 }
 
 with scenarios
@@ -14,7 +12,7 @@ with scenarios
 // Has these people join and book Tuesday, in this order. Their first letters give their teams.
 fn join_and_book(names: Str) -> List<TestClient> {
   people = names.words().list().map(name => employee(name, team_of(name)))
-  for person in people { book_any(person) }
+  for person in people { book_any(person, tuesday) }
   people
 }
 
@@ -83,7 +81,7 @@ test "a team with a share of 0 is told that it has none, and not that it's used"
     expect tab.texts(css(".team p")) == ["No share that day", "Share of 4, 4 unused"]
 
     tab.set_network(:offline)
-    for person in [ed, flo, gus, bo] { book_any(person, march(3)) }
+    book_all([ed, flo, gus, bo], march(3))
     tab.click("Borrow a desk on Wed, Mar 3")
     tab.set_network(:ok)
     wait(20s)
@@ -97,7 +95,7 @@ test "after the cutoff too, a share is only used if there is one" with test_tabs
     SmallOffice { manager, ann, bo, .. } = small_office()
     (share, why) = each((0, "Your team has no share that day"), (1, "Your team's share is used"))
     divide(manager, 2, [share, 1])
-    book_any(ann)
+    book_any(ann, tuesday)
     wait(8h)
     expect advice(bo.open_tab("/days/{tuesday}")) == "{why}, but a desk is free."
   })
@@ -144,7 +142,7 @@ const standings_and_queues =
 test "those who haven't booked a closed day see the plain list, until it reopens" with test_tabs {
   play(() => {
     EvenOffice { manager, ann, bo, cy, ed, flo, gus } = even_office()
-    for person in [ann, bo, cy, ed, flo] { book_any(person, march(3)) }
+    book_all([ann, bo, cy, ed, flo], march(3))
     set_holidays(manager, [march(3), march(4)])
     tab = [gus, copy manager][each(0, 1)].open_tab("/days/{march(4)}")
     expect tab.is_visible("Nobody has booked.")
@@ -165,8 +163,8 @@ test "those who haven't booked a closed day see the plain list, until it reopens
 test "a day that ended closed has the plain list, even for a manager who booked it" with test_tabs {
   play(() => {
     manager = full_office().manager
-    manager.send(Server.people.set_team(id_of(manager, "admin"), Seen.of(none), sales))
-    book_any(manager)
+    change_team(manager, "admin", from: none, to: sales)
+    book_any(manager, tuesday)
     set_holidays(manager, [tuesday])
     wait(40h)
     set_holidays(manager, [])

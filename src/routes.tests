@@ -9,8 +9,8 @@ import ./main { play }
 import ./news { News }
 import ./samples { march, moment, team_of, with_shares }
 import ./scenes {
-  book_any, divide, employee, id_of, offered_undo, reschedule, save_plan, seen_booking,
-  set_holidays, signed_in,
+  book_any, cancel_booking, change_team, disable_and_enable, divide, employee, offered_undo,
+  reschedule, save_plan, set_holidays, signed_in,
 }
 
 type Who = Int where 0 <= it <= 4
@@ -175,7 +175,7 @@ fn Trial.take_step(edit self, step: Step) {
       if @teams[who] is none {
         expect book_any(person, date) fails e and e.code == "no_team"
       } else if modeled.tickets.has(who) {
-        person.send(Server.bookings.cancel(seen_booking(person, date)))
+        cancel_booking(person, date)
       } else if modeled.is_open {
         book_any(person, date)
       } else {
@@ -213,16 +213,11 @@ fn Trial.take_step(edit self, step: Step) {
       set_holidays(@manager, closed.map(modeled => march(modeled.day_of_month)))
     }
     :move(who, team) => {
-      seen = Seen.of(@teams[who].map(number => number + 1))
-      @manager.send(Server.people.set_team(id_of(@manager, "p{who}"), seen, team + 1))
+      change_team(@manager, "p{who}", from: @teams[who].map(number => number + 1), to: team + 1)
       @teams[who] = team
     }
     :leave(who) => {
-      id = id_of(@manager, "p{who}")
-      for is_disabled in [true, false] {
-        @manager.send(Server.people.set_disabled(id, is_disabled))
-      }
-
+      disable_and_enable(@manager, "p{who}")
       @people[who] = signed_in("p{who}")
       @teams[who] = none
     }

@@ -1,6 +1,6 @@
 // What the scenes share: the people, the office, what they do and what they're shown. A helper that
 // only one feature needs stays with that feature's tests. `play`, in main.tests, runs a scene.
-import calls { Edit, Seen }
+import calls { Edit, ExportCall, Seen }
 import test_tabs { BrowserTab, css }
 import time { Date }
 import server/scenarios {
@@ -20,7 +20,7 @@ import ./people
 import ./reset
 import ./roles { Role }
 import ./roster
-import ./samples { design, march, sales, thursday, tuesday, week_of }
+import ./samples { design, march, sales, tuesday, week_of }
 import ./standings { Standing }
 
 // ## People
@@ -93,7 +93,7 @@ pub fn small_office() -> SmallOffice {
 // On Tuesday Ann has Design's desk, and Bo is borrowing the other.
 pub fn full_office() -> SmallOffice {
   people = small_office()
-  expect book_any(people.ann) is :share and book_any(people.bo) is :borrow
+  expect book_any(people.ann, tuesday) is :share and book_any(people.bo, tuesday) is :borrow
   people
 }
 
@@ -111,7 +111,9 @@ pub fn crowded_office() -> CrowdedOffice {
   manager = signed_in("admin")
   divide(manager, 2, [1, 1])
   (ann, bo, cy) = (employee("ann", design), employee("bo", design), employee("cy", design))
-  expect book_any(ann) is :share and book_any(bo) is :borrow and book_any(cy) is :wait
+  expect book_any(ann, tuesday) is :share
+    and book_any(bo, tuesday) is :borrow
+    and book_any(cy, tuesday) is :wait
   di = employee("di", sales)
   wait(1h)
   CrowdedOffice { manager, ann, bo, cy, di }
@@ -186,20 +188,42 @@ pub fn set_holidays(manager: TestClient, dates: [Date]) {
   reschedule(manager, wanted => { wanted.holidays = holidays })
 }
 
+// `from` is the team that the manager's screen shows them in.
+pub fn change_team(manager: TestClient, name: Str, from: TeamId?, to: TeamId) {
+  manager.send(Server.people.set_team(id_of(manager, name), Seen.of(from), to))
+}
+
+pub fn disable(manager: TestClient, name: Str) {
+  manager.send(Server.people.set_disabled(id_of(manager, name), true))
+}
+
+// This leaves them signed out, and in no team.
+pub fn disable_and_enable(manager: TestClient, name: Str) {
+  disable(manager, name)
+  manager.send(Server.people.set_disabled(id_of(manager, name), false))
+}
+
 // ## What an employee does
 
 // Takes whatever is on offer.
-pub fn book_any(person: TestClient, date: Date = tuesday) -> ignorable Offer {
+pub fn book_any(person: TestClient, date: Date) -> ignorable Offer {
   person.send(Server.bookings.book(date, :wait))
 }
 
-pub fn book_all(people: [TestClient], date: Date = thursday) {
+pub fn book_all(people: [TestClient], date: Date) {
   for person in people { book_any(person, date) }
 }
 
-// Returns what their screen then offers to undo.
-pub fn give_up(person: TestClient, date: Date = thursday) -> ignorable OwnCancellation {
-  person.send(Server.bookings.cancel(seen_booking(person, date)))
+// The call that would cancel their booking as it now stands, for a test that sends it later.
+pub fn cancel_call(person: TestClient, date: Date) -> ExportCall<()> {
+  Server.bookings.cancel(seen_booking(person, date))
+}
+
+pub fn cancel_booking(person: TestClient, date: Date) { person.send(cancel_call(person, date)) }
+
+// Cancels their booking, and returns the Undo that their screen then has to offer.
+pub fn cancel_with_undo(person: TestClient, date: Date) -> ignorable OwnCancellation {
+  cancel_booking(person, date)
   offered_undo(person, date) else panic("no undo is offered")
 }
 
@@ -209,16 +233,16 @@ pub fn press_undo(person: TestClient, shown: OwnCancellation) -> ignorable Stand
 
 // ## What people are shown
 
-pub fn position_on(person: TestClient, date: Date = tuesday) -> Position {
+pub fn position_on(person: TestClient, date: Date) -> Position {
   days = person.send(Server.calendar.upcoming()).days
   days.first_where(summary => summary.date == date)?.position else panic("not in the calendar")
 }
 
-pub fn standing_on(person: TestClient, date: Date = tuesday) -> Standing? {
+pub fn standing_on(person: TestClient, date: Date) -> Standing? {
   if position_on(person, date) is :booked(_, standing) { standing } else { none }
 }
 
-pub fn seen_booking(person: TestClient, date: Date = tuesday) -> Seen<OwnBooking> {
+pub fn seen_booking(person: TestClient, date: Date) -> Seen<OwnBooking> {
   :booked(booking, _) = position_on(person, date) else panic("they haven't booked")
   Seen.of(booking)
 }

@@ -4,10 +4,10 @@ import ../share/schedule { Holiday }
 import ./calendar
 import ./main { play }
 import ./roster
-import ./samples { booked_day, cutoff, design, march, sales, support, week_of }
+import ./samples { booked_day, cutoff, design, march, sales, support, tuesday, week_of }
 import ./scenes {
-  EvenOffice, SmallOffice, after_four_weeks, book_any, divide, employee, even_office, full_office,
-  reschedule, set_holidays, small_office,
+  EvenOffice, SmallOffice, after_four_weeks, book_all, book_any, divide, employee, even_office,
+  full_office, reschedule, set_holidays, small_office,
 }
 
 test "a habit is at least twice, and at least two days in five" {
@@ -84,7 +84,7 @@ test "open days that nobody booked count, weekends don't, and old notices are dr
     with scenarios {
   play(() => {
     SmallOffice { manager, ann, cy, .. } = full_office()
-    book_any(cy)
+    book_any(cy, tuesday)
     expect stored_rows("notices").size == 1
     wait(24h * 7, jumps: 200)
     expect manager.send(Server.usage.report(:two_weeks)).dates == march(1).through(march(5))
@@ -161,7 +161,7 @@ test "a day that a new time zone brings back open is counted" with scenarios, te
     wait(15h)
     set_holidays(manager, [])
     move_to_new_york(manager)
-    for person in [bo, cy] { book_any(person, march(1)) }
+    book_all([bo, cy], march(1))
     wait(6h)
 
     figures = manager.send(Server.usage.report(:two_weeks))
@@ -258,9 +258,9 @@ test "a manager sees who keeps borrowing, and who keeps leaving desks empty"
     divide(manager, 4, [1, 3])
 
     // Design has 3, 2 and 2 desks, with one person left waiting. Sales has 1, 0 and 1.
-    for person in [copy ann, copy bo, di, ed, copy cy] { book_any(person, march(2)) }
-    for person in [copy ann, copy bo] { book_any(person, march(3)) }
-    for person in [copy ann, bo, cy] { book_any(person, march(4)) }
+    book_all([copy ann, copy bo, di, ed, copy cy], march(2))
+    book_all([copy ann, copy bo], march(3))
+    book_all([copy ann, bo, cy], march(4))
 
     // Nobody came on Monday or Friday, and next week is yet to come.
     book_any(ann, march(8))
