@@ -1,6 +1,6 @@
 import calls { Seen }
 import server/access_test { Customer }
-import server/scenarios { TestClient, anonymous, wait }
+import server/scenarios { TestClient, anonymous }
 import server/two_worlds
 import ./bookings
 import ./main { play }
@@ -10,7 +10,7 @@ import ./people
 import ./samples { design, march, sales, tuesday, week_of }
 import ./scenes {
   SmallOffice, book_any, cancel_with_undo, divide, employee, full_office, id_of, invited, joined,
-  press_undo, signed_in, small_office,
+  press_undo, signed_in, small_office, wait_until,
 }
 
 // This fails if a user can see or change what's another's, or use what's only for managers. It
@@ -74,7 +74,7 @@ test "an employee can't tell who came on a day that's over" with scenarios {
       outsiders: [bo],
       () => ann.post_call(Server.bookings.book(march(1), :share)),
     )
-    wait(15h)
+    wait_until(tuesday, "00:00")
     try_changing_team(manager, [copy bo])
     try_previewing_shares(manager, [bo])
   })

@@ -1,11 +1,11 @@
 // These call the server directly, as anyone could.
 import tasks
-import server/scenarios { anonymous, kill, start, wait }
+import server/scenarios { anonymous, kill, start }
 import ./main { play }
-import ./samples { design, march, sales, tuesday }
+import ./samples { design, march, monday, sales, tuesday, wednesday }
 import ./scenes {
   SmallOffice, book_any, cancel_booking, cancel_call, divide, employee, full_office, joined,
-  position_on, small_office, standing_on,
+  position_on, small_office, standing_on, wait_until,
 }
 
 with scenarios
@@ -24,7 +24,7 @@ test "someone within their share gets a desk in a full office, even after a rest
 test "after the cutoff, an offer to displace someone no longer stands" {
   play(() => {
     SmallOffice { bo, cy, .. } = full_office()
-    wait(8h)
+    wait_until(monday, "17:00")
     expect cy.send(Server.bookings.book(tuesday, :reclaim)) fails e
       and e.message.starts_with("The cutoff has passed")
     expect book_any(cy, tuesday) is :wait
@@ -152,7 +152,7 @@ test "nobody cancels someone else's booking, or one for a day that's over" {
     canceling = cancel_call(ann, tuesday)
     cy.send(canceling)
     expect standing_on(ann, tuesday) == :within_share
-    wait(40h)
+    wait_until(wednesday, "01:00")
     expect ann.send(canceling) fails e and e.message == "That day has passed."
   })
 }

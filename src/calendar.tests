@@ -1,10 +1,11 @@
 import test_tabs { css }
 import server/scenarios { becomes_true, wait }
 import ./main { play }
-import ./samples { design, march, sales, tuesday, uneven_week }
+import ./samples { design, march, monday, sales, thursday, tuesday, uneven_week, wednesday }
 import ./scenes {
   CrowdedOffice, SmallOffice, book_any, card, change_team, crowded_office, divide, employee,
   full_office, joined, reschedule, save_plan, set_holidays, signed_in, small_office, standing_on,
+  wait_until,
 }
 
 with scenarios
@@ -12,7 +13,7 @@ with scenarios
 test "the calendar has the open days from today to the fourth week's end" with test_tabs {
   play(() => {
     ann = small_office().ann
-    wait(81h)
+    wait_until(thursday, "18:00")
     tab = ann.open_tab("/")
     expect tab.texts(css("h2")) == ["This week", "Next week", "Week of Mar 15", "Week of Mar 22"]
     dates = tab.texts(css(".day a"))
@@ -80,7 +81,7 @@ test "a borrower sees themselves displaced, and then given a desk again" with te
 test "a screen from before the cutoff displaces nobody after it" with test_tabs {
   play(() => {
     SmallOffice { bo, cy, .. } = full_office()
-    wait(8h - 1m)
+    wait_until(monday, "16:59")
     tab = cy.open_tab("/")
 
     // The page would follow the cutoff by itself, so it's cut off from the server meanwhile.
@@ -173,7 +174,7 @@ test "a booking for a day that's over isn't kept in case its weekday reopens" wi
     manager = small_office().manager
     change_team(manager, "admin", from: none, to: sales)
     book_any(manager, tuesday)
-    wait(40h)
+    wait_until(wednesday, "01:00")
     reschedule(manager, wanted => { wanted.open_days = [1, 3] })
     expect manager.open_tab("/days/{tuesday}").texts(css(".your-day :is(strong, p)"))
       == ["Within your share", "This day is over."]
@@ -194,7 +195,7 @@ test "a booking on a weekday that has since been closed can still be canceled" w
 test "a day that's final shows the desks and shares that it had" with test_tabs {
   play(() => {
     (SmallOffice { manager, cy, .. }, di) = (full_office(), employee("di", design))
-    wait(8h)
+    wait_until(monday, "17:00")
     divide(manager, 9, [4, 5])
     tab = cy.open_tab("/")
     expect card(tab, 2) == ["Full", "Sales has 1 of its 1 left", "Join waiting list"]
@@ -208,9 +209,9 @@ test "today and the cutoff go by the office's clocks" with test_tabs {
     SmallOffice { manager, cy, .. } = full_office()
     reschedule(manager, confirmed: [tuesday], wanted => { wanted.zone = "Asia/Tokyo" })
 
-    // It's 18:00 in Tokyo, and six hours later it's Tuesday there.
+    // It's already evening in Tokyo, and at 15:00 UTC it's Tuesday there.
     expect book_any(cy, tuesday) is :wait
-    wait(6h)
+    wait_until(monday, "15:00")
     expect book_any(cy, march(1)) fails e and e.message == "That day has passed."
     tab = cy.open_tab("/days/2027-03-03")
     expect tab.is_visible("Borrowers can be displaced until 5:00 PM on Mar 2.")

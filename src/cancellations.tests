@@ -6,11 +6,11 @@ import ./day
 import ./main { play }
 import ./notices
 import ./roster
-import ./samples { design, friday, march, sales, thursday, tuesday }
+import ./samples { design, friday, march, monday, sales, thursday, tuesday }
 import ./scenes {
   EvenOffice, SmallOffice, book_all, book_any, cancel_booking, cancel_with_undo, card, change_team,
   disable_and_enable, divide, even_office, full_office, invited, offered_undo, press_undo,
-  seen_booking, set_holidays, signed_in, standing_on,
+  seen_booking, set_holidays, signed_in, standing_on, wait_until,
 }
 import ./usage
 
@@ -138,7 +138,7 @@ test "an undo is refused, and isn't offered, once the day is over" {
     manager = even_office().manager
     change_team(manager, "admin", from: none, to: sales)
     book_any(manager, march(1))
-    wait(14h - 2m)
+    wait_until(monday, "23:58")
     shown = cancel_with_undo(manager, march(1))
     wait(2m)
     expect offered_undo(manager, march(1)) is none
@@ -346,7 +346,7 @@ test "an undo takes a desk back from a borrower, who is told, but not after the 
   play(() => {
     SmallOffice { ann, bo, cy, .. } = full_office()
     expect book_any(cy, tuesday) is :reclaim
-    wait(8h - 2m)
+    wait_until(monday, "16:58")
     (shown, is_late) = (cancel_with_undo(cy, tuesday), each(false, true))
     if is_late { wait(3m) }
     expect press_undo(cy, shown) == if is_late { :waiting(1) } else { :within_share }

@@ -8,11 +8,13 @@ import ./main { play }
 import ./notices
 import ./office
 import ./roster
-import ./samples { design, march, sales, support, tuesday, uneven_week, week_of, with_shares }
+import ./samples {
+  design, march, monday, sales, support, tuesday, uneven_week, week_of, with_shares,
+}
 import ./scenes {
   EvenOffice, SmallOffice, book_all, book_any, cancel_booking, change_team, disable, divide,
   employee, even_office, full_office, position_on, reschedule, save_plan, set_holidays, signed_in,
-  small_office, standing_on,
+  small_office, standing_on, wait_until,
 }
 
 with scenarios
@@ -25,7 +27,7 @@ test "a new plan reaches the days ahead, but not one that's final" {
   play(() => {
     SmallOffice { manager, ann, bo, .. } = full_office()
     book_all([ann, copy bo], march(3))
-    wait(8h)
+    wait_until(monday, "17:00")
     divide(manager, 1, [1, 0])
     expect standing_on(bo, tuesday) == :borrowing(1) and standing_on(bo, march(3)) == :waiting(1)
   })
@@ -38,7 +40,7 @@ test "a manager is warned of the desks that a plan would take away" with test_ta
       for date in [march(3), march(4)] { book_any(person, date) }
     }
 
-    wait(8h)
+    wait_until(monday, "17:00")
     tab = manager.open_tab("/office")
     tab.type("Desks in the office", "3")
     tab.type("Share of team 2 all week", "0")
@@ -62,7 +64,7 @@ test "the cutoff can be moved until it has passed, and not after" {
   play(() => {
     SmallOffice { manager, cy, .. } = full_office()
     set_cutoff(manager, 20)
-    wait(9h)
+    wait_until(monday, "18:00")
     expect position_on(cy, tuesday) == :offered(:reclaim)
     set_cutoff(manager, 18, confirmed: [march(2)])
     expect position_on(cy, tuesday) == :offered(:wait)
@@ -75,7 +77,7 @@ test "someone's bookings follow them to a new team, until the cutoff" {
   play(() => {
     SmallOffice { manager, ann, bo, .. } = full_office()
     book_all([ann, copy bo], march(3))
-    wait(8h)
+    wait_until(monday, "17:00")
     change_team(manager, "bo", from: design, to: sales)
     expect standing_on(bo, tuesday) == :borrowing(1) and standing_on(bo, march(3)) == :within_share
   })
@@ -118,7 +120,7 @@ test "a leaver's desks are freed, and they wait for none" {
   play(() => {
     SmallOffice { manager, ann, bo, cy } = full_office()
     book_all([copy cy, copy ann, copy bo], march(3))
-    wait(8h)
+    wait_until(monday, "17:00")
     expect book_any(cy, tuesday) is :wait
     disable(manager, "cy")
     expect standing_on(bo, march(3)) == :borrowing(1)
@@ -130,7 +132,7 @@ test "a leaver's desks are freed, and they wait for none" {
 test "a leaver's desk isn't taken away after the cutoff" {
   play(() => {
     SmallOffice { manager, cy, .. } = full_office()
-    wait(8h)
+    wait_until(monday, "17:00")
     disable(manager, "bo")
     expect book_any(cy, tuesday) is :wait
   })
@@ -153,7 +155,7 @@ test "the form names a day that will keep its desks, until it has the new figure
   play(() => {
     EvenOffice { manager, ann, .. } = even_office()
     book_any(ann, tuesday)
-    wait(7h + 30m)
+    wait_until(monday, "17:30")
     tab = manager.open_tab("/office")
     type_figures(tab, 2, [1, 1])
     expect tab.texts(css(".alert :is(p, li)")) == [
@@ -173,7 +175,7 @@ test "a day is named for new shares of its own weekday, and not for a new name" 
   play(() => {
     EvenOffice { manager, ann, .. } = even_office()
     book_any(ann, tuesday)
-    wait(7h + 30m)
+    wait_until(monday, "17:30")
     tab = manager.open_tab("/office")
     type_figures(tab, 4, [3, 1], "on Wednesday")
     tab.type("Name of team 1", "Drawing")
@@ -188,7 +190,7 @@ test "a day is named for new shares of its own weekday, and not for a new name" 
 test "from 20:00 today is named, though nobody has booked it" with test_tabs {
   play(() => {
     manager = even_office().manager
-    wait(10h + 30m)
+    wait_until(monday, "20:30")
     tab = manager.open_tab("/office")
     tab.type("Desks in the office", "8")
     expect kept_days(tab) == ["Monday, Mar 1 keeps its 4 desks, with none taken"]
@@ -200,7 +202,7 @@ test "from 20:00 today is named, though nobody has booked it" with test_tabs {
 test "a form that's left open names a day once its cutoff passes" with test_tabs {
   play(() => {
     manager = full_office().manager
-    wait(8h - 1m)
+    wait_until(monday, "16:59")
     tab = manager.open_tab("/office")
     tab.type("Desks in the office", "3")
     expect kept_days(tab).is_empty()
@@ -390,7 +392,7 @@ test "new shares for Tuesdays only mail those who move on a Tuesday" {
 test "new shares for another weekday move nobody, even after the clock is set back" {
   play(() => {
     SmallOffice { manager, bo, cy, .. } = full_office()
-    wait(8h)
+    wait_until(monday, "17:00")
     expect book_any(cy, tuesday) is :wait
     divide(manager, 2, [0, 2])
     move_clock(-1h)

@@ -2,10 +2,10 @@ import tasks
 import test_tabs { css }
 import server/scenarios { Checkpoint, TestClient, checkpoint, kill, set_peer, start, wait }
 import ./main { play }
-import ./samples { march, tuesday }
+import ./samples { march, monday, tuesday, wednesday }
 import ./scenes {
   CrowdedOffice, SmallOffice, book_any, cancel_booking, crowded_office, divide, full_office,
-  reschedule, set_holidays, standing_on,
+  reschedule, set_holidays, standing_on, wait_until,
 }
 
 with scenarios
@@ -48,7 +48,7 @@ test "a notice goes when its booking is canceled, or its day is over" {
     SmallOffice { bo, cy, .. } = full_office()
     book_any(cy, tuesday)
     expect news_for(bo) == [:moved(false)]
-    if each(true, false) { cancel_booking(bo, tuesday) } else { wait(40h) }
+    if each(true, false) { cancel_booking(bo, tuesday) } else { wait_until(wednesday, "01:00") }
     expect news_for(bo).is_empty()
   })
 }
@@ -132,7 +132,7 @@ test "closing a weekday and opening it again is told for each day, even a final 
   play(() => {
     (CrowdedOffice { manager, ann, cy, di, .. }, at_first) = (crowded_office(), checkpoint())
     book_any(ann, march(9))
-    wait(8h)
+    wait_until(monday, "18:00")
     reschedule(manager, wanted => { wanted.open_days = [1, 3, 4, 5] })
     wait(10m)
     expect notices_of(ann) == [closed_notice, "The office is closed on Tuesday, Mar 9."]
@@ -174,7 +174,7 @@ test "someone who moves before they've been mailed of a reopening still hears of
 test "closing today is told too, through an outage and a restart" {
   play(() => {
     CrowdedOffice { manager, cy, .. } = crowded_office()
-    wait(21h)
+    wait_until(tuesday, "07:00")
     set_peer("smtp", :down)
     set_holidays(manager, [tuesday])
     wait(10s)
@@ -191,7 +191,7 @@ test "closing today is told too, through an outage and a restart" {
 test "people hear that a day is closed if a new time zone brings it back so" {
   play(() => {
     CrowdedOffice { manager, bo, .. } = crowded_office()
-    wait(39h)
+    wait_until(wednesday, "01:00")
     reschedule(manager, wanted => { wanted.open_days = [1, 3, 4, 5] })
     expect news_for(bo).is_empty()
     reschedule(manager, wanted => { wanted.zone = "Pacific/Honolulu" })

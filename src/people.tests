@@ -5,10 +5,10 @@ import ./people
 import ./reset
 import ./roles { Role }
 import ./roster
-import ./samples { design, sales, tuesday }
+import ./samples { design, monday, sales, tuesday }
 import ./scenes {
   SmallOffice, book_any, cancel_call, change_team, disable, divide, employee, full_office, id_of,
-  invited, joined, mailed_code, signed_in,
+  invited, joined, mailed_code, signed_in, wait_until,
 }
 
 test "a manager invites someone as a manager, demotes them, and disables them"
@@ -52,7 +52,7 @@ test "a leaver's open screen, password and mailed link all stop working" with sc
     anonymous().send(Server.reset.send_link("bo@example.com"))
     code = mailed_code("bo", asked)
     canceling = cancel_call(bo, tuesday)
-    wait(8h)
+    wait_until(monday, "17:00")
     disable(manager, "bo")
 
     since = checkpoint()

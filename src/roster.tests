@@ -1,10 +1,10 @@
 import test_tabs { BrowserTab, css }
 import server/scenarios { TestClient, wait }
 import ./main { play }
-import ./samples { march, sales, team_of, tuesday, uneven_week }
+import ./samples { march, monday, sales, team_of, tuesday, uneven_week, wednesday }
 import ./scenes {
   EvenOffice, SmallOffice, book_all, book_any, change_team, divide, employee, even_office,
-  full_office, reschedule, save_plan, set_holidays, signed_in, small_office,
+  full_office, reschedule, save_plan, set_holidays, signed_in, small_office, wait_until,
 }
 
 with scenarios
@@ -52,7 +52,7 @@ test "a borrower is told how close they are to being displaced" with test_tabs {
 test "an open screen changes by itself at the cutoff" with test_tabs {
   play(() => {
     bo = full_office().bo
-    wait(8h - 1m)
+    wait_until(monday, "16:59")
     tab = bo.open_tab("/days/{tuesday}")
     expect tab.is_visible("First to be displaced")
     wait(70s)
@@ -96,7 +96,7 @@ test "after the cutoff too, a share is only used if there is one" with test_tabs
     (share, why) = each((0, "Your team has no share that day"), (1, "Your team's share is used"))
     divide(manager, 2, [share, 1])
     book_any(ann, tuesday)
-    wait(8h)
+    wait_until(monday, "17:00")
     expect advice(bo.open_tab("/days/{tuesday}")) == "{why}, but a desk is free."
   })
 }
@@ -106,7 +106,7 @@ const cutoff_and_counts = "hgroup:has(h1) p, .stats dd, .team p, .vacant"
 test "a closed day's screen has no cutoff and no counts, until it reopens" with test_tabs {
   play(() => {
     SmallOffice { manager, bo, cy, .. } = full_office()
-    if each("in time", "final") == "final" { wait(8h) }
+    if each("in time", "final") == "final" { wait_until(monday, "17:00") }
     tab = [bo, cy][each(0, 1)].open_tab("/days/{tuesday}")
     while_open = tab.texts(css(cutoff_and_counts))
     expect while_open.size == 8
@@ -125,7 +125,7 @@ test "a day that's over has its counts if it was open when it ended" with test_t
   play(() => {
     (manager, was_open) = (full_office().manager, each(true, false))
     if not was_open { set_holidays(manager, [tuesday]) }
-    wait(40h)
+    wait_until(wednesday, "01:00")
     reschedule(manager, wanted => {
       wanted.holidays = []
       if was_open { wanted.open_days = [1, 3] }
@@ -166,7 +166,7 @@ test "a day that ended closed has the plain list, even for a manager who booked 
     change_team(manager, "admin", from: none, to: sales)
     book_any(manager, tuesday)
     set_holidays(manager, [tuesday])
-    wait(40h)
+    wait_until(wednesday, "01:00")
     set_holidays(manager, [])
     tab = manager.open_tab("/days/{tuesday}")
     expect tab.texts(css(".kept .name")) == ["ann", "bo", "Office manager (you)"]
@@ -177,7 +177,7 @@ test "a day that ended closed has the plain list, even for a manager who booked 
 test "only a manager sees who came on a day that's over" {
   play(() => {
     SmallOffice { manager, ann, .. } = full_office()
-    wait(48h)
+    wait_until(wednesday, "09:00")
     expect manager.send(Server.roster.of_day(tuesday)).people.size == 2
     expect ann.send(Server.roster.of_day(tuesday)) fails e and e.message == "That day has passed."
     expect manager.send(Server.roster.of_day(Date { year: 0, month: 1, day: 1 })) fails e

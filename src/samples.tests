@@ -11,7 +11,9 @@ pub fn march(day: Int) -> Date { Date.of(2027, 3, day) else panic("no such day")
 pub fn moment(text: Str) -> Moment { time.parse(text) else panic("no such time") }
 
 // The week in which every scene starts.
+pub const monday = Date { year: 2027, month: 3, day: 1 }
 pub const tuesday = Date { year: 2027, month: 3, day: 2 }
+pub const wednesday = Date { year: 2027, month: 3, day: 3 }
 pub const thursday = Date { year: 2027, month: 3, day: 4 }
 pub const friday = Date { year: 2027, month: 3, day: 5 }
 

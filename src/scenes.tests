@@ -20,7 +20,7 @@ import ./people
 import ./reset
 import ./roles { Role }
 import ./roster
-import ./samples { design, march, sales, tuesday, week_of }
+import ./samples { design, march, moment, sales, tuesday, week_of }
 import ./standings { Standing }
 
 // ## People
@@ -72,6 +72,15 @@ pub fn employee(name: Str, team_id: TeamId) -> TestClient { invited(name, team_i
 pub fn id_of(staff: TestClient, name: Str) -> Text {
   everyone = staff.send(Server.people.list())
   copy (everyone.first_where(it => it.email == "{name}@example.com") else panic("not listed")).id
+}
+
+// ## Time
+
+// Waits until the server's clock shows this time in UTC, such as "17:00". `jumps` is as in `wait`.
+pub fn wait_until(date: Date, clock_time: Str, jumps: Int? = none) {
+  left = Duration.from_ms(moment("{date}T{clock_time}:00Z").ms() - checkpoint().at)
+  expect left >= 0ms
+  if jumps is some(count) { wait(left, jumps: count) } else { wait(left) }
 }
 
 // ## The office

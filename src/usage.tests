@@ -4,10 +4,10 @@ import ../share/schedule { Holiday }
 import ./calendar
 import ./main { play }
 import ./roster
-import ./samples { booked_day, cutoff, design, march, sales, support, tuesday, week_of }
+import ./samples { booked_day, cutoff, design, march, monday, sales, support, tuesday, week_of }
 import ./scenes {
   EvenOffice, SmallOffice, after_four_weeks, book_all, book_any, divide, employee, even_office,
-  full_office, reschedule, set_holidays, small_office,
+  full_office, reschedule, set_holidays, small_office, wait_until,
 }
 
 test "a habit is at least twice, and at least two days in five" {
@@ -86,7 +86,7 @@ test "open days that nobody booked count, weekends don't, and old notices are dr
     SmallOffice { manager, ann, cy, .. } = full_office()
     book_any(cy, tuesday)
     expect stored_rows("notices").size == 1
-    wait(24h * 7, jumps: 200)
+    wait_until(march(8), "09:00", jumps: 200)
     expect manager.send(Server.usage.report(:two_weeks)).dates == march(1).through(march(5))
     expect ann.send(Server.usage.report(:two_weeks)) fails e and e.kind is :forbidden
     expect stored_rows("notices").is_empty()
@@ -100,7 +100,7 @@ test "no team leaves desks empty on a day that was closed, though someone had bo
     for date in march(1).through(march(5)) { book_any(ann, date) }
     for date in march(1).through(march(3)) { book_any(cy, date) }
     reschedule(manager, wanted => { wanted.open_days = [1, 2, 3] })
-    wait(24h * 5, jumps: 200)
+    wait_until(march(6), "09:00", jumps: 200)
     teams = manager.send(Server.usage.report(:two_weeks)).teams
     expect teams.map(team => (team.unused.total, team.unused.is_kept)) == [(0, false), (0, false)]
   })
@@ -109,7 +109,7 @@ test "no team leaves desks empty on a day that was closed, though someone had bo
 test "closing a weekday doesn't erase the times that it stood empty" with scenarios {
   play(() => {
     manager = small_office().manager
-    wait(24h, jumps: 200)
+    wait_until(tuesday, "09:00", jumps: 200)
     reschedule(manager, wanted => { wanted.open_days = [2, 3, 4, 5] })
     expect manager.send(Server.usage.report(:two_weeks)).dates == [march(1)]
   })
@@ -139,7 +139,7 @@ test "a day counts if it was open when it ended, whatever is closed before or af
       expect manager.send(Server.usage.report(:days_ahead)).dates
         == [0, 1, 2].filter(i => i > today and booked[i] and not closed[i]).map(i => dates[i])
 
-      wait(14h, jumps: 20)
+      wait_until(dates[today], "23:00", jumps: 20)
       if not closed[today] { counted.push(dates[today]) }
       expect manager.send(Server.usage.report(:two_weeks)).dates == counted
       wait(10h)
@@ -158,7 +158,7 @@ test "a day that a new time zone brings back open is counted" with scenarios, te
     EvenOffice { manager, ann, bo, cy, .. } = even_office()
     book_any(ann, march(1))
     set_holidays(manager, [march(1)])
-    wait(15h)
+    wait_until(tuesday, "01:00")
     set_holidays(manager, [])
     move_to_new_york(manager)
     book_all([bo, cy], march(1))
@@ -177,7 +177,7 @@ test "a day that a new time zone brings back closed isn't counted" with scenario
   play(() => {
     EvenOffice { manager, ann, .. } = even_office()
     book_any(ann, march(1))
-    wait(15h)
+    wait_until(tuesday, "01:00")
     set_holidays(manager, [march(1)])
     move_to_new_york(manager)
     wait(6h)
@@ -194,7 +194,7 @@ test "a save that ends a day by its time zone comes too late to close or reopen 
     (EvenOffice { manager, ann, .. }, was_open) = (even_office(), each(false, true))
     book_any(ann, march(1))
     if not was_open { set_holidays(manager, [march(1)]) }
-    wait(8h)
+    wait_until(monday, "18:00")
     reschedule(manager, wanted => {
       wanted.zone = "Asia/Tokyo"
       wanted.holidays = if was_open { [Holiday { id: 1, date: march(1) }] } else { [] }
@@ -264,7 +264,7 @@ test "a manager sees who keeps borrowing, and who keeps leaving desks empty"
 
     // Nobody came on Monday or Friday, and next week is yet to come.
     book_any(ann, march(8))
-    wait(24h * 5, jumps: 200)
+    wait_until(march(6), "09:00", jumps: 200)
 
     tab = manager.open_tab("/usage")
     expect tab.texts(css(".habit.borrowed li div > *"))
@@ -335,7 +335,7 @@ test "a closed weekday is left out of the table, unless a day of it counts"
   play(() => {
     SmallOffice { manager, ann, .. } = small_office()
     book_any(ann, march(1))
-    wait(15h)
+    wait_until(tuesday, "00:00")
     reschedule(manager, wanted => { wanted.open_days = [3, 6] })
     tab = manager.open_tab("/usage")
     expect tab.texts(css(".by-weekday thead th")).join(" ") == "Team Monday Wednesday Saturday"
