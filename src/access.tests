@@ -9,8 +9,8 @@ import ./office
 import ./people
 import ./samples { design, march, sales, tuesday, week_of }
 import ./scenes {
-  SmallOffice, book_any, cancel_with_undo, divide, employee, full_office, id_of, invited, joined,
-  press_undo, signed_in, small_office, wait_until,
+  Office, book_any, cancel_with_undo, divide, employee, full_office, id_of, invited, joined,
+  new_office, press_undo, signed_in, wait_until,
 }
 
 // This fails if a user can see or change what's another's, or use what's only for managers. It
@@ -56,7 +56,7 @@ test "only a manager can tell what someone's email address is" with scenarios {
 test "a newcomer or a visitor can't tell that anyone has booked" with scenarios {
   set_time_limit(5m)
   two_worlds.run(play, worlds => {
-    ann = small_office().ann
+    ann = new_office(2, [1, 1]).ann
     _ = worlds.secretly(
       owner: ann,
       outsiders: [joined("mal"), anonymous()],
@@ -68,7 +68,7 @@ test "a newcomer or a visitor can't tell that anyone has booked" with scenarios 
 test "an employee can't tell who came on a day that's over" with scenarios {
   set_time_limit(5m)
   two_worlds.run(play, worlds => {
-    SmallOffice { manager, ann, bo, .. } = small_office()
+    Office { manager, ann, bo, .. } = new_office(2, [1, 1])
     _ = worlds.secretly(
       owner: manager,
       outsiders: [bo],
@@ -83,12 +83,13 @@ test "an employee can't tell who came on a day that's over" with scenarios {
 test "not even a manager can tell that someone has dismissed a notice" with scenarios {
   set_time_limit(5m)
   two_worlds.run(play, worlds => {
-    SmallOffice { manager, bo, cy, .. } = full_office()
-    book_any(cy, tuesday)
+    Office { manager, bo, ed, .. } = full_office()
+    book_any(ed, tuesday)
     dismissing = Server.notices.dismiss(bo.send(Server.notices.mine())[0])
-    _ = worlds.secretly(owner: bo, outsiders: [manager, copy cy], () => bo.post_call(dismissing))
-    cy.send(dismissing)
-    try_changing_team(manager, [cy])
+    _ = worlds.secretly(owner: bo, outsiders: [manager, copy ed], () => bo.post_call(dismissing))
+    ed.send(dismissing)
+    try_changing_team(manager, [copy ed])
+    try_previewing_shares(manager, [ed])
     manager.send(Server.people.invite("di", "di@example.com", :employee))
     manager.send(Server.people.withdraw(id_of(manager, "di")))
   })

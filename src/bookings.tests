@@ -2,43 +2,43 @@
 import tasks
 import server/scenarios { anonymous, kill, start }
 import ./main { play }
-import ./samples { design, march, monday, sales, tuesday, wednesday }
+import ./samples { march, monday, tuesday, wednesday }
 import ./scenes {
-  SmallOffice, book_any, cancel_booking, cancel_call, divide, employee, full_office, joined,
-  position_on, small_office, standing_on, wait_until,
+  Office, book_any, cancel_booking, cancel_call, divide, full_office, joined, new_office,
+  position_on, standing_on, wait_until,
 }
 
 with scenarios
 
 test "someone within their share gets a desk in a full office, even after a restart" {
   play(() => {
-    SmallOffice { ann, bo, cy, .. } = full_office()
+    Office { ann, bo, ed, .. } = full_office()
     kill()
     start([])
-    expect cy.send(Server.bookings.book(tuesday, each(:share, :reclaim))) is :reclaim
-    expect standing_on(ann, tuesday) == :within_share and standing_on(cy, tuesday) == :within_share
+    expect ed.send(Server.bookings.book(tuesday, each(:share, :reclaim))) is :reclaim
+    expect standing_on(ann, tuesday) == :within_share and standing_on(ed, tuesday) == :within_share
     expect standing_on(bo, tuesday) == :waiting(1)
   })
 }
 
 test "after the cutoff, an offer to displace someone no longer stands" {
   play(() => {
-    SmallOffice { bo, cy, .. } = full_office()
+    Office { bo, ed, .. } = full_office()
     wait_until(monday, "17:00")
-    expect cy.send(Server.bookings.book(tuesday, :reclaim)) fails e
+    expect ed.send(Server.bookings.book(tuesday, :reclaim)) fails e
       and e.message.starts_with("The cutoff has passed")
-    expect book_any(cy, tuesday) is :wait
+    expect book_any(ed, tuesday) is :wait
     expect standing_on(bo, tuesday) == :borrowing(1)
   })
 }
 
 test "nobody is given less than their screen offered" {
   play(() => {
-    SmallOffice { ann, bo, cy, .. } = small_office()
+    Office { ann, bo, ed, .. } = new_office(2, [1, 1])
     book_any(ann, tuesday)
     expect bo.send(Server.bookings.book(tuesday, :share)) fails e
       and e.message.ends_with("borrow a desk.")
-    book_any(cy, tuesday)
+    book_any(ed, tuesday)
     expect bo.send(Server.bookings.book(tuesday, :borrow)) fails e
       and e.message.starts_with("The office is full")
   })
@@ -46,13 +46,13 @@ test "nobody is given less than their screen offered" {
 
 test "a refused booking only says that the share is used if the team has one" {
   play(() => {
-    SmallOffice { manager, ann, bo, cy } = small_office()
+    Office { manager, ann, bo, ed, .. } = new_office(2, [1, 1])
     book_any(ann, tuesday)
     has_share = each(true, false)
     if not has_share { divide(manager, 2, [0, 2]) }
     why = if has_share { "share has just been used up" } else { "has no share that day" }
     expect bo.send(Server.bookings.book(tuesday, :share)) fails e and e.message.contains(why)
-    book_any(cy, tuesday)
+    book_any(ed, tuesday)
     expect bo.send(Server.bookings.book(tuesday, :borrow)) fails e
       and e.message.contains(if has_share { "share is used" } else { why })
   })
@@ -60,7 +60,7 @@ test "a refused booking only says that the share is used if the team has one" {
 
 test "a day can be booked once, if it's open and between today and the fourth week's end" {
   play(() => {
-    ann = small_office().ann
+    ann = new_office(2, [1, 1]).ann
     expect book_any(ann, march(1)) is :share and book_any(ann, march(26)) is :share
     expect book_any(ann, march(1)) fails e and e.message == "You've already booked that day."
     expect book_any(ann, march(6)) fails e and e.message == "The office is closed that day."
@@ -76,7 +76,7 @@ test "a day can be booked once, if it's open and between today and the fourth we
 
 test "only someone in a team can book" {
   play(() => {
-    expect book_any(small_office().manager, tuesday) fails e
+    expect book_any(new_office(2, [1, 1]).manager, tuesday) fails e
       and e.message.starts_with("You need to be in a team")
     expect book_any(joined("mal"), tuesday) fails e
       and e.message.starts_with("Ask the office manager")
@@ -86,7 +86,8 @@ test "only someone in a team can book" {
 
 test "three teammates race for their last desk, and just one displaces the borrower" {
   play(() => {
-    racers = [full_office().cy, employee("di", sales), employee("ed", sales)]
+    Office { ed, flo, gus, .. } = full_office()
+    racers = [ed, flo, gus]
     offers =
       simulate(only: [], () => tasks.map_index(racers.size, i => book_any(racers[i], tuesday)))
     expect offers.count(offer => offer is :reclaim) == 1
@@ -96,19 +97,18 @@ test "three teammates race for their last desk, and just one displaces the borro
 
 test "a booking races with new shares and a cancellation, and each order ends the same way" {
   play(() => {
-    SmallOffice { manager, ann, bo, cy } = full_office()
-    di = employee("di", design)
-    expect book_any(di, tuesday) is :wait
+    Office { manager, ann, bo, cy, ed, .. } = full_office()
+    expect book_any(cy, tuesday) is :wait
 
     // Ann is within her share under both plans, so her screen is never out of date.
     canceling = cancel_call(ann, tuesday)
     _ = simulate(only: [], () => tasks.map_index(3, racer => match racer {
-      0 => _ = book_any(cy, tuesday)
+      0 => _ = book_any(ed, tuesday)
       1 => divide(manager, 1, [1, 0])
       else => ann.send(canceling)
     }))
 
-    expect [bo, di, cy].map(person => standing_on(person, tuesday))
+    expect [bo, cy, ed].map(person => standing_on(person, tuesday))
       == [some(:within_share), some(:waiting(1)), some(:waiting(2))]
     expect position_on(ann, tuesday) == :offered(:wait)
   })
@@ -116,18 +116,18 @@ test "a booking races with new shares and a cancellation, and each order ends th
 
 test "a booking is made once, even if the server crashes or its disk fails" {
   play(() => {
-    cy = full_office().cy
-    same_call = cy.with_header("idempotency-key", "first")
+    ed = full_office().ed
+    same_call = ed.with_header("idempotency-key", "first")
     _ = simulate(() => same_call.post_call(Server.bookings.book(tuesday, :reclaim)))
     expect same_call.send(Server.bookings.book(tuesday, :reclaim)) is :reclaim
-    expect book_any(cy, tuesday) fails e and e.message == "You've already booked that day."
+    expect book_any(ed, tuesday) fails e and e.message == "You've already booked that day."
   })
 }
 
 test "a canceled desk goes to the waiting list, and canceling again does no harm" {
   play(() => {
-    SmallOffice { ann, bo, cy, .. } = full_office()
-    book_any(cy, tuesday)
+    Office { ann, bo, ed, .. } = full_office()
+    book_any(ed, tuesday)
     canceling = cancel_call(ann, tuesday)
     for _ in 0..2 { ann.send(canceling) }
     expect position_on(ann, tuesday) == :offered(:wait)
@@ -137,10 +137,10 @@ test "a canceled desk goes to the waiting list, and canceling again does no harm
 
 test "a screen that's out of date doesn't cancel a desk that it never showed" {
   play(() => {
-    SmallOffice { bo, cy, .. } = full_office()
-    book_any(cy, tuesday)
+    Office { bo, ed, .. } = full_office()
+    book_any(ed, tuesday)
     leaving_the_list = cancel_call(bo, tuesday)
-    cancel_booking(cy, tuesday)
+    cancel_booking(ed, tuesday)
     expect bo.send(leaving_the_list) fails e and e.message.starts_with("Your booking has changed.")
     expect standing_on(bo, tuesday) == :borrowing(1)
   })
@@ -148,9 +148,9 @@ test "a screen that's out of date doesn't cancel a desk that it never showed" {
 
 test "nobody cancels someone else's booking, or one for a day that's over" {
   play(() => {
-    SmallOffice { ann, cy, .. } = full_office()
+    Office { ann, ed, .. } = full_office()
     canceling = cancel_call(ann, tuesday)
-    cy.send(canceling)
+    ed.send(canceling)
     expect standing_on(ann, tuesday) == :within_share
     wait_until(wednesday, "01:00")
     expect ann.send(canceling) fails e and e.message == "That day has passed."

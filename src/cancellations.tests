@@ -8,9 +8,9 @@ import ./notices
 import ./roster
 import ./samples { design, friday, march, monday, sales, thursday, tuesday }
 import ./scenes {
-  EvenOffice, SmallOffice, book_all, book_any, cancel_booking, cancel_with_undo, card, change_team,
-  disable_and_enable, divide, even_office, full_office, invited, offered_undo, press_undo,
-  seen_booking, set_holidays, signed_in, standing_on, wait_until,
+  Office, book_all, book_any, cancel_booking, cancel_with_undo, card, change_team,
+  disable_and_enable, full_office, invited, new_office, offered_undo, press_undo, seen_booking,
+  set_holidays, signed_in, standing_on, wait_until,
 }
 import ./usage
 
@@ -20,7 +20,7 @@ fn booked_at(person: TestClient) -> Moment { seen_booking(person, thursday).valu
 
 test "an undo puts everything back as it was, even after a restart, and Usage counts it" {
   play(() => {
-    EvenOffice { manager, ann, bo, cy, .. } = even_office()
+    Office { manager, ann, bo, cy, .. } = new_office(4, [2, 2])
     book_all([copy ann, bo, cy], thursday)
     day = manager.send(Server.roster.of_day(thursday))
     figures = manager.send(Server.usage.report(:days_ahead))
@@ -37,7 +37,7 @@ test "an undo puts everything back as it was, even after a restart, and Usage co
 
 test "only the last cancellation can be undone, and it has the time of the last booking" {
   play(() => {
-    EvenOffice { ann, bo, cy, .. } = even_office()
+    Office { ann, bo, cy, .. } = new_office(4, [2, 2])
     book_all([copy ann, bo, cy], thursday)
     (first_time, first) = (booked_at(ann), cancel_with_undo(ann, thursday))
     wait(1m)
@@ -71,7 +71,7 @@ test "an undo lasts until just before five minutes" {
 
 test "after five minutes an undo is refused, and the day can be booked as usual" {
   play(() => {
-    ann = even_office().ann
+    ann = new_office(4, [2, 2]).ann
     book_any(ann, thursday)
     (shown, is_tidied) = (cancel_with_undo(ann, thursday), each(false, true))
     wait(if is_tidied { 2h } else { 5m })
@@ -84,7 +84,7 @@ test "after five minutes an undo is refused, and the day can be booked as usual"
 
 test "nobody is offered, or can use, someone else's undo" {
   play(() => {
-    EvenOffice { manager, ann, bo, .. } = even_office()
+    Office { manager, ann, bo, .. } = new_office(4, [2, 2])
     book_any(ann, thursday)
     shown = cancel_with_undo(ann, thursday)
     for other in [bo, copy manager] {
@@ -99,7 +99,7 @@ test "nobody is offered, or can use, someone else's undo" {
 
 test "an undo is refused once their team has changed, even if it has changed back" {
   play(() => {
-    EvenOffice { manager, ann, .. } = even_office()
+    Office { manager, ann, .. } = new_office(4, [2, 2])
     book_any(ann, thursday)
     shown = cancel_with_undo(ann, thursday)
     match each("moved", "moved back", "left and came back") {
@@ -122,7 +122,7 @@ test "an undo is refused once their team has changed, even if it has changed bac
 
 test "an undo is refused while the day is closed, and works again if it reopens in time" {
   play(() => {
-    EvenOffice { manager, bo, .. } = even_office()
+    Office { manager, bo, .. } = new_office(4, [2, 2])
     book_any(bo, friday)
     shown = cancel_with_undo(bo, friday)
     set_holidays(manager, [friday])
@@ -135,7 +135,7 @@ test "an undo is refused while the day is closed, and works again if it reopens 
 
 test "an undo is refused, and isn't offered, once the day is over" {
   play(() => {
-    manager = even_office().manager
+    manager = new_office(4, [2, 2]).manager
     change_team(manager, "admin", from: none, to: sales)
     book_any(manager, march(1))
     wait_until(monday, "23:58")
@@ -148,7 +148,7 @@ test "an undo is refused, and isn't offered, once the day is over" {
 
 test "a booking gets its place back, even one that was made after the clock was set back" {
   play(() => {
-    EvenOffice { ann, bo, cy, .. } = even_office()
+    Office { ann, bo, cy, .. } = new_office(4, [2, 2])
     book_all([ann, bo], thursday)
     move_clock(-10m)
     book_any(cy, thursday)
@@ -178,7 +178,7 @@ fn says(tab: BrowserTab, words: Str) -> Bool { tab.has_text(css("body"), words) 
 
 test "after a reload, Undo takes back the share, and the teammate borrows again" with test_tabs {
   play(() => {
-    EvenOffice { ann, bo, cy, ed, flo, .. } = even_office()
+    Office { ann, bo, cy, ed, flo, .. } = new_office(4, [2, 2])
     book_all([copy ann, copy bo, copy cy], thursday)
     (tab, since) = (ann.open_tab("/"), checkpoint())
     tab.click("Give up desk on Thu, Mar 4")
@@ -202,7 +202,7 @@ test "after a reload, Undo takes back the share, and the teammate borrows again"
 
 test "Undo on a day's screen takes back a place on the waiting list" with test_tabs {
   play(() => {
-    EvenOffice { ann, bo, cy, ed, flo, gus, .. } = even_office()
+    Office { ann, bo, cy, ed, flo, gus, .. } = new_office(4, [2, 2])
     book_all([ann, bo, ed, flo, copy cy, copy gus], thursday)
     tab = cy.open_tab("/days/{thursday}")
     tab.click("Leave waiting list on Thu, Mar 4")
@@ -221,7 +221,7 @@ test "Undo on a day's screen takes back a place on the waiting list" with test_t
 test "a change of team before the cancellation leaves Undo, and one after it doesn't"
     with test_tabs {
   play(() => {
-    EvenOffice { manager, ann, bo, cy, ed, flo, gus } = even_office()
+    Office { manager, ann, bo, cy, ed, flo, gus } = new_office(4, [2, 2])
     today = march(1)
     book_all([ann, bo, ed, flo, copy cy, gus], today)
     change_team(manager, "cy", from: design, to: sales)
@@ -245,7 +245,7 @@ test "a change of team before the cancellation leaves Undo, and one after it doe
 
 test "a manager who had left their team before they gave up a final desk gets Undo" with test_tabs {
   play(() => {
-    manager = even_office().manager
+    manager = new_office(4, [2, 2]).manager
     meg = invited("meg", :manager, design).0
     book_any(meg, march(1))
     disable_and_enable(manager, "meg")
@@ -260,7 +260,7 @@ test "a manager who had left their team before they gave up a final desk gets Un
 
 test "booking again ends an Undo, and the next one brings back that booking" with test_tabs {
   play(() => {
-    EvenOffice { ann, bo, cy, .. } = even_office()
+    Office { ann, bo, cy, .. } = new_office(4, [2, 2])
     book_all([copy ann, bo, cy], thursday)
     cancel_with_undo(ann, thursday)
     earlier = stale_tab(ann)
@@ -281,7 +281,7 @@ test "booking again ends an Undo, and the next one brings back that booking" wit
 
 test "each day has its own Undo, which works once, and goes after five minutes" with test_tabs {
   play(() => {
-    EvenOffice { manager, ann, bo, .. } = even_office()
+    Office { manager, ann, bo, .. } = new_office(4, [2, 2])
     for date in [thursday, friday] {
       book_any(ann, date)
       cancel_with_undo(ann, date)
@@ -310,7 +310,7 @@ test "each day has its own Undo, which works once, and goes after five minutes" 
 
 test "an old screen's Undo says that the team has changed, or the day is closed" with test_tabs {
   play(() => {
-    EvenOffice { manager, ann, bo, .. } = even_office()
+    Office { manager, ann, bo, .. } = new_office(4, [2, 2])
     for date in [thursday, friday] { book_all([copy ann, copy bo], date) }
     cancel_with_undo(ann, thursday)
     cancel_with_undo(bo, friday)
@@ -344,21 +344,21 @@ test "a booking is put back once, whatever the network does" with test_tabs {
 
 test "an undo takes a desk back from a borrower, who is told, but not after the cutoff" {
   play(() => {
-    SmallOffice { ann, bo, cy, .. } = full_office()
-    expect book_any(cy, tuesday) is :reclaim
+    Office { ann, bo, ed, .. } = full_office()
+    expect book_any(ed, tuesday) is :reclaim
     wait_until(monday, "16:58")
-    (shown, is_late) = (cancel_with_undo(cy, tuesday), each(false, true))
+    (shown, is_late) = (cancel_with_undo(ed, tuesday), each(false, true))
     if is_late { wait(3m) }
-    expect press_undo(cy, shown) == if is_late { :waiting(1) } else { :within_share }
+    expect press_undo(ed, shown) == if is_late { :waiting(1) } else { :within_share }
     expect standing_on(bo, tuesday) == if is_late { :borrowing(1) } else { :waiting(1) }
     expect bo.send(Server.notices.mine()).map(it => it.news) == [:moved(is_late)]
-    expect standing_on(ann, tuesday) == :within_share and cy.send(Server.notices.mine()).is_empty()
+    expect standing_on(ann, tuesday) == :within_share and ed.send(Server.notices.mine()).is_empty()
   })
 }
 
 test "an undo that would displace a teammate changes nothing, and can be tried again" {
   play(() => {
-    EvenOffice { manager, ann, bo, cy, ed, flo, .. } = even_office()
+    Office { manager, ann, bo, cy, ed, flo, .. } = new_office(4, [2, 2])
     book_all([copy ann, bo, ed, copy flo, copy cy], thursday)
     shown = cancel_with_undo(ann, thursday)
     day = manager.send(Server.roster.of_day(thursday))
@@ -374,8 +374,7 @@ const someone_else = "The office is full, and someone else would lose their desk
 
 test "a team can't seat one of its own by canceling and undoing" with test_tabs {
   play(() => {
-    EvenOffice { manager, ann, bo, ed, flo, gus, .. } = even_office()
-    divide(manager, 4, [1, 1])
+    Office { manager, ann, bo, ed, flo, gus, .. } = new_office(4, [1, 1])
     book_all([copy ann, ed, flo, copy gus, copy bo], thursday)
     cancel_with_undo(ann, thursday)
     expect standing_on(bo, thursday) == :within_share
@@ -397,8 +396,7 @@ test "a team can't seat one of its own by canceling and undoing" with test_tabs 
 
 test "an undo that would displace a bystander displaces nobody in their stead" {
   play(() => {
-    EvenOffice { manager, ann, bo, cy, ed, flo, .. } = even_office()
-    divide(manager, 4, [1, 1])
+    Office { manager, ann, bo, cy, ed, flo, .. } = new_office(4, [1, 1])
     book_all([copy ann, bo, copy cy, ed, copy flo], thursday)
     shown = cancel_with_undo(ann, thursday)
     kill()
@@ -410,8 +408,7 @@ test "an undo that would displace a bystander displaces nobody in their stead" {
 
 test "with the share used, an undo still displaces someone who had no desk before" {
   play(() => {
-    EvenOffice { manager, ann, bo, ed, flo, gus, .. } = even_office()
-    divide(manager, 4, [1, 1])
+    Office { manager, ann, bo, ed, flo, gus, .. } = new_office(4, [1, 1])
     book_all([copy ann, bo, ed, flo, copy gus], thursday)
     shown = cancel_with_undo(ann, thursday)
     expect standing_on(gus, thursday) == :borrowing(1)
@@ -423,7 +420,7 @@ test "with the share used, an undo still displaces someone who had no desk befor
 
 test "with share left, an undo displaces a borrower who had a desk all along" {
   play(() => {
-    EvenOffice { ann, bo, ed, flo, gus, .. } = even_office()
+    Office { ann, bo, ed, flo, gus, .. } = new_office(4, [2, 2])
     book_all([copy ann, ed, flo, copy gus], thursday)
     shown = cancel_with_undo(ann, thursday)
     expect book_any(bo, thursday) is :share
@@ -433,8 +430,7 @@ test "with share left, an undo displaces a borrower who had a desk all along" {
 
 test "a bystander whose booking has been made afresh still had a desk before" {
   play(() => {
-    EvenOffice { manager, ann, bo, ed, flo, gus, .. } = even_office()
-    divide(manager, 4, [1, 1])
+    Office { manager, ann, bo, ed, flo, gus, .. } = new_office(4, [1, 1])
     book_all([copy ann, ed, flo, copy gus, bo], thursday)
     shown = cancel_with_undo(ann, thursday)
     cancel_with_undo(gus, thursday)
@@ -447,7 +443,7 @@ test "a bystander whose booking has been made afresh still had a desk before" {
 
 test "two undos race with a booking for the last desk, and each order ends the same way" {
   play(() => {
-    EvenOffice { manager, ann, bo, ed, flo, gus, .. } = even_office()
+    Office { manager, ann, bo, ed, flo, gus, .. } = new_office(4, [2, 2])
     book_all([copy ann, bo, ed, flo], thursday)
     undoing = Server.cancellations.undo(Seen.of(cancel_with_undo(ann, thursday)))
     statuses = simulate(only: [], () => tasks.map_index(3, racer => match racer {
@@ -464,7 +460,7 @@ test "two undos race with a booking for the last desk, and each order ends the s
 
 test "an undo is made once and whole, even if the server crashes or its disk fails" {
   play(() => {
-    SmallOffice { manager, ann, .. } = full_office()
+    Office { manager, ann, .. } = full_office()
     day = manager.send(Server.roster.of_day(tuesday))
     undoing = Server.cancellations.undo(Seen.of(cancel_with_undo(ann, tuesday)))
     same_call = ann.with_header("idempotency-key", "first")

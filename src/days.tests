@@ -12,9 +12,8 @@ import ./samples {
   design, march, monday, sales, support, tuesday, uneven_week, week_of, with_shares,
 }
 import ./scenes {
-  EvenOffice, SmallOffice, book_all, book_any, cancel_booking, change_team, disable, divide,
-  employee, even_office, full_office, position_on, reschedule, save_plan, set_holidays, signed_in,
-  small_office, standing_on, wait_until,
+  Office, book_all, book_any, cancel_booking, change_team, disable, divide, full_office, new_office,
+  position_on, reschedule, save_plan, set_holidays, standing_on, wait_until,
 }
 
 with scenarios
@@ -25,7 +24,7 @@ fn set_cutoff(manager: TestClient, hour: time.Hour, confirmed: List<Date> = []) 
 
 test "a new plan reaches the days ahead, but not one that's final" {
   play(() => {
-    SmallOffice { manager, ann, bo, .. } = full_office()
+    Office { manager, ann, bo, .. } = full_office()
     book_all([ann, copy bo], march(3))
     wait_until(monday, "17:00")
     divide(manager, 1, [1, 0])
@@ -35,8 +34,8 @@ test "a new plan reaches the days ahead, but not one that's final" {
 
 test "a manager is warned of the desks that a plan would take away" with test_tabs {
   play(() => {
-    SmallOffice { manager, ann, bo, cy } = full_office()
-    for person in [ann, bo, cy] {
+    Office { manager, ann, bo, ed, .. } = full_office()
+    for person in [ann, bo, ed] {
       for date in [march(3), march(4)] { book_any(person, date) }
     }
 
@@ -62,20 +61,20 @@ test "a manager is warned of the desks that a plan would take away" with test_ta
 
 test "the cutoff can be moved until it has passed, and not after" {
   play(() => {
-    SmallOffice { manager, cy, .. } = full_office()
+    Office { manager, ed, .. } = full_office()
     set_cutoff(manager, 20)
     wait_until(monday, "18:00")
-    expect position_on(cy, tuesday) == :offered(:reclaim)
+    expect position_on(ed, tuesday) == :offered(:reclaim)
     set_cutoff(manager, 18, confirmed: [march(2)])
-    expect position_on(cy, tuesday) == :offered(:wait)
+    expect position_on(ed, tuesday) == :offered(:wait)
     set_cutoff(manager, 23)
-    expect book_any(cy, tuesday) is :wait
+    expect book_any(ed, tuesday) is :wait
   })
 }
 
 test "someone's bookings follow them to a new team, until the cutoff" {
   play(() => {
-    SmallOffice { manager, ann, bo, .. } = full_office()
+    Office { manager, ann, bo, .. } = full_office()
     book_all([ann, copy bo], march(3))
     wait_until(monday, "17:00")
     change_team(manager, "bo", from: design, to: sales)
@@ -85,8 +84,8 @@ test "someone's bookings follow them to a new team, until the cutoff" {
 
 test "someone who goes on waiting through a change of team isn't shown as displaced" {
   play(() => {
-    manager = full_office().manager
-    expect book_any(employee("di", design), tuesday) is :wait
+    Office { manager, cy, .. } = full_office()
+    expect book_any(cy, tuesday) is :wait
     change_team(manager, "bo", from: design, to: sales)
     people = manager.send(Server.roster.of_day(march(2))).people
     expect people.map(it => it.standing) == [:within_share, :waiting(1), :within_share]
@@ -96,21 +95,20 @@ test "someone who goes on waiting through a change of team isn't shown as displa
 
 test "a change of team doesn't hand one borrower's desk to another" {
   play(() => {
-    SmallOffice { manager, ann, bo, cy } = small_office()
+    Office { manager, ann, bo, ed, flo, gus, .. } = new_office(2, [1, 1])
     divide(manager, 4, [0, 1, 1])
-    (di, ed) = (employee("di", sales), employee("ed", sales))
-    book_all([ann, copy bo, copy cy, di, copy ed], tuesday)
+    book_all([ann, copy bo, copy ed, flo, copy gus], tuesday)
 
-    // Cy has a desk before the move and after it, so there's no need to take Bo's.
-    change_team(manager, "cy", from: sales, to: support)
-    expect standing_on(cy, tuesday) == :within_share
-    expect standing_on(bo, tuesday) == :borrowing(1) and standing_on(ed, tuesday) == :waiting(1)
+    // Ed has a desk before the move and after it, so there's no need to take Bo's.
+    change_team(manager, "ed", from: sales, to: support)
+    expect standing_on(ed, tuesday) == :within_share
+    expect standing_on(bo, tuesday) == :borrowing(1) and standing_on(gus, tuesday) == :waiting(1)
   })
 }
 
 test "choosing the team that someone is already in doesn't cost them their place" {
   play(() => {
-    SmallOffice { manager, ann, .. } = full_office()
+    Office { manager, ann, .. } = full_office()
     change_team(manager, "ann", from: design, to: design)
     expect standing_on(ann, tuesday) == :within_share
   })
@@ -118,11 +116,11 @@ test "choosing the team that someone is already in doesn't cost them their place
 
 test "a leaver's desks are freed, and they wait for none" {
   play(() => {
-    SmallOffice { manager, ann, bo, cy } = full_office()
-    book_all([copy cy, copy ann, copy bo], march(3))
+    Office { manager, ann, bo, ed, .. } = full_office()
+    book_all([copy ed, copy ann, copy bo], march(3))
     wait_until(monday, "17:00")
-    expect book_any(cy, tuesday) is :wait
-    disable(manager, "cy")
+    expect book_any(ed, tuesday) is :wait
+    disable(manager, "ed")
     expect standing_on(bo, march(3)) == :borrowing(1)
     cancel_booking(ann, tuesday)
     expect position_on(ann, tuesday) == :offered(:borrow)
@@ -131,10 +129,10 @@ test "a leaver's desks are freed, and they wait for none" {
 
 test "a leaver's desk isn't taken away after the cutoff" {
   play(() => {
-    SmallOffice { manager, cy, .. } = full_office()
+    Office { manager, ed, .. } = full_office()
     wait_until(monday, "17:00")
     disable(manager, "bo")
-    expect book_any(cy, tuesday) is :wait
+    expect book_any(ed, tuesday) is :wait
   })
 }
 
@@ -153,7 +151,7 @@ fn desks_on(manager: TestClient, day_of_month: Int) -> Int {
 
 test "the form names a day that will keep its desks, until it has the new figures" with test_tabs {
   play(() => {
-    EvenOffice { manager, ann, .. } = even_office()
+    Office { manager, ann, .. } = new_office(4, [2, 2])
     book_any(ann, tuesday)
     wait_until(monday, "17:30")
     tab = manager.open_tab("/office")
@@ -173,7 +171,7 @@ test "the form names a day that will keep its desks, until it has the new figure
 
 test "a day is named for new shares of its own weekday, and not for a new name" with test_tabs {
   play(() => {
-    EvenOffice { manager, ann, .. } = even_office()
+    Office { manager, ann, .. } = new_office(4, [2, 2])
     book_any(ann, tuesday)
     wait_until(monday, "17:30")
     tab = manager.open_tab("/office")
@@ -189,7 +187,7 @@ test "a day is named for new shares of its own weekday, and not for a new name" 
 
 test "from 20:00 today is named, though nobody has booked it" with test_tabs {
   play(() => {
-    manager = even_office().manager
+    manager = new_office(4, [2, 2]).manager
     wait_until(monday, "20:30")
     tab = manager.open_tab("/office")
     tab.type("Desks in the office", "8")
@@ -234,7 +232,7 @@ test "the form names just the open days that a save then leaves with old figures
 ) with test_tabs {
   set_time_limit(5m)
   play(() => {
-    SmallOffice { manager, ann, .. } = small_office()
+    Office { manager, ann, .. } = new_office(2, [1, 1])
     for round in rounds {
       move_clock(1h * round.hours_later)
       wait(3s)
@@ -283,29 +281,26 @@ test "the form names just the open days that a save then leaves with old figures
 
 // ## A share for each weekday
 
-data UnevenOffice { manager: TestClient, people: Map<Text, TestClient> }
+// The shares are those of `uneven_week`. All six have booked these days in March, Sales before
+// Design, and Ann has booked Wednesday the 3rd.
+fn booked_uneven_week(days_of_month: [Int]) -> Office {
+  office = new_office(4, [2, 2])
+  save_plan(office.manager, uneven_week())
+  for day in days_of_month { book_all(sales_first(office).values(), march(day)) }
+  expect book_any(office.ann, march(3)) is :borrow
+  office
+}
 
-// It's 10:00, and the shares are those of `uneven_week`. All six have booked these days in March,
-// Sales before Design, and Ann has booked Wednesday the 3rd.
-fn uneven_office(days_of_month: [Int]) -> UnevenOffice {
-  manager = signed_in("admin")
-  save_plan(manager, uneven_week())
-  var people = Map<Text, TestClient>()
-  for name in "ed flo gus".words() { people[name] = employee(name, sales) }
-  for name in "ann bo cy".words() { people[name] = employee(name, design) }
-  for day in days_of_month {
-    for _, person in people { book_any(person, march(day)) }
-  }
-
-  expect book_any(people["ann"], march(3)) is :borrow
-  wait(1h)
-  UnevenOffice { manager, people }
+fn sales_first(office: Office) -> Map<Text, TestClient> {
+  Office { ann, bo, cy, ed, flo, gus, .. } = office
+  named = [("ed", ed), ("flo", flo), ("gus", gus), ("ann", ann), ("bo", bo), ("cy", cy)]
+  Map.of(named, ((name, person)) => (Text(name), copy person))
 }
 
 // Everyone who has booked, in that order. "+" marks a borrower, and a number is a place on the
 // waiting list.
-fn UnevenOffice.lineup(self, day_of_month: Int) -> Text {
-  shown = @manager.send(Server.roster.of_day(march(day_of_month)))
+fn lineup(office: Office, day_of_month: Int) -> Text {
+  shown = office.manager.send(Server.roster.of_day(march(day_of_month)))
   shown.people
     .map(person => match person.standing {
       :within_share => copy person.name
@@ -315,34 +310,35 @@ fn UnevenOffice.lineup(self, day_of_month: Int) -> Text {
     .join(" ")
 }
 
-fn UnevenOffice.told_of(self, day_of_month: Int) -> Text {
-  told = @people.keys().filter(name => {
-    @people[name].send(Server.notices.mine()).any(notice => notice.date == march(day_of_month))
+fn told_of(office: Office, day_of_month: Int) -> Text {
+  everyone = sales_first(office)
+  told = everyone.keys().filter(name => {
+    everyone[name].send(Server.notices.mine()).any(notice => notice.date == march(day_of_month))
   })
 
   told.join(" ")
 }
 
-fn UnevenOffice.dismiss_notices(self) {
-  for _, person in @people {
+fn dismiss_notices(office: Office) {
+  for _, person in sales_first(office) {
     for notice in person.send(Server.notices.mine()) { person.send(Server.notices.dismiss(notice)) }
   }
 }
 
 test "each day goes by the shares of its own weekday" {
   play(() => {
-    office = uneven_office([2, 4])
-    expect office.lineup(2) == "ed flo1 gus2 ann bo cy" and office.told_of(2) == "flo gus"
-    expect office.lineup(3) == "ann+"
-    expect office.lineup(4) == "ed flo gus1 ann bo cy2" and office.told_of(4) == "gus"
+    office = booked_uneven_week([2, 4])
+    expect lineup(office, 2) == "ed flo1 gus2 ann bo cy" and told_of(office, 2) == "flo gus"
+    expect lineup(office, 3) == "ann+"
+    expect lineup(office, 4) == "ed flo gus1 ann bo cy2" and told_of(office, 4) == "gus"
   })
 }
 
 test "new shares for Tuesdays reach each Tuesday that isn't final, and no other day"
     with test_tabs {
   play(() => {
-    (office, is_late) = (uneven_office([2, 4, 9]), each(false, true))
-    office.dismiss_notices()
+    (office, is_late) = (booked_uneven_week([2, 4, 9]), each(false, true))
+    dismiss_notices(office)
     tab = office.manager.open_tab("/office")
     tab.type("Share of team 1 on Tuesday", "1")
     tab.type("Share of team 2 on Tuesday", "3")
@@ -352,35 +348,35 @@ test "new shares for Tuesdays reach each Tuesday that isn't final, and no other 
     tab.click("Save shares")
 
     for day in if is_late { [9][..] } else { [2, 9][..] } {
-      expect office.lineup(day) == "ed flo gus ann bo1 cy2"
-      expect office.told_of(day) == "flo gus bo cy"
+      expect lineup(office, day) == "ed flo gus ann bo1 cy2"
+      expect told_of(office, day) == "flo gus bo cy"
     }
 
     if is_late {
-      expect office.lineup(2) == "ed flo1 gus2 ann bo cy" and office.told_of(2) == ""
+      expect lineup(office, 2) == "ed flo1 gus2 ann bo cy" and told_of(office, 2) == ""
       teams = office.manager.send(Server.roster.of_day(march(2))).teams
       expect teams.map(team => team.share_use.share) == [3, 1]
     }
 
-    expect office.lineup(3) == "ann+" and office.lineup(4) == "ed flo gus1 ann bo cy2"
+    expect lineup(office, 3) == "ann+" and lineup(office, 4) == "ed flo gus1 ann bo cy2"
     expect tab.count(css(".alert")) == 0
-    expect office.told_of(3) == "" and office.told_of(4) == ""
+    expect told_of(office, 3) == "" and told_of(office, 4) == ""
   })
 }
 
 test "a change of team goes by each day's own shares" {
   play(() => {
-    office = uneven_office([2, 4])
+    office = booked_uneven_week([2, 4])
     change_team(office.manager, "ann", from: design, to: sales)
-    expect office.lineup(2) == "ed flo+ gus1 bo cy ann2"
-    expect office.lineup(3) == "ann"
-    expect office.lineup(4) == "ed flo gus1 bo cy ann2"
+    expect lineup(office, 2) == "ed flo+ gus1 bo cy ann2"
+    expect lineup(office, 3) == "ann"
+    expect lineup(office, 4) == "ed flo gus1 bo cy ann2"
   })
 }
 
 test "new shares for Tuesdays only mail those who move on a Tuesday" {
   play(() => {
-    (office, since) = (uneven_office([2, 4]), checkpoint())
+    (office, since) = (booked_uneven_week([2, 4]), checkpoint())
     save_plan(office.manager, with_shares(uneven_week(), 2, [2, 2]))
     wait(1h)
     mails = since.outgoing_calls("MAIL")
@@ -391,19 +387,19 @@ test "new shares for Tuesdays only mail those who move on a Tuesday" {
 
 test "new shares for another weekday move nobody, even after the clock is set back" {
   play(() => {
-    SmallOffice { manager, bo, cy, .. } = full_office()
+    Office { manager, bo, ed, .. } = full_office()
     wait_until(monday, "17:00")
-    expect book_any(cy, tuesday) is :wait
+    expect book_any(ed, tuesday) is :wait
     divide(manager, 2, [0, 2])
     move_clock(-1h)
     save_plan(manager, with_shares(week_of(2, [0, 2]), 3, [1, 1]))
-    expect standing_on(bo, tuesday) == :borrowing(1) and standing_on(cy, tuesday) == :waiting(1)
+    expect standing_on(bo, tuesday) == :borrowing(1) and standing_on(ed, tuesday) == :waiting(1)
   })
 }
 
 test "two managers race to change different weekdays, and just one weekday changes" {
   play(() => {
-    office = uneven_office([2, 4])
+    office = booked_uneven_week([2, 4])
     savings = [2, 4].map(weekday => {
       Server.office.set_plan(Edit.of(uneven_week(), with_shares(uneven_week(), weekday, [1, 3])))
     })
@@ -414,7 +410,7 @@ test "two managers race to change different weekdays, and just one weekday chang
 
     moved = "ed flo gus ann bo1 cy2"
     expect are_saved[0] != are_saved[1]
-    expect office.lineup(2) == if are_saved[0] { moved } else { "ed flo1 gus2 ann bo cy" }
-    expect office.lineup(4) == if are_saved[1] { moved } else { "ed flo gus1 ann bo cy2" }
+    expect lineup(office, 2) == if are_saved[0] { moved } else { "ed flo1 gus2 ann bo cy" }
+    expect lineup(office, 4) == if are_saved[1] { moved } else { "ed flo gus1 ann bo cy2" }
   })
 }

@@ -4,18 +4,18 @@ import server/scenarios {
 import ./main { play }
 import ./samples { march, tuesday }
 import ./scenes {
-  CrowdedOffice, EvenOffice, SmallOffice, book_all, book_any, cancel_booking, crowded_office,
-  divide, even_office, full_office, reschedule, set_holidays, small_office, standing_on,
+  Office, book_all, book_any, cancel_booking, crowded_office, divide, full_office, new_office,
+  reschedule, set_holidays, standing_on,
 }
 
 with scenarios
 
 test "only the person who loses or gains a desk is mailed" {
   play(() => {
-    (cy, since) = (full_office().cy, checkpoint())
-    book_any(cy, tuesday)
+    (ed, since) = (full_office().ed, checkpoint())
+    book_any(ed, tuesday)
     wait(10s)
-    cancel_booking(cy, tuesday)
+    cancel_booking(ed, tuesday)
     expect since.outgoing_calls("MAIL").size == 1
     wait(5m + 10s)
 
@@ -29,10 +29,10 @@ test "only the person who loses or gains a desk is mailed" {
 
 test "mail that's held up outlasts a restart, and says how things stand when it's sent" {
   play(() => {
-    cy = full_office().cy
+    ed = full_office().ed
     set_peer("smtp", :down)
-    book_any(cy, tuesday)
-    cancel_booking(cy, tuesday)
+    book_any(ed, tuesday)
+    cancel_booking(ed, tuesday)
     wait(10s)
     kill()
     since = checkpoint()
@@ -47,11 +47,11 @@ test "mail that's held up outlasts a restart, and says how things stand when it'
 
 test "booking and canceling over and over doesn't flood a borrower with mail" {
   play(() => {
-    (cy, since) = (full_office().cy, checkpoint())
+    (ed, since) = (full_office().ed, checkpoint())
     for _ in 0..15 {
-      book_any(cy, tuesday)
+      book_any(ed, tuesday)
       wait(1s)
-      cancel_booking(cy, tuesday)
+      cancel_booking(ed, tuesday)
     }
 
     wait(1h)
@@ -61,17 +61,17 @@ test "booking and canceling over and over doesn't flood a borrower with mail" {
 
 test "a mail doesn't overtake an earlier one that the relay is slow to take" {
   play(() => {
-    cy = full_office().cy
+    ed = full_office().ed
 
     // A queue only sends several mails at once after some have gone well.
-    book_any(cy, tuesday)
+    book_any(ed, tuesday)
     wait(1h)
     since = checkpoint()
     set_peer("smtp", :slow(20s))
-    cancel_booking(cy, tuesday)
+    cancel_booking(ed, tuesday)
     wait(1s)
     set_peer("smtp", :ok)
-    book_any(cy, tuesday)
+    book_any(ed, tuesday)
     wait(15s)
     expect since.outgoing_calls("MAIL").size == 1
   })
@@ -79,17 +79,17 @@ test "a mail doesn't overtake an earlier one that the relay is slow to take" {
 
 test "a mail is only held back by a recent one about the same day" {
   play(() => {
-    SmallOffice { ann, bo, cy, .. } = full_office()
+    Office { ann, bo, ed, .. } = full_office()
     book_all([ann, bo], march(3))
     since = checkpoint()
     for date in [march(2), march(3)] {
-      book_any(cy, date)
+      book_any(ed, date)
       wait(10s)
     }
 
     expect since.outgoing_calls("MAIL").size == 2
     wait(5m)
-    cancel_booking(cy, tuesday)
+    cancel_booking(ed, tuesday)
     wait(10s)
     expect since.outgoing_calls("MAIL").size == 3
   })
@@ -97,7 +97,7 @@ test "a mail is only held back by a recent one about the same day" {
 
 type Minutes = Int where 0 <= it <= 7
 
-// To `flip` a day, Cy reclaims Bo's desk or gives it back.
+// To `flip` a day, Ed reclaims Bo's desk or gives it back.
 type Step = flip_tuesday | flip_wednesday | pause(Minutes) | outage
 
 test "mail about a day is five minutes apart, and the last says how things stand" (
@@ -105,7 +105,7 @@ test "mail about a day is five minutes apart, and the last says how things stand
 ) {
   set_time_limit(5m)
   play(() => {
-    SmallOffice { ann, bo, cy, .. } = full_office()
+    Office { ann, bo, ed, .. } = full_office()
     book_all([ann, bo], march(3))
     since = checkpoint()
     var has_desk = Map<Int, Bool>()
@@ -115,9 +115,9 @@ test "mail about a day is five minutes apart, and the last says how things stand
           day_of_month = if step is :flip_tuesday { 2 } else { 3 }
           had_desk = has_desk.get(day_of_month) else true
           if had_desk {
-            book_any(cy, march(day_of_month))
+            book_any(ed, march(day_of_month))
           } else {
-            cancel_booking(cy, march(day_of_month))
+            cancel_booking(ed, march(day_of_month))
           }
 
           has_desk[day_of_month] = not had_desk
@@ -149,7 +149,7 @@ fn warnings(since: Checkpoint) -> List<Text> {
 }
 
 // Flo takes back the desk that Cy was borrowing.
-fn displace_cy(office: EvenOffice, date: Date) {
+fn displace_cy(office: Office, date: Date) {
   for person in [copy office.ann, copy office.bo, copy office.cy, copy office.ed] {
     book_any(person, date)
   }
@@ -159,7 +159,7 @@ fn displace_cy(office: EvenOffice, date: Date) {
 
 test "while the relay works, the log warns of nothing, even while a mail waits" {
   play(() => {
-    (office, since) = (even_office(), checkpoint())
+    (office, since) = (new_office(4, [2, 2]), checkpoint())
     displace_cy(office, march(18))
     wait(1m)
     expect since.outgoing_calls("MAIL cy@example.com").size == 1
@@ -175,7 +175,7 @@ test "while the relay works, the log warns of nothing, even while a mail waits" 
 
 test "a mail outlasts four days without a relay, unless its day is over" {
   play(() => {
-    (office, since) = (even_office(), checkpoint())
+    (office, since) = (new_office(4, [2, 2]), checkpoint())
     set_peer("smtp", :down)
     for date in [march(3), march(18)] { displace_cy(office, date) }
     wait(96h)
@@ -198,19 +198,19 @@ test "a mail outlasts an outage of any length, until its day is over" (
 ) {
   set_time_limit(5m)
   play(() => {
-    SmallOffice { manager, ann, bo, cy } = small_office()
+    Office { manager, ann, bo, ed, .. } = new_office(2, [1, 1])
     reschedule(manager, wanted => { wanted.open_days = [1, 2, 3, 4, 5, 6, 7] })
     date = march(1 + ahead)
     book_all([ann, bo], date)
     if is_held_back {
-      book_any(cy, date)
+      book_any(ed, date)
       wait(10s)
-      cancel_booking(cy, date)
+      cancel_booking(ed, date)
     }
 
     since = checkpoint()
     set_peer("smtp", :down)
-    book_any(cy, date)
+    book_any(ed, date)
     wait(24h * outage + 10m, jumps: 20)
     expect not warnings(since).is_empty()
     if restarts {
@@ -233,9 +233,9 @@ test "a mail outlasts an outage of any length, until its day is over" (
 
 test "an address that the relay refuses is given up on" {
   play(() => {
-    (cy, since) = (full_office().cy, checkpoint())
+    (ed, since) = (full_office().ed, checkpoint())
     set_peer("smtp", :status(550))
-    book_any(cy, tuesday)
+    book_any(ed, tuesday)
     wait(10s)
     set_peer("smtp", :ok)
     wait(1h)
@@ -272,8 +272,8 @@ test "people are mailed just when their outlook changes, and each mail is true w
 ) {
   set_time_limit(5m)
   play(() => {
-    (CrowdedOffice { manager, ann, bo, cy, di }, since) = (crowded_office(), checkpoint())
-    people = [ann, bo, cy, di]
+    (Office { manager, ann, bo, cy, ed, .. }, since) = (crowded_office(), checkpoint())
+    people = [ann, bo, cy, ed]
     var is_holiday = false, opens_tuesdays = true
     var histories = people.map(person => List.filled(1, Spell {
       from: now(),
@@ -314,7 +314,7 @@ test "people are mailed just when their outlook changes, and each mail is true w
 
     wait(6m)
     expect warnings(since) == []
-    for who, name in ["ann", "bo", "cy", "di"] {
+    for who, name in ["ann", "bo", "cy", "ed"] {
       check_mails(since.outgoing_calls("MAIL {name}@example.com"), histories[who])
     }
   })

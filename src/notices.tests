@@ -4,8 +4,8 @@ import server/scenarios { Checkpoint, TestClient, checkpoint, kill, set_peer, st
 import ./main { play }
 import ./samples { march, monday, tuesday, wednesday }
 import ./scenes {
-  CrowdedOffice, SmallOffice, book_any, cancel_booking, crowded_office, divide, full_office,
-  reschedule, set_holidays, standing_on, wait_until,
+  Office, book_any, cancel_booking, crowded_office, divide, full_office, reschedule, set_holidays,
+  standing_on, wait_until,
 }
 
 with scenarios
@@ -16,15 +16,15 @@ fn news_for(person: TestClient) -> List<News> {
 
 test "a borrower is told when they're displaced, and when they have a desk again" with test_tabs {
   play(() => {
-    SmallOffice { ann, bo, cy, .. } = full_office()
+    Office { ann, bo, ed, .. } = full_office()
     tab = bo.open_tab("/")
-    book_any(cy, tuesday)
+    book_any(ed, tuesday)
     wait(3s)
     expect tab.texts(css(".notices a"))
       == ["You no longer have a desk on Tuesday, Mar 2, and are on the waiting list."]
-    expect news_for(ann).is_empty() and news_for(cy).is_empty()
+    expect news_for(ann).is_empty() and news_for(ed).is_empty()
 
-    cancel_booking(cy, tuesday)
+    cancel_booking(ed, tuesday)
     wait(4s)
     expect tab.texts(css(".notices a")) == ["You now have a desk on Tuesday, Mar 2."]
     tab.click("Dismiss the notice for Tuesday, Mar 2")
@@ -34,7 +34,7 @@ test "a borrower is told when they're displaced, and when they have a desk again
 
 test "dismissing an old notice doesn't hide a newer one" {
   play(() => {
-    SmallOffice { manager, bo, .. } = full_office()
+    Office { manager, bo, .. } = full_office()
     divide(manager, 1, [1, 0])
     dismissing = Server.notices.dismiss(bo.send(Server.notices.mine())[0])
     divide(manager, 2, [1, 1])
@@ -45,8 +45,8 @@ test "dismissing an old notice doesn't hide a newer one" {
 
 test "a notice goes when its booking is canceled, or its day is over" {
   play(() => {
-    SmallOffice { bo, cy, .. } = full_office()
-    book_any(cy, tuesday)
+    Office { bo, ed, .. } = full_office()
+    book_any(ed, tuesday)
     expect news_for(bo) == [:moved(false)]
     if each(true, false) { cancel_booking(bo, tuesday) } else { wait_until(wednesday, "01:00") }
     expect news_for(bo).is_empty()
@@ -73,12 +73,12 @@ const closed_mail = "The office is closed on Tuesday, March 2"
 test "everyone who has booked a day hears that it's closed, and no more until it reopens"
     with test_tabs {
   play(() => {
-    (CrowdedOffice { manager, ann, bo, cy, di }, at_first) = (crowded_office(), checkpoint())
+    (Office { manager, ann, bo, cy, ed, .. }, at_first) = (crowded_office(), checkpoint())
     set_holidays(manager, [tuesday])
     wait(10s)
     for name in ["ann", "bo", "cy"] { expect mails_to(name, at_first) == [closed_mail] }
     for person in [copy ann, copy bo, copy cy] { expect notices_of(person) == [closed_notice] }
-    expect mails_to("di", at_first).is_empty() and notices_of(di).is_empty()
+    expect mails_to("ed", at_first).is_empty() and notices_of(ed).is_empty()
 
     since = checkpoint()
     bo.open_tab("/").click("Dismiss the notice for Tuesday, Mar 2")
@@ -106,10 +106,10 @@ test "everyone who has booked a day hears that it's closed, and no more until it
 
 test "a mail that was held back says that its day has since been closed" with test_tabs {
   play(() => {
-    (CrowdedOffice { manager, bo, di, .. }, at_first) = (crowded_office(), checkpoint())
-    book_any(di, tuesday)
+    (Office { manager, bo, ed, .. }, at_first) = (crowded_office(), checkpoint())
+    book_any(ed, tuesday)
     wait(1m)
-    cancel_booking(di, tuesday)
+    cancel_booking(ed, tuesday)
     wait(1m)
     expect mails_to("bo", at_first) == ["You no longer have a desk on Tuesday, March 2"]
 
@@ -130,7 +130,7 @@ test "a mail that was held back says that its day has since been closed" with te
 test "closing a weekday and opening it again is told for each day, even a final one"
     with test_tabs {
   play(() => {
-    (CrowdedOffice { manager, ann, cy, di, .. }, at_first) = (crowded_office(), checkpoint())
+    (Office { manager, ann, cy, ed, .. }, at_first) = (crowded_office(), checkpoint())
     book_any(ann, march(9))
     wait_until(monday, "18:00")
     reschedule(manager, wanted => { wanted.open_days = [1, 3, 4, 5] })
@@ -149,20 +149,20 @@ test "closing a weekday and opening it again is told for each day, even a final 
     expect mails_to("bo", since) == ["{reopened} March 2, and you have a desk"]
     expect mails_to("cy", since) == ["{reopened} March 2, and you're on the waiting list"]
     expect notices_of(cy) == ["{reopened} Mar 2, and you're on the waiting list."]
-    expect book_any(di, tuesday) is :wait
+    expect book_any(ed, tuesday) is :wait
   })
 }
 
 test "someone who moves before they've been mailed of a reopening still hears of it" {
   play(() => {
-    CrowdedOffice { manager, di, .. } = crowded_office()
+    Office { manager, ed, .. } = crowded_office()
     set_holidays(manager, [tuesday])
     wait(1m)
     since = checkpoint()
     set_holidays(manager, [])
-    book_any(di, tuesday)
+    book_any(ed, tuesday)
     wait(6m)
-    cancel_booking(di, tuesday)
+    cancel_booking(ed, tuesday)
     wait(6m)
     expect mails_to("bo", since) == [
       "The office is open again on Tuesday, March 2, and you're on the waiting list",
@@ -173,7 +173,7 @@ test "someone who moves before they've been mailed of a reopening still hears of
 
 test "closing today is told too, through an outage and a restart" {
   play(() => {
-    CrowdedOffice { manager, cy, .. } = crowded_office()
+    Office { manager, cy, .. } = crowded_office()
     wait_until(tuesday, "07:00")
     set_peer("smtp", :down)
     set_holidays(manager, [tuesday])
@@ -190,7 +190,7 @@ test "closing today is told too, through an outage and a restart" {
 
 test "people hear that a day is closed if a new time zone brings it back so" {
   play(() => {
-    CrowdedOffice { manager, bo, .. } = crowded_office()
+    Office { manager, bo, .. } = crowded_office()
     wait_until(wednesday, "01:00")
     reschedule(manager, wanted => { wanted.open_days = [1, 3, 4, 5] })
     expect news_for(bo).is_empty()
@@ -201,7 +201,7 @@ test "people hear that a day is closed if a new time zone brings it back so" {
 
 test "a closure races with a cancellation, and the last word is that the day is closed" {
   play(() => {
-    (CrowdedOffice { manager, ann, cy, .. }, since) = (crowded_office(), checkpoint())
+    (Office { manager, ann, cy, .. }, since) = (crowded_office(), checkpoint())
     _ = simulate(only: [], () => tasks.map_index(2, racer => match racer {
       0 => set_holidays(manager, [tuesday])
       else => cancel_booking(ann, tuesday)

@@ -6,8 +6,7 @@ import ./calendar
 import ./main { play }
 import ./samples { tuesday, uneven_week, week_of, with_shares }
 import ./scenes {
-  CrowdedOffice, book_any, crowded_office, divide, joined, marked, save_plan, set_holidays,
-  signed_in,
+  Office, book_any, crowded_office, divide, joined, marked, save_plan, set_holidays, signed_in,
 }
 
 with scenarios
@@ -197,7 +196,7 @@ fn typed_cutoff(manager: TestClient, cutoff: Str) -> BrowserTab {
 test "a cutoff that would make tomorrow final is only saved if the manager confirms it"
     with test_tabs {
   play(() => {
-    CrowdedOffice { manager, di, .. } = crowded_office()
+    Office { manager, ed, .. } = crowded_office()
     tab = typed_cutoff(manager, "05:00")
     tab.click("Save schedule")
     expect question(tab) == ["Make Tuesday, Mar 2 final now?"]
@@ -210,14 +209,14 @@ test "a cutoff that would make tomorrow final is only saved if the manager confi
     expect saved_hour(manager) == 17 and tab.value("Cutoff on the day before") == "05:00"
     expect not tab.is_visible("The schedule is saved.")
     if each("decline", "confirm") == "decline" {
-      expect book_any(di, tuesday) is :reclaim
+      expect book_any(ed, tuesday) is :reclaim
       return
     }
 
     tab.click("Save schedule")
     tab.click("Save and make final")
     expect saved_hour(manager) == 5 and tab.is_visible("The schedule is saved.")
-    expect book_any(di, tuesday) is :wait
+    expect book_any(ed, tuesday) is :wait
 
     // The form goes on from what was saved.
     tab.type("Cutoff on the day before", "06:00")

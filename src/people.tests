@@ -7,7 +7,7 @@ import ./roles { Role }
 import ./roster
 import ./samples { design, monday, sales, tuesday }
 import ./scenes {
-  SmallOffice, book_any, cancel_call, change_team, disable, divide, employee, full_office, id_of,
+  Office, book_any, cancel_call, change_team, disable, divide, employee, full_office, id_of,
   invited, joined, mailed_code, signed_in, wait_until,
 }
 
@@ -47,7 +47,7 @@ test "a manager can disable another, even the first, but not themselves" with sc
 
 test "a leaver's open screen, password and mailed link all stop working" with scenarios, test_tabs {
   play(() => {
-    SmallOffice { manager, ann, bo, cy } = full_office()
+    Office { manager, ann, bo, ed, .. } = full_office()
     (tab, asked) = (bo.open_tab("/days/{tuesday}"), checkpoint())
     anonymous().send(Server.reset.send_link("bo@example.com"))
     code = mailed_code("bo", asked)
@@ -56,10 +56,10 @@ test "a leaver's open screen, password and mailed link all stop working" with sc
     disable(manager, "bo")
 
     since = checkpoint()
-    book_any(cy, tuesday)
+    book_any(ed, tuesday)
     wait(90s)
-    expect not tab.is_visible("cy") and since.outgoing_calls("MAIL bo@example.com").is_empty()
-    expect ann.open_tab("/days/{tuesday}").is_visible("cy")
+    expect not tab.is_visible("ed") and since.outgoing_calls("MAIL bo@example.com").is_empty()
+    expect ann.open_tab("/days/{tuesday}").is_visible("ed")
     expect bo.send(Server.roster.of_day(tuesday)) fails e and e.kind is :signed_out
     expect bo.send(canceling) fails e and e.kind is :signed_out
     expect anonymous().send(Server.reset.set_password(code, "another-password")) fails _

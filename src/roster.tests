@@ -3,8 +3,8 @@ import server/scenarios { TestClient, wait }
 import ./main { play }
 import ./samples { march, monday, sales, team_of, tuesday, uneven_week, wednesday }
 import ./scenes {
-  EvenOffice, SmallOffice, book_all, book_any, change_team, divide, employee, even_office,
-  full_office, reschedule, save_plan, set_holidays, signed_in, small_office, wait_until,
+  Office, book_all, book_any, change_team, divide, employee, full_office, new_office, reschedule,
+  save_plan, set_holidays, signed_in, wait_until,
 }
 
 with scenarios
@@ -73,7 +73,7 @@ test "a day that nobody has booked can be booked from its screen" with test_tabs
 
 test "a team with a share of 0 is told that it has none, and not that it's used" with test_tabs {
   play(() => {
-    EvenOffice { manager, ann, bo, ed, flo, gus, .. } = even_office()
+    Office { manager, ann, bo, ed, flo, gus, .. } = new_office(4, [2, 2])
     save_plan(manager, uneven_week())
     tab = ann.open_tab("/days/{march(3)}")
     expect advice(tab)
@@ -92,7 +92,7 @@ test "a team with a share of 0 is told that it has none, and not that it's used"
 
 test "after the cutoff too, a share is only used if there is one" with test_tabs {
   play(() => {
-    SmallOffice { manager, ann, bo, .. } = small_office()
+    Office { manager, ann, bo, .. } = new_office(2, [1, 1])
     (share, why) = each((0, "Your team has no share that day"), (1, "Your team's share is used"))
     divide(manager, 2, [share, 1])
     book_any(ann, tuesday)
@@ -105,9 +105,9 @@ const cutoff_and_counts = "hgroup:has(h1) p, .stats dd, .team p, .vacant"
 
 test "a closed day's screen has no cutoff and no counts, until it reopens" with test_tabs {
   play(() => {
-    SmallOffice { manager, bo, cy, .. } = full_office()
+    Office { manager, bo, ed, .. } = full_office()
     if each("in time", "final") == "final" { wait_until(monday, "17:00") }
-    tab = [bo, cy][each(0, 1)].open_tab("/days/{tuesday}")
+    tab = [bo, ed][each(0, 1)].open_tab("/days/{tuesday}")
     while_open = tab.texts(css(cutoff_and_counts))
     expect while_open.size == 8
 
@@ -141,7 +141,7 @@ const standings_and_queues =
 
 test "those who haven't booked a closed day see the plain list, until it reopens" with test_tabs {
   play(() => {
-    EvenOffice { manager, ann, bo, cy, ed, flo, gus } = even_office()
+    Office { manager, ann, bo, cy, ed, flo, gus } = new_office(4, [2, 2])
     book_all([ann, bo, cy, ed, flo], march(3))
     set_holidays(manager, [march(3), march(4)])
     tab = [gus, copy manager][each(0, 1)].open_tab("/days/{march(4)}")
@@ -176,7 +176,7 @@ test "a day that ended closed has the plain list, even for a manager who booked 
 
 test "only a manager sees who came on a day that's over" {
   play(() => {
-    SmallOffice { manager, ann, .. } = full_office()
+    Office { manager, ann, .. } = full_office()
     wait_until(wednesday, "09:00")
     expect manager.send(Server.roster.of_day(tuesday)).people.size == 2
     expect ann.send(Server.roster.of_day(tuesday)) fails e and e.message == "That day has passed."

@@ -20,7 +20,7 @@ import ./people
 import ./reset
 import ./roles { Role }
 import ./roster
-import ./samples { design, march, moment, sales, tuesday, week_of }
+import ./samples { design, march, moment, monday, sales, tuesday, week_of }
 import ./standings { Standing }
 
 // ## People
@@ -85,51 +85,8 @@ pub fn wait_until(date: Date, clock_time: Str, jumps: Int? = none) {
 
 // ## The office
 
-// Ann and Bo are in Design, and Cy is in Sales. There are two desks, and each team has one.
-pub data SmallOffice { manager: TestClient, ann: TestClient, bo: TestClient, cy: TestClient }
-
-pub fn small_office() -> SmallOffice {
-  manager = signed_in("admin")
-  divide(manager, 2, [1, 1])
-  SmallOffice {
-    manager,
-    ann: employee("ann", design),
-    bo: employee("bo", design),
-    cy: employee("cy", sales),
-  }
-}
-
-// On Tuesday Ann has Design's desk, and Bo is borrowing the other.
-pub fn full_office() -> SmallOffice {
-  people = small_office()
-  expect book_any(people.ann, tuesday) is :share and book_any(people.bo, tuesday) is :borrow
-  people
-}
-
-pub data CrowdedOffice {
-  manager: TestClient,
-  ann: TestClient,
-  bo: TestClient,
-  cy: TestClient,
-  di: TestClient,
-}
-
-// It's 10:00. On Tuesday Ann is within Design's share, Bo is borrowing, and Cy, who is in Design
-// too, is waiting. Di is in Sales, and hasn't booked.
-pub fn crowded_office() -> CrowdedOffice {
-  manager = signed_in("admin")
-  divide(manager, 2, [1, 1])
-  (ann, bo, cy) = (employee("ann", design), employee("bo", design), employee("cy", design))
-  expect book_any(ann, tuesday) is :share
-    and book_any(bo, tuesday) is :borrow
-    and book_any(cy, tuesday) is :wait
-  di = employee("di", sales)
-  wait(1h)
-  CrowdedOffice { manager, ann, bo, cy, di }
-}
-
-// Ann, Bo and Cy are in Design, and Ed, Flo and Gus in Sales. Each team has two of the four desks.
-pub data EvenOffice {
+// Ann, Bo and Cy are in Design, and Ed, Flo and Gus are in Sales.
+pub data Office {
   manager: TestClient,
   ann: TestClient,
   bo: TestClient,
@@ -139,36 +96,47 @@ pub data EvenOffice {
   gus: TestClient,
 }
 
-// It's 10:00.
-pub fn even_office() -> EvenOffice {
+// It's 10:00 on Monday, and nobody has booked. The office is on UTC, is open from Monday to Friday,
+// and has a cutoff of 17:00. `shares` are those of Design and Sales, on every weekday.
+pub fn new_office(desks: Int, shares: [Int]) -> Office {
   manager = signed_in("admin")
-  divide(manager, 4, [2, 2])
+  divide(manager, desks, shares)
   (ann, bo, cy) = (employee("ann", design), employee("bo", design), employee("cy", design))
   (ed, flo, gus) = (employee("ed", sales), employee("flo", sales), employee("gus", sales))
-  wait(1h)
-  EvenOffice { manager, ann, bo, cy, ed, flo, gus }
+  wait_until(monday, "10:00")
+  Office { manager, ann, bo, cy, ed, flo, gus }
+}
+
+// Each team has one of two desks. On Tuesday Ann has Design's, and Bo is borrowing the other.
+pub fn full_office() -> Office {
+  full = new_office(2, [1, 1])
+  expect book_any(full.ann, tuesday) is :share and book_any(full.bo, tuesday) is :borrow
+  full
+}
+
+// The same, with Cy waiting too.
+pub fn crowded_office() -> Office {
+  crowded = full_office()
+  expect book_any(crowded.cy, tuesday) is :wait
+  crowded
 }
 
 // Returns the manager, at 22:00 on Friday, March 26. There have been four desks since March 1, with
-// two in each team's share.
+// two in each team's share, and Di is in Design too.
 pub fn after_four_weeks() -> TestClient {
-  manager = signed_in("admin")
-  divide(manager, 4, [2, 2])
-  designers = List.filled_by(4, i => employee("d{i}", design))
-  sellers = List.filled_by(3, i => employee("s{i}", sales))
+  Office { ann, bo, cy, ed, flo, gus, .. } = new_office(4, [2, 2])
+  (designers, sellers) = ([ann, bo, cy, employee("di", design)], [ed, flo, gus])
   for week in 0..4 {
     bookings = [([1, 2, 2, 2][week], 2), ([4, 4, 3, 3][week], 1), (2, 2), (2, 3)]
     for offset, (by_design, by_sales) in bookings {
-      for person in designers[..by_design] + sellers[..by_sales] {
-        book_any(person, march(1 + week * 7 + offset))
-      }
+      book_all(designers[..by_design] + sellers[..by_sales], march(1 + week * 7 + offset))
     }
   }
 
   // The Fridays, which nobody booked, are recorded each evening.
-  for week in 0..4 {
-    wait(if week == 0 { 24h * 4 + 10h } else { 24h * 7 - 3h }, jumps: 20)
-    wait(3h, jumps: 20)
+  for day in [5, 12, 19, 26] {
+    wait_until(march(day), "19:00", jumps: 20)
+    wait_until(march(day), "22:00", jumps: 20)
   }
 
   signed_in("admin")

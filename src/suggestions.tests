@@ -7,7 +7,7 @@ import ./office
 import ./roster
 import ./samples { march, week_of, with_shares }
 import ./scenes {
-  after_four_weeks, book_any, employee, marked, reschedule, save_plan, signed_in, small_office,
+  after_four_weeks, book_any, employee, marked, new_office, reschedule, save_plan, signed_in,
 }
 
 // Each team is its present share, its bookings and the days that count for it.
@@ -93,7 +93,7 @@ test "each weekday is worked out by itself, and nothing is saved" with scenarios
 test "only a manager can get a suggestion" with scenarios {
   play(() => {
     asking = Server.suggestions.from_usage(:four_weeks)
-    expect small_office().ann.send(asking) fails e and e.kind is :forbidden
+    expect new_office(2, [1, 1]).ann.send(asking) fails e and e.kind is :forbidden
   })
 }
 
@@ -152,7 +152,7 @@ test "a suggestion fills in the form, and changes nothing if the manager leaves"
 test "a suggestion goes by the chosen period" with scenarios, test_tabs {
   play(() => {
     manager = after_four_weeks()
-    book_any(signed_in("s0"), march(29))
+    book_any(signed_in("ed"), march(29))
     tab = manager.open_tab("/usage")
     tab.click("Booked ahead")
     tab.click("Suggest shares")
@@ -166,7 +166,7 @@ test "a suggestion warns of lost desks, and can be saved as it is or edited"
     with scenarios, test_tabs {
   play(() => {
     (manager, is_edited) = (after_four_weeks(), each(false, true))
-    for name in "s0 s1 d0 d1 d2".words() { book_any(signed_in(name), march(30)) }
+    for name in "ed flo ann bo cy".words() { book_any(signed_in(name), march(30)) }
     tab = manager.open_tab("/usage/suggestion/four_weeks")
     expect tab.texts(css(".alert li")) == ["1 person on Tuesday, Mar 30"]
 
@@ -212,7 +212,7 @@ test "a suggestion that's left open doesn't undo another manager's shares"
 
 test "an employee can't open a suggestion" with scenarios, test_tabs {
   play(() => {
-    tab = small_office().ann.open_tab("/usage/suggestion/four_weeks")
+    tab = new_office(2, [1, 1]).ann.open_tab("/usage/suggestion/four_weeks")
     expect tab.count(css("form")) == 0 and tab.is_visible("Go to the calendar")
   })
 }

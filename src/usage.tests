@@ -6,8 +6,8 @@ import ./main { play }
 import ./roster
 import ./samples { booked_day, cutoff, design, march, monday, sales, support, tuesday, week_of }
 import ./scenes {
-  EvenOffice, SmallOffice, after_four_weeks, book_all, book_any, divide, employee, even_office,
-  full_office, reschedule, set_holidays, small_office, wait_until,
+  Office, after_four_weeks, book_all, book_any, divide, employee, full_office, new_office,
+  reschedule, set_holidays, wait_until,
 }
 
 test "a habit is at least twice, and at least two days in five" {
@@ -65,7 +65,7 @@ test "a day is judged by its own shares, and only for the teams that it had" {
 test "a new team's borrowing counts on a day that was final before the team was made"
     with scenarios {
   play(() => {
-    SmallOffice { manager, ann, .. } = small_office()
+    Office { manager, ann, .. } = new_office(2, [1, 1])
     book_any(ann, march(1))
     divide(manager, 3, [1, 1, 1])
     expect book_any(employee("di", support), march(1)) is :borrow
@@ -83,8 +83,8 @@ test "a desk that a team asked for too late wasn't left empty by them" {
 test "open days that nobody booked count, weekends don't, and old notices are dropped"
     with scenarios {
   play(() => {
-    SmallOffice { manager, ann, cy, .. } = full_office()
-    book_any(cy, tuesday)
+    Office { manager, ann, ed, .. } = full_office()
+    book_any(ed, tuesday)
     expect stored_rows("notices").size == 1
     wait_until(march(8), "09:00", jumps: 200)
     expect manager.send(Server.usage.report(:two_weeks)).dates == march(1).through(march(5))
@@ -96,9 +96,9 @@ test "open days that nobody booked count, weekends don't, and old notices are dr
 test "no team leaves desks empty on a day that was closed, though someone had booked it"
     with scenarios {
   play(() => {
-    SmallOffice { manager, ann, cy, .. } = small_office()
+    Office { manager, ann, ed, .. } = new_office(2, [1, 1])
     for date in march(1).through(march(5)) { book_any(ann, date) }
-    for date in march(1).through(march(3)) { book_any(cy, date) }
+    for date in march(1).through(march(3)) { book_any(ed, date) }
     reschedule(manager, wanted => { wanted.open_days = [1, 2, 3] })
     wait_until(march(6), "09:00", jumps: 200)
     teams = manager.send(Server.usage.report(:two_weeks)).teams
@@ -108,7 +108,7 @@ test "no team leaves desks empty on a day that was closed, though someone had bo
 
 test "closing a weekday doesn't erase the times that it stood empty" with scenarios {
   play(() => {
-    manager = small_office().manager
+    manager = new_office(2, [1, 1]).manager
     wait_until(tuesday, "09:00", jumps: 200)
     reschedule(manager, wanted => { wanted.open_days = [2, 3, 4, 5] })
     expect manager.send(Server.usage.report(:two_weeks)).dates == [march(1)]
@@ -123,7 +123,7 @@ test "a day counts if it was open when it ended, whatever is closed before or af
 ) with scenarios {
   set_time_limit(5m)
   play(() => {
-    SmallOffice { manager, ann, .. } = small_office()
+    Office { manager, ann, .. } = new_office(2, [1, 1])
     dates = march(1).through(march(3))
     var closed = [false; 3], booked = [false; 3], counted = List<Date>()
     for today, morning in mornings {
@@ -155,7 +155,7 @@ fn move_to_new_york(manager: TestClient) {
 
 test "a day that a new time zone brings back open is counted" with scenarios, test_tabs {
   play(() => {
-    EvenOffice { manager, ann, bo, cy, .. } = even_office()
+    Office { manager, ann, bo, cy, .. } = new_office(4, [2, 2])
     book_any(ann, march(1))
     set_holidays(manager, [march(1)])
     wait_until(tuesday, "01:00")
@@ -175,7 +175,7 @@ test "a day that a new time zone brings back open is counted" with scenarios, te
 
 test "a day that a new time zone brings back closed isn't counted" with scenarios, test_tabs {
   play(() => {
-    EvenOffice { manager, ann, .. } = even_office()
+    Office { manager, ann, .. } = new_office(4, [2, 2])
     book_any(ann, march(1))
     wait_until(tuesday, "01:00")
     set_holidays(manager, [march(1)])
@@ -191,7 +191,7 @@ test "a day that a new time zone brings back closed isn't counted" with scenario
 
 test "a save that ends a day by its time zone comes too late to close or reopen it" with scenarios {
   play(() => {
-    (EvenOffice { manager, ann, .. }, was_open) = (even_office(), each(false, true))
+    (Office { manager, ann, .. }, was_open) = (new_office(4, [2, 2]), each(false, true))
     book_any(ann, march(1))
     if not was_open { set_holidays(manager, [march(1)]) }
     wait_until(monday, "18:00")
@@ -214,7 +214,7 @@ test "a day goes by whether it was closed when it last ended, whatever the time 
 ) with scenarios {
   set_time_limit(5m)
   play(() => {
-    SmallOffice { manager, ann, .. } = small_office()
+    Office { manager, ann, .. } = new_office(2, [1, 1])
     dates = march(1).through(march(3))
     for date in dates { book_any(ann, date) }
 
@@ -253,14 +253,14 @@ fn weekday_row(tab: BrowserTab, row: Int, part: Str) -> Text {
 test "a manager sees who keeps borrowing, and who keeps leaving desks empty"
     with scenarios, test_tabs {
   play(() => {
-    SmallOffice { manager, ann, bo, cy } = small_office()
-    (di, ed) = (employee("di", design), employee("ed", design))
+    Office { manager, ann, bo, cy, ed, .. } = new_office(2, [1, 1])
+    di = employee("di", design)
     divide(manager, 4, [1, 3])
 
     // Design has 3, 2 and 2 desks, with one person left waiting. Sales has 1, 0 and 1.
-    book_all([copy ann, copy bo, di, ed, copy cy], march(2))
+    book_all([copy ann, copy bo, cy, di, copy ed], march(2))
     book_all([copy ann, copy bo], march(3))
-    book_all([copy ann, bo, cy], march(4))
+    book_all([copy ann, bo, ed], march(4))
 
     // Nobody came on Monday or Friday, and next week is yet to come.
     book_any(ann, march(8))
@@ -333,7 +333,7 @@ test "a manager sees each team's share and average bookings for each weekday"
 test "a closed weekday is left out of the table, unless a day of it counts"
     with scenarios, test_tabs {
   play(() => {
-    SmallOffice { manager, ann, .. } = small_office()
+    Office { manager, ann, .. } = new_office(2, [1, 1])
     book_any(ann, march(1))
     wait_until(tuesday, "00:00")
     reschedule(manager, wanted => { wanted.open_days = [3, 6] })
@@ -345,7 +345,7 @@ test "a closed weekday is left out of the table, unless a day of it counts"
 
 test "a new office has no usage to show" with scenarios, test_tabs {
   play(() => {
-    expect small_office().manager
+    expect new_office(2, [1, 1]).manager
       .open_tab("/usage")
       .is_visible("There are no bookings in this period yet.")
   })
