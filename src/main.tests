@@ -23,29 +23,26 @@ fn play_on(files: [(Str, [u8])], scene: fn()) {
   scenarios.run(main, settings: settings, files: files, scene)
 }
 
-fn with_zeros(log: [u8], size: Int) -> List<u8> {
-  concat([log, List.filled(size - log.size, u8(0))])
+// The same, on the data that an earlier build saved. Its log, state.1, was `log_size` bytes long,
+// and is kept without the zeros at its end.
+fn play_on_old_data(folder: [(Str, [u8])], log_size: Int, scene: fn()) {
+  restored = folder.map(((name, bytes)) => {
+    zeros = if name == "state.1" { log_size - bytes.size } else { 0 }
+    ("data/{name}", concat([bytes, List.filled(zeros, u8(0))]))
+  })
+
+  var files = List<(Str, [u8])>()
+  for (path, bytes) in restored { files.push((path, bytes)) }
+  play_on(files, scene)
 }
 
 // A scene saved these when a team had one share for the whole week. Design had three of the four
 // desks, and Sales one. Ann, Ed and Flo booked March 1, Ann, Bo, Cy, Ed and Flo booked the 4th, and
-// the server was stopped on the 2nd. The zeros at the end of state.1 are left off.
-const old_head: [u8] = embed "../test/one_share_data/state.0"
-const old_log: [u8] = embed "../test/one_share_data/state.1"
-const old_end: [u8] = embed "../test/one_share_data/state.end"
-const old_repeats: [u8] = embed "../test/one_share_data/state.repeats"
-const old_log_size = 81_920
+// the server was stopped on the 2nd.
+const one_share_data = embed "../test/one_share_data/"
 
 test "data with one share for each team opens with that share on every weekday" with scenarios {
-  log = with_zeros(old_log, old_log_size)
-  files: [(Str, [u8])] = [
-    ("data/state.0", old_head),
-    ("data/state.1", log),
-    ("data/state.end", old_end),
-    ("data/state.repeats", old_repeats),
-  ]
-
-  play_on(files, () => {
+  play_on_old_data(one_share_data, log_size: 81_920, () => {
     since = checkpoint()
     wait(25h)
     manager = signed_in("admin")
@@ -78,22 +75,10 @@ test "data with one share for each team opens with that share on every weekday" 
 // A scene saved these when a pause between mails was a job, and a cancellation didn't say who had
 // desks. Ann had just given up her desk for March 3, and Cy had been mailed that it was his. Bo had
 // been mailed that he'd lost his for the 4th, and the news that he had it back was being held.
-const paused_head: [u8] = embed "../test/paused_mail_data/state.0"
-const paused_log: [u8] = embed "../test/paused_mail_data/state.1"
-const paused_end: [u8] = embed "../test/paused_mail_data/state.end"
-const paused_repeats: [u8] = embed "../test/paused_mail_data/state.repeats"
-const paused_log_size = 73_728
+const paused_mail_data = embed "../test/paused_mail_data/"
 
 test "after an upgrade, held mail goes once, and an earlier undo displaces nobody" with scenarios {
-  log = with_zeros(paused_log, paused_log_size)
-  files: [(Str, [u8])] = [
-    ("data/state.0", paused_head),
-    ("data/state.1", log),
-    ("data/state.end", paused_end),
-    ("data/state.repeats", paused_repeats),
-  ]
-
-  play_on(files, () => {
+  play_on_old_data(paused_mail_data, log_size: 73_728, () => {
     // Each scene numbers its calls' keys from the start, and the data remembers the last one's.
     (since, ann) = (checkpoint(), signed_in("ann").with_header("idempotency-key", "upgraded"))
     shown = offered_undo(ann, march(3)) else panic("no undo is offered")

@@ -9,8 +9,22 @@ import ./samples {
 // The rules are run on January 1, 1970.
 const tomorrow = Date { year: 1970, month: 1, day: 2 }
 
-// Returns the rule that stops `user_id` from making this edit, if any does.
-// Tomorrow is full, with d2 and then s2 borrowing from Support.
+// Returns the first rule that stops `user_id` from making this edit to `before`, if any does.
+fn broken_from(
+  before: State,
+  user_id: Str,
+  now: Moment,
+  manager_id: Str = "meg",
+  make_edit: fn(edit State),
+) -> Text? {
+  role = if user_id == manager_id { Role.manager } else { Role.employee }
+  var after = copy before, tx = saved_state.fake_tx(user_id, now, role.rank())
+  make_edit(edit after)
+  saved_state.run_rules(before, after, edit tx)
+  tx.broken_rule.map(rule => "{rule.text()}")
+}
+
+// The same, in an office where tomorrow is full, with d2 and then s2 borrowing from Support.
 fn broken_rule(
   user_id: Str,
   now: Moment = in_time,
@@ -21,12 +35,7 @@ fn broken_rule(
   var before = State { plan: week_of(4, [1, 1, 2]) }
   for name in "d1 d2 d3 s1 s2 u1".words() { before.memberships.put(name, team_of(name)) }
   before.days.put(tomorrow, booked_day(4, [1, 1, 2], "d1 d2 s1 s2 {waiting}"))
-
-  role = if user_id == manager_id { Role.manager } else { Role.employee }
-  var after = copy before, tx = saved_state.fake_tx(user_id, now, role.rank())
-  make_edit(edit after)
-  saved_state.run_rules(before, after, edit tx)
-  tx.broken_rule.map(rule => "{rule.text()}")
+  broken_from(before, user_id, now, manager_id, make_edit)
 }
 
 fn broken_day_rule(user_id: Str, now: Moment = in_time, make_edit: fn(edit Day)) -> Text? {
@@ -298,10 +307,8 @@ test "a day that's behind the office, since the clock was set back, can still be
   var before = State { plan: week_of(9, [3, 3, 3]) }
   before.memberships.put("d1", design)
   before.days.put(tomorrow, booked_day(4, [1, 1, 2], ""))
-  var after = copy before, tx = saved_state.fake_tx("d1", in_time)
-  after.days.put(tomorrow, booked_day(4, [1, 1, 2], "d1"))
-  saved_state.run_rules(before, after, edit tx)
-  expect tx.broken_rule is none
+  booked = booked_day(4, [1, 1, 2], "d1")
+  expect broken_from(before, "d1", in_time, db => db.days.put(tomorrow, booked)) is none
 }
 
 test "a day that's over never changes" {
@@ -405,11 +412,7 @@ fn broken_after_cancel(
     desk_holders,
   })
 
-  role = if user_id == "meg" { Role.manager } else { Role.employee }
-  var after = copy before, tx = saved_state.fake_tx(user_id else name, now, role.rank())
-  make_edit(edit after, booking)
-  saved_state.run_rules(before, after, edit tx)
-  tx.broken_rule.map(rule => "{rule.text()}")
+  broken_from(before, user_id else name, now, db => make_edit(edit db, booking))
 }
 
 fn force_undo(edit db: State, booking: Booking, position: Int, displacing: Int? = none) {
