@@ -133,6 +133,24 @@ test "an undo is refused while the day is closed, and works again if it reopens 
   })
 }
 
+test "a refusal gives the five minutes first, then a change of team, and then a closure" {
+  play(() => {
+    Office { manager, ann, bo, cy, .. } = new_office(4, [2, 2])
+    book_all([copy ann, copy bo, copy cy], thursday)
+    (anns, bos) = (cancel_with_undo(ann, thursday), cancel_with_undo(bo, thursday))
+    change_team(manager, "ann", from: design, to: sales)
+    set_holidays(manager, [thursday])
+    expect press_undo(ann, anns) fails e
+      and e.message == "Your team has changed since you canceled, so that can't be undone."
+    expect press_undo(bo, bos) fails e and e.message == "The office is closed that day."
+    expect book_any(cy, thursday) fails e and e.message == "The office is closed that day."
+
+    wait(5m)
+    expect press_undo(ann, anns) fails e
+      and e.message == "A cancellation can only be undone for five minutes."
+  })
+}
+
 test "an undo is refused, and isn't offered, once the day is over" {
   play(() => {
     manager = new_office(4, [2, 2]).manager

@@ -9,11 +9,11 @@ import ./notices
 import ./office
 import ./roster
 import ./samples {
-  design, march, monday, sales, support, tuesday, uneven_week, week_of, with_shares,
+  design, march, monday, sales, support, thursday, tuesday, uneven_week, week_of, with_shares,
 }
 import ./scenes {
-  Office, book_all, book_any, cancel_booking, change_team, disable, divide, full_office, new_office,
-  position_on, reschedule, save_plan, set_holidays, standing_on, wait_until,
+  Office, book_all, book_any, cancel_booking, change_team, disable, divide, full_office, kept_days,
+  new_office, position_on, reschedule, save_plan, set_holidays, shares_on, standing_on, wait_until,
 }
 
 with scenarios
@@ -138,8 +138,6 @@ test "a leaver's desk isn't taken away after the cutoff" {
 
 // ## Days that keep their figures
 
-fn kept_days(tab: BrowserTab) -> List<Text> { tab.texts(css(".kept li")) }
-
 fn type_figures(tab: BrowserTab, desks: Int, shares: [Int], when: Str = "all week") {
   tab.type("Desks in the office", "{desks}")
   for i, share in shares { tab.type("Share of team {i + 1} {when}", "{share}") }
@@ -194,6 +192,38 @@ test "from 20:00 today is named, though nobody has booked it" with test_tabs {
     expect kept_days(tab) == ["Monday, Mar 1 keeps its 4 desks, with none taken"]
     tab.click("Save shares")
     expect desks_on(manager, 1) == 4 and desks_on(manager, 2) == 8
+  })
+}
+
+test "a final day is named for a team that's removed, and goes on showing it" with test_tabs {
+  play(() => {
+    Office { manager, ed, .. } = new_office(4, [2, 2])
+    for date in [monday, thursday] { book_any(ed, date) }
+    for name in ["ed", "flo", "gus"] { change_team(manager, name, from: sales, to: design) }
+    tab = manager.open_tab("/office")
+    tab.click("Remove team 2")
+    expect kept_days(tab) == ["Monday, Mar 1 keeps its 4 desks, with 1 taken"]
+    tab.click("Save shares")
+
+    cards = css(".team :is(h3, p, li div span)")
+    tab.visit("/days/{monday}")
+    expect tab.texts(cards)
+      == ["Design", "Share of 2, 2 unused", "Sales", "Share of 2, 1 unused", "ed"]
+    tab.visit("/days/{thursday}")
+    expect tab.texts(cards) == ["Design", "Share of 2, 1 unused", "ed"]
+  })
+}
+
+test "a closed day isn't named, and nobody who waits counts as having taken a desk" with test_tabs {
+  play(() => {
+    Office { manager, ann, bo, .. } = new_office(1, [1, 0])
+    expect book_any(ann, monday) is :share and book_any(bo, monday) is :wait
+    book_any(ann, tuesday)
+    set_holidays(manager, [tuesday])
+    wait_until(monday, "18:00")
+    tab = manager.open_tab("/office")
+    tab.type("Desks in the office", "2")
+    expect tab.texts(css(".alert li")) == ["Monday, Mar 1 keeps its 1 desk, with 1 taken"]
   })
 }
 
@@ -354,8 +384,7 @@ test "new shares for Tuesdays reach each Tuesday that isn't final, and no other 
 
     if is_late {
       expect lineup(office, 2) == "ed flo1 gus2 ann bo cy" and told_of(office, 2) == ""
-      teams = office.manager.send(Server.roster.of_day(march(2))).teams
-      expect teams.map(team => team.share_use.share) == [3, 1]
+      expect shares_on(office.manager, tuesday) == [3, 1]
     }
 
     expect lineup(office, 3) == "ann+" and lineup(office, 4) == "ed flo gus1 ann bo cy2"

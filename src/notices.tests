@@ -4,8 +4,8 @@ import server/scenarios { Checkpoint, TestClient, checkpoint, kill, set_peer, st
 import ./main { play }
 import ./samples { march, monday, tuesday, wednesday }
 import ./scenes {
-  Office, book_any, cancel_booking, crowded_office, divide, full_office, reschedule, set_holidays,
-  standing_on, wait_until,
+  Office, book_all, book_any, cancel_booking, crowded_office, disable, divide, full_office,
+  new_office, reschedule, set_holidays, standing_on, wait_until,
 }
 
 with scenarios
@@ -185,6 +185,23 @@ test "closing today is told too, through an outage and a restart" {
     wait(10m)
     for name in ["ann", "bo", "cy"] { expect mails_to(name, since) == [closed_mail] }
     expect news_for(cy) == [:closed]
+  })
+}
+
+test "a leaver who still has a desk is told of a closure, and one who was waiting isn't" {
+  play(() => {
+    Office { manager, ann, bo, cy, ed, flo, .. } = new_office(4, [2, 2])
+    book_all([ann, bo, ed, flo], monday)
+    expect book_any(cy, monday) is :wait
+    since = checkpoint()
+    for name in ["ann", "cy"] { disable(manager, name) }
+    set_holidays(manager, [monday])
+    wait(1h)
+    for name in ["ann", "bo", "ed", "flo"] {
+      expect mails_to(name, since) == ["The office is closed on Monday, March 1"]
+    }
+
+    for name in ["cy", "gus"] { expect mails_to(name, since).is_empty() }
   })
 }
 

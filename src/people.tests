@@ -8,7 +8,7 @@ import ./roster
 import ./samples { design, monday, sales, tuesday }
 import ./scenes {
   Office, book_any, cancel_call, change_team, disable, divide, employee, full_office, id_of,
-  invited, joined, mailed_code, signed_in, wait_until,
+  invited, joined, mailed_code, new_office, signed_in, wait_until,
 }
 
 test "a manager invites someone as a manager, demotes them, and disables them"
@@ -103,6 +103,21 @@ test "nothing is left of an invitation that another has replaced" with scenarios
       listed = manager.send(Server.people.list()).filter(person => person.is_invited)
       expect listed.map(it => (copy it.name, it.role, it.team_id)) == [(Text(name), role, team_id)]
     }
+  })
+}
+
+test "withdrawing an invitation takes them off the list, and ends their link"
+    with scenarios, test_tabs {
+  play(() => {
+    (manager, since) = (new_office(4, [2, 2]).manager, checkpoint())
+    manager.send(Server.people.invite("di", "di@example.com", :employee, sales))
+    code = mailed_code("di", since)
+    tab = manager.open_tab("/people")
+    tab.click("Change di@example.com")
+    tab.click("Withdraw invitation")
+    expect tab.texts(css("td strong")) == ["ann", "bo", "cy", "ed", "flo", "gus", "Office manager"]
+    expect anonymous().send(Server.reset.set_password(code, "a-password")) fails e
+      and e.message == "This link has been used or has expired."
   })
 }
 

@@ -1,7 +1,7 @@
 import test_tabs { BrowserTab, css }
 import server/scenarios { TestClient, wait }
 import ./main { play }
-import ./samples { march, monday, sales, team_of, tuesday, uneven_week, wednesday }
+import ./samples { march, monday, sales, team_of, thursday, tuesday, uneven_week, wednesday }
 import ./scenes {
   Office, book_all, book_any, change_team, divide, employee, full_office, new_office, reschedule,
   save_plan, set_holidays, signed_in, wait_until,
@@ -68,6 +68,16 @@ test "a day that nobody has booked can be booked from its screen" with test_tabs
     tab.click("Book a desk on Wed, Mar 3")
     expect advice(tab) == "Nobody can displace you."
     expect tab.texts(css(".stats dd")) == ["2", "1", "0", "0"]
+  })
+}
+
+test "each unused desk has a tile, unless a team has more than twelve" with test_tabs {
+  play(() => {
+    ann = new_office(26, [13, 13]).ann
+    book_any(ann, thursday)
+    tab = ann.open_tab("/days/{thursday}")
+    expect tab.texts(css(".team :is(h3, .vacant)")).join(", ")
+      == "Design, {["Unused share"; 12].join(", ")}, Sales, 13 unused"
   })
 }
 

@@ -228,12 +228,16 @@ pub fn offered_undo(person: TestClient, date: Date) -> OwnCancellation? {
   person.send(Server.roster.of_day(date)).summary.undo
 }
 
+pub fn shares_on(person: TestClient, date: Date) -> List<Int> {
+  person.send(Server.roster.of_day(date)).teams.map(team => team.share_use.share)
+}
+
 // Returns the lines and the button on the card for a day in March.
 pub fn card(tab: BrowserTab, day_of_month: Int) -> List<Text> {
   tab.texts(css(".day:has([href='/days/{march(day_of_month)}']) :is(p, button)"))
 }
 
-// Each marked share, as what it is now and what it was.
+// Each share that's marked on the shares form, as what it is now and what it was.
 pub fn marked(tab: BrowserTab) -> List<Text> {
   var found = List<Text>()
   for number in 1..=tab.count(css(".share-row.team")) {
@@ -246,3 +250,6 @@ pub fn marked(tab: BrowserTab) -> List<Text> {
 
   found
 }
+
+// The shares form's lines about the days that will keep their figures.
+pub fn kept_days(tab: BrowserTab) -> List<Text> { tab.texts(css(".kept li")) }

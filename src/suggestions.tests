@@ -4,10 +4,10 @@ import ../share/plan { Plan, Team }
 import ../share/week_plan { all_week }
 import ./main { play }
 import ./office
-import ./roster
-import ./samples { march, week_of, with_shares }
+import ./samples { march, monday, tuesday, week_of, with_shares }
 import ./scenes {
-  after_four_weeks, book_any, employee, marked, new_office, reschedule, save_plan, signed_in,
+  Office, after_four_weeks, book_any, employee, kept_days, marked, new_office, reschedule,
+  save_plan, shares_on, signed_in, wait_until,
 }
 
 // Each team is its present share, its bookings and the days that count for it.
@@ -140,8 +140,7 @@ test "a suggestion fills in the form, and changes nothing if the manager leaves"
 
     tab.type("Share of team 1 on Friday", "0")
     tab.click(each("Leave without saving", "Calendar"))
-    teams = manager.send(Server.roster.of_day(march(30))).teams
-    expect teams.map(team => team.share_use.share) == [2, 2]
+    expect shares_on(manager, march(30)) == [2, 2]
     expect manager.send(Server.office.current_plan()) == week_of(4, [2, 2])
 
     tab.click("Office")
@@ -183,6 +182,22 @@ test "a suggestion warns of lost desks, and can be saved as it is or edited"
     tab.visit("/usage")
     expect tab.texts(css(".by-weekday tbody tr:first-child .share"))[..2]
       == ["Share of 2", "Share of 3"]
+  })
+}
+
+test "a suggestion names a day that will keep its figures" with scenarios, test_tabs {
+  play(() => {
+    Office { manager, ann, .. } = new_office(4, [2, 2])
+    book_any(ann, tuesday)
+    wait_until(monday, "17:30")
+    tab = manager.open_tab("/usage")
+    tab.click("Booked ahead")
+    tab.click("Suggest shares")
+    expect marked(tab) == ["1 Tuesday: 4, was 2", "2 Tuesday: 0, was 2"]
+    expect kept_days(tab) == ["Tuesday, Mar 2 keeps its 4 desks, with 1 taken"]
+
+    tab.click("Save shares")
+    expect shares_on(manager, tuesday) == [2, 2] and shares_on(manager, march(9)) == [4, 0]
   })
 }
 

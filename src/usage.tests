@@ -4,7 +4,9 @@ import ../share/schedule { Holiday }
 import ./calendar
 import ./main { play }
 import ./roster
-import ./samples { booked_day, cutoff, design, march, monday, sales, support, tuesday, week_of }
+import ./samples {
+  booked_day, cutoff, design, march, monday, sales, support, thursday, tuesday, wednesday, week_of,
+}
 import ./scenes {
   Office, after_four_weeks, book_all, book_any, divide, employee, full_office, new_office,
   reschedule, set_holidays, wait_until,
@@ -290,6 +292,12 @@ test "a manager sees who keeps borrowing, and who keeps leaving desks empty"
   })
 }
 
+fn booked_ahead(manager: TestClient) -> BrowserTab {
+  tab = manager.open_tab("/usage")
+  tab.click("Booked ahead")
+  tab
+}
+
 fn listed(tab: BrowserTab, habit: Str) -> List<Text> { tab.texts(css(".habit.{habit} li div > *")) }
 
 test "a manager sees on which weekdays each team borrows, leaves desks empty or is turned away"
@@ -306,6 +314,42 @@ test "a manager sees on which weekdays each team borrows, leaves desks empty or 
       "Sales", "On 4 of 20 days, 4 bookings in all", "Regularly on Thursdays",
       "Design", "On 2 of 20 days, 2 bookings in all", "Regularly on Tuesdays",
     ]
+  })
+}
+
+test "the teams that are turned away are listed by days, and not by bookings"
+    with scenarios, test_tabs {
+  play(() => {
+    Office { manager, ann, bo, cy, ed, .. } = new_office(1, [0, 0])
+    for date in [tuesday, wednesday, thursday] { book_all([copy ann, copy ed], date) }
+    for date in [tuesday, wednesday] { book_all([copy bo, copy cy], date) }
+    expect listed(booked_ahead(manager), "turned-away") == [
+      "Sales",
+      "On 3 of 3 days, 3 bookings in all",
+      "Design",
+      "On 2 of 3 days, 4 bookings in all",
+    ]
+  })
+}
+
+test "the teams that borrow are listed by desks, and not by days" with scenarios, test_tabs {
+  play(() => {
+    Office { manager, ann, ed, flo, .. } = new_office(6, [0, 0])
+    for date in [tuesday, wednesday, thursday] { book_any(ann, date) }
+    for date in [tuesday, wednesday] { book_all([copy ed, copy flo], date) }
+    expect listed(booked_ahead(manager), "borrowed")
+      == ["Sales", "On 2 of 3 days, 4 desks in all", "Design", "On 3 of 3 days, 3 desks in all"]
+  })
+}
+
+test "the teams that leave desks empty are listed by desks, and not by days"
+    with scenarios, test_tabs {
+  play(() => {
+    Office { manager, ann, ed, flo, gus, .. } = new_office(6, [2, 3])
+    for date in [tuesday, wednesday, thursday] { book_any(ann, date) }
+    book_all([ed, flo, gus], thursday)
+    expect listed(booked_ahead(manager), "unused")
+      == ["Sales", "On 2 of 3 days, 6 desks in all", "Design", "On 3 of 3 days, 3 desks in all"]
   })
 }
 
