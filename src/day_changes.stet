@@ -1,10 +1,8 @@
-// The ways in which a saved day may change. `State.rules` tests each of these on every save.
+// The ways in which a saved day may change. store_rules.stet tests each of these on every save.
 import ../share/plan { Plan, TeamId }
 import ./day { Booking, Day }
 import ./day_moves
-import ./day_rules {
-  desks_taken, honors_shares, keeps_desks, is_in_share, must_give_way, over_share,
-}
+import ./day_rules { desks_taken, honors_shares, keeps_desks, must_give_way, over_share }
 
 // `leaver_id` is whoever may give up their own desk in this change, if anyone may.
 pub fn respects_cutoff(before: Day?, after: Day?, leaver_id: Str?, now: Moment) -> Bool {
@@ -22,9 +20,27 @@ pub fn keeps_shares(before: Day?, after: Day?, now: Moment) -> Bool {
   now >= saved.cutoff or honors_shares(saved) or (before is some(was) and not honors_shares(was))
 }
 
+// Desks are lost and gained in turn. This judges by where everyone ends up, and not by who made the
+// change or why, so it fits any change.
 pub fn moves_fairly(before: Day?, after: Day?) -> Bool {
   (was, saved) = (before else return true, after else return true)
   saved.bookings == was.bookings or day_moves.are_fair(was, saved)
+}
+
+// What a booking has to meet besides `moves_fairly`, judged by the day as it was. Anyone who is
+// left waiting for a desk that they had is the one borrower whose turn it was, in an office that
+// was full, and whoever made the change had share left. `team_id` is their team.
+pub fn displaces_only_to_reclaim(before: Day?, after: Day?, team_id: TeamId?) -> Bool {
+  was = before else return true
+  saved = after else return true
+  is_full = desks_taken(was.bookings) >= was.plan.desks
+  may_displace = is_full and team_id is some(id) and over_share(was, id) < 0
+  waiting = Set.of(saved.bookings.filter(it => it.seat is not :desk).map(it => copy it.person_id))
+  every position, booking in was.bookings {
+    booking.seat is not :desk
+      or not waiting.has(booking.person_id)
+      or (may_displace and must_give_way(was, position))
+  }
 }
 
 // The shares count too, since they decide who is next in line.
@@ -90,29 +106,4 @@ fn bookers(on: Day?, leaving_out: Size? = none) -> List<(Text, TeamId)> {
   var found = (on else return []).bookings.map(booking => (copy booking.person_id, booking.team_id))
   if leaving_out is some(position) { found.remove(position) }
   found
-}
-
-// `team_id` is the team of whoever made the change.
-pub fn displaces_fairly(before: Day?, after: Day?, team_id: TeamId?) -> Bool {
-  was = before else return true
-  saved = after else return true
-  is_full = desks_taken(was.bookings) >= was.plan.desks
-  may_displace = is_full and team_id is some(id) and over_share(was, id) < 0
-  waiting = Set.of(saved.bookings.filter(it => it.seat is not :desk).map(it => copy it.person_id))
-  every position, booking in was.bookings {
-    booking.seat is not :desk
-      or not waiting.has(booking.person_id)
-      or (may_displace and must_give_way(was, position))
-  }
-}
-
-// An undo only displaces someone who was already borrowing, and only for a booking that's within
-// the share. `moves_fairly` says whose turn it is.
-pub fn undoes_fairly(before: Day?, after: Day?, restored: Size) -> Bool {
-  (was, saved) = (before else return true, after else return true)
-  is_full = desks_taken(was.bookings) >= was.plan.desks
-  may_displace = is_full and is_in_share(saved, restored, saved.bookings[restored].team_id)
-  saved.bookings.all(booking => {
-    not day_moves.lost_desk(was, booking) or (may_displace and over_share(was, booking.team_id) > 0)
-  })
 }

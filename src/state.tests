@@ -1,5 +1,5 @@
-// These tests break each rule in `State.rules` on purpose. The mutations never do, so nothing else
-// would notice if a rule were weakened or removed.
+// These tests break each rule in store_rules.stet on purpose. The mutations never do, so nothing
+// else would notice if a rule were weakened or removed.
 import ./day
 import ./samples {
   booked_day, cancel_for, cutoff, design, in_time, plan_of, sales, support, team_of, week_of,
@@ -50,7 +50,7 @@ fn force_booking(
   now: Moment = in_time,
 ) {
   if displacing is some(position) { saved.bookings[position].seat = :displaced }
-  saved.bookings.push(day.Booking {
+  saved.bookings.push(Booking {
     person_id: name,
     team_id: team_of(name),
     booked_at: now,
@@ -220,7 +220,7 @@ test "a booking that's made afresh can't go ahead of earlier ones" {
   position = each(0..4)
   broken = broken_by_move(saved => {
     moved = saved.bookings.remove(1)
-    saved.bookings.insert(position, day.Booking {
+    saved.bookings.insert(position, Booking {
       ..moved,
       team_id: support,
       number: saved.next_number,
@@ -455,7 +455,7 @@ test "a booking is only put back in its own place" {
 }
 
 test "an undo only displaces a borrower, for someone within the share" {
-  rule = "only the borrower whose turn it is can be displaced"
+  rule = "an undo only displaces a borrower, for someone within the share"
   expect broken_after_cancel("d1 d2 d3 s1 s2", "d1", (db, it) => force_undo(edit db, it, 0, 4))
     is none
   expect broken_after_cancel("d1 d2 s1 u1 d3", "d1", (db, it) => force_undo(edit db, it, 0, 4))

@@ -1,9 +1,9 @@
-// What an undo may bring back. `State.rules` tests each of these on every save. They share no code
-// with cancellations.stet, so that one slip can't change both.
+// What an undo may bring back, and whom it may displace. store_rules.stet tests each of these on
+// every save. They share no code with cancellations.stet, so that one slip can't change both.
 import time { Date }
 import ./day { Booking, Day }
 import ./day_moves { is_same, lost_desk }
-import ./day_rules { has_booked, over_share }
+import ./day_rules { desks_taken, has_booked, is_in_share, over_share }
 import ./state { Cancellation, State }
 
 // Whether this is the user's own booking as it was when they canceled it, and they may still undo.
@@ -26,6 +26,19 @@ pub fn may_put_back(
 pub fn put_back(before: State, user_id: Str, date: Date, saved: Day?, now: Moment) -> Size? {
   if not before.cancellations.has((user_id, date)) { return none }
   (try saved).bookings.find_where(booking => may_put_back(before, user_id, date, booking, now))
+}
+
+// What an undo has to meet besides `day_changes.moves_fairly`. That counts the desk that's put
+// back, so it would let an undo displace the teammate who moved into the share. This asks that the
+// loser's team was over its share already, the office was full, and the booking is within the
+// share.
+pub fn displaces_only_borrowers(before: Day?, after: Day?, restored: Size) -> Bool {
+  (was, saved) = (before else return true, after else return true)
+  is_full = desks_taken(was.bookings) >= was.plan.desks
+  may_displace = is_full and is_in_share(saved, restored, saved.bookings[restored].team_id)
+  saved.bookings.all(booking => {
+    not lost_desk(was, booking) or (may_displace and over_share(was, booking.team_id) > 0)
+  })
 }
 
 // Unless the team has share left, whoever loses a desk to an undo had none just before the
