@@ -95,9 +95,11 @@ export mutation undo(
 
 const too_late = "A cancellation can only be undone for five minutes."
 
-table explain(refusal: UndoRefusal) -> Str {
-  :bystander_has_desk => "The office is full, and someone else would lose their desk, so that can't be undone. You can join the waiting list."
-  :teammate_has_desk  => "The office is full, and an undo can't take a desk from the teammate who now has your place. You can join the waiting list."
+fn explain(refusal: UndoRefusal) -> Str {
+  match refusal {
+    :displaces_bystander => "The office is full, and someone else would lose their desk, so that can't be undone. You can join the waiting list."
+    :displaces_teammate_in_share | :waits_behind_later_teammate => "The office is full, and an undo can't take a desk from the teammate who now has your place. You can join the waiting list."
+  }
 }
 
 fn why_not(db: State, date: Date, last: Cancellation, now: Moment) -> Str? {

@@ -380,7 +380,7 @@ test "an undo that would displace a teammate changes nothing, and can be tried a
     book_all([copy ann, bo, ed, copy flo, copy cy], thursday)
     shown = cancel_with_undo(ann, thursday)
     day = manager.send(Server.roster.of_day(thursday))
-    expect press_undo(ann, shown) fails e and e.message == explain(:teammate_has_desk)
+    expect press_undo(ann, shown) fails e and e.message == explain(:displaces_teammate_in_share)
     expect manager.send(Server.roster.of_day(thursday)) == day
 
     cancel_with_undo(flo, thursday)

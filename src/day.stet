@@ -56,8 +56,12 @@ pub Day is store.Row {
 // What someone would get by booking now. To `reclaim` is to displace a borrower.
 pub type Offer = share | reclaim | borrow | wait
 
-// Whose desk stands in the way of an undo. A `bystander` had theirs just before the cancellation.
-pub type UndoRefusal = bystander_has_desk | teammate_has_desk
+// Why a booking can't be put back in a full office. A bystander had a desk just before the
+// cancellation, and the teammate in the share has moved into it since.
+pub type UndoRefusal =
+  | displaces_bystander
+  | displaces_teammate_in_share
+  | waits_behind_later_teammate
 
 pub fn Booking.has_desk(self) -> Bool { @seat is :desk }
 
@@ -263,7 +267,7 @@ pub fn Day.cancel(edit self, person_id: Str) {
 // Puts a canceled booking back in its place in the order, and returns that position, or else fails
 // and changes nothing. `desk_holders` has everyone who had a desk just before the cancellation.
 pub fn Day.restore(edit self, canceled: Booking, desk_holders: [Text], now: Moment) -> Size {
-  require @position_of(canceled.person_id) is none
+  proved require @position_of(canceled.person_id) is none
   spec was = old self
   spec was_full = desks_taken(was.bookings) >= was.plan.desks
   spec may_displace = was_full and now < was.cutoff
@@ -307,48 +311,69 @@ pub fn Day.restore(edit self, canceled: Booking, desk_holders: [Text], now: Mome
     }
   }
 
-  position = @bookings.find_where(booking => booking.number > canceled.number) else @bookings.size
-  desks_ahead = @used_before(position, canceled.team_id)
-  (is_full, is_final) = (@free_desks() <= 0, @is_final(now))
-  reclaims = is_full and not is_final and desks_ahead < @plan.share_of(canceled.team_id)
-  gets_desk = reclaims or not is_full
+  position = @place_for(canceled)
+  reclaims = @may_reclaim_at(position, canceled.team_id, now)
+  seat = if reclaims { Seat.desk } else { @seat_without_displacing(canceled, position, now) }
+  var crowded = copy self
+  crowded.bookings.insert(position, Booking { ..canceled, seat })
+  loser: Size? = if reclaims {
+    @loser_to_undo(crowded, canceled.team_id, desk_holders)
+  } else {
+    none
+  }
+
+  // Nothing is changed until it's known that the undo isn't refused.
+  spec before_displacing = crowded
+  self = crowded
+  if loser is some(at) { @bookings[at].seat = :displaced }
+  proof undo_proofs.putting_back(was, before_displacing, self, position, loser)
+  position
+}
+
+fn Day.place_for(self, canceled: Booking) -> Size {
+  @bookings.find_where(booking => booking.number > canceled.number) else @bookings.size
+}
+
+// Whether a booking that's put back here has to displace someone, and may.
+fn Day.may_reclaim_at(self, position: Size, team_id: TeamId, now: Moment) -> Bool {
+  require position <= @bookings.size
+
+  @free_desks() <= 0
+    and not @is_final(now)
+    and @used_before(position, team_id) < @plan.share_of(team_id)
+}
+
+// A free desk, or else the waiting list, where someone who had been displaced is shown so again.
+fn Day.seat_without_displacing(self, canceled: Booking, position: Size, now: Moment) -> Seat {
+  require position <= @bookings.size
+
+  if @free_desks() > 0 { return :desk }
 
   // Until the cutoff a team's desks go to those who booked first, yet a borrower displaces nobody.
-  if not gets_desk and not is_final and desks_ahead < @used_by(canceled.team_id) {
-    fail UndoRefusal.teammate_has_desk
+  if not @is_final(now) and @used_before(position, canceled.team_id) < @used_by(canceled.team_id) {
+    fail UndoRefusal.waits_behind_later_teammate
   }
 
-  var restored = copy self
-  seat = if gets_desk {
-    Seat.desk
-  } else if canceled.has_desk() {
-    Seat.waiting
-  } else {
-    canceled.seat
+  if canceled.has_desk() { :waiting } else { canceled.seat }
+}
+
+// Returns the position of whoever gives way in `crowded`, which is this day with one of the team's
+// bookings put back at a desk.
+fn Day.loser_to_undo(self, crowded: Day, team_id: TeamId, desk_holders: [Text]) -> Size {
+  proved require desks_taken(crowded.bookings) > crowded.plan.desks
+  claim never panics
+
+  proof day_proofs.desks_fit(crowded)
+  position = crowded.next_to_displace() else panic("the office is over full, so someone borrows")
+  loser = crowded.bookings[position]
+
+  // With the share used, a new booking would displace nobody, so this only takes a desk back.
+  if @excess(team_id) >= 0 and desk_holders.has(loser.person_id) {
+    fail UndoRefusal.displaces_bystander
   }
 
-  restored.bookings.insert(position, Booking { ..canceled, seat })
-  spec crowded = restored
-  prove undo_proofs.only_inserts(was, crowded, position)
-  if reclaims {
-    proof day_proofs.shares_fit(restored, 0)
-    loser = restored.next_to_displace() else panic("the office is over full, so someone borrows")
-    proof undo_proofs.loser_is_someone_else(was, crowded, position, loser)
-
-    // With the share used, a new booking would displace nobody, so this only takes a desk back.
-    if @excess(canceled.team_id) >= 0 and desk_holders.has(restored.bookings[loser].person_id) {
-      fail UndoRefusal.bystander_has_desk
-    }
-
-    // The teammate who moved into the share can go back to borrowing, but can't lose their desk.
-    if @excess(restored.bookings[loser].team_id) <= 0 { fail UndoRefusal.teammate_has_desk }
-    restored.displace_one()
-    proof undo_proofs.reclaiming(was, crowded, restored, position, loser)
-  } else {
-    proof undo_proofs.moving_nobody(was, restored, position)
-  }
-
-  self = restored
+  // The teammate who moved into the share can go back to borrowing, but can't lose their desk.
+  if @excess(loser.team_id) <= 0 { fail UndoRefusal.displaces_teammate_in_share }
   position
 }
 
@@ -418,7 +443,7 @@ pub fn Day.replan(edit self, take new_plan: Plan) {
   while @free_desks() < 0 {
     invariant has_displaced(was, self) and (nobody_lost(was, self) or @free_desks() <= 0)
 
-    proof day_proofs.shares_fit(self, 0)
+    proof day_proofs.desks_fit(self)
     spec earlier = self
     @displace_one()
     proof day_moves_proofs.displacing_one(was, earlier, self)

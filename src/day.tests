@@ -129,12 +129,12 @@ test "an undo doesn't displace the teammate who moved into the share" {
   expect desks_after_undo(
     booked_day(2, [1, 1], "d1 s1 d2"),
     "d1",
-  ) fails UndoRefusal.teammate_has_desk
+  ) fails UndoRefusal.displaces_teammate_in_share
   expect desks_after_undo(
     booked_day(2, [1, 1], "d1 d2"),
     "d1",
     newcomers: "s1",
-  ) fails UndoRefusal.bystander_has_desk
+  ) fails UndoRefusal.displaces_bystander
   expect desks_after_undo(booked_day(2, [1, 1], "d1 s1 d2"), "d1", now: cutoff) == "s1 d2"
 }
 
@@ -149,12 +149,12 @@ test "the desk that's put back counts toward how far its team is over" {
   expect desks_after_undo(
     booked_day(4, [1, 1], "d1 d2 d3 s1 s2"),
     "d1",
-  ) fails UndoRefusal.bystander_has_desk
+  ) fails UndoRefusal.displaces_bystander
 }
 
 test "until the cutoff, an undo leaves nobody waiting behind a teammate who booked later" {
   day = booked_day(2, [1, 0], "d1 d2 d3")
-  expect desks_after_undo(day, "d2") fails UndoRefusal.teammate_has_desk
+  expect desks_after_undo(day, "d2") fails UndoRefusal.waits_behind_later_teammate
   expect desks_after_undo(day, "d2", now: cutoff) == "d1 d3"
 }
 

@@ -3,18 +3,28 @@ import ../share/plan { Team, TeamId }
 import ./day { Booking, Day }
 import ./day_rules { desks_held, desks_taken, over_share }
 
-// If nobody is borrowing, the office has room for everyone at a desk, and for the rest of any
-// team's share. So if it hasn't, somebody is borrowing.
-pub proof fn shares_fit(on: Day, team_id: TeamId) {
-  spec nobody_borrows = every booking in on.bookings {
+pub spec fn nobody_borrows(on: Day) -> Bool {
+  every booking in on.bookings {
     booking.seat is not :desk or over_share(on, booking.team_id) <= 0
   }
+}
 
-  claim if nobody_borrows {
+// If nobody is borrowing, the office has room for everyone at a desk. So if it's over full,
+// somebody is borrowing.
+pub proof fn desks_fit(on: Day) {
+  claim if nobody_borrows(on) { desks_taken(on.bookings) <= on.plan.desks }
+
+  if nobody_borrows(on) { each_desk_uses_a_share(on.bookings, on.plan.teams) }
+}
+
+// It has room for the rest of a team's share too. So if it's full while the team has share left,
+// somebody is borrowing.
+pub proof fn shares_fit(on: Day, team_id: TeamId) {
+  claim if nobody_borrows(on) {
     desks_taken(on.bookings) + max(0, -over_share(on, team_id)) <= on.plan.desks
   }
 
-  if nobody_borrows { each_desk_uses_a_share(on.bookings, on.plan.teams) }
+  if nobody_borrows(on) { each_desk_uses_a_share(on.bookings, on.plan.teams) }
 }
 
 spec fn shares_left(bookings: [Booking], teams: [Team]) -> Int {

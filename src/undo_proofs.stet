@@ -36,6 +36,41 @@ pub spec fn only_inserts(before: Day, after: Day, position: Size) -> Bool {
     }
 }
 
+// `crowded` has the booking put back at `position`, and `after` then has any `loser` displaced.
+pub proof fn putting_back(before: Day, crowded: Day, after: Day, position: Size, loser: Size?) {
+  require only_inserts(before, crowded, position) and identical(after.plan, before.plan)
+
+  spec added = crowded.bookings[position]
+  spec ahead = desks_held(before.bookings[..position], added.team_id)
+
+  require if loser is some(at) {
+    added.seat is :desk
+      and is_in_share(before, position, added.team_id)
+      and must_give_way(crowded, at)
+      and moves_one(crowded, after, at)
+  } else {
+    identical(after, crowded)
+      and (added.seat is :desk) == (desks_taken(before.bookings) < before.plan.desks)
+  }
+
+  claim loser != position
+  claim if is_sound(before) { day_moves.are_fair(before, after) }
+  claim if is_sound(before)
+      and honors_shares(before)
+      and (added.seat is :desk
+        or ahead
+          >= max(before.plan.share_of(added.team_id), desks_held(before.bookings, added.team_id))) {
+    honors_shares(after)
+  }
+
+  if loser is some(at) {
+    loser_is_someone_else(before, crowded, position, at)
+    reclaiming(before, crowded, after, position, at)
+  } else {
+    moving_nobody(before, after, position)
+  }
+}
+
 spec fn has_desk_from(on: Day, position: Int, team_id: TeamId) -> Bool {
   any i, it in on.bookings { i >= position and it.seat is :desk and it.team_id == team_id }
 }
@@ -51,7 +86,7 @@ proof fn later_desks(on: Day, position: Size, team_id: TeamId) {
 }
 
 // If their team is then over its share, a teammate who booked later has a desk, and goes first.
-pub proof fn loser_is_someone_else(before: Day, crowded: Day, position: Size, loser: Size) {
+proof fn loser_is_someone_else(before: Day, crowded: Day, position: Size, loser: Size) {
   require only_inserts(before, crowded, position) and must_give_way(crowded, loser)
   require is_in_share(before, position, crowded.bookings[position].team_id)
   claim loser != position
@@ -59,7 +94,7 @@ pub proof fn loser_is_someone_else(before: Day, crowded: Day, position: Size, lo
   later_desks(before, position, crowded.bookings[position].team_id)
 }
 
-pub proof fn reclaiming(before: Day, crowded: Day, after: Day, position: Size, loser: Size) {
+proof fn reclaiming(before: Day, crowded: Day, after: Day, position: Size, loser: Size) {
   require only_inserts(before, crowded, position) and crowded.bookings[position].seat is :desk
   require is_in_share(before, position, crowded.bookings[position].team_id)
   require must_give_way(crowded, loser) and loser != position and moves_one(crowded, after, loser)
@@ -85,7 +120,7 @@ pub proof fn reclaiming(before: Day, crowded: Day, after: Day, position: Size, l
     <= desks_held(crowded.bookings[..position], team_id)
 }
 
-pub proof fn moving_nobody(before: Day, after: Day, position: Size) {
+proof fn moving_nobody(before: Day, after: Day, position: Size) {
   require only_inserts(before, after, position)
 
   spec added = after.bookings[position]
