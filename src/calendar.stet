@@ -40,7 +40,7 @@ export query upcoming(user: User, db: State, now: Now) -> Calendar {
   claim if succeeds and not access.is_manager(user) { db.memberships.has(user.id) }
 
   viewer = access.viewer(db, user, now)
-  dates = viewer.today.through(office_time.last_bookable(viewer.today))
+  dates = office_time.bookable_dates(viewer.today)
   days = dates.map(date => summarize(db, viewer, date, viewer.day_to_show(db, date)))
   Calendar { today: viewer.today, schedule: db.schedule, days }
 }

@@ -139,7 +139,9 @@ fn Change.apply(self, edit booked: Day, date: Date, now: Moment) {
   }
 }
 
-// Returns none if the change leaves this date's weekday as it was.
+// Returns none if the change leaves this date's weekday as it was. Any difference counts, even in a
+// team's name, since a day's copy has to equal the office's plan. The form's warning, in
+// shares.stet, only goes by the figures.
 pub fn new_plan_for(date: Date, earlier: WeekPlan, wanted: WeekPlan) -> Plan? {
   new_plan = wanted.on(date.weekday())
   if new_plan == earlier.on(date.weekday()) { none } else { new_plan }

@@ -1,19 +1,18 @@
 // What a manager's changes do to days that people have already booked.
 import calls { Edit }
 import tasks
-import test_tabs { BrowserTab, css }
+import test_tabs { css }
 import server/scenarios { TestClient, checkpoint, move_clock, wait }
-import ./calendar
 import ./main { play }
 import ./notices
 import ./office
 import ./roster
 import ./samples {
-  design, march, monday, sales, support, thursday, tuesday, uneven_week, week_of, with_shares,
+  design, march, monday, sales, support, tuesday, uneven_week, week_of, with_shares,
 }
 import ./scenes {
-  Office, book_all, book_any, cancel_booking, change_team, disable, divide, full_office, kept_days,
-  new_office, position_on, reschedule, save_plan, set_holidays, shares_on, standing_on, wait_until,
+  Office, book_all, book_any, cancel_booking, change_team, disable, divide, full_office, new_office,
+  position_on, reschedule, save_plan, shares_on, standing_on, wait_until,
 }
 
 with scenarios
@@ -29,33 +28,6 @@ test "a new plan reaches the days ahead, but not one that's final" {
     wait_until(monday, "17:00")
     divide(manager, 1, [1, 0])
     expect standing_on(bo, tuesday) == :borrowing(1) and standing_on(bo, march(3)) == :waiting(1)
-  })
-}
-
-test "a manager is warned of the desks that a plan would take away" with test_tabs {
-  play(() => {
-    Office { manager, ann, bo, ed, .. } = full_office()
-    for person in [ann, bo, ed] {
-      for date in [march(3), march(4)] { book_any(person, date) }
-    }
-
-    wait_until(monday, "17:00")
-    tab = manager.open_tab("/office")
-    tab.type("Desks in the office", "3")
-    tab.type("Share of team 2 all week", "0")
-    kept: List<Text> = [
-      "These days are past their cutoff, so saving this won't change their desks or shares:",
-      "Tuesday, Mar 2 keeps its 2 desks, with 2 taken",
-    ]
-
-    expect tab.texts(css(".alert :is(p, li)")) == kept
-    tab.type("Desks in the office", "1")
-    expect tab.texts(css(".alert :is(p, li)"))
-      == [
-        "Saving this moves people from their desks to the waiting list:",
-        "1 person on Wednesday, Mar 3",
-        "1 person on Thursday, Mar 4",
-      ] + kept
   })
 }
 
@@ -133,179 +105,6 @@ test "a leaver's desk isn't taken away after the cutoff" {
     wait_until(monday, "17:00")
     disable(manager, "bo")
     expect book_any(ed, tuesday) is :wait
-  })
-}
-
-// ## Days that keep their figures
-
-fn type_figures(tab: BrowserTab, desks: Int, shares: [Int], when: Str = "all week") {
-  tab.type("Desks in the office", "{desks}")
-  for i, share in shares { tab.type("Share of team {i + 1} {when}", "{share}") }
-}
-
-fn desks_on(manager: TestClient, day_of_month: Int) -> Int {
-  manager.send(Server.roster.of_day(march(day_of_month))).summary.desks
-}
-
-test "the form names a day that will keep its desks, until it has the new figures" with test_tabs {
-  play(() => {
-    Office { manager, ann, .. } = new_office(4, [2, 2])
-    book_any(ann, tuesday)
-    wait_until(monday, "17:30")
-    tab = manager.open_tab("/office")
-    type_figures(tab, 2, [1, 1])
-    expect tab.texts(css(".alert :is(p, li)")) == [
-      "These days are past their cutoff, so saving this won't change their desks or shares:",
-      "Tuesday, Mar 2 keeps its 4 desks, with 1 taken",
-    ]
-
-    tab.click("Save shares")
-    expect desks_on(manager, 2) == 4 and desks_on(manager, 3) == 2
-    expect tab.count(css(".alert")) == 0
-    type_figures(tab, 4, [2, 2])
-    expect tab.count(css(".alert")) == 0
-  })
-}
-
-test "a day is named for new shares of its own weekday, and not for a new name" with test_tabs {
-  play(() => {
-    Office { manager, ann, .. } = new_office(4, [2, 2])
-    book_any(ann, tuesday)
-    wait_until(monday, "17:30")
-    tab = manager.open_tab("/office")
-    type_figures(tab, 4, [3, 1], "on Wednesday")
-    tab.type("Name of team 1", "Drawing")
-    tab.click("Add a team")
-    tab.type("Name of team 3", "Support")
-    expect kept_days(tab).is_empty()
-    type_figures(tab, 4, [3, 1], "on Tuesday")
-    expect kept_days(tab) == ["Tuesday, Mar 2 keeps its 4 desks, with 1 taken"]
-  })
-}
-
-test "from 20:00 today is named, though nobody has booked it" with test_tabs {
-  play(() => {
-    manager = new_office(4, [2, 2]).manager
-    wait_until(monday, "20:30")
-    tab = manager.open_tab("/office")
-    tab.type("Desks in the office", "8")
-    expect kept_days(tab) == ["Monday, Mar 1 keeps its 4 desks, with none taken"]
-    tab.click("Save shares")
-    expect desks_on(manager, 1) == 4 and desks_on(manager, 2) == 8
-  })
-}
-
-test "a final day is named for a team that's removed, and goes on showing it" with test_tabs {
-  play(() => {
-    Office { manager, ed, .. } = new_office(4, [2, 2])
-    for date in [monday, thursday] { book_any(ed, date) }
-    for name in ["ed", "flo", "gus"] { change_team(manager, name, from: sales, to: design) }
-    tab = manager.open_tab("/office")
-    tab.click("Remove team 2")
-    expect kept_days(tab) == ["Monday, Mar 1 keeps its 4 desks, with 1 taken"]
-    tab.click("Save shares")
-
-    cards = css(".team :is(h3, p, li div span)")
-    tab.visit("/days/{monday}")
-    expect tab.texts(cards)
-      == ["Design", "Share of 2, 2 unused", "Sales", "Share of 2, 1 unused", "ed"]
-    tab.visit("/days/{thursday}")
-    expect tab.texts(cards) == ["Design", "Share of 2, 1 unused", "ed"]
-  })
-}
-
-test "a closed day isn't named, and nobody who waits counts as having taken a desk" with test_tabs {
-  play(() => {
-    Office { manager, ann, bo, .. } = new_office(1, [1, 0])
-    expect book_any(ann, monday) is :share and book_any(bo, monday) is :wait
-    book_any(ann, tuesday)
-    set_holidays(manager, [tuesday])
-    wait_until(monday, "18:00")
-    tab = manager.open_tab("/office")
-    tab.type("Desks in the office", "2")
-    expect tab.texts(css(".alert li")) == ["Monday, Mar 1 keeps its 1 desk, with 1 taken"]
-  })
-}
-
-test "a form that's left open names a day once its cutoff passes" with test_tabs {
-  play(() => {
-    manager = full_office().manager
-    wait_until(monday, "16:59")
-    tab = manager.open_tab("/office")
-    tab.type("Desks in the office", "3")
-    expect kept_days(tab).is_empty()
-    wait(1m + 10s)
-    expect kept_days(tab) == ["Tuesday, Mar 2 keeps its 2 desks, with 2 taken"]
-  })
-}
-
-type Few = Int where 0 <= it <= 2
-type Hours = Int where 0 <= it <= 14
-
-// Some hours on, Ann books a day and the manager may close one. The manager then types new figures,
-// with the shares for one day's weekday or else for all week. Days count from today.
-data Round {
-  hours_later: Hours,
-  booked: Few,
-  closed: Few?,
-  has_spare: Bool,
-  gives_sales_more: Bool,
-  reshared: Few?,
-}
-
-fn figures_of(daily: Plan) -> (Int, List<Int>) {
-  (daily.desks, daily.teams.map(it => Int(it.share)))
-}
-
-test "the form names just the open days that a save then leaves with old figures" (
-  rounds: [Round; 3],
-) with test_tabs {
-  set_time_limit(5m)
-  play(() => {
-    Office { manager, ann, .. } = new_office(2, [1, 1])
-    for round in rounds {
-      move_clock(1h * round.hours_later)
-      wait(3s)
-      dates = manager.send(Server.calendar.upcoming()).days[..4].map(it => it.date)
-      if position_on(ann, dates[round.booked]) is :offered(_) { book_any(ann, dates[round.booked]) }
-      if round.closed is some(i) {
-        set_holidays(manager, [dates[i]])
-      } else {
-        set_holidays(manager, [])
-      }
-
-      (earlier, tab) = (manager.send(Server.office.current_plan()), manager.open_tab("/office"))
-      weekday_names: [Str] = ["Monday", "Tuesday", "Wednesday", "Thursday", "Friday"]
-      when = round.reshared.map(i => "on {weekday_names[dates[i].weekday() - 1]}") else "all week"
-      type_figures(
-        tab,
-        2 + Int(round.has_spare),
-        if round.gives_sales_more { [0, 2] } else { [1, 1] },
-        when,
-      )
-      named = kept_days(tab)
-      tab.click("Save shares")
-      expect tab.is_visible("The shares are saved.")
-      tab.close()
-
-      saved = manager.send(Server.office.current_plan())
-      var left_behind = List<Text>()
-      for date in dates {
-        shown = manager.send(Server.roster.of_day(date))
-        (desks, taken) = (shown.summary.desks, shown.summary.desks - shown.summary.free)
-        wanted = figures_of(saved.on(date.weekday()))
-        if shown.summary.is_open
-            and wanted != figures_of(earlier.on(date.weekday()))
-            and wanted != (desks, shown.teams.map(team => team.share_use.share)) {
-          day = "{weekday_names[date.weekday() - 1]}, Mar {date.day}"
-          left_behind.push(
-            "{day} keeps its {desks} desks, with {if taken == 0 { "none" } else { "{taken}" }} taken"
-          )
-        }
-      }
-
-      expect named == left_behind
-    }
   })
 }
 

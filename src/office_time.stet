@@ -23,6 +23,9 @@ pub fn add_days(date: Date, count: Int) -> Date {
 
 pub fn last_bookable(on: Date) -> Date { add_days(on.monday(), bookable_weeks * 7 - 1) }
 
+// The dates that can be booked on this one, if they're open.
+pub fn bookable_dates(on: Date) -> List<Date> { on.through(last_bookable(on)) }
+
 pub fn is_open(hours: Schedule, date: Date) -> Bool {
   hours.open_days.has(date.weekday()) and not hours.holidays.any(holiday => holiday.date == date)
 }

@@ -5,7 +5,8 @@ import locale
 import widgets/toasts
 import ../../share/schedule { Weekday, weekdays }
 import ../../share/week_plan { WeekPlan, WeekTeam }
-import ../../src/office { DesksLost, KeptDay }
+import ../../src/office
+import ../../src/shares { DesksLost, KeptDay }
 import ./layout { Field }
 import ./wording
 

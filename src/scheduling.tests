@@ -1,164 +1,13 @@
+import calls { Edit }
 import test_tabs { BrowserTab, css }
-import time { Date }
 import server/scenarios { TestClient, move_clock, wait }
-import ../share/week_plan { WeekTeam }
 import ./calendar
 import ./main { play }
-import ./samples { tuesday, uneven_week, week_of, with_shares }
-import ./scenes {
-  Office, book_any, crowded_office, divide, joined, marked, save_plan, set_holidays, signed_in,
-}
+import ./office
+import ./samples { tuesday }
+import ./scenes { Office, book_any, crowded_office, set_holidays, signed_in }
 
 with scenarios
-
-fn unshared(tab: BrowserTab) -> Text { tab.texts(css(".unshared .count")).join(", ") }
-
-test "a manager divides the desks, but can't give out more than there are" with test_tabs {
-  play(() => {
-    manager = signed_in("admin")
-    tab = manager.open_tab("/office")
-    tab.type("Desks in the office", "5")
-    for i, name in ["Design", "Sales"] {
-      tab.click("Add a team")
-      tab.type("Name of team {i + 1}", name)
-      tab.type("Share of team {i + 1} all week", "3")
-    }
-
-    expect unshared(tab) == ["1 over"; 7].join(", ")
-    tab.click("Save shares")
-    expect tab.is_visible("Teams: The shares add up to more desks than there are.")
-    expect manager.send(Server.office.current_plan()) == WeekPlan {}
-
-    tab.type("Share of team 2 all week", "1")
-    tab.type("Share of team 2 on Wednesday", "2")
-    expect unshared(tab) == "1, 1, 0, 1, 1, 1, 1"
-    expect tab.value("Share of team 1 all week") == "3"
-      and tab.value("Share of team 2 all week") == ""
-    tab.click("Save shares")
-    saved = manager.send(Server.office.current_plan())
-    expect saved.desks == 5
-    expect saved.teams.map(team => copy team.name) == ["Design", "Sales"]
-    expect saved.teams.map(team => copy team.shares)
-      == [[3, 3, 3, 3, 3, 3, 3], [1, 1, 2, 1, 1, 1, 1]]
-  })
-}
-
-test "the form names each weekday whose shares are over, even a closed one" with test_tabs {
-  play(() => {
-    manager = signed_in("admin")
-    save_plan(manager, uneven_week())
-    tab = manager.open_tab("/office")
-    tab.type("Share of team 1 on Thursday", "3")
-    tab.click("Save shares")
-    expect tab.texts(css("output"))
-      == ["The shares add up to more desks than there are on Thursdays."]
-    expect manager.send(Server.office.current_plan()) == uneven_week()
-
-    tab.type("Desks in the office", "3")
-    for day in ["Monday", "Tuesday", "Wednesday", "Thursday", "Friday"] {
-      tab.type("Share of team 1 on {day}", "2")
-      tab.type("Share of team 2 on {day}", "1")
-    }
-
-    tab.click("Save shares")
-    expect tab.texts(css("output"))
-      == ["The shares add up to more desks than there are on Saturdays and Sundays."]
-    expect manager.send(Server.office.current_plan()) == uneven_week()
-
-    tab.type("Share of team 1 all week", "2")
-    tab.type("Share of team 2 all week", "1")
-    tab.click("Save shares")
-    expect manager.send(Server.office.current_plan()) == week_of(3, [2, 1])
-    expect tab.count(css(".form-error, .field-error")) == 0
-  })
-}
-
-test "the shares form marks the weekdays that are closed" with test_tabs {
-  play(() => {
-    manager = signed_in("admin")
-    divide(manager, 4, [2])
-    tab = manager.open_tab("/office")
-    expect tab.texts(css(".headings .share")).join(", ")
-      == "Mon, Tue, Wed, Thu, Fri, Closed Sat, Closed Sun"
-
-    tab.click("Wed")
-    tab.click("Sun")
-    tab.click("Save schedule")
-    expect tab.texts(css(".headings .share")).join(", ")
-      == "Mon, Tue, Closed Wed, Thu, Fri, Closed Sat, Sun"
-    expect tab.attribute("Share of team 1 on Wednesday", "aria-description") == "Closed"
-  })
-}
-
-test "the shares form marks each figure that differs from the saved one" with test_tabs {
-  play(() => {
-    manager = signed_in("admin")
-    save_plan(manager, uneven_week())
-    tab = manager.open_tab("/office")
-    expect marked(tab).is_empty()
-
-    // Sales is marked by its own shares, though it's now first.
-    tab.click("Remove team 1")
-    tab.type("Share of team 1 all week", "2")
-    tab.click("Add a team")
-    tab.type("Name of team 2", "Support")
-    tab.type("Share of team 2 on Friday", "1")
-    tab.type("Desks in the office", "5")
-    expect marked(tab) == ["1 Tuesday: 2, was 1", "1 Wednesday: 2, was 4"]
-    expect tab.texts(css(".desks .was")) == ["was 4"]
-
-    tab.click("Save shares")
-    expect marked(tab).is_empty() and not tab.has_text(css("form:has(.desks)"), "was")
-  })
-}
-
-test "the server refuses shares that are over on any one weekday" {
-  play(() => {
-    manager = signed_in("admin")
-    wanted = with_shares(week_of(99, [2, 2]), each(1..8), [88, 11])
-    var call = manager.new_call(Server.office.set_plan(Edit.of(WeekPlan {}, wanted)))
-    call.body = call.body.replace("88", "89")
-    expect call.send().contains("The shares add up to more desks than there are.")
-    expect manager.send(Server.office.current_plan()) == WeekPlan {}
-  })
-}
-
-test "the server refuses too large a share, even without the page" {
-  play(() => {
-    manager = signed_in("admin")
-    var call = manager.new_call(Server.office.set_plan(Edit.of(WeekPlan {}, week_of(77, [9]))))
-    call.body = call.body.replace("77", "8")
-    expect call.send().contains("The shares add up to more desks than there are.")
-  })
-}
-
-test "two teams can't have the same name" {
-  play(() => {
-    teams: List<WeekTeam> = [
-      WeekTeam { id: 1, name: "Sales", shares: List.filled(7, 1) },
-      WeekTeam { id: 2, name: "sales ", shares: List.filled(7, 1) },
-    ]
-    saving = Server.office.set_plan(Edit.of(WeekPlan {}, WeekPlan { desks: 2, teams }))
-    expect signed_in("admin").send(saving) fails e and e.message.contains("listed twice")
-  })
-}
-
-test "a form that's out of date doesn't undo another manager's shares" {
-  play(() => {
-    manager = signed_in("admin")
-    divide(manager, 4, [2, 2])
-    saving = Server.office.set_plan(Edit.of(WeekPlan {}, week_of(9, [9])))
-    expect manager.send(saving) fails e and e.code == "changed_elsewhere"
-  })
-}
-
-test "only a manager divides the desks" {
-  play(() => {
-    expect divide(joined("ann"), 4, [4]) fails e and e.kind is :forbidden
-    saving = Server.office.set_plan(Edit.of(WeekPlan {}, week_of(9, [9])))
-    expect joined("bo").send(saving) fails e and e.kind is :forbidden
-  })
-}
 
 test "a manager sets the cutoff, the time zone and the open days" with test_tabs {
   play(() => {
