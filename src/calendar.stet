@@ -7,6 +7,7 @@ import ./access { Viewer }
 import ./bookings { OwnBooking }
 import ./cancellations { OwnCancellation }
 import ./day { Day, Offer }
+import ./days
 import ./office_time
 import ./standing_rules { is_standing }
 import ./standings { Standing }
@@ -53,9 +54,7 @@ pub fn summarize(db: State, viewer: Viewer, date: Date, on: Day) -> DaySummary {
   }
 
   everyone = standings.of_everyone(on)
-
-  // A day that's over goes by its own record, since the schedule may have changed after it.
-  is_open = if date < viewer.today { on.is_open } else { office_time.is_open(db.schedule, date) }
+  is_open = days.counts_as_open(on, date, db.schedule, viewer.today)
   position: Position = if on.position_of(viewer.id) is some(at) {
     :booked(OwnBooking(date, on.bookings[at]), everyone[at])
   } else if viewer.team_id is some(team_id) and is_open and date >= viewer.today {

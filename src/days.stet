@@ -20,6 +20,11 @@ pub fn get(db: State, date: Date) -> Day {
   }
 }
 
+// A day that's over goes by its own record, since the schedule may have changed after it.
+pub fn counts_as_open(on: Day, date: Date, hours: Schedule, today: Date) -> Bool {
+  if date < today { on.is_open } else { office_time.is_open(hours, date) }
+}
+
 // Saves a day, and if it's open, tells everyone who has gained or lost a desk.
 pub fn save(edit db: State, edit tx: Tx, date: Date, take changed: Day) {
   claim db.days.differs_only_at(old db.days, date) and identical(db.days.row(date), some(changed))

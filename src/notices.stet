@@ -33,12 +33,11 @@ pub fn post(edit db: State, edit tx: Tx, date: Date, earlier: Day, changed: Day)
 // Tells everyone who has booked a day that has been closed or reopened since the `earlier`
 // schedule.
 pub fn post_closures(edit db: State, edit tx: Tx, earlier: Schedule) {
+  // A new time zone can bring back a day that was over, which nobody has had news of since.
+  earlier_today = office_time.today(earlier, tx.now)
   for date in days.dates_ahead(db, tx.now) {
     booked = days.get(db, date)
-
-    // A new time zone can bring back a day that was over, which nobody has had news of since.
-    was_over = date < office_time.today(earlier, tx.now)
-    was_open = if was_over { booked.is_open } else { office_time.is_open(earlier, date) }
+    was_open = days.counts_as_open(booked, date, earlier, earlier_today)
     if was_open == office_time.is_open(db.schedule, date) { continue }
     for booking in booked.bookings { tell(edit db, edit tx, date, booking, :schedule) }
   }
