@@ -11,48 +11,53 @@ import server/mail
 import ./mail_settings { Mailer }
 import ./news { Cause, News }
 import ./office_time
+import ./old_pauses
 import ./state { database, MailPause, State }
 
 // The time between mails about one booking. Without it, a colleague who kept reclaiming a desk and
 // giving it up could flood the borrower, and one mail could overtake another.
 const pause = 5m
 
-// Earlier builds waited out a pause in the queue. A job that's left from that only starts a pause.
-type Timing = at_once | after_pause | only_pause
+// A job to mail someone the news of their booking, whether they've moved or their day has been
+// closed or reopened. Mail can go late, so it only names the booking, and reads it when it's sent.
+pub data MailJob {
+  person_id: Text,
+  date: Date,
+  timing: old_pauses.Timing = :at_once,  // Only old_pauses.stet reads this.
+  cause: Cause = :move,
+}
 
-// Mail can go late, so a job only names the booking, and reads it when it's sent.
-data MovedBooking { person_id: Text, date: Date, timing: Timing = :at_once, cause: Cause = :move }
-
-MovedBooking is Json { is_saved = true }
+MailJob is Json { is_saved = true }
 
 data NoticeMails {}
 
 NoticeMails is jobs.Queue {
   name = "notice_mails"
-  Value = MovedBooking
+  Value = MailJob
 }
 
-fn MovedBooking.owner(self) -> Text { "{@person_id} {@date}" }
+fn MailJob.owner(self) -> Text { "{@person_id} {@date}" }
 
 // A booking has a job or a pause, but never both, and later news replaces either with a new pause.
 pub fn queue(edit db: State, edit tx: Tx, person_id: Str, date: Date, cause: Cause) {
-  moved = MovedBooking { person_id, date, cause }
-  (owner, paused) = (moved.owner(), db.mail_pauses.get((person_id, date)))
+  job = MailJob { person_id, date, cause }
+  (owner, paused) = (job.owner(), db.mail_pauses.get((person_id, date)))
   if paused is none and NoticeMails {}.count_for(tx, owner) == 0 {
-    return NoticeMails {}.add(edit tx, owner, moved)
+    return NoticeMails {}.add(edit tx, owner, job)
   }
 
   // A move mustn't swallow the news of a reopening that hasn't been mailed yet.
   unsent = if paused is some(it) { it.held } else { unsent_cause(tx, owner) }
   held = if unsent is some(:schedule) { Cause.schedule } else { cause }
   NoticeMails {}.remove_for(edit tx, owner)
-  db.mail_pauses.put((person_id, date), MailPause { ends: tx.now + pause, held })
+  start_pause(edit db, edit tx, job, held)
 }
 
 // After a rollback, a job may be one that this build can't read, which mustn't stop a booking.
 fn unsent_cause(tx: Tx, owner: Str) -> Cause? {
-  job = try (NoticeMails {}.first_for(tx, owner) catch _ { return none })
-  if job.value.timing is :only_pause { none } else { job.value.cause }
+  queued = try (NoticeMails {}.first_for(tx, owner) catch _ { return none })
+  if old_pauses.is_pause(queued.value) { return old_pauses.held_by(queued.value) }
+  queued.value.cause
 }
 
 // Runs until the server stops. `account_mail.send_links` logs what's wrong with the settings.
@@ -61,16 +66,22 @@ pub fn send_queued() {
   NoticeMails {}.run(
     database,
     :one_peer,
-    job => if job.value.timing is :at_once { send(mailer, site_url, job.value) },
-    pause_after,
+    queued => run_job(mailer, site_url, queued.value),
+    start_pause,
     // No job goes on for good, since there's nothing to send once its day is over.
     options: jobs.Options { give_up: :not_ever },
   )
 }
 
-fn pause_after(edit db: State, edit tx: Tx, done: MovedBooking, _answer: ()) {
-  held: Cause? = if done.timing is :after_pause { done.cause } else { none }
-  db.mail_pauses.put((done.person_id, done.date), MailPause { ends: tx.now + pause, held })
+// Returns any news that it hasn't sent, for the pause that follows to hold.
+fn run_job(mailer: Mailer, site_url: Href, job: MailJob) -> Cause? {
+  if old_pauses.is_pause(job) { return old_pauses.held_by(job) }
+  send(mailer, site_url, job)
+  none
+}
+
+fn start_pause(edit db: State, edit tx: Tx, job: MailJob, held: Cause?) {
+  db.mail_pauses.put((job.person_id, job.date), MailPause { ends: tx.now + pause, held })
 }
 
 // Runs until the server stops.
@@ -81,19 +92,19 @@ pub fn end_pauses() {
 fn end_pause(edit db: State, edit tx: Tx, key: (Text, Date)) {
   ended = db.mail_pauses.get(key) else panic("a row that's due is there")
   db.mail_pauses.remove(key)
-  moved = MovedBooking { person_id: key.0, date: key.1, cause: ended.held else return }
-  NoticeMails {}.add(edit tx, moved.owner(), moved)
+  job = MailJob { person_id: key.0, date: key.1, cause: ended.held else return }
+  NoticeMails {}.add(edit tx, job.owner(), job)
 }
 
-fn send(mailer: Mailer, site_url: Href, moved: MovedBooking) {
-  latest = news_now(moved) else return
-  member = database.members().get(moved.person_id) else return
+fn send(mailer: Mailer, site_url: Href, job: MailJob) {
+  latest = news_now(job) else return
+  member = database.members().get(job.person_id) else return
   address =
     smtp.Address.parse_international(member.name) else fail jobs.give_up(error.other("bad address"))
 
-  day = zone.format("%A, %B %-d", moved.date.start_of_day())
+  day = zone.format("%A, %B %-d", job.date.start_of_day())
   (subject, explanation) = wording(latest, day)
-  link: Href = "{site_url}/days/{moved.date}"
+  link: Href = "{site_url}/days/{job.date}"
   message = smtp.Mail {
     sender: smtp.Mailbox { name: "Team Desks", address: mailer.sender },
     to: [smtp.Mailbox { name: "", address }],
@@ -133,10 +144,10 @@ fn wording(latest: News, day: Str) -> (Text, Text) {
 }
 
 // Returns none if the booking has been canceled, or its day is over.
-fn news_now(moved: MovedBooking) -> News? {
+fn news_now(job: MailJob) -> News? {
   db = database.state()
-  if moved.date < office_time.today(db.schedule, Clock.now()) { return none }
-  booked = try db.days.get(moved.date)
-  booking = booked.bookings[try booked.position_of(moved.person_id)]
-  news.about(db.schedule, moved.date, moved.cause, booking.has_desk())
+  if job.date < office_time.today(db.schedule, Clock.now()) { return none }
+  booked = try db.days.get(job.date)
+  booking = booked.bookings[try booked.position_of(job.person_id)]
+  news.about(db.schedule, job.date, job.cause, booking.has_desk())
 }
