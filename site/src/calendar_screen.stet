@@ -2,6 +2,7 @@
 import icons { Icon }
 import locale
 import time { Date }
+import ../../share/schedule { Weekday, weekdays }
 import ../../src/account
 import ../../src/calendar { Calendar, DaySummary }
 import ../../src/notices
@@ -57,15 +58,15 @@ view NewOffice() {
 
 view Weeks(upcoming: Calendar) {
   live today = upcoming.today
-  live weekdays = weekdays_to_show(upcoming)
-  live days = upcoming.days.filter(day => @weekdays.has(day.date.weekday()))
+  live columns = weekdays_to_show(upcoming)
+  live days = upcoming.days.filter(day => @columns.has(day.date.weekday()))
   live mondays = Set.of(@days.map(day => day.date.monday()))
 
   for monday in @mondays key "{monday}" {
     <div class="stack week-group">
       <h2>{week_name(monday, @today)}</h2>
-      <ul class="week" style.--days={@weekdays.size}>
-        for weekday in @weekdays if monday == @today.monday() and weekday < @today.weekday() {
+      <ul class="week" style.--days={@columns.size}>
+        for weekday in @columns if monday == @today.monday() and weekday < @today.weekday() {
           <li class="gone" aria-hidden="true">{locale.weekday_name(weekday, short: true)}</li>
         }
         for day in @days if day.date.monday() == monday {
@@ -77,8 +78,8 @@ view Weeks(upcoming: Calendar) {
 }
 
 // A weekday that has been closed keeps its column while the reader still has a booking on it.
-fn weekdays_to_show(upcoming: Calendar) -> List<Int> {
-  [1, 2, 3, 4, 5, 6, 7].filter(weekday => {
+fn weekdays_to_show(upcoming: Calendar) -> List<Weekday> {
+  weekdays.filter(weekday => {
     upcoming.days.any(
       day => day.date.weekday() == weekday and (day.is_open or day.position is :booked(_, _))
     )

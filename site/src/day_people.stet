@@ -60,7 +60,7 @@ fn describe_use(team: ShareUse) -> Text {
 }
 
 // Says who has booked a closed day, and not who has a desk.
-pub view KeptList(people: [Attendee]) {
+pub view ClosedDayList(people: [Attendee]) {
   <div class="stack kept">
     <h2>"Who has booked"</h2>
     if people.is_empty() {

@@ -4,7 +4,7 @@ import locale
 import time { Date }
 import ../../src/roster { Roster }
 import ./booking_buttons { BookingButton, StandingLabel, tint }
-import ./day_people { BorrowerList, KeptList, TeamCard, WaitingList }
+import ./day_people { BorrowerList, ClosedDayList, TeamCard, WaitingList }
 import ./layout { Shell }
 import ./wording
 
@@ -45,7 +45,7 @@ view DayScreen(date: Date) at "/days/{date}" in Shell {
         </div>
       </div>
     } else {
-      <KeptList people={@day.people}/>
+      <ClosedDayList people={@day.people}/>
     }
   </main>
 }

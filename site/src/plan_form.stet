@@ -64,8 +64,16 @@ pub view PlanForm(saved: WeekPlan, open_days: [Weekday], suggested: WeekPlan? = 
       />
     }
     <Unshared spare={@spare}/>
-    if @desks_lost is some(lost) and not lost.is_empty() { <LostWarning lost={lost}/> }
-    if @days_kept is some(kept) and not kept.is_empty() { <KeptWarning kept={kept}/> }
+    <Warning
+      class="lost"
+      heading="Saving this moves people from their desks to the waiting list:"
+      lines={(@desks_lost else []).map(describe_loss)}
+    />
+    <Warning
+      class="kept"
+      heading="These days are past their cutoff, so saving this won't change their desks or shares:"
+      lines={(@days_kept else []).map(describe_kept_day)}
+    />
     <footer>
       <button type="button" on.click={add_team()}>
         <Icon name={icons.plus}/>"Add a team"
@@ -164,31 +172,25 @@ view Unshared(spare: [Int]) {
   </output>
 }
 
-view LostWarning(lost: [DesksLost]) {
-  <div class="alert warning" role="status">
-    <div>
-      <p>"Saving this moves people from their desks to the waiting list:"</p>
-      <ul class="lost">
-        for day in lost key "{day.date}" {
-          <li>"{day.people.with_noun("person", "people")} on {wording.long_day(day.date)}"</li>
-        }
-      </ul>
+// Shows nothing unless there's a line to warn of.
+view Warning(heading: Str, lines: [Text], ...ul) {
+  if not lines.is_empty() {
+    <div class="alert warning" role="status">
+      <div>
+        <p>{heading}</p>
+        <ul ...>
+          for line in lines { <li>{line}</li> }
+        </ul>
+      </div>
     </div>
-  </div>
+  }
 }
 
-view KeptWarning(kept: [KeptDay]) {
-  <div class="alert warning" role="status">
-    <div>
-      <p>"These days are past their cutoff, so saving this won't change their desks or shares:"</p>
-      <ul class="kept">
-        for day in kept key "{day.date}" {
-          taken = if day.taken == 0 { "none" } else { "{day.taken}" }
-          <li>
-            "{wording.long_day(day.date)} keeps its {wording.desks(day.desks)}, with {taken} taken"
-          </li>
-        }
-      </ul>
-    </div>
-  </div>
+fn describe_loss(day: DesksLost) -> Text {
+  "{day.people.with_noun("person", "people")} on {wording.long_day(day.date)}"
+}
+
+fn describe_kept_day(day: KeptDay) -> Text {
+  taken = if day.taken == 0 { "none" } else { "{day.taken}" }
+  "{wording.long_day(day.date)} keeps its {wording.desks(day.desks)}, with {taken} taken"
 }

@@ -8,7 +8,7 @@ import time { Date }
 import widgets/combobox
 import widgets/dialog
 import widgets/toasts
-import ../../share/schedule { Holiday, Schedule, unconfirmed }
+import ../../share/schedule { Holiday, Schedule, unconfirmed, weekdays }
 import ../../src/office
 import ./layout { Field }
 import ./wording
@@ -28,7 +28,7 @@ pub view ScheduleForm(saved: Schedule) {
     <fieldset>
       <legend>"Open on"</legend>
       <div class="row" style.column-gap="1.25rem">
-        for weekday in 1..=7 {
+        for weekday in weekdays {
           <label>
             <input type="checkbox" value={weekday} checked={edit @draft.open_days}/>
             {locale.weekday_name(weekday, short: true)}

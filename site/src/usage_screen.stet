@@ -38,9 +38,7 @@ view UsageScreen(edit period: Period = :four_weeks) at "/usage" in Shell {
         <p class="empty">"There are no bookings in this period yet."</p>
       } else {
         <div class="columns">
-          <Borrowers teams={@report.teams}/>
-          <Lenders teams={@report.teams}/>
-          <TurnedAway teams={@report.teams}/>
+          for kind in HabitKind.all key kind { <HabitCard kind={kind} teams={@report.teams}/> }
         </div>
       }
       if not @report.teams.is_empty() { <WeekdayTable report={@report}/> }
@@ -59,58 +57,61 @@ table period_name(period: Period) -> Str {
   :days_ahead   => "Booked ahead"
 }
 
-view Borrowers(teams: [TeamUse]) {
-  live listed = teams.filter(team => team.borrowed.is_kept).sorted_by(team => -team.borrowed.total)
+table HabitKind | title: Str                 | if_none: Str                            | tint: Literal {
+  borrowing     | "Keep borrowing"           | "No team borrows regularly."            | "borrowed"
+  leaving_empty | "Keep leaving desks empty" | "No team leaves desks empty regularly." | "unused"
+  turned_away   | "Keep being turned away"   | "No team is turned away regularly."     | "turned-away"
+}
 
-  <div class="card stack habit borrowed">
-    <h2 class="standing"><Icon name={icons.trending_up}/>"Keep borrowing"</h2>
-    <ul class="list">
-      for team in @listed {
-        <HabitRow team={team} habit={team.borrowed} total={wording.desks(team.borrowed.total)}/>
+fn habit_of(team: TeamUse, kind: HabitKind) -> Habit {
+  match kind {
+    :borrowing => team.borrowed
+    :leaving_empty => team.unused
+    :turned_away => team.waiting
+  }
+}
+
+// The worst come first. For being turned away that goes by days, and for the others by desks.
+fn teams_with(kind: HabitKind, teams: [TeamUse]) -> List<TeamUse> {
+  teams.filter(team => habit_of(team, kind).is_kept).sorted_by(team => {
+    habit = habit_of(team, kind)
+    if kind is :turned_away { -habit.days } else { -habit.total }
+  })
+}
+
+view HabitCard(kind: HabitKind, teams: [TeamUse]) {
+  live listed = teams_with(kind, teams)
+
+  <div class="card stack habit {kind.tint}">
+    <h2 class="standing">
+      match kind {
+        :borrowing => <Icon name={icons.trending_up}/>
+        :leaving_empty => <Icon name={icons.trending_down}/>
+        :turned_away => <Icon name={icons.hourglass}/>
       }
-      if @listed.is_empty() { <li class="muted">"No team borrows regularly."</li> }
+      {kind.title}
+    </h2>
+    <ul class="list">
+      for team in @listed { <HabitRow kind={kind} team={team}/> }
+      if @listed.is_empty() { <li class="muted">{kind.if_none}</li> }
     </ul>
   </div>
 }
 
-view Lenders(teams: [TeamUse]) {
-  live listed = teams.filter(team => team.unused.is_kept).sorted_by(team => -team.unused.total)
+view HabitRow(kind: HabitKind, team: TeamUse) {
+  live habit = habit_of(team, kind)
+  live total = if kind is :turned_away {
+    @habit.total.with_noun("booking", "bookings")
+  } else {
+    wording.desks(@habit.total)
+  }
 
-  <div class="card stack habit unused">
-    <h2 class="standing"><Icon name={icons.trending_down}/>"Keep leaving desks empty"</h2>
-    <ul class="list">
-      for team in @listed {
-        <HabitRow team={team} habit={team.unused} total={wording.desks(team.unused.total)}/>
-      }
-      if @listed.is_empty() {
-        <li class="muted">"No team leaves desks empty regularly."</li>
-      }
-    </ul>
-  </div>
-}
-
-view TurnedAway(teams: [TeamUse]) {
-  live listed = teams.filter(team => team.waiting.is_kept).sorted_by(team => -team.waiting.days)
-
-  <div class="card stack habit turned-away">
-    <h2 class="standing"><Icon name={icons.hourglass}/>"Keep being turned away"</h2>
-    <ul class="list">
-      for team in @listed {
-        total = team.waiting.total.with_noun("booking", "bookings")
-        <HabitRow team={team} habit={team.waiting} total={total}/>
-      }
-      if @listed.is_empty() { <li class="muted">"No team is turned away regularly."</li> }
-    </ul>
-  </div>
-}
-
-view HabitRow(team: TeamUse, habit: Habit, total: Str) {
   <li>
     <div>
       <strong>{team.name}</strong>
-      <small>"On {habit.days} of {team.days.size} days, {total} in all"</small>
-      if not habit.kept_on.is_empty() {
-        <small>"Regularly on {wording.weekdays(habit.kept_on)}"</small>
+      <small>"On {@habit.days} of {team.days.size} days, {@total} in all"</small>
+      if not @habit.kept_on.is_empty() {
+        <small>"Regularly on {wording.weekdays(@habit.kept_on)}"</small>
       }
     </div>
   </li>
