@@ -57,13 +57,14 @@
 - Where the reader's team has a share of 0 on an open day, the calendar says that it has no share that day, even once they've booked. A day's screen and a refused booking say so too, and never that such a share is used.
 
 ### The cutoff
-- The cutoff is on the calendar day before, so Monday's is on Sunday. From that very moment, the day is final. It goes by the server's clock, so if that's set back past it, borrowers can be displaced until the clock reaches it again.
+- The cutoff is on the calendar day before, so Monday's is on Sunday. From that very moment, the day is final.
+- The cutoff, the end of a day and an undo's five minutes all go by the server's clock. If that's set back past a cutoff, borrowers can be displaced until the clock reaches it again, and someone within their share who was already waiting may go on waiting. The day may also keep its old shares, cutoff and record of being open until the manager next changes those.
 - On a final day, a free desk can still be booked, and one that's given up still goes to the waiting list. Someone within their share who finds the office full waits, ahead of those who would be borrowing.
 - New desks, shares or a new cutoff also reach a final day that nobody has ever booked, so only a booked day stays final under a later cutoff. Today is the exception: from 20:00 it keeps its figures, booked or not. That's done once an hour, so it's up to an hour later if the day was closed or had no teams at 20:00, or if the time zone isn't a whole number of hours from UTC.
 - A save of the schedule only asks a question where rule 17 needs one, and names each day that's booked, or open under the new schedule. If the manager declines, nothing is saved, and the form keeps what they typed. This goes by the moment of saving, so a question that's left open can lead to another.
 
 ### The shares form
-- The number of desks is one figure, and each team has a share for each of the seven weekdays. "All week" sets all seven, and a new team starts with 0.
+- The number of desks is one figure, and each team has a share for each of the seven weekdays. "All week" sets all seven, and a new team starts with 0. In data from before shares went by weekday, a team has its one share on all seven.
 - The form marks closed weekdays, gives each weekday's unshared desks, and names each weekday that's over. It marks each figure that differs from the saved one, which a new team doesn't have.
 - If two managers change one team's shares at once, even on different weekdays, the second to save is asked whose week to keep.
 - It has two warnings, and neither stops the save. One names each date on which people would lose desks, and how many. The other is rule 23's, and gives each day's desks and how many are taken. That leaves out a day whose weekday's figures the edit doesn't change, or that already has the new ones. Renaming a team, or adding or removing one that has no share, changes no figure.
@@ -89,7 +90,7 @@
 - Undo isn't offered, and is refused with the reason, while the day is closed, once it's over, or if their team has changed since they canceled, even if it has changed back. A screen that offered it for an earlier cancellation is refused too.
 - The booking goes back under the team that it had, which is an earlier one if they moved after the day's cutoff. It takes its place in the order, even among bookings that have the same time, and the page says how they now stand.
 - If a desk is free they get it. A teammate who moved into the share in their place goes back to borrowing, with no notice, though they were told "Nobody can displace you" meanwhile.
-- In a full office, a booking that's within the share displaces a borrower until the cutoff, and rule 7 counts its desk in choosing whom. Any other goes back on the waiting list, even if it had a desk. Until the cutoff, the undo is refused instead in three cases, and can be tried again until the five minutes are up:
+- In a full office, a booking that's within the share displaces a borrower until the cutoff, and rule 7 counts its desk in choosing whom, so it may not be the borrower who was shown first. Any other goes back on the waiting list, even if it had a desk. Until the cutoff, the undo is refused instead in three cases, and can be tried again until the five minutes are up:
   - Rule 7 picks someone whom rule 22 protects. The refusal says that someone else would lose their desk, and nobody is displaced in their stead. It goes by the person, even if they've booked afresh or changed team since. A cancellation that was saved before rule 22 existed protects everyone.
   - Rule 7 picks the teammate who moved into the share, whom rule 8 protects.
   - They would wait while a teammate who booked later has a desk, since a team's desks go to those who booked first.

@@ -1,10 +1,14 @@
 // Scenes run the real main on a simulated network, disk and clock. `joined` is imported so that
 // `stet eval src/main.stet` has it.
+import test_tabs { open_tab }
 import server/scenarios { checkpoint, kill, start, stored_rows, wait }
 import ./office
 import ./roster
 import ./samples { march, uneven_week, week_of }
-import ./scenes { cancel_with_undo, joined, offered_undo, press_undo, save_plan, signed_in }
+import ./scenes {
+  cancel_with_undo, card, joined, mailed_code, mails_to, offered_undo, press_undo, save_plan,
+  sign_in_by_form, signed_in,
+}
 import ./usage
 
 // Starts the server and runs a scene.
@@ -35,6 +39,46 @@ fn play_on_old_data(folder: [(Str, [u8])], log_size: Int, scene: fn()) {
   for (path, bytes) in restored { files.push((path, bytes)) }
   play_on(files, scene)
 }
+
+test "the README's steps lead from an empty office to a reclaimed desk" with scenarios, test_tabs {
+  play(() => {
+    (tab, since) = (open_tab("/"), checkpoint())
+    sign_in_by_form(tab, "admin", "a-password")
+    tab.click("Divide the desks")
+    tab.type("Desks in the office", "2")
+    for i, name in ["Design", "Sales"] {
+      tab.click("Add a team")
+      tab.type("Name of team {i + 1}", name)
+      tab.type("Share of team {i + 1} all week", "1")
+    }
+
+    tab.click("Save shares")
+    tab.click("People")
+    people = [("ann", "Design", "Book"), ("bo", "Design", "Borrow"), ("ed", "Sales", "Reclaim")]
+    for (name, team, _) in people {
+      tab.click("Invite someone")
+      tab.type("Their name", name)
+      tab.type("Their email", "{name}@example.com")
+      tab.type("Their team", team)
+      tab.click("Invite")
+    }
+
+    for (name, _, verb) in people {
+      tab.visit("/reset#{mailed_code(name, since)}")
+      tab.type("Password", "try-team-desks")
+      tab.click("Set password")
+      tab.click("Sign in with it")
+      sign_in_by_form(tab, name, "try-team-desks")
+      tab.click("{verb} a desk on Wed, Mar 10")
+    }
+
+    wait(10s)
+    expect card(tab, 10) == ["Full, 1 waiting", "Within your share", "Give up desk"]
+    expect mails_to("bo", since).last() == "You no longer have a desk on Wednesday, March 10"
+  })
+}
+
+// ## Data that earlier builds saved
 
 // A scene saved these when a team had one share for the whole week. Design had three of the four
 // desks, and Sales one. Ann, Ed and Flo booked March 1, Ann, Bo, Cy, Ed and Flo booked the 4th, and

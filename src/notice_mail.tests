@@ -4,8 +4,8 @@ import server/scenarios {
 import ./main { play }
 import ./samples { march, tuesday }
 import ./scenes {
-  Office, book_all, book_any, cancel_booking, crowded_office, divide, full_office, new_office,
-  reschedule, set_holidays, standing_on,
+  Office, book_all, book_any, cancel_booking, crowded_office, divide, full_office, mails_to,
+  new_office, reschedule, set_holidays, standing_on,
 }
 
 with scenarios
@@ -150,10 +150,7 @@ fn warnings(since: Checkpoint) -> List<Text> {
 
 // Flo takes back the desk that Cy was borrowing.
 fn displace_cy(office: Office, date: Date) {
-  for person in [copy office.ann, copy office.bo, copy office.cy, copy office.ed] {
-    book_any(person, date)
-  }
-
+  book_all([copy office.ann, copy office.bo, copy office.cy, copy office.ed], date)
   expect book_any(office.flo, date) is :reclaim
 }
 
@@ -182,8 +179,7 @@ test "a mail outlasts four days without a relay, unless its day is over" {
     expect since.was_logged("the relay isn't accepting mail")
     set_peer("smtp", :ok)
     wait(1h)
-    expect since.outgoing_calls("MAIL cy@example.com").map(sent => Text(sent.body.cut('.').0))
-      == ["You no longer have a desk on Thursday, March 18"]
+    expect mails_to("cy", since) == ["You no longer have a desk on Thursday, March 18"]
   })
 }
 

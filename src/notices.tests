@@ -1,11 +1,11 @@
 import tasks
 import test_tabs { css }
-import server/scenarios { Checkpoint, TestClient, checkpoint, kill, set_peer, start, wait }
+import server/scenarios { TestClient, checkpoint, kill, set_peer, start, wait }
 import ./main { play }
 import ./samples { march, monday, tuesday, wednesday }
 import ./scenes {
   Office, book_all, book_any, cancel_booking, crowded_office, disable, divide, full_office,
-  new_office, reschedule, set_holidays, standing_on, wait_until,
+  mails_to, new_office, reschedule, set_holidays, standing_on, wait_until,
 }
 
 with scenarios
@@ -60,11 +60,6 @@ fn notices_of(person: TestClient) -> List<Text> {
   shown = tab.texts(css(".notices a"))
   tab.close()
   shown
-}
-
-// Returns the first sentence of each mail that someone has been sent.
-fn mails_to(name: Str, since: Checkpoint) -> List<Text> {
-  since.outgoing_calls("MAIL {name}@example.com").map(sent => Text(sent.body.cut('.').0))
 }
 
 const closed_notice = "The office is closed on Tuesday, Mar 2."

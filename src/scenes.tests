@@ -232,6 +232,11 @@ pub fn shares_on(person: TestClient, date: Date) -> List<Int> {
   person.send(Server.roster.of_day(date)).teams.map(team => team.share_use.share)
 }
 
+// Returns the first sentence of each mail that someone has been sent.
+pub fn mails_to(name: Str, since: Checkpoint) -> List<Text> {
+  since.outgoing_calls("MAIL {name}@example.com").map(sent => Text(sent.body.cut('.').0))
+}
+
 // Returns the lines and the button on the card for a day in March.
 pub fn card(tab: BrowserTab, day_of_month: Int) -> List<Text> {
   tab.texts(css(".day:has([href='/days/{march(day_of_month)}']) :is(p, button)"))
