@@ -4,7 +4,8 @@ import calls { Edit, ExportCall, Seen }
 import test_tabs { BrowserTab, css }
 import time { Date }
 import server/scenarios {
-  Checkpoint, Reply, TestClient, anonymous, as_user, becomes_true, checkpoint, last_as_reply, wait,
+  Checkpoint, Reply, TestClient, anonymous, as_user, becomes_true, checkpoint, last_as_reply,
+  move_clock, wait,
 }
 import ../share/joining { anyone_may_join }
 import ../share/plan { TeamId }
@@ -61,10 +62,15 @@ pub fn sign_in_by_form(tab: BrowserTab, name: Str, password: Str) {
 
 // Returns someone whom the manager has invited, and their account's id.
 pub fn invited(name: Str, role: Role = :employee, team_id: TeamId? = none) -> (TestClient, Text) {
-  (admin, since) = (signed_in("admin"), checkpoint())
-  admin.send(Server.people.invite(name, "{name}@example.com", role, team_id))
+  admin = signed_in("admin")
+  (invited_by(admin, name, role, team_id), id_of(admin, name))
+}
+
+fn invited_by(manager: TestClient, name: Str, role: Role, team_id: TeamId?) -> TestClient {
+  since = checkpoint()
+  manager.send(Server.people.invite(name, "{name}@example.com", role, team_id))
   anonymous().send(Server.reset.set_password(mailed_code(name, since), "a-password"))
-  (signed_in(name), id_of(admin, name))
+  signed_in(name)
 }
 
 pub fn employee(name: Str, team_id: TeamId) -> TestClient { invited(name, team_id: team_id).0 }
@@ -101,9 +107,14 @@ pub data Office {
 pub fn new_office(desks: Int, shares: [Int]) -> Office {
   manager = signed_in("admin")
   divide(manager, desks, shares)
-  (ann, bo, cy) = (employee("ann", design), employee("bo", design), employee("cy", design))
-  (ed, flo, gus) = (employee("ed", sales), employee("flo", sales), employee("gus", sales))
-  wait_until(monday, "10:00")
+  [ann, bo, cy] =
+    ["ann", "bo", "cy"].map(it => invited_by(manager, it, :employee, design)) else never
+  [ed, flo, gus] =
+    ["ed", "flo", "gus"].map(it => invited_by(manager, it, :employee, sales)) else never
+
+  // A simulation repeats all of this, and tries fewer orders and faults the longer that it takes.
+  // So the clock is moved, and the hour isn't waited out.
+  move_clock(1h)
   Office { manager, ann, bo, cy, ed, flo, gus }
 }
 
