@@ -87,6 +87,13 @@ pub fn carry(edit db: State, edit tx: Tx, change: Change) {
     }
   }
 
+  // The time library isn't proved to return, so this records that it did.
+  claim every date: Date {
+    if date >= today and old db.days.row(date) is some(was) {
+      has_cutoff(change, date, was, tx.now)
+    }
+  }
+
   claim every key: (Text, Date) {
     change.reaches(key.1) or identical(db.notices.row(key), old db.notices.row(key))
   }
@@ -100,6 +107,10 @@ pub fn carry(edit db: State, edit tx: Tx, change: Change) {
       } else {
         identical(db.days.row(it), old db.days.row(it))
       }
+    }
+
+    invariant every it in dates[..done] {
+      if old db.days.row(it) is some(was) { has_cutoff(change, it, was, tx.now) }
     }
 
     invariant every key: (Text, Date) {
@@ -124,6 +135,7 @@ pub fn carry(edit db: State, edit tx: Tx, change: Change) {
 
 fn Change.apply(self, edit booked: Day, date: Date, now: Moment) {
   claim is_carried(self, date, old booked, booked, now)
+  claim has_cutoff(self, date, old booked, now)
 
   match self {
     // A leaver keeps a desk that's already final, but waits for none.
@@ -150,6 +162,12 @@ fn Change.apply(self, edit booked: Day, date: Date, now: Moment) {
 pub fn new_plan_for(date: Date, earlier: WeekPlan, wanted: WeekPlan) -> Plan? {
   new_plan = wanted.on(date.weekday())
   if new_plan == earlier.on(date.weekday()) { none } else { new_plan }
+}
+
+pub spec fn has_cutoff(change: Change, date: Date, was: Day, now: Moment) -> Bool {
+  if change is :schedule(wanted) and now < was.cutoff {
+    office_time.cutoff_for(wanted, date) returns _
+  }
 }
 
 spec fn Change.reaches(self, date: Date) -> Bool {

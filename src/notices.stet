@@ -33,6 +33,9 @@ pub fn post(edit db: State, edit tx: Tx, date: Date, earlier: Day, changed: Day)
 // Tells everyone who has booked a day that has been closed or reopened since the `earlier`
 // schedule.
 pub fn post_closures(edit db: State, edit tx: Tx, earlier: Schedule) {
+  claim identical(db.days, old db.days)
+  claim identical(db.plan, old db.plan) and identical(db.schedule, old db.schedule)
+
   // A new time zone can bring back a day that was over, which nobody has had news of since.
   earlier_today = office_time.today(earlier, tx.now)
   for date in days.dates_ahead(db, tx.now) {

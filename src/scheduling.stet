@@ -3,6 +3,7 @@ import calls
 import time { Date }
 import server/backend { Tx }
 import ../share/schedule { Schedule, unconfirmed }
+import ./day_copies
 import ./days
 import ./notices
 import ./office_time
@@ -10,6 +11,10 @@ import ./state { State }
 
 // `confirmed` has the days that the manager has agreed to make final.
 pub fn save(edit db: State, edit tx: Tx, wanted: Schedule, confirmed: [Date]) {
+  // Each day that isn't final takes the new cutoff. The proof of rule 11 rests on this.
+  spec today = office_time.today(old db.schedule, old tx.now)
+  claim if succeeds { day_copies.are_kept(old db, db, today, old tx.now) }
+
   check_zone(wanted)
   if not made_final(db, wanted, tx.now).all(date => confirmed.has(date)) {
     fail calls.invalid("Confirm each day that this would make final.").with_code(unconfirmed)
